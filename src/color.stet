@@ -1,0 +1,79 @@
+// Colors, and the geometry of the space that they're in.
+//
+// That space is plain sRGB, and not a perceptual one, because it's where charts interpolate their
+// color maps and where renderers blend text and edges. A blend there is on a straight line.
+
+pub data Color { red: u8, green: u8, blue: u8 }
+
+pub const black = Color { red: 0, green: 0, blue: 0 }
+pub const white = Color { red: 255, green: 255, blue: 255 }
+
+// The most that the channels of a gray may differ by. Compression tints a gray slightly.
+const gray_spread = 8
+
+pub fn rgb(red: u8, green: u8, blue: u8) -> Color { Color { red, green, blue } }
+
+pub fn Color.squared_distance(self, other: Color) -> Int {
+  claim 0 <= result <= 3 * 255 * 255
+  claim (result == 0) == (self == other)
+
+  red = Int(@red) - other.red
+  green = Int(@green) - other.green
+  blue = Int(@blue) - other.blue
+  red * red + green * green + blue * blue
+}
+
+pub fn Color.is_near(self, other: Color, distance: Int) -> Bool {
+  @squared_distance(other) <= distance * distance
+}
+
+// Black and white count as grays.
+pub fn Color.is_gray(self) -> Bool {
+  max(@red, max(@green, @blue)) - min(@red, min(@green, @blue)) <= gray_spread
+}
+
+// Returns the color that's `part` / `whole` of the way from this one to `other`.
+pub fn Color.toward(self, other: Color, part: Int, whole: Int) -> Color {
+  require 0 <= part <= whole, whole > 0
+
+  rgb(
+    mix(@red, other.red, part, whole),
+    mix(@green, other.green, part, whole),
+    mix(@blue, other.blue, part, whole),
+  )
+}
+
+fn mix(from: u8, to: u8, part: Int, whole: Int) -> u8 {
+  u8((Int(from) * (whole - part) + Int(to) * part + whole / 2) / whole)
+}
+
+// Whether some mixture of `a` and `b` is within `distance` of this color.
+pub fn Color.is_blend(self, a: Color, b: Color, distance: Int) -> Bool {
+  span = a.squared_distance(b)
+  if span == 0 { return @is_near(a, distance) }
+
+  // This is the dot product of (self - a) and (b - a), by the law of cosines.
+  along = (@squared_distance(a) + span - @squared_distance(b)) / 2
+  @is_near(a.toward(b, along.clamp(0, span), span), distance)
+}
+
+// Whether gray ink, at any opacity, could have turned `surface` into this color. Such colors fill
+// the triangle between black, white and the surface.
+pub fn Color.is_inked(self, surface: Color, distance: Int) -> Bool {
+  for (a, b) in [(black, white), (surface, black), (surface, white)] {
+    if @is_blend(a, b, distance) { return true }
+  }
+
+  // Ink scales down the differences between the channels, so those say how much surface is left.
+  whole = surface.chroma_product(surface)
+  left = @chroma_product(surface)
+  0 < left < whole
+    and @is_blend(black.toward(surface, left, whole), white.toward(surface, left, whole), distance)
+}
+
+// Three times the dot product of the two colors, once the gray has been taken out of each.
+fn Color.chroma_product(self, other: Color) -> Int {
+  (Int(@red) - @green) * (Int(other.red) - other.green)
+    + (Int(@green) - @blue) * (Int(other.green) - other.blue)
+    + (Int(@blue) - @red) * (Int(other.blue) - other.red)
+}
