@@ -1,0 +1,27 @@
+// Why a call was refused. A tick is named by its index in the caller's list.
+pub type Problem =
+  | wrong_pixel_count
+  | wrong_grid_size
+  | bar_outside_picture
+  | flat_bar
+  | too_few_ticks
+  | tick_off_bar(Size)
+  | bad_tick_value(Size)
+  | ticks_out_of_order
+  | values_overflow
+
+Problem is Shown {
+  fn text(self) -> Text {
+    match self {
+      :wrong_pixel_count => "the picture doesn't have four bytes for each pixel"
+      :wrong_grid_size => "the grid doesn't have one number for each pixel"
+      :bar_outside_picture => "the color bar's rectangle isn't inside the picture"
+      :flat_bar => "the color bar's rectangle doesn't hold a range of opaque colors"
+      :too_few_ticks => "at least two ticks are needed"
+      :tick_off_bar(index) => "tick {index + 1} isn't beside the color bar"
+      :bad_tick_value(index) => "tick {index + 1} has a value that this kind of scale can't show"
+      :ticks_out_of_order => "the ticks' values don't keep rising or keep falling along the bar"
+      :values_overflow => "the values at the ends of the bar are too large to represent"
+    }
+  }
+}
