@@ -1,0 +1,146 @@
+// Follows the color bar from end to end, as a path through color space.
+//
+// A slice is a line of pixels across the bar: a row of an upright bar, or a column of a level one.
+
+import ./color { Color, rgb }
+import ./options { Options }
+import ./picture { Picture, Rect }
+import ./problem { Problem }
+import ./scale { Place, places_per_pixel }
+
+pub data Point { color: Color, place: Place }
+
+// Points are added between two slices until their colors are about this close.
+const point_spacing = 2
+
+// The color jumps, as it does at a frame or between two bands, where it changes by more than this
+// many times the bar's usual step, plus a little for noise.
+const jump_factor = 4
+const jump_noise = 12
+
+pub fn is_upright(bar: Rect) -> Bool { bar.height >= bar.width }
+
+// Returns the coordinate of the bar's first slice, and how many slices it has.
+pub fn extent(bar: Rect) -> (Size, Size) {
+  if is_upright(bar) { (bar.y, bar.height) } else { (bar.x, bar.width) }
+}
+
+// Returns the color of each slice, in the picture's order. One that's transparent, or that shows a
+// frame, a margin or a tick mark, has none.
+pub fn slice_colors(picture: Picture, bar: Rect, options: Options) -> List<Color?> {
+  (_, length) = extent(bar)
+  slices = List.filled_by(length, slice => median_color(picture, bar, slice))
+  is_thin = find_thin_stripes(slices, options.widest_stroke)
+  List.filled_by(length, at => if is_line(slices, is_thin, at, options) {
+    none
+  } else {
+    slices[at]
+  })
+}
+
+// The median passes over noise, the frame's sides and short tick marks.
+fn median_color(picture: Picture, bar: Rect, slice: Int) -> Color? {
+  var reds = List<u8>(), greens = List<u8>(), blues = List<u8>()
+  for across in 0..min(bar.width, bar.height) {
+    (x, y) = if is_upright(bar) { (across, slice) } else { (slice, across) }
+    index = picture.index(bar.x + x, bar.y + y)
+    if not picture.is_opaque(index) { continue }
+    color = picture.color(index)
+    reds.push(color.red)
+    greens.push(color.green)
+    blues.push(color.blue)
+  }
+
+  if reds.is_empty() { return none }
+  middle = reds.size / 2
+  rgb(reds.sorted()[middle], greens.sorted()[middle], blues.sorted()[middle])
+}
+
+// Returns the largest change of color from one slice to the next that's still part of a gradient.
+fn largest_smooth_step(slices: [Color?]) -> Int {
+  colors = slices.filter_map(slice => slice)
+  if colors.size < 2 { return jump_noise }
+  steps = List.filled_by(colors.size - 1, i => colors[i].squared_distance(colors[i + 1]))
+  jump_factor * steps.sorted()[steps.size / 2].isqrt() + jump_noise
+}
+
+// Cuts the bar at each jump, and says of each slice whether its piece is as thin as a stroke.
+fn find_thin_stripes(slices: [Color?], widest_stroke: Int) -> List<Bool> {
+  smooth_step = largest_smooth_step(slices)
+  var is_thin = List<Bool>()
+  for at, slice in slices {
+    continues = at + 1 < slices.size
+      and slice is some(color)
+      and slices[at + 1] is some(next)
+      and color.is_near(next, smooth_step)
+
+    if not continues {
+      is_thin.grow_to(at + 1, at + 1 - is_thin.size <= widest_stroke)
+    }
+  }
+
+  is_thin
+}
+
+// Whether a slice is in a thin stripe that ink has left on the bar. Any other stripe is the bar's.
+fn is_line(slices: [Color?], is_thin: [Bool], at: Int, options: Options) -> Bool {
+  color = slices[at] else return false
+  if not is_thin[at] { return false }
+
+  // A margin and a frame are two stripes side by side.
+  reach = 2 * options.widest_stroke
+  sides = [-1, 1].filter_map(step => nearest_thick_color(slices, is_thin, at, step, reach))
+  if sides is [before, after] and color.is_blend(before, after, options.tolerance) { return false }
+  sides.any(side => color.is_inked(side, options.tolerance))
+}
+
+fn nearest_thick_color(
+  slices: [Color?],
+  is_thin: [Bool],
+  from: Int,
+  step: Int,
+  reach: Int,
+) -> Color? {
+  for distance in 1..=reach {
+    at = from + step * distance
+    if not try is_thin.get(at) { return slices[at] }
+  }
+
+  none
+}
+
+// Returns the path through these slices, which begin at the bar's low end. It fills in a gradient,
+// but not a jump, since the colors on the way from one band to the next stand for nothing.
+pub fn path(slices: [Color?], tolerance: Int) -> List<Point> {
+  smooth_step = largest_smooth_step(slices)
+  var points = List<Point>()
+  for at, slice in slices {
+    color = slice else continue
+    point = Point { color, place: Place(at * places_per_pixel) }
+    if points.last() is some(previous) {
+      pixels = (Int(point.place) - previous.place) / places_per_pixel
+      if color.is_near(previous.color, smooth_step * pixels) {
+        points.append(points_between(previous, point))
+      }
+    }
+
+    points.push(point)
+  }
+
+  if points.all(point => point.color.is_near(points[0].color, tolerance)) { fail Problem.flat_bar }
+  points
+}
+
+fn points_between(from: Point, to: Point) -> List<Point> {
+  places = Int(to.place) - from.place
+  steps = min(from.color.squared_distance(to.color).isqrt().ceil_div(point_spacing), places)
+  var points = List<Point>()
+  for step in 1..steps {
+    points.push(Point {
+      color: from.color.toward(to.color, step, steps),
+      place: Place(from.place + places * step / steps),
+    })
+  }
+
+  points
+}

@@ -1,0 +1,71 @@
+import ./charts { Canvas, ColorMap, rect }
+import ./color { black, white }
+
+const bar = Rect { x: 4, y: 4, width: 8, height: 60 }
+
+fn framed_bar(map: ColorMap) -> Canvas {
+  var canvas = Canvas(16, 68, white)
+  canvas.fill(rect(3, 3, 10, 62), black)
+  canvas.draw_bar(bar, map)
+  canvas
+}
+
+fn slices_of(canvas: Canvas, area: Rect) -> List<Color?> {
+  slice_colors(canvas.picture(), area, Options {})
+}
+
+test "each slice has the bar's color, despite short tick marks" {
+  map = each(ColorMap.all)
+  var canvas = framed_bar(map)
+  canvas.fill(rect(9, 20, 3, 1), black)
+  for y, slice in slices_of(canvas, bar) { expect slice == map.color(1.0 - F64(y) / 59.0) }
+}
+
+test "a level bar is sliced from left to right" {
+  var canvas = Canvas(40, 3, white)
+  canvas.plot(rect(0, 0, 40, 3), :jet, (x, _) => F64(x) / 39.0)
+  slices = slices_of(canvas, rect(0, 0, 40, 3))
+  expect slices.size == 40
+  for x, slice in slices { expect slice == ColorMap.jet.color(F64(x) / 39.0) }
+}
+
+test "the frame and margin that a loose rectangle takes in are left out" {
+  canvas = framed_bar(each(ColorMap.jet, :blue_white_red, :six_bands))
+  margin: List<Color?> = [none, none, none]
+  expect slices_of(canvas, rect(2, 1, 12, 66)) == margin + slices_of(canvas, bar) + margin
+}
+
+test "a line right across the bar is left out, and a thin stripe of another hue is kept" {
+  var canvas = framed_bar(:jet)
+  canvas.fill(rect(4, 24, 8, 2), black, each(1.0, 0.5))
+  canvas.fill(rect(4, 44, 8, 1), rgb(255, 0, 255))
+  slices = slices_of(canvas, bar)
+  expect slices[20] is none and slices[21] is none
+  expect slices.count(slice => slice is none) == 2
+  expect slices[40] == rgb(255, 0, 255)
+}
+
+test "a transparent slice has no color" {
+  var canvas = framed_bar(:jet)
+  canvas.set_alpha(rect(4, 4, 8, 1), 0)
+  expect slices_of(canvas, bar)[0] is none
+}
+
+test "the path fills in a gradient" {
+  points = path(slices_of(framed_bar(:jet), bar), 12)
+  expect points[0].place == 0 and points[points.size - 1].place == 59 * places_per_pixel
+  for i in 1..points.size {
+    expect points[i].place > points[i - 1].place
+    expect points[i].color.is_near(points[i - 1].color, 4)
+  }
+}
+
+test "the path doesn't fill in the jump between two bands" {
+  points = path(slices_of(framed_bar(:six_bands), bar), 12)
+  expect Set.of(points.map(point => point.color)).size == 6
+}
+
+test "a bar of one color, or of none, is refused" {
+  expect path([white, rgb(250, 250, 250), white], 12) fails :flat_bar
+  expect path([none, none], 12) fails :flat_bar
+}
