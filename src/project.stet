@@ -1,0 +1,102 @@
+// Projects a color onto the bar's path, to find where on the bar it comes from.
+
+import ./color { Color }
+import ./options { Tolerance }
+import ./scale { Place }
+import ./trace { Point }
+
+// The first and last of some places.
+pub data Span { low: Place, high: Place }
+
+pub type Match =
+  | nowhere
+  | at(Place)
+  // The bar keeps this color all through a wide span.
+  | band(Span)
+  // The bar has this color at both ends of a wide span, and others in between.
+  | scattered(Span)
+
+// Points tie for nearest if rounding each channel the other way could have changed their order.
+const tie_margin = 3
+
+// A point this close to a color always rivals the nearest one.
+const min_rival_distance = 3
+
+// Whether the path has exactly this color at two places that are more than `separation` apart.
+pub spec fn is_repeated(path: [Point], color: Color, separation: Int) -> Bool {
+  any a in path {
+    any b in path {
+      a.color == color and b.color == color and b.place - a.place > separation
+    }
+  }
+}
+
+// `tolerance` is a distance between colors, and `separation` is one between places.
+pub fn locate(path: [Point], color: Color, tolerance: Tolerance, separation: Int) -> Match {
+  claim if is_repeated(path, color, separation) { result is :band(_) | :scattered(_) }
+
+  // A color is matched if the bar has one like it, and only then.
+  claim (result is :nowhere) == every point in path { not point.color.is_near(color, tolerance) }
+
+  // No answer leaves out a place where the bar has the color.
+  claim every point in path {
+    if point.color == color {
+      match result {
+        :nowhere => false
+        :at(place) => 2 * (Int(place) - point.place).abs() <= separation + 1
+        :band(span) | :scattered(span) => span.low <= point.place <= span.high
+      }
+    }
+  }
+
+  nearest = least_squared_distance(path, color)
+  if nearest > tolerance * tolerance { return :nowhere }
+
+  // A pixel that noise has moved off the path could have come from twice as far away, so another
+  // stretch of the path counts against it even if that isn't quite the nearest.
+  rival_limit = 4 * nearest + min_rival_distance * min_rival_distance
+  rivals = span_within(path, color, rival_limit)
+  if rivals.is_wider(separation) and strays(path, rivals, color, 4 * rival_limit) {
+    return :scattered(rivals)
+  }
+
+  ties = span_within(path, color, nearest + tie_margin)
+  if ties.is_wider(separation) { :band(ties) } else { :at(ties.middle()) }
+}
+
+pub fn Span.middle(self) -> Place { Place((Int(@low) + @high) / 2) }
+
+fn Span.is_wider(self, places: Int) -> Bool { Int(@high) - @low > places }
+
+fn least_squared_distance(path: [Point], color: Color) -> Int {
+  claim every point in path { result <= point.color.squared_distance(color) }
+  claim path.is_empty() or any point in path { result == point.color.squared_distance(color) }
+  claim if path.is_empty() { result == Int.max_value() }
+
+  var least = Int.max_value()
+  for point in path { least = min(least, point.color.squared_distance(color)) }
+  least
+}
+
+// Spans the points whose squared distance from the color is at most `limit`. There has to be one.
+fn span_within(path: [Point], color: Color, limit: Int) -> Span {
+  claim every point in path {
+    if point.color.squared_distance(color) <= limit { result.low <= point.place <= result.high }
+  }
+
+  var low = Place.max_value(), high: Place = 0
+  for point in path {
+    if point.color.squared_distance(color) <= limit {
+      (low, high) = (min(low, point.place), max(high, point.place))
+    }
+  }
+
+  Span { low, high }
+}
+
+// Whether the path's squared distance from the color is over `limit` anywhere in the span.
+fn strays(path: [Point], span: Span, color: Color, limit: Int) -> Bool {
+  path.any(
+    point => span.low < point.place < span.high and point.color.squared_distance(color) > limit
+  )
+}
