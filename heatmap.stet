@@ -2,3 +2,87 @@
 // doesn't depend on hue.
 
 pub module
+
+import ./src/bar { Bar }
+import ./src/options
+import ./src/picture { Picture }
+import ./src/problem
+import ./src/project { Match }
+import ./src/scale
+
+pub type Options = options.Options
+pub type Percent = options.Percent
+pub type Problem = problem.Problem
+pub type Rect = picture.Rect
+pub type Spacing = scale.Spacing
+pub type StrokeWidth = options.StrokeWidth
+pub type Tick = scale.Tick
+pub type Tolerance = options.Tolerance
+
+// The lowest and highest values that an ambiguous color could stand for.
+pub data Range { low: F64, high: F64 }
+
+// What one pixel stands for.
+pub type Cell = value(F64) | ambiguous(Range) | not_data
+
+// What was recovered from one picture.
+pub type Reading { width: Size, height: Size, bar: Bar, matches: List<Match> }
+  where matches.size == width * height
+
+// Reads a chart. `pixels` has a byte each of red, green, blue and alpha for every pixel, row by row
+// from the top, with no padding. `bar` is the color bar's rectangle, with its frame or without, and
+// `ticks` has at least two of its labels, in any order.
+export fn Reading.new(
+  pixels: [u8],
+  width: Size,
+  height: Size,
+  bar: Rect,
+  ticks: [Tick],
+  options: Options,
+) -> Reading fails Problem {
+  // A color that's at widely separated places on the bar never gets a single value.
+  claim if succeeds {
+    every index, found in result.matches {
+      if result.bar.repeats(Picture(pixels, width, height).color(index)) { found is not :at(_) }
+    }
+  }
+
+  chart = Picture(pixels, width, height)
+  traced = Bar(chart, bar, ticks, options)
+  Reading { width, height, bar: traced, matches: traced.locate_pixels(chart) }
+}
+
+// Returns what the pixel at x and y stands for, or none if that's outside the picture.
+export fn Reading.cell(self, x: Int, y: Int) -> Cell? {
+  if 0 <= x < @width and 0 <= y < @height { @cell_at(y * @width + x) } else { none }
+}
+
+// Fills a grid that has a number for every pixel, row by row from the top. A pixel that's ambiguous
+// or isn't data gets NaN.
+export fn Reading.fill_values(self, edit grid: [F64]) fails Problem {
+  claim fails == (grid.size != @matches.size)
+  claim if fails { identical(grid, old grid) }
+  claim if succeeds {
+    every index, number in grid {
+      if @cell_at(index) is :value(value) { identical(number, value) } else { number.is_nan() }
+    }
+  }
+
+  if grid.size != @matches.size { fail :wrong_grid_size }
+  for index in 0..grid.size {
+    grid[index] = if @cell_at(index) is :value(value) { value } else { F64.nan() }
+  }
+}
+
+fn Reading.cell_at(self, index: Int) -> Cell {
+  claim (result is :value(_)) == (@matches[index] is :at(_))
+  claim (result is :not_data) == (@matches[index] is :nowhere)
+
+  values = @bar.scale.values
+  match @matches[index] {
+    :nowhere => :not_data
+    :at(place) => :value(values[place])
+    :band(span) | :scattered(span) =>
+      :ambiguous(Range { low: values[span.low], high: values[span.high] })
+  }
+}

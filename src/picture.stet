@@ -1,6 +1,7 @@
 // A picture that's borrowed from the caller.
 
 import ./color { Color, rgb }
+import ./problem { Problem }
 
 // A rectangle of pixels. Its x and y are those of its top left pixel, and count from 0.
 pub data Rect { x: Size, y: Size, width: Size, height: Size }
@@ -10,6 +11,11 @@ pub fn Rect.has(self, x: Int, y: Int) -> Bool { @x <= x < @x + @width and @y <= 
 // The bytes are red, green, blue and alpha for each pixel, row by row from the top. A pixel's index
 // counts in the same order.
 pub data Picture { bytes: [u8], width: Size, height: Size } where bytes.size == 4 * (width * height)
+
+pub fn Picture.new(bytes: [u8], width: Size, height: Size) -> Picture {
+  if i128(bytes.size) != 4 * (i128(width) * i128(height)) { fail Problem.wrong_pixel_count }
+  Picture { bytes, width, height }
+}
 
 pub fn Picture.size(self) -> Size { @bytes.size / 4 }
 

@@ -1,0 +1,66 @@
+// A color bar that's been traced and labeled, and so can say what a color stands for.
+
+import ./color { Color }
+import ./options { Options, Tolerance }
+import ./picture { Picture, Rect }
+import ./problem { Problem }
+import ./project { Match }
+import ./scale { Scale, Tick }
+import ./trace { Point }
+
+pub data Bar {
+  rect: Rect,
+  scale: Scale,
+  // The color of each line of pixels across the bar, in the picture's order.
+  slices: List<Color?>,
+  path: List<Point>,
+  tolerance: Tolerance,
+  // Places that are further apart than this are widely separated.
+  separation: Int,
+}
+
+pub fn Bar.new(picture: Picture, rect: Rect, ticks: [Tick], options: Options) -> Bar {
+  if not picture.encloses(rect) { fail Problem.bar_outside_picture }
+  (start, length) = trace.extent(rect)
+  if length < 2 { fail Problem.flat_bar }
+
+  bar_scale = Scale(ticks, options.spacing, start, length)
+  slices = trace.slice_colors(picture, rect, options)
+  from_low_end = if bar_scale.is_reversed { slices.reversed() } else { slices }
+  path = trace.path(from_low_end, options.tolerance)
+  places = Int(path[path.size - 1].place) - path[0].place
+  separation = places * options.separation / 100
+  Bar { rect, scale: bar_scale, slices, path, tolerance: options.tolerance, separation }
+}
+
+// Whether the bar has exactly this color at widely separated places.
+pub spec fn Bar.repeats(self, color: Color) -> Bool {
+  project.is_repeated(@path, color, @separation)
+}
+
+pub fn Bar.locate(self, color: Color) -> Match {
+  project.locate(@path, color, @tolerance, @separation)
+}
+
+// Locates every pixel's color. A pixel that isn't opaque has no definite color, so it's nowhere.
+pub fn Bar.locate_pixels(self, picture: Picture) -> List<Match> {
+  claim result.size == picture.size()
+  claim every index, found in result {
+    found == if picture.is_opaque(index) { @locate(picture.color(index)) } else { :nowhere }
+  }
+
+  // A chart has far fewer colors than pixels.
+  var known = Map<Color, Match>(), matches = List<Match>()
+  for index in 0..picture.size() {
+    invariant every color, found in known { found == @locate(color) }
+
+    color = picture.color(index)
+    if picture.is_opaque(index) {
+      matches.push(known.get_or_insert_by(color, () => @locate(color)))
+    } else {
+      matches.push(:nowhere)
+    }
+  }
+
+  matches
+}

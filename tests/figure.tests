@@ -1,0 +1,41 @@
+// The figure that most tests begin with: a plot, and an upright bar that runs from 0 to 100.
+
+import ../heatmap { Cell, Options, Reading, Rect, Tick }
+import ../src/charts { Canvas, ColorMap, rect }
+import ../src/color { Color, black, white }
+
+pub const plot = Rect { x: 10, y: 20, width: 80, height: 72 }
+pub const bar = Rect { x: 100, y: 10, width: 8, height: 101 }
+
+pub const ticks: List<Tick> = [
+  Tick { position: 90.0, value: 20.0 },
+  Tick { position: 30.0, value: 80.0 },
+]
+
+// `share` is given each pixel's x and y within the plot, and returns a number from 0 to 1.
+pub fn draw(map: ColorMap, share: fn(Int, Int) -> F64, page: Color = white) -> Canvas {
+  var canvas = Canvas(130, 120, page)
+  for area in [plot, bar] {
+    canvas.fill(rect(area.x - 1, area.y - 1, area.width + 2, area.height + 2), black)
+  }
+
+  canvas.plot(plot, map, share)
+  canvas.draw_bar(bar, map)
+  canvas
+}
+
+// Rises from 0 at the plot's top left corner to 1 at the opposite one.
+pub fn slope(x: Int, y: Int) -> F64 { F64(x + y) / F64(plot.width + plot.height - 2) }
+
+pub fn read(canvas: Canvas, options: Options = Options {}) -> Reading {
+  Reading(canvas.bytes, canvas.width, canvas.height, bar, ticks, options)
+}
+
+pub fn plot_cell(reading: Reading, x: Int, y: Int) -> Cell {
+  reading.cell(plot.x + x, plot.y + y) else panic("the plot is inside the picture")
+}
+
+// Whether the cell has the value for this share, to within the half that's half a pixel of the bar.
+pub fn shows(cell: Cell, share: F64) -> Bool {
+  cell is :value(value) and (value - 100.0 * share).abs() <= 0.5
+}

@@ -1,0 +1,89 @@
+import ../heatmap { Options, Reading, Tick }
+import ../src/charts { Canvas, ColorMap, rect }
+import ../src/color { white }
+import ./figure { bar, draw, plot, plot_cell, read, shows, slope, ticks }
+
+test "every pixel of a smooth plot gets its value" {
+  reading = read(draw(each(ColorMap.jet, :hot, :blue_white_red, :grays), slope))
+  for y in 0..plot.height {
+    for x in 0..plot.width { expect shows(plot_cell(reading, x, y), slope(x, y)) }
+  }
+}
+
+test "a level bar is read in either direction, and on a logarithmic scale" {
+  (left, right) = each((1.0, 10_000.0), (10_000.0, 1.0))
+  var canvas = Canvas(101, 30, white)
+  canvas.plot(rect(0, 0, 101, 15), :jet, (_, _) => 0.25)
+  canvas.plot(rect(0, 24, 101, 6), :jet, (x, _) => F64(x) / 100.0)
+  ends = [Tick { position: 0.0, value: left }, Tick { position: 100.0, value: right }]
+  options = Options { spacing: :logarithmic }
+  reading = Reading(canvas.bytes, 101, 30, rect(0, 24, 101, 6), ends, options)
+  expected = if left < right { 10.0 } else { 1000.0 }
+  expect reading.cell(50, 5) is some(:value(value)) and (value / expected - 1.0).abs() < 0.01
+}
+
+test "the color at both ends of a cyclic bar is ambiguous, and the others have values" {
+  reading = read(draw(:hue_circle, slope))
+  expect plot_cell(reading, 0, 0) is :ambiguous(range) and range.low < 0.5 and range.high > 99.5
+  expect plot_cell(reading, 79, 71) is :ambiguous(_)
+  expect shows(plot_cell(reading, 40, 40), slope(40, 40))
+}
+
+test "a wide band has a range and no value" {
+  reading = read(draw(:six_bands, (_, _) => 0.25))
+  expect plot_cell(reading, 9, 9) is :ambiguous(range)
+    and range.low.is_near(17.0, 1e-9)
+    and range.high.is_near(33.0, 1e-9)
+}
+
+test "the page, the frame and pixels that aren't opaque aren't data" {
+  var canvas = draw(:jet, slope)
+  canvas.set_alpha(rect(30, 30, 10, 10), each(0, 254))
+  reading = read(canvas)
+  for (x, y) in [(0, 0), (9, 30), (35, 35)] { expect reading.cell(x, y) == :not_data }
+}
+
+test "there's no cell outside the picture" {
+  reading = read(draw(:jet, slope))
+  for (x, y) in [(-1, 1), (130, 0), (0, -1), (0, 120)] { expect reading.cell(x, y) is none }
+}
+
+test "the grid has each cell's value, or else NaN" {
+  reading = read(draw(:hue_circle, slope))
+  var grid = List.filled(130 * 120, 7.0)
+  reading.fill_values(edit grid)
+  for index, number in grid {
+    match reading.cell(index % 130, index / 130) {
+      some(:value(value)) => expect number == value
+      else => expect number.is_nan()
+    }
+  }
+}
+
+test "a grid of the wrong size is refused and left alone" {
+  var grid = [7.0, 7.0]
+  expect read(draw(:jet, slope)).fill_values(edit grid) fails :wrong_grid_size
+  expect grid == [7.0, 7.0]
+}
+
+test "a wrong size or a wrong rectangle is refused" {
+  bytes = draw(:jet, slope).bytes
+  expect Reading(
+    bytes,
+    130,
+    each(0, 119, 121, 1 << 56),
+    bar,
+    ticks,
+    Options {},
+  ) fails :wrong_pixel_count
+  expect Reading(
+    bytes,
+    130,
+    120,
+    rect(125, 10, 8, 101),
+    ticks,
+    Options {},
+  ) fails :bar_outside_picture
+  expect Reading(bytes, 130, 120, rect(120, 10, each(0, 8), 101), ticks, Options {}) fails :flat_bar
+  expect Reading([], 0, 0, rect(0, 0, 0, 0), ticks, Options {}) fails :flat_bar
+}
