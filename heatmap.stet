@@ -4,7 +4,9 @@
 pub module
 
 import ./src/bar { Bar }
+import ./src/color { Color }
 import ./src/options
+import ./src/paint
 import ./src/picture { Picture }
 import ./src/problem
 import ./src/project { Match }
@@ -43,7 +45,7 @@ export fn Reading.new(
   // A color that's at widely separated places on the bar never gets a single value.
   claim if succeeds {
     every index, found in result.matches {
-      if result.bar.repeats(Picture(pixels, width, height).color(index)) { found is not :at(_) }
+      if result.bar.repeats(picture.color_at(pixels, index)) { found is not :at(_) }
     }
   }
 
@@ -71,6 +73,58 @@ export fn Reading.fill_values(self, edit grid: [F64]) fails Problem {
   if grid.size != @matches.size { fail :wrong_grid_size }
   for index in 0..grid.size {
     grid[index] = if @cell_at(index) is :value(value) { value } else { F64.nan() }
+  }
+}
+
+// Repaints the picture that was read, bar included, from navy for the lowest value to pale yellow
+// for the highest. A wide band gets the shade of its middle, and any other ambiguous color becomes
+// a black and white checker. Alpha is never changed.
+export fn Reading.repaint(self, edit pixels: [u8]) fails Problem {
+  claim fails == (pixels.size != 4 * @matches.size)
+  claim if fails { pixels == old pixels }
+
+  // What isn't data stays byte for byte as it was.
+  claim if succeeds {
+    every at, byte in pixels {
+      if at % 4 == 3 or @matches[at / 4] is :nowhere { byte == (old pixels)[at] }
+    }
+  }
+
+  // A pixel that has a value gets the shade of its place on the bar.
+  claim if succeeds {
+    every index, found in @matches {
+      if found is :at(place) and place <= @bar.scale.last {
+        picture.color_at(pixels, index) == paint.shade(place, @bar.scale.last)
+      }
+    }
+  }
+
+  // A higher value is never painted darker, in any channel.
+  claim if succeeds {
+    every a in 0..@matches.size {
+      every b in 0..@matches.size {
+        if @cell_at(a) returns :value(high) and @cell_at(b) returns :value(low) and high > low {
+          paint.is_no_darker(picture.color_at(pixels, a), picture.color_at(pixels, b))
+        }
+      }
+    }
+  }
+
+  if pixels.size != 4 * @matches.size { fail :wrong_pixel_count }
+  for index in 0..@matches.size {
+    new = @new_color(index) else continue
+    pixels[4 * index] = new.red
+    pixels[4 * index + 1] = new.green
+    pixels[4 * index + 2] = new.blue
+  }
+}
+
+fn Reading.new_color(self, index: Size) -> Color? {
+  match @matches[index] {
+    :nowhere => none
+    :at(place) => paint.shade(place, @bar.scale.last)
+    :band(span) => paint.shade(span.middle(), @bar.scale.last)
+    :scattered(_) => paint.checker(index % @width, index / @width)
   }
 }
 

@@ -27,8 +27,10 @@ pub fn Picture.encloses(self, rect: Rect) -> Bool {
 
 pub fn Picture.index(self, x: Int, y: Int) -> Int { y * @width + x }
 
-pub fn Picture.color(self, index: Int) -> Color {
-  rgb(@bytes[4 * index], @bytes[4 * index + 1], @bytes[4 * index + 2])
-}
+pub fn Picture.color(self, index: Int) -> Color { color_at(@bytes, index) }
 
 pub fn Picture.is_opaque(self, index: Int) -> Bool { @bytes[4 * index + 3] == 255 }
+
+pub fn color_at(bytes: [u8], index: Int) -> Color {
+  rgb(bytes[4 * index], bytes[4 * index + 1], bytes[4 * index + 2])
+}

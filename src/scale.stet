@@ -21,11 +21,12 @@ pub const places_per_pixel = 16
 const tick_margin = 8.0
 
 pub type Scale {
-  // The value at each place.
+  pub readonly last: Place,
+  // The value at each place from 0 to the last.
   pub readonly values: List<F64>,
   // Whether the values fall as the picture's coordinate grows, as on most upright bars.
   pub readonly is_reversed: Bool,
-}
+} where last > 0 and values.size == Int(last) + 1
   claim every a in 0..@values.size {
     every b in a..@values.size { @values[a] <= @values[b] }
   }
@@ -44,8 +45,9 @@ pub fn Scale.new(ticks: [Tick], spacing: Spacing, start: Size, length: Size) -> 
     if a.position == b.position or not keeps_direction { fail Problem.ticks_out_of_order }
   }
 
+  last_place = Place((length - 1) * places_per_pixel)
   var values = List<F64>()
-  for place in 0..(length - 1) * places_per_pixel + 1 {
+  for place in 0..Int(last_place) + 1 {
     invariant every a in 0..values.size {
       every b in a..values.size { values[a] <= values[b] }
     }
@@ -58,7 +60,7 @@ pub fn Scale.new(ticks: [Tick], spacing: Spacing, start: Size, length: Size) -> 
     values.push(if values.last() is some(previous) and previous > value { previous } else { value })
   }
 
-  Scale { values, is_reversed }
+  Scale { last: last_place, values, is_reversed }
 }
 
 fn check_ticks(ticks: [Tick], spacing: Spacing, first: F64, last: F64) {
