@@ -1,0 +1,18 @@
+#!/bin/sh
+# Builds the crate, runs the Rust caller's tests, and then runs the caller as README.md does.
+set -eu
+
+stet build --lib rust heatmap.stet -o dist/rust
+cargo test --release --offline --quiet --manifest-path hosts/rust/Cargo.toml
+
+work=$(mktemp -d)
+trap 'rm -r "$work"' EXIT
+viewer=hosts/rust/target/release/viewer
+cargo build --release --offline --quiet --manifest-path hosts/rust/Cargo.toml
+$viewer sample "$work/chart.ppm"
+$viewer linear "$work/chart.ppm" "$work/repainted.ppm" "$work/values.csv" 400,20,20,281 300=0 20=100
+
+# The page has no value, and the bar's middle is 50. One level of color there is worth 0.1.
+test "$(awk -F, 'NR == 161 { printf "%s,%.1f", $1, $411 }' "$work/values.csv")" = ",50.0"
+test "$(wc -c <"$work/chart.ppm")" = "$(wc -c <"$work/repainted.ppm")"
+test "$(cksum <"$work/chart.ppm")" != "$(cksum <"$work/repainted.ppm")"
