@@ -5,6 +5,7 @@ pub module
 
 import ./src/bar { Bar }
 import ./src/color { Color }
+import ./src/judge
 import ./src/options
 import ./src/paint
 import ./src/picture { Picture }
@@ -27,7 +28,7 @@ pub data Range { low: F64, high: F64 }
 // What one pixel stands for.
 pub type Cell = value(F64) | ambiguous(Range) | not_data
 
-// What was recovered from one picture.
+// What was recovered from one picture. A pixel that isn't data matches nowhere.
 pub type Reading { width: Size, height: Size, bar: Bar, matches: List<Match> }
   where matches.size == width * height
 
@@ -51,7 +52,13 @@ export fn Reading.new(
 
   chart = Picture(pixels, width, height)
   traced = Bar(chart, bar, ticks, options)
-  Reading { width, height, bar: traced, matches: traced.locate_pixels(chart) }
+  var matches = traced.locate_pixels(chart)
+  is_data = judge.find_data(chart, traced, matches, options)
+  for index, edit found in matches {
+    if not is_data[index] { found = :nowhere }
+  }
+
+  Reading { width, height, bar: traced, matches }
 }
 
 // Returns what the pixel at x and y stands for, or none if that's outside the picture.

@@ -42,6 +42,26 @@ pub fn Bar.locate(self, color: Color) -> Match {
   project.locate(@path, color, @tolerance, @separation)
 }
 
+// Returns the indexes of the pixels that show the bar itself, and not its frame or a tick mark.
+pub fn Bar.own_pixels(self, picture: Picture) -> List<Int> {
+  colored_slices = @slices.count(slice => slice is not none)
+  var own = List<Int>()
+  for across in 0..trace.thickness(@rect) {
+    var lane = List<Int>()
+    for slice, color in @slices {
+      index = trace.pixel_index(picture, @rect, slice, across)
+      if color is some(expected) and picture.color(index).is_near(expected, @tolerance) {
+        lane.push(index)
+      }
+    }
+
+    // A margin or a side of the frame only matches where the bar passes through its color.
+    if 2 * lane.size > colored_slices { own.append(lane) }
+  }
+
+  own
+}
+
 // Locates every pixel's color. A pixel that isn't opaque has no definite color, so it's nowhere.
 pub fn Bar.locate_pixels(self, picture: Picture) -> List<Match> {
   claim result.size == picture.size()

@@ -3,7 +3,7 @@ import ./scale { Spacing }
 // A distance between two colors, in a straight line through red, green and blue of 0 to 255.
 pub type Tolerance = Int where 0 <= it <= 255
 pub type Percent = Int where 0 <= it <= 100
-pub type StrokeWidth = Int where 2 <= it <= 255
+pub type StrokeWidth = Int where 2 <= it <= 100
 
 pub data Options {
   spacing: Spacing = :linear,

@@ -18,11 +18,18 @@ const point_spacing = 2
 const jump_factor = 4
 const jump_noise = 12
 
-pub fn is_upright(bar: Rect) -> Bool { bar.height >= bar.width }
+fn is_upright(bar: Rect) -> Bool { bar.height >= bar.width }
 
 // Returns the coordinate of the bar's first slice, and how many slices it has.
 pub fn extent(bar: Rect) -> (Size, Size) {
   if is_upright(bar) { (bar.y, bar.height) } else { (bar.x, bar.width) }
+}
+
+pub fn thickness(bar: Rect) -> Size { min(bar.width, bar.height) }
+
+pub fn pixel_index(picture: Picture, bar: Rect, slice: Int, across: Int) -> Int {
+  (x, y) = if is_upright(bar) { (across, slice) } else { (slice, across) }
+  picture.index(bar.x + x, bar.y + y)
 }
 
 // Returns the color of each slice, in the picture's order. One that's transparent, or that shows a
@@ -41,9 +48,8 @@ pub fn slice_colors(picture: Picture, bar: Rect, options: Options) -> List<Color
 // The median passes over noise, the frame's sides and short tick marks.
 fn median_color(picture: Picture, bar: Rect, slice: Int) -> Color? {
   var reds = List<u8>(), greens = List<u8>(), blues = List<u8>()
-  for across in 0..min(bar.width, bar.height) {
-    (x, y) = if is_upright(bar) { (across, slice) } else { (slice, across) }
-    index = picture.index(bar.x + x, bar.y + y)
+  for across in 0..thickness(bar) {
+    index = pixel_index(picture, bar, slice, across)
     if not picture.is_opaque(index) { continue }
     color = picture.color(index)
     reds.push(color.red)

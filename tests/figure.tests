@@ -39,3 +39,33 @@ pub fn plot_cell(reading: Reading, x: Int, y: Int) -> Cell {
 pub fn shows(cell: Cell, share: F64) -> Bool {
   cell is :value(value) and (value - 100.0 * share).abs() <= 0.5
 }
+
+pub fn cells_in(reading: Reading, area: Rect) -> List<Cell> {
+  List.filled_by(area.width * area.height, i => {
+    reading.cell(area.x + i % area.width, area.y + i / area.width) else panic("it's in the picture")
+  })
+}
+
+pub fn has_no_data(reading: Reading, area: Rect) -> Bool {
+  cells_in(reading, area).all(cell => cell is :not_data)
+}
+
+// Draws a letter O, and returns its strokes.
+pub fn draw_letter(
+  edit canvas: Canvas,
+  box: Rect,
+  stroke: Size,
+  color: Color,
+  opacity: F64 = 1.0,
+) -> List<Rect> {
+  (inner_width, inner_height) = (box.width - 2 * stroke, box.height - 2 * stroke)
+  strokes: List<Rect> = [
+    rect(box.x + stroke, box.y, inner_width, stroke),
+    rect(box.x + stroke, box.y + stroke + inner_height, inner_width, stroke),
+    rect(box.x, box.y + stroke, stroke, inner_height),
+    rect(box.x + stroke + inner_width, box.y + stroke, stroke, inner_height),
+  ]
+
+  for area in strokes { canvas.fill(area, color, opacity) }
+  strokes
+}

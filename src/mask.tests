@@ -1,0 +1,26 @@
+import random
+
+test "in_squares agrees with trying every square" (seed: u32) {
+  var rng = random.new(seed)
+  (width, height, side) = (rng.between(1, 9), rng.between(1, 9), rng.between(1, 4))
+  mask = List.filled_by(width * height, _ => rng.chance(0.85))
+
+  var expected = List.filled(mask.size, false)
+  for top in 0..=height - side {
+    for left in 0..=width - side {
+      square = List.filled_by(side * side, i => (top + i / side) * width + left + i % side)
+      if square.all(at => mask[at]) {
+        for at in square { expected[at] = true }
+      }
+    }
+  }
+
+  expect in_squares(mask, width, u8(side)) == expected
+}
+
+test "a region doesn't cross a corner or wrap around a row's end" {
+  var mask = concat(["#.##", "#..#", "##.#", "..#."]).map(cell => cell == '#')
+  expect take_region(edit mask, 4, 0).sorted() == [0, 4, 8, 9]
+  expect take_region(edit mask, 4, 0) == []
+  expect take_region(edit mask, 4, 11).sorted() == [2, 3, 7, 11]
+}

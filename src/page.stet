@@ -1,0 +1,107 @@
+// Finds the page that a chart is drawn on, and the lettering there. Their colors may well be on the
+// bar, as white and black are on many.
+
+import ./bar { Bar }
+import ./color { Color }
+import ./mask
+import ./options { Options }
+import ./picture { Picture, Rect }
+import ./project { Match }
+
+// A letter is at most this many times as tall as its strokes are wide.
+const strokes_per_letter = 16
+
+// Each list has a flag for every pixel.
+pub data Page { is_blank: List<Bool>, is_lettering: List<Bool> }
+
+// A pixel is blank if it's transparent, or if it has the page's color and is joined to the bar's
+// surroundings or to the picture's edge. So a frame keeps white data apart from a white page.
+pub fn Page.new(picture: Picture, bar: Bar, matches: [Match], options: Options) -> Page {
+  around_bar = outline(picture, bar.rect, options.widest_stroke)
+  edge = outline(picture, Rect { x: 0, y: 0, width: picture.width, height: picture.height }, 0)
+  noise = options.tolerance / 2
+  color = page_color(picture, around_bar, bar, noise) else page_color(picture, edge, bar, noise)
+  has_page_color = List.filled_by(
+    picture.size(),
+    index => color is some(page) and picture.color(index).is_near(page, noise),
+  )
+
+  var is_blank = List.filled_by(picture.size(), index => not picture.is_opaque(index))
+  var unseen = copy has_page_color
+  for seed in around_bar + edge {
+    for index in mask.take_region(edit unseen, picture.width, seed) { is_blank[index] = true }
+  }
+
+  may_be_data = List.filled_by(
+    picture.size(),
+    index => matches[index] is not :nowhere and not has_page_color[index],
+  )
+  Page { is_lettering: find_lettering(picture, is_blank, may_be_data, options), is_blank }
+}
+
+// Returns the indexes of the pixels on the rectangle's edge, once it has grown by `margin`.
+fn outline(picture: Picture, rect: Rect, margin: Int) -> List<Int> {
+  (left, right) = (rect.x - margin, rect.x + rect.width - 1 + margin)
+  (top, bottom) = (rect.y - margin, rect.y + rect.height - 1 + margin)
+  var points = List<(Int, Int)>()
+  for x in left..=right { points.extend([(x, top), (x, bottom)]) }
+  for y in top + 1..bottom { points.extend([(left, y), (right, y)]) }
+  points.filter(((x, y)) => picture.has(x, y)).map(((x, y)) => picture.index(x, y))
+}
+
+// Returns the color that most of these pixels have, unless it's one of the bar's hues. Then the
+// pixels are more likely to be data, as when a screenshot is cropped to the plot.
+fn page_color(picture: Picture, indexes: [Int], bar: Bar, noise: Int) -> Color? {
+  colors = indexes.filter(index => picture.is_opaque(index)).map(index => picture.color(index))
+  var counts = Map<Color, Int>()
+  for color in colors { counts.increment(color) }
+  commonest = (try counts.entry_list().max_by(entry => entry.value)).key
+  has_majority = 2 * colors.count(color => color.is_near(commonest, noise)) > indexes.size
+  if has_majority and (commonest.is_gray() or bar.locate(commonest) is :nowhere) {
+    commonest
+  } else {
+    none
+  }
+}
+
+// Flags the islands in the page that are letters, with the holes in them.
+fn find_lettering(
+  picture: Picture,
+  is_blank: [Bool],
+  may_be_data: [Bool],
+  options: Options,
+) -> List<Bool> {
+  is_broad = mask.in_squares(may_be_data, picture.width, u8(options.widest_stroke + 1))
+  var unseen = is_blank.map(flag => not flag), is_lettering = List.filled(is_blank.size, false)
+  for seed in 0..unseen.size {
+    if not unseen[seed] { continue }
+    island = mask.take_region(edit unseen, picture.width, seed)
+    if is_letter(picture, island, is_broad, options) {
+      for index in island { is_lettering[index] = true }
+    }
+  }
+
+  is_lettering
+}
+
+// An island may also be a whole plot, or a cell that gaps set apart from the others.
+fn is_letter(picture: Picture, island: [Int], is_broad: [Bool], options: Options) -> Bool {
+  (width, height) = extent(island, picture.width)
+  if min(width, height) > strokes_per_letter * options.widest_stroke { return false }
+  if not island.any(index => is_broad[index]) { return true }
+
+  // A bold gray letter is broad too, but it doesn't fill its box as a gray cell does.
+  is_gray = island.all(index => not is_broad[index] or picture.color(index).is_gray())
+  is_gray and 100 * island.size < 98 * width * height
+}
+
+// Returns the width and height of the box around some pixels.
+fn extent(indexes: [Int], picture_width: Size) -> (Int, Int) {
+  var left = Int.max_value(), right = 0, top = Int.max_value(), bottom = 0
+  for index in indexes {
+    (x, y) = (index % picture_width, index / picture_width)
+    (left, right, top, bottom) = (min(left, x), max(right, x), min(top, y), max(bottom, y))
+  }
+
+  (right - left + 1, bottom - top + 1)
+}

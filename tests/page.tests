@@ -1,0 +1,63 @@
+import ../heatmap { Options, Reading }
+import ../src/charts { Canvas, ColorMap, rect }
+import ../src/color { black, rgb, white }
+import ./figure { bar, cells_in, draw, draw_letter, has_no_data, plot, read, shows, slope, ticks }
+
+const below_plot = rect(0, 94, 98, 26)
+
+test "a white or black page isn't data, though the bar has its color" {
+  (map, page) = each((ColorMap.blue_white_red, white), (ColorMap.hot, white), (ColorMap.hot, black))
+  expect has_no_data(read(draw(map, slope, page)), below_plot)
+}
+
+test "white data inside the frame is still data" {
+  reading = read(draw(:blue_white_red, (_, _) => 0.5))
+  expect cells_in(reading, plot).all(cell => shows(cell, 0.5))
+}
+
+test "the page is found inside a window's border" {
+  var canvas = draw(:blue_white_red, slope)
+  _ = draw_letter(edit canvas, rect(0, 0, 130, 120), 2, rgb(40, 90, 40))
+  expect has_no_data(read(canvas), below_plot)
+}
+
+test "data that runs to the picture's edge isn't taken for the page" {
+  var canvas = Canvas(130, 120, ColorMap.jet.color(0.25))
+  canvas.draw_bar(bar, :jet)
+  expect cells_in(read(canvas), below_plot).all(cell => shows(cell, 0.25))
+}
+
+test "letters on the page aren't data, whatever their color, and nor are their holes" {
+  (color, stroke) = each((black, 1), (black, 6), (rgb(255, 0, 0), 3))
+  var canvas = draw(:hot, slope)
+  _ = draw_letter(edit canvas, rect(20, 96, 20, 22), stroke, color)
+  expect has_no_data(read(canvas), below_plot)
+}
+
+test "letters on a transparent page aren't data" {
+  var canvas = draw(:hot, slope)
+  canvas.set_alpha(below_plot, 0)
+  for area in draw_letter(edit canvas, rect(20, 96, 20, 22), 2, black) {
+    canvas.set_alpha(area, 255)
+  }
+
+  expect has_no_data(read(canvas), below_plot)
+}
+
+test "cells that stand apart on the page are data, even gray ones" {
+  map = each(ColorMap.jet, :grays)
+  var canvas = draw(map, slope)
+  cell = rect(20, 100, 6, 6)
+  canvas.plot(cell, map, (_, _) => 0.3)
+  expect cells_in(read(canvas), cell).all(found => shows(found, 0.3))
+}
+
+test "in a loose rectangle, the bar is data and its frame and margin aren't" {
+  canvas = draw(:blue_white_red, slope)
+  reading = Reading(canvas.bytes, 130, 120, rect(97, 7, 14, 107), ticks, Options {})
+  for y in 0..101 {
+    expect cells_in(reading, rect(100, 10 + y, 8, 1)).all(cell => shows(cell, 1.0 - F64(y) / 100.0))
+  }
+
+  expect has_no_data(reading, rect(97, 7, 14, 3)) and has_no_data(reading, rect(97, 7, 3, 107))
+}
