@@ -35,6 +35,22 @@ pub fn in_squares(mask: [Bool], width: Size, side: u8) -> List<Bool> {
   sides.map(reach => reach > 0)
 }
 
+// Flags the pixels that are flagged or touch one that is, even by a corner.
+pub fn grown(mask: [Bool], width: Size) -> List<Bool> {
+  var wider = copy mask
+  for row in 0..mask.size by width {
+    for at in row + 1..row + width {
+      wider[at] |= mask[at - 1]
+      wider[at - 1] |= mask[at]
+    }
+  }
+
+  List.filled_by(
+    mask.size,
+    at => wider[at] or wider.get(at - width) == true or wider.get(at + width) == true,
+  )
+}
+
 // Clears the flagged pixels that are joined to `seed` side by side, and returns their indexes.
 pub fn take_region(edit mask: [Bool], width: Size, seed: Int) -> List<Int> {
   var region = List<Int>(), done = 0

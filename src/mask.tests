@@ -18,8 +18,14 @@ test "in_squares agrees with trying every square" (seed: u32) {
   expect in_squares(mask, width, u8(side)) == expected
 }
 
+fn mask_of(rows: Str) -> List<Bool> { rows.replace(" ", "").bytes.map(cell => cell == '#') }
+
+test "a mask grows by one pixel, without wrapping around a row's end" {
+  expect grown(mask_of(".... ...# .... ...."), 4) == mask_of("..## ..## ..## ....")
+}
+
 test "a region doesn't cross a corner or wrap around a row's end" {
-  var mask = concat(["#.##", "#..#", "##.#", "..#."]).map(cell => cell == '#')
+  var mask = mask_of("#.## #..# ##.# ..#.")
   expect take_region(edit mask, 4, 0).sorted() == [0, 4, 8, 9]
   expect take_region(edit mask, 4, 0) == []
   expect take_region(edit mask, 4, 11).sorted() == [2, 3, 7, 11]

@@ -14,3 +14,10 @@ pub data Options {
   // The thickest that text and lines are, in pixels. Raise it for a picture that's been enlarged.
   widest_stroke: StrokeWidth = 4,
 }
+
+// How far apart two colors may be and still look alike. Rounding alone needs some room, however
+// strict the caller is about what's on the bar.
+pub fn Options.noise(self) -> Int { max(@tolerance / 2, 6) }
+
+// How far a mark's color has to be from its surroundings to stand out from them.
+pub fn Options.contrast(self) -> Int { 3 * @noise() }

@@ -19,7 +19,7 @@ pub data Page { is_blank: List<Bool>, is_lettering: List<Bool> }
 pub fn Page.new(picture: Picture, bar: Bar, matches: [Match], options: Options) -> Page {
   around_bar = outline(picture, bar.rect, options.widest_stroke)
   edge = outline(picture, Rect { x: 0, y: 0, width: picture.width, height: picture.height }, 0)
-  noise = options.tolerance / 2
+  noise = options.noise()
   color = page_color(picture, around_bar, bar, noise) else page_color(picture, edge, bar, noise)
   has_page_color = List.filled_by(
     picture.size(),
@@ -46,7 +46,7 @@ fn outline(picture: Picture, rect: Rect, margin: Int) -> List<Int> {
   var points = List<(Int, Int)>()
   for x in left..=right { points.extend([(x, top), (x, bottom)]) }
   for y in top + 1..bottom { points.extend([(left, y), (right, y)]) }
-  points.filter(((x, y)) => picture.has(x, y)).map(((x, y)) => picture.index(x, y))
+  points.filter_map(((x, y)) => picture.find(x, y))
 }
 
 // Returns the color that most of these pixels have, unless it's one of the bar's hues. Then the

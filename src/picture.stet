@@ -19,13 +19,16 @@ pub fn Picture.new(bytes: [u8], width: Size, height: Size) -> Picture {
 
 pub fn Picture.size(self) -> Size { @bytes.size / 4 }
 
-pub fn Picture.has(self, x: Int, y: Int) -> Bool { 0 <= x < @width and 0 <= y < @height }
-
 pub fn Picture.encloses(self, rect: Rect) -> Bool {
   rect.x + rect.width <= @width and rect.y + rect.height <= @height
 }
 
 pub fn Picture.index(self, x: Int, y: Int) -> Int { y * @width + x }
+
+// Returns a pixel's index, or none if it's outside the picture.
+pub fn Picture.find(self, x: Int, y: Int) -> Int? {
+  if 0 <= x < @width and 0 <= y < @height { @index(x, y) } else { none }
+}
 
 pub fn Picture.color(self, index: Int) -> Color { color_at(@bytes, index) }
 

@@ -1,5 +1,6 @@
 // The figure that most tests begin with: a plot, and an upright bar that runs from 0 to 100.
 
+import random
 import ../heatmap { Cell, Options, Reading, Rect, Tick }
 import ../src/charts { Canvas, ColorMap, rect }
 import ../src/color { Color, black, white }
@@ -68,4 +69,21 @@ pub fn draw_letter(
 
   for area in strokes { canvas.fill(area, color, opacity) }
   strokes
+}
+
+// Expects each pixel of the plot that's been drawn over to be no data, and the rest to have values.
+pub fn expect_data_except(reading: Reading, marks: [Rect], share: fn(Int, Int) -> F64) {
+  for y in 0..plot.height {
+    for x in 0..plot.width {
+      cell = plot_cell(reading, x, y)
+      is_marked = marks.any(mark => mark.has(plot.x + x, plot.y + y))
+      expect if is_marked { cell is :not_data } else { shows(cell, share(x, y)) }
+    }
+  }
+}
+
+// A share from 0 to 1 that has nothing to do with its neighbors'.
+pub fn scatter(x: Int, y: Int) -> F64 {
+  var rng = random.new(1000 * y + x)
+  rng.float()
 }

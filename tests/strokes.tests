@@ -1,0 +1,74 @@
+import ../heatmap { Options }
+import ../src/charts { ColorMap, rect }
+import ../src/color { black, rgb, white }
+import ./figure { draw, draw_letter, expect_data_except, has_no_data, read, scatter, slope }
+
+// Keeps to the middle of the bar's lower half, where none of the maps is near black or white.
+fn gentle(x: Int, y: Int) -> F64 { 0.2 + 0.15 * slope(x, y) }
+
+test "black or white text over the plot isn't data, and what's around it is" {
+  map = each(ColorMap.jet, :hot, :blue_white_red, :grays)
+  var canvas = draw(map, gentle)
+  marks = draw_letter(edit canvas, rect(20, 30, 6, 9), 1, black)
+    + draw_letter(edit canvas, rect(28, 30, 6, 9), 1, white)
+    + draw_letter(edit canvas, rect(50, 50, 14, 20), 4, white)
+
+  expect_data_except(read(canvas), marks, gentle)
+}
+
+test "faint grid lines aren't data, even where they cross" {
+  (map, ink) =
+    each((ColorMap.blue_white_red, white), (ColorMap.hot, black), (ColorMap.grays, white))
+  var canvas = draw(map, gentle)
+  lines = [rect(10, 50, 80, 1), rect(40, 20, 2, 72)]
+  for line in lines { canvas.fill(line, ink, 0.3) }
+  expect_data_except(read(canvas), lines, gentle)
+}
+
+test "text in one of the bar's hues is known by its soft edge" {
+  red = rgb(255, 0, 0)
+  var canvas = draw(:jet, gentle)
+  soft_edge = rect(39, 40, 4, 12)
+  canvas.fill(soft_edge, red, 0.5)
+  canvas.fill(rect(40, 40, 2, 12), red)
+  expect_data_except(read(canvas), [soft_edge], gentle)
+}
+
+test "the caller can say that strokes are wider" {
+  var canvas = draw(:hot, gentle)
+  marks = draw_letter(edit canvas, rect(35, 40, 24, 30), 7, black)
+  expect_data_except(read(canvas, Options { widest_stroke: 7 }), marks, gentle)
+}
+
+test "the frame and its tick marks aren't data" {
+  var canvas = draw(:hot, gentle)
+  tick = rect(40, 92, 1, 5)
+  canvas.fill(tick, black)
+  for area in [tick, rect(9, 19, 82, 1), rect(9, 19, 1, 74)] {
+    expect has_no_data(read(canvas), area)
+  }
+}
+
+fn with_outlier(x: Int, y: Int) -> F64 {
+  if (x, y) == (30, 30) { 0.9 } else { gentle(x, y) }
+}
+
+test "one outlying pixel is data" {
+  expect_data_except(
+    read(draw(each(ColorMap.jet, :hot, :blue_white_red), with_outlier)),
+    [],
+    with_outlier,
+  )
+}
+
+test "data that's all noise is still data, in cells of any size" {
+  (map, side) = (each(ColorMap.jet, :hot, :blue_white_red, :grays), each(1, 2, 3, 5))
+  reading = read(draw(map, (x, y) => scatter(x / side, y / side)))
+  expect_data_except(reading, [], (x, y) => scatter(x / side, y / side))
+}
+
+fn steep(x: Int, _y: Int) -> F64 { (F64(x - 35) / 10.0).clamp(0.0, 1.0) }
+
+test "a steep slope through white isn't a white line" {
+  expect_data_except(read(draw(:blue_white_red, steep)), [], steep)
+}
