@@ -73,48 +73,61 @@ pub fn Surfaces.is_stroke(self, x: Int, y: Int) -> Bool {
     or (@is_stroke_across(x, y, 1, 1) and @is_stroke_across(x, y, 1, -1))
 }
 
-fn Surfaces.is_stroke_across(self, x: Int, y: Int, dx: Int, dy: Int) -> Bool {
-  before = @nearest_surface(x, y, -dx, -dy) else return false
-  after = @nearest_surface(x, y, dx, dy) else return false
-  color = @picture.color(@picture.index(x, y))
-  if color.is_blend(before, after, @options.contrast()) { return false }
+// The way from a pixel to the first surface in one direction.
+data Side { surface: Color, start: Int, step: Int, distance: Int }
 
-  color.is_inked(before, @options.noise())
-    or color.is_inked(after, @options.noise())
-    or @has_fringe(x, y, -dx, -dy, before)
-    or @has_fringe(x, y, dx, dy, after)
+fn Surfaces.is_stroke_across(self, x: Int, y: Int, dx: Int, dy: Int) -> Bool {
+  before = @find_side(x, y, -dx, -dy) else return false
+  after = @find_side(x, y, dx, dy) else return false
+  color = @picture.color(before.start)
+  if color.is_blend(before.surface, after.surface, @options.contrast()) { return false }
+  [before, after].any(side => @is_gray_ink(side) or @has_fringe(side))
 }
 
-// Returns the color of the first surface in one direction. The page only counts if nothing else is
-// in the way, or the corner of a noisy plot would be a stroke across it.
-fn Surfaces.nearest_surface(self, x: Int, y: Int, dx: Int, dy: Int) -> Color? {
-  color = @picture.color(@picture.index(x, y))
+// The page only counts as a surface if nothing else is in the way, or the corner of a noisy plot
+// would be a stroke across it. A transparent page counts as white.
+fn Surfaces.find_side(self, x: Int, y: Int, dx: Int, dy: Int) -> Side? {
+  start = @picture.index(x, y)
   var is_unbroken = true
   for distance in 1..=reach_in_strokes * @options.widest_stroke {
     at = try @picture.find(x + distance * dx, y + distance * dy)
-    next = if @picture.is_opaque(at) { @picture.color(at) } else { white }
-    if @is_blank[at] {
-      return if is_unbroken { next } else { none }
+    if @is_blank[at] and not is_unbroken { return none }
+    if @is_blank[at] or @is_surface[at] {
+      surface = if @picture.is_opaque(at) { @picture.color(at) } else { white }
+      return Side { surface, start, step: dy * @picture.width + dx, distance }
     }
 
-    if @is_surface[at] { return next }
-    is_unbroken = is_unbroken and next.is_near(color, @options.noise())
+    is_unbroken =
+      is_unbroken and @picture.color(at).is_near(@picture.color(start), @options.noise())
   }
 
   none
 }
 
+// Whether gray ink on the surface explains the pixel. A sharp peak in the data may end in white
+// too, but it climbs through the bar's other hues on the way.
+fn Surfaces.is_gray_ink(self, side: Side) -> Bool {
+  if not @picture.color(side.start).is_inked(side.surface, @options.noise()) { return false }
+  for distance in 1..side.distance {
+    at = side.start + distance * side.step
+    is_inked = @picture.color(at).is_inked(side.surface, @options.contrast())
+    if not is_inked and @matches[at] is not :nowhere { return false }
+  }
+
+  true
+}
+
 // Whether the pixel's color fades into the surface through one that isn't on the bar, as the edge
 // of colored text does. Data would keep to the bar's colors.
-fn Surfaces.has_fringe(self, x: Int, y: Int, dx: Int, dy: Int, surface: Color) -> Bool {
-  color = @picture.color(@picture.index(x, y))
-  for distance in 1..=@options.widest_stroke {
-    at = @picture.find(x + distance * dx, y + distance * dy) else return false
+fn Surfaces.has_fringe(self, side: Side) -> Bool {
+  color = @picture.color(side.start)
+  for distance in 1..min(side.distance, @options.widest_stroke + 1) {
+    at = side.start + distance * side.step
     next = @picture.color(at)
     if next.is_near(color, @options.noise()) { continue }
     return @matches[at] is :nowhere
-      and not next.is_near(surface, @options.noise())
-      and next.is_blend(color, surface, @options.contrast())
+      and not next.is_near(side.surface, @options.noise())
+      and next.is_blend(color, side.surface, @options.contrast())
   }
 
   false

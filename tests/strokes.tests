@@ -72,3 +72,11 @@ fn steep(x: Int, _y: Int) -> F64 { (F64(x - 35) / 10.0).clamp(0.0, 1.0) }
 test "a steep slope through white isn't a white line" {
   expect_data_except(read(draw(:blue_white_red, steep)), [], steep)
 }
+
+fn star(x: Int, y: Int) -> F64 {
+  min(0.1 + (-F64((x - 30).pow(2) + (y - 30).pow(2)) / 6.0).exp(), 1.0)
+}
+
+test "a sharp peak that ends in white or in a dark red isn't ink" {
+  expect_data_except(read(draw(each(ColorMap.hot, :jet), star)), [], star)
+}
