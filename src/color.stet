@@ -47,6 +47,10 @@ fn mix(from: u8, to: u8, part: Int, whole: Int) -> u8 {
   u8((Int(from) * (whole - part) + Int(to) * part + whole / 2) / whole)
 }
 
+pub fn Color.is_midway(self, a: Color, b: Color, distance: Int) -> Bool {
+  @is_near(a.toward(b, 1, 2), distance)
+}
+
 // Whether some mixture of `a` and `b` is within `distance` of this color.
 pub fn Color.is_blend(self, a: Color, b: Color, distance: Int) -> Bool {
   span = a.squared_distance(b)

@@ -5,12 +5,13 @@ import ./options { Options }
 import ./page { Page }
 import ./picture { Picture }
 import ./project { Match }
-import ./strokes { Surfaces }
+import ./strokes { Surfaces, Texture }
 
 // Flags the pixels that are data, given where each one's color is on the bar.
 pub fn find_data(picture: Picture, bar: Bar, matches: [Match], options: Options) -> List<Bool> {
   page = Page(picture, bar, matches, options)
-  surfaces = Surfaces(picture, bar, matches, page.is_blank, options)
+  surfaces =
+    Texture.all.map(texture => Surfaces(picture, bar, matches, page.is_blank, texture, options))
 
   var is_data = List<Bool>()
   for y in 0..picture.height {
@@ -21,7 +22,7 @@ pub fn find_data(picture: Picture, bar: Bar, matches: [Match], options: Options)
           and not bar.rect.has(x, y)
           and not page.is_blank[index]
           and not page.is_lettering[index]
-          and not surfaces.is_stroke(x, y)
+          and not surfaces.any(found => found.is_stroke(x, y))
       )
     }
   }

@@ -1,6 +1,6 @@
 // Finds text and lines that are drawn over the chart in colors that the bar has too.
 //
-// A surface is a smooth area that's broader than any stroke. Being thin isn't enough to make a
+// A surface is an even area that's broader than any stroke. Being thin isn't enough to make a
 // pixel a stroke, as noisy data is thin everywhere. It also has to interrupt a surface, and look
 // like ink.
 
@@ -16,8 +16,14 @@ const directions = [(1, 0), (0, 1), (1, 1), (1, -1)]
 // Small text has no surface between its strokes, so the nearest may be this many strokes away.
 const reach_in_strokes = 3
 
-// A slope is smooth if each pixel's place is this close to halfway between its neighbors' places,
-// as a share of the bar's length.
+// How uneven a surface may be. The rougher it is, the more a stroke has to stand out from it.
+pub table Texture | roughness: Int {
+  smooth          | 1
+  grainy          | 6
+}
+
+// On a smooth slope, a pixel's place is within this fraction of the bar's length from halfway
+// between its neighbors' places.
 const bends_per_bar = 128
 
 pub type Surfaces {
@@ -25,6 +31,8 @@ pub type Surfaces {
   matches: [Match],
   is_blank: [Bool],
   is_surface: List<Bool>,
+  // How far a stroke's color has to be from the surfaces beside it.
+  contrast: Int,
   options: Options,
 }
 
@@ -33,9 +41,11 @@ pub fn Surfaces.new(
   bar: Bar,
   matches: [Match],
   is_blank: [Bool],
+  texture: Texture,
   options: Options,
 ) -> Surfaces {
-  max_bend = Int(bar.scale.last) / bends_per_bar
+  max_bend = texture.roughness * bar.scale.last / bends_per_bar
+  unevenness = texture.roughness * options.noise()
   var is_smooth = List.filled(picture.size(), false)
   for y in 1..picture.height - 1 {
     for x in 1..picture.width - 1 {
@@ -43,17 +53,17 @@ pub fn Surfaces.new(
       is_smooth[at] = directions.all(((dx, dy)) => {
         step = dy * picture.width + dx
         is_midway_in_place(matches[at - step], matches[at], matches[at + step], max_bend)
-          or picture.color(at).is_near(
-            picture.color(at - step).toward(picture.color(at + step), 1, 2),
-            options.noise(),
-          )
+          or picture.color(at)
+            .is_midway(picture.color(at - step), picture.color(at + step), unevenness)
       })
     }
   }
 
   // A smooth pixel vouches for its neighbors too, which adds one on each side of a square.
   cores = mask.in_squares(is_smooth, picture.width, u8(options.widest_stroke - 1))
-  Surfaces { picture, matches, is_blank, is_surface: mask.grown(cores, picture.width), options }
+  is_surface = mask.grown(cores, picture.width)
+  contrast = 2 * unevenness + options.noise()
+  Surfaces { picture, matches, is_blank, is_surface, contrast, options }
 }
 
 // A steep slope is straight in places even where the bar's path turns a corner.
@@ -80,7 +90,7 @@ fn Surfaces.is_stroke_across(self, x: Int, y: Int, dx: Int, dy: Int) -> Bool {
   before = @find_side(x, y, -dx, -dy) else return false
   after = @find_side(x, y, dx, dy) else return false
   color = @picture.color(before.start)
-  if color.is_blend(before.surface, after.surface, @options.contrast()) { return false }
+  if color.is_blend(before.surface, after.surface, @contrast) { return false }
   [before, after].any(side => @is_gray_ink(side) or @has_fringe(side))
 }
 
@@ -110,7 +120,7 @@ fn Surfaces.is_gray_ink(self, side: Side) -> Bool {
   if not @picture.color(side.start).is_inked(side.surface, @options.noise()) { return false }
   for distance in 1..side.distance {
     at = side.start + distance * side.step
-    is_inked = @picture.color(at).is_inked(side.surface, @options.contrast())
+    is_inked = @picture.color(at).is_inked(side.surface, @contrast)
     if not is_inked and @matches[at] is not :nowhere { return false }
   }
 

@@ -1,7 +1,7 @@
 import ../heatmap { Options }
 import ../src/charts { ColorMap, rect }
 import ../src/color { black, rgb, white }
-import ./figure { draw, draw_letter, expect_data_except, has_no_data, read, scatter, slope }
+import ./figure { draw, draw_letter, expect_data_except, has_no_data, plot, read, scatter, slope }
 
 // Keeps to the middle of the bar's lower half, where none of the maps is near black or white.
 fn gentle(x: Int, y: Int) -> F64 { 0.2 + 0.15 * slope(x, y) }
@@ -61,10 +61,16 @@ test "one outlying pixel is data" {
   )
 }
 
+// The last row takes in what's left over, since a thin gray sliver among broad cells is pixel for
+// pixel the same as a dash.
+fn cells(x: Int, y: Int, side: Int) -> F64 {
+  scatter(x / side, min(y / side, plot.height / side - 1))
+}
+
 test "data that's all noise is still data, in cells of any size" {
   (map, side) = (each(ColorMap.jet, :hot, :blue_white_red, :grays), each(1, 2, 3, 5))
-  reading = read(draw(map, (x, y) => scatter(x / side, y / side)))
-  expect_data_except(reading, [], (x, y) => scatter(x / side, y / side))
+  reading = read(draw(map, (x, y) => cells(x, y, side)))
+  expect_data_except(reading, [], (x, y) => cells(x, y, side))
 }
 
 fn steep(x: Int, _y: Int) -> F64 { (F64(x - 35) / 10.0).clamp(0.0, 1.0) }
@@ -79,4 +85,13 @@ fn star(x: Int, y: Int) -> F64 {
 
 test "a sharp peak that ends in white or in a dark red isn't ink" {
   expect_data_except(read(draw(each(ColorMap.hot, :jet), star)), [], star)
+}
+
+fn grainy(x: Int, y: Int) -> F64 { gentle(x, y) + 0.04 * scatter(x, y) }
+
+test "text over grainy data isn't data, and the grain is" {
+  (map, ink) = each((ColorMap.hot, black), (ColorMap.hot, white), (ColorMap.grays, white))
+  var canvas = draw(map, grainy)
+  marks = draw_letter(edit canvas, rect(30, 40, 10, 14), 2, ink)
+  expect_data_except(read(canvas), marks, grainy)
 }
