@@ -1,17 +1,19 @@
 // Decides which pixels are data. Having one of the bar's colors isn't enough.
 
 import ./bar { Bar }
+import ./lines
 import ./options { Options }
 import ./page { Page }
 import ./picture { Picture }
 import ./project { Match }
-import ./strokes { Surfaces, Texture }
+import ./strokes { Surfaces }
 
 // Flags the pixels that are data, given where each one's color is on the bar.
 pub fn find_data(picture: Picture, bar: Bar, matches: [Match], options: Options) -> List<Bool> {
   page = Page(picture, bar, matches, options)
-  surfaces =
-    Texture.all.map(texture => Surfaces(picture, bar, matches, page.is_blank, texture, options))
+  smooth = Surfaces(picture, bar, matches, page.is_blank, :smooth, options)
+  grainy = Surfaces(picture, bar, matches, page.is_blank, :grainy, options)
+  is_line = lines.find_lines(picture, grainy.is_surface, options)
 
   var is_data = List<Bool>()
   for y in 0..picture.height {
@@ -22,7 +24,9 @@ pub fn find_data(picture: Picture, bar: Bar, matches: [Match], options: Options)
           and not bar.rect.has(x, y)
           and not page.is_blank[index]
           and not page.is_lettering[index]
-          and not surfaces.any(found => found.is_stroke(x, y))
+          and not is_line[index]
+          and not smooth.is_stroke(x, y)
+          and not grainy.is_stroke(x, y)
       )
     }
   }

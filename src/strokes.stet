@@ -30,7 +30,7 @@ pub type Surfaces {
   picture: Picture,
   matches: [Match],
   is_blank: [Bool],
-  is_surface: List<Bool>,
+  pub readonly is_surface: List<Bool>,
   // How far a stroke's color has to be from the surfaces beside it.
   contrast: Int,
   options: Options,
