@@ -1,6 +1,7 @@
 // Decides which pixels are data. Having one of the bar's colors isn't enough.
 
 import ./bar { Bar }
+import ./edges
 import ./lines
 import ./options { Options }
 import ./page { Page }
@@ -27,6 +28,7 @@ pub fn find_data(picture: Picture, bar: Bar, matches: [Match], options: Options)
           and not is_line[index]
           and not smooth.is_stroke(x, y)
           and not grainy.is_stroke(x, y)
+          and (smooth.is_surface[index] or not edges.is_blended_edge(picture, x, y, options))
       )
     }
   }
