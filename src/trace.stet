@@ -36,30 +36,45 @@ pub fn pixel_index(picture: Picture, bar: Rect, slice: Int, across: Int) -> Int 
 // frame, a margin or a tick mark, has none.
 pub fn slice_colors(picture: Picture, bar: Rect, options: Options) -> List<Color?> {
   (_, length) = extent(bar)
-  slices = List.filled_by(length, slice => median_color(picture, bar, slice))
-  is_thin = find_thin_stripes(slices, options.widest_stroke)
-  List.filled_by(length, at => if is_line(slices, is_thin, at, options) {
-    none
-  } else {
-    slices[at]
-  })
+  var slices = List.filled_by(length, slice => slice_color(picture, bar, slice))
+  var is_thin = List<Bool>()
+  for (start, end) in stripes(slices) {
+    flatten_band(edit slices[start..end], options)
+    is_thin.grow_to(end, end - start <= options.widest_stroke)
+  }
+
+  for at in 0..length {
+    if is_line(slices, is_thin, at, options) { slices[at] = none }
+  }
+
+  slices
 }
 
 // The median passes over noise, the frame's sides and short tick marks.
-fn median_color(picture: Picture, bar: Rect, slice: Int) -> Color? {
-  var reds = List<u8>(), greens = List<u8>(), blues = List<u8>()
-  for across in 0..thickness(bar) {
-    index = pixel_index(picture, bar, slice, across)
-    if not picture.is_opaque(index) { continue }
-    color = picture.color(index)
-    reds.push(color.red)
-    greens.push(color.green)
-    blues.push(color.blue)
-  }
+fn slice_color(picture: Picture, bar: Rect, slice: Int) -> Color? {
+  indexes = List.filled_by(thickness(bar), across => pixel_index(picture, bar, slice, across))
+  median(indexes.filter(index => picture.is_opaque(index)).map(index => picture.color(index)))
+}
 
-  if reds.is_empty() { return none }
-  middle = reds.size / 2
-  rgb(reds.sorted()[middle], greens.sorted()[middle], blues.sorted()[middle])
+fn median(colors: [Color]) -> Color? {
+  if colors.is_empty() { return none }
+  middle = colors.size / 2
+  rgb(
+    colors.map(color => color.red).sorted()[middle],
+    colors.map(color => color.green).sorted()[middle],
+    colors.map(color => color.blue).sorted()[middle],
+  )
+}
+
+// Gives a stripe one color if most of it has that color already. Otherwise the noise in a band
+// would pass for a gradient, and each of its specks would be read as a precise value.
+fn flatten_band(edit stripe: [Color?], options: Options) {
+  colors = stripe.filter_map(slice => slice)
+  band = median(colors) else return
+  if 4 * colors.count(color => color.is_near(band, options.noise())) < 3 * colors.size { return }
+  for edit slice in stripe {
+    if slice is some(color) and color.is_near(band, options.contrast()) { slice = band }
+  }
 }
 
 // Returns the largest change of color from one slice to the next that's still part of a gradient.
@@ -70,10 +85,10 @@ fn largest_smooth_step(slices: [Color?]) -> Int {
   jump_factor * steps.sorted()[steps.size / 2].isqrt() + jump_noise
 }
 
-// Cuts the bar at each jump, and says of each slice whether its piece is as thin as a stroke.
-fn find_thin_stripes(slices: [Color?], widest_stroke: Int) -> List<Bool> {
+// Cuts the bar at each jump, and returns where each piece starts and ends.
+fn stripes(slices: [Color?]) -> List<(Int, Int)> {
   smooth_step = largest_smooth_step(slices)
-  var is_thin = List<Bool>()
+  var pieces = List<(Int, Int)>(), start = 0
   for at, slice in slices {
     continues = at + 1 < slices.size
       and slice is some(color)
@@ -81,11 +96,12 @@ fn find_thin_stripes(slices: [Color?], widest_stroke: Int) -> List<Bool> {
       and color.is_near(next, smooth_step)
 
     if not continues {
-      is_thin.grow_to(at + 1, at + 1 - is_thin.size <= widest_stroke)
+      pieces.push((start, at + 1))
+      start = at + 1
     }
   }
 
-  is_thin
+  pieces
 }
 
 // Whether a slice is in a thin stripe that ink has left on the bar. Any other stripe is the bar's.

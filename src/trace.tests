@@ -69,3 +69,10 @@ test "a bar of one color, or of none, is refused" {
   expect path([white, rgb(250, 250, 250), white], 12) fails :flat_bar
   expect path([none, none], 12) fails :flat_bar
 }
+
+test "noise in a band is evened out" {
+  clean = framed_bar(:six_bands)
+  var noisy = copy clean
+  for y in 4..64 by 3 { noisy.fill(rect(4, y, 8, 1), white, 0.012) }
+  expect slices_of(noisy, bar) == slices_of(clean, bar)
+}
