@@ -22,7 +22,7 @@ pub data Bar {
 pub fn Bar.new(picture: Picture, rect: Rect, ticks: [Tick], options: Options) -> Bar {
   if not picture.encloses(rect) { fail Problem.bar_outside_picture }
   (start, length) = trace.extent(rect)
-  if length < 2 { fail Problem.flat_bar }
+  if length < 2 or trace.thickness(rect) == 0 { fail Problem.flat_bar }
 
   bar_scale = Scale(ticks, options.spacing, start, length)
   slices = trace.slice_colors(picture, rect, options)

@@ -87,3 +87,22 @@ test "a wrong size or a wrong rectangle is refused" {
   expect Reading(bytes, 130, 120, rect(120, 10, each(0, 8), 101), ticks, Options {}) fails :flat_bar
   expect Reading([], 0, 0, rect(0, 0, 0, 0), ticks, Options {}) fails :flat_bar
 }
+
+test "a bar with no thickness is refused, however long it is" {
+  expect Reading([], 1 << 56, 0, rect(0, 0, 1 << 56, 0), ticks, Options {}) fails :flat_bar
+}
+
+test "the caller says how wide a separation is" {
+  // This band's ends are 16% of the bar apart.
+  canvas = draw(:six_bands, (_, _) => 0.25)
+  expect plot_cell(read(canvas, Options { separation: 15 }), 9, 9) is :ambiguous(_)
+  expect shows(plot_cell(read(canvas, Options { separation: 16 }), 9, 9), 0.25)
+}
+
+test "the caller says how far from the bar a color may be" {
+  var canvas = draw(:jet, (_, _) => 0.25)
+  canvas.fill(plot, white, 0.08)
+  expect plot_cell(read(canvas), 9, 9) is :not_data
+  expect plot_cell(read(canvas, Options { tolerance: 24 }), 9, 9) is :value(value)
+    and value.is_near(26.0, 0.5)
+}

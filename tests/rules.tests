@@ -1,0 +1,82 @@
+// Tries the rules in NOTES.md from the outside, on pictures that nobody chose.
+
+import random
+import ../heatmap { Options, Reading, Rect, Tick }
+import ../src/charts { Canvas, ColorMap, rect }
+import ../src/color { Color, rgb, white }
+import ./figure { cells_in, scatter }
+
+type Knot = Int where 0 <= it <= 5
+
+test "a color that a winding bar comes back to is ambiguous" (
+  colors: [Color; 6],
+  a: Knot,
+  b: Knot,
+) {
+  if a == b { return }
+  var knots = colors
+  knots[b] = knots[a]
+  var canvas = Canvas(30, 101, knots[a])
+  for y in 0..101 {
+    knot = min(y / 20, 4)
+    canvas.fill(rect(26, y, 4, 1), knots[knot])
+    canvas.fill(rect(26, y, 4, 1), knots[knot + 1], F64(y - 20 * knot) / 20.0)
+  }
+
+  ticks = [Tick { position: 0.0, value: 0.0 }, Tick { position: 100.0, value: 1.0 }]
+  reading = Reading(canvas.bytes, 30, 101, rect(26, 0, 4, 101), ticks, Options {}) catch :flat_bar {
+    expect knots.all(knot => knot.is_near(knots[0], 24))
+    return
+  }
+
+  // The plot has no frame, so in gray it's taken for the page.
+  expect cells_in(reading, rect(0, 0, 26, 101)).all(cell => {
+    cell is :ambiguous(_) or (cell is :not_data and knots[a].is_gray())
+  })
+}
+
+test "on any picture, only data changes and a higher value is never darker" (
+  seed: u32,
+  options: Options,
+) {
+  var rng = random.new(seed)
+  (width, height) = (rng.between(1, 24), rng.between(2, 24))
+  var canvas = Canvas(width, height, white)
+  map = ColorMap.all[rng.below(ColorMap.all.size)]
+  canvas.plot(any_rect(edit rng, canvas), map, scatter)
+  for _ in 0..rng.below(6) {
+    color = if rng.chance(0.5) { map.color(rng.float()) } else { rgb(u8(rng.below(256)), 40, 40) }
+    canvas.fill(any_rect(edit rng, canvas), color, rng.float() + 0.3)
+  }
+
+  if rng.chance(0.2) {
+    canvas.set_alpha(any_rect(edit rng, canvas), u8(rng.below(256)))
+  }
+
+  bar = any_rect(edit rng, canvas)
+  if bar.height > 1 and rng.chance(0.8) { canvas.draw_bar(bar, map) }
+  start = F64(if bar.height >= bar.width { bar.y } else { bar.x })
+  ticks = [
+    Tick { position: start, value: 1.0 },
+    Tick { position: start + 3.0, value: 2.0 * rng.float() + 0.01 },
+  ]
+  reading = Reading(canvas.bytes, width, height, bar, ticks, options) catch :flat_bar { return }
+
+  var after = copy canvas, painted = List<(F64, List<u8>)>()
+  reading.repaint(edit after.bytes)
+  for index, cell in cells_in(reading, rect(0, 0, width, height)) {
+    (x, y) = (index % width, index / width)
+    if cell is :not_data { expect after.pixel(x, y) == canvas.pixel(x, y) }
+    if cell is :value(value) { painted.push((value, copy after.pixel(x, y))) }
+  }
+
+  painted.sort_by(((value, _)) => value)
+  for i in 1..painted.size {
+    for channel in 0..4 { expect painted[i].1[channel] >= painted[i - 1].1[channel] }
+  }
+}
+
+fn any_rect(edit rng: random.Rng, canvas: Canvas) -> Rect {
+  (width, height) = (rng.between(1, canvas.width), rng.between(1, canvas.height))
+  rect(rng.between(0, canvas.width - width), rng.between(0, canvas.height - height), width, height)
+}
