@@ -50,6 +50,13 @@ export fn Reading.new(
     }
   }
 
+  // Judging can rule a pixel out, but it can't change what the pixel's color stands for.
+  claim if succeeds {
+    every index, found in result.matches {
+      found is :nowhere or found == result.bar.locate(picture.color_at(pixels, index))
+    }
+  }
+
   chart = Picture(pixels, width, height)
   traced = Bar(chart, bar, ticks, options)
   var matches = traced.locate_pixels(chart)
