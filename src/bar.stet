@@ -27,7 +27,7 @@ pub fn Bar.new(picture: Picture, rect: Rect, ticks: [Tick], options: Options) ->
   bar_scale = Scale(ticks, options.spacing, start, length)
   slices = trace.slice_colors(picture, rect, options)
   from_low_end = if bar_scale.is_reversed { slices.reversed() } else { slices }
-  path = trace.path(from_low_end, options.tolerance)
+  path = trace.path(from_low_end, options)
   places = Int(path[path.size - 1].place) - path[0].place
   separation = places * options.separation / 100
   Bar { rect, scale: bar_scale, slices, path, tolerance: options.tolerance, separation }

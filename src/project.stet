@@ -56,7 +56,8 @@ pub fn locate(path: [Point], color: Color, tolerance: Tolerance, separation: Int
   // stretch of the path counts against it even if that isn't quite the nearest.
   rival_limit = 4 * nearest + min_rival_distance * min_rival_distance
   rivals = span_within(path, color, rival_limit)
-  if rivals.is_wider(separation) and strays(path, rivals, color, 4 * rival_limit) {
+  stray_limit = max(4 * rival_limit, tolerance * tolerance)
+  if rivals.is_wider(separation) and strays(path, rivals, color, stray_limit) {
     return :scattered(rivals)
   }
 

@@ -1,12 +1,13 @@
 import ./charts { ColorMap }
 import ./color { rgb, white }
+import ./options { Options }
 import ./trace
 
 // The bars here are 101 pixels long, so each pixel is 1%, and is 16 places.
 const five_percent = 80
 
 fn path_of(share_to_color: fn(F64) -> Color) -> List<Point> {
-  trace.path(List<Color?>.filled_by(101, i => share_to_color(F64(i) / 100.0)), 12)
+  trace.path(List<Color?>.filled_by(101, i => share_to_color(F64(i) / 100.0)), Options {})
 }
 
 fn find(path: [Point], color: Color) -> Match { locate(path, color, 12, five_percent) }
@@ -66,4 +67,29 @@ test "a wide band is a span, unless the caller allows one that wide" {
   expect find(path, color) == :band(Span { low: 17 * 16, high: 33 * 16 })
   expect locate(path, color, 12, 16 * 16 - 1) is :band(_)
   expect locate(path, color, 12, 16 * 16) == :at(25 * 16)
+}
+
+test "each speck in a noisy band stands for the whole band" {
+  path = path_of(share => {
+    ColorMap.six_bands.color(share).toward(white, (100.0 * share).round().to_int_clamped() % 3, 200)
+  })
+
+  for speck in 0..3 {
+    color = ColorMap.six_bands.color(0.25).toward(white, speck, 200)
+    expect find(path, color) == :band(Span { low: 17 * 16, high: 33 * 16 })
+  }
+}
+
+test "a speck's color is ambiguous if a gradient elsewhere has it too" {
+  speck = rgb(0, 0, 9)
+  path = path_of(share => {
+    if share == 0.0 {
+      speck
+    } else {
+      rgb(0, 0, u8((900.0 * share - 711.0).round().to_int_clamped(0, 255)))
+    }
+  })
+
+  expect find(path, speck) is :band(_) | :scattered(_)
+  expect is_at(find(path, rgb(0, 0, 18)), 0.81, 0.005)
 }

@@ -38,10 +38,7 @@ pub fn slice_colors(picture: Picture, bar: Rect, options: Options) -> List<Color
   (_, length) = extent(bar)
   var slices = List.filled_by(length, slice => slice_color(picture, bar, slice))
   var is_thin = List<Bool>()
-  for (start, end) in stripes(slices) {
-    flatten_band(edit slices[start..end], options)
-    is_thin.grow_to(end, end - start <= options.widest_stroke)
-  }
+  for (start, end) in stripes(slices) { is_thin.grow_to(end, end - start <= options.widest_stroke) }
 
   for at in 0..length {
     if is_line(slices, is_thin, at, options) { slices[at] = none }
@@ -64,17 +61,6 @@ fn median(colors: [Color]) -> Color? {
     colors.map(color => color.green).sorted()[middle],
     colors.map(color => color.blue).sorted()[middle],
   )
-}
-
-// Gives a stripe one color if most of it has that color already. Otherwise the noise in a band
-// would pass for a gradient, and each of its specks would be read as a precise value.
-fn flatten_band(edit stripe: [Color?], options: Options) {
-  colors = stripe.filter_map(slice => slice)
-  band = median(colors) else return
-  if 4 * colors.count(color => color.is_near(band, options.noise())) < 3 * colors.size { return }
-  for edit slice in stripe {
-    if slice is some(color) and color.is_near(band, options.contrast()) { slice = band }
-  }
 }
 
 // Returns the largest change of color from one slice to the next that's still part of a gradient.
@@ -131,9 +117,44 @@ fn nearest_thick_color(
   none
 }
 
-// Returns the path through these slices, which begin at the bar's low end. It fills in a gradient,
-// but not a jump, since the colors on the way from one band to the next stand for nothing.
-pub fn path(slices: [Color?], tolerance: Int) -> List<Point> {
+// Returns the path through these slices, in order of place. They begin at the bar's low end.
+pub fn path(slices: [Color?], options: Options) -> List<Point> {
+  colors = slices.filter_map(slice => slice)
+  if colors.all(color => color.is_near(colors[0], options.tolerance)) { fail Problem.flat_bar }
+
+  var evened = copy slices, specks = List<Point>()
+  for (start, end) in stripes(slices) {
+    specks.append(even_out_band(edit evened[start..end], start, options))
+  }
+
+  (join(evened) + specks).sorted_by(point => point.place)
+}
+
+// Gives a stripe one color if most of it has that color already. Otherwise the noise in a band
+// would pass for a gradient, and each of its specks would be read as a precise value. The colors
+// that are replaced are still on the bar, so it returns a point for each at both of the band's
+// ends.
+fn even_out_band(edit stripe: [Color?], first_slice: Int, options: Options) -> List<Point> {
+  colors = stripe.filter_map(slice => slice)
+  band = median(colors) else return []
+  if 4 * colors.count(color => color.is_near(band, options.noise())) < 3 * colors.size { return [] }
+
+  var specks = Set<Color>(), places = List<Place>()
+  for at, edit slice in stripe {
+    color = slice else continue
+    if not color.is_near(band, options.tolerance) { continue }
+    if color != band { specks.add(color) }
+    places.push(Place((first_slice + at) * places_per_pixel))
+    slice = band
+  }
+
+  specks.keys()
+    .flat_map(color => [places[0], places[places.size - 1]].map(place => Point { color, place }))
+}
+
+// Fills in a gradient, but not a jump, since the colors on the way from one band to the next stand
+// for nothing.
+fn join(slices: [Color?]) -> List<Point> {
   smooth_step = largest_smooth_step(slices)
   var points = List<Point>()
   for at, slice in slices {
@@ -149,7 +170,6 @@ pub fn path(slices: [Color?], tolerance: Int) -> List<Point> {
     points.push(point)
   }
 
-  if points.all(point => point.color.is_near(points[0].color, tolerance)) { fail Problem.flat_bar }
   points
 }
 

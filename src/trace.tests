@@ -52,7 +52,7 @@ test "a transparent slice has no color" {
 }
 
 test "the path fills in a gradient" {
-  points = path(slices_of(framed_bar(:jet), bar), 12)
+  points = path(slices_of(framed_bar(:jet), bar), Options {})
   expect points[0].place == 0 and points[points.size - 1].place == 59 * places_per_pixel
   for i in 1..points.size {
     expect points[i].place > points[i - 1].place
@@ -61,18 +61,11 @@ test "the path fills in a gradient" {
 }
 
 test "the path doesn't fill in the jump between two bands" {
-  points = path(slices_of(framed_bar(:six_bands), bar), 12)
+  points = path(slices_of(framed_bar(:six_bands), bar), Options {})
   expect Set.of(points.map(point => point.color)).size == 6
 }
 
 test "a bar of one color, or of none, is refused" {
-  expect path([white, rgb(250, 250, 250), white], 12) fails :flat_bar
-  expect path([none, none], 12) fails :flat_bar
-}
-
-test "noise in a band is evened out" {
-  clean = framed_bar(:six_bands)
-  var noisy = copy clean
-  for y in 4..64 by 3 { noisy.fill(rect(4, y, 8, 1), white, 0.012) }
-  expect slices_of(noisy, bar) == slices_of(clean, bar)
+  expect path([white, rgb(250, 250, 250), white], Options {}) fails :flat_bar
+  expect path([none, none], Options {}) fails :flat_bar
 }

@@ -3,7 +3,7 @@
 import random
 import ../heatmap { Options, Reading, Rect, Tick }
 import ../src/charts { Canvas, ColorMap, rect }
-import ../src/color { Color, rgb, white }
+import ../src/color { Color, black, rgb, white }
 import ./figure { cells_in, scatter }
 
 type Knot = Int where 0 <= it <= 5
@@ -16,7 +16,18 @@ test "a color that a winding bar comes back to is ambiguous" (
   if a == b { return }
   var knots = colors
   knots[b] = knots[a]
-  var canvas = Canvas(30, 101, knots[a])
+  expect_ambiguous(knots, knots[a])
+}
+
+test "so is one beside a long flat stretch, which might pass for noise in a band" {
+  (speck, faint) = (rgb(0, 0, 9), rgb(0, 5, 0))
+  expect_ambiguous([speck, black, black, black, rgb(0, 81, 211), speck], speck)
+  expect_ambiguous([black, rgb(0, 24, 1), faint, faint, rgb(0, 6, 0), rgb(0, 10, 0)], faint)
+}
+
+// Draws a bar that fades from each knot to the next, beside a plot that's all one color.
+fn expect_ambiguous(knots: [Color; 6], color: Color) {
+  var canvas = Canvas(30, 101, color)
   for y in 0..101 {
     knot = min(y / 20, 4)
     canvas.fill(rect(26, y, 4, 1), knots[knot])
@@ -31,7 +42,7 @@ test "a color that a winding bar comes back to is ambiguous" (
 
   // The plot has no frame, so in gray it's taken for the page.
   expect cells_in(reading, rect(0, 0, 26, 101)).all(cell => {
-    cell is :ambiguous(_) or (cell is :not_data and knots[a].is_gray())
+    cell is :ambiguous(_) or (cell is :not_data and color.is_gray())
   })
 }
 
