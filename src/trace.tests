@@ -69,3 +69,10 @@ test "a bar of one color, or of none, is refused" {
   expect path([white, rgb(250, 250, 250), white], Options {}) fails :flat_bar
   expect path([none, none], Options {}) fails :flat_bar
 }
+
+test "a thin band that's between its neighbors in color isn't a line" {
+  var canvas = Canvas(4, 22, black)
+  canvas.fill(rect(0, 10, 4, 2), rgb(100, 100, 100))
+  canvas.fill(rect(0, 12, 4, 10), white)
+  expect slices_of(canvas, rect(0, 0, 4, 22))[10] == rgb(100, 100, 100)
+}
