@@ -7,7 +7,11 @@
   so it's marked ambiguous and gets a range, not a value. It's still painted in one shade, on the
   bar as in the chart, because hatching it would wipe out every filled contour plot.
 - **Should the blended edge between two cells be repainted?** The spec lists it with text and grid
-  lines, so it stays as it was, and a scaled screenshot keeps thin seams in its old colors.
+  lines, so it stays as it was, and a scaled screenshot keeps thin seams in its old colors. So do
+  the soft edges of text, and white text is hard to read on the palest shades.
+- **Is a thin black, white or gray stripe on the bar part of it?** We take it for the frame, a margin
+  or a tick mark, so it doesn't make that color ambiguous. That's wrong for a bar that shows a
+  special value as such a stripe, and has the same color elsewhere.
 
 ## Rules that must always hold
 1. A color that's at widely separated places on the bar is marked ambiguous, and I'm never given a
@@ -17,3 +21,16 @@
 4. The value that I'm given for a pixel is the one that the bar shows for its color.
 5. The bar is repainted as the chart is, so it still works as the chart's legend.
 6. A call that's refused changes neither my picture nor my grid.
+
+## Other rules
+- A square bar counts as upright.
+- Ticks may come in any order, and may be up to 8 pixels past the bar's ends. Their values have to be
+  finite, to keep rising or keep falling along the bar, and to be positive on a logarithmic scale.
+- Values meet every tick, even uneven ones. Past the outer ticks, the nearest two set the rate.
+- A rectangle whose colors are all within the tolerance of its first is refused.
+- A color that's about as near to two distant stretches of the bar is ambiguous too.
+- A band that's no wider than the separation gets the value of its middle.
+- A pixel that isn't fully opaque is never data.
+- The bar's own pixels have cells and values, so leave its rectangle out of any statistics.
+- The whole picture is read with the one bar. To read one panel of several, crop it first.
+- `repaint` checks only the buffer's size, so pass it the picture that was read.

@@ -1,3 +1,8 @@
 //! The parts of the viewer that its command and its tests share.
 pub mod picture;
 pub mod sample;
+
+/// Keeps the example in the README compiling.
+#[cfg(doctest)]
+#[doc = include_str!("../../../README.md")]
+struct Readme;
