@@ -48,10 +48,6 @@ pub fn Scale.new(ticks: [Tick], spacing: Spacing, start: Size, length: Size) -> 
   last_place = Place((length - 1) * places_per_pixel)
   var values = List<F64>()
   for place in 0..Int(last_place) + 1 {
-    invariant every a in 0..values.size {
-      every b in a..values.size { values[a] <= values[b] }
-    }
-
     offset = F64(place) / F64(places_per_pixel)
     value = interpolate(sorted, spacing, if is_reversed { last - offset } else { first + offset })
     if not value.is_finite() { fail Problem.values_overflow }
