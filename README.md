@@ -62,8 +62,8 @@ The rectangle may take in the bar's frame and a few pixels of margin, but not it
 | `separation` | 5 | The percentage of the bar's length beyond which two places are widely separated. |
 | `widest_stroke` | 4 | The thickest that text and lines are, in pixels. Raise it for an enlarged picture. |
 
-A chart that fills a 4K screen takes one or two seconds and about 300 MB. The time grows with the
-number of different colors, to about 15 seconds for 4K of random ones.
+A chart that fills a 4K screen takes one to three seconds and about 300 MB. The time grows with the
+number of different colors, to about 20 seconds for 4K of random ones.
 
 ## What's proved
 
@@ -81,7 +81,7 @@ aren't proved are checked at run time, where a failure would come back as an err
 
 ## What it can't tell apart
 
-Text and lines in colors that aren't on the bar are always left alone. Those in the bar's own colors
+A pixel whose color isn't on the bar is always left alone. Text and lines in the bar's own colors
 are judged by their shape, and some pictures look the same either way:
 
 - These are read as data: text over pure noise or over cells of a few pixels, faint ink over grainy
