@@ -76,8 +76,9 @@ number of different colors, to about 20 seconds for 4K of random ones.
 - Filling and repainting are refused just when the buffer's size is wrong, and then change nothing.
 
 The values' accuracy is only tested: on clean charts with a bar of 101 pixels, they're within half a
-pixel of it. So are the bands' shades, the checker and the Rust caller. Indexes and arithmetic that
-aren't proved are checked at run time, where a failure would come back as an error.
+pixel of it. So are the reading of a pixel's color from its bytes, which the proofs rely on, the
+bands' shades, the checker and the Rust caller. Indexes and arithmetic that aren't proved are checked
+at run time, where a failure would come back as an error.
 
 ## What it can't tell apart
 
