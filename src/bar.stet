@@ -28,7 +28,7 @@ pub fn Bar.new(picture: Picture, rect: Rect, ticks: [Tick], options: Options) ->
   slices = trace.slice_colors(picture, rect, options)
   from_low_end = if bar_scale.is_reversed { slices.reversed() } else { slices }
   path = trace.path(from_low_end, options)
-  places = Int(path[path.size - 1].place) - path[0].place
+  places = Int(path[path.size - 1].span.high) - path[0].span.low
   separation = places * options.separation / 100
   Bar { rect, scale: bar_scale, slices, path, tolerance: options.tolerance, separation }
 }

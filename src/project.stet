@@ -2,11 +2,8 @@
 
 import ./color { Color }
 import ./options { Tolerance }
-import ./scale { Place }
+import ./scale { Place, Span }
 import ./trace { Point }
-
-// The first and last of some places.
-pub data Span { low: Place, high: Place }
 
 pub type Match =
   | nowhere
@@ -26,7 +23,7 @@ const min_rival_distance = 3
 pub spec fn is_repeated(path: [Point], color: Color, separation: Int) -> Bool {
   any a in path {
     any b in path {
-      a.color == color and b.color == color and b.place - a.place > separation
+      a.color == color and b.color == color and b.span.high - a.span.low > separation
     }
   }
 }
@@ -43,8 +40,10 @@ pub fn locate(path: [Point], color: Color, tolerance: Tolerance, separation: Int
     if point.color == color {
       match result {
         :nowhere => false
-        :at(place) => 2 * (Int(place) - point.place).abs() <= separation + 1
-        :band(span) | :scattered(span) => span.low <= point.place <= span.high
+        :at(place) =>
+          2 * max(Int(place) - point.span.low, Int(point.span.high) - place) <= separation + 1
+        :band(span) | :scattered(span) =>
+          span.low <= point.span.low and point.span.high <= span.high
       }
     }
   }
@@ -65,10 +64,6 @@ pub fn locate(path: [Point], color: Color, tolerance: Tolerance, separation: Int
   if ties.is_wider(separation) { :band(ties) } else { :at(ties.middle()) }
 }
 
-pub fn Span.middle(self) -> Place { Place((Int(@low) + @high) / 2) }
-
-fn Span.is_wider(self, places: Int) -> Bool { Int(@high) - @low > places }
-
 fn least_squared_distance(path: [Point], color: Color) -> Int {
   claim every point in path { result <= point.color.squared_distance(color) }
   claim path.is_empty() or any point in path { result == point.color.squared_distance(color) }
@@ -82,22 +77,27 @@ fn least_squared_distance(path: [Point], color: Color) -> Int {
 // Spans the points whose squared distance from the color is at most `limit`. There has to be one.
 fn span_within(path: [Point], color: Color, limit: Int) -> Span {
   claim every point in path {
-    if point.color.squared_distance(color) <= limit { result.low <= point.place <= result.high }
+    if point.color.squared_distance(color) <= limit {
+      result.low <= point.span.low and point.span.high <= result.high
+    }
   }
 
   var low = Place.max_value(), high: Place = 0
   for point in path {
     if point.color.squared_distance(color) <= limit {
-      (low, high) = (min(low, point.place), max(high, point.place))
+      (low, high) = (min(low, point.span.low), max(high, point.span.high))
     }
   }
 
   Span { low, high }
 }
 
-// Whether the path's squared distance from the color is over `limit` anywhere in the span.
+// Whether the path's squared distance from the color is over `limit` anywhere inside the span. A
+// band at either end doesn't count, or its own noise would split it.
 fn strays(path: [Point], span: Span, color: Color, limit: Int) -> Bool {
-  path.any(
-    point => span.low < point.place < span.high and point.color.squared_distance(color) > limit
-  )
+  path.any(point => {
+    span.low < point.span.low
+      and point.span.high < span.high
+      and point.color.squared_distance(color) > limit
+  })
 }

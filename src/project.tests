@@ -93,3 +93,14 @@ test "a speck's color is ambiguous if a gradient elsewhere has it too" {
   expect find(path, speck) is :band(_) | :scattered(_)
   expect is_at(find(path, rgb(0, 0, 18)), 0.81, 0.005)
 }
+
+test "a speck that's far from its band's color doesn't split the band" {
+  (band, speck) = (Span.of_pixels(0, 20), rgb(40, 0, 200))
+  path = [
+    Point { color: rgb(0, 0, 200), span: band },
+    Point { color: speck, span: band },
+    Point { color: white, span: Span.of_pixels(21, 100) },
+  ]
+
+  expect find(path, each(speck, rgb(0, 0, 200))) == :band(band)
+}

@@ -15,6 +15,18 @@ pub type Place = u32
 // A chart has more colors than a short bar has pixels, so places are finer than pixels.
 pub const places_per_pixel = 16
 
+// The first and last of some places.
+pub data Span { low: Place, high: Place }
+
+// Returns the places from one pixel of the bar to another, counting from its low end.
+pub fn Span.of_pixels(first: Int, last: Int) -> Span {
+  Span { low: Place(first * places_per_pixel), high: Place(last * places_per_pixel) }
+}
+
+pub fn Span.middle(self) -> Place { Place((Int(@low) + @high) / 2) }
+
+pub fn Span.is_wider(self, places: Int) -> Bool { Int(@high) - @low > places }
+
 // A rectangle is often drawn just inside the bar's frame, which leaves the outer ticks beyond its
 // ends. A tick that's further off than this was measured on the wrong axis or from the wrong
 // origin.

@@ -6,9 +6,10 @@ import ./color { Color, rgb }
 import ./options { Options }
 import ./picture { Picture, Rect }
 import ./problem { Problem }
-import ./scale { Place, places_per_pixel }
+import ./scale { Place, Span, places_per_pixel }
 
-pub data Point { color: Color, place: Place }
+// One of the bar's colors, and where it is. That's one place on a gradient, or the whole of a band.
+pub data Point { color: Color, span: Span }
 
 // Points are added between two slices until their colors are about this close.
 const point_spacing = 2
@@ -117,70 +118,62 @@ fn nearest_thick_color(
   none
 }
 
-// Returns the path through these slices, in order of place. They begin at the bar's low end.
+// Returns the path through these slices, which begin at the bar's low end. It fills in a gradient,
+// but not a jump, since the colors on the way from one band to the next stand for nothing.
 pub fn path(slices: [Color?], options: Options) -> List<Point> {
   colors = slices.filter_map(slice => slice)
   if colors.all(color => color.is_near(colors[0], options.tolerance)) { fail Problem.flat_bar }
 
-  var evened = copy slices, specks = List<Point>()
-  for (start, end) in stripes(slices) {
-    specks.append(even_out_band(edit evened[start..end], start, options))
-  }
-
-  (join(evened) + specks).sorted_by(point => point.place)
-}
-
-// Gives a stripe one color if most of it has that color already. Otherwise the noise in a band
-// would pass for a gradient, and each of its specks would be read as a precise value. The colors
-// that are replaced are still on the bar, so it returns a point for each at both of the band's
-// ends.
-fn even_out_band(edit stripe: [Color?], first_slice: Int, options: Options) -> List<Point> {
-  colors = stripe.filter_map(slice => slice)
-  band = median(colors) else return []
-  if 4 * colors.count(color => color.is_near(band, options.noise())) < 3 * colors.size { return [] }
-
-  var specks = Set<Color>(), places = List<Place>()
-  for at, edit slice in stripe {
-    color = slice else continue
-    if not color.is_near(band, options.tolerance) { continue }
-    if color != band { specks.add(color) }
-    places.push(Place((first_slice + at) * places_per_pixel))
-    slice = band
-  }
-
-  specks.keys()
-    .flat_map(color => [places[0], places[places.size - 1]].map(place => Point { color, place }))
-}
-
-// Fills in a gradient, but not a jump, since the colors on the way from one band to the next stand
-// for nothing.
-fn join(slices: [Color?]) -> List<Point> {
+  spans = slice_spans(slices, options)
   smooth_step = largest_smooth_step(slices)
-  var points = List<Point>()
+  var points = List<Point>(), previous: (Int, Color)? = none
   for at, slice in slices {
     color = slice else continue
-    point = Point { color, place: Place(at * places_per_pixel) }
-    if points.last() is some(previous) {
-      pixels = (Int(point.place) - previous.place) / places_per_pixel
-      if color.is_near(previous.color, smooth_step * pixels) {
-        points.append(points_between(previous, point))
-      }
+    if previous is some((from, from_color))
+        and not (spans[from].is_wider(0) and spans[at].is_wider(0))
+        and color.is_near(from_color, smooth_step * (at - from)) {
+      points.append(points_between(from_color, color, Span.of_pixels(from, at)))
     }
 
-    points.push(point)
+    points.push(Point { color, span: spans[at] })
+    previous = (at, color)
   }
 
   points
 }
 
-fn points_between(from: Point, to: Point) -> List<Point> {
-  places = Int(to.place) - from.place
-  steps = min(from.color.squared_distance(to.color).isqrt().ceil_div(point_spacing), places)
+// Returns the places that each slice stands for. A stripe that's mostly one color is a band, and
+// its specks stand for all of it. Otherwise its noise would be read as precise values.
+fn slice_spans(slices: [Color?], options: Options) -> List<Span> {
+  var spans = List.filled_by(slices.size, at => Span.of_pixels(at, at))
+  for (start, end) in stripes(slices) {
+    colors = slices[start..end].filter_map(slice => slice)
+    band = median(colors) else continue
+    if 4 * colors.count(color => color.is_near(band, options.noise())) < 3 * colors.size {
+      continue
+    }
+
+    members = List
+      .filled_by(end - start, i => start + i)
+      .filter(at => slices[at] is some(color) and color.is_near(band, options.tolerance))
+    for at in members {
+      spans[at] = Span.of_pixels(members[0], members[members.size - 1])
+    }
+  }
+
+  spans
+}
+
+// Returns the points between two colors that are at the ends of a gap.
+fn points_between(from: Color, to: Color, gap: Span) -> List<Point> {
+  places = Int(gap.high) - gap.low
+  steps = min(from.squared_distance(to).isqrt().ceil_div(point_spacing), places)
   var points = List<Point>()
   for step in 1..steps {
+    place = Place(gap.low + places * step / steps)
     points.push(Point {
-      color: from.color.toward(to.color, step, steps),
-      place: Place(from.place + places * step / steps),
+      color: from.toward(to, step, steps),
+      span: Span { low: place, high: place },
     })
   }
 

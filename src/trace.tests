@@ -53,9 +53,9 @@ test "a transparent slice has no color" {
 
 test "the path fills in a gradient" {
   points = path(slices_of(framed_bar(:jet), bar), Options {})
-  expect points[0].place == 0 and points[points.size - 1].place == 59 * places_per_pixel
+  expect points[0].span == Span.of_pixels(0, 0) and points.last()?.span == Span.of_pixels(59, 59)
   for i in 1..points.size {
-    expect points[i].place > points[i - 1].place
+    expect points[i].span.low > points[i - 1].span.high
     expect points[i].color.is_near(points[i - 1].color, 4)
   }
 }
