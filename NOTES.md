@@ -30,6 +30,7 @@
 - A rectangle whose colors are all within the tolerance of its first is refused.
 - A color that's about as near to two distant stretches of the bar is ambiguous too.
 - A band that's no wider than the separation gets the value of its middle.
+- The blur and ringing at the edge of a band, as in a JPEG, count as that band.
 - A pixel that isn't fully opaque is never data.
 - The bar's own pixels have cells and values, so leave its rectangle out of any statistics.
 - The whole picture is read with the one bar. To read one panel of several, crop it first.

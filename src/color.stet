@@ -23,6 +23,9 @@ pub fn Color.squared_distance(self, other: Color) -> Int {
   red * red + green * green + blue * blue
 }
 
+// Rounds down.
+pub fn Color.distance(self, other: Color) -> Int { @squared_distance(other).isqrt() }
+
 pub fn Color.is_near(self, other: Color, distance: Int) -> Bool {
   @squared_distance(other) <= distance * distance
 }
@@ -80,4 +83,15 @@ fn Color.chroma_product(self, other: Color) -> Int {
   (Int(@red) - @green) * (Int(other.red) - other.green)
     + (Int(@green) - @blue) * (Int(other.green) - other.blue)
     + (Int(@blue) - @red) * (Int(other.blue) - other.red)
+}
+
+// Takes the median of each channel.
+pub fn median(colors: [Color]) -> Color? {
+  if colors.is_empty() { return none }
+  middle = colors.size / 2
+  rgb(
+    colors.map(color => color.red).sorted()[middle],
+    colors.map(color => color.green).sorted()[middle],
+    colors.map(color => color.blue).sorted()[middle],
+  )
 }

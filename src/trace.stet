@@ -2,7 +2,8 @@
 //
 // A slice is a line of pixels across the bar: a row of an upright bar, or a column of a level one.
 
-import ./color { Color, rgb }
+import ./bands
+import ./color { Color, median }
 import ./options { Options }
 import ./picture { Picture, Rect }
 import ./problem { Problem }
@@ -54,16 +55,6 @@ fn slice_color(picture: Picture, bar: Rect, slice: Int) -> Color? {
   median(indexes.filter(index => picture.is_opaque(index)).map(index => picture.color(index)))
 }
 
-fn median(colors: [Color]) -> Color? {
-  if colors.is_empty() { return none }
-  middle = colors.size / 2
-  rgb(
-    colors.map(color => color.red).sorted()[middle],
-    colors.map(color => color.green).sorted()[middle],
-    colors.map(color => color.blue).sorted()[middle],
-  )
-}
-
 // Returns the largest change of color from one slice to the next that's still part of a gradient.
 fn largest_smooth_step(slices: [Color?]) -> Int {
   colors = slices.filter_map(slice => slice)
@@ -100,7 +91,10 @@ fn is_line(slices: [Color?], is_thin: [Bool], at: Int, options: Options) -> Bool
   reach = 2 * options.widest_stroke
   sides = [-1, 1].filter_map(step => nearest_thick_color(slices, is_thin, at, step, reach))
   if sides is [before, after] and color.is_blend(before, after, options.tolerance) { return false }
-  sides.any(side => color.is_inked(side, options.tolerance))
+
+  // Ringing cuts a band into thin stripes too, but they don't stand out from it.
+  sides.all(side => not color.is_near(side, options.contrast()))
+    and sides.any(side => color.is_inked(side, options.tolerance))
 }
 
 fn nearest_thick_color(
@@ -124,7 +118,7 @@ pub fn path(slices: [Color?], options: Options) -> List<Point> {
   colors = slices.filter_map(slice => slice)
   if colors.all(color => color.is_near(colors[0], options.tolerance)) { fail Problem.flat_bar }
 
-  spans = slice_spans(slices, options)
+  spans = bands.spans(slices)
   smooth_step = largest_smooth_step(slices)
   var points = List<Point>(), previous: (Int, Color)? = none
   for at, slice in slices {
@@ -142,32 +136,10 @@ pub fn path(slices: [Color?], options: Options) -> List<Point> {
   points
 }
 
-// Returns the places that each slice stands for. A stripe that's mostly one color is a band, and
-// its specks stand for all of it. Otherwise its noise would be read as precise values.
-fn slice_spans(slices: [Color?], options: Options) -> List<Span> {
-  var spans = List.filled_by(slices.size, at => Span.of_pixels(at, at))
-  for (start, end) in stripes(slices) {
-    colors = slices[start..end].filter_map(slice => slice)
-    band = median(colors) else continue
-    if 4 * colors.count(color => color.is_near(band, options.noise())) < 3 * colors.size {
-      continue
-    }
-
-    members = List
-      .filled_by(end - start, i => start + i)
-      .filter(at => slices[at] is some(color) and color.is_near(band, options.tolerance))
-    for at in members {
-      spans[at] = Span.of_pixels(members[0], members[members.size - 1])
-    }
-  }
-
-  spans
-}
-
 // Returns the points between two colors that are at the ends of a gap.
 fn points_between(from: Color, to: Color, gap: Span) -> List<Point> {
   places = Int(gap.high) - gap.low
-  steps = min(from.squared_distance(to).isqrt().ceil_div(point_spacing), places)
+  steps = min(from.distance(to).ceil_div(point_spacing), places)
   var points = List<Point>()
   for step in 1..steps {
     place = Place(gap.low + places * step / steps)

@@ -1,5 +1,5 @@
 import ./charts { Canvas, ColorMap, rect }
-import ./color { black, white }
+import ./color { black, rgb, white }
 
 const bar = Rect { x: 4, y: 4, width: 8, height: 60 }
 
@@ -75,4 +75,10 @@ test "a thin band that's between its neighbors in color isn't a line" {
   canvas.fill(rect(0, 10, 4, 2), rgb(100, 100, 100))
   canvas.fill(rect(0, 12, 4, 10), white)
   expect slices_of(canvas, rect(0, 0, 4, 22))[10] == rgb(100, 100, 100)
+}
+
+test "a ripple in a band isn't a line" {
+  var canvas = framed_bar(:six_bands)
+  canvas.fill(rect(4, 18, 8, 1), black, 0.05)
+  expect slices_of(canvas, bar).all(slice => slice is not none)
 }

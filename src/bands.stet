@@ -1,0 +1,138 @@
+// Finds the bands of a stepped bar, even where compression or scaling has made them blur and ring
+// into each other. Otherwise that noise would pass for a gradient, and be read as precise values.
+//
+// The limits here come from charts saved as JPEGs. They don't follow the caller's tolerance, or
+// raising that would run faint bands together.
+
+import ./color { Color, median }
+import ./scale { Span }
+
+// How many slices an edge blurs on each side, how many it may spoil, and how far it rings.
+const blur_length = 3
+const tail_length = 8
+const ring_length = 12
+
+// The least steepness of an edge. Beside the bar's end, it has to outdo the frame's ringing.
+const least_edge = 24
+const least_end_edge = 96
+
+// How far from a band's color its median may be on the other side of a ripple, most of its slices
+// are, its ringing goes, and its blur may always go.
+const ripple = 8
+const band_noise = 12
+const ringing = 32
+const least_blur = 64
+
+// Returns the places that each slice stands for: those of its band, or else just its own.
+pub fn spans(slices: [Color?]) -> List<Span> {
+  var spans = List.filled_by(slices.size, at => Span.of_pixels(at, at))
+  for band in find_bands(slices) {
+    span = Span.of_pixels(band[0], band[band.size - 1])
+    for at in band { spans[at] = span }
+  }
+
+  spans
+}
+
+// A part of the bar from one edge to the next, and its median color.
+data Piece { start: Int, end: Int, color: Color }
+
+fn Piece.new(colors: [Color], start: Int, end: Int) -> Piece {
+  Piece { start, end, color: median(colors[start..end]) else panic("a piece has a slice") }
+}
+
+// Returns the indexes of each noisy band's slices. A band carries on across a line.
+fn find_bands(slices: [Color?]) -> List<List<Int>> {
+  indexes = List.filled_by(slices.size, at => at).filter(at => slices[at] is not none)
+  colors = slices.filter_map(slice => slice)
+  pieces = cut_at_edges(colors)
+  var bands = List<List<Int>>()
+  for number, piece in pieces {
+    own = colors[piece.start..piece.end]
+    neighbors = [number - 1, number + 1].filter_map(other => pieces.get(other))
+    steps = neighbors.map(neighbor => neighbor.color.distance(piece.color))
+    if not is_crisp(own) and is_flat(own, piece.color, steps) {
+      bands.push(members(own, piece.color, steps).map(at => indexes[piece.start + at]))
+    }
+  }
+
+  bands
+}
+
+fn cut_at_edges(colors: [Color]) -> List<Piece> {
+  var pieces = List<Piece>(), start = 0
+  for end in 1..=colors.size {
+    if end < colors.size and not is_edge(colors, end) { continue }
+    piece = Piece(colors, start, end)
+    if edit pieces.last() is some(previous) and previous.color.is_near(piece.color, ripple) {
+      previous = Piece(colors, previous.start, end)
+    } else {
+      pieces.push(piece)
+    }
+
+    start = end
+  }
+
+  pieces
+}
+
+// Whether the color changes fastest just before this slice. A gradient has no such peak, however
+// steep it is.
+fn is_edge(colors: [Color], at: Int) -> Bool {
+  from_end = min(at, colors.size - at)
+  height = steepness(colors, at)
+  if from_end <= blur_length { return false }
+  if height < if from_end <= tail_length { least_end_edge } else { least_edge } { return false }
+
+  is_peak = every distance in 1..=blur_length {
+    steepness(colors, at - distance) < height and steepness(colors, at + distance) <= height
+  }
+
+  levels_off = [-1, 1].all(side => {
+    any distance in 1..=2 * blur_length { 2 * steepness(colors, at + side * distance) <= height }
+  })
+
+  is_ringing = any near in at - ring_length..=at + ring_length {
+    steepness(colors, near) > 3 * height
+  }
+
+  is_peak and levels_off and not is_ringing
+}
+
+// Adds up the changes across a few widths. The widest sees a blurred edge, and the narrowest finds
+// its middle.
+fn steepness(colors: [Color], at: Int) -> Int {
+  if at < blur_length or at > colors.size - blur_length { return 0 }
+  var total = 0
+  for reach in 0..blur_length { total += colors[at - 1 - reach].distance(colors[at + reach]) }
+  total
+}
+
+// Whether there's no noise to allow for. Such colors are told apart however close they are.
+fn is_crisp(colors: [Color]) -> Bool {
+  colors.chunks_by(color => color).all(run => run.size >= blur_length)
+}
+
+// Whether most of a piece has one color, given the steps from that to its neighbors' colors. A
+// piece of a gradient drifts by about half a step from its first half to its second.
+fn is_flat(colors: [Color], color: Color, steps: [Int]) -> Bool {
+  first_half = median(colors[..colors.size / 2]) else return false
+  second_half = median(colors[colors.size / 2..]) else return false
+  drift = first_half.distance(second_half)
+  drift <= band_noise
+    and steps.all(step => 4 * drift <= step)
+    and 2 * colors.count(slice => slice.is_near(color, band_noise)) > colors.size
+}
+
+// Returns the slices of a flat piece that show its band, and not a stripe or a gradient beside it.
+fn members(colors: [Color], color: Color, steps: [Int]) -> List<Int> {
+  all = List.filled_by(colors.size, at => at)
+  core = all.filter(at => colors[at].is_near(color, band_noise))
+  (first, last) = (core[0], core[core.size - 1])
+  blur = max(least_blur, 2 * (steps.max() else 0) / 3)
+  all.filter(at => {
+    if first <= at <= last { return colors[at].is_near(color, ringing) }
+    tail = if at < first { first } else { colors.size - 1 - last }
+    tail <= tail_length and colors[at].is_near(color, blur)
+  })
+}

@@ -1,0 +1,43 @@
+import ./color { rgb }
+
+// Each slice is a blue of this level.
+fn spans_of(levels: [Int]) -> List<Span> { spans(levels.map(level => some(rgb(0, 0, u8(level))))) }
+
+fn noisy(level: Int, length: Int) -> List<Int> { List.filled_by(length, at => level + at % 3) }
+
+fn is_band(found: [Span], first: Int, last: Int) -> Bool {
+  found[first..=last].all(span => span == Span.of_pixels(first, last))
+}
+
+fn has_no_band(found: [Span]) -> Bool { found.all(span => not span.is_wider(0)) }
+
+test "blur and ringing go to the band on their side of the edge" {
+  found = spans_of(noisy(50, 20) + [62, 38, 50, 80, 125, 150, 168, 140] + noisy(150, 20))
+  expect is_band(found, 0, 23) and is_band(found, 24, 47)
+}
+
+test "a band carries on across a line" {
+  var slices = (noisy(50, 30) + noisy(150, 30)).map(level => some(rgb(0, 0, u8(level))))
+  slices[10] = none
+  found = spans(slices)
+  expect found[9] == Span.of_pixels(0, 29) and found[11] == found[9]
+}
+
+test "a thin stripe of another color isn't part of the band around it" {
+  found = spans_of(noisy(50, 20) + [120] + noisy(50, 20) + noisy(200, 20))
+  expect found[20] == Span.of_pixels(20, 20) and found[0] == Span.of_pixels(0, 40)
+}
+
+test "a gradient that a band runs into isn't its blur" {
+  found = spans_of(noisy(50, 120) + List.filled_by(30, at => 56 + 4 * at))
+  expect is_band(found, 0, 121) and has_no_band(found[122..])
+}
+
+test "a gradient isn't a band, even a faint one beside a jump" {
+  step = each(1, 5)
+  expect has_no_band(spans_of(List.filled_by(30, at => step * at) + List.filled(30, 255)))
+}
+
+test "clean bands aren't run together, however alike they are" {
+  expect has_no_band(spans_of(List.filled_by(60, at => 50 + 4 * (at / 20))))
+}
