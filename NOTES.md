@@ -11,7 +11,8 @@
   the soft edges of text, and white text is hard to read on the palest shades.
 - **Is a thin black, white or gray stripe on the bar part of it?** We take it for the frame, a margin
   or a tick mark, so it doesn't make that color ambiguous. That's wrong for a bar that shows a
-  special value as such a stripe, and has the same color elsewhere.
+  special value as such a stripe, and has the same color elsewhere. A stripe in a darker or paler
+  form of the bar's color gives no values either, but it does make exactly that color ambiguous.
 
 ## Rules that must always hold
 1. A color that's at widely separated places on the bar is marked ambiguous, and I'm never given a

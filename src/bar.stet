@@ -5,7 +5,7 @@ import ./options { Options, Tolerance }
 import ./picture { Picture, Rect }
 import ./problem { Problem }
 import ./project { Match }
-import ./scale { Scale, Tick }
+import ./scale { Scale, Span, Tick }
 import ./trace { Point }
 
 pub data Bar {
@@ -14,6 +14,8 @@ pub data Bar {
   // The color of each line of pixels across the bar, in the picture's order.
   slices: List<Color?>,
   path: List<Point>,
+  // Where the rectangle has each color that isn't a gray, even in what was taken for a line.
+  hues: Map<Color, Span>,
   tolerance: Tolerance,
   // Places that are further apart than this are widely separated.
   separation: Int,
@@ -25,12 +27,29 @@ pub fn Bar.new(picture: Picture, rect: Rect, ticks: [Tick], options: Options) ->
   if length < 2 or trace.thickness(rect) == 0 { fail Problem.flat_bar }
 
   bar_scale = Scale(ticks, options.spacing, start, length)
-  slices = trace.slice_colors(picture, rect, options)
-  from_low_end = if bar_scale.is_reversed { slices.reversed() } else { slices }
-  path = trace.path(from_low_end, options)
+  colors = trace.slice_colors(picture, rect)
+  slices = trace.without_lines(colors, options)
+  path = trace.path(from_low_end(slices, bar_scale), options)
+  hues = find_hues(from_low_end(colors, bar_scale))
   places = Int(path[path.size - 1].span.high) - path[0].span.low
   separation = places * options.separation / 100
-  Bar { rect, scale: bar_scale, slices, path, tolerance: options.tolerance, separation }
+  Bar { rect, scale: bar_scale, slices, path, hues, tolerance: options.tolerance, separation }
+}
+
+fn from_low_end(slices: [Color?], bar_scale: Scale) -> List<Color?> {
+  if bar_scale.is_reversed { slices.reversed() } else { slices }
+}
+
+fn find_hues(slices: [Color?]) -> Map<Color, Span> {
+  var hues = Map<Color, Span>()
+  for at, slice in slices {
+    color = slice else continue
+    if color.is_gray() { continue }
+    here = Span.of_pixels(at, at)
+    hues[color] = Span { low: (hues.get(color) else here).low, high: here.high }
+  }
+
+  hues
 }
 
 // Whether the bar has exactly this color at widely separated places.
@@ -39,7 +58,15 @@ pub spec fn Bar.repeats(self, color: Color) -> Bool {
 }
 
 pub fn Bar.locate(self, color: Color) -> Match {
-  project.locate(@path, color, @tolerance, @separation)
+  found = project.locate(@path, color, @tolerance, @separation)
+
+  // A thin stripe in a darker or paler form of its surroundings may be a line or may be the bar's
+  // own. The path leaves it out, so that it gives no values, but it does count against one.
+  if found is :at(_) and @hues.get(color) is some(span) and span.is_wider(@separation) {
+    return :scattered(span)
+  }
+
+  found
 }
 
 // Returns the indexes of the pixels that show the bar itself, and not its frame or a tick mark.

@@ -34,19 +34,23 @@ pub fn pixel_index(picture: Picture, bar: Rect, slice: Int, across: Int) -> Int 
   picture.index(bar.x + x, bar.y + y)
 }
 
-// Returns the color of each slice, in the picture's order. One that's transparent, or that shows a
-// frame, a margin or a tick mark, has none.
-pub fn slice_colors(picture: Picture, bar: Rect, options: Options) -> List<Color?> {
+// Returns the color of each slice, in the picture's order. One that's transparent has none.
+pub fn slice_colors(picture: Picture, bar: Rect) -> List<Color?> {
   (_, length) = extent(bar)
-  var slices = List.filled_by(length, slice => slice_color(picture, bar, slice))
+  List.filled_by(length, slice => slice_color(picture, bar, slice))
+}
+
+// Leaves out the slices that show a frame, a margin or a tick mark.
+pub fn without_lines(slices: [Color?], options: Options) -> List<Color?> {
   var is_thin = List<Bool>()
   for (start, end) in stripes(slices) { is_thin.grow_to(end, end - start <= options.widest_stroke) }
 
-  for at in 0..length {
-    if is_line(slices, is_thin, at, options) { slices[at] = none }
+  var kept = copy slices
+  for at in 0..kept.size {
+    if is_line(kept, is_thin, at, options) { kept[at] = none }
   }
 
-  slices
+  kept
 }
 
 // The median passes over noise, the frame's sides and short tick marks.

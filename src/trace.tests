@@ -11,7 +11,7 @@ fn framed_bar(map: ColorMap) -> Canvas {
 }
 
 fn slices_of(canvas: Canvas, area: Rect) -> List<Color?> {
-  slice_colors(canvas.picture(), area, Options {})
+  without_lines(slice_colors(canvas.picture(), area), Options {})
 }
 
 test "each slice has the bar's color, despite short tick marks" {

@@ -111,7 +111,7 @@ test "and one that's blurred" {
 test "a smooth bar isn't cut into bands by being saved as a JPEG" {
   chart = Contours(each(ColorMap.jet, :hot, :blue_white_red, :grays), 360, 8, 360, each(0, 5))
   canvas = saved_as_jpeg(chart.draw(), 75)
-  slices = trace.slice_colors(canvas.picture(), chart.bar, Options {})
+  slices = trace.without_lines(trace.slice_colors(canvas.picture(), chart.bar), Options {})
   expect bands.spans(slices).all(span => not span.is_wider(0))
 
   // Ringing from the frame changes single pixels to colors from 2% further along the bar, so it's

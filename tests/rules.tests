@@ -4,7 +4,7 @@ import random
 import ../heatmap { Options, Reading, Rect, Tick }
 import ../src/charts { Canvas, ColorMap, rect }
 import ../src/color { Color, black, rgb, white }
-import ./figure { cells_in, scatter }
+import ./figure { cells_in, draw, plot_cell, read, scatter, shows }
 
 type Knot = Int where 0 <= it <= 5
 
@@ -90,4 +90,14 @@ test "on any picture, only data changes and a higher value is never darker" (
 fn any_rect(edit rng: random.Rng, canvas: Canvas) -> Rect {
   (width, height) = (rng.between(1, canvas.width), rng.between(1, canvas.height))
   rect(rng.between(0, canvas.width - width), rng.between(0, canvas.height - height), width, height)
+}
+
+test "a hue is ambiguous even if one of its places is a stripe that could pass for a line" {
+  // This is a darker form of the red around it.
+  stripe = ColorMap.hot.color(0.2)
+  var canvas = draw(:hot, (x, _) => if x < 40 { 0.2 } else { 0.25 })
+  canvas.fill(rect(100, 75, 8, each(1, 4)), stripe)
+  reading = read(canvas)
+  expect plot_cell(reading, 9, 9) is :ambiguous(range) and range.low < 20.1 and range.high > 34.9
+  expect shows(plot_cell(reading, 70, 9), 0.25)
 }
