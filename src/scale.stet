@@ -1,5 +1,6 @@
 // Turns the labeled ticks into a value for each place on the color bar.
 
+import ./labels { Labels }
 import ./problem { Problem }
 
 // A label on the color bar. Its position is a y in the picture if the bar is upright, and an x if
@@ -43,35 +44,50 @@ pub type Scale {
     every b in a..@values.size { @values[a] <= @values[b] }
   }
 
+// Whether each place has the value that the ticks give it, on a bar that begins at `start`.
+pub spec fn Scale.follows(self, ticks: [Tick], spacing: Spacing, start: Size) -> Bool {
+  Labels { ticks, spacing, is_reversed: @is_reversed }.give_all(start, @last, @values)
+}
+
 // Makes the scale of a bar that's `length` pixels long, and begins at the coordinate `start`.
 pub fn Scale.new(ticks: [Tick], spacing: Spacing, start: Size, length: Size) -> Scale {
   require length >= 2
 
-  (first, last) = (F64(start), F64(start + length - 1))
-  check_ticks(ticks, spacing, first, last)
-  sorted = ticks.sorted_by(tick => tick.position)
-  is_reversed = sorted[0].value > sorted[1].value
-  for i in 1..sorted.size {
-    (a, b) = (sorted[i - 1], sorted[i])
-    keeps_direction = if is_reversed { a.value > b.value } else { a.value < b.value }
-    if a.position == b.position or not keeps_direction { fail Problem.ticks_out_of_order }
-  }
+  claim if succeeds { result.last == 16 * (length - 1) }
+  claim if succeeds { result.follows(ticks, spacing, start) }
 
-  last_place = Place((length - 1) * places_per_pixel)
+  check_ticks(ticks, spacing, F64(start), F64(start + length - 1))
+  (sorted, is_reversed) = in_order(ticks)
+  last = Place((length - 1) * places_per_pixel)
+  spec given = Labels { ticks, spacing, is_reversed }
   var values = List<F64>()
-  for place in 0..Int(last_place) + 1 {
-    offset = F64(place) / F64(places_per_pixel)
-    value = interpolate(sorted, spacing, if is_reversed { last - offset } else { first + offset })
-    if not value.is_finite() { fail Problem.values_overflow }
+  for place in 0..Int(last) + 1 {
+    invariant given.give_all(start, last, values)
+
+    offset = if is_reversed { last - place } else { place }
+    position = F64(start * places_per_pixel + offset) / F64(places_per_pixel)
+    value = value_at(sorted, spacing, is_reversed, position)
+    prove identical(position, given.position(start, last, place))
+    proof labels.order_of_ticks_is_ignored(
+      Labels { ..given, ticks: sorted },
+      ticks,
+      position,
+      value,
+    )
+    proof labels.a_dip_can_be_filled(given, start, last, values, value)
 
     // Rounding could otherwise make the values dip where they're very close together.
     values.push(if values.last() is some(previous) and previous > value { previous } else { value })
   }
 
-  Scale { last: last_place, values, is_reversed }
+  Scale { last, values, is_reversed }
 }
 
 fn check_ticks(ticks: [Tick], spacing: Spacing, first: F64, last: F64) {
+  claim if succeeds {
+    ticks.size >= 2 and every tick in ticks { is_number(tick) }
+  }
+
   if ticks.size < 2 { fail Problem.too_few_ticks }
   for index, tick in ticks {
     if not first - tick_margin <= tick.position <= last + tick_margin {
@@ -84,13 +100,66 @@ fn check_ticks(ticks: [Tick], spacing: Spacing, first: F64, last: F64) {
   }
 }
 
-// The ticks are in order of position. Past the outer ones, the nearest two set the rate.
-fn interpolate(ticks: [Tick], spacing: Spacing, position: F64) -> F64 {
+spec fn is_number(tick: Tick) -> Bool { not tick.position.is_nan() and not tick.value.is_nan() }
+
+spec fn precedes(a: Tick, b: Tick, is_reversed: Bool) -> Bool {
+  a.position < b.position and if is_reversed { a.value > b.value } else { a.value < b.value }
+}
+
+spec fn are_in_order(ticks: [Tick], is_reversed: Bool) -> Bool {
+  ticks.size >= 2 and every b in 0..ticks.size {
+    every a in 0..b { precedes(ticks[a], ticks[b], is_reversed) }
+  }
+}
+
+// Returns the ticks in order of position, and whether their values fall.
+fn in_order(ticks: [Tick]) -> (List<Tick>, Bool) {
+  require ticks.size >= 2
+
+  claim if succeeds {
+    is_permutation(result.0, ticks) and are_in_order(result.0, result.1)
+  }
+
+  sorted = ticks.sorted_by(tick => tick.position)
+  is_reversed = sorted[0].value > sorted[1].value
+  for i in 1..sorted.size {
+    invariant every b in 0..i {
+      every a in 0..b { precedes(sorted[a], sorted[b], is_reversed) }
+    }
+
+    (a, b) = (sorted[i - 1], sorted[i])
+    keeps_direction = if is_reversed { a.value > b.value } else { a.value < b.value }
+    if not (a.position < b.position and keeps_direction) { fail Problem.ticks_out_of_order }
+  }
+
+  (sorted, is_reversed)
+}
+
+// Past the outer ticks, the nearest two set the rate.
+fn value_at(ticks: [Tick], spacing: Spacing, is_reversed: Bool, position: F64) -> F64 {
+  proved require are_in_order(ticks, is_reversed) and not position.is_nan()
+
+  claim if succeeds {
+    Labels { ticks, spacing, is_reversed }.give(position, result, none)
+  }
+
   next = ticks.partition_point(tick => tick.position <= position).clamp(1, ticks.size - 1)
   (a, b) = (ticks[next - 1], ticks[next])
   share = (position - a.position) / (b.position - a.position)
-  match spacing {
+  var value = match spacing {
     :linear => a.value + (b.value - a.value) * share
     :logarithmic => a.value * (b.value / a.value).pow(share)
   }
+
+  if not value.is_finite() { fail Problem.values_overflow }
+  if overshoots(a, position, value, is_reversed) { value = a.value }
+  if overshoots(b, position, value, is_reversed) { value = b.value }
+  value
+}
+
+// Whether rounding has left a value on the wrong side of a tick's, or has missed it at the tick.
+fn overshoots(tick: Tick, position: F64, value: F64, is_reversed: Bool) -> Bool {
+  if position == tick.position { return value != tick.value }
+  is_high_side = (position > tick.position) != is_reversed
+  if is_high_side { value < tick.value } else { value > tick.value }
 }

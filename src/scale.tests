@@ -46,3 +46,10 @@ test "ticks that don't make a scale are refused" {
   expect scale_of([good, (150.0, 3.0), (200.0, 2.0)]) fails :ticks_out_of_order
   expect scale_of([good, (101.0, 1e308)]) fails :values_overflow
 }
+
+test "each tick is met exactly, however its value rounds" {
+  spacing = each(Spacing.linear, :logarithmic)
+  (low, middle, high) = each((0.1, 0.7, 2.9), (0.3, 0.9, 1e9), (1.1, 7.7, 15.1))
+  scale = scale_of([(100.0, high), (150.0, middle), (200.0, low)], spacing)
+  expect scale.values[0] == low and scale.values[800] == middle and scale.values[1600] == high
+}
