@@ -25,13 +25,29 @@ const least_blur = 64
 
 // Returns the places that each slice stands for: those of its band, or else just its own.
 pub fn spans(slices: [Color?]) -> List<Span> {
-  var spans = List.filled_by(slices.size, at => Span.of_pixels(at, at))
+  claim are_around_slices(result, slices.size)
+
+  own = List.filled_by(slices.size, at => Span.of_pixels(at, at))
+  var spans = copy own
   for band in find_bands(slices) {
-    span = Span.of_pixels(band[0], band[band.size - 1])
-    for at in band { spans[at] = span }
+    invariant are_around_slices(spans, slices.size)
+
+    first = band.min() else continue
+    last = band.max() else continue
+    span = Span { low: own[first].low, high: own[last].high }
+    for at in band {
+      invariant are_around_slices(spans, slices.size)
+
+      spans[at] = span
+    }
   }
 
   spans
+}
+
+pub spec fn are_around_slices(spans: [Span], length: Int) -> Bool {
+  spans.size == length
+    and every at, span in spans { span.low <= 16 * at <= span.high <= 16 * (length - 1) }
 }
 
 // A part of the bar from one edge to the next, and its median color.

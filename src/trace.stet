@@ -4,7 +4,8 @@
 
 import ./bands
 import ./color { Color, median }
-import ./options { Options }
+import ./legend { Legend }
+import ./options { Options, StrokeWidth }
 import ./picture { Picture, Rect }
 import ./problem { Problem }
 import ./scale { Place, Span, places_per_pixel }
@@ -36,54 +37,116 @@ pub fn pixel_index(picture: Picture, bar: Rect, slice: Int, across: Int) -> Int 
 
 // Returns the color of each slice, in the picture's order. One that's transparent has none.
 pub fn slice_colors(picture: Picture, bar: Rect) -> List<Color?> {
+  spec shown = Legend { bytes: picture.bytes, width: picture.width, rect: bar }
+
+  claim result.size == shown.length()
+  claim every slice, found in result {
+    every color: Color {
+      if shown.shows(slice, color) { found == color }
+    }
+  }
+
   (_, length) = extent(bar)
   List.filled_by(length, slice => slice_color(picture, bar, slice))
 }
 
 // Leaves out the slices that show a frame, a margin or a tick mark.
 pub fn without_lines(slices: [Color?], options: Options) -> List<Color?> {
-  var is_thin = List<Bool>()
-  for (start, end) in stripes(slices) { is_thin.grow_to(end, end - start <= options.widest_stroke) }
+  claim result.size == slices.size
+  claim every at, slice in result { slice is none or slice == slices[at] }
 
+  // Only a thin stripe is left out.
+  claim every first in 0..slices.size - options.widest_stroke {
+    if runs_on(slices, first, first + options.widest_stroke) {
+      every at in first..=first + options.widest_stroke { result[at] == slices[at] }
+    }
+  }
+
+  is_thin = find_thin_stripes(slices, options.widest_stroke)
   var kept = copy slices
   for at in 0..kept.size {
+    invariant kept.size == slices.size
+    invariant every i, slice in kept { slice == slices[i] or (slice is none and is_thin[i]) }
+
     if is_line(kept, is_thin, at, options) { kept[at] = none }
   }
 
   kept
 }
 
+// Whether each slice from `first` to `last` is within 12 of the next.
+pub spec fn runs_on(slices: [Color?], first: Int, last: Int) -> Bool {
+  every at in first..last {
+    slices.get(at) is some(some(color))
+      and slices.get(at + 1) is some(some(next))
+      and legend.are_near(color, next, 12)
+  }
+}
+
 // The median passes over noise, the frame's sides and short tick marks.
 fn slice_color(picture: Picture, bar: Rect, slice: Int) -> Color? {
-  indexes = List.filled_by(thickness(bar), across => pixel_index(picture, bar, slice, across))
-  median(indexes.filter(index => picture.is_opaque(index)).map(index => picture.color(index)))
+  spec shown = Legend { bytes: picture.bytes, width: picture.width, rect: bar }
+
+  claim every color: Color {
+    if shown.shows(slice, color) { result == color }
+  }
+
+  var colors = List<Color>()
+  for across in 0..thickness(bar) {
+    invariant colors.size <= across
+    invariant every color: Color {
+      colors.count(other => other == color) >= shown.votes(slice, color, across)
+    }
+
+    index = pixel_index(picture, bar, slice, across)
+    prove index == shown.index(slice, across)
+    if picture.is_opaque(index) { colors.push(picture.color(index)) }
+  }
+
+  median(colors)
 }
 
 // Returns the largest change of color from one slice to the next that's still part of a gradient.
 fn largest_smooth_step(slices: [Color?]) -> Int {
+  claim result >= 12
+
   colors = slices.filter_map(slice => slice)
   if colors.size < 2 { return jump_noise }
   steps = List.filled_by(colors.size - 1, i => colors[i].squared_distance(colors[i + 1]))
   jump_factor * steps.sorted()[steps.size / 2].isqrt() + jump_noise
 }
 
-// Cuts the bar at each jump, and returns where each piece starts and ends.
-fn stripes(slices: [Color?]) -> List<(Int, Int)> {
+// Cuts the bar into stripes at each jump, and flags the slices of those no wider than a stroke.
+fn find_thin_stripes(slices: [Color?], widest_stroke: StrokeWidth) -> List<Bool> {
+  claim result.size == slices.size
+  claim every first in 0..slices.size - widest_stroke {
+    if runs_on(slices, first, first + widest_stroke) {
+      every at in first..=first + widest_stroke { not result[at] }
+    }
+  }
+
   smooth_step = largest_smooth_step(slices)
-  var pieces = List<(Int, Int)>(), start = 0
+  var is_thin = List<Bool>()
   for at, slice in slices {
+    invariant is_thin.size <= at and (at < slices.size or is_thin.size == at)
+    invariant is_thin.size == 0 or not runs_on(slices, is_thin.size - 1, is_thin.size)
+    invariant every first in 0..slices.size - widest_stroke {
+      if runs_on(slices, first, first + widest_stroke) {
+        every i, flag in is_thin { not (flag and first <= i <= first + widest_stroke) }
+      }
+    }
+
     continues = at + 1 < slices.size
       and slice is some(color)
       and slices[at + 1] is some(next)
       and color.is_near(next, smooth_step)
 
     if not continues {
-      pieces.push((start, at + 1))
-      start = at + 1
+      is_thin.grow_to(at + 1, at + 1 - is_thin.size <= widest_stroke)
     }
   }
 
-  pieces
+  is_thin
 }
 
 // Whether a slice is in a thin stripe that ink has left on the bar. Any other stripe is the bar's.
@@ -116,9 +179,26 @@ fn nearest_thick_color(
   none
 }
 
+pub spec fn has(path: [Point], color: Color, place: Int) -> Bool {
+  any point in path {
+    point.color == color and point.span.low <= place <= point.span.high
+  }
+}
+
 // Returns the path through these slices, which begin at the bar's low end. It fills in a gradient,
 // but not a jump, since the colors on the way from one band to the next stand for nothing.
 pub fn path(slices: [Color?], options: Options) -> List<Point> {
+  // No slice's color is lost, or moved away from its place.
+  claim if succeeds {
+    every at, slice in slices {
+      if slice is some(color) { has(result, color, 16 * at) }
+    }
+  }
+
+  claim if succeeds {
+    every point in result { point.span.low <= point.span.high <= 16 * (slices.size - 1) }
+  }
+
   colors = slices.filter_map(slice => slice)
   if colors.all(color => color.is_near(colors[0], options.tolerance)) { fail Problem.flat_bar }
 
@@ -126,6 +206,13 @@ pub fn path(slices: [Color?], options: Options) -> List<Point> {
   smooth_step = largest_smooth_step(slices)
   var points = List<Point>(), previous: (Int, Color)? = none
   for at, slice in slices {
+    invariant every done in 0..at {
+      if slices[done] is some(color) { has(points, color, 16 * done) }
+    }
+
+    invariant every point in points { point.span.low <= point.span.high <= 16 * (slices.size - 1) }
+    invariant if previous is some((from, _)) { 0 <= from < at }
+
     color = slice else continue
     if previous is some((from, from_color))
         and not (spans[from].is_wider(0) and spans[at].is_wider(0))
@@ -142,6 +229,8 @@ pub fn path(slices: [Color?], options: Options) -> List<Point> {
 
 // Returns the points between two colors that are at the ends of a gap.
 fn points_between(from: Color, to: Color, gap: Span) -> List<Point> {
+  claim every point in result { gap.low <= point.span.low <= point.span.high <= gap.high }
+
   places = Int(gap.high) - gap.low
   steps = min(from.distance(to).ceil_div(point_spacing), places)
   var points = List<Point>()

@@ -1,0 +1,75 @@
+// What the color bar's rectangle shows, read straight from the caller's bytes. Only claims use
+// this, so that they don't rely on the tracing that they judge.
+
+import ./color { Color }
+import ./picture { Rect }
+
+// The bar in a picture that's `width` pixels wide. A slice is a line of pixels across it.
+pub spec data Legend { bytes: [u8], width: Size, rect: Rect }
+
+pub spec fn Legend.is_upright(self) -> Bool { @rect.height >= @rect.width }
+
+pub spec fn Legend.start(self) -> Size {
+  if @is_upright() { @rect.y } else { @rect.x }
+}
+
+pub spec fn Legend.length(self) -> Size { max(@rect.width, @rect.height) }
+
+pub spec fn Legend.thickness(self) -> Size { min(@rect.width, @rect.height) }
+
+pub spec fn Legend.index(self, slice: Int, across: Int) -> Int {
+  (x, y) = if @is_upright() { (across, slice) } else { (slice, across) }
+  (@rect.y + y) * @width + @rect.x + x
+}
+
+// Whether a pixel is opaque and has exactly this color.
+pub spec fn is_colored(bytes: [u8], index: Int, color: Color) -> Bool {
+  0 <= 4 * index
+    and 4 * index + 3 < bytes.size
+    and bytes[4 * index] == color.red
+    and bytes[4 * index + 1] == color.green
+    and bytes[4 * index + 2] == color.blue
+    and bytes[4 * index + 3] == 255
+}
+
+// Whether most of a slice has exactly this color. The rest may be a frame or a tick mark.
+pub spec fn Legend.shows(self, slice: Int, color: Color) -> Bool {
+  opaque
+
+  2 * @votes(slice, color, @thickness()) > @thickness()
+}
+
+// Counts the pixels that have this color, among the first few of a slice.
+pub spec fn Legend.votes(self, slice: Int, color: Color, pixels: Int) -> Int {
+  if pixels <= 0 { return 0 }
+  vote = if is_colored(@bytes, @index(slice, pixels - 1), color) { 1 } else { 0 }
+  @votes(slice, color, pixels - 1) + vote
+}
+
+// Whether a slice is in a stretch that's too wide to be a line, along which the color changes by
+// no more than 12 a pixel.
+pub spec fn Legend.is_unbroken(self, slice: Int, widest_stroke: Int) -> Bool {
+  any first in 0..@length() - widest_stroke {
+    first <= slice <= first + widest_stroke
+      and every at in first..first + widest_stroke { @runs_on(at) }
+  }
+}
+
+pub spec fn Legend.runs_on(self, slice: Int) -> Bool {
+  any color: Color {
+    any next: Color {
+      @shows(slice, color) and @shows(slice + 1, next) and are_near(color, next, 12)
+    }
+  }
+}
+
+pub spec fn are_near(a: Color, b: Color, distance: Int) -> Bool {
+  (red, green, blue) = (Int(a.red) - b.red, Int(a.green) - b.green, Int(a.blue) - b.blue)
+  red * red + green * green + blue * blue <= distance * distance
+}
+
+// Whether two of a color's channels differ by more than `spread`.
+pub spec fn is_hue(color: Color, spread: Int) -> Bool {
+  (red, green, blue) = (Int(color.red), Int(color.green), Int(color.blue))
+  (red - green).abs() > spread or (green - blue).abs() > spread or (blue - red).abs() > spread
+}
