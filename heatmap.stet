@@ -6,6 +6,7 @@ pub module
 import ./src/bar { Bar }
 import ./src/color { Color }
 import ./src/judge
+import ./src/legend { Legend }
 import ./src/options
 import ./src/paint
 import ./src/picture { Picture }
@@ -43,7 +44,21 @@ export fn Reading.new(
   ticks: [Tick],
   options: Options,
 ) -> Reading fails Problem {
-  // A color that's at widely separated places on the bar never gets a single value.
+  spec shown = Legend { bytes: pixels, width, rect: bar }
+
+  // A color that the bar's pixels show at widely separated places never gets a single value. That
+  // leaves out a gray in a stripe that's thin enough to be a line.
+  claim if succeeds {
+    every color: Color {
+      if shown.repeats(color, options) {
+        every index, found in result.matches {
+          if legend.is_colored(pixels, index, color) { found is not :at(_) }
+        }
+      }
+    }
+  }
+
+  // Nor does one that the traced bar has at such places, even in between two of its pixels.
   claim if succeeds {
     every index, found in result.matches {
       if result.bar.repeats(picture.color_at(pixels, index)) { found is not :at(_) }

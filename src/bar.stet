@@ -1,16 +1,17 @@
 // A color bar that's been traced and labeled, and so can say what a color stands for.
 
 import ./color { Color }
-import ./options { Options, Tolerance }
+import ./legend { Legend }
+import ./options { Options, Percent, StrokeWidth, Tolerance }
 import ./picture { Picture, Rect }
 import ./problem { Problem }
 import ./project { Match }
-import ./scale { Scale, Span, Tick }
+import ./scale { Scale, Span, Tick, places_per_pixel }
 import ./trace { Point }
 
-pub data Bar {
-  rect: Rect,
-  scale: Scale,
+pub type Bar {
+  pub readonly rect: Rect,
+  pub readonly scale: Scale,
   // The color of each line of pixels across the bar, in the picture's order.
   slices: List<Color?>,
   path: List<Point>,
@@ -18,10 +19,55 @@ pub data Bar {
   hues: Map<Color, Span>,
   tolerance: Tolerance,
   // Places that are further apart than this are widely separated.
-  separation: Int,
+  pub readonly separation: Int,
 }
+  claim every point in @path { point.span.low <= point.span.high <= @scale.last }
+  claim every _, span in @hues { span.low <= span.high <= @scale.last }
 
 pub fn Bar.new(picture: Picture, rect: Rect, ticks: [Tick], options: Options) -> Bar {
+  spec shown = Legend { bytes: picture.bytes, width: picture.width, rect }
+
+  claim if succeeds {
+    result.rect == rect and result.scale.last == 16 * (shown.length() - 1)
+  }
+
+  claim if succeeds { result.scale.follows(ticks, options.spacing, shown.start()) }
+
+  claim if succeeds {
+    every color: Color {
+      if shown.repeats(color, options) { result.separates(color) }
+    }
+  }
+
+  // The separation is the caller's percentage of a length that's between the rectangle's and that
+  // of the bar inside it.
+  claim if succeeds {
+    100 * result.separation <= result.scale.last * options.separation
+  }
+
+  claim if succeeds {
+    every a in 0..shown.length() {
+      every b in a..shown.length() {
+        if shown.is_unbroken(a, options.widest_stroke)
+            and shown.is_unbroken(b, options.widest_stroke) {
+          100 * (result.separation + 1) > 16 * (b - a) * options.separation
+        }
+      }
+    }
+  }
+
+  claim if succeeds {
+    every slice in 0..shown.length() {
+      every color: Color {
+        if shown.shows(slice, color) {
+          place = result.scale.place_of(slice)
+          (not shown.is_unbroken(slice, options.widest_stroke) or result.has(color, place))
+            and (not legend.is_hue(color, 8) or result.has_hue(color, place))
+        }
+      }
+    }
+  }
+
   if not picture.encloses(rect) { fail Problem.bar_outside_picture }
   (start, length) = trace.extent(rect)
   if length < 2 or trace.thickness(rect) == 0 { fail Problem.flat_bar }
@@ -29,20 +75,81 @@ pub fn Bar.new(picture: Picture, rect: Rect, ticks: [Tick], options: Options) ->
   bar_scale = Scale(ticks, options.spacing, start, length)
   colors = trace.slice_colors(picture, rect)
   slices = trace.without_lines(colors, options)
+  prove every slice in 0..length {
+    if shown.is_unbroken(slice, options.widest_stroke) {
+      slices[slice] == colors[slice] and colors[slice] is not none
+    }
+  } by {
+    unbroken_slices_are_kept(shown, colors, slices, options.widest_stroke, slice)
+  }
+
   path = trace.path(from_low_end(slices, bar_scale), options)
   hues = find_hues(from_low_end(colors, bar_scale))
-  places = Int(path[path.size - 1].span.high) - path[0].span.low
-  separation = places * options.separation / 100
+  separation = separation_of(slices, options.separation)
   Bar { rect, scale: bar_scale, slices, path, hues, tolerance: options.tolerance, separation }
 }
 
+proof fn unbroken_slices_are_kept(
+  shown: Legend,
+  colors: [Color?],
+  kept: [Color?],
+  widest_stroke: StrokeWidth,
+  slice: Int,
+) {
+  require colors.size == shown.length(),
+    kept.size == colors.size,
+    shown.is_unbroken(slice, widest_stroke)
+  require every at, found in colors {
+    every color: Color {
+      if shown.shows(at, color) { found == color }
+    }
+  }
+
+  require every first in 0..colors.size - widest_stroke {
+    if trace.runs_on(colors, first, first + widest_stroke) {
+      every at in first..=first + widest_stroke { kept[at] == colors[at] }
+    }
+  }
+
+  claim kept[slice] == colors[slice] and colors[slice] is not none
+
+  prove every at in 0..colors.size - 1 {
+    if shown.runs_on(at) { trace.runs_on(colors, at, at + 1) }
+  }
+
+  prove every first in 0..colors.size - widest_stroke {
+    if every at in first..first + widest_stroke { shown.runs_on(at) } {
+      trace.runs_on(colors, first, first + widest_stroke)
+    }
+  }
+}
+
 fn from_low_end(slices: [Color?], bar_scale: Scale) -> List<Color?> {
+  claim result.size == slices.size
+  claim every at, slice in slices {
+    result[if bar_scale.is_reversed { slices.size - 1 - at } else { at }] == slice
+  }
+
   if bar_scale.is_reversed { slices.reversed() } else { slices }
 }
 
 fn find_hues(slices: [Color?]) -> Map<Color, Span> {
+  claim every _, span in result { span.low <= span.high <= 16 * (slices.size - 1) }
+  claim every at, slice in slices {
+    if slice is some(color) and legend.is_hue(color, 8) {
+      result.get(color) is some(span) and span.low <= 16 * at <= span.high
+    }
+  }
+
   var hues = Map<Color, Span>()
   for at, slice in slices {
+    invariant every _, span in hues { span.low <= span.high <= 16 * (at - 1) }
+    invariant every done in 0..at {
+      if slices[done] is some(color) and legend.is_hue(color, 8) {
+        hues.get(color) is some(span) and span.low <= 16 * done <= span.high
+      }
+    }
+
     color = slice else continue
     if color.is_gray() { continue }
     here = Span.of_pixels(at, at)
@@ -52,18 +159,63 @@ fn find_hues(slices: [Color?]) -> Map<Color, Span> {
   hues
 }
 
+// Takes a percentage of the places from the first slice that has a color to the last.
+fn separation_of(slices: [Color?], percent: Percent) -> Int {
+  claim 100 * result <= 16 * (slices.size - 1) * percent
+  claim every a in 0..slices.size {
+    every b in a..slices.size {
+      if slices[a] is not none and slices[b] is not none {
+        100 * (result + 1) > 16 * (b - a) * percent
+      }
+    }
+  }
+
+  first = slices.find_where(slice => slice is not none) else panic("the bar has colors")
+  last = slices.find_last_where(slice => slice is not none) else panic("the bar has colors")
+  (last - first) * places_per_pixel * percent / 100
+}
+
+// Whether the traced bar has exactly this color at a place.
+pub spec fn Bar.has(self, color: Color, place: Int) -> Bool { trace.has(@path, color, place) }
+
+// Whether the rectangle has this hue at a place, or on both sides of it.
+pub spec fn Bar.has_hue(self, color: Color, place: Int) -> Bool {
+  @hues.get(color) is some(span) and span.low <= place <= span.high
+}
+
 // Whether the bar has exactly this color at widely separated places.
 pub spec fn Bar.repeats(self, color: Color) -> Bool {
   project.is_repeated(@path, color, @separation)
 }
 
+// Whether a color is at widely separated places, on the traced bar or as a hue in its rectangle.
+pub spec fn Bar.separates(self, color: Color) -> Bool {
+  @repeats(color) or (@hues.get(color) is some(span) and span.high - span.low > @separation)
+}
+
 pub fn Bar.locate(self, color: Color) -> Match {
+  claim project.fits(result, @scale.last)
+  claim if @repeats(color) { result is :band(_) | :scattered(_) }
+  claim if @separates(color) { result is not :at(_) }
+
+  // No answer leaves out a place where the bar has the color.
+  claim every place: Int {
+    if @has(color, place) {
+      match result {
+        :nowhere => false
+        :at(found) => 2 * (found - place).abs() <= @separation + 1
+        :band(span) | :scattered(span) => span.low <= place <= span.high
+      }
+    }
+  }
+
   found = project.locate(@path, color, @tolerance, @separation)
 
   // A thin stripe in a darker or paler form of its surroundings may be a line or may be the bar's
   // own. The path leaves it out, so that it gives no values, but it does count against one.
   if found is :at(_) and @hues.get(color) is some(span) and span.is_wider(@separation) {
-    return :scattered(span)
+    traced = project.span_within(@path, color, 0)
+    return :scattered(Span { low: min(span.low, traced.low), high: max(span.high, traced.high) })
   }
 
   found

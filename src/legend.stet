@@ -2,6 +2,7 @@
 // this, so that they don't rely on the tracing that they judge.
 
 import ./color { Color }
+import ./options { Options }
 import ./picture { Rect }
 
 // The bar in a picture that's `width` pixels wide. A slice is a line of pixels across it.
@@ -44,6 +45,20 @@ pub spec fn Legend.votes(self, slice: Int, color: Color, pixels: Int) -> Int {
   if pixels <= 0 { return 0 }
   vote = if is_colored(@bytes, @index(slice, pixels - 1), color) { 1 } else { 0 }
   @votes(slice, color, pixels - 1) + vote
+}
+
+// Whether a color is on two slices that are further apart than the caller's share of the rectangle.
+// A gray only counts where it's unbroken, as the frame is at both ends too.
+pub spec fn Legend.repeats(self, color: Color, options: Options) -> Bool {
+  any a in 0..@length() {
+    any b in 0..@length() {
+      @shows(a, color)
+        and @shows(b, color)
+        and 100 * (b - a) > (@length() - 1) * options.separation
+        and (is_hue(color, 8)
+          or (@is_unbroken(a, options.widest_stroke) and @is_unbroken(b, options.widest_stroke)))
+    }
+  }
 }
 
 // Whether a slice is in a stretch that's too wide to be a line, along which the color changes by

@@ -13,6 +13,15 @@ pub type Match =
   // The bar has this color at both ends of a wide span, and others in between.
   | scattered(Span)
 
+// Whether a match's places are in order, and no further along than `last`.
+pub spec fn fits(found: Match, last: Int) -> Bool {
+  match found {
+    :nowhere => true
+    :at(place) => place <= last
+    :band(span) | :scattered(span) => span.low <= span.high <= last
+  }
+}
+
 // Points tie for nearest if rounding each channel the other way could have changed their order.
 const tie_margin = 3
 
@@ -48,6 +57,10 @@ pub fn locate(path: [Point], color: Color, tolerance: Tolerance, separation: Int
     }
   }
 
+  claim every last: Place {
+    if every point in path { point.span.low <= point.span.high <= last } { fits(result, last) }
+  }
+
   nearest = least_squared_distance(path, color)
   if nearest > tolerance * tolerance { return :nowhere }
 
@@ -74,12 +87,17 @@ fn least_squared_distance(path: [Point], color: Color) -> Int {
   least
 }
 
-// Spans the points whose squared distance from the color is at most `limit`. There has to be one.
-fn span_within(path: [Point], color: Color, limit: Int) -> Span {
+// Spans the points whose squared distance from the color is at most `limit`. If there are none,
+// its low end is above its high end.
+pub fn span_within(path: [Point], color: Color, limit: Int) -> Span {
   claim every point in path {
     if point.color.squared_distance(color) <= limit {
       result.low <= point.span.low and point.span.high <= result.high
     }
+  }
+
+  claim every last: Place {
+    if every point in path { point.span.high <= last } { result.high <= last }
   }
 
   var low = Place.max_value(), high: Place = 0

@@ -44,6 +44,11 @@ pub type Scale {
     every b in a..@values.size { @values[a] <= @values[b] }
   }
 
+// Returns the place of a slice, which counts from the bar's first in the picture.
+pub spec fn Scale.place_of(self, slice: Int) -> Int {
+  if @is_reversed { @last - 16 * slice } else { 16 * slice }
+}
+
 // Whether each place has the value that the ticks give it, on a bar that begins at `start`.
 pub spec fn Scale.follows(self, ticks: [Tick], spacing: Spacing, start: Size) -> Bool {
   Labels { ticks, spacing, is_reversed: @is_reversed }.give_all(start, @last, @values)
