@@ -4,7 +4,7 @@
 pub module
 
 import ./src/bar { Bar }
-import ./src/color { Color }
+import ./src/color { Color, black, white }
 import ./src/judge
 import ./src/legend { Legend }
 import ./src/options
@@ -32,6 +32,7 @@ pub type Cell = value(F64) | ambiguous(Range) | not_data
 // What was recovered from one picture. A pixel that isn't data matches nowhere.
 pub type Reading { width: Size, height: Size, bar: Bar, matches: List<Match> }
   where matches.size == width * height
+  claim every found in @matches { project.fits(found, @bar.scale.last) }
 
 // Reads a chart. `pixels` has a byte each of red, green, blue and alpha for every pixel, row by row
 // from the top, with no padding. `bar` is the color bar's rectangle, with its frame or without, and
@@ -65,6 +66,34 @@ export fn Reading.new(
     }
   }
 
+  // Each place on the bar has the value that the ticks give it.
+  claim if succeeds {
+    result.width == width
+      and result.height == height
+      and result.bar.scale.last == 16 * (shown.length() - 1)
+      and result.bar.scale.follows(ticks, options.spacing, shown.start())
+  }
+
+  // If data has the color that the bar shows at some place, its range takes in that place, or its
+  // value is from no more than half of the separation away.
+  claim if succeeds {
+    every slice in 0..shown.length() {
+      every color: Color {
+        if shown.shows(slice, color) and shown.is_unbroken(slice, options.widest_stroke) {
+          every index, found in result.matches {
+            if legend.is_colored(pixels, index, color) {
+              project.allows(found, result.bar.scale.place_of(slice), result.bar.separation)
+            }
+          }
+        }
+      }
+    }
+  }
+
+  claim if succeeds {
+    100 * result.bar.separation <= result.bar.scale.last * options.separation
+  }
+
   // Judging can rule a pixel out, but it can't change what the pixel's color stands for.
   claim if succeeds {
     every index, found in result.matches {
@@ -85,7 +114,22 @@ export fn Reading.new(
 
 // Returns what the pixel at x and y stands for, or none if that's outside the picture.
 export fn Reading.cell(self, x: Int, y: Int) -> Cell? {
+  claim (result is none) == not (0 <= x < @width and 0 <= y < @height)
+  claim if result is some(cell) { @has_cell(y * @width + x, cell) }
+
   if 0 <= x < @width and 0 <= y < @height { @cell_at(y * @width + x) } else { none }
+}
+
+// Whether a cell has the value of the pixel's place, or the values at the ends of its span.
+spec fn Reading.has_cell(self, index: Int, cell: Cell) -> Bool {
+  values = @bar.scale.values
+  match @matches[index] {
+    :nowhere => cell is :not_data
+    :at(place) => cell is :value(value) and identical(value, values[place])
+    :band(span) | :scattered(span) => cell is :ambiguous(range)
+      and identical((range.low, range.high), (values[span.low], values[span.high]))
+      and range.low <= range.high
+  }
 }
 
 // Fills a grid that has a number for every pixel, row by row from the top. A pixel that's ambiguous
@@ -95,7 +139,11 @@ export fn Reading.fill_values(self, edit grid: [F64]) fails Problem {
   claim if fails { identical(grid, old grid) }
   claim if succeeds {
     every index, number in grid {
-      if @cell_at(index) is :value(value) { identical(number, value) } else { number.is_nan() }
+      if @matches[index] is :at(place) {
+        identical(number, @bar.scale.values[place])
+      } else {
+        number.is_nan()
+      }
     }
   }
 
@@ -119,11 +167,16 @@ export fn Reading.repaint(self, edit pixels: [u8]) fails Problem {
     }
   }
 
-  // A pixel that has a value gets the shade of its place on the bar.
+  // A pixel that has a value gets the shade of its place on the bar, and a band gets that of its
+  // middle, whether it's in the chart or in the bar. Any other ambiguous pixel gets no shade.
   claim if succeeds {
     every index, found in @matches {
-      if found is :at(place) and place <= @bar.scale.last {
-        picture.color_at(pixels, index) == paint.shade(place, @bar.scale.last)
+      painted = picture.color_at(pixels, index)
+      match found {
+        :nowhere => true
+        :at(place) => painted == paint.shade(place, @bar.scale.last)
+        :band(span) => painted == paint.shade((span.low + span.high) / 2, @bar.scale.last)
+        :scattered(_) => painted == black or painted == white
       }
     }
   }
@@ -158,8 +211,7 @@ fn Reading.new_color(self, index: Size) -> Color? {
 }
 
 fn Reading.cell_at(self, index: Int) -> Cell {
-  claim (result is :value(_)) == (@matches[index] is :at(_))
-  claim (result is :not_data) == (@matches[index] is :nowhere)
+  claim @has_cell(index, result)
 
   values = @bar.scale.values
   match @matches[index] {

@@ -201,11 +201,7 @@ pub fn Bar.locate(self, color: Color) -> Match {
   // No answer leaves out a place where the bar has the color.
   claim every place: Int {
     if @has(color, place) {
-      match result {
-        :nowhere => false
-        :at(found) => 2 * (found - place).abs() <= @separation + 1
-        :band(span) | :scattered(span) => span.low <= place <= span.high
-      }
+      result is not :nowhere and project.allows(result, place, @separation)
     }
   }
 

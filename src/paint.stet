@@ -19,6 +19,9 @@ pub spec fn is_no_darker(color: Color, than: Color) -> Bool {
 pub fn shade(place: Place, last: Place) -> Color {
   require place <= last, last > 0
 
+  // No shade can be taken for the checker.
+  claim result != black and result != white
+
   darkest.toward(lightest, place, last)
 }
 
@@ -31,4 +34,11 @@ pub proof fn shades_only_lighten(low: Place, high: Place, last: Place) {
   require low <= high <= last, last > 0
 
   claim is_no_darker(shade(high, last), shade(low, last))
+}
+
+// A scale of one shade would never be darker either.
+pub proof fn shades_span_the_scale(last: Place) {
+  require last > 0
+
+  claim shade(0, last) == darkest and shade(last, last) == lightest
 }

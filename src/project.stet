@@ -22,6 +22,15 @@ pub spec fn fits(found: Match, last: Int) -> Bool {
   }
 }
 
+// Whether a match is consistent with its color's being at this place.
+pub spec fn allows(found: Match, place: Int, separation: Int) -> Bool {
+  match found {
+    :nowhere => true
+    :at(given) => 2 * (given - place).abs() <= separation + 1
+    :band(span) | :scattered(span) => span.low <= place <= span.high
+  }
+}
+
 // Points tie for nearest if rounding each channel the other way could have changed their order.
 const tie_margin = 3
 
