@@ -94,6 +94,17 @@ export fn Reading.new(
     100 * result.bar.separation <= result.bar.scale.last * options.separation
   }
 
+  // The bar's own pixels are data, wherever it's unbroken and no mark has touched their lane.
+  claim if succeeds {
+    every across in 0..shown.thickness() {
+      every slice in 0..shown.length() {
+        if shown.is_clear_lane(across) and shown.is_unbroken(slice, options.widest_stroke) {
+          result.matches.get(shown.index(slice, across)) is some(found) and found is not :nowhere
+        }
+      }
+    }
+  }
+
   // Judging can rule a pixel out, but it can't change what the pixel's color stands for.
   claim if succeeds {
     every index, found in result.matches {
@@ -105,6 +116,20 @@ export fn Reading.new(
   traced = Bar(chart, bar, ticks, options)
   var matches = traced.locate_pixels(chart)
   is_data = judge.find_data(chart, traced, matches, options)
+  prove every across in 0..shown.thickness() {
+    if shown.is_clear_lane(across) { traced.is_own_lane(chart, across) }
+  }
+
+  prove every across in 0..shown.thickness() {
+    every slice in 0..shown.length() {
+      if shown.is_clear_lane(across) and shown.is_unbroken(slice, options.widest_stroke) {
+        is_data.get(shown.index(slice, across)) == true
+          and matches.get(shown.index(slice, across)) is some(found)
+          and found is not :nowhere
+      }
+    }
+  }
+
   for index, edit found in matches {
     if not is_data[index] { found = :nowhere }
   }

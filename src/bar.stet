@@ -13,7 +13,7 @@ pub type Bar {
   pub readonly rect: Rect,
   pub readonly scale: Scale,
   // The color of each line of pixels across the bar, in the picture's order.
-  slices: List<Color?>,
+  pub readonly slices: List<Color?>,
   path: List<Point>,
   // Where the rectangle has each color that isn't a gray, even in what was taken for a line.
   hues: Map<Color, Span>,
@@ -36,6 +36,15 @@ pub fn Bar.new(picture: Picture, rect: Rect, ticks: [Tick], options: Options) ->
   claim if succeeds {
     every color: Color {
       if shown.repeats(color, options) { result.separates(color) }
+    }
+  }
+
+  claim if succeeds {
+    result.slices.size == shown.length() and every slice, kept in result.slices {
+      (kept is not none or not shown.is_unbroken(slice, options.widest_stroke))
+        and every color: Color {
+          if shown.shows(slice, color) { kept is none or kept == color }
+        }
     }
   }
 
@@ -217,24 +226,64 @@ pub fn Bar.locate(self, color: Color) -> Match {
   found
 }
 
+// Whether the pixels this far across the bar have exactly their slices' colors.
+pub spec fn Bar.is_own_lane(self, picture: Picture, across: Int) -> Bool {
+  shown = Legend { bytes: picture.bytes, width: picture.width, rect: @rect }
+  every slice, kept in @slices {
+    if kept is some(color) {
+      legend.is_colored(picture.bytes, shown.index(slice, across), color)
+    }
+  }
+}
+
+// Whether these indexes take in every such lane, apart from where a line crosses it.
+pub spec fn Bar.is_covered_by(self, picture: Picture, indexes: [Int]) -> Bool {
+  every across in 0..min(@rect.width, @rect.height) {
+    if @is_own_lane(picture, across) { @is_lane_in(picture, across, indexes) }
+  }
+}
+
+spec fn Bar.is_lane_in(self, picture: Picture, across: Int, indexes: [Int]) -> Bool {
+  shown = Legend { bytes: picture.bytes, width: picture.width, rect: @rect }
+  every slice, kept in @slices { kept is none or indexes.has(shown.index(slice, across)) }
+}
+
 // Returns the indexes of the pixels that show the bar itself, and not its frame or a tick mark.
 pub fn Bar.own_pixels(self, picture: Picture) -> List<Int> {
-  colored_slices = @slices.count(slice => slice is not none)
+  claim @is_covered_by(picture, result)
+
   var own = List<Int>()
   for across in 0..trace.thickness(@rect) {
-    var lane = List<Int>()
-    for slice, color in @slices {
-      index = trace.pixel_index(picture, @rect, slice, across)
-      if color is some(expected) and picture.color(index).is_near(expected, @tolerance) {
-        lane.push(index)
-      }
+    invariant every done in 0..across {
+      if @is_own_lane(picture, done) { @is_lane_in(picture, done, own) }
     }
 
-    // A margin or a side of the frame only matches where the bar passes through its color.
-    if 2 * lane.size > colored_slices { own.append(lane) }
+    own.append(@own_pixels_in_lane(picture, across))
   }
 
   own
+}
+
+fn Bar.own_pixels_in_lane(self, picture: Picture, across: Int) -> List<Int> {
+  spec shown = Legend { bytes: picture.bytes, width: picture.width, rect: @rect }
+
+  claim if @is_own_lane(picture, across) { @is_lane_in(picture, across, result) }
+
+  var lane = List<Int>(), misses = 0
+  for slice, kept in @slices {
+    invariant if @is_own_lane(picture, across) {
+      misses == 0
+        and every done in 0..slice { @slices[done] is none or lane.has(shown.index(done, across)) }
+    }
+
+    color = kept else continue
+    index = trace.pixel_index(picture, @rect, slice, across)
+    prove index == shown.index(slice, across)
+    if picture.color(index).is_near(color, @tolerance) { lane.push(index) } else { misses += 1 }
+  }
+
+  // A margin or a side of the frame only matches where the bar passes through its color.
+  if lane.size > misses { lane } else { [] }
 }
 
 // Locates every pixel's color. A pixel that isn't opaque has no definite color, so it's nowhere.

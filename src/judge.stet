@@ -2,6 +2,7 @@
 
 import ./bar { Bar }
 import ./edges
+import ./legend { Legend }
 import ./lines
 import ./options { Options }
 import ./page { Page }
@@ -11,6 +12,16 @@ import ./strokes { Surfaces }
 
 // Flags the pixels that are data, given where each one's color is on the bar.
 pub fn find_data(picture: Picture, bar: Bar, matches: [Match], options: Options) -> List<Bool> {
+  spec shown = Legend { bytes: picture.bytes, width: picture.width, rect: bar.rect }
+
+  claim every across in 0..shown.thickness() {
+    every slice, kept in bar.slices {
+      if kept is not none and bar.is_own_lane(picture, across) {
+        result.get(shown.index(slice, across)) == true
+      }
+    }
+  }
+
   page = Page(picture, bar, matches, options)
   smooth = Surfaces(picture, bar, matches, page.is_blank, :smooth, options)
   grainy = Surfaces(picture, bar, matches, page.is_blank, :grainy, options)
@@ -35,6 +46,12 @@ pub fn find_data(picture: Picture, bar: Bar, matches: [Match], options: Options)
 
   // The bar is judged by its own slices, since it may be as thin as a stroke, or fade into the
   // page.
-  for index in bar.own_pixels(picture) { is_data[index] = true }
+  own = bar.own_pixels(picture)
+  for done, index in own {
+    invariant every marked in own[..done] { is_data.get(marked) == true }
+
+    is_data[index] = true
+  }
+
   is_data
 }

@@ -78,6 +78,15 @@ pub spec fn Legend.runs_on(self, slice: Int) -> Bool {
   }
 }
 
+// Whether each slice has its own color this far across it, as it doesn't in the frame's side.
+pub spec fn Legend.is_clear_lane(self, across: Int) -> Bool {
+  every slice in 0..@length() {
+    any color: Color {
+      @shows(slice, color) and is_colored(@bytes, @index(slice, across), color)
+    }
+  }
+}
+
 pub spec fn are_near(a: Color, b: Color, distance: Int) -> Bool {
   (red, green, blue) = (Int(a.red) - b.red, Int(a.green) - b.green, Int(a.blue) - b.blue)
   red * red + green * green + blue * blue <= distance * distance
