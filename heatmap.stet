@@ -105,6 +105,17 @@ export fn Reading.new(
     }
   }
 
+  // So is a pixel elsewhere that has one of the bar's vivid colors for a stroke's width all around.
+  claim if succeeds {
+    every x in 0..width {
+      every y in 0..height {
+        if not bar.has(x, y) and shown.has_vivid_patch(x, y, options) {
+          result.matches.get(y * width + x) is some(found) and found is not :nowhere
+        }
+      }
+    }
+  }
+
   // Judging can rule a pixel out, but it can't change what the pixel's color stands for.
   claim if succeeds {
     every index, found in result.matches {
@@ -125,6 +136,24 @@ export fn Reading.new(
       if shown.is_clear_lane(across) and shown.is_unbroken(slice, options.widest_stroke) {
         is_data.get(shown.index(slice, across)) == true
           and matches.get(shown.index(slice, across)) is some(found)
+          and found is not :nowhere
+      }
+    }
+  }
+
+  prove every color: Color {
+    if shown.has_unbroken(color, options.widest_stroke) {
+      traced.has_color(color) and every index, found in matches {
+        found is not :nowhere or not legend.is_colored(pixels, index, color)
+      }
+    }
+  }
+
+  prove every x in 0..width {
+    every y in 0..height {
+      if not bar.has(x, y) and shown.has_vivid_patch(x, y, options) {
+        judge.is_plainly_data(chart, traced, matches, x, y, options)
+          and matches.get(y * width + x) is some(found)
           and found is not :nowhere
       }
     }

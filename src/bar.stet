@@ -17,7 +17,7 @@ pub type Bar {
   path: List<Point>,
   // Where the rectangle has each color that isn't a gray, even in what was taken for a line.
   hues: Map<Color, Span>,
-  tolerance: Tolerance,
+  pub readonly tolerance: Tolerance,
   // Places that are further apart than this are widely separated.
   pub readonly separation: Int,
 }
@@ -28,8 +28,10 @@ pub fn Bar.new(picture: Picture, rect: Rect, ticks: [Tick], options: Options) ->
   spec shown = Legend { bytes: picture.bytes, width: picture.width, rect }
 
   claim if succeeds {
-    result.rect == rect and result.scale.last == 16 * (shown.length() - 1)
+    result.rect == rect and result.tolerance == options.tolerance
   }
+
+  claim if succeeds { result.scale.last == 16 * (shown.length() - 1) }
 
   claim if succeeds { result.scale.follows(ticks, options.spacing, shown.start()) }
 
@@ -187,6 +189,10 @@ fn separation_of(slices: [Color?], percent: Percent) -> Int {
 // Whether the traced bar has exactly this color at a place.
 pub spec fn Bar.has(self, color: Color, place: Int) -> Bool { trace.has(@path, color, place) }
 
+pub spec fn Bar.has_color(self, color: Color) -> Bool {
+  any point in @path { point.color == color }
+}
+
 // Whether the rectangle has this hue at a place, or on both sides of it.
 pub spec fn Bar.has_hue(self, color: Color, place: Int) -> Bool {
   @hues.get(color) is some(span) and span.low <= place <= span.high
@@ -206,6 +212,10 @@ pub fn Bar.locate(self, color: Color) -> Match {
   claim project.fits(result, @scale.last)
   claim if @repeats(color) { result is :band(_) | :scattered(_) }
   claim if @separates(color) { result is not :at(_) }
+
+  claim every own: Color {
+    if @has_color(own) and own.is_near(color, @tolerance) { result is not :nowhere }
+  }
 
   // No answer leaves out a place where the bar has the color.
   claim every place: Int {

@@ -1,11 +1,12 @@
 // Decides which pixels are data. Having one of the bar's colors isn't enough.
 
 import ./bar { Bar }
+import ./color { Color }
 import ./edges
 import ./legend { Legend }
 import ./lines
 import ./options { Options }
-import ./page { Page }
+import ./page { Page, is_solid }
 import ./picture { Picture }
 import ./project { Match }
 import ./strokes { Surfaces }
@@ -22,6 +23,14 @@ pub fn find_data(picture: Picture, bar: Bar, matches: [Match], options: Options)
     }
   }
 
+  claim every x in 0..picture.width {
+    every y in 0..picture.height {
+      if is_plainly_data(picture, bar, matches, x, y, options) {
+        result.get(y * picture.width + x) == true
+      }
+    }
+  }
+
   page = Page(picture, bar, matches, options)
   smooth = Surfaces(picture, bar, matches, page.is_blank, :smooth, options)
   grainy = Surfaces(picture, bar, matches, page.is_blank, :grainy, options)
@@ -29,18 +38,31 @@ pub fn find_data(picture: Picture, bar: Bar, matches: [Match], options: Options)
 
   var is_data = List<Bool>()
   for y in 0..picture.height {
+    invariant is_data.size == y * picture.width
+    invariant flags_plain_data(picture, bar, matches, options, is_data)
+
     for x in 0..picture.width {
+      invariant is_data.size == y * picture.width + x
+      invariant flags_plain_data(picture, bar, matches, options, is_data)
+
       index = picture.index(x, y)
-      is_data.push(
-        matches[index] is not :nowhere
-          and not bar.rect.has(x, y)
-          and not page.is_blank[index]
-          and not page.is_lettering[index]
-          and not is_line[index]
-          and not smooth.is_stroke(x, y)
-          and not grainy.is_stroke(x, y)
-          and (smooth.is_surface[index] or not edges.is_blended_edge(picture, x, y, options))
-      )
+      passes = matches[index] is not :nowhere
+        and not bar.rect.has(x, y)
+        and not page.is_blank[index]
+        and not page.is_lettering[index]
+        and not is_line[index]
+        and not smooth.is_stroke(x, y)
+        and not grainy.is_stroke(x, y)
+        and (smooth.is_surface[index] or not edges.is_blended_edge(picture, x, y, options))
+
+      prove if is_plainly_data(picture, bar, matches, x, y, options) { passes }
+      prove every column in 0..picture.width {
+        every row in 0..picture.height {
+          row * picture.width + column != index or (column, row) == (x, y)
+        }
+      }
+
+      is_data.push(passes)
     }
   }
 
@@ -49,9 +71,43 @@ pub fn find_data(picture: Picture, bar: Bar, matches: [Match], options: Options)
   own = bar.own_pixels(picture)
   for done, index in own {
     invariant every marked in own[..done] { is_data.get(marked) == true }
+    invariant is_data.size == picture.height * picture.width
+    invariant flags_plain_data(picture, bar, matches, options, is_data)
 
     is_data[index] = true
   }
 
   is_data
+}
+
+// Whether a pixel is outside the bar's rectangle, and well inside a patch of a vivid color of its.
+pub spec fn is_plainly_data(
+  picture: Picture,
+  bar: Bar,
+  matches: [Match],
+  x: Int,
+  y: Int,
+  options: Options,
+) -> Bool {
+  opaque
+
+  not bar.rect.has(x, y)
+    and any color: Color { is_solid(picture, bar, matches, x, y, color, options) }
+}
+
+// Whether each such pixel is flagged, as far as the flags go.
+spec fn flags_plain_data(
+  picture: Picture,
+  bar: Bar,
+  matches: [Match],
+  options: Options,
+  flags: [Bool],
+) -> Bool {
+  every x in 0..picture.width {
+    every y in 0..picture.height {
+      if is_plainly_data(picture, bar, matches, x, y, options) {
+        flags.get(y * picture.width + x) != false
+      }
+    }
+  }
 }

@@ -33,6 +33,13 @@ pub spec fn is_colored(bytes: [u8], index: Int, color: Color) -> Bool {
     and bytes[4 * index + 3] == 255
 }
 
+// Whether every pixel within `reach` of x and y is in the picture, and has exactly this color.
+pub spec fn is_patch(bytes: [u8], width: Size, x: Int, y: Int, reach: Int, color: Color) -> Bool {
+  reach <= x < width - reach and reach <= y and every row in y - reach..=y + reach {
+    every column in x - reach..=x + reach { is_colored(bytes, row * width + column, color) }
+  }
+}
+
 // Whether most of a slice has exactly this color. The rest may be a frame or a tick mark.
 pub spec fn Legend.shows(self, slice: Int, color: Color) -> Bool {
   opaque
@@ -78,6 +85,19 @@ pub spec fn Legend.runs_on(self, slice: Int) -> Bool {
   }
 }
 
+pub spec fn Legend.has_unbroken(self, color: Color, widest_stroke: Int) -> Bool {
+  any slice in 0..@length() { @shows(slice, color) and @is_unbroken(slice, widest_stroke) }
+}
+
+// Whether a pixel has one of the bar's vivid colors, and so has everything within a stroke of it.
+pub spec fn Legend.has_vivid_patch(self, x: Int, y: Int, options: Options) -> Bool {
+  any color: Color {
+    is_patch(@bytes, @width, x, y, options.widest_stroke, color)
+      and is_vivid(color, options)
+      and @has_unbroken(color, options.widest_stroke)
+  }
+}
+
 // Whether each slice has its own color this far across it, as it doesn't in the frame's side.
 pub spec fn Legend.is_clear_lane(self, across: Int) -> Bool {
   every slice in 0..@length() {
@@ -90,6 +110,12 @@ pub spec fn Legend.is_clear_lane(self, across: Int) -> Bool {
 pub spec fn are_near(a: Color, b: Color, distance: Int) -> Bool {
   (red, green, blue) = (Int(a.red) - b.red, Int(a.green) - b.green, Int(a.blue) - b.blue)
   red * red + green * green + blue * blue <= distance * distance
+}
+
+// Whether a color is too far from gray to be taken for a gray page, and the tolerance leaves room
+// to tell it from a tinted one.
+pub spec fn is_vivid(color: Color, options: Options) -> Bool {
+  options.tolerance >= 6 and is_hue(color, 8 + max(options.tolerance, 12))
 }
 
 // Whether two of a color's channels differ by more than `spread`.

@@ -1,26 +1,44 @@
 // Shapes in a mask, which has a flag for each pixel, row by row.
 
+// Whether each pixel that's flagged in one mask is flagged in the other.
+pub spec fn is_within(inner: [Bool], outer: [Bool]) -> Bool {
+  inner.size == outer.size and every at, flag in inner { outer[at] or not flag }
+}
+
+// Whether the square that has its bottom right corner at x and y is all flagged.
+pub spec fn has_square(mask: [Bool], width: Size, x: Int, y: Int, side: Int) -> Bool {
+  1 <= side <= min(x, y) + 1 and x < width and every row in y + 1 - side..=y {
+    every column in x + 1 - side..=x { mask.get(row * width + column) == true }
+  }
+}
+
 // Flags the pixels that are in some square of flagged pixels that has this side.
 pub fn in_squares(mask: [Bool], width: Size, side: u8) -> List<Bool> {
-  // First, the side of the largest square whose bottom right corner is at each pixel.
-  var sides = List.filled(mask.size, u8(0))
-  for row in 0..mask.size by width {
-    for x in 0..width {
-      at = row + x
-      if not mask[at] { continue }
-      smallest = if row == 0 or x == 0 {
-        u8(0)
-      } else {
-        min(sides[at - 1], min(sides[at - width], sides[at - width - 1]))
-      }
-
-      sides[at] = min(smallest, side - 1) + 1
+  claim result.size == mask.size
+  claim every x: Int {
+    every y: Int {
+      if has_square(mask, width, x, y, side) { result.get(y * width + x) == true }
     }
   }
 
+  // First, the side of the largest square whose bottom right corner is at each pixel.
+  var sides = corner_sides(mask, width, side)
+  prove every x: Int {
+    every y: Int {
+      if has_square(mask, width, x, y, side) { sides.get(y * width + x) == side }
+    }
+  } by {
+    a_square_is_found(mask, width, side, x, y, side)
+  }
+
   // Then, how much further up and to the left a whole square reaches from each pixel.
+  spec corners = sides
   for y in reverse 0..mask.size / width {
+    invariant keeps_corners(corners, sides, side)
+
     for x in reverse 0..width {
+      invariant keeps_corners(corners, sides, side)
+
       at = y * width + x
       if sides[at] == side { continue }
       (has_right, has_below) = (x + 1 < width, at + width < mask.size)
@@ -35,11 +53,78 @@ pub fn in_squares(mask: [Bool], width: Size, side: u8) -> List<Bool> {
   sides.map(reach => reach > 0)
 }
 
+spec fn keeps_corners(before: [u8], after: [u8], side: u8) -> Bool {
+  after.size == before.size and every at, found in before { found != side or after[at] == side }
+}
+
+fn corner_sides(mask: [Bool], width: Size, side: u8) -> List<u8> {
+  require width > 0, side > 0
+
+  claim result.size == mask.size
+  claim every at, found in result { found == corner_side(mask, width, side, at) }
+
+  var sides = List.filled(mask.size, u8(0)), x = 0
+  for at, is_flagged in mask {
+    invariant sides.size == mask.size and x == at % width
+    invariant every i, found in sides {
+      found == if i < at { corner_side(mask, width, side, i) } else { 0 }
+    }
+
+    if is_flagged {
+      smallest = if at < width or x == 0 {
+        u8(0)
+      } else {
+        min(sides[at - 1], min(sides[at - width], sides[at - width - 1]))
+      }
+
+      sides[at] = min(smallest, side - 1) + 1
+    }
+
+    x = if x + 1 == width { 0 } else { x + 1 }
+  }
+
+  sides
+}
+
+spec fn corner_side(mask: [Bool], width: Size, most: u8, at: Int) -> Int {
+  decreases max(at, 0)
+
+  claim 0 <= result <= most
+
+  if width == 0 or most == 0 or mask.get(at) != true { return 0 }
+  if at < width or at % width == 0 { return 1 }
+  left = corner_side(mask, width, most, at - 1)
+  above = corner_side(mask, width, most, at - width)
+  diagonal = corner_side(mask, width, most, at - width - 1)
+  min(min(left, min(above, diagonal)) + 1, most)
+}
+
+proof fn a_square_is_found(mask: [Bool], width: Size, most: u8, x: Int, y: Int, side: Int) {
+  require side <= most, has_square(mask, width, x, y, side)
+  decreases side
+
+  claim mask.get(y * width + x) == true and corner_side(mask, width, most, y * width + x) >= side
+
+  if side > 1 {
+    a_square_is_found(mask, width, most, x - 1, y, side - 1)
+    a_square_is_found(mask, width, most, x, y - 1, side - 1)
+    a_square_is_found(mask, width, most, x - 1, y - 1, side - 1)
+    prove (y * width + x) % width == x
+    prove y * width >= width and (y - 1) * width == y * width - width
+  }
+}
+
 // Flags the pixels that are flagged or touch one that is, even by a corner.
 pub fn grown(mask: [Bool], width: Size) -> List<Bool> {
+  claim is_within(mask, result)
+
   var wider = copy mask
   for row in 0..mask.size by width {
+    invariant is_within(mask, wider)
+
     for at in row + 1..row + width {
+      invariant is_within(mask, wider)
+
       wider[at] |= mask[at - 1]
       wider[at - 1] |= mask[at]
     }
@@ -53,9 +138,13 @@ pub fn grown(mask: [Bool], width: Size) -> List<Bool> {
 
 // Clears the flagged pixels that are joined to `seed` side by side, and returns their indexes.
 pub fn take_region(edit mask: [Bool], width: Size, seed: Int) -> List<Int> {
+  claim is_taken_from(old mask, mask, result)
+
   var region = List<Int>(), done = 0
   take_pixel(edit mask, edit region, seed)
   while done < region.size {
+    invariant is_taken_from(old mask, mask, region)
+
     at = region[done]
     done += 1
     x = at % width
@@ -66,6 +155,11 @@ pub fn take_region(edit mask: [Bool], width: Size, seed: Int) -> List<Int> {
   }
 
   region
+}
+
+// Whether the region's pixels were all flagged before, and nothing has been flagged since.
+pub spec fn is_taken_from(before: [Bool], after: [Bool], region: [Int]) -> Bool {
+  is_within(after, before) and every at in region { before.get(at) == true }
 }
 
 fn take_pixel(edit mask: [Bool], edit region: List<Int>, at: Int) {

@@ -3,6 +3,7 @@
 
 import ./bar { Bar }
 import ./color { Color }
+import ./legend
 import ./mask
 import ./options { Options }
 import ./picture { Picture, Rect }
@@ -17,26 +18,116 @@ pub data Page { is_blank: List<Bool>, is_lettering: List<Bool> }
 // A pixel is blank if it's transparent, or if it has the page's color and is joined to the bar's
 // surroundings or to the picture's edge. So a frame keeps white data apart from a white page.
 pub fn Page.new(picture: Picture, bar: Bar, matches: [Match], options: Options) -> Page {
+  claim every x in 0..picture.width {
+    every y in 0..picture.height {
+      every color: Color {
+        if is_solid(picture, bar, matches, x, y, color, options) {
+          result.is_blank.get(y * picture.width + x) == false
+            and result.is_lettering.get(y * picture.width + x) == false
+        }
+      }
+    }
+  }
+
   around_bar = outline(picture, bar.rect, options.widest_stroke)
   edge = outline(picture, Rect { x: 0, y: 0, width: picture.width, height: picture.height }, 0)
   noise = options.noise()
-  color = page_color(picture, around_bar, bar, noise) else page_color(picture, edge, bar, noise)
+  page = page_color(picture, around_bar, bar, noise) else page_color(picture, edge, bar, noise)
   has_page_color = List.filled_by(
     picture.size(),
-    index => color is some(page) and picture.color(index).is_near(page, noise),
+    index => page is some(blank) and picture.color(index).is_near(blank, noise),
   )
 
-  var is_blank = List.filled_by(picture.size(), index => not picture.is_opaque(index))
-  var unseen = copy has_page_color
-  for seed in around_bar + edge {
-    for index in mask.take_region(edit unseen, picture.width, seed) { is_blank[index] = true }
+  prove every color: Color {
+    if bar.has_color(color)
+        and legend.is_vivid(color, options)
+        and bar.tolerance == options.tolerance {
+      not (page is some(blank) and color.is_near(blank, noise))
+    }
+  } by {
+    if page is some(blank) { a_vivid_color_is_far_from_gray(color, blank, options) }
   }
 
+  is_blank = find_blank(picture, has_page_color, around_bar + edge)
   may_be_data = List.filled_by(
     picture.size(),
     index => matches[index] is not :nowhere and not has_page_color[index],
   )
+
+  prove every x in 0..picture.width {
+    every y in 0..picture.height {
+      every color: Color {
+        if is_solid(picture, bar, matches, x, y, color, options) {
+          legend.is_colored(picture.bytes, y * picture.width + x, color)
+            and mask.has_square(may_be_data, picture.width, x, y, options.widest_stroke + 1)
+        }
+      }
+    }
+  } by {
+    prove every index in 0..picture.size() {
+      if legend.is_colored(picture.bytes, index, color) { may_be_data[index] }
+    }
+  }
+
   Page { is_lettering: find_lettering(picture, is_blank, may_be_data, options), is_blank }
+}
+
+// Whether a pixel is well inside a patch of one of the bar's vivid colors.
+pub spec fn is_solid(
+  picture: Picture,
+  bar: Bar,
+  matches: [Match],
+  x: Int,
+  y: Int,
+  color: Color,
+  options: Options,
+) -> Bool {
+  legend.is_patch(picture.bytes, picture.width, x, y, options.widest_stroke, color)
+    and legend.is_vivid(color, options)
+    and bar.has_color(color)
+    and bar.tolerance == options.tolerance
+    and matches.size == picture.size()
+    and every index, found in matches {
+      found is not :nowhere or not legend.is_colored(picture.bytes, index, color)
+    }
+}
+
+proof fn a_vivid_color_is_far_from_gray(color: Color, gray: Color, options: Options) {
+  claim if legend.is_vivid(color, options) and gray.is_gray() {
+    not color.is_near(gray, options.noise())
+  }
+
+  noise = options.noise()
+  if color.is_near(gray, noise) {
+    prove (Int(color.red) - gray.red).abs() <= noise
+    prove (Int(color.green) - gray.green).abs() <= noise
+    prove (Int(color.blue) - gray.blue).abs() <= noise
+  }
+}
+
+fn find_blank(picture: Picture, has_page_color: [Bool], seeds: [Int]) -> List<Bool> {
+  claim may_be_blank(picture, has_page_color, result)
+
+  var is_blank = List.filled_by(picture.size(), index => not picture.is_opaque(index))
+  var unseen = copy has_page_color
+  for seed in seeds {
+    invariant mask.is_within(unseen, has_page_color)
+      and may_be_blank(picture, has_page_color, is_blank)
+
+    for index in mask.take_region(edit unseen, picture.width, seed) {
+      invariant may_be_blank(picture, has_page_color, is_blank)
+
+      is_blank[index] = true
+    }
+  }
+
+  is_blank
+}
+
+spec fn may_be_blank(picture: Picture, has_page_color: [Bool], flags: [Bool]) -> Bool {
+  flags.size == picture.size() and every at, flag in flags {
+    not flag or picture.bytes.get(4 * at + 3) != 255 or has_page_color.get(at) == true
+  }
 }
 
 // Returns the indexes of the pixels on the rectangle's edge, once it has grown by `margin`.
@@ -52,6 +143,8 @@ fn outline(picture: Picture, rect: Rect, margin: Int) -> List<Int> {
 // Returns the color that most of these pixels have, unless it's one of the bar's hues. Then the
 // pixels are more likely to be data, as when a screenshot is cropped to the plot.
 fn page_color(picture: Picture, indexes: [Int], bar: Bar, noise: Int) -> Color? {
+  claim if result is some(page) { page.is_gray() or bar.locate(page) is :nowhere }
+
   colors = indexes.filter(index => picture.is_opaque(index)).map(index => picture.color(index))
   var counts = Map<Color, Int>()
   for color in colors { counts.increment(color) }
@@ -71,21 +164,55 @@ fn find_lettering(
   may_be_data: [Bool],
   options: Options,
 ) -> List<Bool> {
+  claim result.size == is_blank.size
+  claim every x: Int {
+    every y: Int {
+      if mask.has_square(may_be_data, picture.width, x, y, options.widest_stroke + 1)
+          and result.get(y * picture.width + x) == true {
+        is_gray_at(picture, y * picture.width + x)
+      }
+    }
+  }
+
   is_broad = mask.in_squares(may_be_data, picture.width, u8(options.widest_stroke + 1))
   var unseen = is_blank.map(flag => not flag), is_lettering = List.filled(is_blank.size, false)
   for seed in 0..unseen.size {
+    invariant is_lettering.size == is_blank.size
+    invariant every at, flag in is_lettering { not flag or may_be_letter(picture, is_broad, at) }
+
     if not unseen[seed] { continue }
     island = mask.take_region(edit unseen, picture.width, seed)
     if is_letter(picture, island, is_broad, options) {
-      for index in island { is_lettering[index] = true }
+      for index in island {
+        invariant is_lettering.size == is_blank.size
+        invariant every at, flag in is_lettering {
+          not flag or may_be_letter(picture, is_broad, at)
+        }
+
+        is_lettering[index] = true
+      }
     }
   }
 
   is_lettering
 }
 
+spec fn may_be_letter(picture: Picture, is_broad: [Bool], at: Int) -> Bool {
+  is_broad.get(at) != true or is_gray_at(picture, at)
+}
+
+spec fn is_gray_at(picture: Picture, at: Int) -> Bool {
+  every color: Color {
+    not (legend.is_colored(picture.bytes, at, color) and legend.is_hue(color, 8))
+  }
+}
+
 // An island may also be a whole plot, or a cell that gaps set apart from the others.
 fn is_letter(picture: Picture, island: [Int], is_broad: [Bool], options: Options) -> Bool {
+  claim if result {
+    every at in island { may_be_letter(picture, is_broad, at) }
+  }
+
   (width, height) = extent(island, picture.width)
   if min(width, height) > strokes_per_letter * options.widest_stroke { return false }
   if not island.any(index => is_broad[index]) { return true }

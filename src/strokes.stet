@@ -6,8 +6,9 @@
 
 import ./bar { Bar }
 import ./color { Color, white }
+import ./legend
 import ./mask
-import ./options { Options }
+import ./options { Options, StrokeWidth }
 import ./picture { Picture }
 import ./project { Match }
 
@@ -27,7 +28,7 @@ pub table Texture | roughness: Int {
 const bends_per_bar = 128
 
 pub type Surfaces {
-  picture: Picture,
+  pub readonly picture: Picture,
   matches: [Match],
   is_blank: [Bool],
   pub readonly is_surface: List<Bool>,
@@ -44,19 +45,30 @@ pub fn Surfaces.new(
   texture: Texture,
   options: Options,
 ) -> Surfaces {
+  claim identical(result.picture, picture)
+  claim every x in 0..picture.width {
+    every y in 0..picture.height {
+      every color: Color {
+        if legend.is_patch(picture.bytes, picture.width, x, y, options.widest_stroke, color) {
+          result.is_surface.get(y * picture.width + x) == true
+        }
+      }
+    }
+  }
+
   max_bend = texture.roughness * bar.scale.last / bends_per_bar
   unevenness = texture.roughness * options.noise()
-  var is_smooth = List.filled(picture.size(), false)
-  for y in 1..picture.height - 1 {
-    for x in 1..picture.width - 1 {
-      at = picture.index(x, y)
-      is_smooth[at] = directions.all(((dx, dy)) => {
-        step = dy * picture.width + dx
-        is_midway_in_place(matches[at - step], matches[at], matches[at + step], max_bend)
-          or picture.color(at)
-            .is_midway(picture.color(at - step), picture.color(at + step), unevenness)
-      })
+  is_smooth = find_smooth(picture, matches, max_bend, unevenness)
+  prove every x in 0..picture.width {
+    every y in 0..picture.height {
+      every color: Color {
+        if legend.is_patch(picture.bytes, picture.width, x, y, options.widest_stroke, color) {
+          mask.has_square(is_smooth, picture.width, x, y, options.widest_stroke - 1)
+        }
+      }
     }
+  } by {
+    a_patch_is_smooth(picture, is_smooth, x, y, options.widest_stroke, color)
   }
 
   // A smooth pixel vouches for its neighbors too, which adds one on each side of a square.
@@ -64,6 +76,112 @@ pub fn Surfaces.new(
   is_surface = mask.grown(cores, picture.width)
   contrast = 2 * unevenness + options.noise()
   Surfaces { picture, matches, is_blank, is_surface, contrast, options }
+}
+
+// Flags the pixels that are midway between their neighbors in every direction.
+fn find_smooth(picture: Picture, matches: [Match], max_bend: Int, unevenness: Int) -> List<Bool> {
+  claim flags_flat_pixels(picture, result, picture.height - 1, 0)
+
+  var is_smooth = List.filled(picture.size(), false)
+  for y in 1..picture.height - 1 {
+    invariant flags_flat_pixels(picture, is_smooth, y, 0)
+
+    for x in 1..picture.width - 1 {
+      invariant flags_flat_pixels(picture, is_smooth, y, x)
+
+      at = picture.index(x, y)
+      if is_smooth_at(picture, matches, at, max_bend, unevenness) { is_smooth[at] = true }
+    }
+  }
+
+  is_smooth
+}
+
+fn is_smooth_at(
+  picture: Picture,
+  matches: [Match],
+  at: Int,
+  max_bend: Int,
+  unevenness: Int,
+) -> Bool {
+  claim if is_flat(picture, at) { result }
+
+  directions.all(((dx, dy)) => {
+    step = dy * picture.width + dx
+    is_midway_in_place(matches[at - step], matches[at], matches[at + step], max_bend)
+      or picture.color(at).is_midway(picture.color(at - step), picture.color(at + step), unevenness)
+  })
+}
+
+// Whether a pixel's eight neighbors all have its color.
+spec fn is_flat(picture: Picture, at: Int) -> Bool {
+  any color: Color {
+    is_flat_row(picture, at - picture.width, color)
+      and is_flat_row(picture, at, color)
+      and is_flat_row(picture, at + picture.width, color)
+  }
+}
+
+spec fn is_flat_row(picture: Picture, at: Int, color: Color) -> Bool {
+  legend.is_colored(picture.bytes, at - 1, color)
+    and legend.is_colored(picture.bytes, at, color)
+    and legend.is_colored(picture.bytes, at + 1, color)
+}
+
+// Whether each such pixel is flagged, up to this row and column.
+spec fn flags_flat_pixels(picture: Picture, flags: [Bool], row: Int, column: Int) -> Bool {
+  every y in 1..row + 1 {
+    every x in 1..picture.width - 1 {
+      if (y < row or x < column) and is_flat(picture, y * picture.width + x) {
+        flags.get(y * picture.width + x) == true
+      }
+    }
+  }
+}
+
+proof fn a_patch_is_smooth(
+  picture: Picture,
+  is_smooth: [Bool],
+  x: Int,
+  y: Int,
+  reach: StrokeWidth,
+  color: Color,
+) {
+  require flags_flat_pixels(picture, is_smooth, picture.height - 1, 0)
+  require legend.is_patch(picture.bytes, picture.width, x, y, reach, color)
+
+  claim mask.has_square(is_smooth, picture.width, x, y, reach - 1)
+
+  width = picture.width
+  prove legend.is_colored(picture.bytes, (y + reach) * width + x, color)
+  prove y + reach < picture.height
+  prove every row in y + 2 - reach..=y {
+    every column in x + 2 - reach..=x { is_flat(picture, row * width + column) }
+  } by {
+    a_row_is_flat(picture, x, y, reach, color, row - 1, column)
+    a_row_is_flat(picture, x, y, reach, color, row, column)
+    a_row_is_flat(picture, x, y, reach, color, row + 1, column)
+    prove (row - 1) * width == row * width - width and (row + 1) * width == row * width + width
+  }
+}
+
+proof fn a_row_is_flat(
+  picture: Picture,
+  x: Int,
+  y: Int,
+  reach: Int,
+  color: Color,
+  row: Int,
+  column: Int,
+) {
+  require legend.is_patch(picture.bytes, picture.width, x, y, reach, color)
+  require y - reach <= row <= y + reach, x - reach < column < x + reach
+
+  claim is_flat_row(picture, row * picture.width + column, color)
+
+  prove every near in column - 1..=column + 1 {
+    legend.is_colored(picture.bytes, row * picture.width + near, color)
+  }
 }
 
 // A steep slope is straight in places even where the bar's path turns a corner.
@@ -75,6 +193,8 @@ fn is_midway_in_place(before: Match, middle: Match, after: Match, max_bend: Int)
 }
 
 pub fn Surfaces.is_stroke(self, x: Int, y: Int) -> Bool {
+  claim if @is_surface.get(y * @picture.width + x) == true { not result }
+
   if @is_surface[@picture.index(x, y)] { return false }
 
   // Only the diagonals reach a surface from where two lines cross. One alone may just cut a corner.
