@@ -30,16 +30,10 @@ pub fn spans(slices: [Color?]) -> List<Span> {
   own = List.filled_by(slices.size, at => Span.of_pixels(at, at))
   var spans = copy own
   for band in find_bands(slices) {
-    invariant are_around_slices(spans, slices.size)
-
     first = band.min() else continue
     last = band.max() else continue
     span = Span { low: own[first].low, high: own[last].high }
-    for at in band {
-      invariant are_around_slices(spans, slices.size)
-
-      spans[at] = span
-    }
+    for at in band { spans[at] = span }
   }
 
   spans

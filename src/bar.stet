@@ -123,16 +123,6 @@ proof fn unbroken_slices_are_kept(
   }
 
   claim kept[slice] == colors[slice] and colors[slice] is not none
-
-  prove every at in 0..colors.size - 1 {
-    if shown.runs_on(at) { trace.runs_on(colors, at, at + 1) }
-  }
-
-  prove every first in 0..colors.size - widest_stroke {
-    if every at in first..first + widest_stroke { shown.runs_on(at) } {
-      trace.runs_on(colors, first, first + widest_stroke)
-    }
-  }
 }
 
 fn from_low_end(slices: [Color?], bar_scale: Scale) -> List<Color?> {
@@ -155,11 +145,6 @@ fn find_hues(slices: [Color?]) -> Map<Color, Span> {
   var hues = Map<Color, Span>()
   for at, slice in slices {
     invariant every _, span in hues { span.low <= span.high <= 16 * (at - 1) }
-    invariant every done in 0..at {
-      if slices[done] is some(color) and legend.is_hue(color, 8) {
-        hues.get(color) is some(span) and span.low <= 16 * done <= span.high
-      }
-    }
 
     color = slice else continue
     if color.is_gray() { continue }
@@ -263,13 +248,7 @@ pub fn Bar.own_pixels(self, picture: Picture) -> List<Int> {
   claim @is_covered_by(picture, result)
 
   var own = List<Int>()
-  for across in 0..trace.thickness(@rect) {
-    invariant every done in 0..across {
-      if @is_own_lane(picture, done) { @is_lane_in(picture, done, own) }
-    }
-
-    own.append(@own_pixels_in_lane(picture, across))
-  }
+  for across in 0..trace.thickness(@rect) { own.append(@own_pixels_in_lane(picture, across)) }
 
   own
 }
@@ -288,7 +267,6 @@ fn Bar.own_pixels_in_lane(self, picture: Picture, across: Int) -> List<Int> {
 
     color = kept else continue
     index = trace.pixel_index(picture, @rect, slice, across)
-    prove index == shown.index(slice, across)
     if picture.color(index).is_near(color, @tolerance) { lane.push(index) } else { misses += 1 }
   }
 

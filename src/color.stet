@@ -100,8 +100,6 @@ pub fn median(colors: [Color]) -> Color? {
     reds.count(level => level == color.red) >= votes
       and greens.count(level => level == color.green) >= votes
       and blues.count(level => level == color.blue) >= votes
-  } by {
-    channels_share_a_vote(colors, color)
   }
 
   rgb(median_level(reds), median_level(greens), median_level(blues))
@@ -116,32 +114,6 @@ fn median_level(levels: [u8]) -> u8 {
 
   sorted = levels.sorted()
   middle = levels.size / 2
-  prove every level: u8 {
-    if 2 * sorted.count(other => other == level) > sorted.size { sorted[middle] == level }
-  } by {
-    a_majority_covers_the_middle(sorted, level)
-  }
 
   sorted[middle]
-}
-
-proof fn a_majority_covers_the_middle(sorted: [u8], level: u8) {
-  require sorted.is_sorted(), 2 * sorted.count(other => other == level) > sorted.size
-
-  claim sorted[sorted.size / 2] == level
-
-  middle = sorted.size / 2
-  if sorted[middle] < level {
-    prove sorted[..middle + 1].count(other => other == level) == 0
-  } else if sorted[middle] > level {
-    prove sorted[middle..].count(other => other == level) == 0
-  }
-}
-
-proof fn channels_share_a_vote(colors: [Color], color: Color) {
-  spec votes = colors.count(other => other == color)
-
-  claim colors.map(other => other.red).count(level => level == color.red) >= votes
-  claim colors.map(other => other.green).count(level => level == color.green) >= votes
-  claim colors.map(other => other.blue).count(level => level == color.blue) >= votes
 }

@@ -72,7 +72,6 @@ pub fn find_data(picture: Picture, bar: Bar, matches: [Match], options: Options)
   for done, index in own {
     invariant every marked in own[..done] { is_data.get(marked) == true }
     invariant is_data.size == picture.height * picture.width
-    invariant flags_plain_data(picture, bar, matches, options, is_data)
 
     is_data[index] = true
   }

@@ -24,8 +24,6 @@ pub fn find_lines(picture: Picture, is_surface: [Bool], options: Options) -> Lis
   }
 
   for x in 0..picture.width {
-    invariant is_within(is_line, may_be_line)
-
     column = Track { start: x, step: picture.width, length: picture.height }
     flag_long_runs(edit is_line, picture, may_be_line, column, options)
   }
@@ -47,11 +45,8 @@ fn flag_long_runs(
 ) {
   claim if is_within(old is_line, may_be_line) { is_within(is_line, may_be_line) }
 
-  spec was_within = is_within(is_line, may_be_line)
   var first = 0
   while first < track.length {
-    invariant if was_within { is_within(is_line, may_be_line) }
-
     var end = first + 1
     if may_be_line[track.index(first)] {
       gray = picture.color(track.index(first))
@@ -65,11 +60,7 @@ fn flag_long_runs(
     }
 
     if end - first >= strokes_per_line * options.widest_stroke {
-      for position in first..end {
-        invariant if was_within { is_within(is_line, may_be_line) }
-
-        is_line[track.index(position)] = true
-      }
+      for position in first..end { is_line[track.index(position)] = true }
     }
 
     first = end

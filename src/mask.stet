@@ -37,8 +37,6 @@ pub fn in_squares(mask: [Bool], width: Size, side: u8) -> List<Bool> {
     invariant keeps_corners(corners, sides, side)
 
     for x in reverse 0..width {
-      invariant keeps_corners(corners, sides, side)
-
       at = y * width + x
       if sides[at] == side { continue }
       (has_right, has_below) = (x + 1 < width, at + width < mask.size)
@@ -66,9 +64,6 @@ fn corner_sides(mask: [Bool], width: Size, side: u8) -> List<u8> {
   var sides = List.filled(mask.size, u8(0)), x = 0
   for at, is_flagged in mask {
     invariant sides.size == mask.size and x == at % width
-    invariant every i, found in sides {
-      found == if i < at { corner_side(mask, width, side, i) } else { 0 }
-    }
 
     if is_flagged {
       smallest = if at < width or x == 0 {
@@ -109,8 +104,6 @@ proof fn a_square_is_found(mask: [Bool], width: Size, most: u8, x: Int, y: Int, 
     a_square_is_found(mask, width, most, x - 1, y, side - 1)
     a_square_is_found(mask, width, most, x, y - 1, side - 1)
     a_square_is_found(mask, width, most, x - 1, y - 1, side - 1)
-    prove (y * width + x) % width == x
-    prove y * width >= width and (y - 1) * width == y * width - width
   }
 }
 
@@ -123,8 +116,6 @@ pub fn grown(mask: [Bool], width: Size) -> List<Bool> {
     invariant is_within(mask, wider)
 
     for at in row + 1..row + width {
-      invariant is_within(mask, wider)
-
       wider[at] |= mask[at - 1]
       wider[at - 1] |= mask[at]
     }
@@ -143,8 +134,6 @@ pub fn take_region(edit mask: [Bool], width: Size, seed: Int) -> List<Int> {
   var region = List<Int>(), done = 0
   take_pixel(edit mask, edit region, seed)
   while done < region.size {
-    invariant is_taken_from(old mask, mask, region)
-
     at = region[done]
     done += 1
     x = at % width

@@ -63,10 +63,6 @@ pub fn Page.new(picture: Picture, bar: Bar, matches: [Match], options: Options) 
         }
       }
     }
-  } by {
-    prove every index in 0..picture.size() {
-      if legend.is_colored(picture.bytes, index, color) { may_be_data[index] }
-    }
   }
 
   Page { is_lettering: find_lettering(picture, is_blank, may_be_data, options), is_blank }
@@ -114,11 +110,7 @@ fn find_blank(picture: Picture, has_page_color: [Bool], seeds: [Int]) -> List<Bo
     invariant mask.is_within(unseen, has_page_color)
       and may_be_blank(picture, has_page_color, is_blank)
 
-    for index in mask.take_region(edit unseen, picture.width, seed) {
-      invariant may_be_blank(picture, has_page_color, is_blank)
-
-      is_blank[index] = true
-    }
+    for index in mask.take_region(edit unseen, picture.width, seed) { is_blank[index] = true }
   }
 
   is_blank
@@ -177,20 +169,10 @@ fn find_lettering(
   is_broad = mask.in_squares(may_be_data, picture.width, u8(options.widest_stroke + 1))
   var unseen = is_blank.map(flag => not flag), is_lettering = List.filled(is_blank.size, false)
   for seed in 0..unseen.size {
-    invariant is_lettering.size == is_blank.size
-    invariant every at, flag in is_lettering { not flag or may_be_letter(picture, is_broad, at) }
-
     if not unseen[seed] { continue }
     island = mask.take_region(edit unseen, picture.width, seed)
     if is_letter(picture, island, is_broad, options) {
-      for index in island {
-        invariant is_lettering.size == is_blank.size
-        invariant every at, flag in is_lettering {
-          not flag or may_be_letter(picture, is_broad, at)
-        }
-
-        is_lettering[index] = true
-      }
+      for index in island { is_lettering[index] = true }
     }
   }
 

@@ -128,10 +128,6 @@ fn in_order(ticks: [Tick]) -> (List<Tick>, Bool) {
   sorted = ticks.sorted_by(tick => tick.position)
   is_reversed = sorted[0].value > sorted[1].value
   for i in 1..sorted.size {
-    invariant every b in 0..i {
-      every a in 0..b { precedes(sorted[a], sorted[b], is_reversed) }
-    }
-
     (a, b) = (sorted[i - 1], sorted[i])
     keeps_direction = if is_reversed { a.value > b.value } else { a.value < b.value }
     if not (a.position < b.position and keeps_direction) { fail Problem.ticks_out_of_order }

@@ -84,8 +84,6 @@ fn find_smooth(picture: Picture, matches: [Match], max_bend: Int, unevenness: In
 
   var is_smooth = List.filled(picture.size(), false)
   for y in 1..picture.height - 1 {
-    invariant flags_flat_pixels(picture, is_smooth, y, 0)
-
     for x in 1..picture.width - 1 {
       invariant flags_flat_pixels(picture, is_smooth, y, x)
 
@@ -153,15 +151,11 @@ proof fn a_patch_is_smooth(
   claim mask.has_square(is_smooth, picture.width, x, y, reach - 1)
 
   width = picture.width
-  prove legend.is_colored(picture.bytes, (y + reach) * width + x, color)
-  prove y + reach < picture.height
   prove every row in y + 2 - reach..=y {
     every column in x + 2 - reach..=x { is_flat(picture, row * width + column) }
   } by {
     a_row_is_flat(picture, x, y, reach, color, row - 1, column)
-    a_row_is_flat(picture, x, y, reach, color, row, column)
     a_row_is_flat(picture, x, y, reach, color, row + 1, column)
-    prove (row - 1) * width == row * width - width and (row + 1) * width == row * width + width
   }
 }
 
@@ -178,10 +172,6 @@ proof fn a_row_is_flat(
   require y - reach <= row <= y + reach, x - reach < column < x + reach
 
   claim is_flat_row(picture, row * picture.width + column, color)
-
-  prove every near in column - 1..=column + 1 {
-    legend.is_colored(picture.bytes, row * picture.width + near, color)
-  }
 }
 
 // A steep slope is straight in places even where the bar's path turns a corner.

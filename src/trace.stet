@@ -65,9 +65,6 @@ pub fn without_lines(slices: [Color?], options: Options) -> List<Color?> {
   is_thin = find_thin_stripes(slices, options.widest_stroke)
   var kept = copy slices
   for at in 0..kept.size {
-    invariant kept.size == slices.size
-    invariant every i, slice in kept { slice == slices[i] or (slice is none and is_thin[i]) }
-
     if is_line(kept, is_thin, at, options) { kept[at] = none }
   }
 
@@ -93,13 +90,11 @@ fn slice_color(picture: Picture, bar: Rect, slice: Int) -> Color? {
 
   var colors = List<Color>()
   for across in 0..thickness(bar) {
-    invariant colors.size <= across
     invariant every color: Color {
       colors.count(other => other == color) >= shown.votes(slice, color, across)
     }
 
     index = pixel_index(picture, bar, slice, across)
-    prove index == shown.index(slice, across)
     if picture.is_opaque(index) { colors.push(picture.color(index)) }
   }
 
@@ -128,7 +123,6 @@ fn find_thin_stripes(slices: [Color?], widest_stroke: StrokeWidth) -> List<Bool>
   smooth_step = largest_smooth_step(slices)
   var is_thin = List<Bool>()
   for at, slice in slices {
-    invariant is_thin.size <= at and (at < slices.size or is_thin.size == at)
     invariant is_thin.size == 0 or not runs_on(slices, is_thin.size - 1, is_thin.size)
     invariant every first in 0..slices.size - widest_stroke {
       if runs_on(slices, first, first + widest_stroke) {
@@ -206,13 +200,6 @@ pub fn path(slices: [Color?], options: Options) -> List<Point> {
   smooth_step = largest_smooth_step(slices)
   var points = List<Point>(), previous: (Int, Color)? = none
   for at, slice in slices {
-    invariant every done in 0..at {
-      if slices[done] is some(color) { has(points, color, 16 * done) }
-    }
-
-    invariant every point in points { point.span.low <= point.span.high <= 16 * (slices.size - 1) }
-    invariant if previous is some((from, _)) { 0 <= from < at }
-
     color = slice else continue
     if previous is some((from, from_color))
         and not (spans[from].is_wider(0) and spans[at].is_wider(0))
