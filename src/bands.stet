@@ -12,9 +12,9 @@ const blur_length = 3
 const tail_length = 8
 const ring_length = 12
 
-// The least steepness of an edge. Beside the bar's end, it has to outdo the frame's ringing.
+// The least steepness of an edge, and of one that's too steep to be another's ringing.
 const least_edge = 24
-const least_end_edge = 96
+const clear_edge = 96
 
 // How far from a band's color its median may be on the other side of a ripple, most of its slices
 // are, its ringing goes, and its blur may always go.
@@ -91,8 +91,7 @@ fn cut_at_edges(colors: [Color]) -> List<Piece> {
 fn is_edge(colors: [Color], at: Int) -> Bool {
   from_end = min(at, colors.size - at)
   height = steepness(colors, at)
-  if from_end <= blur_length { return false }
-  if height < if from_end <= tail_length { least_end_edge } else { least_edge } { return false }
+  if from_end <= blur_length or height < least_edge { return false }
 
   is_peak = every distance in 1..=blur_length {
     steepness(colors, at - distance) < height and steepness(colors, at + distance) <= height
@@ -102,11 +101,11 @@ fn is_edge(colors: [Color], at: Int) -> Bool {
     any distance in 1..=2 * blur_length { 2 * steepness(colors, at + side * distance) <= height }
   })
 
-  is_ringing = any near in at - ring_length..=at + ring_length {
-    steepness(colors, near) > 3 * height
-  }
+  // The frame at the bar's end rings too, though it has been left out.
+  is_beside_more = from_end <= tail_length
+    or any near in at - ring_length..=at + ring_length { steepness(colors, near) > 3 * height }
 
-  is_peak and levels_off and not is_ringing
+  is_peak and levels_off and (height >= clear_edge or not is_beside_more)
 }
 
 // Adds up the changes across a few widths. The widest sees a blurred edge, and the narrowest finds

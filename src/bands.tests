@@ -1,3 +1,4 @@
+import random
 import ./color { rgb }
 
 // Each slice is a blue of this level.
@@ -40,4 +41,27 @@ test "a gradient isn't a band, even a faint one beside a jump" {
 
 test "clean bands aren't run together, however alike they are" {
   expect has_no_band(spans_of(List.filled_by(60, at => 50 + 4 * (at / 20))))
+}
+
+test "bands of any widths and levels are found exactly through mild noise" (seed: u32) {
+  var rng = random.new(seed)
+  var levels = List<Int>(), bands = List<(Int, Int)>(), level = rng.between(10, 245)
+  for _ in 0..rng.between(1, 8) {
+    width = rng.between(13, 40)
+    bands.push((levels.size, levels.size + width - 1))
+    for at in 0..width { levels.push(level + 2 * rng.between(-1, 1) + at % 2) }
+    level = (level - 10 + rng.between(40, 196)) % 236 + 10
+  }
+
+  found = spans_of(levels)
+  for (first, last) in bands { expect is_band(found, first, last) }
+}
+
+test "a clear edge isn't the ringing of a far stronger one nearby" {
+  found = spans_of(noisy(70, 33) + noisy(30, 13) + noisy(222, 25))
+  expect is_band(found, 0, 32) and is_band(found, 33, 45) and is_band(found, 46, 70)
+}
+
+test "any slices at all are each inside their own span" (slices: List<Color?>) {
+  for at, span in spans(slices) { expect span.low <= 16 * at <= span.high }
 }
