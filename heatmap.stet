@@ -116,6 +116,11 @@ export fn Reading.new(
     }
   }
 
+  // A pixel that isn't opaque never is.
+  claim if succeeds {
+    every index, found in result.matches { found is :nowhere or pixels[4 * index + 3] == 255 }
+  }
+
   // Judging can rule a pixel out, but it can't change what the pixel's color stands for.
   claim if succeeds {
     every index, found in result.matches {

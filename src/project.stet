@@ -46,6 +46,16 @@ pub spec fn is_repeated(path: [Point], color: Color, separation: Int) -> Bool {
   }
 }
 
+spec fn has_distant_rivals(path: [Point], color: Color, separation: Int) -> Bool {
+  any a in path {
+    any b in path {
+      a.color.is_near(color, 3)
+        and b.color.is_near(color, 3)
+        and b.span.high - a.span.low > separation
+    }
+  }
+}
+
 // `tolerance` is a distance between colors, and `separation` is one between places.
 pub fn locate(path: [Point], color: Color, tolerance: Tolerance, separation: Int) -> Match {
   claim if is_repeated(path, color, separation) { result is :band(_) | :scattered(_) }
@@ -65,6 +75,11 @@ pub fn locate(path: [Point], color: Color, tolerance: Tolerance, separation: Int
       }
     }
   }
+
+  spec is_on_path = any point in path { point.color == color }
+
+  // One of the bar's colors does get a value, unless one within 3 of it is widely separated.
+  claim if is_on_path and not has_distant_rivals(path, color, separation) { result is :at(_) }
 
   claim every last: Place {
     if every point in path { point.span.low <= point.span.high <= last } { fits(result, last) }
@@ -109,8 +124,26 @@ pub fn span_within(path: [Point], color: Color, limit: Int) -> Span {
     if every point in path { point.span.high <= last } { result.high <= last }
   }
 
+  // Each end is some such point's.
+  claim if any point in path { point.color.squared_distance(color) <= limit } {
+    (any point in path {
+      point.color.squared_distance(color) <= limit and point.span.low == result.low
+    })
+      and any point in path {
+        point.color.squared_distance(color) <= limit and point.span.high == result.high
+      }
+  }
+
   var low = Place.max_value(), high: Place = 0
-  for point in path {
+  for done, point in path {
+    invariant low == Place.max_value() or any seen in path[..done] {
+      seen.color.squared_distance(color) <= limit and seen.span.low == low
+    }
+
+    invariant high == 0 or any seen in path[..done] {
+      seen.color.squared_distance(color) <= limit and seen.span.high == high
+    }
+
     if point.color.squared_distance(color) <= limit {
       (low, high) = (min(low, point.span.low), max(high, point.span.high))
     }
