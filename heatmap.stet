@@ -90,6 +90,7 @@ export fn Reading.new(
     }
   }
 
+  // The separation is no more than the caller's percentage of the rectangle.
   claim if succeeds {
     100 * result.bar.separation <= result.bar.scale.last * options.separation
   }

@@ -1,5 +1,7 @@
 // A color bar that's been traced and labeled, and so can say what a color stands for.
 
+part proofs/bar
+
 import ./color { Color }
 import ./legend { Legend }
 import ./options { Options, Percent, StrokeWidth, Tolerance }
@@ -32,15 +34,16 @@ pub fn Bar.new(picture: Picture, rect: Rect, ticks: [Tick], options: Options) ->
   }
 
   claim if succeeds { result.scale.last == 16 * (shown.length() - 1) }
-
   claim if succeeds { result.scale.follows(ticks, options.spacing, shown.start()) }
 
+  // A color that the pixels repeat is still repeated once they've been traced.
   claim if succeeds {
     every color: Color {
       if shown.repeats(color, options) { result.separates(color) }
     }
   }
 
+  // A slice has the color that it shows, unless it's thin and has been left out.
   claim if succeeds {
     result.slices.size == shown.length() and every slice, kept in result.slices {
       (kept is not none or not shown.is_unbroken(slice, options.widest_stroke))
@@ -67,6 +70,7 @@ pub fn Bar.new(picture: Picture, rect: Rect, ticks: [Tick], options: Options) ->
     }
   }
 
+  // Each color is at its own place.
   claim if succeeds {
     every slice in 0..shown.length() {
       every color: Color {
@@ -98,31 +102,6 @@ pub fn Bar.new(picture: Picture, rect: Rect, ticks: [Tick], options: Options) ->
   hues = find_hues(from_low_end(colors, bar_scale))
   separation = separation_of(slices, options.separation)
   Bar { rect, scale: bar_scale, slices, path, hues, tolerance: options.tolerance, separation }
-}
-
-proof fn unbroken_slices_are_kept(
-  shown: Legend,
-  colors: [Color?],
-  kept: [Color?],
-  widest_stroke: StrokeWidth,
-  slice: Int,
-) {
-  require colors.size == shown.length(),
-    kept.size == colors.size,
-    shown.is_unbroken(slice, widest_stroke)
-  require every at, found in colors {
-    every color: Color {
-      if shown.shows(at, color) { found == color }
-    }
-  }
-
-  require every first in 0..colors.size - widest_stroke {
-    if trace.runs_on(colors, first, first + widest_stroke) {
-      every at in first..=first + widest_stroke { kept[at] == colors[at] }
-    }
-  }
-
-  claim kept[slice] == colors[slice] and colors[slice] is not none
 }
 
 fn from_low_end(slices: [Color?], bar_scale: Scale) -> List<Color?> {

@@ -15,6 +15,7 @@ import ./strokes { Surfaces }
 pub fn find_data(picture: Picture, bar: Bar, matches: [Match], options: Options) -> List<Bool> {
   spec shown = Legend { bytes: picture.bytes, width: picture.width, rect: bar.rect }
 
+  // The bar's own pixels are data.
   claim every across in 0..shown.thickness() {
     every slice, kept in bar.slices {
       if kept is not none and bar.is_own_lane(picture, across) {
@@ -23,6 +24,7 @@ pub fn find_data(picture: Picture, bar: Bar, matches: [Match], options: Options)
     }
   }
 
+  // No test here mistakes the inside of a vivid patch for ink or for the page.
   claim every x in 0..picture.width {
     every y in 0..picture.height {
       if is_plainly_data(picture, bar, matches, x, y, options) {

@@ -1,5 +1,7 @@
 // Shapes in a mask, which has a flag for each pixel, row by row.
 
+part proofs/mask
+
 // Whether each pixel that's flagged in one mask is flagged in the other.
 pub spec fn is_within(inner: [Bool], outer: [Bool]) -> Bool {
   inner.size == outer.size and every at, flag in inner { outer[at] or not flag }
@@ -21,7 +23,6 @@ pub fn in_squares(mask: [Bool], width: Size, side: u8) -> List<Bool> {
     }
   }
 
-  // First, the side of the largest square whose bottom right corner is at each pixel.
   var sides = corner_sides(mask, width, side)
   prove every x: Int {
     every y: Int {
@@ -31,7 +32,7 @@ pub fn in_squares(mask: [Bool], width: Size, side: u8) -> List<Bool> {
     a_square_is_found(mask, width, side, x, y, side)
   }
 
-  // Then, how much further up and to the left a whole square reaches from each pixel.
+  // Work out how much further up and to the left a whole square reaches from each pixel.
   spec corners = sides
   for y in reverse 0..mask.size / width {
     invariant keeps_corners(corners, sides, side)
@@ -51,10 +52,7 @@ pub fn in_squares(mask: [Bool], width: Size, side: u8) -> List<Bool> {
   sides.map(reach => reach > 0)
 }
 
-spec fn keeps_corners(before: [u8], after: [u8], side: u8) -> Bool {
-  after.size == before.size and every at, found in before { found != side or after[at] == side }
-}
-
+// Returns the side of the largest square whose bottom right corner is at each pixel, up to `side`.
 fn corner_sides(mask: [Bool], width: Size, side: u8) -> List<u8> {
   require width > 0, side > 0
 
@@ -79,32 +77,6 @@ fn corner_sides(mask: [Bool], width: Size, side: u8) -> List<u8> {
   }
 
   sides
-}
-
-spec fn corner_side(mask: [Bool], width: Size, most: u8, at: Int) -> Int {
-  decreases max(at, 0)
-
-  claim 0 <= result <= most
-
-  if width == 0 or most == 0 or mask.get(at) != true { return 0 }
-  if at < width or at % width == 0 { return 1 }
-  left = corner_side(mask, width, most, at - 1)
-  above = corner_side(mask, width, most, at - width)
-  diagonal = corner_side(mask, width, most, at - width - 1)
-  min(min(left, min(above, diagonal)) + 1, most)
-}
-
-proof fn a_square_is_found(mask: [Bool], width: Size, most: u8, x: Int, y: Int, side: Int) {
-  require side <= most, has_square(mask, width, x, y, side)
-  decreases side
-
-  claim mask.get(y * width + x) == true and corner_side(mask, width, most, y * width + x) >= side
-
-  if side > 1 {
-    a_square_is_found(mask, width, most, x - 1, y, side - 1)
-    a_square_is_found(mask, width, most, x, y - 1, side - 1)
-    a_square_is_found(mask, width, most, x - 1, y - 1, side - 1)
-  }
 }
 
 // Flags the pixels that are flagged or touch one that is, even by a corner.

@@ -1,6 +1,8 @@
 // Finds the page that a chart is drawn on, and the lettering there. Their colors may well be on the
 // bar, as white and black are on many.
 
+part proofs/page
+
 import ./bar { Bar }
 import ./color { Color }
 import ./legend
@@ -88,19 +90,6 @@ pub spec fn is_solid(
     }
 }
 
-proof fn a_vivid_color_is_far_from_gray(color: Color, gray: Color, options: Options) {
-  claim if legend.is_vivid(color, options) and gray.is_gray() {
-    not color.is_near(gray, options.noise())
-  }
-
-  noise = options.noise()
-  if color.is_near(gray, noise) {
-    prove (Int(color.red) - gray.red).abs() <= noise
-    prove (Int(color.green) - gray.green).abs() <= noise
-    prove (Int(color.blue) - gray.blue).abs() <= noise
-  }
-}
-
 fn find_blank(picture: Picture, has_page_color: [Bool], seeds: [Int]) -> List<Bool> {
   claim may_be_blank(picture, has_page_color, result)
 
@@ -114,12 +103,6 @@ fn find_blank(picture: Picture, has_page_color: [Bool], seeds: [Int]) -> List<Bo
   }
 
   is_blank
-}
-
-spec fn may_be_blank(picture: Picture, has_page_color: [Bool], flags: [Bool]) -> Bool {
-  flags.size == picture.size() and every at, flag in flags {
-    not flag or picture.bytes.get(4 * at + 3) != 255 or has_page_color.get(at) == true
-  }
 }
 
 // Returns the indexes of the pixels on the rectangle's edge, once it has grown by `margin`.
@@ -177,16 +160,6 @@ fn find_lettering(
   }
 
   is_lettering
-}
-
-spec fn may_be_letter(picture: Picture, is_broad: [Bool], at: Int) -> Bool {
-  is_broad.get(at) != true or is_gray_at(picture, at)
-}
-
-spec fn is_gray_at(picture: Picture, at: Int) -> Bool {
-  every color: Color {
-    not (legend.is_colored(picture.bytes, at, color) and legend.is_hue(color, 8))
-  }
 }
 
 // An island may also be a whole plot, or a cell that gaps set apart from the others.
