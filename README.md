@@ -67,18 +67,55 @@ number of different colors, to about 20 seconds for 4K of random ones.
 
 ## What's proved
 
-- A color that the traced bar has at widely separated places never gets a single value. Tracing the
-  bar, and turning `separation` into a distance along it, are only tested.
-- A pixel that's reported as not data stays byte for byte unchanged, and no alpha ever changes.
-  Judging which pixels those are is only tested.
-- A pixel with a higher value is never painted darker than one with a lower value, in any channel.
-- The grid holds each pixel's value if it has one, and NaN if it doesn't.
-- Filling and repainting are refused just when the buffer's size is wrong, and then change nothing.
+Below, the bar *shows* a color where more than half of a line of pixels across it has exactly that
+color. It's *unbroken* along a stretch that's longer than `widest_stroke`, where the color that it
+shows changes by no more than 12 from each pixel to the next. src/legend.stet defines both from the
+picture's bytes, and src/labels.stet defines what the ticks mean. Neither uses the library's code.
 
-The values' accuracy is only tested: on clean charts with a bar of 101 pixels, they're within half a
-pixel of it. So are the reading of a pixel's color from its bytes, which the proofs rely on, the
-bands' shades, the checker and the Rust caller. Indexes and arithmetic that aren't proved are checked
-at run time, where a failure would come back as an error.
+- **Ambiguity.** A color never gets a single value if the bar shows it at two places that are more
+  than `separation` percent of the rectangle apart. For black, white and grays, the bar has to be
+  unbroken at both. The same holds for any color that the traced bar has at widely separated places.
+- **Values.** A cell's value, or each end of its range, is the one that the ticks give its place.
+  That's on the line through the two nearest ticks, never passes a tick, and is exact at one. If a
+  pixel has a color that the bar shows where it's unbroken, then its range takes in that place, or
+  its value is from within half of `separation` of it, to the nearest sixteenth of a pixel.
+- **What's data.** The bar's own pixels are data where it's unbroken, along any line down its length
+  that has just the colors that it shows. Elsewhere, a pixel is data if it and all within
+  `widest_stroke` of it have one color that the bar shows where it's unbroken. That needs a
+  tolerance of 6 or more, and a color with two channels that differ by more than 20 and by more than
+  the tolerance plus 8. A pixel that isn't opaque is never data.
+- **Repainting.** A pixel that's reported as not data stays byte for byte unchanged, and no alpha
+  ever changes. A pixel with a higher value is never darker than one with a lower value, in any
+  channel. Data of one color gets one shade, in the chart and on the bar alike, and a band gets the
+  shade of its middle. Any other ambiguous pixel becomes black or white, which no shade is.
+- **The grid** holds each pixel's value if it has one, and NaN if it doesn't.
+- **Refusals.** Filling and repainting are refused just when the buffer's size is wrong, and then
+  change nothing. `cell` returns none only for a pixel that's outside the picture.
+
+These are only tested:
+
+- That `Reading::new` accepts a good chart, and why it refuses a bad one.
+- That text, lines, the page and blended edges aren't data, and that any other pixel is.
+- The values' accuracy. On clean charts with a bar of 101 pixels, they're within half a pixel of it.
+  That a color gets a value at all, and not a range, is proved only from the traced bar: it does if
+  that has it, and has nothing within 3 of it at a widely separated place.
+- Finding a stepped bar's bands, how wide a range is, and which ambiguous colors get the checker.
+- The checker's pattern, and the Rust caller.
+
+The proofs cover calls that return. Indexes and arithmetic that aren't proved are checked at run
+time, where a failure would come back as an error.
+
+## JPEGs
+
+A stepped bar keeps its bands through blur and ringing. The tests save a 480 by 360 contour plot in
+ten rainbow bands at quality 75. No pixel of it gets a single value or the checker, and at least 90%
+get their own band's range and shade, or 96% at a tolerance of 24. The rest are blurred edges, which
+keep their old colors or go to the next band. A range may stop up to 3 pixels short of the bar's
+end.
+
+Bands that are faint, narrow or more compressed can still blur into what looks like a gradient, and
+then some of their pixels get single values. That was seen at quality 50, and at quality 75 with
+bands of 13 pixels, or faint ones of 22.
 
 ## What it can't tell apart
 
@@ -88,4 +125,5 @@ are judged by their shape, and some pictures look the same either way:
 - These are read as data: text over pure noise or over cells of a few pixels, faint ink over grainy
   data, and hard-edged text in one of the bar's hues over the plot.
 - These are left as ink: a speck or sliver in a smooth area that's only a grayer, paler or darker
-  form of its surroundings, and data in a gray page's color that no frame separates from the page.
+  form of its surroundings, data in a gray page's color that no frame separates from the page, and
+  in a JPEG, a gray plot that's as narrow as a large letter.
