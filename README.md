@@ -98,7 +98,8 @@ These are only tested:
 - That text, lines, the page and blended edges aren't data, and that any other pixel is.
 - The values' accuracy. On clean charts with a bar of 101 pixels, they're within half a pixel of it.
   That a color gets a value at all, and not a range, is proved only from the traced bar: it does if
-  that has it, and has nothing within 3 of it at a widely separated place.
+  that has it, and has nothing within 3 of it at a widely separated place. A thin stripe of the
+  same color elsewhere on the bar still makes it ambiguous.
 - Finding a stepped bar's bands, how wide a range is, and which ambiguous colors get the checker.
 - The checker's pattern, and the Rust caller.
 
@@ -110,8 +111,7 @@ time, where a failure would come back as an error.
 A stepped bar keeps its bands through blur and ringing. The tests save a 480 by 360 contour plot in
 ten rainbow bands at quality 75. No pixel of it gets a single value or the checker, and at least 90%
 get their own band's range and shade, or 96% at a tolerance of 24. The rest are blurred edges, which
-keep their old colors or go to the next band. A range may stop up to 3 pixels short of the bar's
-end.
+keep their old colors or go to the next band. A range may stop a few pixels short of the bar's end.
 
 Bands that are faint, narrow or more compressed can still blur into what looks like a gradient, and
 then some of their pixels get single values. That was seen at quality 50, and at quality 75 with

@@ -110,7 +110,7 @@ export fn Reading.new(
   claim if succeeds {
     every x in 0..width {
       every y in 0..height {
-        if not bar.has(x, y) and shown.has_vivid_patch(x, y, options) {
+        if shown.is_outside(x, y) and shown.has_vivid_patch(x, y, options) {
           result.matches.get(y * width + x) is some(found) and found is not :nowhere
         }
       }
@@ -157,7 +157,7 @@ export fn Reading.new(
 
   prove every x in 0..width {
     every y in 0..height {
-      if not bar.has(x, y) and shown.has_vivid_patch(x, y, options) {
+      if shown.is_outside(x, y) and shown.has_vivid_patch(x, y, options) {
         judge.is_plainly_data(chart, traced, matches, x, y, options)
           and matches.get(y * width + x) is some(found)
           and found is not :nowhere

@@ -15,6 +15,10 @@ pub fn rgb(red: u8, green: u8, blue: u8) -> Color { Color { red, green, blue } }
 
 pub fn Color.squared_distance(self, other: Color) -> Int {
   claim 0 <= result <= 3 * 255 * 255
+  claim result
+    == (Int(@red) - other.red).power(2)
+      + (Int(@green) - other.green).power(2)
+      + (Int(@blue) - other.blue).power(2)
   claim (result == 0) == (self == other)
 
   red = Int(@red) - other.red

@@ -18,6 +18,10 @@ pub spec fn Legend.length(self) -> Size { max(@rect.width, @rect.height) }
 
 pub spec fn Legend.thickness(self) -> Size { min(@rect.width, @rect.height) }
 
+pub spec fn Legend.is_outside(self, x: Int, y: Int) -> Bool {
+  x < @rect.x or x >= @rect.x + @rect.width or y < @rect.y or y >= @rect.y + @rect.height
+}
+
 pub spec fn Legend.index(self, slice: Int, across: Int) -> Int {
   (x, y) = if @is_upright() { (across, slice) } else { (slice, across) }
   (@rect.y + y) * @width + @rect.x + x
