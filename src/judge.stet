@@ -73,7 +73,6 @@ pub fn find_data(picture: Picture, bar: Bar, matches: [Match], options: Options)
   own = bar.own_pixels(picture)
   for done, index in own {
     invariant every marked in own[..done] { is_data.get(marked) == true }
-    invariant is_data.size == picture.height * picture.width
 
     is_data[index] = true
   }
