@@ -1,18 +1,7 @@
 # Notes
 
 ## Open questions
-- **How far apart is "widely separated"?** We take more than 5% of the bar's length, and the caller
-  can change that.
-- **Is one wide band of a stepped bar ambiguous?** Its color does occur at widely separated places,
-  so it's marked ambiguous and gets a range, not a value. It's still painted in one shade, on the
-  bar as in the chart, because hatching it would wipe out every filled contour plot.
-- **Should the blended edge between two cells be repainted?** The spec lists it with text and grid
-  lines, so it stays as it was, and a scaled screenshot keeps thin seams in its old colors. So do
-  the soft edges of text, and white text is hard to read on the palest shades.
-- **Is a thin black, white or gray stripe on the bar part of it?** We take it for the frame, a margin
-  or a tick mark, so it doesn't make that color ambiguous. That's wrong for a bar that shows a
-  special value as such a stripe, and has the same color elsewhere. A stripe in a darker or paler
-  form of the bar's color gives no values either, but it does make exactly that color ambiguous.
+None.
 
 ## Rules that must always hold
 1. A color that's at widely separated places on the bar is marked ambiguous, and I'm never given a
@@ -24,6 +13,14 @@
 6. A call that's refused changes neither my picture nor my grid.
 
 ## Other rules
+- Places are widely separated if they're more than 5% of the bar's length apart, unless the caller
+  says otherwise.
+- A wide band of a stepped bar is ambiguous, so it gets a range and no value. It's still painted in
+  one shade, on the bar as in the chart.
+- The blended edge between two cells stays as it was, and so do the soft edges of text.
+- A thin black, white or gray stripe on the bar is ink, and doesn't make that color ambiguous. A
+  thin stripe in a darker or paler form of the bar's color gives no values either, but it does make
+  exactly that color ambiguous.
 - A square bar counts as upright.
 - Ticks may come in any order, and may be up to 8 pixels past the bar's ends. Their values have to be
   finite, to keep rising or keep falling along the bar, and to be positive on a logarithmic scale.
