@@ -1,0 +1,148 @@
+// Draws clean contour plots with many levels, and reads them with the bar upright or level.
+
+import ../heatmap { Cell, Options, Reading, Rect, Tick }
+import ../src/charts { Canvas, rect }
+import ../src/color { Color, black, rgb, white }
+
+// A scale that runs straight from each of its colors to the next.
+pub type Ramp = rainbow | red_to_blue | hot | grays
+
+// Returns its colors, each with its place from 0 to 1.
+fn Ramp.knots(self) -> List<(F64, Color)> {
+  match self {
+    :rainbow => [
+      (0.0, rgb(0, 0, 128)),
+      (0.125, rgb(0, 0, 255)),
+      (0.375, rgb(0, 255, 255)),
+      (0.625, rgb(255, 255, 0)),
+      (0.875, rgb(255, 0, 0)),
+      (1.0, rgb(128, 0, 0)),
+    ]
+    :red_to_blue => [
+      (0.0, rgb(103, 0, 31)),
+      (0.25, rgb(230, 130, 100)),
+      (0.5, rgb(247, 247, 247)),
+      (0.75, rgb(105, 170, 210)),
+      (1.0, rgb(5, 48, 97)),
+    ]
+    :hot => [(0.0, black), (0.375, rgb(255, 0, 0)), (0.75, rgb(255, 255, 0)), (1.0, white)]
+    :grays => [(0.0, black), (1.0, white)]
+  }
+}
+
+pub fn Ramp.color(self, share: F64) -> Color {
+  knots = @knots()
+  next = knots.find_where(((place, _)) => place > share) else knots.size - 1
+  ((from, a), (to, b)) = (knots[next - 1], knots[next])
+  part = (share - from) / (to - from)
+  rgb(mix(a.red, b.red, part), mix(a.green, b.green, part), mix(a.blue, b.blue, part))
+}
+
+fn mix(from: u8, to: u8, part: F64) -> u8 {
+  u8((F64(from) + (F64(to) - F64(from)) * part).round().to_int_clamped(0, 255))
+}
+
+// A picture with a framed bar that runs from 0 at the bottom to 100 at the top.
+pub data Chart {
+  canvas: Canvas,
+  bar: Rect,
+  // The color of each step, and the step that each row shows, both from the bottom up.
+  colors: List<Color>,
+  rows: List<Int>,
+}
+
+pub fn even_rows(steps: Int, length: Int) -> List<Int> {
+  List.filled_by(length, row => (2 * row + 1) * steps / (2 * length))
+}
+
+pub fn even_colors(ramp: Ramp, steps: Int) -> List<Color> {
+  List.filled_by(steps, step => ramp.color((F64(step) + 0.5) / F64(steps)))
+}
+
+// Draws a bar on a small page.
+pub fn bar_alone(colors: [Color], rows: [Int]) -> Chart {
+  with_bar(Canvas(48, rows.size + 16, white), rect(24, 8, 16, rows.size), colors, rows)
+}
+
+fn with_bar(take page: Canvas, bar: Rect, colors: [Color], rows: [Int]) -> Chart {
+  var chart = Chart { canvas: page, bar, colors, rows }
+  chart.canvas.fill(grown(bar, 1), black)
+  for row, step in rows { chart.canvas.fill(chart.row(row), colors[step]) }
+  chart
+}
+
+// Draws a bar, a cell of each step, and a plot of one peak.
+pub fn full_chart(ramp: Ramp, steps: Int, length: Int) -> Chart {
+  colors = even_colors(ramp, steps)
+  var canvas = Canvas(260, 420, white)
+  canvas.fill(grown(rect(10, 10, 200, 20 * steps.ceil_div(10)), 1), black)
+  for step, color in colors { canvas.fill(cell_of(step), color) }
+
+  canvas.fill(grown(rect(10, 140, 200, 200), 1), black)
+  for y in 140..340 {
+    for x in 10..210 {
+      height = (-F64((x - 110).pow(2) + (y - 240).pow(2)) / 2500.0).exp()
+      canvas.fill(rect(x, y, 1, 1), colors[(F64(steps) * height).to_int_clamped(0, steps - 1)])
+    }
+  }
+
+  with_bar(canvas, rect(220, 20, 16, length), colors, even_rows(steps, length))
+}
+
+pub fn cell_of(step: Int) -> Rect { rect(10 + 20 * (step % 10), 10 + 20 * (step / 10), 20, 20) }
+
+pub fn grown(area: Rect, margin: Size) -> Rect {
+  rect(area.x - margin, area.y - margin, area.width + 2 * margin, area.height + 2 * margin)
+}
+
+pub fn Chart.row(self, row: Int) -> Rect { rect(@bar.x, @bar.y + @bar.height - 1 - row, 16, 1) }
+
+pub type Lie = upright | level
+
+// What the library made of a chart. Its x and y are the upright picture's, however the bar lay.
+pub data Outcome { reading: Reading, lie: Lie, before: Canvas, after: Canvas }
+
+// The rectangle takes in `margin` pixels on every side of the bar.
+pub fn Chart.read(self, lie: Lie, margin: Size = 0) -> Outcome {
+  ticks = [
+    Tick { position: F64(@bar.y) - 0.5, value: 100.0 },
+    Tick { position: F64(@bar.y + @bar.height) - 0.5, value: 0.0 },
+  ]
+
+  area = grown(@bar, margin)
+  bar = if lie is :level { rect(area.y, area.x, area.height, area.width) } else { area }
+  var picture = laid(@canvas, lie)
+  reading = Reading(picture.bytes, picture.width, picture.height, bar, ticks, Options {})
+  reading.repaint(edit picture.bytes)
+  Outcome { reading, lie, before: @canvas, after: laid(picture, lie) }
+}
+
+// Swaps x and y for a level bar.
+fn laid(canvas: Canvas, lie: Lie) -> Canvas {
+  if lie is :upright { return canvas }
+  var bytes = List<u8>()
+  for x in 0..canvas.width {
+    for y in 0..canvas.height { bytes.extend(canvas.pixel(x, y)) }
+  }
+
+  Canvas { bytes, width: canvas.height, height: canvas.width }
+}
+
+pub fn Outcome.cell(self, x: Int, y: Int) -> Cell {
+  found = if @lie is :level { @reading.cell(y, x) } else { @reading.cell(x, y) }
+  found else panic("it's in the picture")
+}
+
+pub fn Outcome.reads(self, x: Int, y: Int, expected: F64) -> Bool {
+  @cell(x, y) is :value(value) and (value - expected).abs() <= 0.5
+}
+
+// Whether no pixel of an area is data or has changed, apart from those in `except`.
+pub fn Outcome.leaves_alone(self, area: Rect, except: Rect? = none) -> Bool {
+  every y in area.y..area.y + area.height {
+    every x in area.x..area.x + area.width {
+      (except is some(hole) and hole.has(x, y))
+        or (@cell(x, y) is :not_data and @after.pixel(x, y) == @before.pixel(x, y))
+    }
+  }
+}
