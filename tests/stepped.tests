@@ -1,5 +1,6 @@
 // Draws clean contour plots with many levels, and reads them with the bar upright or level.
 
+import random
 import ../heatmap { Cell, Options, Reading, Rect, Tick }
 import ../src/charts { Canvas, rect }
 import ../src/color { Color, black, rgb, white }
@@ -145,4 +146,29 @@ pub fn Outcome.leaves_alone(self, area: Rect, except: Rect? = none) -> Bool {
         or (@cell(x, y) is :not_data and @after.pixel(x, y) == @before.pixel(x, y))
     }
   }
+}
+
+// Expects each row of the bar to be data at its own step's place, unless it's been drawn over.
+// Only a step that's about as wide as the separation, or wider, may get a range.
+pub fn Chart.expect_levels(self, outcome: Outcome) {
+  pixel = 100.0 / F64(@rows.size)
+  for row, step in @rows {
+    (x, y) = (@bar.x + 15, @row(row).y)
+    if @canvas.picture().color(y * @canvas.width + x) != @colors[step] { continue }
+    low = pixel * F64(@rows.count(other => other < step))
+    high = pixel * F64(@rows.count(other => other <= step))
+    expect match outcome.cell(x, y) {
+      :value(value) => low <= value <= high
+      :ambiguous(range) => low <= range.low and range.high <= high and high - low > 4.5
+      :not_data => false
+    }
+  }
+}
+
+// Returns a bar of even steps, which are most often about as wide as a stroke.
+pub fn any_even_bar(edit rng: random.Rng, ramp: Ramp, least_length: Int) -> Chart {
+  length = rng.between(least_length, 320)
+  widest = if rng.chance(0.8) { 6.0 } else { 40.0 }
+  steps = (F64(length) / (1.0 + (widest - 1.0) * rng.float())).to_int_clamped(3, 120)
+  bar_alone(even_colors(ramp, steps), even_rows(steps, length))
 }

@@ -1,8 +1,13 @@
 // Clean bars whose steps are as thin as lines.
 
+import random
 import ../src/charts { rect }
 import ../src/color { rgb }
-import ./stepped { Chart, Lie, Outcome, cell_of, full_chart, grown }
+import ./stepped {
+  Chart, Lie, Outcome, Ramp, any_even_bar, bar_alone, cell_of, even_colors, full_chart, grown,
+}
+
+type Margin = Int where 0 <= it <= 3
 
 // Expects each cell to have its step's value, and to be repainted as that step is on the bar.
 fn expect_every_step(chart: Chart, outcome: Outcome) {
@@ -47,4 +52,29 @@ test "a red-to-blue bar keeps its near-white middle, and the page isn't taken fo
   expect_every_step(chart, outcome)
   expect chart.colors[12] == rgb(247, 247, 247) and outcome.reads(60, 40, 50.0)
   expect outcome.leaves_alone(rect(0, 342, 260, 78)) and outcome.leaves_alone(rect(0, 72, 218, 66))
+}
+
+test "a bar of even steps has every level, however many and however long" (
+  seed: u32,
+  lie: Lie,
+  margin: Margin,
+) {
+  var rng = random.new(seed)
+  for ramp in [Ramp.rainbow, :red_to_blue] {
+    chart = any_even_bar(edit rng, ramp, 16)
+    chart.expect_levels(chart.read(lie, margin))
+  }
+}
+
+test "a step that's narrower than the rest is read, at either end and in the middle" {
+  (ramp, steps) = (each(Ramp.rainbow, :red_to_blue), each(13, 16, 25, 41))
+  (usual, thin) = (each(5, 12), each(3, 4))
+  var rows = List<Int>()
+  for step in 0..steps {
+    is_thin = step == 0 or step == steps / 2 or step == steps - 1
+    rows.grow_by(if is_thin { thin } else { usual }, step)
+  }
+
+  chart = bar_alone(even_colors(ramp, steps), rows)
+  chart.expect_levels(chart.read(:upright, each(0, 3)))
 }
