@@ -148,6 +148,21 @@ pub fn Outcome.leaves_alone(self, area: Rect, except: Rect? = none) -> Bool {
   }
 }
 
+// Expects each cell to have its step's value, and to be repainted as that step is on the bar.
+pub fn Chart.expect_every_step(self, outcome: Outcome) {
+  for step, color in @colors {
+    (x, y) = (cell_of(step).x + 10, cell_of(step).y + 10)
+    expect outcome.reads(x, y, 100.0 * (F64(step) + 0.5) / F64(@colors.size))
+    expect outcome.after.pixel(x, y) != outcome.before.pixel(x, y)
+    for row in 0..@rows.size {
+      (bar_x, bar_y) = (@bar.x + 8, @row(row).y)
+      if @canvas.pixel(bar_x, bar_y)[..3] == [color.red, color.green, color.blue] {
+        expect outcome.after.pixel(bar_x, bar_y) == outcome.after.pixel(x, y)
+      }
+    }
+  }
+}
+
 // Expects each row of the bar to be data at its own step's place, unless it's been drawn over.
 // Only a step that's about as wide as the separation, or wider, may get a range.
 pub fn Chart.expect_levels(self, outcome: Outcome) {
