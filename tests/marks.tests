@@ -1,10 +1,15 @@
 // Frames and tick marks on clean bars, whatever the size of their steps.
 
+import random
+import ../heatmap { Rect }
 import ../src/charts { rect }
-import ../src/color { black, rgb, white }
-import ./stepped { Lie, full_chart, grown }
+import ../src/color { Color, black, rgb, white }
+import ./stepped {
+  Chart, Lie, Margin, Ramp, any_even_bar, bar_alone, even_colors, even_rows, full_chart, grown,
+}
 
 const gray = rgb(128, 128, 128)
+const inks: List<Color> = [black, white, gray]
 const square = rect(60, 230, 12, 12)
 
 test "black, white and gray marks across thin steps aren't data, and every step is" {
@@ -29,4 +34,63 @@ test "nor does the bar's frame make the square ambiguous" {
   outcome = chart.read(each(Lie.all), 1)
   expect outcome.leaves_alone(square)
   expect outcome.leaves_alone(grown(chart.bar, 1), except: chart.bar)
+}
+
+// Draws the marks, and a square of each ink on a plot. Expects all of that and the frame to be left
+// alone, and every level that still shows to be read.
+fn expect_only_levels(take chart: Chart, marks: [(Rect, Color)], lie: Lie, margin: Margin) {
+  var inked = chart
+  inked.canvas.fill(rect(2, 8, 16, 44), inked.colors[0])
+  squares = List.filled_by(inks.size, i => (rect(5, 10 + 14 * i, 10, 10), inks[i]))
+  for (area, ink) in squares + marks { inked.canvas.fill(area, ink) }
+
+  outcome = inked.read(lie, margin)
+  for (area, _) in squares + marks { expect outcome.leaves_alone(area) }
+  expect outcome.leaves_alone(grown(inked.bar, 4), except: inked.bar)
+  inked.expect_levels(outcome)
+}
+
+test "no frame or tick mark is data or costs a level, whatever the size of the steps" (
+  seed: u32,
+  lie: Lie,
+  margin: Margin,
+) {
+  var rng = random.new(seed)
+  for ramp in [Ramp.rainbow, :red_to_blue] {
+    chart = any_even_bar(edit rng, ramp, 100)
+    var marks = List<(Rect, Color)>(), row = rng.between(1, 40)
+    while row < chart.rows.size {
+      mark = Rect { ..chart.row(row), height: rng.between(1, 2) }
+      marks.push((mark, inks[rng.below(inks.size)]))
+      row += rng.between(20, 80)
+    }
+
+    expect_only_levels(chart, marks, lie, margin)
+  }
+}
+
+test "nor is a white mark anywhere in the pale middle of a red-to-blue bar" {
+  (steps, length) = each((24, 96), (25, 106), (50, 100), (50, 200), (60, 70), (120, 120), (11, 220))
+  chart = bar_alone(even_colors(:red_to_blue, steps), even_rows(steps, length))
+  expect_only_levels(chart, [(chart.row(length / 2 + each(-8..8)), white)], :upright, 0)
+}
+
+test "nor are lines between all of the steps" {
+  (steps, width) = (40, each(3, 5, 8))
+  chart =
+    bar_alone(even_colors(each(Ramp.rainbow, :red_to_blue), steps), even_rows(steps, steps * width))
+  lines = List.filled_by(steps - 1, i => (chart.row((i + 1) * width), black))
+  expect_only_levels(chart, lines, :upright, each(0, 1))
+}
+
+test "a darker stripe among thin steps gives no value, and makes exactly its color ambiguous" {
+  var chart = full_chart(:rainbow, 50, each(200, 217))
+
+  // These are darker forms of the blue around them, and the second is the lowest step's color too.
+  chart.canvas.fill(chart.row(30), rgb(0, 13, 110))
+  chart.canvas.fill(chart.row(21), chart.colors[0])
+  chart.canvas.fill(square, rgb(0, 13, 110))
+  outcome = chart.read(:upright)
+  expect outcome.leaves_alone(square) and outcome.leaves_alone(chart.row(30))
+  expect outcome.cell(20, 20) is :ambiguous(_) and outcome.reads(40, 20, 3.0)
 }

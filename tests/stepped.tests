@@ -99,12 +99,13 @@ pub fn grown(area: Rect, margin: Size) -> Rect {
 pub fn Chart.row(self, row: Int) -> Rect { rect(@bar.x, @bar.y + @bar.height - 1 - row, 16, 1) }
 
 pub type Lie = upright | level
+pub type Margin = Int where 0 <= it <= 3
 
 // What the library made of a chart. Its x and y are the upright picture's, however the bar lay.
 pub data Outcome { reading: Reading, lie: Lie, before: Canvas, after: Canvas }
 
 // The rectangle takes in `margin` pixels on every side of the bar.
-pub fn Chart.read(self, lie: Lie, margin: Size = 0) -> Outcome {
+pub fn Chart.read(self, lie: Lie, margin: Margin = 0) -> Outcome {
   ticks = [
     Tick { position: F64(@bar.y) - 0.5, value: 100.0 },
     Tick { position: F64(@bar.y + @bar.height) - 0.5, value: 0.0 },

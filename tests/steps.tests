@@ -3,9 +3,7 @@
 import random
 import ../src/charts { rect }
 import ../src/color { rgb }
-import ./stepped { Lie, Ramp, any_even_bar, bar_alone, even_colors, full_chart, grown }
-
-type Margin = Int where 0 <= it <= 3
+import ./stepped { Lie, Margin, Ramp, any_even_bar, bar_alone, even_colors, full_chart, grown }
 
 test "a peak in 50 levels keeps its summit and its floor, with the bar's frame or without" {
   chart = full_chart(:rainbow, 50, 217)
