@@ -11,6 +11,8 @@ None.
 4. The value that I'm given for a pixel is the one that the bar shows for its color.
 5. The bar is repainted as the chart is, so it still works as the chart's legend.
 6. A call that's refused changes neither my picture nor my grid.
+7. On a clean bar of even steps, I get every level, however many there are and however long the bar
+   is, within the limit that README.md gives.
 
 ## Other rules
 - Places are widely separated if they're more than 5% of the bar's length apart, unless the caller
@@ -18,9 +20,11 @@ None.
 - A wide band of a stepped bar is ambiguous, so it gets a range and no value. It's still painted in
   one shade, on the bar as in the chart.
 - The blended edge between two cells stays as it was, and so do the soft edges of text.
-- A thin black, white or gray stripe on the bar is ink, and doesn't make that color ambiguous. A
-  thin stripe in a darker or paler form of the bar's color gives no values either, but it does make
-  exactly that color ambiguous.
+- A step that carries on the bar's run of colors is part of the bar, however thin, at an end or in
+  the middle.
+- Any other thin black, white or gray stripe on the bar is ink, and doesn't make that color
+  ambiguous. One in a darker or paler form of the bar's color gives no values either, but it does
+  make exactly that color ambiguous.
 - A square bar counts as upright.
 - Ticks may come in any order, and may be up to 8 pixels past the bar's ends. Their values have to be
   finite, to keep rising or keep falling along the bar, and to be positive on a logarithmic scale.

@@ -6,6 +6,7 @@
 
 import ./color { Color, median }
 import ./scale { Span }
+import ./stripes
 
 // How many slices an edge blurs on each side, how many it may spoil, and how far it rings.
 const blur_length = 3
@@ -53,6 +54,9 @@ fn Piece.new(colors: [Color], start: Int, end: Int) -> Piece {
 
 // Returns the indexes of each noisy band's slices. A band carries on across a line.
 fn find_bands(slices: [Color?]) -> List<List<Int>> {
+  // On a clean bar, what's thin beside a band is a step, and not that band's blur.
+  if stripes.count_flaws(slices) == 0 { return [] }
+
   indexes = List.filled_by(slices.size, at => at).filter(at => slices[at] is not none)
   colors = slices.filter_map(slice => slice)
   pieces = cut_at_edges(colors)

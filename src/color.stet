@@ -58,6 +58,13 @@ pub fn Color.is_midway(self, a: Color, b: Color, distance: Int) -> Bool {
   @is_near(a.toward(b, 1, 2), distance)
 }
 
+// Returns how far this color is from the one that's `count` more steps along the way from `a` to
+// `b`, which may be outside the range of colors.
+pub fn Color.distance_from_run(self, a: Color, b: Color, count: Int) -> Int {
+  channels = [(a.red, b.red, @red), (a.green, b.green, @green), (a.blue, b.blue, @blue)]
+  channels.sum(((from, to, level)) => (to + count * (Int(to) - from) - level).pow(2)).isqrt()
+}
+
 // Whether some mixture of `a` and `b` is within `distance` of this color.
 pub fn Color.is_blend(self, a: Color, b: Color, distance: Int) -> Bool {
   span = a.squared_distance(b)

@@ -22,3 +22,9 @@ test "another hue, or a stronger one, isn't ink" {
   expect not rgb(255, 0, 0).is_inked(rgb(255, 128, 128), 12)
   expect not rgb(255, 0, 0).is_inked(white, 12)
 }
+
+test "a run of colors goes on in a straight line, even past white" {
+  (a, b) = (rgb(200, 100, 50), rgb(230, 100, 40))
+  expect rgb(255, 100, 30).distance_from_run(a, b, 1) == 5
+  expect rgb(250, 130, 20).distance_from_run(a, b, 2) == 50
+}

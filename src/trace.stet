@@ -9,6 +9,7 @@ import ./options { Options, StrokeWidth }
 import ./picture { Picture, Rect }
 import ./problem { Problem }
 import ./scale { Place, Span, places_per_pixel }
+import ./stripes
 
 // One of the bar's colors, and where it is. That's one place on a gradient, or the whole of a band.
 pub data Point { color: Color, span: Span }
@@ -20,6 +21,12 @@ const point_spacing = 2
 // many times the bar's usual step, plus a little for noise.
 const jump_factor = 4
 const jump_noise = 12
+
+// A bar is still clean with a flaw at each end, where its frame may leave a faint fringe.
+const most_flaws = 2
+
+// Noise and blur make stripes of their own, so only a clean bar's can be told from its steps.
+type Quality = clean | noisy
 
 fn is_upright(bar: Rect) -> Bool { bar.height >= bar.width }
 
@@ -62,7 +69,21 @@ pub fn without_lines(slices: [Color?], options: Options) -> List<Color?> {
     }
   }
 
-  is_thin = find_thin_stripes(slices, options.widest_stroke)
+  // Ink is a flaw too, so it takes leaving the lines out to see whether the bar is clean.
+  kept = leave_out_lines(slices, :clean, options)
+  if stripes.count_flaws(kept) <= most_flaws { return kept }
+  leave_out_lines(slices, :noisy, options)
+}
+
+fn leave_out_lines(slices: [Color?], quality: Quality, options: Options) -> List<Color?> {
+  var is_thin = find_thin_stripes(slices, options.widest_stroke)
+  if quality is :clean {
+    // A step counts as thick, so it's kept, and a line beside it can be judged against it.
+    for at, is_step in stripes.find_steps(slices, is_thin, options.widest_stroke) {
+      if is_step { is_thin[at] = false }
+    }
+  }
+
   var kept = copy slices
   for at in 0..kept.size {
     if is_line(kept, is_thin, at, options) { kept[at] = none }

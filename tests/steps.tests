@@ -42,14 +42,14 @@ test "a bar of even steps has every level, however many and however long" (
 ) {
   var rng = random.new(seed)
   for ramp in [Ramp.rainbow, :red_to_blue] {
-    chart = any_even_bar(edit rng, ramp, 16)
+    chart = any_even_bar(edit rng, ramp, 17)
     chart.expect_levels(chart.read(lie, margin))
   }
 }
 
 test "a step that's narrower than the rest is read, at either end and in the middle" {
   (ramp, steps) = (each(Ramp.rainbow, :red_to_blue), each(13, 16, 25, 41))
-  (usual, thin) = (each(5, 12), each(3, 4))
+  (usual, thin) = (each(5, 12), each(1, 2, 4))
   var rows = List<Int>()
   for step in 0..steps {
     is_thin = step == 0 or step == steps / 2 or step == steps - 1
