@@ -13,6 +13,8 @@ None.
 6. A call that's refused changes neither my picture nor my grid.
 7. On a clean bar of even steps, I get every level, however many there are and however long the bar
    is, within the limit that README.md gives.
+8. The bar's frame and its black, white or gray tick marks never give a color a value, and stay byte
+   for byte as they were.
 
 ## Other rules
 - Places are widely separated if they're more than 5% of the bar's length apart, unless the caller
@@ -22,9 +24,9 @@ None.
 - The blended edge between two cells stays as it was, and so do the soft edges of text.
 - A step that carries on the bar's run of colors is part of the bar, however thin, at an end or in
   the middle.
-- Any other thin black, white or gray stripe on the bar is ink, and doesn't make that color
-  ambiguous. One in a darker or paler form of the bar's color gives no values either, but it does
-  make exactly that color ambiguous.
+- Any other thin black, white or gray stripe on the bar is ink, whatever the size of the steps
+  around it, and doesn't make that color ambiguous. One in a darker or paler form of the bar's color
+  gives no values either, but it does make exactly that color ambiguous.
 - A square bar counts as upright.
 - Ticks may come in any order, and may be up to 8 pixels past the bar's ends. Their values have to be
   finite, to keep rising or keep falling along the bar, and to be positive on a logarithmic scale.

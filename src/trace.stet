@@ -76,7 +76,7 @@ pub fn without_lines(slices: [Color?], options: Options) -> List<Color?> {
 }
 
 fn leave_out_lines(slices: [Color?], quality: Quality, options: Options) -> List<Color?> {
-  var is_thin = find_thin_stripes(slices, options.widest_stroke)
+  var is_thin = find_thin_stripes(slices, quality, options.widest_stroke)
   if quality is :clean {
     // A step counts as thick, so it's kept, and a line beside it can be judged against it.
     for at, is_step in stripes.find_steps(slices, is_thin, options.widest_stroke) {
@@ -86,7 +86,7 @@ fn leave_out_lines(slices: [Color?], quality: Quality, options: Options) -> List
 
   var kept = copy slices
   for at in 0..kept.size {
-    if is_line(kept, is_thin, at, options) { kept[at] = none }
+    if is_line(kept, is_thin, at, quality, options) { kept[at] = none }
   }
 
   kept
@@ -133,7 +133,7 @@ fn largest_smooth_step(slices: [Color?]) -> Int {
 }
 
 // Cuts the bar into stripes at each jump, and flags the slices of those no wider than a stroke.
-fn find_thin_stripes(slices: [Color?], widest_stroke: StrokeWidth) -> List<Bool> {
+fn find_thin_stripes(slices: [Color?], quality: Quality, widest_stroke: StrokeWidth) -> List<Bool> {
   claim result.size == slices.size
   claim every first in 0..slices.size - widest_stroke {
     if runs_on(slices, first, first + widest_stroke) {
@@ -155,6 +155,9 @@ fn find_thin_stripes(slices: [Color?], widest_stroke: StrokeWidth) -> List<Bool>
       and slice is some(color)
       and slices[at + 1] is some(next)
       and color.is_near(next, smooth_step)
+      and (color.is_near(next, jump_noise)
+        or quality is :noisy
+        or not (is_lone_gray(slices, at) or is_lone_gray(slices, at + 1)))
 
     if not continues {
       is_thin.grow_to(at + 1, at + 1 - is_thin.size <= widest_stroke)
@@ -164,8 +167,19 @@ fn find_thin_stripes(slices: [Color?], widest_stroke: StrokeWidth) -> List<Bool>
   is_thin
 }
 
+// Whether a slice is in a stripe of one gray that's unlike the slices beside it. On a clean bar
+// that may be ink, even if the bar's own steps are just as large.
+fn is_lone_gray(slices: [Color?], at: Int) -> Bool {
+  color = slices[at] else return false
+  before = slices[..at].last_where(slice => slice != color)
+  after = slices[at..].first_where(slice => slice != color)
+  color.is_gray()
+    and not (before is some(some(side)) and color.is_near(side, jump_noise))
+    and not (after is some(some(side)) and color.is_near(side, jump_noise))
+}
+
 // Whether a slice is in a thin stripe that ink has left on the bar. Any other stripe is the bar's.
-fn is_line(slices: [Color?], is_thin: [Bool], at: Int, options: Options) -> Bool {
+fn is_line(slices: [Color?], is_thin: [Bool], at: Int, quality: Quality, options: Options) -> Bool {
   color = slices[at] else return false
   if not is_thin[at] { return false }
 
@@ -175,7 +189,9 @@ fn is_line(slices: [Color?], is_thin: [Bool], at: Int, options: Options) -> Bool
   if sides is [before, after] and color.is_blend(before, after, options.tolerance) { return false }
 
   // Ringing cuts a band into thin stripes too, but they don't stand out from it.
-  sides.all(side => not color.is_near(side, options.contrast()))
+  is_lone = quality is :clean and is_lone_gray(slices, at)
+  contrast = if is_lone { jump_noise } else { options.contrast() }
+  sides.all(side => not color.is_near(side, contrast))
     and sides.any(side => color.is_inked(side, options.tolerance))
 }
 
