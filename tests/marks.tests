@@ -94,3 +94,11 @@ test "a darker stripe among thin steps gives no value, and makes exactly its col
   expect outcome.leaves_alone(square) and outcome.leaves_alone(chart.row(30))
   expect outcome.cell(20, 20) is :ambiguous(_) and outcome.reads(40, 20, 3.0)
 }
+
+test "the frame and the page are left alone where the bar fades to black and to white" {
+  chart = full_chart(:hot, 50, 217)
+  outcome = chart.read(each(Lie.all), each(1, 3))
+  expect chart.colors[0] == rgb(7, 0, 0)
+  expect outcome.leaves_alone(grown(chart.bar, 3), except: chart.bar)
+  chart.expect_levels(outcome)
+}
