@@ -102,3 +102,31 @@ test "the frame and the page are left alone where the bar fades to black and to 
   expect outcome.leaves_alone(grown(chart.bar, 3), except: chart.bar)
   chart.expect_levels(outcome)
 }
+
+test "no frame or margin is data or costs a level, whatever colors the bar ends in" (
+  seed: u32,
+  ramp: Ramp,
+  lie: Lie,
+  margin: Margin,
+  reaches_ends: Bool,
+) {
+  var rng = random.new(seed)
+  even = any_even_bar(edit rng, ramp, 100)
+
+  // The outer steps may be pure black and white, like the frame and the page.
+  last = even.colors.size - 1
+  stretched = List.filled_by(last + 1, step => ramp.color(F64(step) / F64(last)))
+  var chart = if reaches_ends { bar_alone(stretched, even.rows) } else { even }
+  chart.canvas.fill(Rect { ..chart.row(chart.rows.size / 2), x: chart.bar.x - 3, width: 7 }, black)
+
+  outcome = chart.read(lie, margin)
+  expect outcome.leaves_alone(grown(chart.bar, 4), except: chart.bar)
+  chart.expect_levels(outcome)
+}
+
+test "a black or white end is the bar's own if the rectangle only takes in the frame's sides" {
+  colors = List.filled_by(101, step => Ramp.hot.color(F64(step) / 100.0))
+  chart = bar_alone(colors, even_rows(101, each(101, 404)))
+  wider = Chart { ..chart, bar: Rect { ..chart.bar, x: chart.bar.x - 3, width: 22 } }
+  chart.expect_levels(wider.read(each(Lie.all)))
+}
