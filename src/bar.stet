@@ -3,6 +3,7 @@
 part proofs/bar
 
 import ./color { Color }
+import ./frame
 import ./legend { Legend }
 import ./options { Options, Percent, StrokeWidth, Tolerance }
 import ./picture { Picture, Rect }
@@ -89,13 +90,14 @@ pub fn Bar.new(picture: Picture, rect: Rect, ticks: [Tick], options: Options) ->
 
   bar_scale = Scale(ticks, options.spacing, start, length)
   colors = trace.slice_colors(picture, rect)
-  slices = trace.without_lines(colors, options)
+  unlined = trace.without_lines(colors, options)
+  slices = frame.without_frame(unlined, picture, rect, options.widest_stroke)
   prove every slice in 0..length {
     if shown.is_unbroken(slice, options.widest_stroke) {
       slices[slice] == colors[slice] and colors[slice] is not none
     }
   } by {
-    unbroken_slices_are_kept(shown, colors, slices, options.widest_stroke, slice)
+    unbroken_slices_are_kept(shown, colors, unlined, options.widest_stroke, slice)
   }
 
   path = trace.path(from_low_end(slices, bar_scale), options)

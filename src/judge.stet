@@ -3,6 +3,7 @@
 import ./bar { Bar }
 import ./color { Color }
 import ./edges
+import ./frame
 import ./legend { Legend }
 import ./lines
 import ./options { Options }
@@ -66,6 +67,13 @@ pub fn find_data(picture: Picture, bar: Bar, matches: [Match], options: Options)
 
       is_data.push(passes)
     }
+  }
+
+  // Where the bar fades to its frame's color, the two would pass for one surface.
+  for index in frame.find_pixels(picture, bar.rect, options.widest_stroke) {
+    invariant flags_plain_data(picture, bar, matches, options, is_data)
+
+    is_data[index] = false
   }
 
   // The bar is judged by its own slices, since it may be as thin as a stroke, or fade into the

@@ -75,9 +75,27 @@ pub spec fn Legend.repeats(self, color: Color, options: Options) -> Bool {
 // Whether a slice is in a stretch that's too wide to be a line, along which the color changes by
 // no more than 12 a pixel.
 pub spec fn Legend.is_unbroken(self, slice: Int, widest_stroke: Int) -> Bool {
-  any first in 0..@length() - widest_stroke {
+  not @may_be_frame(slice, widest_stroke) and any first in 0..@length() - widest_stroke {
     first <= slice <= first + widest_stroke
       and every at in first..first + widest_stroke { @runs_on(at) }
+  }
+}
+
+// Whether a slice is near an end, and it or one further in has the gray of the frame's side.
+pub spec fn Legend.may_be_frame(self, slice: Int, widest_stroke: Int) -> Bool {
+  any edge in 0..@length() {
+    (slice <= edge < 2 * widest_stroke or @length() - 2 * widest_stroke <= edge <= slice)
+      and @has_side_gray(edge)
+  }
+}
+
+// Whether a slice's middle pixel is a gray that's also halfway along the rectangle, as the frame's
+// is if the rectangle takes in one of its sides.
+pub spec fn Legend.has_side_gray(self, slice: Int) -> Bool {
+  any gray: Color {
+    not is_hue(gray, 8)
+      and is_colored(@bytes, @index(slice, @thickness() / 2), gray)
+      and any across in 0..@thickness() { is_colored(@bytes, @index(@length() / 2, across), gray) }
   }
 }
 

@@ -28,7 +28,7 @@ const most_flaws = 2
 // Noise and blur make stripes of their own, so only a clean bar's can be told from its steps.
 type Quality = clean | noisy
 
-fn is_upright(bar: Rect) -> Bool { bar.height >= bar.width }
+pub fn is_upright(bar: Rect) -> Bool { bar.height >= bar.width }
 
 // Returns the coordinate of the bar's first slice, and how many slices it has.
 pub fn extent(bar: Rect) -> (Size, Size) {

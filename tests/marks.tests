@@ -97,7 +97,7 @@ test "a darker stripe among thin steps gives no value, and makes exactly its col
 
 test "the frame and the page are left alone where the bar fades to black and to white" {
   chart = full_chart(:hot, 50, 217)
-  outcome = chart.read(each(Lie.all), each(1, 3))
+  outcome = chart.read(each(Lie.all), each(0, 1, 3))
   expect chart.colors[0] == rgb(7, 0, 0)
   expect outcome.leaves_alone(grown(chart.bar, 3), except: chart.bar)
   chart.expect_levels(outcome)

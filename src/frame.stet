@@ -1,0 +1,152 @@
+// Finds the bar's frame by its long sides, since color alone can't tell it from a bar that fades to
+// the same black or white.
+//
+// A lane is a line of pixels down the bar's length.
+
+import ./color { Color }
+import ./legend { Legend }
+import ./options { StrokeWidth }
+import ./picture { Picture, Rect }
+import ./trace
+
+// Leaves out the slices that show an end of the frame, or the margin beyond it.
+pub fn without_frame(
+  slices: [Color?],
+  picture: Picture,
+  bar: Rect,
+  widest_stroke: StrokeWidth,
+) -> List<Color?> {
+  spec shown = Legend { bytes: picture.bytes, width: picture.width, rect: bar }
+
+  claim result.size == slices.size
+  claim every at, slice in result {
+    slice == slices[at] or (slice is none and shown.may_be_frame(at, widest_stroke))
+  }
+
+  (_, length) = trace.extent(bar)
+  var kept = copy slices
+  for side in find_sides(picture, bar, widest_stroke) {
+    invariant kept.size == slices.size and every at, slice in kept {
+      slice == slices[at] or (slice is none and shown.may_be_frame(at, widest_stroke))
+    }
+
+    if not 0 <= side.across < trace.thickness(bar) { continue }
+    if inner_edge(picture, bar, side, 0, 1, widest_stroke) is some(edge) {
+      kept[..=edge].fill(none)
+    }
+
+    if inner_edge(picture, bar, side, length - 1, -1, widest_stroke) is some(edge) {
+      kept[edge..].fill(none)
+    }
+  }
+
+  kept
+}
+
+// Returns the indexes of the frame's pixels, if they're in the rectangle or within a stroke of it.
+// Some of the bar's own may be among them.
+pub fn find_pixels(picture: Picture, bar: Rect, widest_stroke: StrokeWidth) -> List<Int> {
+  claim every index in result { picture.color(index).is_gray() }
+
+  grays = find_sides(picture, bar, widest_stroke).map(side => side.gray)
+  var pixels = List<Int>()
+  for y in bar.y - widest_stroke..bar.y + bar.height + widest_stroke {
+    for x in bar.x - widest_stroke..bar.x + bar.width + widest_stroke {
+      index = picture.find(x, y) else continue
+      if grays.has(picture.color(index)) { pixels.push(index) }
+    }
+  }
+
+  pixels
+}
+
+// A side of the frame, or a margin. `across` is the one of its lanes that's nearest to the bar.
+data Side { gray: Color, across: Int, width: Int }
+
+spec fn is_side(picture: Picture, bar: Rect, side: Side) -> Bool {
+  shown = Legend { bytes: picture.bytes, width: picture.width, rect: bar }
+  side.gray.is_gray()
+    and legend.is_colored(picture.bytes, shown.index(shown.length() / 2, side.across), side.gray)
+}
+
+fn find_sides(picture: Picture, bar: Rect, widest_stroke: StrokeWidth) -> List<Side> {
+  claim every side in result {
+    1 <= side.width <= widest_stroke and is_side(picture, bar, side)
+  }
+
+  middle = trace.thickness(bar) / 2
+  inside = lane_gray(picture, bar, middle)
+  var sides = List<Side>()
+  for outward in [-1, 1] {
+    var previous = inside
+    for distance in 1..=middle + widest_stroke {
+      across = middle + outward * distance
+      lane = lane_gray(picture, bar, across)
+      if lane is some(gray) and lane != previous and lane != inside {
+        for width in 1..=widest_stroke {
+          if lane_gray(picture, bar, across + outward * width) == lane { continue }
+          sides.push(Side { gray, across, width })
+          break
+        }
+      }
+
+      previous = lane
+    }
+  }
+
+  sides
+}
+
+// Returns the gray at a lane's middle, if most of the lane has it.
+fn lane_gray(picture: Picture, bar: Rect, across: Int) -> Color? {
+  (_, length) = trace.extent(bar)
+  gray = try color_at(picture, bar, length / 2, across)
+  if not gray.is_gray() { return none }
+  lane = List.filled_by(length, slice => color_at(picture, bar, slice, across))
+  if 2 * lane.count(color => color == gray) > length { gray } else { none }
+}
+
+// Returns the frame's innermost slice at one end of the rectangle, if that takes any in. The
+// frame's end begins where its side does, which may be outside, and is as thick.
+fn inner_edge(
+  picture: Picture,
+  bar: Rect,
+  side: Side,
+  end: Int,
+  inward: Int,
+  widest_stroke: StrokeWidth,
+) -> Int? {
+  spec shown = Legend { bytes: picture.bytes, width: picture.width, rect: bar }
+
+  proved require 0 <= side.across < shown.thickness() and is_side(picture, bar, side)
+
+  claim if result is some(edge) {
+    0 <= edge < shown.length()
+      and shown.has_side_gray(edge)
+      and (inward != 1 or edge < end + widest_stroke + side.width)
+      and (inward != -1 or edge > end - widest_stroke - side.width)
+  }
+
+  for depth in -side.width..=widest_stroke {
+    if color_at(picture, bar, end + inward * depth, side.across) != side.gray { continue }
+    edge = end + inward * (depth + side.width - 1)
+    is_inside = 0 <= edge < trace.extent(bar).1
+    crosses_bar = color_at(picture, bar, edge, trace.thickness(bar) / 2) == side.gray
+    return if is_inside and crosses_bar { edge } else { none }
+  }
+
+  none
+}
+
+// The pixel may be outside the rectangle.
+fn color_at(picture: Picture, bar: Rect, slice: Int, across: Int) -> Color? {
+  spec shown = Legend { bytes: picture.bytes, width: picture.width, rect: bar }
+
+  claim if result is some(color) {
+    legend.is_colored(picture.bytes, shown.index(slice, across), color)
+  }
+
+  (x, y) = if trace.is_upright(bar) { (across, slice) } else { (slice, across) }
+  index = try picture.find(bar.x + x, bar.y + y)
+  if picture.is_opaque(index) { picture.color(index) } else { none }
+}
