@@ -130,3 +130,13 @@ test "a black or white end is the bar's own if the rectangle only takes in the f
   wider = Chart { ..chart, bar: Rect { ..chart.bar, x: chart.bar.x - 3, width: 22 } }
   chart.expect_levels(wider.read(each(Lie.all)))
 }
+
+test "a gray mark that goes halfway across the bar doesn't give a value to a new color" {
+  var chart = full_chart(:rainbow, 50, 200)
+  chart.canvas.fill(Rect { ..chart.row(41), width: 8 }, gray)
+
+  // This has the higher of each channel, from the mark and from the step that it's on.
+  expect chart.colors[10] == rgb(0, 87, 255)
+  chart.canvas.fill(square, rgb(128, 128, 255))
+  expect chart.read(each(Lie.all)).leaves_alone(square)
+}
