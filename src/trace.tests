@@ -21,6 +21,25 @@ test "each slice has the bar's color, despite short tick marks" {
   for y, slice in slices_of(canvas, bar) { expect slice == map.color(1.0 - F64(y) / 59.0) }
 }
 
+test "a slice has the bar's color or the ink's, however far across a mark goes" (
+  color: Color,
+  level: u8,
+) {
+  ink = rgb(level, level, level)
+  var canvas = Canvas(16, 68, white)
+  canvas.fill(rect(3, 3, 10, 62), black)
+  canvas.fill(bar, color)
+  for length in 1..=8 { canvas.fill(rect(4, 4 + length, length, 1), ink) }
+
+  for area in [bar, rect(3, 4, 10, 60), rect(1, 4, 14, 60)] {
+    for slice in slice_colors(canvas.picture(), area) {
+      // The ink may be close enough to the frame or the page for those to mix.
+      expect slice is some(found)
+        and (found == color or [ink, black, white].any(gray => found.is_near(gray, 12)))
+    }
+  }
+}
+
 test "a level bar is sliced from left to right" {
   var canvas = Canvas(40, 3, white)
   canvas.plot(rect(0, 0, 40, 3), :jet, (x, _) => F64(x) / 39.0)
