@@ -119,7 +119,17 @@ fn slice_color(picture: Picture, bar: Rect, slice: Int) -> Color? {
     if picture.is_opaque(index) { colors.push(picture.color(index)) }
   }
 
-  median(colors)
+  middle = try median(colors)
+  if 2 * colors.count(color => color == middle) > colors.size { return middle }
+
+  // With no majority, the median may mix a mark's channels with the bar's. A clean slice has at
+  // most three grays besides the bar's color: the margin's, the frame's and the mark's.
+  distinct = Set.of(colors).keys()
+  if distinct.size <= 4 and distinct.filter(color => not color.is_gray()) is [tint] {
+    tint
+  } else {
+    middle
+  }
 }
 
 // Returns the largest change of color from one slice to the next that's still part of a gradient.

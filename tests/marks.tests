@@ -60,7 +60,8 @@ test "no frame or tick mark is data or costs a level, whatever the size of the s
     chart = any_even_bar(edit rng, ramp, 100)
     var marks = List<(Rect, Color)>(), row = rng.between(1, 40)
     while row < chart.rows.size {
-      mark = Rect { ..chart.row(row), height: rng.between(1, 2) }
+      width = if rng.chance(0.5) { 16 } else { rng.between(1, 15) }
+      mark = Rect { ..chart.row(row), width, height: rng.between(1, 2) }
       marks.push((mark, inks[rng.below(inks.size)]))
       row += rng.between(20, 80)
     }

@@ -164,12 +164,12 @@ pub fn Chart.expect_every_step(self, outcome: Outcome) {
   }
 }
 
-// Expects each row of the bar to be data at its own step's place, unless it's been drawn over.
+// Expects each row of the bar to be data at its own step's place, unless a mark hides half of it.
 // Only a step that's about as wide as the separation, or wider, may get a range.
 pub fn Chart.expect_levels(self, outcome: Outcome) {
   pixel = 100.0 / F64(@rows.size)
   for row, step in @rows {
-    (x, y) = (@bar.x + 15, @row(row).y)
+    (x, y) = (@bar.x + 7, @row(row).y)
     if @canvas.picture().color(y * @canvas.width + x) != @colors[step] { continue }
     low = pixel * F64(@rows.count(other => other < step))
     high = pixel * F64(@rows.count(other => other <= step))
