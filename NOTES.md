@@ -1,7 +1,9 @@
 # Notes
 
 ## Open questions
-None.
+- **Is it enough that rule 8 holds for marks that can be told from the bar?** A tick mark that's
+  within 12 of the step beside it, or that looks like the next step, is read as part of the bar and
+  repainted. README.md gives that limit. Leaving such marks alone would cost real levels.
 
 ## Rules that must always hold
 1. A color that's at widely separated places on the bar is marked ambiguous, and I'm never given a

@@ -65,12 +65,35 @@ The rectangle may take in the bar's frame and a few pixels of margin, but not it
 A chart that fills a 4K screen takes one to three seconds and about 300 MB. The time grows with the
 number of different colors, to about 20 seconds for 4K of random ones.
 
+## Thin steps, and marks on the bar
+
+A stripe across the bar that's no wider than `widest_stroke` is one of its steps if it carries on
+the bar's run of colors. A black, white or gray one that breaks the run is a frame, a margin or a
+tick mark, and is left alone. So is a darker or paler form of the color beside it.
+
+Where the picture can't settle which it is, **a black, white or gray stripe is ink unless it looks
+like the next step.** Its color has to be about where the two steps before it point, and at an end
+of the bar it also has to be as wide as the other steps, to within a pixel. That sets these limits:
+
+- A nearly black or white last step is read on a bar of even steps, but is lost if it's cut short
+  or a mark hides most of it. A gray middle is lost if the scale curves too sharply to point to it,
+  as was seen on bars of under 50 pixels, and where it's narrower than the other steps. A narrow
+  tinted step can be lost too, just past a turn in the scale.
+- A mark that does look like the next step is read as one. So is a mark whose color is between
+  those on its two sides, or is within 12 of a step's beside it, such as white on a white step. The
+  frame is known by its sides, so it's left alone even then, unless the rectangle takes in its end
+  without a side.
+
+This is for clean pictures. On a blurred or noisy bar, a thin step may still be taken for ink.
+
 ## What's proved
 
 Below, the bar *shows* a color where more than half of a line of pixels across it has exactly that
 color. It's *unbroken* along a stretch that's longer than `widest_stroke`, where the color that it
-shows changes by no more than 12 from each pixel to the next. src/legend.stet defines both from the
-picture's bytes, and src/labels.stet defines what the ticks mean. Neither uses the library's code.
+shows changes by no more than 12 from each pixel to the next. That leaves out what may be a frame:
+within two strokes of an end, a line that has a gray which is also halfway along the rectangle, and
+any beyond it. src/legend.stet defines both from the picture's bytes, and src/labels.stet defines
+what the ticks mean. Neither uses the library's code.
 
 - **Ambiguity.** A color never gets a single value if the bar shows it at two places that are more
   than `separation` percent of the rectangle apart. For black, white and grays, the bar has to be
@@ -100,6 +123,7 @@ These are only tested:
   That a color gets a value at all, and not a range, is proved only from the traced bar: it does if
   that has it, and has nothing within 3 of it at a widely separated place. A thin stripe of the
   same color elsewhere on the bar still makes it ambiguous.
+- That a bar's thin steps are read, and that its frame and tick marks aren't.
 - Finding a stepped bar's bands, how wide a range is, and which ambiguous colors get the checker.
 - The checker's pattern, and the Rust caller.
 

@@ -2,8 +2,10 @@
 
 import random
 import ../src/charts { rect }
-import ../src/color { rgb }
-import ./stepped { Lie, Margin, Ramp, any_even_bar, bar_alone, even_colors, full_chart, grown }
+import ../src/color { black, rgb }
+import ./stepped {
+  Chart, Lie, Margin, Ramp, any_even_bar, bar_alone, even_colors, even_rows, full_chart, grown,
+}
 
 test "a peak in 50 levels keeps its summit and its floor, with the bar's frame or without" {
   chart = full_chart(:rainbow, 50, 217)
@@ -58,4 +60,32 @@ test "a step that's narrower than the rest is read, at either end and in the mid
 
   chart = bar_alone(even_colors(ramp, steps), rows)
   chart.expect_levels(chart.read(:upright, each(0, 3)))
+}
+
+test "a nearly black last step is read if it's as wide as the others, and is ink if it isn't" {
+  colors = even_colors(:grays, 16)
+  whole = bar_alone(colors, even_rows(16, 64))
+  expect colors[0] == rgb(8, 8, 8)
+  whole.expect_levels(whole.read(:upright, each(0, 1)))
+
+  cut = bar_alone(colors, even_rows(16, 64)[2..])
+  outcome = cut.read(:upright)
+  expect outcome.leaves_alone(cut.row(0)) and outcome.leaves_alone(cut.row(1))
+  expect outcome.cell(cut.bar.x, cut.row(2).y) is not :not_data
+}
+
+test "a thin frame isn't a step, even where the bar's grays are heading" {
+  colors =
+    List.filled_by(6, step => rgb(u8(40 + 40 * step), u8(40 + 40 * step), u8(40 + 40 * step)))
+  chart = bar_alone(colors, even_rows(6, each(24, 120)))
+
+  // This takes in the frame's ends and not its sides.
+  longer = Chart { ..chart, bar: rect(chart.bar.x, chart.bar.y - 1, 16, chart.bar.height + 2) }
+  expect longer.read(:upright).leaves_alone(grown(chart.bar, 1), except: chart.bar)
+}
+
+test "a faint fringe inside the frame doesn't cost a level" {
+  var chart = full_chart(:rainbow, 50, 217)
+  for row in [0, 216] { chart.canvas.fill(chart.row(row), black, 0.06) }
+  chart.expect_every_step(chart.read(:upright, each(0, 1)))
 }
