@@ -123,13 +123,10 @@ fn slice_color(picture: Picture, bar: Rect, slice: Int) -> Color? {
   if 2 * colors.count(color => color == middle) > colors.size { return middle }
 
   // With no majority, the median may mix a mark's channels with the bar's. A clean slice has at
-  // most three grays besides the bar's color: the margin's, the frame's and the mark's.
-  distinct = Set.of(colors).keys()
-  if distinct.size <= 4 and distinct.filter(color => not color.is_gray()) is [tint] {
-    tint
-  } else {
-    middle
-  }
+  // most four colors, counting the frame's and the margin's, and its longest stretch settles it.
+  if Set.of(colors).size > 4 { return middle }
+  stretches = colors.chunks_by(color => color)
+  (try stretches.max_by(same => (same.size, not same[0].is_gray())))[0]
 }
 
 // Returns the largest change of color from one slice to the next that's still part of a gradient.

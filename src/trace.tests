@@ -40,6 +40,15 @@ test "a slice has the bar's color or the ink's, however far across a mark goes" 
   }
 }
 
+test "a tinted page in a loose rectangle isn't taken for a narrow gray bar" {
+  var canvas = Canvas(16, 68, rgb(250, 240, 200))
+  canvas.fill(rect(4, 3, 8, 62), black)
+  canvas.draw_bar(rect(5, 4, 6, 60), :grays)
+  for y, slice in slice_colors(canvas.picture(), rect(2, 4, 12, 60)) {
+    expect slice == ColorMap.grays.color(1.0 - F64(y) / 59.0)
+  }
+}
+
 test "a level bar is sliced from left to right" {
   var canvas = Canvas(40, 3, white)
   canvas.plot(rect(0, 0, 40, 3), :jet, (x, _) => F64(x) / 39.0)
