@@ -133,6 +133,8 @@ export fn Reading.new(
   traced = Bar(chart, bar, ticks, options)
   var matches = traced.locate_pixels(chart)
   is_data = judge.find_data(chart, traced, matches, options)
+
+  // A clear lane is one of the bar's own, and judging keeps those.
   prove every across in 0..shown.thickness() {
     if shown.is_clear_lane(across) { traced.is_own_lane(chart, across) }
   }

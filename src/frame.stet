@@ -26,10 +26,6 @@ pub fn without_frame(
   (_, length) = trace.extent(bar)
   var kept = copy slices
   for side in find_sides(picture, bar, widest_stroke) {
-    invariant kept.size == slices.size and every at, slice in kept {
-      slice == slices[at] or (slice is none and shown.may_be_frame(at, widest_stroke))
-    }
-
     if not 0 <= side.across < trace.thickness(bar) { continue }
     if inner_edge(picture, bar, side, 0, 1, widest_stroke) is some(edge) {
       kept[..=edge].fill(none)

@@ -59,6 +59,8 @@ pub fn find_data(picture: Picture, bar: Bar, matches: [Match], options: Options)
         and (smooth.is_surface[index] or not edges.is_blended_edge(picture, x, y, options))
 
       prove if is_plainly_data(picture, bar, matches, x, y, options) { passes }
+
+      // No other pixel has this index, so the flags so far are still right.
       prove every column in 0..picture.width {
         every row in 0..picture.height {
           row * picture.width + column != index or (column, row) == (x, y)
