@@ -1,9 +1,12 @@
 // Bars that end in the color that they begin with, such as those for a phase or a direction.
 
+import math { tau }
+import random
 import ../heatmap { Options, Reading, Tick }
 import ../src/charts { Canvas, ColorMap, rect }
-import ../src/color { black }
-import ./figure { bar, draw, plot_cell, read, ticks }
+import ../src/color { Color, black, rgb, white }
+import ./figure { bar, cells_in, draw, plot_cell, read, shows, ticks }
+import ./stepped { bar_alone, even_rows }
 
 test "red is still ambiguous on a hue circle whose rectangle is a pixel short" {
   canvas = draw(:hue_circle, (_, _) => 1.0)
@@ -16,4 +19,60 @@ test "and on one whose frame covers its last pixel" {
   var canvas = draw(:hue_circle, (_, _) => 1.0)
   canvas.fill(rect(bar.x, bar.y, bar.width, 1), black, each(0.5, 1.0))
   expect plot_cell(read(canvas), 9, 9) is :ambiguous(_)
+}
+
+// The hue circle turns six corners, and the wheel is round.
+type Cycle = hue_circle | wheel
+
+fn Cycle.color(self, turns: F64) -> Color {
+  match self {
+    :hue_circle => ColorMap.hue_circle.color(turns - turns.floor())
+    :wheel => rgb(wave(turns), wave(turns + 1.0 / 3.0), wave(turns + 2.0 / 3.0))
+  }
+}
+
+fn wave(turns: F64) -> u8 {
+  u8((128.0 + 100.0 * (tau * turns).cos()).to_int_clamped(0, 255))
+}
+
+test "no color gets a value from the wrong end of a cyclic bar, wherever the rectangle stops" (
+  seed: u32,
+  cycle: Cycle,
+) {
+  var rng = random.new(seed)
+  (length, phase) = (rng.between(140, 600), rng.float())
+  (top, bottom) = (rng.between(0, 7), rng.between(0, 7))
+
+  // The plot is a second copy of the bar, so each row's true share is known.
+  var canvas = Canvas(30, length, white)
+  for y in 0..length {
+    color = cycle.color(phase + F64(y) / F64(length - 1))
+    for x in [0, 20] { canvas.fill(rect(x, y, 10, 1), color) }
+  }
+
+  ends = [Tick { position: 0.0, value: 0.0 }, Tick { position: F64(length - 1), value: 100.0 }]
+  area = rect(20, top, 10, length - top - bottom)
+  reading = Reading(canvas.bytes, 30, length, area, ends, Options {})
+  for y, cell in cells_in(reading, rect(5, 0, 1, length)) {
+    share = F64(y) / F64(length - 1)
+    if cell is :value(value) { expect (value - 100.0 * share).abs() <= 5.0 }
+    if top + 4 <= y < length - bottom - 4 { expect shows(cell, share) }
+  }
+}
+
+test "a short rainbow's ends aren't ambiguous, though both are heading for black" {
+  length = each(20, 40, 60)
+  var canvas = Canvas(8, length, white)
+  canvas.draw_bar(rect(0, 0, 8, length), :jet)
+  ends = [Tick { position: 0.0, value: 100.0 }, Tick { position: F64(length - 1), value: 0.0 }]
+  reading =
+    Reading(canvas.bytes, 8, length, rect(0, 0, 8, length), ends, Options { separation: 10 })
+  expect reading.cell(4, 0) == :value(100.0) and reading.cell(4, length - 1) == :value(0.0)
+}
+
+test "nor are the outer steps of a stepped cyclic bar" {
+  steps = each(25, 40, 60)
+  colors = List.filled_by(steps, step => Cycle.wheel.color((F64(step) + 0.5) / F64(steps)))
+  chart = bar_alone(colors, even_rows(steps, 4 * steps))
+  chart.expect_levels(chart.read(:upright))
 }
