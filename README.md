@@ -122,7 +122,8 @@ These are only tested:
 - The values' accuracy. On clean charts with a bar of 101 pixels, they're within half a pixel of it.
   That a color gets a value at all, and not a range, is proved only from the traced bar: it does if
   that has it, and has nothing within 3 of it at a widely separated place. A thin stripe of the
-  same color elsewhere on the bar still makes it ambiguous.
+  same color elsewhere on the bar still makes it ambiguous, and so does being at an end of a cyclic
+  bar.
 - That a bar's thin steps are read, and that its frame and tick marks aren't.
 - Finding a stepped bar's bands, how wide a range is, and which ambiguous colors get the checker.
 - The checker's pattern, and the Rust caller.

@@ -3,6 +3,7 @@
 part proofs/bar
 
 import ./color { Color }
+import ./cycle
 import ./frame
 import ./legend { Legend }
 import ./options { Options, Percent, StrokeWidth, Tolerance }
@@ -20,6 +21,7 @@ pub type Bar {
   path: List<Point>,
   // Where the rectangle has each color that isn't a gray, even in what was taken for a line.
   hues: Map<Color, Span>,
+  is_cyclic: Bool,
   pub readonly tolerance: Tolerance,
   // Places that are further apart than this are widely separated.
   pub readonly separation: Int,
@@ -103,7 +105,17 @@ pub fn Bar.new(picture: Picture, rect: Rect, ticks: [Tick], options: Options) ->
   path = trace.path(from_low_end(slices, bar_scale), options)
   hues = find_hues(from_low_end(colors, bar_scale))
   separation = separation_of(slices, options.separation)
-  Bar { rect, scale: bar_scale, slices, path, hues, tolerance: options.tolerance, separation }
+  is_cyclic = cycle.is_cyclic(slices)
+  Bar {
+    rect,
+    scale: bar_scale,
+    slices,
+    path,
+    hues,
+    is_cyclic,
+    tolerance: options.tolerance,
+    separation,
+  }
 }
 
 fn from_low_end(slices: [Color?], bar_scale: Scale) -> List<Color?> {
@@ -197,6 +209,12 @@ pub fn Bar.locate(self, color: Color) -> Match {
   if found is :at(_) and @hues.get(color) is some(span) and span.is_wider(@separation) {
     traced = project.span_within(@path, color, 0)
     return :scattered(Span { low: min(span.low, traced.low), high: max(span.high, traced.high) })
+  }
+
+  // What's at one end of a cyclic bar is at the other too, even if that's hidden.
+  if found is :at(_) and @is_cyclic and project.is_at_end(@path, color) {
+    whole = project.span_within(@path, color, Int.max_value())
+    if whole.is_wider(@separation) { return :scattered(whole) }
   }
 
   found

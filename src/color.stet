@@ -54,6 +54,14 @@ fn mix(from: u8, to: u8, part: Int, whole: Int) -> u8 {
   u8((Int(from) * (whole - part) + Int(to) * part + whole / 2) / whole)
 }
 
+// Returns the color that's as far in the other direction, or the nearest that there is to it.
+pub fn Color.away_from(self, other: Color, part: Int, whole: Int) -> Color {
+  toward = @toward(other, part, whole)
+  rgb(mirror(toward.red, @red), mirror(toward.green, @green), mirror(toward.blue, @blue))
+}
+
+fn mirror(level: u8, middle: u8) -> u8 { u8((2 * Int(middle) - level).clamp(0, 255)) }
+
 pub fn Color.is_midway(self, a: Color, b: Color, distance: Int) -> Bool {
   @is_near(a.toward(b, 1, 2), distance)
 }

@@ -88,9 +88,7 @@ pub fn locate(path: [Point], color: Color, tolerance: Tolerance, separation: Int
   nearest = least_squared_distance(path, color)
   if nearest > tolerance * tolerance { return :nowhere }
 
-  // A pixel that noise has moved off the path could have come from twice as far away, so another
-  // stretch of the path counts against it even if that isn't quite the nearest.
-  rival_limit = 4 * nearest + min_rival_distance * min_rival_distance
+  rival_limit = rival_limit_for(nearest)
   rivals = span_within(path, color, rival_limit)
   stray_limit = max(4 * rival_limit, tolerance * tolerance)
   if rivals.is_wider(separation) and strays(path, rivals, color, stray_limit) {
@@ -99,6 +97,16 @@ pub fn locate(path: [Point], color: Color, tolerance: Tolerance, separation: Int
 
   ties = span_within(path, color, nearest + tie_margin)
   if ties.is_wider(separation) { :band(ties) } else { :at(ties.middle()) }
+}
+
+// A pixel that noise has moved off the path could have come from twice as far away, so another
+// stretch of the path counts against it even if that isn't quite the nearest. Both are squared.
+fn rival_limit_for(nearest: Int) -> Int { 4 * nearest + min_rival_distance * min_rival_distance }
+
+// Whether a color could have come from the path's first point or its last.
+pub fn is_at_end(path: [Point], color: Color) -> Bool {
+  limit = rival_limit_for(least_squared_distance(path, color))
+  [path[0], path[path.size - 1]].any(end => end.color.squared_distance(color) <= limit)
 }
 
 fn least_squared_distance(path: [Point], color: Color) -> Int {
