@@ -84,6 +84,9 @@ of the bar it also has to be as wide as the other steps, to within a pixel. That
   frame is known by its sides, so it's left alone even then, unless the rectangle takes in its end
   without a side.
 
+A steep fade to black, white or gray is the bar's own if it keeps a steady pace for more than
+`widest_stroke` pixels, and at least five. Its very last pixel follows the rule on gray stripes.
+
 This is for clean pictures. On a blurred or noisy bar, a thin step may still be taken for ink.
 
 ## What's proved

@@ -16,6 +16,9 @@ const fastest = 3
 // Noise changes the color by up to this much from one slice to the next.
 const noise = 12
 
+// A blurred edge is a slope too, but it has no more stripes than this.
+const longest_blur = 4
+
 // Some slices in a row that have exactly one color.
 data Stripe { start: Int, end: Int, color: Color }
 
@@ -169,11 +172,44 @@ fn carries_on(
   if has_room { is_close } else { is_exact and stride.surrounds(stripe) }
 }
 
+// Flags the slices that are inside a slope, which is where the bar runs steeply and steadily for
+// longer than ink could. The slices at a slope's two ends aren't flagged, as one may be the frame.
+pub fn find_slopes(slices: [Color?], widest_stroke: StrokeWidth) -> List<Bool> {
+  stripes = find_stripes(slices)
+  var is_sloped = List.filled(slices.size, false)
+  for i, is_inside in inside_slopes(stripes, max(widest_stroke, longest_blur)) {
+    if is_inside { is_sloped[stripes[i].start..stripes[i].end].fill(true) }
+  }
+
+  is_sloped
+}
+
+// Flags the inner stripes of each slope that has more than `least` in all.
+fn inside_slopes(stripes: [Stripe], least: Int) -> List<Bool> {
+  steady = List.filled_by(stripes.size, i => {
+    stripes.slice(i - 1, i + 2) is some([before, stripe, after])
+      and is_steady(before, stripe, after)
+  })
+
+  steady
+    .chunks_by(flag => flag)
+    .flat_map(run => List.filled(run.size, run[0] and run.size + 2 > least))
+}
+
+// A bar with more levels than pixels skips some, so one change may be twice the next.
+fn is_steady(before: Stripe, stripe: Stripe, after: Stripe) -> Bool {
+  (a, b) = (before.change(stripe), stripe.change(after))
+  min(a, b) > noise
+    and max(a, b) <= 2 * min(a, b) + rounding
+    and stripe.color.is_blend(before.color, after.color, rounding)
+}
+
 // Counts the stripes that look like blur or noise. A clean bar has none, once its lines are out.
 pub fn count_flaws(slices: [Color?]) -> Int {
   stripes = find_stripes(slices.filter(slice => slice is not none))
   stride = Stride(stripes)
   may_be_noise = stride.width < clear_width or stride.change <= noise
+  is_sloped = inside_slopes(stripes, longest_blur)
   var flaws = 0, seen = Set<Color>()
   for i, stripe in stripes {
     changes =
@@ -183,8 +219,9 @@ pub fn count_flaws(slices: [Color?]) -> Int {
     is_blur = stripe.width() < min(clear_width, stride.width - 1)
       and 5 * changes.sum() < 3 * changes.size * stride.change
 
+    is_on_slope = [i - 1, i, i + 1].any(other => is_sloped.get(other) == true)
     is_erratic = not seen.add(stripe.color)
-      or changes.any(change => change > fastest * stride.change + rounding)
+      or (not is_on_slope and changes.any(change => change > fastest * stride.change + rounding))
 
     if is_blur or (may_be_noise and is_erratic) { flaws += 1 }
   }

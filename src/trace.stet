@@ -77,6 +77,10 @@ pub fn without_lines(slices: [Color?], options: Options) -> List<Color?> {
 
 fn leave_out_lines(slices: [Color?], quality: Quality, options: Options) -> List<Color?> {
   var is_thin = find_thin_stripes(slices, quality, options.widest_stroke)
+  for at, is_sloped in stripes.find_slopes(slices, options.widest_stroke) {
+    if is_sloped { is_thin[at] = false }
+  }
+
   if quality is :clean {
     // A step counts as thick, so it's kept, and a line beside it can be judged against it.
     for at, is_step in stripes.find_steps(slices, is_thin, options.widest_stroke) {
@@ -242,12 +246,15 @@ pub fn path(slices: [Color?], options: Options) -> List<Point> {
 
   spans = bands.spans(slices)
   smooth_step = largest_smooth_step(slices)
+  is_steep = find_steep_slices(slices, options.widest_stroke)
   var points = List<Point>(), previous: (Int, Color)? = none
   for at, slice in slices {
     color = slice else continue
     if previous is some((from, from_color))
         and not (spans[from].is_wider(0) and spans[at].is_wider(0))
-        and color.is_near(from_color, smooth_step * (at - from)) {
+        and (color.is_near(from_color, smooth_step * (at - from))
+          or is_steep[from]
+          or is_steep[at]) {
       points.append(points_between(from_color, color, Span.of_pixels(from, at)))
     }
 
@@ -256,6 +263,14 @@ pub fn path(slices: [Color?], options: Options) -> List<Point> {
   }
 
   points
+}
+
+// Flags the slices of a steep gradient. A slope of wider stripes is a run of steps.
+fn find_steep_slices(slices: [Color?], widest_stroke: StrokeWidth) -> List<Bool> {
+  is_sloped = stripes.find_slopes(slices, widest_stroke)
+  List.filled_by(slices.size, at => {
+    is_sloped[at] and slices[at - 1] != slices[at] and slices[at] != slices[at + 1]
+  })
 }
 
 // Returns the points between two colors that are at the ends of a gap.
