@@ -36,7 +36,8 @@
 - A rectangle whose colors are all within the tolerance of its first is refused.
 - A color that's about as near to two distant stretches of the bar is ambiguous too.
 - A smooth bar is cyclic if its ends would meet when run on for 8 pixels each, or for a sixteenth of
-  its length if that's less. The colors at its very ends are then ambiguous.
+  its length if that's less. The colors at its very ends are then ambiguous. Meeting near black or
+  white doesn't count.
 - A band that's no wider than the separation gets the value of its middle.
 - The blur and ringing at the edge of a band, as in a JPEG, count as that band.
 - A pixel that isn't fully opaque is never data.

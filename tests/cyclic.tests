@@ -6,6 +6,7 @@ import ../heatmap { Options, Reading, Tick }
 import ../src/charts { Canvas, ColorMap, rect }
 import ../src/color { Color, black, rgb, white }
 import ./figure { bar, cells_in, draw, plot_cell, read, shows, ticks }
+import ./jpeg { saved_as_jpeg }
 import ./stepped { bar_alone, even_rows }
 
 test "red is still ambiguous on a hue circle whose rectangle is a pixel short" {
@@ -68,6 +69,18 @@ test "a short rainbow's ends aren't ambiguous, though both are heading for black
   reading =
     Reading(canvas.bytes, 8, length, rect(0, 0, 8, length), ends, Options { separation: 10 })
   expect reading.cell(4, 0) == :value(100.0) and reading.cell(4, length - 1) == :value(0.0)
+}
+
+test "nor are they in a JPEG, where the frame darkens them" {
+  (top, length) = (each(4..12), each(64, 80, 100))
+  area = rect(8, top, 16, length)
+  var canvas = Canvas(32, 128, white)
+  canvas.fill(rect(7, top - 1, 18, length + 2), black)
+  canvas.draw_bar(area, :jet)
+  ends = [Tick { position: 12.0, value: 100.0 }, Tick { position: 60.0, value: 0.0 }]
+  options = Options { tolerance: 24, separation: 10 }
+  reading = Reading(saved_as_jpeg(canvas, 75).bytes, 32, 128, area, ends, options)
+  expect cells_in(reading, rect(16, top, 1, length)).all(cell => cell is not :ambiguous(_))
 }
 
 test "nor are the outer steps of a stepped cyclic bar" {
