@@ -105,13 +105,14 @@ pub type Margin = Int where 0 <= it <= 3
 pub data Outcome { reading: Reading, lie: Lie, before: Canvas, after: Canvas }
 
 // The rectangle takes in `margin` pixels on every side of the bar.
-pub fn Chart.read(self, lie: Lie, margin: Margin = 0) -> Outcome {
+pub fn Chart.read(self, lie: Lie, margin: Margin = 0) -> Outcome { @read_in(grown(@bar, margin), lie) }
+
+pub fn Chart.read_in(self, area: Rect, lie: Lie) -> Outcome {
   ticks = [
     Tick { position: F64(@bar.y) - 0.5, value: 100.0 },
     Tick { position: F64(@bar.y + @bar.height) - 0.5, value: 0.0 },
   ]
 
-  area = grown(@bar, margin)
   bar = if lie is :level { rect(area.y, area.x, area.height, area.width) } else { area }
   var picture = laid(@canvas, lie)
   reading = Reading(picture.bytes, picture.width, picture.height, bar, ticks, Options {})
