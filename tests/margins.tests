@@ -1,8 +1,10 @@
 // Rectangles that were drawn by hand, and so take in some of the page around the bar.
 
+import random
+import ../heatmap { Options, Reading, Rect, Tick }
 import ../src/charts { Canvas, rect }
 import ../src/color { Color, black, rgb, white }
-import ./stepped { Chart, Lie, even_colors, even_rows, grown }
+import ./stepped { Chart, Lie, Ramp, any_even_bar, even_colors, even_rows, grown }
 
 // This part of a framed plot has no data, so the page shows through.
 const hole = rect(6, 6, 10, 10)
@@ -30,4 +32,42 @@ test "white gets no value from a rectangle that runs six pixels past the bar" {
 test "a tinted page isn't data because the rectangle takes in two pixels of it" {
   chart = rainbow_on(rgb(229, 236, 246), none)
   expect chart.read(each(Lie.all), 2).leaves_alone(rect(0, 0, 90, 240), except: chart.bar)
+}
+
+// Returns a rectangle that runs up to 12 pixels past each end, and is up to 3 pixels wider or 2
+// narrower on each side.
+fn drawn_by_hand(edit rng: random.Rng, bar: Rect) -> Rect {
+  (left, right) = (rng.between(-2, 3), rng.between(-2, 3))
+  (top, bottom) = (rng.between(0, 12), rng.between(0, 12))
+  rect(bar.x - left, bar.y - top, bar.width + left + right, bar.height + top + bottom)
+}
+
+test "no margin is data or costs a level, however deep it is and whatever the page's color" (
+  seed: u32,
+  page: Color,
+  is_framed: Bool,
+  lie: Lie,
+) {
+  var rng = random.new(seed)
+  for ramp in [Ramp.rainbow, :red_to_blue] {
+    even = any_even_bar(edit rng, ramp, 100)
+
+    // A page that has one of the bar's own colors is another matter.
+    is_on_bar = any step in 0..=500 { ramp.color(F64(step) / 500.0).is_near(page, 14) }
+    paper = if is_on_bar { rgb(255, 225, 255) } else { page }
+    chart = on_page(even.colors, even.rows, paper, if is_framed { black } else { none })
+    outcome = chart.read_in(drawn_by_hand(edit rng, chart.bar), lie)
+    expect outcome.leaves_alone(hole)
+      and outcome.leaves_alone(grown(chart.bar, 14), except: chart.bar)
+    chart.expect_levels(outcome)
+  }
+}
+
+test "a white last band on a white page is the bar's, if the frame or a tick shows that it is" {
+  colors = even_colors(:rainbow, 9) + [white]
+  (frame, top_tick) = each((some(black), 40.0), (none, 19.5), (none, 29.5))
+  chart = on_page(colors, even_rows(10, 200), white, frame)
+  ticks = [Tick { position: top_tick, value: 1.0 }, Tick { position: 200.0, value: 0.0 }]
+  reading = Reading(chart.canvas.bytes, 90, 240, chart.bar, ticks, Options {})
+  expect reading.cell(10, 10) is some(:ambiguous(_))
 }
