@@ -29,6 +29,8 @@
 - Any other thin black, white or gray stripe on the bar is ink, whatever the size of the steps
   around it, and doesn't make that color ambiguous. One in a darker or paler form of the bar's color
   gives no values either, but it does make exactly that color ambiguous.
+- An end of the rectangle whose color carries on into the page beside the bar is margin, unless the
+  bar is fading to that color there, or a tick is more than 2 pixels into it.
 - A square bar counts as upright.
 - Ticks may come in any order, and may be up to 8 pixels past the bar's ends. Their values have to be
   finite, to keep rising or keep falling along the bar, and to be positive on a logarithmic scale.

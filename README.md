@@ -53,7 +53,8 @@ fn show(pixels: &mut [u8], width: usize, height: usize) -> Result<(), Box<dyn st
 }
 ```
 
-The rectangle may take in the bar's frame and a few pixels of margin, but not its labels.
+The rectangle may take in the bar's frame and some of the page, but not its labels. The bar should
+fill most of its width. In a JPEG, keep it within `widest_stroke` of the bar's ends too.
 
 | Option | Default | Meaning |
 |-|-|-|
@@ -93,10 +94,11 @@ This is for clean pictures. On a blurred or noisy bar, a thin step may still be 
 
 Below, the bar *shows* a color where more than half of a line of pixels across it has exactly that
 color. It's *unbroken* along a stretch that's longer than `widest_stroke`, where the color that it
-shows changes by no more than 12 from each pixel to the next. That leaves out what may be a frame:
-within two strokes of an end, a line that has a gray which is also halfway along the rectangle, and
-any beyond it. src/legend.stet defines both from the picture's bytes, and src/labels.stet defines
-what the ticks mean. Neither uses the library's code.
+shows changes by no more than 12 from each pixel to the next. That leaves out what may be a margin
+or a frame. A margin is the lines at an end whose color carries on into the page beside the bar. A
+frame is a line within two strokes of the end or the margin that has a gray which is also halfway
+along the rectangle, and any beyond it. src/legend.stet defines all this from the picture's bytes,
+and src/labels.stet defines what the ticks mean. Neither uses the library's code.
 
 - **Ambiguity.** A color never gets a single value if the bar shows it at two places that are more
   than `separation` percent of the rectangle apart. For black, white and grays, the bar has to be

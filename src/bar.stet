@@ -6,6 +6,7 @@ import ./color { Color }
 import ./cycle
 import ./frame
 import ./legend { Legend }
+import ./margin { Margins }
 import ./options { Options, Percent, StrokeWidth, Tolerance }
 import ./picture { Picture, Rect }
 import ./problem { Problem }
@@ -92,14 +93,16 @@ pub fn Bar.new(picture: Picture, rect: Rect, ticks: [Tick], options: Options) ->
 
   bar_scale = Scale(ticks, options.spacing, start, length)
   colors = trace.slice_colors(picture, rect)
-  unlined = trace.without_lines(colors, options)
-  slices = frame.without_frame(unlined, picture, rect, options.widest_stroke)
+  margins = Margins(picture, rect, ticks, options.widest_stroke)
+  inside = margins.leave_out(colors)
+  unlined = trace.without_lines(inside, options)
+  slices = frame.without_frame(unlined, picture, rect, margins, options.widest_stroke)
   prove every slice in 0..length {
     if shown.is_unbroken(slice, options.widest_stroke) {
       slices[slice] == colors[slice] and colors[slice] is not none
     }
   } by {
-    unbroken_slices_are_kept(shown, colors, unlined, options.widest_stroke, slice)
+    unbroken_slices_are_kept(shown, inside, unlined, options.widest_stroke, slice)
   }
 
   path = trace.path(from_low_end(slices, bar_scale), options)

@@ -5,6 +5,7 @@
 
 import ./color { Color }
 import ./legend { Legend }
+import ./margin { Margins }
 import ./options { StrokeWidth }
 import ./picture { Picture, Rect }
 import ./trace
@@ -14,9 +15,12 @@ pub fn without_frame(
   slices: [Color?],
   picture: Picture,
   bar: Rect,
+  margins: Margins,
   widest_stroke: StrokeWidth,
 ) -> List<Color?> {
   spec shown = Legend { bytes: picture.bytes, width: picture.width, rect: bar }
+
+  proved require margins.are_page(shown, widest_stroke)
 
   claim result.size == slices.size
   claim every at, slice in result {
@@ -27,11 +31,11 @@ pub fn without_frame(
   var kept = copy slices
   for side in find_sides(picture, bar, widest_stroke) {
     if not 0 <= side.across < trace.thickness(bar) { continue }
-    if inner_edge(picture, bar, side, 0, 1, widest_stroke) is some(edge) {
+    if inner_edge(picture, bar, side, margins.before, 1, widest_stroke) is some(edge) {
       kept[..=edge].fill(none)
     }
 
-    if inner_edge(picture, bar, side, length - 1, -1, widest_stroke) is some(edge) {
+    if inner_edge(picture, bar, side, length - 1 - margins.after, -1, widest_stroke) is some(edge) {
       kept[edge..].fill(none)
     }
   }
@@ -96,9 +100,9 @@ fn find_sides(picture: Picture, bar: Rect, widest_stroke: StrokeWidth) -> List<S
 // Returns the gray at a lane's middle, if most of the lane has it.
 fn lane_gray(picture: Picture, bar: Rect, across: Int) -> Color? {
   (_, length) = trace.extent(bar)
-  gray = try color_at(picture, bar, length / 2, across)
+  gray = try trace.color_at(picture, bar, length / 2, across)
   if not gray.is_gray() { return none }
-  lane = List.filled_by(length, slice => color_at(picture, bar, slice, across))
+  lane = List.filled_by(length, slice => trace.color_at(picture, bar, slice, across))
   if 2 * lane.count(color => color == gray) > length { gray } else { none }
 }
 
@@ -124,25 +128,12 @@ fn inner_edge(
   }
 
   for depth in -side.width..=widest_stroke {
-    if color_at(picture, bar, end + inward * depth, side.across) != side.gray { continue }
+    if trace.color_at(picture, bar, end + inward * depth, side.across) != side.gray { continue }
     edge = end + inward * (depth + side.width - 1)
     is_inside = 0 <= edge < trace.extent(bar).1
-    crosses_bar = color_at(picture, bar, edge, trace.thickness(bar) / 2) == side.gray
+    crosses_bar = trace.color_at(picture, bar, edge, trace.thickness(bar) / 2) == side.gray
     return if is_inside and crosses_bar { edge } else { none }
   }
 
   none
-}
-
-// The pixel may be outside the rectangle.
-fn color_at(picture: Picture, bar: Rect, slice: Int, across: Int) -> Color? {
-  spec shown = Legend { bytes: picture.bytes, width: picture.width, rect: bar }
-
-  claim if result is some(color) {
-    legend.is_colored(picture.bytes, shown.index(slice, across), color)
-  }
-
-  (x, y) = if trace.is_upright(bar) { (across, slice) } else { (slice, across) }
-  index = try picture.find(bar.x + x, bar.y + y)
-  if picture.is_opaque(index) { picture.color(index) } else { none }
 }

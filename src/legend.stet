@@ -77,14 +77,49 @@ pub spec fn Legend.repeats(self, color: Color, options: Options) -> Bool {
 pub spec fn Legend.is_unbroken(self, slice: Int, widest_stroke: Int) -> Bool {
   not @may_be_frame(slice, widest_stroke) and any first in 0..@length() - widest_stroke {
     first <= slice <= first + widest_stroke
+      and (every at in first..=first + widest_stroke { not @may_be_margin(at, widest_stroke) })
       and every at in first..first + widest_stroke { @runs_on(at) }
   }
 }
 
-// Whether a slice is near an end, and it or one further in has the gray of the frame's side.
+// Whether a slice joins the page, and so do all from there to an end of the rectangle.
+pub spec fn Legend.may_be_margin(self, slice: Int, widest_stroke: Int) -> Bool {
+  @is_page(0, slice + 1, widest_stroke) or @is_page(slice, @length(), widest_stroke)
+}
+
+pub spec fn Legend.is_page(self, start: Int, end: Int, widest_stroke: Int) -> Bool {
+  every slice in start..end { @joins_page(slice, widest_stroke) }
+}
+
+// Whether a slice has one color from its middle to more than a stroke beyond one side of the
+// rectangle, and that color is beside the bar elsewhere too.
+pub spec fn Legend.joins_page(self, slice: Int, widest_stroke: Int) -> Bool {
+  any page: Color {
+    @joins(slice, -widest_stroke - 1, page) or @joins(slice, @thickness() + widest_stroke, page)
+  }
+}
+
+pub spec fn Legend.joins(self, slice: Int, lane: Int, page: Color) -> Bool {
+  middle = @thickness() / 2
+  @is_beside(lane, page) and every across in min(lane, middle)..=max(lane, middle) {
+    is_colored(@bytes, @index(slice, across), page)
+  }
+}
+
+// Whether a lane has this color somewhere that the bar's middle doesn't.
+pub spec fn Legend.is_beside(self, lane: Int, color: Color) -> Bool {
+  any slice in 0..@length() {
+    is_colored(@bytes, @index(slice, lane), color)
+      and not is_colored(@bytes, @index(slice, @thickness() / 2), color)
+  }
+}
+
+// Whether a slice is near an end or its margin, and it or one further in has the gray of the
+// frame's side.
 pub spec fn Legend.may_be_frame(self, slice: Int, widest_stroke: Int) -> Bool {
   any edge in 0..@length() {
-    (slice <= edge < 2 * widest_stroke or @length() - 2 * widest_stroke <= edge <= slice)
+    ((slice <= edge and @is_page(0, edge + 1 - 2 * widest_stroke, widest_stroke))
+        or (edge <= slice and @is_page(edge + 2 * widest_stroke, @length(), widest_stroke)))
       and @has_side_gray(edge)
   }
 }

@@ -76,6 +76,14 @@ pub fn without_lines(slices: [Color?], options: Options) -> List<Color?> {
 }
 
 fn leave_out_lines(slices: [Color?], quality: Quality, options: Options) -> List<Color?> {
+  claim result.size == slices.size
+  claim every at, slice in result { slice is none or slice == slices[at] }
+  claim every first in 0..slices.size - options.widest_stroke {
+    if runs_on(slices, first, first + options.widest_stroke) {
+      every at in first..=first + options.widest_stroke { result[at] == slices[at] }
+    }
+  }
+
   var is_thin = find_thin_stripes(slices, quality, options.widest_stroke)
   for at, is_sloped in stripes.find_slopes(slices, options.widest_stroke) {
     if is_sloped { is_thin[at] = false }
@@ -289,4 +297,17 @@ fn points_between(from: Color, to: Color, gap: Span) -> List<Point> {
   }
 
   points
+}
+
+// The pixel may be outside the rectangle.
+pub fn color_at(picture: Picture, bar: Rect, slice: Int, across: Int) -> Color? {
+  spec shown = Legend { bytes: picture.bytes, width: picture.width, rect: bar }
+
+  claim if result is some(color) {
+    legend.is_colored(picture.bytes, shown.index(slice, across), color)
+  }
+
+  (x, y) = if is_upright(bar) { (across, slice) } else { (slice, across) }
+  index = try picture.find(bar.x + x, bar.y + y)
+  if picture.is_opaque(index) { picture.color(index) } else { none }
 }

@@ -31,7 +31,7 @@ test "white gets no value from a rectangle that runs six pixels past the bar" {
 
 test "a tinted page isn't data because the rectangle takes in two pixels of it" {
   chart = rainbow_on(rgb(229, 236, 246), none)
-  expect chart.read(each(Lie.all), 2).leaves_alone(rect(0, 0, 90, 240), except: chart.bar)
+  expect chart.read(each(Lie.all), 2).leaves_alone(rect(30, 0, 60, 240), except: chart.bar)
 }
 
 // Returns a rectangle that runs up to 12 pixels past each end, and is up to 3 pixels wider or 2
@@ -52,8 +52,8 @@ test "no margin is data or costs a level, however deep it is and whatever the pa
   for ramp in [Ramp.rainbow, :red_to_blue] {
     even = any_even_bar(edit rng, ramp, 100)
 
-    // A page that has one of the bar's own colors is another matter.
-    is_on_bar = any step in 0..=500 { ramp.color(F64(step) / 500.0).is_near(page, 14) }
+    // A page that has one of the bar's own colors, or the next one, is another matter.
+    is_on_bar = any step in 0..=500 { ramp.color(F64(step) / 500.0).is_near(page, 24) }
     paper = if is_on_bar { rgb(255, 225, 255) } else { page }
     chart = on_page(even.colors, even.rows, paper, if is_framed { black } else { none })
     outcome = chart.read_in(drawn_by_hand(edit rng, chart.bar), lie)

@@ -105,7 +105,9 @@ pub type Margin = Int where 0 <= it <= 3
 pub data Outcome { reading: Reading, lie: Lie, before: Canvas, after: Canvas }
 
 // The rectangle takes in `margin` pixels on every side of the bar.
-pub fn Chart.read(self, lie: Lie, margin: Margin = 0) -> Outcome { @read_in(grown(@bar, margin), lie) }
+pub fn Chart.read(self, lie: Lie, margin: Margin = 0) -> Outcome {
+  @read_in(grown(@bar, margin), lie)
+}
 
 pub fn Chart.read_in(self, area: Rect, lie: Lie) -> Outcome {
   ticks = [

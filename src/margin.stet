@@ -1,0 +1,112 @@
+// Finds the page that a rectangle takes in beyond the bar's ends. Unlike the bar's own colors, it
+// carries on sideways into the page beside the bar.
+
+import ./color { Color }
+import ./legend { Legend }
+import ./options { StrokeWidth }
+import ./picture { Picture, Rect }
+import ./scale { Tick }
+import ./trace
+
+// A tick that was placed by hand may be this many pixels past the end that it marks.
+const tick_slip = 2.0
+
+// The bar fades into the page if it's heading for a color that's this near to the page's.
+const fade_noise = 12
+
+// How many of the rectangle's slices are the page, before the bar and after it.
+pub data Margins { before: Size, after: Size }
+
+pub fn Margins.new(
+  picture: Picture,
+  bar: Rect,
+  ticks: [Tick],
+  widest_stroke: StrokeWidth,
+) -> Margins {
+  spec shown = Legend { bytes: picture.bytes, width: picture.width, rect: bar }
+
+  claim result.are_page(shown, widest_stroke)
+
+  (_, length) = trace.extent(bar)
+  Margins {
+    before: margin_at(picture, bar, 0, 1, ticks, widest_stroke),
+    after: margin_at(picture, bar, length - 1, -1, ticks, widest_stroke),
+  }
+}
+
+pub spec fn Margins.are_page(self, shown: Legend, widest_stroke: Int) -> Bool {
+  shown.is_page(0, @before, widest_stroke)
+    and shown.is_page(shown.length() - @after, shown.length(), widest_stroke)
+}
+
+pub fn Margins.leave_out(self, slices: [Color?]) -> List<Color?> {
+  List.filled_by(slices.size, at => if @before <= at < slices.size - @after {
+    slices[at]
+  } else {
+    none
+  })
+}
+
+fn margin_at(
+  picture: Picture,
+  bar: Rect,
+  end: Int,
+  inward: Int,
+  ticks: [Tick],
+  widest_stroke: StrokeWidth,
+) -> Size {
+  spec shown = Legend { bytes: picture.bytes, width: picture.width, rect: bar }
+
+  claim every depth in 0..result { shown.joins_page(end + inward * depth, widest_stroke) }
+
+  (start, length) = trace.extent(bar)
+  (middle, thickness) = (trace.thickness(bar) / 2, trace.thickness(bar))
+  page = trace.color_at(picture, bar, end, middle) else return 0
+
+  // These lanes are past the frame, even if the rectangle doesn't take that in.
+  lanes = [-widest_stroke - 1, thickness + widest_stroke].filter(
+    across => is_page_lane(picture, bar, across, page)
+  )
+  var depth = 0
+  while depth < length
+      and lanes.any(across => reaches(picture, bar, end + inward * depth, across, page)) {
+    invariant every done in 0..depth { shown.joins_page(end + inward * done, widest_stroke) }
+
+    depth += 1
+  }
+
+  // A bar with no frame may end in the page's color. It fades into that, or has a tick beside it.
+  first = end + inward * depth
+  fades = depth <= widest_stroke
+    and trace.color_at(picture, bar, first, middle) is some(last)
+    and trace.color_at(picture, bar, first + inward, middle) is some(before)
+    and page.distance_from_run(before, last, 1) <= fade_noise
+
+  has_tick = ticks.any(tick => F64(inward) * (F64(start + first) - tick.position) > tick_slip + 0.5)
+  if fades or has_tick { 0 } else { depth }
+}
+
+// Whether a lane has the page's color beside most of the bar.
+fn is_page_lane(picture: Picture, bar: Rect, across: Int, page: Color) -> Bool {
+  spec shown = Legend { bytes: picture.bytes, width: picture.width, rect: bar }
+
+  claim if result { shown.is_beside(across, page) }
+
+  var beside_bar = 0, blank = 0
+  for slice in 0..trace.extent(bar).1 {
+    own = trace.color_at(picture, bar, slice, trace.thickness(bar) / 2) else continue
+    if own == page { continue }
+    beside_bar += 1
+    if trace.color_at(picture, bar, slice, across) == page { blank += 1 }
+  }
+
+  2 * blank > beside_bar
+}
+
+// Whether a slice has the page's color all the way from its middle to a lane.
+fn reaches(picture: Picture, bar: Rect, slice: Int, lane: Int, page: Color) -> Bool {
+  middle = trace.thickness(bar) / 2
+  every across in min(lane, middle)..=max(lane, middle) {
+    trace.color_at(picture, bar, slice, across) == page
+  }
+}
