@@ -71,3 +71,11 @@ test "a white last band on a white page is the bar's, if the frame or a tick sho
   reading = Reading(chart.canvas.bytes, 90, 240, chart.bar, ticks, Options {})
   expect reading.cell(10, 10) is some(:ambiguous(_))
 }
+
+test "a navy frame isn't data, and doesn't give navy a value" {
+  navy = rgb(42, 63, 95)
+  var chart = rainbow_on(white, navy)
+  chart.canvas.fill(hole, navy)
+  outcome = chart.read(each(Lie.all), 2)
+  expect outcome.leaves_alone(hole) and outcome.leaves_alone(grown(chart.bar, 4), except: chart.bar)
+}
