@@ -42,6 +42,12 @@ fn drawn_by_hand(edit rng: random.Rng, bar: Rect) -> Rect {
   rect(bar.x - left, bar.y - top, bar.width + left + right, bar.height + top + bottom)
 }
 
+// A page or a frame that has one of the bar's own colors, or the next one, is another matter.
+fn off_bar(color: Color, ramp: Ramp) -> Color {
+  is_on_bar = any step in 0..=500 { ramp.color(F64(step) / 500.0).is_near(color, 24) }
+  if is_on_bar { rgb(255, 200, 255) } else { color }
+}
+
 test "no margin is data or costs a level, however deep it is and whatever the page's color" (
   seed: u32,
   page: Color,
@@ -52,9 +58,7 @@ test "no margin is data or costs a level, however deep it is and whatever the pa
   for ramp in [Ramp.rainbow, :red_to_blue] {
     even = any_even_bar(edit rng, ramp, 100)
 
-    // A page that has one of the bar's own colors, or the next one, is another matter.
-    is_on_bar = any step in 0..=500 { ramp.color(F64(step) / 500.0).is_near(page, 24) }
-    paper = if is_on_bar { rgb(255, 225, 255) } else { page }
+    paper = off_bar(page, ramp)
     chart = on_page(even.colors, even.rows, paper, if is_framed { black } else { none })
     outcome = chart.read_in(drawn_by_hand(edit rng, chart.bar), lie)
     expect outcome.leaves_alone(hole)
@@ -78,4 +82,18 @@ test "a navy frame isn't data, and doesn't give navy a value" {
   chart.canvas.fill(hole, navy)
   outcome = chart.read(each(Lie.all), 2)
   expect outcome.leaves_alone(hole) and outcome.leaves_alone(grown(chart.bar, 4), except: chart.bar)
+}
+
+test "no frame is data or costs a level, whatever its color and however much of it is taken in" (
+  seed: u32,
+  color: Color,
+  ramp: Ramp,
+  lie: Lie,
+) {
+  var rng = random.new(seed)
+  (even, ink) = (any_even_bar(edit rng, ramp, 100), each(off_bar(color, ramp), black))
+  chart = on_page(even.colors, even.rows, white, ink)
+  outcome = chart.read_in(drawn_by_hand(edit rng, chart.bar), lie)
+  expect outcome.leaves_alone(grown(chart.bar, 1), except: chart.bar)
+  chart.expect_levels(outcome)
 }
