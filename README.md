@@ -82,8 +82,7 @@ of the bar it also has to be as wide as the other steps, to within a pixel. That
   tinted step can be lost too, just past a turn in the scale.
 - A mark that does look like the next step is read as one. So is a mark whose color is between
   those on its two sides, or is within 12 of a step's beside it, such as white on a white step. The
-  frame is known by its sides, so it's left alone even then, unless the rectangle takes in its end
-  without a side.
+  frame is known by its sides, so it's left alone even then, whatever its color.
 
 A steep fade to black, white or gray is the bar's own if it keeps a steady pace for more than
 `widest_stroke` pixels, and at least five. Its very last pixel follows the rule on gray stripes.
@@ -96,9 +95,9 @@ Below, the bar *shows* a color where more than half of a line of pixels across i
 color. It's *unbroken* along a stretch that's longer than `widest_stroke`, where the color that it
 shows changes by no more than 12 from each pixel to the next. That leaves out what may be a margin
 or a frame. A margin is the lines at an end whose color carries on into the page beside the bar. A
-frame is a line within two strokes of the end or the margin that has a gray which is also halfway
-along the rectangle, and any beyond it. src/legend.stet defines all this from the picture's bytes,
-and src/labels.stet defines what the ticks mean. Neither uses the library's code.
+frame is a line within two strokes of the end or the margin whose color is also halfway along the
+rectangle or just beside it, and any line beyond that. src/legend.stet defines all this from the
+picture's bytes, and src/labels.stet defines what the ticks mean. Neither uses the library's code.
 
 - **Ambiguity.** A color never gets a single value if the bar shows it at two places that are more
   than `separation` percent of the rectangle apart. For black, white and grays, the bar has to be

@@ -94,15 +94,15 @@ pub fn Bar.new(picture: Picture, rect: Rect, ticks: [Tick], options: Options) ->
   bar_scale = Scale(ticks, options.spacing, start, length)
   colors = trace.slice_colors(picture, rect)
   margins = Margins(picture, rect, ticks, options.widest_stroke)
-  inside = margins.leave_out(colors)
-  unlined = trace.without_lines(inside, options)
-  slices = frame.without_frame(unlined, picture, rect, margins, options.widest_stroke)
+  inside =
+    frame.without_frame(margins.leave_out(colors), picture, rect, margins, options.widest_stroke)
+  slices = trace.without_lines(inside, options)
   prove every slice in 0..length {
     if shown.is_unbroken(slice, options.widest_stroke) {
       slices[slice] == colors[slice] and colors[slice] is not none
     }
   } by {
-    unbroken_slices_are_kept(shown, inside, unlined, options.widest_stroke, slice)
+    unbroken_slices_are_kept(shown, inside, slices, options.widest_stroke, slice)
   }
 
   path = trace.path(from_low_end(slices, bar_scale), options)

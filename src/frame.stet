@@ -1,5 +1,5 @@
-// Finds the bar's frame by its long sides, since color alone can't tell it from a bar that fades to
-// the same black or white.
+// Finds the bar's frame by its long sides, since color alone can't tell it from a step, or from a
+// bar that fades to the same black or white.
 //
 // A lane is a line of pixels down the bar's length.
 
@@ -30,7 +30,6 @@ pub fn without_frame(
   (_, length) = trace.extent(bar)
   var kept = copy slices
   for side in find_sides(picture, bar, widest_stroke) {
-    if not 0 <= side.across < trace.thickness(bar) { continue }
     if inner_edge(picture, bar, side, margins.before, 1, widest_stroke) is some(edge) {
       kept[..=edge].fill(none)
     }
@@ -43,12 +42,13 @@ pub fn without_frame(
   kept
 }
 
-// Returns the indexes of the frame's pixels, if they're in the rectangle or within a stroke of it.
-// Some of the bar's own may be among them.
+// Returns the indexes of a gray frame's pixels, if they're in the rectangle or within a stroke of
+// it. Some of the bar's own may be among them.
 pub fn find_pixels(picture: Picture, bar: Rect, widest_stroke: StrokeWidth) -> List<Int> {
   claim every index in result { picture.color(index).is_gray() }
 
-  grays = find_sides(picture, bar, widest_stroke).map(side => side.gray)
+  grays =
+    find_sides(picture, bar, widest_stroke).map(side => side.color).filter(color => color.is_gray())
   var pixels = List<Int>()
   for y in bar.y - widest_stroke..bar.y + bar.height + widest_stroke {
     for x in bar.x - widest_stroke..bar.x + bar.width + widest_stroke {
@@ -61,31 +61,31 @@ pub fn find_pixels(picture: Picture, bar: Rect, widest_stroke: StrokeWidth) -> L
 }
 
 // A side of the frame, or a margin. `across` is the one of its lanes that's nearest to the bar.
-data Side { gray: Color, across: Int, width: Int }
+data Side { color: Color, across: Int, width: Int }
 
-spec fn is_side(picture: Picture, bar: Rect, side: Side) -> Bool {
+spec fn is_side(picture: Picture, bar: Rect, side: Side, widest_stroke: Int) -> Bool {
   shown = Legend { bytes: picture.bytes, width: picture.width, rect: bar }
-  side.gray.is_gray()
-    and legend.is_colored(picture.bytes, shown.index(shown.length() / 2, side.across), side.gray)
+  -widest_stroke <= side.across <= shown.thickness() + widest_stroke
+    and legend.is_colored(picture.bytes, shown.index(shown.length() / 2, side.across), side.color)
 }
 
 fn find_sides(picture: Picture, bar: Rect, widest_stroke: StrokeWidth) -> List<Side> {
   claim every side in result {
-    1 <= side.width <= widest_stroke and is_side(picture, bar, side)
+    1 <= side.width <= widest_stroke and is_side(picture, bar, side, widest_stroke)
   }
 
   middle = trace.thickness(bar) / 2
-  inside = lane_gray(picture, bar, middle)
+  inside = lane_color(picture, bar, middle)
   var sides = List<Side>()
   for outward in [-1, 1] {
     var previous = inside
     for distance in 1..=middle + widest_stroke {
       across = middle + outward * distance
-      lane = lane_gray(picture, bar, across)
-      if lane is some(gray) and lane != previous and lane != inside {
+      lane = lane_color(picture, bar, across)
+      if lane is some(color) and lane != previous and lane != inside {
         for width in 1..=widest_stroke {
-          if lane_gray(picture, bar, across + outward * width) == lane { continue }
-          sides.push(Side { gray, across, width })
+          if lane_color(picture, bar, across + outward * width) == lane { continue }
+          sides.push(Side { color, across, width })
           break
         }
       }
@@ -97,13 +97,12 @@ fn find_sides(picture: Picture, bar: Rect, widest_stroke: StrokeWidth) -> List<S
   sides
 }
 
-// Returns the gray at a lane's middle, if most of the lane has it.
-fn lane_gray(picture: Picture, bar: Rect, across: Int) -> Color? {
+// Returns the color at a lane's middle, if most of the lane has it.
+fn lane_color(picture: Picture, bar: Rect, across: Int) -> Color? {
   (_, length) = trace.extent(bar)
-  gray = try trace.color_at(picture, bar, length / 2, across)
-  if not gray.is_gray() { return none }
+  middle = try trace.color_at(picture, bar, length / 2, across)
   lane = List.filled_by(length, slice => trace.color_at(picture, bar, slice, across))
-  if 2 * lane.count(color => color == gray) > length { gray } else { none }
+  if 2 * lane.count(color => color == middle) > length { middle } else { none }
 }
 
 // Returns the frame's innermost slice at one end of the rectangle, if that takes any in. The
@@ -118,20 +117,20 @@ fn inner_edge(
 ) -> Int? {
   spec shown = Legend { bytes: picture.bytes, width: picture.width, rect: bar }
 
-  proved require 0 <= side.across < shown.thickness() and is_side(picture, bar, side)
+  proved require is_side(picture, bar, side, widest_stroke)
 
   claim if result is some(edge) {
     0 <= edge < shown.length()
-      and shown.has_side_gray(edge)
+      and shown.has_side_color(edge, widest_stroke)
       and (inward != 1 or edge < end + widest_stroke + side.width)
       and (inward != -1 or edge > end - widest_stroke - side.width)
   }
 
   for depth in -side.width..=widest_stroke {
-    if trace.color_at(picture, bar, end + inward * depth, side.across) != side.gray { continue }
+    if trace.color_at(picture, bar, end + inward * depth, side.across) != side.color { continue }
     edge = end + inward * (depth + side.width - 1)
     is_inside = 0 <= edge < trace.extent(bar).1
-    crosses_bar = trace.color_at(picture, bar, edge, trace.thickness(bar) / 2) == side.gray
+    crosses_bar = trace.color_at(picture, bar, edge, trace.thickness(bar) / 2) == side.color
     return if is_inside and crosses_bar { edge } else { none }
   }
 

@@ -75,11 +75,15 @@ pub spec fn Legend.repeats(self, color: Color, options: Options) -> Bool {
 // Whether a slice is in a stretch that's too wide to be a line, along which the color changes by
 // no more than 12 a pixel.
 pub spec fn Legend.is_unbroken(self, slice: Int, widest_stroke: Int) -> Bool {
-  not @may_be_frame(slice, widest_stroke) and any first in 0..@length() - widest_stroke {
+  any first in 0..@length() - widest_stroke {
     first <= slice <= first + widest_stroke
-      and (every at in first..=first + widest_stroke { not @may_be_margin(at, widest_stroke) })
+      and (every at in first..=first + widest_stroke { @is_inside(at, widest_stroke) })
       and every at in first..first + widest_stroke { @runs_on(at) }
   }
+}
+
+pub spec fn Legend.is_inside(self, slice: Int, widest_stroke: Int) -> Bool {
+  not @may_be_margin(slice, widest_stroke) and not @may_be_frame(slice, widest_stroke)
 }
 
 // Whether a slice joins the page, and so do all from there to an end of the rectangle.
@@ -114,23 +118,24 @@ pub spec fn Legend.is_beside(self, lane: Int, color: Color) -> Bool {
   }
 }
 
-// Whether a slice is near an end or its margin, and it or one further in has the gray of the
+// Whether a slice is near an end or its margin, and it or one further in has the color of the
 // frame's side.
 pub spec fn Legend.may_be_frame(self, slice: Int, widest_stroke: Int) -> Bool {
   any edge in 0..@length() {
     ((slice <= edge and @is_page(0, edge + 1 - 2 * widest_stroke, widest_stroke))
         or (edge <= slice and @is_page(edge + 2 * widest_stroke, @length(), widest_stroke)))
-      and @has_side_gray(edge)
+      and @has_side_color(edge, widest_stroke)
   }
 }
 
-// Whether a slice's middle pixel is a gray that's also halfway along the rectangle, as the frame's
-// is if the rectangle takes in one of its sides.
-pub spec fn Legend.has_side_gray(self, slice: Int) -> Bool {
-  any gray: Color {
-    not is_hue(gray, 8)
-      and is_colored(@bytes, @index(slice, @thickness() / 2), gray)
-      and any across in 0..@thickness() { is_colored(@bytes, @index(@length() / 2, across), gray) }
+// Whether a slice's middle pixel has a color that's also halfway along the rectangle, inside it or
+// within a stroke, as the frame's is.
+pub spec fn Legend.has_side_color(self, slice: Int, widest_stroke: Int) -> Bool {
+  any color: Color {
+    is_colored(@bytes, @index(slice, @thickness() / 2), color)
+      and any across in -widest_stroke..=@thickness() + widest_stroke {
+        is_colored(@bytes, @index(@length() / 2, across), color)
+      }
   }
 }
 

@@ -14,7 +14,7 @@ proof fn unbroken_slices_are_kept(
     shown.is_unbroken(slice, widest_stroke)
   require every at, found in colors {
     every color: Color {
-      if shown.shows(at, color) and not shown.may_be_margin(at, widest_stroke) { found == color }
+      if shown.shows(at, color) and shown.is_inside(at, widest_stroke) { found == color }
     }
   }
 
