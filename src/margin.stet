@@ -79,8 +79,10 @@ fn margin_at(
   first = end + inward * depth
   fades = depth <= widest_stroke
     and trace.color_at(picture, bar, first, middle) is some(last)
-    and trace.color_at(picture, bar, first + inward, middle) is some(before)
-    and page.distance_from_run(before, last, 1) <= fade_noise
+    and any back in 1..=depth + 1 {
+      trace.color_at(picture, bar, first + inward * back, middle) is some(before)
+        and page.distance_from_run(before, last, 1) <= fade_noise
+    }
 
   has_tick = ticks.any(tick => F64(inward) * (F64(start + first) - tick.position) > tick_slip + 0.5)
   if fades or has_tick { 0 } else { depth }

@@ -76,6 +76,13 @@ test "a white last band on a white page is the bar's, if the frame or a tick sho
   expect reading.cell(10, 10) is some(:ambiguous(_))
 }
 
+test "so is a thin one that's the next step" {
+  steps = each(20, 32)
+  colors = List.filled_by(steps, step => Ramp.hot.color(F64(step) / F64(steps - 1)))
+  chart = on_page(colors, even_rows(steps, each(64, 70)), white, none)
+  chart.expect_levels(chart.read(:upright))
+}
+
 test "a navy frame isn't data, and doesn't give navy a value" {
   navy = rgb(42, 63, 95)
   var chart = rainbow_on(white, navy)
