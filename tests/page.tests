@@ -61,3 +61,7 @@ test "in a loose rectangle, the bar is data and its frame and margin aren't" {
 
   expect has_no_data(reading, rect(97, 7, 14, 3)) and has_no_data(reading, rect(97, 7, 3, 107))
 }
+
+test "a cream page isn't data, though it's close to the palest yellow on the bar" {
+  expect has_no_data(read(draw(:hot, slope, rgb(253, 246, 227))), below_plot)
+}
