@@ -1,3 +1,4 @@
+import random
 import ../heatmap { Options, Reading }
 import ../src/charts { Canvas, ColorMap, rect }
 import ../src/color { black, rgb, white }
@@ -64,4 +65,20 @@ test "in a loose rectangle, the bar is data and its frame and margin aren't" {
 
 test "a cream page isn't data, though it's close to the palest yellow on the bar" {
   expect has_no_data(read(draw(:hot, slope, rgb(253, 246, 227))), below_plot)
+}
+
+test "no page is data unless the bar has its color, to within noise" (seed: u32) {
+  var rng = random.new(seed)
+  map = each(ColorMap.jet, :hot, :blue_white_red, :grays)
+  near = map.color(rng.float())
+  page = rgb(nudged(edit rng, near.red), nudged(edit rng, near.green), nudged(edit rng, near.blue))
+  if any step in 0..=1000 { map.color(F64(step) / 1000.0).is_near(page, 7) } { return }
+
+  reading = read(draw(map, slope, page))
+  expect has_no_data(reading, below_plot)
+  expect cells_in(reading, plot).all(cell => cell is :value(_))
+}
+
+fn nudged(edit rng: random.Rng, level: u8) -> u8 {
+  u8((Int(level) + rng.between(-14, 14)).clamp(0, 255))
 }
