@@ -152,7 +152,8 @@ A pixel whose color isn't on the bar is always left alone. Text and lines in the
 are judged by their shape, and some pictures look the same either way:
 
 - These are read as data: text over pure noise or over cells of a few pixels, faint ink over grainy
-  data, and hard-edged text in one of the bar's hues over the plot.
+  data, hard-edged text in one of the bar's hues over the plot, and a tinted page that's within 6 of
+  one of them, or half the tolerance if that's more.
 - These are left as ink: a speck or sliver in a smooth area that's only a grayer, paler or darker
   form of its surroundings, data in a gray page's color that no frame separates from the page, and
   in a JPEG, a gray plot that's as narrow as a large letter.

@@ -223,6 +223,14 @@ pub fn Bar.locate(self, color: Color) -> Match {
   found
 }
 
+pub fn Bar.comes_near(self, color: Color, distance: Int) -> Bool {
+  claim every own: Color {
+    if @has_color(own) and own.is_near(color, distance) { result }
+  }
+
+  @path.any(point => point.color.is_near(color, distance))
+}
+
 // Whether the pixels this far across the bar have exactly their slices' colors.
 pub spec fn Bar.is_own_lane(self, picture: Picture, across: Int) -> Bool {
   shown = Legend { bytes: picture.bytes, width: picture.width, rect: @rect }

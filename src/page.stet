@@ -118,18 +118,20 @@ fn outline(picture: Picture, rect: Rect, margin: Int) -> List<Int> {
 // Returns the color that most of these pixels have, unless it's one of the bar's hues. Then the
 // pixels are more likely to be data, as when a screenshot is cropped to the plot.
 fn page_color(picture: Picture, indexes: [Int], bar: Bar, noise: Int) -> Color? {
-  claim if result is some(page) { page.is_gray() or bar.locate(page) is :nowhere }
+  claim if result is some(page) { may_be_page(page, bar, noise) }
 
   colors = indexes.filter(index => picture.is_opaque(index)).map(index => picture.color(index))
   var counts = Map<Color, Int>()
   for color in colors { counts.increment(color) }
   commonest = (try counts.entry_list().max_by(entry => entry.value)).key
   has_majority = 2 * colors.count(color => color.is_near(commonest, noise)) > indexes.size
-  if has_majority and (commonest.is_gray() or bar.locate(commonest) is :nowhere) {
-    commonest
-  } else {
-    none
-  }
+  if has_majority and may_be_page(commonest, bar, noise) { commonest } else { none }
+}
+
+// Flat data is within noise of the bar. A tint that's further off is a page, even if the tolerance
+// would give it a value.
+fn may_be_page(color: Color, bar: Bar, noise: Int) -> Bool {
+  color.is_gray() or not bar.comes_near(color, min(noise, bar.tolerance))
 }
 
 // Flags the islands in the page that are letters, with the holes in them.
