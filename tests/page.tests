@@ -1,5 +1,5 @@
 import random
-import ../heatmap { Options, Reading }
+import ../heatmap { Options, Reading, Rect }
 import ../src/charts { Canvas, ColorMap, rect }
 import ../src/color { black, rgb, white }
 import ./figure { bar, cells_in, draw, draw_letter, has_no_data, plot, read, shows, slope, ticks }
@@ -81,4 +81,20 @@ test "no page is data unless the bar has its color, to within noise" (seed: u32)
 
 fn nudged(edit rng: random.Rng, level: u8) -> u8 {
   u8((Int(level) + rng.between(-14, 14)).clamp(0, 255))
+}
+
+// Draws a framed plot that's all white on a white page, `gap` pixels to the left of the bar's
+// frame.
+fn beside_bar(top: Size, height: Size, gap: Size) -> (Canvas, Rect) {
+  var canvas = Canvas(130, 120, white)
+  canvas.fill(rect(9, top - 1, 90 - gap, height + 2), black)
+  canvas.fill(rect(10, top, 88 - gap, height), white)
+  canvas.fill(rect(99, 9, 10, 103), black)
+  canvas.draw_bar(bar, :blue_white_red)
+  (canvas, rect(10, top, 88 - gap, height))
+}
+
+test "white data is still data when the bar is right against the plot" {
+  (canvas, area) = beside_bar(10, 101, 0)
+  expect cells_in(read(canvas), area).all(cell => shows(cell, 0.5))
 }
