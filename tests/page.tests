@@ -98,3 +98,19 @@ test "white data is still data when the bar is right against the plot" {
   (canvas, area) = beside_bar(10, 101, 0)
   expect cells_in(read(canvas), area).all(cell => shows(cell, 0.5))
 }
+
+test "a frame keeps data from the page wherever the bar is, and however loose its rectangle" (
+  seed: u32,
+) {
+  var rng = random.new(seed)
+  (top, gap, margin) = (rng.between(4, 40), rng.between(0, 8), rng.between(0, 3))
+  var (canvas, area) = beside_bar(top, rng.between(66, 116 - top), gap)
+
+  // With a window's border, the page can only be found from the bar.
+  _ = draw_letter(edit canvas, rect(0, 0, 130, 120), 2, rgb(40, 90, 40))
+  left = bar.x - min(margin, gap + 1)
+  loose = rect(left, bar.y - margin, 108 + margin - left, bar.height + 2 * margin)
+  reading = Reading(canvas.bytes, 130, 120, loose, ticks, Options {})
+  expect cells_in(reading, area).all(cell => shows(cell, 0.5))
+  expect has_no_data(reading, rect(109, 2, 19, 116))
+}
