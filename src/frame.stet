@@ -47,13 +47,19 @@ pub fn without_frame(
 pub fn find_pixels(picture: Picture, bar: Rect, widest_stroke: StrokeWidth) -> List<Int> {
   claim every index in result { picture.color(index).is_gray() }
 
-  grays =
-    find_sides(picture, bar, widest_stroke).map(side => side.color).filter(color => color.is_gray())
+  sides = find_sides(picture, bar, widest_stroke)
+  grays = sides.map(side => side.color).filter(color => color.is_gray())
+
+  // What's past the outermost side may be a plot.
+  (thickness, middle) = (trace.thickness(bar), trace.thickness(bar) / 2)
+  first = sides.filter(side => side.across < middle).map(side => side.across + 1 - side.width).min()
+  end = sides.filter(side => side.across > middle).map(side => side.across + side.width).max()
   var pixels = List<Int>()
-  for y in bar.y - widest_stroke..bar.y + bar.height + widest_stroke {
-    for x in bar.x - widest_stroke..bar.x + bar.width + widest_stroke {
-      index = picture.find(x, y) else continue
-      if grays.has(picture.color(index)) { pixels.push(index) }
+  for slice in -widest_stroke..trace.extent(bar).1 + widest_stroke {
+    for across in (first else -widest_stroke)..(end else thickness + widest_stroke) {
+      if trace.color_at(picture, bar, slice, across) is some(color) and grays.has(color) {
+        pixels.push(trace.pixel_index(picture, bar, slice, across))
+      }
     }
   }
 

@@ -50,7 +50,8 @@ pub fn Page.new(picture: Picture, bar: Bar, matches: [Match], options: Options) 
     if page is some(blank) { a_vivid_color_is_far_from_gray(color, blank, options) }
   }
 
-  is_blank = find_blank(picture, has_page_color, around_bar + edge)
+  is_blank =
+    find_blank(picture, has_page_color, edge + main_seed(picture, has_page_color, around_bar))
   may_be_data = List.filled_by(
     picture.size(),
     index => matches[index] is not :nowhere and not has_page_color[index],
@@ -103,6 +104,21 @@ fn find_blank(picture: Picture, has_page_color: [Bool], seeds: [Int]) -> List<Bo
   }
 
   is_blank
+}
+
+// Returns one pixel of the region that has the most of these, if there is one. The others may be
+// inside the frame of a plot that's close to the bar.
+fn main_seed(picture: Picture, has_page_color: [Bool], seeds: [Int]) -> List<Int> {
+  var unseen = copy has_page_color, main = List<Int>(), most = 0
+  for seed in seeds {
+    if not unseen[seed] { continue }
+    before = seeds.count(index => unseen[index])
+    _ = mask.take_region(edit unseen, picture.width, seed)
+    share = before - seeds.count(index => unseen[index])
+    if share > most { (main, most) = ([seed], share) }
+  }
+
+  main
 }
 
 // Returns the indexes of the pixels on the rectangle's edge, once it has grown by `margin`.
