@@ -3,6 +3,7 @@ import ../heatmap { Options, Reading, Rect }
 import ../src/charts { Canvas, ColorMap, rect }
 import ../src/color { black, rgb, white }
 import ./figure { bar, cells_in, draw, draw_letter, has_no_data, plot, read, shows, slope, ticks }
+import ./stepped { grown }
 
 const below_plot = rect(0, 94, 98, 26)
 
@@ -113,4 +114,19 @@ test "a frame keeps data from the page wherever the bar is, and however loose it
   reading = Reading(canvas.bytes, 130, 120, loose, ticks, Options {})
   expect cells_in(reading, area).all(cell => shows(cell, 0.5))
   expect has_no_data(reading, rect(109, 2, 19, 116))
+}
+
+// Draws rings of these grays around the bar, from the inside out.
+fn with_rings(map: ColorMap, levels: [u8]) -> Canvas {
+  var canvas = draw(map, slope)
+  for i, level in reverse levels { canvas.fill(grown(bar, i + 1), rgb(level, level, level)) }
+  canvas.draw_bar(bar, map)
+  canvas
+}
+
+test "a white page isn't data when scaling has blurred the bar's frame" {
+  expect has_no_data(
+    read(with_rings(:blue_white_red, [60, 60, 181, 245, 252])),
+    rect(0, 96, 90, 24),
+  )
 }
