@@ -31,7 +31,7 @@ pub fn Page.new(picture: Picture, bar: Bar, matches: [Match], options: Options) 
     }
   }
 
-  around_bar = outline(picture, bar.rect, options.widest_stroke)
+  around_bar = outline(picture, bar.rect, clearance(picture, bar, options))
   edge = outline(picture, Rect { x: 0, y: 0, width: picture.width, height: picture.height }, 0)
   noise = options.noise()
   page = page_color(picture, around_bar, bar, noise) else page_color(picture, edge, bar, noise)
@@ -104,6 +104,20 @@ fn find_blank(picture: Picture, has_page_color: [Bool], seeds: [Int]) -> List<Bo
   }
 
   is_blank
+}
+
+// Returns how far from the bar the page begins. The frame may be a stroke thick and blur beyond
+// that, so this is where two outlines in a row first agree.
+fn clearance(picture: Picture, bar: Bar, options: Options) -> Int {
+  (stroke, noise) = (options.widest_stroke, options.noise())
+  var inner: Color? = none
+  for margin in stroke..=2 * stroke {
+    outer = page_color(picture, outline(picture, bar.rect, margin), bar, noise)
+    if inner is some(a) and outer is some(b) and a.is_near(b, noise) { return margin }
+    inner = outer
+  }
+
+  stroke
 }
 
 // Returns one pixel of the region that has the most of these, if there is one. The others may be

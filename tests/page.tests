@@ -134,7 +134,8 @@ test "a white page isn't data when scaling has blurred the bar's frame" {
 test "the page is found past any frame, and past its blur or ringing" (seed: u32) {
   var rng = random.new(seed)
   frame = List.filled(rng.between(1, 4), u8(rng.between(0, 100)))
-  blur: List<u8> = each([], [200, 245], [158, 255, 249], [181, 245, 252])
+  blurs: List<List<u8>> = [[], [200, 245], [158, 255, 249], [181, 245, 252]]
+  blur = blurs[rng.below(blurs.size)]
   canvas = with_rings(
     each(ColorMap.hot, :blue_white_red, :grays),
     frame + blur[..min(blur.size, 6 - frame.size)],
