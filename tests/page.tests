@@ -142,3 +142,22 @@ test "the page is found past any frame, and past its blur or ringing" (seed: u32
   )
   expect has_no_data(read(canvas), rect(0, 96, 90, 24))
 }
+
+// Draws a framed gray plot on the page, with tick marks this long on its bottom and left.
+fn strip(area: Rect, tick_length: Size, share: fn(Int, Int) -> F64) -> Canvas {
+  var canvas = Canvas(130, 120, white)
+  for framed in [area, bar] { canvas.fill(grown(framed, 1), black) }
+  canvas.plot(area, :grays, share)
+  canvas.draw_bar(bar, :grays)
+  for x in area.x..area.x + area.width by 16 {
+    canvas.fill(rect(x, area.y + area.height + 1, 1, tick_length), black)
+  }
+
+  canvas.fill(rect(area.x - 1 - tick_length, area.y, tick_length, 1), black)
+  canvas
+}
+
+test "a low gray plot with tick marks isn't a letter" {
+  area = rect(10, 20, 80, 40)
+  expect cells_in(read(strip(area, 4, (_, _) => 0.4)), area).all(cell => shows(cell, 0.4))
+}
