@@ -161,3 +161,20 @@ test "a low gray plot with tick marks isn't a letter" {
   area = rect(10, 20, 80, 40)
   expect cells_in(read(strip(area, 4, (_, _) => 0.4)), area).all(cell => shows(cell, 0.4))
 }
+
+fn rising(x: Int, _y: Int) -> F64 { 0.3 + F64(x) / 200.0 }
+
+test "a framed gray plot of any size is data, and its tick marks aren't" (seed: u32) {
+  var rng = random.new(seed)
+  area = rect(10, 10, rng.between(10, 80), rng.between(10, 80))
+  reading = read(strip(area, rng.between(0, 6), rising))
+  for i, cell in cells_in(reading, area) { expect shows(cell, rising(i % area.width, 0)) }
+  expect has_no_data(reading, rect(0, area.y + area.height, 96, 8))
+}
+
+test "a bold gray letter is still a letter if its stem is all that's broad" {
+  var canvas = draw(:grays, slope)
+  canvas.fill(rect(30, 97, each(5, 6, 8), 20), black)
+  canvas.fill(rect(26, 97, 16, 2), black)
+  expect has_no_data(read(canvas), below_plot)
+}
