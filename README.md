@@ -155,5 +155,5 @@ are judged by their shape, and some pictures look the same either way:
   data, hard-edged text in one of the bar's hues over the plot, and a tinted page that's within 6 of
   one of them, or half the tolerance if that's more.
 - These are left as ink: a speck or sliver in a smooth area that's only a grayer, paler or darker
-  form of its surroundings, data in a gray page's color that no frame separates from the page, and
-  in a JPEG, a gray plot that's as narrow as a large letter.
+  form of its surroundings, data in a gray page's color that no frame separates from the page, and a
+  gray plot that's as narrow as a large letter, if it isn't a box or is mostly in the page's color.

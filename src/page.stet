@@ -183,10 +183,12 @@ fn find_lettering(
 
   is_broad = mask.in_squares(may_be_data, picture.width, u8(options.widest_stroke + 1))
   var unseen = is_blank.map(flag => not flag), is_lettering = List.filled(is_blank.size, false)
+  is_body = mask.in_squares(unseen, picture.width, u8(options.widest_stroke + 1))
   for seed in 0..unseen.size {
     if not unseen[seed] { continue }
     island = mask.take_region(edit unseen, picture.width, seed)
-    if is_letter(picture, island, is_broad, options) {
+    if is_letter(picture, island, is_broad, options)
+        and not is_ticked_plot(picture, island, is_body, is_broad, options) {
       for index in island { is_lettering[index] = true }
     }
   }
@@ -206,7 +208,29 @@ fn is_letter(picture: Picture, island: [Int], is_broad: [Bool], options: Options
 
   // A bold gray letter is broad too, but it doesn't fill its box as a gray cell does.
   is_gray = island.all(index => not is_broad[index] or picture.color(index).is_gray())
-  is_gray and 100 * island.size < 98 * width * height
+  is_gray and not fills_box(island, picture.width)
+}
+
+// Whether an island is a box that's mostly data and is broader than a bold letter's stem, apart
+// from a few tick marks. Its body leaves those out, and takes in any data that has the page's
+// color.
+fn is_ticked_plot(
+  picture: Picture,
+  island: [Int],
+  is_body: [Bool],
+  is_broad: [Bool],
+  options: Options,
+) -> Bool {
+  body = island.filter(index => is_body[index])
+  if 100 * body.size < 85 * island.size { return false }
+  if 2 * body.count(index => is_broad[index]) <= body.size { return false }
+  (width, height) = extent(body, picture.width)
+  min(width, height) > 2 * options.widest_stroke and fills_box(body, picture.width)
+}
+
+fn fills_box(indexes: [Int], picture_width: Size) -> Bool {
+  (width, height) = extent(indexes, picture_width)
+  100 * indexes.size >= 98 * width * height
 }
 
 // Returns the width and height of the box around some pixels.
