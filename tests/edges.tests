@@ -1,6 +1,7 @@
 import ../src/charts { ColorMap, rect }
-import ../src/color { white }
+import ../src/color { black, white }
 import ./figure { draw, expect_data_except, read }
+import ./stepped { full_chart }
 
 // On the rainbow, both are on the straight stretch from blue to cyan, and so is every blend of
 // them.
@@ -44,4 +45,12 @@ fn three_cells(x: Int, y: Int) -> F64 {
 
 test "a narrow cell between a lower and a higher one is data" {
   expect_data_except(read(draw(:jet, three_cells)), [], three_cells)
+}
+
+test "the faint outer edge of the plot's frame isn't data" {
+  // A line of 0.8 points is 1.11 pixels wide at 100 to the inch, which leaves this on each side.
+  var chart = full_chart(:red_to_blue, 25, 106)
+  edge = rect(8, 139, 1, 202)
+  for side in [edge, rect(10, 140, 1, 200)] { chart.canvas.fill(side, black, 0.055) }
+  expect chart.read(:upright).leaves_alone(edge)
 }
