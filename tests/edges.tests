@@ -1,7 +1,8 @@
+import random
 import ../src/charts { ColorMap, rect }
 import ../src/color { black, white }
-import ./figure { draw, expect_data_except, read }
-import ./stepped { full_chart }
+import ./figure { bar, draw, expect_data_except, has_no_data, plot, read }
+import ./stepped { full_chart, grown }
 
 // On the rainbow, both are on the straight stretch from blue to cyan, and so is every blend of
 // them.
@@ -53,4 +54,26 @@ test "the faint outer edge of the plot's frame isn't data" {
   edge = rect(8, 139, 1, 202)
   for side in [edge, rect(10, 140, 1, 200)] { chart.canvas.fill(side, black, 0.055) }
   expect chart.read(:upright).leaves_alone(edge)
+}
+
+test "no soft edge of a frame or a tick mark is data, however faint it is" (seed: u32) {
+  var rng = random.new(seed)
+  var canvas = draw(:grays, (_, _) => 0.7)
+  opacity = 0.01 + 0.49 * rng.float()
+  tick = rect(rng.between(12, 85), 93, 1, 6)
+  for area in [grown(plot, 2), grown(bar, 2), rect(tick.x - 1, 94, 3, 5)] {
+    canvas.fill(area, black, opacity)
+  }
+
+  for area in [grown(plot, 1), grown(bar, 1), tick] { canvas.fill(area, black) }
+  canvas.plot(plot, :grays, (_, _) => 0.7)
+  canvas.draw_bar(bar, :grays)
+
+  reading = read(canvas)
+  expect_data_except(reading, [], (_, _) => 0.7)
+  for side in [rect(8, 19, 2, 74), rect(90, 19, 2, 74), rect(9, 18, 82, 2), rect(9, 92, 82, 8)] {
+    expect has_no_data(reading, side)
+  }
+
+  expect has_no_data(reading, rect(98, 9, 2, 103)) and has_no_data(reading, rect(108, 9, 2, 103))
 }
