@@ -9,6 +9,8 @@ import ./picture { Picture }
 // How far a pixel may be from the flat area on either side, in a seam of one or two pixels.
 const distances = [(1, 1), (1, 2), (2, 1)]
 
+const neighbors = [(1, 0), (1, 1), (0, 1), (-1, 1), (-1, 0), (-1, -1), (0, -1), (1, -1)]
+
 pub fn is_blended_edge(picture: Picture, x: Int, y: Int, options: Options) -> Bool {
   is_seam_across(picture, x, y, 1, 0, options) or is_seam_across(picture, x, y, 0, 1, options)
 }
@@ -45,4 +47,44 @@ fn flat_color(picture: Picture, x: Int, y: Int, dx: Int, dy: Int, noise: Int) ->
   }
 
   color
+}
+
+// Returns the indexes of the gray pixels where ink fades into the page, as it does outside a frame
+// that's drawn off the pixel grid. `is_data` has what's been judged so far.
+pub fn find_fringes(
+  picture: Picture,
+  is_blank: [Bool],
+  is_data: [Bool],
+  options: Options,
+) -> List<Int> {
+  claim every index in result { picture.color(index).is_gray() }
+
+  var fringes = List<Int>()
+  for index, flag in is_data {
+    if flag
+        and picture.color(index).is_gray()
+        and is_fringe(picture, is_blank, is_data, index, options) {
+      fringes.push(index)
+    }
+  }
+
+  fringes
+}
+
+fn is_fringe(
+  picture: Picture,
+  is_blank: [Bool],
+  is_data: [Bool],
+  index: Int,
+  options: Options,
+) -> Bool {
+  (x, y) = (index % picture.width, index / picture.width)
+  neighbors.any(((dx, dy)) => {
+    picture.find(x + dx, y + dy) is some(page)
+      and is_blank[page]
+      and picture.find(x - dx, y - dy) is some(ink)
+      and not is_blank[ink]
+      and not is_data[ink]
+      and picture.color(index).is_blend(picture.color(page), picture.color(ink), options.noise())
+  })
 }

@@ -71,8 +71,10 @@ pub fn find_data(picture: Picture, bar: Bar, matches: [Match], options: Options)
     }
   }
 
-  // Where the bar fades to its frame's color, the two would pass for one surface.
-  for index in frame.find_pixels(picture, bar.rect, options.widest_stroke) {
+  // Where the bar fades to its frame's color, the two would pass for one surface. So would a faint
+  // edge and the page.
+  framing = frame.find_pixels(picture, bar.rect, options.widest_stroke)
+  for index in framing + edges.find_fringes(picture, page.is_blank, is_data, options) {
     invariant flags_plain_data(picture, bar, matches, options, is_data)
 
     is_data[index] = false
