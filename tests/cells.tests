@@ -1,0 +1,41 @@
+// Tables whose cells each have their number written in them, with little room to spare.
+
+import ../heatmap { Rect }
+import ../src/charts { Canvas, ColorMap, rect }
+import ../src/color { Color, white }
+import ./figure { draw, draw_letter, expect_data_except, plot, read, scatter }
+
+// Keeps clear of the white in the middle of the diverging scale, and of black and white at the
+// ends.
+fn share_of(x: Int, y: Int, width: Int, height: Int) -> F64 {
+  share = scatter(x / width, y / height)
+  if share < 0.5 { 0.15 + 0.3 * share } else { 0.55 + 0.3 * share }
+}
+
+// Fills each whole cell with digits, apart from `padding` all around. Returns their strokes.
+fn write_numbers(
+  edit canvas: Canvas,
+  width: Size,
+  height: Size,
+  padding: Size,
+  ink: Color,
+  opacity: F64,
+) -> List<Rect> {
+  var strokes = List<Rect>()
+  for top in plot.y..=plot.y + plot.height - height by height {
+    for left in plot.x..=plot.x + plot.width - width by width {
+      for x in left + padding..=left + width - padding - 5 by 6 {
+        digit = rect(x, top + padding, 5, height - 2 * padding)
+        strokes.append(draw_letter(edit canvas, digit, 1, ink, opacity))
+      }
+    }
+  }
+
+  strokes
+}
+
+test "white numbers that nearly fill their cells aren't data" {
+  var canvas = draw(:blue_white_red, (x, y) => share_of(x, y, 26, 16))
+  strokes = write_numbers(edit canvas, 26, 16, 3, white, 1.0)
+  expect_data_except(read(canvas), strokes, (x, y) => share_of(x, y, 26, 16))
+}
