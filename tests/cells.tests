@@ -1,8 +1,9 @@
 // Tables whose cells each have their number written in them, with little room to spare.
 
+import random
 import ../heatmap { Rect }
 import ../src/charts { Canvas, ColorMap, rect }
-import ../src/color { Color, white }
+import ../src/color { Color, black, white }
 import ./figure { draw, draw_letter, expect_data_except, plot, read, scatter }
 
 // Keeps clear of the white in the middle of the diverging scale, and of black and white at the
@@ -38,4 +39,24 @@ test "white numbers that nearly fill their cells aren't data" {
   var canvas = draw(:blue_white_red, (x, y) => share_of(x, y, 26, 16))
   strokes = write_numbers(edit canvas, 26, 16, 3, white, 1.0)
   expect_data_except(read(canvas), strokes, (x, y) => share_of(x, y, 26, 16))
+}
+
+test "no writing in a cell is data, and the rest of the cell is" (seed: u32, is_white: Bool) {
+  var rng = random.new(seed)
+  map = [ColorMap.jet, :hot, :blue_white_red, :grays][rng.below(4)]
+  (width, height) = ([16, 20, 40][rng.below(3)], [12, 18, 24][rng.below(3)])
+  padding = max(rng.between(2, 4), (height - 14) / 2)
+  var canvas = draw(map, (x, y) => share_of(x, y, width, height))
+  ink = if is_white { white } else { black }
+  strokes = write_numbers(edit canvas, width, height, padding, ink, 0.5 + 0.5 * rng.float())
+  expect_data_except(read(canvas), strokes, (x, y) => share_of(x, y, width, height))
+}
+
+// Every third row of cells is paler, as in a table of genes.
+fn thin_rows(x: Int, y: Int) -> F64 {
+  if y / 2 % 3 == 0 { 0.4 } else { 0.1 + F64(x / 20) / 20.0 }
+}
+
+test "a thin row of cells between two others of one color isn't writing" {
+  expect_data_except(read(draw(each(ColorMap.blue_white_red, :hot), thin_rows)), [], thin_rows)
 }
