@@ -1,6 +1,7 @@
 // Decides which pixels are data. Having one of the bar's colors isn't enough.
 
 import ./bar { Bar }
+import ./cells
 import ./color { Color }
 import ./edges
 import ./frame
@@ -35,8 +36,9 @@ pub fn find_data(picture: Picture, bar: Bar, matches: [Match], options: Options)
   }
 
   page = Page(picture, bar, matches, options)
-  smooth = Surfaces(picture, bar, matches, page.is_blank, :smooth, options)
-  grainy = Surfaces(picture, bar, matches, page.is_blank, :grainy, options)
+  is_cell = cells.find_backgrounds(picture, options)
+  smooth = Surfaces(picture, bar, matches, page.is_blank, is_cell, :smooth, options)
+  grainy = Surfaces(picture, bar, matches, page.is_blank, is_cell, :grainy, options)
   is_line = lines.find_lines(picture, grainy.is_surface, options)
 
   var is_data = List<Bool>()

@@ -1,8 +1,8 @@
 // Finds text and lines that are drawn over the chart in colors that the bar has too.
 //
-// A surface is an even area that's broader than any stroke. Being thin isn't enough to make a
-// pixel a stroke, as noisy data is thin everywhere. It also has to interrupt a surface, and look
-// like ink.
+// A surface is an even area that's broader than any stroke, or the background of a cell with
+// writing in it. Being thin isn't enough to make a pixel a stroke, as noisy data is thin
+// everywhere. It also has to interrupt a surface, and look like ink.
 
 part proofs/strokes
 
@@ -44,6 +44,7 @@ pub fn Surfaces.new(
   bar: Bar,
   matches: [Match],
   is_blank: [Bool],
+  is_cell: [Bool],
   texture: Texture,
   options: Options,
 ) -> Surfaces {
@@ -75,7 +76,8 @@ pub fn Surfaces.new(
 
   // A smooth pixel vouches for its neighbors too, which adds one on each side of a square.
   cores = mask.in_squares(is_smooth, picture.width, u8(options.widest_stroke - 1))
-  is_surface = mask.grown(cores, picture.width)
+  is_broad = mask.grown(cores, picture.width)
+  is_surface = List.filled_by(is_broad.size, at => is_broad[at] or is_cell[at])
   contrast = 2 * unevenness + options.noise()
   Surfaces { picture, matches, is_blank, is_surface, contrast, options }
 }
