@@ -53,3 +53,8 @@ test "each tick is met exactly, however its value rounds" {
   scale = scale_of([(100.0, high), (150.0, middle), (200.0, low)], spacing)
   expect scale.values[0] == low and scale.values[800] == middle and scale.values[1600] == high
 }
+
+test "a logarithmic scale may span more than one number can hold" {
+  scale = scale_of([(100.0, 1e200), (200.0, 1e-200)], :logarithmic)
+  expect scale.is_near(50, 1.0)
+}
