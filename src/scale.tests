@@ -58,3 +58,14 @@ test "a logarithmic scale may span more than one number can hold" {
   scale = scale_of([(100.0, 1e200), (200.0, 1e-200)], :logarithmic)
   expect scale.is_near(50, 1.0)
 }
+
+type Exponent = Int where -300 <= it <= 300
+
+test "the exponent runs evenly between any two logarithmic ticks" (a: Exponent, b: Exponent) {
+  if a == b { return }
+  scale = scale_of([(100.0, F64(10).powi(a)), (200.0, F64(10).powi(b))], :logarithmic)
+  for pixel in 0..=100 {
+    expected = F64(min(a, b)) + F64((a - b).abs() * pixel) / 100.0
+    expect scale.values[pixel * places_per_pixel].log10().is_near(expected, 1e-9)
+  }
+}
