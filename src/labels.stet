@@ -59,7 +59,7 @@ spec fn Labels.on_line(self, a: Tick, b: Tick, at: F64) -> F64 {
   share = (at - a.position) / (b.position - a.position)
   match @spacing {
     :linear => a.value + (b.value - a.value) * share
-    :logarithmic => a.value * (b.value / a.value).pow(share)
+    :logarithmic => (a.value.ln() + (b.value.ln() - a.value.ln()) * share).exp()
   }
 }
 

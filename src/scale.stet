@@ -149,7 +149,7 @@ fn value_at(ticks: [Tick], spacing: Spacing, is_reversed: Bool, position: F64) -
   share = (position - a.position) / (b.position - a.position)
   var value = match spacing {
     :linear => a.value + (b.value - a.value) * share
-    :logarithmic => a.value * (b.value / a.value).pow(share)
+    :logarithmic => (a.value.ln() + (b.value.ln() - a.value.ln()) * share).exp()
   }
 
   if not value.is_finite() { fail Problem.values_overflow }
