@@ -4,6 +4,15 @@
 - **Is it enough that rule 8 holds for marks that can be told from the bar?** A tick mark that's
   within 12 of the step beside it, or that looks like the next step, is read as part of the bar and
   repainted. README.md gives that limit. Leaving such marks alone would cost real levels.
+- **Is it enough that rule 1 holds for a JPEG's bands only while they can be made out?** Faint or
+  narrow ones pass for a gradient, and then get single values. If the caller could say that the bar
+  is stepped, they'd get ranges.
+- **Should the caller be able to say that a plot has no text or lines?** Today a few small or thin
+  cells look like ink and get no value, such as a white speck on a hot scale, or thin rows on a gray
+  one. Keeping them without being told would repaint real text and grid lines.
+- **Should a rectangle that takes in a bar's pointed end be refused, or trimmed?** Today the page
+  beside the point is read as part of the bar, and its color gets a value. README.md says to leave
+  the point out.
 
 ## Rules that must always hold
 1. A color that's at widely separated places on the bar is marked ambiguous, and I'm never given a

@@ -53,8 +53,9 @@ fn show(pixels: &mut [u8], width: usize, height: usize) -> Result<(), Box<dyn st
 }
 ```
 
-The rectangle may take in the bar's frame and some of the page, but not its labels. The bar should
-fill most of its width. In a JPEG, keep it within `widest_stroke` of the bar's ends too.
+The rectangle may take in the bar's frame and some of the page, but not its labels or its pointed
+ends. The bar should fill most of its width. In a JPEG, keep it within `widest_stroke` of the bar's
+ends too. Otherwise the page's color may be given a value.
 
 | Option | Default | Meaning |
 |-|-|-|
@@ -128,7 +129,9 @@ These are only tested:
   that has it, and has nothing within 3 of it at a widely separated place. A thin stripe of the
   same color elsewhere on the bar still makes it ambiguous, and so does being at an end of a cyclic
   bar.
-- That a bar's thin steps are read, and that its frame and tick marks aren't.
+- That a bar's thin steps and steep stretches are read, and that its frame, its margin and its tick
+  marks aren't.
+- That a cyclic bar's ends are ambiguous when one of them is hidden.
 - Finding a stepped bar's bands, how wide a range is, and which ambiguous colors get the checker.
 - The checker's pattern, and the Rust caller.
 
@@ -148,12 +151,15 @@ bands of 13 pixels, or faint ones of 22.
 
 ## What it can't tell apart
 
-A pixel whose color isn't on the bar is always left alone. Text and lines in the bar's own colors
-are judged by their shape, and some pictures look the same either way:
+A pixel whose color is further than `tolerance` from the bar is always left alone. Text and lines in
+the bar's own colors are judged by their shape, and some pictures look the same either way:
 
 - These are read as data: text over pure noise or over cells of a few pixels, faint ink over grainy
   data, hard-edged text in one of the bar's hues over the plot, and a tinted page that's within 6 of
-  one of them, or half the tolerance if that's more.
+  one of them, or half the tolerance if that's more. So is some of the blur between cells in a
+  scaled picture, and a frame where it touches data of its own color.
 - These are left as ink: a speck or sliver in a smooth area that's only a grayer, paler or darker
   form of its surroundings, data in a gray page's color that no frame separates from the page, and a
   gray plot that's as narrow as a large letter, if it isn't a box or is mostly in the page's color.
+- So are gray cells that are as thin as a stroke and eight times as long, since they look like grid
+  lines. On a gray scale, that can be most of a table with many thin rows.
