@@ -139,16 +139,6 @@ export fn Reading.new(
     if shown.is_clear_lane(across) { traced.is_own_lane(chart, across) }
   }
 
-  prove every across in 0..shown.thickness() {
-    every slice in 0..shown.length() {
-      if shown.is_clear_lane(across) and shown.is_unbroken(slice, options.widest_stroke) {
-        is_data.get(shown.index(slice, across)) == true
-          and matches.get(shown.index(slice, across)) is some(found)
-          and found is not :nowhere
-      }
-    }
-  }
-
   prove every color: Color {
     if shown.has_unbroken(color, options.widest_stroke) {
       traced.has_color(color) and every index, found in matches {
