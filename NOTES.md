@@ -1,22 +1,9 @@
 # Notes
 
-## Open questions
-- **Is it enough that rule 8 holds for marks that can be told from the bar?** A tick mark that's
-  within 12 of the step beside it, or that looks like the next step, is read as part of the bar and
-  repainted. README.md gives that limit. Leaving such marks alone would cost real levels.
-- **Is it enough that rule 1 holds for a JPEG's bands only while they can be made out?** Faint or
-  narrow ones pass for a gradient, and then get single values. If the caller could say that the bar
-  is stepped, they'd get ranges.
-- **Should the caller be able to say that a plot has no text or lines?** Today a few small or thin
-  cells look like ink and get no value, such as a white speck on a hot scale, or thin rows on a gray
-  one. Keeping them without being told would repaint real text and grid lines.
-- **Should a rectangle that takes in a bar's pointed end be refused, or trimmed?** Today the page
-  beside the point is read as part of the bar, and its color gets a value. README.md says to leave
-  the point out.
-
 ## Rules that must always hold
 1. A color that's at widely separated places on the bar is marked ambiguous, and I'm never given a
-   single value for it.
+   single value for it. A JPEG's bands get their ranges while they can be made out, within the limit
+   that README.md gives.
 2. Text, and every other pixel that's judged not to be data, stays byte for byte as it was.
 3. A higher value is never painted darker than a lower one.
 4. The value that I'm given for a pixel is the one that the bar shows for its color.
@@ -25,7 +12,11 @@
 7. On a clean bar of even steps, I get every level, however many there are and however long the bar
    is, within the limit that README.md gives.
 8. The bar's frame and its black, white or gray tick marks never give a color a value, and stay byte
-   for byte as they were.
+   for byte as they were, within the limit that README.md gives.
+9. Saving a contour plot as a JPEG never turns a wide band into single values or checker, within the
+   limit that README.md gives.
+10. The page and the pointed ends that my rectangle takes in never give a color a value or a range,
+    within the limit that README.md gives.
 
 ## Other rules
 - Places are widely separated if they're more than 5% of the bar's length apart, unless the caller
@@ -51,6 +42,8 @@
   white doesn't count.
 - A band that's no wider than the separation gets the value of its middle.
 - The blur and ringing at the edge of a band, as in a JPEG, count as that band.
+- Small or thin cells that look like ink get no value. There's no option to say that a plot has no
+  ink, or that a bar is stepped.
 - A pixel that isn't fully opaque is never data.
 - The bar's own pixels have cells and values, so leave its rectangle out of any statistics.
 - The whole picture is read with the one bar. To read one panel of several, crop it first.
