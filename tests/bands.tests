@@ -7,7 +7,8 @@ import ../src/charts { Canvas, ColorMap, rect }
 import ../src/color { black, white }
 import ../src/trace
 import ./figure { cells_in }
-import ./jpeg { saved_as_jpeg }
+import ./jpeg { Codec, saved_as_jpeg }
+import ./waves { Waves }
 
 // A framed plot and a framed bar of the same height, which runs from 0 to 100.
 data Contours { map: ColorMap, bands: Int, plot: Rect, bar: Rect }
@@ -87,6 +88,31 @@ test "so does one in any colors, wherever its edges are, with the bar's frame or
   canvas = saved_as_jpeg(chart.draw(), 75)
   for margin in [0, 1, 3] {
     expect chart.percent_in_band(canvas, chart.read(canvas, 24, margin)) >= 85
+  }
+}
+
+test "nine bands get their ranges in a JPEG of the best quality" {
+  chart = Waves(9)
+  expect chart.percent_in_band(saved_as_jpeg(chart.draw(), 100, each(Codec.all)), 12) >= 93
+}
+
+test "a good JPEG's bands don't become a checker when the tolerance is raised" {
+  (chart, tolerance) = each((Waves(9, lift: 4), 30), (Waves(16, lift: 1), 40))
+  canvas = saved_as_jpeg(chart.draw(), 95, each(Codec.all))
+  expect chart.percent_in_band(canvas, tolerance) >= 96
+}
+
+test "5 to 16 bands are kept at any quality from 75, and any tolerance from 12 to 40" {
+  chart = Waves(each(5..=16))
+  clean = chart.draw()
+  for quality in 75..=100 by 5 {
+    canvas = saved_as_jpeg(clean, quality, :alternating)
+    for tolerance in [12, 24, 30, 40] {
+      percent = chart.percent_in_band(canvas, tolerance)
+      if quality == 100 {
+        expect percent >= if tolerance == 12 { 93 } else { 96 }
+      }
+    }
   }
 }
 

@@ -18,18 +18,26 @@ const chroma_steps: List<Int> = [
   24, 26, 56, 99, 99, 99, 99, 99, 47, 66, 99, 99, 99, 99, 99, 99,
 ] + List.filled(32, 99)
 
+// How chroma is halved and doubled again, which the standard leaves open. It may be interpolated
+// and rounded to the nearest level. libjpeg rounds ties up and down in alternate columns, and a
+// quick decoder just repeats each level.
+pub type Codec = rounding | alternating | repeating
+
 // The picture's sides have to be multiples of 16.
-pub fn saved_as_jpeg(canvas: Canvas, quality: Int) -> Canvas {
+pub fn saved_as_jpeg(canvas: Canvas, quality: Int, codec: Codec = :rounding) -> Canvas {
   require canvas.width % 16 == 0, canvas.height % 16 == 0, 50 <= quality <= 100
 
   luma = plane(canvas, [0.299, 0.587, 0.114], -128.0).quantized(luma_steps, quality)
-  blue = plane(canvas, [-0.168736, -0.331264, 0.5], 0.0).halved().quantized(chroma_steps, quality)
-  red = plane(canvas, [0.5, -0.418688, -0.081312], 0.0).halved().quantized(chroma_steps, quality)
+  blue =
+    plane(canvas, [-0.168736, -0.331264, 0.5], 0.0).halved(codec).quantized(chroma_steps, quality)
+  red = plane(canvas, [0.5, -0.418688, -0.081312], 0.0)
+    .halved(codec)
+    .quantized(chroma_steps, quality)
 
   var loaded = copy canvas
   for at, level in luma.levels {
     (x, y) = (at % canvas.width, at / canvas.width)
-    (b, r) = (blue.doubled_at(x, y), red.doubled_at(x, y))
+    (b, r) = (blue.doubled_at(x, y, codec), red.doubled_at(x, y, codec))
     for channel, shift in [1.402 * r, -0.344136 * b - 0.714136 * r, 1.772 * b] {
       loaded.bytes[4 * at + channel] = u8((level + 128.0 + shift).round().to_int_clamped(0, 255))
     }
@@ -55,22 +63,28 @@ fn Plane.at(self, x: Int, y: Int) -> F64 {
   @levels[y.clamp(0, @height - 1) * @width + x.clamp(0, @width - 1)]
 }
 
-fn Plane.halved(self) -> Plane {
+fn Plane.halved(self, codec: Codec) -> Plane {
   (width, height) = (@width / 2, @height / 2)
   levels = List.filled_by(width * height, at => {
     (x, y) = (2 * (at % width), 2 * (at / width))
-    (@at(x, y) + @at(x + 1, y) + @at(x, y + 1) + @at(x + 1, y + 1)) / 4.0
+    total = @at(x, y) + @at(x + 1, y) + @at(x, y + 1) + @at(x + 1, y + 1)
+    if codec is :rounding { total / 4.0 } else { ((total + F64(1 + at % 2)) / 4.0).floor() }
   })
 
   Plane { levels, width, height }
 }
 
-// Returns a level of the plane at twice its size, by interpolating.
-fn Plane.doubled_at(self, x: Int, y: Int) -> F64 {
+// Returns a level of the plane at twice its size.
+fn Plane.doubled_at(self, x: Int, y: Int, codec: Codec) -> F64 {
   (near_x, near_y) = (x / 2, y / 2)
   (far_x, far_y) = (near_x + 2 * (x % 2) - 1, near_y + 2 * (y % 2) - 1)
   sides = @at(far_x, near_y) + @at(near_x, far_y)
-  ((9.0 * @at(near_x, near_y) + 3.0 * sides + @at(far_x, far_y)) / 16.0).round()
+  total = 9.0 * @at(near_x, near_y) + 3.0 * sides + @at(far_x, far_y)
+  match codec {
+    :rounding => (total / 16.0).round()
+    :alternating => ((total + F64(8 - x % 2)) / 16.0).floor()
+    :repeating => @at(near_x, near_y)
+  }
 }
 
 fn Plane.quantized(self, steps: [Int], quality: Int) -> Plane {
@@ -116,7 +130,7 @@ test "it gives nearly what libjpeg does" {
   var canvas = Canvas(16, 16, black)
   canvas.fill(rect(3, 0, 13, 11), rgb(179, 255, 77))
   canvas.fill(rect(3, 11, 13, 5), rgb(0, 26, 255))
-  loaded = saved_as_jpeg(canvas, 75)
+  loaded = saved_as_jpeg(canvas, 75, each(Codec.rounding, :alternating))
 
   // Every other pixel down the diagonal, as libjpeg loads it.
   diagonal = [

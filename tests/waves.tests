@@ -1,0 +1,73 @@
+// A full-size rainbow chart of rolling waves, with a frame around its plot and its bar.
+
+import ../heatmap { Options, Reading, Rect, Tick }
+import ../src/charts { Canvas, rect }
+import ../src/color { Color, black, white }
+import ./figure { cells_in }
+import ./stepped { Ramp, grown }
+
+// The scale is smooth if it has no steps.
+pub data Waves { steps: Int?, plot: Rect, bar: Rect }
+
+// Moving it up by `lift` puts its edges elsewhere in a JPEG's blocks.
+pub fn Waves.new(steps: Int?, lift: Int = 0) -> Waves {
+  Waves { steps, plot: rect(50, 40 - lift, 480, 360), bar: rect(560, 40 - lift, 20, 360) }
+}
+
+// Takes a pixel's x and y within the plot.
+fn share_at(x: Int, y: Int) -> F64 {
+  0.5 + 0.3 * (F64(x) / 55.0).sin() * (F64(y) / 45.0).cos() + 0.19 * (F64(x + y) / 90.0).sin()
+}
+
+fn Waves.color(self, share: F64) -> Color {
+  steps = @steps else return Ramp.rainbow.color(share)
+  Ramp.rainbow.color(((F64(steps) * share).floor() + 0.5) / F64(steps))
+}
+
+// Counts from the top.
+pub fn Waves.row_color(self, row: Int) -> Color { @color((359.5 - F64(row)) / 360.0) }
+
+pub fn Waves.draw(self) -> Canvas {
+  var canvas = Canvas(640, 448, white)
+  for area in [@plot, @bar] { canvas.fill(grown(area, 1), black) }
+  for y in 0..360 {
+    canvas.fill(rect(@bar.x, @bar.y + y, 20, 1), @row_color(y))
+    for x in 0..480 {
+      canvas.fill(rect(@plot.x + x, @plot.y + y, 1, 1), @color(share_at(x, y)))
+    }
+  }
+
+  canvas
+}
+
+pub fn Waves.read(self, canvas: Canvas, tolerance: Int) -> Reading {
+  ticks = [
+    Tick { position: F64(@bar.y) - 0.5, value: 100.0 },
+    Tick { position: F64(@bar.y) + 359.5, value: 0.0 },
+  ]
+
+  Reading(canvas.bytes, canvas.width, canvas.height, @bar, ticks, Options { tolerance })
+}
+
+// Expects no pixel of the plot to get a single value or the checker, and returns the percentage
+// that get their own band's range, to within 1 at each end.
+pub fn Waves.percent_in_band(self, canvas: Canvas, tolerance: Int) -> Int {
+  steps = F64(@steps else panic("only a stepped scale has bands"))
+  reading = @read(canvas, tolerance)
+  var after = copy canvas, in_band = 0
+  reading.repaint(edit after.bytes)
+  for index, cell in cells_in(reading, @plot) {
+    (x, y) = (index % 480, index / 480)
+    expect cell is not :value(_)
+    :ambiguous(range) = cell else continue
+    painted = after.pixel(@plot.x + x, @plot.y + y)
+    expect painted != [0, 0, 0, 255] and painted != [255, 255, 255, 255]
+
+    low = (steps * share_at(x, y)).floor() * 100.0 / steps
+    if max((range.low - low).abs(), (range.high - low - 100.0 / steps).abs()) <= 1.0 {
+      in_band += 1
+    }
+  }
+
+  100 * in_band / (480 * 360)
+}
