@@ -40,6 +40,20 @@ test "a slice has the bar's color or the ink's, however far across a mark goes" 
   }
 }
 
+test "a slice has the color of most of its pixels, however they were rounded" (
+  color: Color,
+  side: Color,
+  is_rounded: [Bool; 6],
+) {
+  var canvas = Canvas(16, 68, side)
+  rounded = Color { ..color, blue: color.blue ^ 1 }
+  for i, flag in is_rounded {
+    canvas.fill(rect(5 + i, 4, 1, 60), if flag { rounded } else { color })
+  }
+
+  expect slice_colors(canvas.picture(), bar)[0] is some(found) and found.is_near(color, 12)
+}
+
 test "a tinted page in a loose rectangle isn't taken for a narrow gray bar" {
   var canvas = Canvas(16, 68, rgb(250, 240, 200))
   canvas.fill(rect(4, 3, 8, 62), black)

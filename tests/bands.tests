@@ -1,6 +1,7 @@
 // Filled contour plots, whose stepped bars have been spoiled on the way to the viewer.
 
 import math { pi }
+import random
 import ../heatmap { Options, Reading, Rect, Tick }
 import ../src/bands
 import ../src/charts { Canvas, ColorMap, rect }
@@ -114,6 +115,17 @@ test "5 to 16 bands are kept at any quality from 75, and any tolerance from 12 t
       }
     }
   }
+}
+
+test "no wide band gets a value or the checker, however a JPEG of quality 75 or more was made" (
+  seed: u32,
+) {
+  var rng = random.new(seed)
+  chart = Contours(:jet, rng.between(3, 16), 64, 360, rng.between(0, 15))
+  quality = rng.between(if rng.chance(0.5) { 75 } else { 95 }, 100)
+  canvas = saved_as_jpeg(chart.draw(), quality, each(Codec.all))
+  reading = chart.read(canvas, rng.between(12, 40), rng.between(0, 1))
+  expect chart.percent_in_band(canvas, reading) >= 50
 }
 
 // Mixes each row with the ones above and below it, as scaling a picture does.
