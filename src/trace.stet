@@ -22,6 +22,9 @@ const point_spacing = 2
 const jump_factor = 4
 const jump_noise = 12
 
+// A JPEG's rounding moves a color by up to this much from one pixel to the next.
+const rounding_noise = 6
+
 // A bar is still clean with a flaw at each end, where its frame may leave a faint fringe.
 const most_flaws = 2
 
@@ -137,7 +140,11 @@ fn slice_color(picture: Picture, bar: Rect, slice: Int) -> Color? {
   // With no majority, the median may mix a mark's channels with the bar's. A clean slice has at
   // most four colors, counting the frame's and the margin's, and its longest stretch settles it.
   if Set.of(colors).size > 4 { return middle }
-  stretches = colors.chunks_by(color => color)
+
+  // A good JPEG has as few, but its rounding may break the bar's color into single pixels.
+  alike = colors.filter(color => color.is_near(middle, rounding_noise))
+  candidates = if 2 * alike.size > colors.size { alike } else { colors }
+  stretches = candidates.chunks_by(color => color)
   (try stretches.max_by(same => (same.size, not same[0].is_gray())))[0]
 }
 
