@@ -62,6 +62,32 @@ test "a clear edge isn't the ringing of a far stronger one nearby" {
   expect is_band(found, 0, 32) and is_band(found, 33, 45) and is_band(found, 46, 70)
 }
 
+test "a band is one band if a JPEG has only rounded some of its blocks the other way" {
+  found = spans_of(noisy(120, 30) + List.filled(8, 70) + List.filled(22, 69) + noisy(20, 30))
+  expect is_band(found, 30, 59)
+}
+
+test "the thin halo around a sharp edge goes to the bands beside it" {
+  halo = each([rgb(0, 123, 228), rgb(29, 178, 255)], [rgb(1, 104, 255), rgb(1, 104, 255)])
+  beyond = List.filled(30, rgb(1, 197, 255)) + List.filled(30, rgb(35, 255, 220))
+  found = spans((List.filled(30, rgb(0, 104, 255)) + halo[..] + beyond).map(color => some(color)))
+  expect found[30] == found[0] and found[30].is_wider(0) and found[31].is_wider(0)
+}
+
+test "the slices that the frame has darkened go to the last band" {
+  found = spans_of([60, 110] + noisy(180, 30) + noisy(250, 30))
+  expect is_band(found, 0, 31)
+}
+
+test "a band that's far from its neighbors may ripple further than a faint one" {
+  rippled = each(
+    List.filled(10, 120) + noisy(135, 22),
+    List.filled_by(32, at => [128, 128, 112, 112, 144, 144][at % 6]),
+  )
+  found = spans_of(noisy(10, 30) + rippled + noisy(250, 30))
+  expect is_band(found, 30, 61)
+}
+
 test "any slices at all are each inside their own span" (slices: List<Color?>) {
   for at, span in spans(slices) { expect span.low <= 16 * at <= span.high }
 }
