@@ -24,6 +24,9 @@ const band_noise = 12
 const ringing = 32
 const least_blur = 64
 
+// A JPEG's blocks may round one color to two that are this far apart.
+const rounding = 3
+
 // Returns the places that each slice stands for: those of its band, or else just its own.
 pub fn spans(slices: [Color?]) -> List<Span> {
   claim are_around_slices(result, slices.size)
@@ -121,9 +124,12 @@ fn steepness(colors: [Color], at: Int) -> Int {
   total
 }
 
-// Whether there's no noise to allow for. Such colors are told apart however close they are.
+// Whether there's no noise to allow for. Such colors are told apart, unless they're so close that
+// rounding could have split one.
 fn is_crisp(colors: [Color]) -> Bool {
-  colors.chunks_by(color => color).all(run => run.size >= blur_length)
+  runs = colors.chunks_by(color => color)
+  runs.all(run => run.size >= blur_length)
+    and every i in 1..runs.size { not runs[i][0].is_near(runs[i - 1][0], rounding) }
 }
 
 // Whether most of a piece has one color, given the steps from that to its neighbors' colors. A

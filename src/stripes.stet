@@ -212,19 +212,28 @@ pub fn count_flaws(slices: [Color?]) -> Int {
   is_sloped = inside_slopes(stripes, longest_blur)
   var flaws = 0, seen = Set<Color>()
   for i, stripe in stripes {
-    changes =
-      [i - 1, i + 1].filter_map(other => stripes.get(other)).map(other => stripe.change(other))
-
-    // A step is a whole change away from each neighbor, and blur averages half of one or less.
-    is_blur = stripe.width() < min(clear_width, stride.width - 1)
-      and 5 * changes.sum() < 3 * changes.size * stride.change
-
+    neighbors = [i - 1, i + 1].filter_map(other => stripes.get(other))
+    changes = neighbors.map(other => stripe.change(other))
     is_on_slope = [i - 1, i, i + 1].any(other => is_sloped.get(other) == true)
     is_erratic = not seen.add(stripe.color)
       or (not is_on_slope and changes.any(change => change > fastest * stride.change + rounding))
 
-    if is_blur or (may_be_noise and is_erratic) { flaws += 1 }
+    if stride.is_blur(stripe, neighbors) or (may_be_noise and is_erratic) { flaws += 1 }
   }
 
   flaws
 }
+
+fn Stride.is_blur(self, stripe: Stripe, neighbors: [Stripe]) -> Bool {
+  if not @is_sliver(stripe) { return false }
+
+  // A step is a whole change away from each neighbor, and blur averages half of one or less.
+  changes = neighbors.map(other => stripe.change(other))
+  if 5 * changes.sum() < 3 * changes.size * @change { return true }
+
+  // A good JPEG keeps the edge sharp. It only rounds a sliver off one band, or tints one of each.
+  is_paired = neighbors.any(other => @is_sliver(other))
+  changes.any(change => 2 * change < @change and (change < rounding or is_paired))
+}
+
+fn Stride.is_sliver(self, stripe: Stripe) -> Bool { stripe.width() < min(clear_width, @width - 1) }
