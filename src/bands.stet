@@ -152,6 +152,10 @@ fn members(colors: [Color], color: Color, steps: [Int]) -> List<Int> {
   all.filter(at => {
     if first <= at <= last { return colors[at].is_near(color, ringing) }
     tail = if at < first { first } else { colors.size - 1 - last }
-    tail <= tail_length and colors[at].is_near(color, blur)
+
+    // The frame is further from a band than the next band is, so its blur goes further too.
+    is_outermost = min(at, colors.size - 1 - at) < blur_length
+    is_inked = is_outermost and colors[at].is_inked(color, ringing)
+    tail <= tail_length and (colors[at].is_near(color, blur) or is_inked)
   })
 }
