@@ -17,9 +17,13 @@ const ring_length = 12
 const least_edge = 24
 const clear_edge = 96
 
-// How far from a band's color its median may be on the other side of a ripple, most of its slices
-// are, its ringing goes, and its blur may always go.
-const ripple = 8
+// How far from a band's color its median may be on the other side of a ripple, if the bands are
+// faint and if they're far apart.
+const least_ripple = 8
+const most_ripple = 24
+
+// How far from a faint band's color most of its slices are, how far any band's ringing goes, and
+// how far its blur may always go.
 const band_noise = 12
 const ringing = 32
 const least_blur = 64
@@ -76,7 +80,18 @@ fn find_bands(slices: [Color?]) -> List<List<Int>> {
   bands
 }
 
+// Sharper edges ring more, so it takes a first cut to learn how large a ripple may be.
 fn cut_at_edges(colors: [Color]) -> List<Piece> {
+  pieces = cut_across_ripples(colors, least_ripple)
+  if pieces.size < 2 { return pieces }
+  steps = List.filled_by(pieces.size - 1, i => pieces[i].color.distance(pieces[i + 1].color))
+  cut_across_ripples(colors, ripple_beside(steps.sorted()[steps.size / 2], least_ripple))
+}
+
+// Returns how far a band may ripple, if it's a step of this size from its neighbors.
+fn ripple_beside(step: Int, least: Int) -> Int { (step / 4).clamp(least, most_ripple) }
+
+fn cut_across_ripples(colors: [Color], ripple: Int) -> List<Piece> {
   var pieces = List<Piece>(), start = 0
   for end in 1..=colors.size {
     if end < colors.size and not is_edge(colors, end) { continue }
@@ -140,13 +155,18 @@ fn is_flat(colors: [Color], color: Color, steps: [Int]) -> Bool {
   drift = first_half.distance(second_half)
   drift <= band_noise
     and steps.all(step => 4 * drift <= step)
-    and 2 * colors.count(slice => slice.is_near(color, band_noise)) > colors.size
+    and 2 * colors.count(slice => slice.is_near(color, noise_between(steps))) > colors.size
+}
+
+// Returns how far from its color most of a band is. A piece beside just one edge may be a gradient.
+fn noise_between(steps: [Int]) -> Int {
+  if steps is [before, after] { ripple_beside(min(before, after), band_noise) } else { band_noise }
 }
 
 // Returns the slices of a flat piece that show its band, and not a stripe or a gradient beside it.
 fn members(colors: [Color], color: Color, steps: [Int]) -> List<Int> {
   all = List.filled_by(colors.size, at => at)
-  core = all.filter(at => colors[at].is_near(color, band_noise))
+  core = all.filter(at => colors[at].is_near(color, noise_between(steps)))
   (first, last) = (core[0], core[core.size - 1])
   blur = max(least_blur, 2 * (steps.max() else 0) / 3)
   all.filter(at => {

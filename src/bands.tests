@@ -81,11 +81,11 @@ test "the slices that the frame has darkened go to the last band" {
 
 test "a band that's far from its neighbors may ripple further than a faint one" {
   rippled = each(
-    List.filled(10, 120) + noisy(135, 22),
-    List.filled_by(32, at => [128, 128, 112, 112, 144, 144][at % 6]),
+    List.filled(14, 120) + noisy(135, 46),
+    List.filled_by(60, at => [128, 128, 112, 112, 144, 144][at % 6]),
   )
   found = spans_of(noisy(10, 30) + rippled + noisy(250, 30))
-  expect is_band(found, 30, 61)
+  expect is_band(found, 30, 89)
 }
 
 test "any slices at all are each inside their own span" (slices: List<Color?>) {
