@@ -10,6 +10,9 @@ const rounding = 4
 // A stripe that's narrower than this is as thin as a blurred edge or an ordinary tick mark.
 const clear_width = 3
 
+// Steps that are narrower than this may be cut into slivers by tick marks alone.
+const band_width = 8
+
 // A color map may run this many times as fast in some places as it usually does.
 const fastest = 3
 
@@ -232,6 +235,7 @@ fn Stride.is_blur(self, stripe: Stripe, neighbors: [Stripe]) -> Bool {
   if 5 * changes.sum() < 3 * changes.size * @change { return true }
 
   // A good JPEG keeps the edge sharp. It only rounds a sliver off one band, or tints one of each.
+  if @width < band_width { return false }
   is_paired = neighbors.any(other => @is_sliver(other))
   changes.any(change => 2 * change < @change and (change < rounding or is_paired))
 }

@@ -141,3 +141,10 @@ test "a gray mark that goes halfway across the bar doesn't give a value to a new
   chart.canvas.fill(square, rgb(128, 128, 255))
   expect chart.read(each(Lie.all)).leaves_alone(square)
 }
+
+test "a white mark that passes for a gray bar's end doesn't let the other marks through" {
+  var chart = bar_alone(even_colors(:grays, 33), even_rows(33, 129))
+  for row in 31..129 by 32 { chart.canvas.fill(chart.row(row), white) }
+  outcome = chart.read(:upright)
+  for row in 31..100 by 32 { expect outcome.leaves_alone(chart.row(row)) }
+}
