@@ -4,7 +4,7 @@ import ../heatmap { Options, Reading, Rect, Tick }
 import ../src/charts { Canvas, rect }
 import ../src/color { Color, black, white }
 import ./figure { cells_in }
-import ./stepped { Ramp, grown }
+import ./stepped { Chart, Lie, Outcome, Ramp, grown }
 
 // The scale is smooth if it has no steps.
 pub data Waves { steps: Int?, plot: Rect, bar: Rect }
@@ -38,6 +38,37 @@ pub fn Waves.draw(self) -> Canvas {
   }
 
   canvas
+}
+
+pub const white_square = rect(100, 100, 32, 32)
+pub const top_square = rect(200, 100, 32, 32)
+pub const bottom_square = rect(300, 100, 32, 32)
+
+// Adds a square of missing data to the plot, and one in the color of each end of the bar.
+pub fn Waves.draw_with_squares(self) -> Canvas {
+  var canvas = @draw()
+  canvas.fill(white_square, white)
+  canvas.fill(top_square, @row_color(0))
+  canvas.fill(bottom_square, @row_color(359))
+  canvas
+}
+
+pub fn Waves.read_in(self, canvas: Canvas, area: Rect, lie: Lie) -> Outcome {
+  Chart { canvas, bar: @bar, colors: [], rows: [] }.read_in(area, lie)
+}
+
+pub fn square_reads(outcome: Outcome, square: Rect, expected: F64, slack: F64) -> Bool {
+  outcome.cell(square.x + 16, square.y + 16) is :value(value) and (value - expected).abs() <= slack
+}
+
+// Whether repainting has changed no pixel that's white in the picture as it was drawn.
+pub fn keeps_white(outcome: Outcome, drawn: Canvas) -> Bool {
+  every y in 0..drawn.height {
+    every x in 0..drawn.width {
+      drawn.pixel(x, y) != [255, 255, 255, 255]
+        or outcome.after.pixel(x, y) == outcome.before.pixel(x, y)
+    }
+  }
 }
 
 pub fn Waves.read(self, canvas: Canvas, tolerance: Int) -> Reading {
