@@ -7,11 +7,11 @@ import ../src/color { Color, black, rgb, white }
 import ./stepped { Chart, Lie, Ramp, any_even_bar, even_colors, even_rows, grown }
 
 // This part of a framed plot has no data, so the page shows through.
-const hole = rect(6, 6, 10, 10)
+pub const hole = rect(6, 6, 10, 10)
 
-fn on_page(colors: [Color], rows: [Int], page: Color, frame: Color?) -> Chart {
+pub fn on_page(colors: [Color], rows: [Int], page: Color, frame: Color?) -> Chart {
   bar = rect(50, 20, 16, rows.size)
-  var chart = Chart { canvas: Canvas(90, rows.size + 40, page), bar, colors, rows }
+  var chart = Chart { canvas: Canvas(96, rows.size + 40, page), bar, colors, rows }
   chart.canvas.fill(grown(hole, 6), colors[0])
   chart.canvas.fill(hole, page)
   if frame is some(ink) { chart.canvas.fill(grown(bar, 1), ink) }
@@ -43,7 +43,7 @@ fn drawn_by_hand(edit rng: random.Rng, bar: Rect) -> Rect {
 }
 
 // A page or a frame that has one of the bar's own colors, or the next one, is another matter.
-fn off_bar(color: Color, ramp: Ramp) -> Color {
+pub fn off_bar(color: Color, ramp: Ramp) -> Color {
   is_on_bar = any step in 0..=500 { ramp.color(F64(step) / 500.0).is_near(color, 24) }
   if is_on_bar { rgb(255, 200, 255) } else { color }
 }
@@ -72,7 +72,7 @@ test "a white last band on a white page is the bar's, if the frame or a tick sho
   (frame, top_tick) = each((some(black), 40.0), (none, 19.5), (none, 29.5))
   chart = on_page(colors, even_rows(10, 200), white, frame)
   ticks = [Tick { position: top_tick, value: 1.0 }, Tick { position: 200.0, value: 0.0 }]
-  reading = Reading(chart.canvas.bytes, 90, 240, chart.bar, ticks, Options {})
+  reading = Reading(chart.canvas.bytes, 96, 240, chart.bar, ticks, Options {})
   expect reading.cell(10, 10) is some(:ambiguous(_))
 }
 

@@ -1,10 +1,12 @@
 // Bars that end in a triangle, with a rectangle that takes in some or all of it.
 
-import ../heatmap { Rect }
+import random
+import ../heatmap { Cell, Options, Reading, Rect, Tick }
 import ../src/charts { Canvas, rect }
 import ../src/color { Color, black, rgb, white }
 import ./jpeg { Codec, saved_as_jpeg }
-import ./stepped { Lie }
+import ./margins { hole, off_bar, on_page }
+import ./stepped { Chart, Lie, Ramp, any_even_bar, even_colors, even_rows, grown }
 import ./waves { Waves, bottom_square, keeps_white, square_reads, top_square, white_square }
 
 const magenta = rgb(255, 0, 255)
@@ -69,4 +71,96 @@ test "a JPEG's points are left out too" {
   expect outcome.leaves_alone(white_square)
   expect square_reads(outcome, top_square, 99.72, 0.56)
   expect square_reads(outcome, bottom_square, 0.14, 0.56)
+}
+
+// This has the color that only a point has.
+const patch = rect(6, 40, 10, 10)
+
+// Draws a bar with a point on one end or both, in the end's color or in magenta. Returns it with a
+// rectangle that takes in any amount of each, and is up to 3 pixels wider or 2 narrower on each
+// side.
+fn any_pointed(edit rng: random.Rng, colors: [Color], rows: [Int], page: Color) -> (Chart, Rect) {
+  frame = if rng.chance(0.7) { some(black) } else { none }
+  var chart = on_page(colors, rows, page, frame)
+  chart.canvas.fill(grown(patch, 6), colors[0])
+  chart.canvas.fill(patch, magenta)
+
+  ends: List<List<End>> = [[:top], [:bottom], [:top, :bottom]]
+  (length, bar) = (rng.between(6, 20), chart.bar)
+  var (above, below) = (0, 0)
+  for end in ends[rng.below(3)] {
+    own = if end is :top { colors[colors.size - 1] } else { colors[0] }
+    color = if rng.chance(0.4) { magenta } else { own }
+    Point { end, length, color }.draw(edit chart.canvas, bar, page, frame)
+    if end is :top { above = rng.between(1, 20) } else { below = rng.between(1, 20) }
+  }
+
+  (left, right) = (rng.between(-2, 3), rng.between(-2, 3))
+  (chart, rect(bar.x - left, bar.y - above, bar.width + left + right, bar.height + above + below))
+}
+
+// A step that's within `slack` of the separation may have its range or its middle's value.
+fn are_alike(a: Cell, b: Cell, slack: F64) -> Bool {
+  match (a, b) {
+    (:value(one), :value(other)) => (one - other).abs() <= slack
+    (:ambiguous(one), :ambiguous(other)) =>
+      (one.low - other.low).abs() <= slack and (one.high - other.high).abs() <= slack
+    (:value(value), :ambiguous(range)) | (:ambiguous(range), :value(value)) => range.high
+          - range.low
+        <= 5.0 + slack
+      and ((range.low + range.high) / 2.0 - value).abs() <= slack
+    else => a == b
+  }
+}
+
+test "every answer is the straight part's, whatever the points and however much is taken in" (
+  seed: u32,
+  page: Color,
+  lie: Lie,
+) {
+  var rng = random.new(seed)
+  for ramp in [Ramp.rainbow, :red_to_blue] {
+    even = any_even_bar(edit rng, ramp, 100)
+    paper = if rng.chance(0.5) { white } else { off_bar(page, ramp) }
+    (chart, drawn) = any_pointed(edit rng, even.colors, even.rows, paper)
+    (outcome, straight) = (chart.read_in(drawn, lie), chart.read(lie))
+    expect outcome.leaves_alone(patch)
+
+    // The rectangle's own width decides what's made of the pixels beside the bar.
+    slack = 200.0 / F64(chart.bar.height)
+    for y in 0..chart.canvas.height {
+      for x in [10, chart.bar.x + 8] {
+        expect are_alike(outcome.cell(x, y), straight.cell(x, y), slack)
+      }
+    }
+  }
+}
+
+test "no point gives a color a value in a JPEG, or takes one far past the scale's ends" (
+  seed: u32,
+  codec: Codec,
+  lie: Lie,
+) {
+  var rng = random.new(seed)
+  steps = if rng.chance(0.5) { 200 } else { rng.between(5, 9) }
+  var (chart, drawn) =
+    any_pointed(edit rng, even_colors(:rainbow, steps), even_rows(steps, 200), white)
+  chart.canvas = saved_as_jpeg(chart.canvas, rng.between(75, 100), codec)
+  outcome = chart.read_in(drawn, lie)
+  expect outcome.leaves_alone(hole) and outcome.leaves_alone(patch)
+  for y in 0..chart.canvas.height {
+    expect match outcome.cell(chart.bar.x + 8, y) {
+      :value(value) => -1.5 <= value <= 101.5
+      :ambiguous(range) => -1.5 <= range.low and range.high <= 101.5
+      :not_data => true
+    }
+  }
+}
+
+test "a tick may be anywhere on the rectangle, even in a point" {
+  canvas = pointed(Waves(none))
+  ticks = [Tick { position: 21.5, value: 105.0 }, Tick { position: 417.5, value: -5.0 }]
+  reading = Reading(canvas.bytes, 640, 448, whole_bar, ticks, Options {})
+  expect reading.cell(116, 116) == :not_data
+  expect reading.cell(216, 116) is some(:value(value)) and (value - 99.86).abs() <= 0.56
 }
