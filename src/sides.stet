@@ -1,0 +1,144 @@
+// Finds where the bar's long sides meet the page, and so how far each slice falls short of them.
+// Colors are only compared with each other here, so that it works through a JPEG's noise.
+
+import ./color { Color, median, white }
+import ./options { StrokeWidth }
+import ./picture { Picture, Rect }
+import ./trace
+
+// A JPEG's ringing takes the page up to this far from its color, and most of it half as far.
+const ringing = 64
+
+// Two pixels side by side that differ by no more than this were one color before rounding. A bar is
+// noisy if it has such a pair in more than one in this many slices.
+const rounding = 4
+const slices_per_flaw = 32
+
+// The picture as it lies along the caller's rectangle and around it.
+pub data Strip { picture: Picture, rect: Rect }
+
+pub fn Strip.length(self) -> Size { trace.extent(@rect).1 }
+
+pub fn Strip.middle(self) -> Size { trace.thickness(@rect) / 2 }
+
+// Returns none for a pixel that's outside the picture. A transparent page counts as white.
+pub fn Strip.color(self, slice: Int, across: Int) -> Color? {
+  (x, y) = if trace.is_upright(@rect) { (across, slice) } else { (slice, across) }
+  index = try @picture.find(@rect.x + x, @rect.y + y)
+  if @picture.is_opaque(index) { @picture.color(index) } else { white }
+}
+
+fn Strip.lane(self, across: Int) -> List<Color> {
+  List.filled_by(@length(), slice => @color(slice, across)).filter_map(color => color)
+}
+
+// Returns how much the color changes from one lane to the next, or 0 at the picture's edge.
+fn Strip.change(self, slice: Int, across: Int, outward: Int) -> Int {
+  inner = @color(slice, across) else return 0
+  outer = @color(slice, across + outward) else return 0
+  inner.distance(outer)
+}
+
+// The half of the bar that's on one side of the rectangle's middle, with its frame if it has one.
+pub type Side {
+  pub readonly strip: Strip,
+  pub readonly page: Page,
+  // From the outermost to the middle.
+  pub readonly lanes: List<Int>,
+  // How far from the page's color the outermost lane usually is, and how far the boldest is.
+  outer_contrast: Int,
+  most_contrast: Int,
+  pub readonly is_noisy: Bool,
+}
+
+// A lane beside the bar that's past any frame and its blur, and the color that most of it has.
+pub data Page { across: Int, color: Color }
+
+// A narrow slice has some lanes of the page at its side, and a blank one has nothing else.
+pub type Width = full | narrow(Int) | blank
+
+// A side isn't found if it's hard against the plot or the picture's edge.
+pub fn find_sides(strip: Strip, widest_stroke: StrokeWidth) -> List<Side> {
+  pages = [-1, 1].filter_map(outward => find_page(strip, outward, widest_stroke))
+  lanes = pages.map(page => page.across) + [-1, trace.thickness(strip.rect)]
+  is_noisy = has_noise(strip, lanes.min() else 0, lanes.max() else 0)
+  pages.filter_map(page => side_against(page, strip, is_noisy))
+}
+
+fn find_page(strip: Strip, outward: Int, widest_stroke: StrokeWidth) -> Page? {
+  // The rectangle may be narrower than the bar, so this looks well beyond it.
+  edges = List.filled_by(trace.thickness(strip.rect) + 3 * widest_stroke, distance => {
+    across = strip.middle() + outward * distance
+    List.filled_by(strip.length(), slice => strip.change(slice, across, outward)).sum()
+  })
+
+  // The strongest edge may be the plot's, so the bar's is the first that comes close.
+  strongest = try edges.max()
+  edge = try edges.find_where(strength => 4 * strength > strongest)
+  across = strip.middle() + outward * (edge + widest_stroke + 2)
+  colors = strip.lane(across)
+  color = try median(colors)
+  is_even = 2 * colors.count(other => other.is_near(color, ringing / 2)) > colors.size
+  if is_even { Page { across, color } } else { none }
+}
+
+// Looks between two lanes, and away from the ends, where a point may have soft edges.
+fn has_noise(strip: Strip, before: Int, after: Int) -> Bool {
+  (first, end) = (strip.length() / 4, strip.length() - strip.length() / 4)
+  var flawed_slices = Set<Int>(), flawed_lanes = Set<Int>()
+  for slice in first..end {
+    for across in before + 1..after - 1 {
+      if 0 < strip.change(slice, across, 1) <= rounding {
+        flawed_slices.add(slice)
+        flawed_lanes.add(across)
+      }
+    }
+  }
+
+  // A clean bar may come that close to its frame's color, but only at its two sides.
+  flawed_lanes.size > 2 and slices_per_flaw * flawed_slices.size > end - first
+}
+
+fn side_against(page: Page, strip: Strip, is_noisy: Bool) -> Side? {
+  inward = (strip.middle() - page.across).sign()
+  lanes = List.filled_by((strip.middle() - page.across).abs(), i => page.across + inward * (i + 1))
+
+  // This passes over the margins, even if they're most of the rectangle.
+  contrasts = lanes.map(across => {
+    distances = strip.lane(across).map(color => color.distance(page.color)).sorted()
+    distances[3 * distances.size / 4]
+  })
+
+  // A faint frame counts, unless it could be the bar's color bleeding into the page.
+  most_contrast = try contrasts.max()
+  faintest = if is_noisy { most_contrast / 2 } else { most_contrast / 5 }
+  outermost = try contrasts.find_where(contrast => contrast > faintest)
+  Side {
+    strip,
+    page,
+    lanes: copy lanes[outermost..],
+    outer_contrast: contrasts[outermost],
+    most_contrast,
+    is_noisy,
+  }
+}
+
+// Returns how far a slice's boldest pixel is from the page's color. It may be past the rectangle.
+pub fn Side.contrast(self, slice: Int) -> Int { @contrasts(slice).max() else 0 }
+
+fn Side.contrasts(self, slice: Int) -> List<Int> {
+  @lanes.filter_map(across => @strip.color(slice, across)).map(color => color.distance(@page.color))
+}
+
+pub fn Side.width(self, slice: Int) -> Width {
+  boldest = @contrast(slice)
+  if boldest == 0 or (@is_noisy and boldest <= ringing) { return :blank }
+
+  // A pale slice with no frame has a pale side.
+  expected = @outer_contrast * min(boldest, @most_contrast) / @most_contrast
+  match @contrasts(slice).find_where(contrast => 2 * contrast > expected) {
+    none => :blank
+    some(0) => :full
+    some(inset) => :narrow(inset)
+  }
+}
