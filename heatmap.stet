@@ -5,6 +5,7 @@ pub module
 
 import ./src/bar { Bar }
 import ./src/color { Color, black, white }
+import ./src/ends
 import ./src/judge
 import ./src/legend { Legend }
 import ./src/options
@@ -35,8 +36,8 @@ pub type Reading { width: Size, height: Size, bar: Bar, matches: List<Match> }
   claim every found in @matches { project.fits(found, @bar.scale.last) }
 
 // Reads a chart. `pixels` has a byte each of red, green, blue and alpha for every pixel, row by row
-// from the top, with no padding. `bar` is the color bar's rectangle, with its frame or without, and
-// `ticks` has at least two of its labels, in any order.
+// from the top, with no padding. `bar` is the color bar's rectangle, with its frame and its pointed
+// ends or without, and `ticks` has at least two of its labels, in any order.
 export fn Reading.new(
   pixels: [u8],
   width: Size,
@@ -45,7 +46,10 @@ export fn Reading.new(
   ticks: [Tick],
   options: Options,
 ) -> Reading fails Problem {
-  spec shown = Legend { bytes: pixels, width, rect: bar }
+  spec shown = Legend { bytes: pixels, width, rect: result.bar.rect }
+
+  // The bar is the rectangle's straight part, so only its ends may be trimmed.
+  claim if succeeds { legend.is_stretch_of(result.bar.rect, bar) }
 
   // A color that the bar's pixels show at widely separated places never gets a single value. That
   // leaves out a gray in a stripe that's thin enough to be a line.
@@ -130,17 +134,20 @@ export fn Reading.new(
   }
 
   chart = Picture(pixels, width, height)
-  traced = Bar(chart, bar, ticks, options)
+  straight = ends.straight_part(chart, bar, options.widest_stroke)
+  traced = Bar(chart, straight, bar, ticks, options)
   var matches = traced.locate_pixels(chart)
   is_data = judge.find_data(chart, traced, matches, options)
 
+  spec kept = Legend { bytes: pixels, width, rect: straight }
+
   // A clear lane is one of the bar's own, and judging keeps those.
-  prove every across in 0..shown.thickness() {
-    if shown.is_clear_lane(across) { traced.is_own_lane(chart, across) }
+  prove every across in 0..kept.thickness() {
+    if kept.is_clear_lane(across) { traced.is_own_lane(chart, across) }
   }
 
   prove every color: Color {
-    if shown.has_unbroken(color, options.widest_stroke) {
+    if kept.has_unbroken(color, options.widest_stroke) {
       traced.has_color(color) and every index, found in matches {
         found is not :nowhere or not legend.is_colored(pixels, index, color)
       }
@@ -149,7 +156,7 @@ export fn Reading.new(
 
   prove every x in 0..width {
     every y in 0..height {
-      if shown.is_outside(x, y) and shown.has_vivid_patch(x, y, options) {
+      if kept.is_outside(x, y) and kept.has_vivid_patch(x, y, options) {
         judge.is_plainly_data(chart, traced, matches, x, y, options)
           and matches.get(y * width + x) is some(found)
           and found is not :nowhere

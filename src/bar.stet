@@ -30,7 +30,8 @@ pub type Bar {
   claim every point in @path { point.span.low <= point.span.high <= @scale.last }
   claim every _, span in @hues { span.low <= span.high <= @scale.last }
 
-pub fn Bar.new(picture: Picture, rect: Rect, ticks: [Tick], options: Options) -> Bar {
+// `rect` is the straight part of the rectangle that was drawn.
+pub fn Bar.new(picture: Picture, rect: Rect, drawn: Rect, ticks: [Tick], options: Options) -> Bar {
   spec shown = Legend { bytes: picture.bytes, width: picture.width, rect }
 
   claim if succeeds {
@@ -91,7 +92,7 @@ pub fn Bar.new(picture: Picture, rect: Rect, ticks: [Tick], options: Options) ->
   (start, length) = trace.extent(rect)
   if length < 2 or trace.thickness(rect) == 0 { fail Problem.flat_bar }
 
-  bar_scale = Scale(ticks, options.spacing, start, length)
+  bar_scale = Scale(ticks, options.spacing, start, length, trace.extent(drawn))
   colors = trace.slice_colors(picture, rect)
   margins = Margins(picture, rect, ticks, options.widest_stroke)
   inside =

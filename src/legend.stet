@@ -18,6 +18,20 @@ pub spec fn Legend.length(self) -> Size { max(@rect.width, @rect.height) }
 
 pub spec fn Legend.thickness(self) -> Size { min(@rect.width, @rect.height) }
 
+// Whether a rectangle is another one with some slices cut off its ends, and still lies the same
+// way.
+pub spec fn is_stretch_of(part: Rect, whole: Rect) -> Bool {
+  if whole.height >= whole.width {
+    (part.x, part.width) == (whole.x, whole.width)
+      and whole.y <= part.y <= whole.y + whole.height - part.height
+      and part.height >= part.width
+  } else {
+    (part.y, part.height) == (whole.y, whole.height)
+      and whole.x <= part.x <= whole.x + whole.width - part.width
+      and part.width > part.height
+  }
+}
+
 pub spec fn Legend.is_outside(self, x: Int, y: Int) -> Bool {
   x < @rect.x or x >= @rect.x + @rect.width or y < @rect.y or y >= @rect.y + @rect.height
 }

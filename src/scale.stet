@@ -54,14 +54,23 @@ pub spec fn Scale.follows(self, ticks: [Tick], spacing: Spacing, start: Size) ->
   Labels { ticks, spacing, is_reversed: @is_reversed }.give_all(start, @last, @values)
 }
 
-// Makes the scale of a bar that's `length` pixels long, and begins at the coordinate `start`.
-pub fn Scale.new(ticks: [Tick], spacing: Spacing, start: Size, length: Size) -> Scale {
+// Makes the scale of a bar that's `length` pixels long, and begins at the coordinate `start`. If
+// that was trimmed from a longer rectangle, `drawn` has the start and length that the ticks are
+// beside.
+pub fn Scale.new(
+  ticks: [Tick],
+  spacing: Spacing,
+  start: Size,
+  length: Size,
+  drawn: (Size, Size)? = none,
+) -> Scale {
   require length >= 2
 
   claim if succeeds { result.last == 16 * (length - 1) }
   claim if succeeds { result.follows(ticks, spacing, start) }
 
-  check_ticks(ticks, spacing, F64(start), F64(start + length - 1))
+  (drawn_start, drawn_length) = drawn else (start, length)
+  check_ticks(ticks, spacing, F64(drawn_start), F64(drawn_start + drawn_length - 1))
   (sorted, is_reversed) = in_order(ticks)
   last = Place((length - 1) * places_per_pixel)
   spec given = Labels { ticks, spacing, is_reversed }
