@@ -4,7 +4,9 @@ import random
 import ../heatmap { Options, Reading, Rect, Tick }
 import ../src/charts { Canvas, rect }
 import ../src/color { Color, black, rgb, white }
+import ./jpeg { Codec, saved_as_jpeg }
 import ./stepped { Chart, Lie, Ramp, any_even_bar, even_colors, even_rows, grown }
+import ./waves { Waves, bottom_square, keeps_white, square_reads, top_square, white_square }
 
 // This part of a framed plot has no data, so the page shows through.
 pub const hole = rect(6, 6, 10, 10)
@@ -103,4 +105,16 @@ test "no frame is data or costs a level, whatever its color and however much of 
   outcome = chart.read_in(drawn_by_hand(edit rng, chart.bar), lie)
   expect outcome.leaves_alone(grown(chart.bar, 1), except: chart.bar)
   chart.expect_levels(outcome)
+}
+
+test "white gets no value from a JPEG's margins, six pixels deep or twelve" {
+  chart = Waves(none)
+  drawn = chart.draw_with_squares()
+  canvas = saved_as_jpeg(drawn, each(75, 90), each(Codec.rounding, :alternating))
+  for area in [rect(559, 34, 22, 372), rect(559, 28, 22, 384)] {
+    outcome = chart.read_in(canvas, area, :upright)
+    expect outcome.leaves_alone(white_square) and keeps_white(outcome, drawn)
+    expect square_reads(outcome, top_square, 100.0, 1.0)
+    expect square_reads(outcome, bottom_square, 0.0, 1.0)
+  }
 }
