@@ -118,3 +118,47 @@ test "white gets no value from a JPEG's margins, six pixels deep or twelve" {
     expect square_reads(outcome, bottom_square, 0.0, 1.0)
   }
 }
+
+test "no JPEG's margin is data or costs the bar an end, however deep it is" (
+  seed: u32,
+  codec: Codec,
+  lie: Lie,
+) {
+  var rng = random.new(seed)
+  steps = if rng.chance(0.5) { 200 } else { rng.between(5, 9) }
+  page = [white, white, rgb(229, 236, 246), rgb(60, 60, 60)][rng.below(4)]
+  ink = if page.red > 128 { black } else { white }
+  frame = if rng.chance(0.7) { some(ink) } else { none }
+  plain = on_page(even_colors(:rainbow, steps), even_rows(steps, 200), page, frame)
+
+  // Move the bar down a longer page, to any place in the JPEG's blocks.
+  shift = rng.between(40, 55)
+  var canvas = Canvas(96, 336, page)
+  for at, byte in plain.canvas.bytes { canvas.bytes[4 * 96 * shift + at] = byte }
+  bar = Rect { ..plain.bar, y: plain.bar.y + shift }
+  chart = Chart { ..plain, canvas: saved_as_jpeg(canvas, rng.between(75, 100), codec), bar }
+
+  deepest = if rng.chance(0.5) { 12 } else { 60 }
+  (above, below, beside) = (rng.between(0, deepest), rng.between(0, deepest), rng.between(0, 3))
+  drawn = rect(bar.x - beside, bar.y - above, 16 + 2 * beside, 200 + above + below)
+  outcome = chart.read_in(drawn, lie)
+  expect outcome.leaves_alone(Rect { ..hole, y: hole.y + shift })
+  expect outcome.leaves_alone(rect(40, 0, 36, bar.y - 2))
+  expect outcome.leaves_alone(rect(40, bar.y + 202, 36, 134 - bar.y))
+  for y in [bar.y + 3, bar.y + 196] { expect outcome.cell(bar.x + 8, y) is not :not_data }
+}
+
+test "a JPEG's pale end with no frame isn't taken for a margin" {
+  steps = each(8, 20, 200)
+  var chart = on_page(even_colors(:hot, steps), even_rows(steps, 200), white, none)
+  chart.canvas = saved_as_jpeg(chart.canvas, each(80, 100), :alternating)
+
+  // No tick says where the bar ends.
+  ticks = [Tick { position: 69.5, value: 75.0 }, Tick { position: 169.5, value: 25.0 }]
+  reading = Reading(chart.canvas.bytes, 96, 240, chart.bar, ticks, Options {})
+  expect match reading.cell(58, 22) {
+    some(:value(value)) => value > 97.0
+    some(:ambiguous(range)) => range.high > 99.0
+    else => false
+  }
+}
