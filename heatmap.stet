@@ -134,7 +134,7 @@ export fn Reading.new(
   }
 
   chart = Picture(pixels, width, height)
-  straight = ends.straight_part(chart, bar, options.widest_stroke)
+  straight = ends.straight_part(chart, bar, ticks, options.widest_stroke)
   traced = Bar(chart, straight, bar, ticks, options)
   var matches = traced.locate_pixels(chart)
   is_data = judge.find_data(chart, traced, matches, options)

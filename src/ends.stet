@@ -1,10 +1,12 @@
-// Trims the caller's rectangle to the bar's straight part, which is where its sides run. What's cut
-// off is then read like any other part of the picture.
+// Trims the caller's rectangle to the bar's straight part, which is where its sides run. That cuts
+// off points and noisy margins, which are then read like any other part of the picture.
 
-import ./color { Color }
+import ./color { Color, median }
 import ./legend
+import ./margin
 import ./options { StrokeWidth }
 import ./picture { Picture, Rect }
+import ./scale { Tick }
 import ./sides { Side, Strip, Width }
 import ./trace
 
@@ -14,12 +16,21 @@ const least_widths = 3
 // Two colors that are this near may be one, apart from noise.
 const noise = 12
 
+// A JPEG's ringing reaches this many slices from an edge. Past that, only rounding moves the page.
+const ring_length = 18
+const rounding = 3
+
 // A rectangle that can't hold a bar is returned as it is.
-pub fn straight_part(picture: Picture, drawn: Rect, widest_stroke: StrokeWidth) -> Rect {
+pub fn straight_part(
+  picture: Picture,
+  drawn: Rect,
+  ticks: [Tick],
+  widest_stroke: StrokeWidth,
+) -> Rect {
   claim legend.is_stretch_of(result, drawn)
 
   if not picture.encloses(drawn) or trace.thickness(drawn) == 0 { return drawn }
-  (before, after) = find_cuts(Strip { picture, rect: drawn }, widest_stroke)
+  (before, after) = find_cuts(Strip { picture, rect: drawn }, ticks, widest_stroke)
 
   // What's left has to lie the same way.
   kept = trace.extent(drawn).1 - before - after
@@ -33,12 +44,12 @@ pub fn straight_part(picture: Picture, drawn: Rect, widest_stroke: StrokeWidth) 
 
 // Returns how many slices to cut from each end. The plot or a label may spoil one side, so either
 // is enough.
-fn find_cuts(strip: Strip, widest_stroke: StrokeWidth) -> (Size, Size) {
+fn find_cuts(strip: Strip, ticks: [Tick], widest_stroke: StrokeWidth) -> (Size, Size) {
   var before = 0, after = 0
   for side in sides.find_sides(strip, widest_stroke) {
     first = End { side, outermost: 0, inward: 1, widest_stroke }
     last = End { side, outermost: strip.length() - 1, inward: -1, widest_stroke }
-    (before, after) = (max(before, first.cut()), max(after, last.cut()))
+    (before, after) = (max(before, first.cut(ticks)), max(after, last.cut(ticks)))
   }
 
   (before, after)
@@ -55,7 +66,7 @@ fn End.width(self, depth: Int) -> Width { @side.width(@slice(depth)) }
 fn End.color(self, depth: Int) -> Color? { @side.strip.color(@slice(depth), @side.strip.middle()) }
 
 // Returns the depth at which the bar begins.
-fn End.cut(self) -> Int {
+fn End.cut(self, ticks: [Tick]) -> Int {
   start = @start_of_side() else return 0
 
   // The side may begin further in than a point's base, if the bar ends in the page's color.
@@ -68,7 +79,10 @@ fn End.cut(self) -> Int {
     }
   }
 
-  0
+  // A clean margin has exactly the page's color, so `Margins` finds it without any guessing.
+  if not @side.is_noisy or start <= 0 { return 0 }
+  depth = @past_margin(start)
+  if margin.has_tick(@side.strip.rect, @slice(depth), @inward, ticks) { 0 } else { depth }
 }
 
 // Returns the depth from which the slices have their full width, unless that's well outside.
@@ -122,4 +136,31 @@ fn End.past_point(self, base: Int, slope: Int) -> Int? {
   }
 
   depth
+}
+
+// The slices just before the side starts may be the page's ringing, or a pale end with no frame.
+fn End.past_margin(self, start: Int) -> Int {
+  var quiet = start
+  while quiet > 0 and not @is_quiet(quiet - 1) { quiet -= 1 }
+  if @is_ringing(quiet, start) { return start }
+
+  // A bar that fades into the page has a few quiet slices of its own.
+  if quiet > @widest_stroke { quiet } else { 0 }
+}
+
+// Whether a slice's middle has the page's usual color, or that of the page right beside it.
+fn End.is_quiet(self, depth: Int) -> Bool {
+  own = @color(depth) else return false
+  beside = @side.strip.color(@slice(depth), @side.page.across)
+  own.is_near(@side.page.color, rounding) or (beside is some(page) and own.is_near(page, rounding))
+}
+
+// Ringing needs a sharp edge and stays close to it. Past the edge's blur, it swings around the
+// page's color.
+fn End.is_ringing(self, from: Int, edge: Int) -> Bool {
+  height = @side.contrast(@slice(edge + 1))
+  if height <= 2 * @side.contrast(@slice(edge - 2)) or edge - from > ring_length { return false }
+  colors = List.filled_by(edge - from, i => @color(from + i)).filter_map(color => color)
+  colors.size <= @widest_stroke
+    or (median(colors) is some(usual) and usual.is_near(@side.page.color, max(noise, height / 8)))
 }

@@ -30,7 +30,15 @@ test "a clean bar with square ends is never trimmed, whatever its colors and its
 
   (above, below, beside) = (rng.between(0, 20), rng.between(0, 20), rng.between(0, 3))
   drawn = rect(20 - beside, 20 - above, bar.width + 2 * beside, bar.height + above + below)
-  expect straight_part(canvas.picture(), drawn, 4) == drawn
+  expect straight_part(canvas.picture(), drawn, [], 4) == drawn
+}
+
+test "nor is one whose frame is nearly the page's color" {
+  var canvas = Canvas(60, 100, rgb(0, 0, 1))
+  canvas.fill(rect(19, 19, 18, 62), black)
+  canvas.plot(rect(20, 20, 16, 60), :hot, (_, y) => F64(y / 20) / 2.0)
+  for x in [20, 32] { canvas.fill(rect(x, 35, 4, 2), rgb(1, 1, 1)) }
+  expect straight_part(canvas.picture(), rect(17, 2, 22, 90), [], 4) == rect(17, 2, 22, 90)
 }
 
 test "a rounded corner isn't a point" {
@@ -40,7 +48,7 @@ test "a rounded corner isn't a point" {
     for x in [10, 30 - inset] { canvas.fill(rect(x, 10 + y, inset, 1), white) }
   }
 
-  expect straight_part(canvas.picture(), rect(10, 8, 20, 62), 4) == rect(10, 8, 20, 62)
+  expect straight_part(canvas.picture(), rect(10, 8, 20, 62), [], 4) == rect(10, 8, 20, 62)
 }
 
 // Draws a point of 10 rows over a bar whose top two rows have a color of their own.
@@ -63,6 +71,6 @@ test "a point is cut at its base, and only takes a last step that's thin, odd an
   (orange, red, violet) = (rgb(255, 128, 0), rgb(255, 0, 0), rgb(128, 0, 255))
   (step, point, top) =
     each((orange, orange, 20), (orange, red, 20), (red, violet, 20), (red, red, 22))
-  trimmed = straight_part(pointed(step, point).picture(), rect(14, 5, 12, 65), 4)
+  trimmed = straight_part(pointed(step, point).picture(), rect(14, 5, 12, 65), [], 4)
   expect trimmed == rect(14, top, 12, 70 - top)
 }

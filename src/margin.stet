@@ -59,7 +59,7 @@ fn margin_at(
 
   claim every depth in 0..result { shown.joins_page(end + inward * depth, widest_stroke) }
 
-  (start, length) = trace.extent(bar)
+  (_, length) = trace.extent(bar)
   (middle, thickness) = (trace.thickness(bar) / 2, trace.thickness(bar))
   page = trace.color_at(picture, bar, end, middle) else return 0
 
@@ -84,8 +84,13 @@ fn margin_at(
         and page.distance_from_run(before, last, 1) <= fade_noise
     }
 
-  has_tick = ticks.any(tick => F64(inward) * (F64(start + first) - tick.position) > tick_slip + 0.5)
-  if fades or has_tick { 0 } else { depth }
+  if fades or has_tick(bar, first, inward, ticks) { 0 } else { depth }
+}
+
+// Whether a tick shows that the bar goes on beyond what seems to be its first slice.
+pub fn has_tick(bar: Rect, first: Int, inward: Int, ticks: [Tick]) -> Bool {
+  position = F64(trace.extent(bar).0 + first)
+  ticks.any(tick => F64(inward) * (position - tick.position) > tick_slip + 0.5)
 }
 
 // Whether a lane has the page's color beside most of the bar.

@@ -9,10 +9,8 @@ import ./trace
 // A JPEG's ringing takes the page up to this far from its color, and most of it half as far.
 const ringing = 64
 
-// Two pixels side by side that differ by no more than this were one color before rounding. A bar is
-// noisy if it has such a pair in more than one in this many slices.
+// Two pixels side by side that differ by no more than this may have been one color before rounding.
 const rounding = 4
-const slices_per_flaw = 32
 
 // The picture as it lies along the caller's rectangle and around it.
 pub data Strip { picture: Picture, rect: Rect }
@@ -82,21 +80,18 @@ fn find_page(strip: Strip, outward: Int, widest_stroke: StrokeWidth) -> Page? {
   if is_even { Page { across, color } } else { none }
 }
 
-// Looks between two lanes, and away from the ends, where a point may have soft edges.
+// Whether rounding has left pixels just unlike their neighbors, somewhere between two lanes. This
+// keeps away from the ends, where a point may have soft edges.
 fn has_noise(strip: Strip, before: Int, after: Int) -> Bool {
-  (first, end) = (strip.length() / 4, strip.length() - strip.length() / 4)
-  var flawed_slices = Set<Int>(), flawed_lanes = Set<Int>()
-  for slice in first..end {
-    for across in before + 1..after - 1 {
-      if 0 < strip.change(slice, across, 1) <= rounding {
-        flawed_slices.add(slice)
-        flawed_lanes.add(across)
-      }
-    }
-  }
+  slices = List.filled_by(strip.length() / 2, i => strip.length() / 4 + i)
+  any across in before + 1..after - 1 {
+    flawed = slices
+      .filter(slice => 0 < strip.change(slice, across, 1) <= rounding)
+      .filter_map(slice => strip.color(slice, across))
 
-  // A clean bar may come that close to its frame's color, but only at its two sides.
-  flawed_lanes.size > 2 and slices_per_flaw * flawed_slices.size > end - first
+    // On a clean bar that only happens beside a frame or a mark, and so always near its one color.
+    flawed.any(color => not color.is_near(flawed[0], 3 * rounding))
+  }
 }
 
 fn side_against(page: Page, strip: Strip, is_noisy: Bool) -> Side? {

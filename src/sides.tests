@@ -48,6 +48,6 @@ test "a bar is noisy if rounding has roughened it, and not if it only passes its
   canvas.draw_bar(bar, :grays)
   expect sides_of(canvas, bar).map(side => side.is_noisy) == [false, false]
 
-  for x in [22, 25] { canvas.fill(rect(x, 36, 1, 8), black, 0.01) }
+  canvas.fill(rect(22, 36, 1, 8), black, 0.01)
   expect sides_of(canvas, bar).map(side => side.is_noisy) == [true, true]
 }

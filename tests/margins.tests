@@ -4,6 +4,7 @@ import random
 import ../heatmap { Options, Reading, Rect, Tick }
 import ../src/charts { Canvas, rect }
 import ../src/color { Color, black, rgb, white }
+import ../src/ends
 import ./jpeg { Codec, saved_as_jpeg }
 import ./stepped { Chart, Lie, Ramp, any_even_bar, even_colors, even_rows, grown }
 import ./waves { Waves, bottom_square, keeps_white, square_reads, top_square, white_square }
@@ -145,7 +146,9 @@ test "no JPEG's margin is data or costs the bar an end, however deep it is" (
   expect outcome.leaves_alone(Rect { ..hole, y: hole.y + shift })
   expect outcome.leaves_alone(rect(40, 0, 36, bar.y - 2))
   expect outcome.leaves_alone(rect(40, bar.y + 202, 36, 134 - bar.y))
-  for y in [bar.y + 3, bar.y + 196] { expect outcome.cell(bar.x + 8, y) is not :not_data }
+
+  kept = ends.straight_part(chart.canvas.picture(), drawn, [], 4)
+  expect kept.y <= bar.y and kept.y + kept.height >= bar.y + 200
 }
 
 test "a JPEG's pale end with no frame isn't taken for a margin" {
