@@ -165,3 +165,9 @@ test "a JPEG's pale end with no frame isn't taken for a margin" {
     else => false
   }
 }
+
+test "a tinted page in the margins doesn't make a color that's near the bar's ambiguous" {
+  page = rgb(229, 236, 246)
+  chart = on_page(even_colors(:red_to_blue, 200), even_rows(200, 200), page, black)
+  expect chart.read_in(rect(50, 14, 16, 212), each(Lie.all)).cell(10, 10) is :value(_)
+}
