@@ -6,7 +6,7 @@ import ../src/charts { Canvas, rect }
 import ../src/color { Color, black, rgb, white }
 import ../src/ends
 import ./jpeg { Codec, saved_as_jpeg }
-import ./stepped { Chart, Lie, Ramp, any_even_bar, even_colors, even_rows, grown }
+import ./stepped { Chart, Lie, Ramp, any_even_bar, are_alike, even_colors, even_rows, grown }
 import ./waves { Waves, bottom_square, keeps_white, square_reads, top_square, white_square }
 
 // This part of a framed plot has no data, so the page shows through.
@@ -170,4 +170,16 @@ test "a tinted page in the margins doesn't make a color that's near the bar's am
   page = rgb(229, 236, 246)
   chart = on_page(even_colors(:red_to_blue, 200), even_rows(200, 200), page, black)
   expect chart.read_in(rect(50, 14, 16, 212), each(Lie.all)).cell(10, 10) is :value(_)
+}
+
+test "no margin changes what the page's color stands for, however near the bar that is" (
+  seed: u32,
+  lie: Lie,
+) {
+  var rng = random.new(seed)
+  even = any_even_bar(edit rng, each(Ramp.rainbow, :red_to_blue), 100)
+  page = even.colors[rng.below(even.colors.size)].toward(white, rng.between(0, 5), 100)
+  chart = on_page(even.colors, even.rows, page, black)
+  outcome = chart.read_in(drawn_by_hand(edit rng, chart.bar), lie)
+  expect are_alike(outcome.cell(10, 10), chart.read(lie).cell(10, 10), 0.01)
 }

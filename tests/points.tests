@@ -1,12 +1,12 @@
 // Bars that end in a triangle, with a rectangle that takes in some or all of it.
 
 import random
-import ../heatmap { Cell, Options, Reading, Rect, Tick }
+import ../heatmap { Options, Reading, Rect, Tick }
 import ../src/charts { Canvas, rect }
 import ../src/color { Color, black, rgb, white }
 import ./jpeg { Codec, saved_as_jpeg }
 import ./margins { hole, off_bar, on_page }
-import ./stepped { Chart, Lie, Ramp, any_even_bar, even_colors, even_rows, grown }
+import ./stepped { Chart, Lie, Ramp, any_even_bar, are_alike, even_colors, even_rows, grown }
 import ./waves { Waves, bottom_square, keeps_white, square_reads, top_square, white_square }
 
 const magenta = rgb(255, 0, 255)
@@ -97,20 +97,6 @@ fn any_pointed(edit rng: random.Rng, colors: [Color], rows: [Int], page: Color) 
 
   (left, right) = (rng.between(-2, 3), rng.between(-2, 3))
   (chart, rect(bar.x - left, bar.y - above, bar.width + left + right, bar.height + above + below))
-}
-
-// A step that's within `slack` of the separation may have its range or its middle's value.
-fn are_alike(a: Cell, b: Cell, slack: F64) -> Bool {
-  match (a, b) {
-    (:value(one), :value(other)) => (one - other).abs() <= slack
-    (:ambiguous(one), :ambiguous(other)) =>
-      (one.low - other.low).abs() <= slack and (one.high - other.high).abs() <= slack
-    (:value(value), :ambiguous(range)) | (:ambiguous(range), :value(value)) => range.high
-          - range.low
-        <= 5.0 + slack
-      and ((range.low + range.high) / 2.0 - value).abs() <= slack
-    else => a == b
-  }
 }
 
 test "every answer is the straight part's, whatever the points and however much is taken in" (

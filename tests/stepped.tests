@@ -142,6 +142,20 @@ pub fn Outcome.reads(self, x: Int, y: Int, expected: F64) -> Bool {
   @cell(x, y) is :value(value) and (value - expected).abs() <= 0.5
 }
 
+// A step that's within `slack` of the separation may have its range or its middle's value.
+pub fn are_alike(a: Cell, b: Cell, slack: F64) -> Bool {
+  match (a, b) {
+    (:value(one), :value(other)) => (one - other).abs() <= slack
+    (:ambiguous(one), :ambiguous(other)) =>
+      (one.low - other.low).abs() <= slack and (one.high - other.high).abs() <= slack
+    (:value(value), :ambiguous(range)) | (:ambiguous(range), :value(value)) => range.high
+          - range.low
+        <= 5.0 + slack
+      and ((range.low + range.high) / 2.0 - value).abs() <= slack
+    else => a == b
+  }
+}
+
 // Whether no pixel of an area is data or has changed, apart from those in `except`.
 pub fn Outcome.leaves_alone(self, area: Rect, except: Rect? = none) -> Bool {
   every y in area.y..area.y + area.height {
