@@ -20,7 +20,8 @@ pub type Bar {
   // The color of each line of pixels across the bar, in the picture's order.
   pub readonly slices: List<Color?>,
   path: List<Point>,
-  // Where the rectangle has each color that isn't a gray, even in what was taken for a line.
+  // Where the rectangle has each color that isn't a gray, apart from in its margins, and even in
+  // what was taken for a line.
   hues: Map<Color, Span>,
   is_cyclic: Bool,
   pub readonly tolerance: Tolerance,
@@ -82,7 +83,8 @@ pub fn Bar.new(picture: Picture, rect: Rect, drawn: Rect, ticks: [Tick], options
         if shown.shows(slice, color) {
           place = result.scale.place_of(slice)
           (not shown.is_unbroken(slice, options.widest_stroke) or result.has(color, place))
-            and (not legend.is_hue(color, 8) or result.has_hue(color, place))
+            and (not shown.has_hue(slice, color, options.widest_stroke)
+              or result.has_hue(color, place))
         }
       }
     }
@@ -93,10 +95,9 @@ pub fn Bar.new(picture: Picture, rect: Rect, drawn: Rect, ticks: [Tick], options
   if length < 2 or trace.thickness(rect) == 0 { fail Problem.flat_bar }
 
   bar_scale = Scale(ticks, options.spacing, start, length, trace.extent(drawn))
-  colors = trace.slice_colors(picture, rect)
   margins = Margins(picture, rect, ticks, options.widest_stroke)
-  inside =
-    frame.without_frame(margins.leave_out(colors), picture, rect, margins, options.widest_stroke)
+  colors = margins.leave_out(trace.slice_colors(picture, rect))
+  inside = frame.without_frame(colors, picture, rect, margins, options.widest_stroke)
   slices = trace.without_lines(inside, options)
   prove every slice in 0..length {
     if shown.is_unbroken(slice, options.widest_stroke) {

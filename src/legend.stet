@@ -80,10 +80,16 @@ pub spec fn Legend.repeats(self, color: Color, options: Options) -> Bool {
       @shows(a, color)
         and @shows(b, color)
         and 100 * (b - a) > (@length() - 1) * options.separation
-        and (is_hue(color, 8)
+        and ((@has_hue(a, color, options.widest_stroke)
+            and @has_hue(b, color, options.widest_stroke))
           or (@is_unbroken(a, options.widest_stroke) and @is_unbroken(b, options.widest_stroke)))
     }
   }
+}
+
+// Whether the color that a slice shows is neither a gray nor, for all that's known, the page.
+pub spec fn Legend.has_hue(self, slice: Int, color: Color, widest_stroke: Int) -> Bool {
+  is_hue(color, 8) and not @may_be_margin(slice, widest_stroke)
 }
 
 // Whether a slice is in a stretch that's too wide to be a line, along which the color changes by
