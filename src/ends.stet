@@ -13,12 +13,12 @@ import ./trace
 // A point narrows through at least this many widths, as a rounded corner or a tick mark doesn't.
 const least_widths = 3
 
-// Two colors that are this near may be one, apart from noise.
+// Two colors that are this near may be one, apart from noise, and apart from rounding alone.
 const noise = 12
-
-// A JPEG's ringing reaches this many slices from an edge. Past that, only rounding moves the page.
-const ring_length = 18
 const rounding = 3
+
+// A JPEG's ringing reaches this many slices from an edge.
+const ring_length = 18
 
 // A rectangle that can't hold a bar is returned as it is.
 pub fn straight_part(
@@ -130,9 +130,17 @@ fn End.past_point(self, base: Int, slope: Int) -> Int? {
         and own.distance(point) < own.distance(bar) {
       depth += 1
     }
-  } else if base > 0 {
-    // The point carries on the bar's colors. Cut what a triangle would take, but never a last step.
-    while depth < base + slope / 2 and @color(depth) == @color(depth + 1) { depth += 1 }
+
+    return depth
+  }
+
+  // The point carries on the bar's colors, or nearly. Cut what a triangle would take, unless that
+  // may be the last of some thin steps, or the rectangle may already stop at the right place.
+  while depth < base + slope / 2 {
+    change = (try @color(depth)).distance(try @color(depth + 1))
+    is_jump = change > rounding and 3 * change > 2 * pace
+    if not (is_jump or (change == 0 and base > 0)) { break }
+    depth += 1
   }
 
   depth

@@ -64,6 +64,15 @@ test "a color that only a point has isn't data" {
   expect keeps_white(outcome, canvas) and square_reads(outcome, bottom_square, 0.14, 0.56)
 }
 
+test "nor is one that's only a little darker than the bar's end" {
+  chart = Waves(each(none, some(25), some(60), some(90)))
+  top = chart.row_color(0)
+  canvas = pointed(chart, Color { ..top, red: top.red - 20 })
+  for area in [whole_bar, rect(559, 39, 22, 362)] {
+    expect chart.read_in(canvas, area, :upright).leaves_alone(top_square)
+  }
+}
+
 test "a JPEG's points are left out too" {
   chart = Waves(none)
   canvas = saved_as_jpeg(pointed(chart), 90, each(Codec.rounding, :alternating))
@@ -149,4 +158,21 @@ test "a tick may be anywhere on the rectangle, even in a point" {
   reading = Reading(canvas.bytes, 640, 448, whole_bar, ticks, Options {})
   expect reading.cell(116, 116) == :not_data
   expect reading.cell(216, 116) is some(:value(value)) and (value - 99.86).abs() <= 0.56
+}
+
+test "a point that narrows at once costs no level, however thin the steps" {
+  steps = each(120, 100, 80, 60, 40, 10)
+  var chart = on_page(even_colors(:rainbow, steps), even_rows(steps, 120), white, black)
+
+  // Its first slice, which has the bar's full width, is drawn over the bar's last.
+  shorter = Rect { ..chart.bar, y: chart.bar.y + 1 }
+  Point { end: :top, length: 16, color: chart.colors[steps - 1] }.draw(
+    edit chart.canvas,
+    shorter,
+    white,
+    black,
+  )
+  outcome = chart.read_in(rect(49, 2, 18, 138), :upright)
+  expect outcome.cell(58, 20) is not :not_data
+  expect are_alike(outcome.cell(58, 20), chart.read(:upright).cell(58, 20), 100.0 / 120.0 + 0.01)
 }
