@@ -51,6 +51,16 @@ test "a rounded corner isn't a point" {
   expect straight_part(canvas.picture(), rect(10, 8, 20, 62), [], 4) == rect(10, 8, 20, 62)
 }
 
+test "a round cap is" {
+  var canvas = Canvas(40, 80, white)
+  canvas.draw_bar(rect(10, 20, 20, 50), :jet)
+  for y, inset in [7, 5, 3, 2, 2, 1, 1, 0, 0, 0] {
+    canvas.fill(rect(10 + inset, 10 + y, 20 - 2 * inset, 1), ColorMap.jet.color(1.0))
+  }
+
+  expect 17 <= straight_part(canvas.picture(), rect(10, 8, 20, 62), [], 4).y <= 20
+}
+
 // Draws a point of 10 rows over a bar whose top two rows have a color of their own.
 fn pointed(step: Color, point: Color) -> Canvas {
   var canvas = Canvas(40, 80, white)

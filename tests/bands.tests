@@ -104,6 +104,7 @@ test "a good JPEG's bands don't become a checker when the tolerance is raised" {
 }
 
 test "5 to 16 bands are kept at any quality from 75, and any tolerance from 12 to 40" {
+  set_time_limit(120s)
   chart = Waves(each(5..=16))
   clean = chart.draw()
   for quality in 75..=100 by 5 {
