@@ -1,5 +1,10 @@
 # Notes
 
+## Open questions
+- **Is it enough that rule 9 leaves out a few blurred pixels on a scale that passes through white?**
+  One that's about as near to the bands on both sides of the white gets the checker, as rule 1 asks.
+  README.md gives that limit. Giving it the nearer band would sometimes give it the wrong sign.
+
 ## Rules that must always hold
 1. A color that's at widely separated places on the bar is marked ambiguous, and I'm never given a
    single value for it. A JPEG's bands get their ranges while they can be made out, within the limit
@@ -31,9 +36,12 @@
   gives no values either, but it does make exactly that color ambiguous.
 - An end of the rectangle whose color carries on into the page beside the bar is margin, unless the
   bar is fading to that color there, or a tick is more than 2 pixels into it.
+- In a JPEG, the margin is what's past the end of the bar's sides, unless a tick is more than 2
+  pixels into it.
 - A square bar counts as upright.
-- Ticks may come in any order, and may be up to 8 pixels past the bar's ends. Their values have to be
-  finite, to keep rising or keep falling along the bar, and to be positive on a logarithmic scale.
+- Ticks may come in any order, and may be up to 8 pixels past the rectangle as I drew it, so one
+  may be in a point. Their values have to be finite, to keep rising or keep falling along the bar,
+  and to be positive on a logarithmic scale.
 - Values meet every tick, even uneven ones. Past the outer ticks, the nearest two set the rate.
 - A rectangle whose colors are all within the tolerance of its first is refused.
 - A color that's about as near to two distant stretches of the bar is ambiguous too.
@@ -45,6 +53,7 @@
 - Small or thin cells that look like ink get no value. There's no option to say that a plot has no
   ink, or that a bar is stepped.
 - A pixel that isn't fully opaque is never data.
-- The bar's own pixels have cells and values, so leave its rectangle out of any statistics.
+- The bar's own pixels have cells and values, as its points may, so leave them out of any
+  statistics.
 - The whole picture is read with the one bar. To read one panel of several, crop it first.
 - `repaint` checks only the buffer's size, so pass it the picture that was read.

@@ -53,9 +53,8 @@ fn show(pixels: &mut [u8], width: usize, height: usize) -> Result<(), Box<dyn st
 }
 ```
 
-The rectangle may take in the bar's frame and some of the page, but not its labels or its pointed
-ends. The bar should fill most of its width. In a JPEG, keep it within `widest_stroke` of the bar's
-ends too. Otherwise the page's color may be given a value.
+The rectangle may take in the bar's frame, its pointed ends and some of the page, but not its
+labels. The bar should fill most of its width.
 
 | Option | Default | Meaning |
 |-|-|-|
@@ -90,19 +89,50 @@ A steep fade to black, white or gray is the bar's own if it keeps a steady pace 
 
 This is for clean pictures. On a blurred or noisy bar, a thin step may still be taken for ink.
 
+## Pointed ends and margins
+
+The bar is its straight part. A rectangle that takes in a point is trimmed to that, and so is one
+that takes in some of a JPEG's page. What's cut off is read like the rest of the picture, so a point
+in its end's color is repainted as that end is, and a color that only a point has is left alone.
+
+A point is an end that narrows against the page through at least three widths, to half of the bar's
+or less, losing a pixel from each side at least every two strokes. A round cap counts, and a
+rounded corner doesn't.
+
+A point's first pixel or two are as wide as the bar, so the picture can't settle where it begins.
+**The point takes the stripe of its own color at its base if that breaks the bar's run of colors.
+Otherwise it takes what a triangle of its slope would, but no step of an even bar.** That stripe is
+at most one pixel longer than the point takes to lose a pixel from each side. These are the limits:
+
+- The cut may be off by two pixels, or by a few more in a JPEG or under a long, thin point. A band
+  that's within that of the separation may then get a range in place of its value, or the reverse.
+- A last step that's cut as short as that stripe is lost, if the point has its color. A point's own
+  color may get a value if it looks like the next step of a bar whose steps are a pixel or two wide.
+- One side of the bar needs `widest_stroke` + 2 pixels of plain page beside it, counting the frame.
+  Otherwise points and a JPEG's margins aren't found. Nor is a point that the picture's edge cuts
+  off before it has narrowed by half.
+- In a JPEG, an end that's within about 64 of the page's color needs a bold frame. Otherwise its
+  point or a few pixels of its margin may be read as the bar, or a few of the bar's as margin.
+- A JPEG's margin is only trimmed if there's noise across the bar too, which a JPEG of a bar that
+  lines up with its blocks may lack. In trials of rainbow bars, about one margin in 600 was missed.
+
 ## What's proved
 
-Below, the bar *shows* a color where more than half of a line of pixels across it has exactly that
-color. It's *unbroken* along a stretch that's longer than `widest_stroke`, where the color that it
-shows changes by no more than 12 from each pixel to the next. That leaves out what may be a margin
-or a frame. A margin is the lines at an end whose color carries on into the page beside the bar. A
-frame is a line within two strokes of the end or the margin whose color is also halfway along the
-rectangle or just beside it, and any line beyond that. src/legend.stet defines all this from the
-picture's bytes, and src/labels.stet defines what the ticks mean. Neither uses the library's code.
+Below, the *rectangle* is what's left of yours once it's trimmed. The bar *shows* a color where more
+than half of a line of pixels across it has exactly that color. It's *unbroken* along a stretch
+that's longer than `widest_stroke`, where the color that it shows changes by no more than 12 from
+each pixel to the next. That leaves out what may be a margin or a frame. A margin is the lines at an
+end whose color carries on into the page beside the bar. A frame is a line within two strokes of the
+end or the margin whose color is also halfway along the rectangle or just beside it, and any line
+beyond that. src/legend.stet defines all this from the picture's bytes, and src/labels.stet defines
+what the ticks mean. Neither uses the library's code.
 
+- **Trimming** only shortens the rectangle, and never changes its width or the way that it lies.
+  Where it cuts is only tested.
 - **Ambiguity.** A color never gets a single value if the bar shows it at two places that are more
-  than `separation` percent of the rectangle apart. For black, white and grays, the bar has to be
-  unbroken at both. The same holds for any color that the traced bar has at widely separated places.
+  than `separation` percent of the rectangle apart, and that can't be margin. For black, white and
+  grays, the bar has to be unbroken at both. The same holds for any color that the traced bar has at
+  widely separated places.
 - **Values.** A cell's value, or each end of its range, is the one that the ticks give its place.
   That's on the line through the two nearest ticks, never passes a tick, and is exact at one. If a
   pixel has a color that the bar shows where it's unbroken, then its range takes in that place, or
@@ -131,6 +161,8 @@ These are only tested:
   bar.
 - That a bar's thin steps and steep stretches are read, and that its frame, its margin and its tick
   marks aren't.
+- That trimming takes off points and a JPEG's margins, and nothing from a clean bar with square
+  ends.
 - That a cyclic bar's ends are ambiguous when one of them is hidden.
 - Finding a stepped bar's bands, how wide a range is, and which ambiguous colors get the checker.
 - The checker's pattern, and the Rust caller.
@@ -145,9 +177,17 @@ ten rainbow bands at quality 75. No pixel of it gets a single value or the check
 get their own band's range and shade, or 96% at a tolerance of 24. The rest are blurred edges, which
 keep their old colors or go to the next band. A range may stop a few pixels short of the bar's end.
 
+They also save plots of 5 to 16 rainbow bands at qualities from 75 to 100, and read them at
+tolerances from 12 to 40. None gets a single value or the checker. At quality 100, at least 93% get
+their own band's range, or 96% at a tolerance of 24.
+
 Bands that are faint, narrow or more compressed can still blur into what looks like a gradient, and
 then some of their pixels get single values. That was seen at quality 50, and at quality 75 with
 bands of 13 pixels, or faint ones of 22.
+
+Two rarer things were seen with libjpeg. With its quick upsampling, which isn't the default, about
+one rainbow plot in 800 lost a band near quality 75. On a scale that passes through white, a few
+dozen blurred pixels may be about as near to the bands on both sides of it, and get the checker.
 
 ## What it can't tell apart
 
