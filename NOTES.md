@@ -1,9 +1,7 @@
 # Notes
 
 ## Open questions
-- **Is it enough that rule 9 leaves out a few blurred pixels on a scale that passes through white?**
-  One that's about as near to the bands on both sides of the white gets the checker, as rule 1 asks.
-  README.md gives that limit. Giving it the nearer band would sometimes give it the wrong sign.
+None.
 
 ## Rules that must always hold
 1. A color that's at widely separated places on the bar is marked ambiguous, and I'm never given a
@@ -22,6 +20,10 @@
    limit that README.md gives.
 10. The page and the pointed ends that my rectangle takes in never give a color a value or a range,
     within the limit that README.md gives.
+11. A table cell's value is one that a pixel of that cell has, and that most of its data agrees
+    with. It's never an average.
+12. A table cell whose data is mostly ambiguous never gets a single value.
+13. Asking for a table changes no pixel's answer, and nothing in the repainted picture.
 
 ## Other rules
 - Places are widely separated if they're more than 5% of the bar's length apart, unless the caller
@@ -44,7 +46,8 @@
   and to be positive on a logarithmic scale.
 - Values meet every tick, even uneven ones. Past the outer ticks, the nearest two set the rate.
 - A rectangle whose colors are all within the tolerance of its first is refused.
-- A color that's about as near to two distant stretches of the bar is ambiguous too.
+- A color that's about as near to two distant stretches of the bar is ambiguous too. So a
+  JPEG's few blurred pixels between the bands on both sides of a white middle keep the checker.
 - A smooth bar is cyclic if its ends would meet when run on for 8 pixels each, or for a sixteenth of
   its length if that's less. The colors at its very ends are then ambiguous. Meeting near black or
   white doesn't count.
@@ -54,6 +57,15 @@
   ink, or that a bar is stepped.
 - A pixel that isn't fully opaque is never data.
 - The bar's own pixels have cells and values, as its points may, so leave them out of any
-  statistics.
+  statistics. A table does: what's in the bar's rectangle, as I drew it, counts as not data there.
 - The whole picture is read with the one bar. To read one panel of several, crop it first.
 - `repaint` checks only the buffer's size, so pass it the picture that was read.
+- A table has equal cells in a rectangle, or runs between edges that I give. A pixel is in the equal
+  cell that holds its middle, or the later one on a boundary. An edge begins a cell.
+- A cell's typical pixel is the middle one of its data, or the earlier of two, by low ends and then
+  high ends. Another agrees if it's of the same kind, and neither end is widely separated from it.
+- A cell is empty if under a tenth of it is data. It has its typical pixel's answer if three
+  quarters of its data and a quarter of all of it agree. Otherwise it's unclear.
+- A table is refused if it leaves the picture, or has no cells, or a cell with no pixels.
+- A table's grid has NaN unless the cell has a value. Its CSV has the value, `low..high` if it's
+  ambiguous, `?` if it's unclear, and nothing if it's empty.
