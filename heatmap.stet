@@ -15,6 +15,7 @@ import ./src/problem
 import ./src/project { Match }
 import ./src/scale
 
+pub type Axis = problem.Axis
 pub type Options = options.Options
 pub type Percent = options.Percent
 pub type Problem = problem.Problem
