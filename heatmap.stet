@@ -7,13 +7,15 @@ import ./src/bar { Bar }
 import ./src/color { Color, black, white }
 import ./src/ends
 import ./src/judge
+import ./src/layout { Layout }
 import ./src/legend { Legend }
 import ./src/options
 import ./src/paint
 import ./src/picture { Picture }
 import ./src/problem
 import ./src/project { Match }
-import ./src/scale
+import ./src/scale { Span }
+import ./src/vote { Answer }
 
 pub type Axis = problem.Axis
 pub type Options = options.Options
@@ -31,8 +33,13 @@ pub data Range { low: F64, high: F64 }
 // What one pixel stands for.
 pub type Cell = value(F64) | ambiguous(Range) | not_data
 
-// What was recovered from one picture. A pixel that isn't data matches nowhere.
-pub type Reading { width: Size, height: Size, bar: Bar, matches: List<Match> }
+// What one cell of a table stands for. An unclear one has data, but too little of it agrees, and its
+// range takes in all of that data.
+pub type TableCell = value(F64) | ambiguous(Range) | unclear(Range) | empty
+
+// What was recovered from one picture. A pixel that isn't data matches nowhere. `drawn_bar` is the
+// caller's rectangle, before it was trimmed.
+pub type Reading { width: Size, height: Size, drawn_bar: Rect, bar: Bar, matches: List<Match> }
   where matches.size == width * height
   claim every found in @matches { project.fits(found, @bar.scale.last) }
 
@@ -169,7 +176,7 @@ export fn Reading.new(
     if not is_data[index] { found = :nowhere }
   }
 
-  Reading { width, height, bar: traced, matches }
+  Reading { width, height, drawn_bar: bar, bar: traced, matches }
 }
 
 // Returns what the pixel at x and y stands for, or none if that's outside the picture.
@@ -277,7 +284,55 @@ fn Reading.cell_at(self, index: Int) -> Cell {
   match @matches[index] {
     :nowhere => :not_data
     :at(place) => :value(values[place])
-    :band(span) | :scattered(span) =>
-      :ambiguous(Range { low: values[span.low], high: values[span.high] })
+    :band(span) | :scattered(span) => :ambiguous(@range_of(span))
   }
+}
+
+fn Reading.range_of(self, span: Span) -> Range {
+  Range { low: @bar.scale.values[span.low], high: @bar.scale.values[span.high] }
+}
+
+// The table behind a chart. Its cells go row by row from the top.
+pub type Table { columns: Size, rows: Size, cells: List<TableCell> }
+  where cells.size == columns * rows
+
+// Reads a rectangle as a table of equal cells, which needn't be a whole number of pixels. A pixel
+// is in the cell that holds its middle, or the later cell if that's on a boundary.
+export fn Reading.table(self, plot: Rect, columns: Size, rows: Size) -> Table fails Problem {
+  @table_in(Layout.equal(plot, columns, rows, @width, @height))
+}
+
+fn Reading.table_in(self, shape: Layout) -> Table {
+  (columns, rows) = (shape.columns(), shape.rows())
+  cells = List.filled_by(columns * rows, at => @table_cell(shape.area(at % columns, at / columns)))
+  Table { columns, rows, cells }
+}
+
+fn Reading.table_cell(self, area: Rect) -> TableCell {
+  values = @bar.scale.values
+  match vote.decide(@answers_in(area), area.width * area.height, @bar.separation) {
+    :empty => :empty
+    :agreed(typical) if typical.is_ambiguous => :ambiguous(@range_of(typical.span))
+    :agreed(typical) => :value(values[typical.span.low])
+    :unclear(span) => :unclear(@range_of(span))
+  }
+}
+
+// The bar's own pixels aren't a table's data.
+fn Reading.answers_in(self, area: Rect) -> List<Answer> {
+  var answers = List<Answer>()
+  for y in area.y..area.y + area.height {
+    for x in area.x..area.x + area.width {
+      if @drawn_bar.has(x, y) { continue }
+      if vote.answer_of(@matches[y * @width + x]) is some(answer) { answers.push(answer) }
+    }
+  }
+
+  answers
+}
+
+// Returns what a cell stands for, counting from 0 at the top left, or none if that's outside the
+// table.
+export fn Table.cell(self, column: Int, row: Int) -> TableCell? {
+  if 0 <= column < @columns and 0 <= row < @rows { @cells[row * @columns + column] } else { none }
 }

@@ -1,0 +1,133 @@
+// Charts that are read as tables, with a number for each cell.
+
+import ../heatmap { Options, Spacing, Table }
+import ../src/charts { ColorMap, rect }
+import ./jpeg { Codec, saved_as_jpeg }
+import ./matrix {
+  bar, draw_columns, draw_matrix, expect_true_values, has_value, inked, is_ambiguous, is_unclear,
+  plot, rainbow, read, ten_steps, true_value,
+}
+
+test "a cell gets its value from around its label, and a missing one is empty" {
+  cells = read(inked(draw_matrix(rainbow))).table(plot, 8, 8)
+  expect_true_values(cells, 0.15)
+  for column, value in [2.5, 37.5, 72.5, 7.5, 42.5, 77.5, 12.5, 47.5] {
+    expect has_value(cells.cell(column, 0), value)
+  }
+}
+
+test "so it does in a JPEG, even if the rectangle is a little off" {
+  reading = read(saved_as_jpeg(inked(draw_matrix(rainbow)), 75, each(Codec.rounding, :alternating)))
+  for area in [plot, rect(52, 42, 480, 360), rect(48, 38, 484, 364)] {
+    expect_true_values(reading.table(area, 8, 8), 1.0)
+  }
+}
+
+test "miscounted columns are unclear" {
+  cells = read(inked(draw_matrix(rainbow))).table(plot, 4, 8)
+  expect is_unclear(cells.cell(0, 0), 2.5, 37.5)
+  expect has_value(cells.cell(1, 1), 62.5)
+  for at in 0..32 {
+    (column, row) = (at % 4, at / 4)
+    if true_value(2 * column, row) is some(a) and true_value(2 * column + 1, row) is some(b) {
+      expect is_unclear(cells.cell(column, row), min(a, b), max(a, b))
+    }
+  }
+}
+
+fn expect_own_bands(cells: Table, slack: F64) {
+  for at in 0..64 {
+    cell = cells.cell(at % 8, at / 8)
+    match true_value(at % 8, at / 8) {
+      some(value) => {
+        start = 10.0 * (value / 10.0).floor()
+        expect is_ambiguous(cell, start + 0.14, start + 9.86, slack)
+      }
+      none => expect cell == :empty
+    }
+  }
+}
+
+test "on a stepped scale, each cell has just its own band's range" {
+  expect_own_bands(read(inked(draw_matrix(ten_steps))).table(plot, 8, 8), 0.15)
+}
+
+test "so it has in a JPEG" {
+  canvas = saved_as_jpeg(inked(draw_matrix(ten_steps)), 75, each(Codec.rounding, :alternating))
+  expect_own_bands(read(canvas).table(plot, 8, 8), 1.5)
+}
+
+test "on a wheel of hues, only the cell where its ends meet is ambiguous" {
+  reading = read(draw_columns([0.0, 0.03, 0.97, 0.5], share => ColorMap.hue_circle.color(share)))
+  cells = reading.table(plot, 4, 1)
+  expect is_ambiguous(cells.cell(0, 0), 0.14, 99.86)
+  for at, value in [3.0, 97.0, 50.0] { expect has_value(cells.cell(at + 1, 0), value) }
+}
+
+test "a cell may be as small as a pixel" {
+  reading = read(draw_matrix(rainbow))
+  halves = reading.table(rect(109, 40, 3, 45), 2, 1)
+  expect has_value(halves.cell(0, 0), 2.5) and has_value(halves.cell(1, 0), 37.5)
+
+  cells = reading.table(plot, 480, 360)
+  var empty = 0
+  for at in 0..480 * 360 {
+    (x, y) = (at % 480, at / 480)
+    match reading.cell(plot.x + x, plot.y + y) {
+      some(:value(value)) => expect cells.cell(x, y) == :value(value)
+      else => {
+        expect cells.cell(x, y) == :empty
+        empty += 1
+      }
+    }
+  }
+
+  expect empty == 2700
+}
+
+test "the bar isn't a table's data" {
+  cells = read(draw_matrix(rainbow)).table(bar, 1, 10)
+  for row in 0..10 { expect cells.cell(0, row) == :empty }
+}
+
+test "nor is a point that's been trimmed from its rectangle" {
+  var canvas = draw_matrix(rainbow)
+  for row in 0..10 {
+    canvas.fill(rect(560 + row, 39 - row, 20 - 2 * row, 1), rainbow(1.0))
+  }
+
+  point = rect(560, 30, 20, 10)
+  reading = read(canvas, drawn: rect(560, 30, 20, 370))
+  expect reading.cell(570, 36) is some(:value(_))
+  expect reading.table(point, 1, 1).cell(0, 0) == :empty
+}
+
+test "agreement is measured along the bar, and a value is never an average" {
+  spacing = each(Spacing.linear, :logarithmic)
+  near = read(draw_columns([0.90, 0.94], rainbow), Options { spacing })
+  cell = near.table(plot, 1, 1).cell(0, 0)
+  expect near.cell(100, 100) is some(:value(left)) and cell == :value(left)
+
+  far = read(draw_columns([0.02, 0.10], rainbow), Options { spacing }).table(plot, 1, 1).cell(0, 0)
+  match spacing {
+    :linear => expect has_value(cell, 90.0) and is_unclear(far, 2.0, 10.0)
+    :logarithmic => expect has_value(cell, 3981.0, 0.015 * 3981.0) and is_unclear(far, 1.2, 2.5)
+  }
+}
+
+test "it goes by the caller's separation" {
+  canvas = draw_columns([0.02, 0.10], rainbow)
+  expect has_value(read(canvas, Options { separation: 9 }).table(plot, 1, 1).cell(0, 0), 2.0)
+}
+
+test "a rectangle outside the picture is refused, and so is a wrong count" {
+  reading = read(draw_matrix(rainbow))
+  expect reading.table(rect(161, 40, 480, 360), 8, 8) fails :table_outside_picture
+  expect reading.table(plot, 0, 8) fails :no_cells(:column)
+  expect reading.table(plot, 8, 361) fails :too_many_cells(:row)
+}
+
+test "there's no answer outside the table" {
+  cells = read(draw_matrix(rainbow)).table(plot, 8, 8)
+  for (column, row) in [(8, 0), (0, -1), (-1, 1), (0, 8)] { expect cells.cell(column, row) is none }
+}
