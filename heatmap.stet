@@ -302,6 +302,11 @@ export fn Reading.table(self, plot: Rect, columns: Size, rows: Size) -> Table fa
   @table_in(Layout.equal(plot, columns, rows, @width, @height))
 }
 
+// Reads a table of uneven cells. A cell runs from one edge up to, but not including, the next.
+export fn Reading.table_with_edges(self, column_edges: [Size], row_edges: [Size]) -> Table fails Problem {
+  @table_in(Layout.of_edges(column_edges, row_edges, @width, @height))
+}
+
 fn Reading.table_in(self, shape: Layout) -> Table {
   (columns, rows) = (shape.columns(), shape.rows())
   cells = List.filled_by(columns * rows, at => @table_cell(shape.area(at % columns, at / columns)))

@@ -1,6 +1,6 @@
 // Charts that are read as tables, with a number for each cell.
 
-import ../heatmap { Options, Spacing, Table }
+import ../heatmap { Options, Reading, Spacing, Table, TableCell }
 import ../src/charts { ColorMap, rect }
 import ./jpeg { Codec, saved_as_jpeg }
 import ./matrix {
@@ -62,6 +62,42 @@ test "on a wheel of hues, only the cell where its ends meet is ambiguous" {
   cells = reading.table(plot, 4, 1)
   expect is_ambiguous(cells.cell(0, 0), 0.14, 99.86)
   for at, value in [3.0, 97.0, 50.0] { expect has_value(cells.cell(at + 1, 0), value) }
+
+  // The average of these two columns would be 50.
+  expect is_unclear(reading.table_with_edges([170, 410], [40, 400]).cell(0, 0), 3.0, 97.0)
+}
+
+test "a cell needs three quarters of its data to agree, and a quarter of its pixels" {
+  reading = read(draw_matrix(rainbow))
+  expect has_value(cell_in_second_row(reading, 65, 125), 57.5)
+  expect is_unclear(cell_in_second_row(reading, 66, 126), 57.5, 92.5)
+  expect has_value(cell_in_second_row(reading, 155, 215), 92.5)
+  expect is_unclear(cell_in_second_row(reading, 156, 216), 92.5, 92.5)
+  expect is_unclear(cell_in_second_row(reading, 165, 215), 92.5, 92.5)
+  expect cell_in_second_row(reading, 166, 216) == :empty
+}
+
+fn cell_in_second_row(reading: Reading, left: Size, right: Size) -> TableCell? {
+  reading.table_with_edges([left, right], [85, 130]).cell(0, 0)
+}
+
+test "cells may be uneven" {
+  cells = read(draw_matrix(rainbow)).table_with_edges([50, 110, 120, 170, 230], [40, 85, 130])
+  for at, value in [2.5, 37.5, 37.5, 72.5, 57.5, 92.5, 92.5] {
+    expect has_value(cells.cell(at % 4, at / 4), value)
+  }
+
+  expect cells.cell(3, 1) == :empty
+}
+
+test "equal cells give the same table as their edges do" {
+  reading = read(draw_matrix(rainbow))
+  rows = List<Size>.filled_by(9, row => 40 + 45 * row)
+  by_edges = reading.table_with_edges([50, 119, 187, 256, 324, 393, 461, 530], rows)
+  equal = reading.table(plot, 7, 8)
+  for at in 0..64 {
+    expect equal.cell(at % 8, at / 8) == by_edges.cell(at % 8, at / 8)
+  }
 }
 
 test "a cell may be as small as a pixel" {
@@ -125,6 +161,16 @@ test "a rectangle outside the picture is refused, and so is a wrong count" {
   expect reading.table(rect(161, 40, 480, 360), 8, 8) fails :table_outside_picture
   expect reading.table(plot, 0, 8) fails :no_cells(:column)
   expect reading.table(plot, 8, 361) fails :too_many_cells(:row)
+}
+
+test "edges have to keep rising, inside the picture" {
+  reading = read(draw_matrix(rainbow))
+  expect reading.table_with_edges([50], [40, 400]) fails :too_few_edges(:column)
+  expect reading.table_with_edges([50, 50, 110], [40, 400]) fails :edges_out_of_order(:column)
+  expect reading.table_with_edges([110, 50], [40, 400]) fails :edges_out_of_order(:column)
+  expect reading.table_with_edges([50, 641], [40, 400]) fails :edge_outside_picture(:column)
+  expect reading.table_with_edges([50, 530], [40, 449]) fails :edge_outside_picture(:row)
+  expect is_unclear(reading.table_with_edges([0, 640], [0, 448]).cell(0, 0), 2.5, 97.5)
 }
 
 test "there's no answer outside the table" {
