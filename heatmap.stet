@@ -341,3 +341,12 @@ fn Reading.answers_in(self, area: Rect) -> List<Answer> {
 export fn Table.cell(self, column: Int, row: Int) -> TableCell? {
   if 0 <= column < @columns and 0 <= row < @rows { @cells[row * @columns + column] } else { none }
 }
+
+// Fills a grid that has a number for every cell, row by row from the top. A cell gets NaN unless it
+// has a value.
+export fn Table.fill_values(self, edit grid: [F64]) fails Problem {
+  if grid.size != @cells.size { fail :wrong_table_grid_size }
+  for index in 0..grid.size {
+    grid[index] = if @cells[index] is :value(value) { value } else { F64.nan() }
+  }
+}

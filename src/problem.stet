@@ -15,6 +15,7 @@ pub type Problem =
   | too_few_edges(Axis)
   | edge_outside_picture(Axis)
   | edges_out_of_order(Axis)
+  | wrong_table_grid_size
 
 // Whether it's a table's columns or its rows that are wrong.
 pub type Axis = column | row
@@ -37,6 +38,7 @@ Problem is Shown {
       :too_few_edges(axis) => "at least two {axis.name} edges are needed"
       :edge_outside_picture(axis) => "a {axis.name} edge is outside the picture"
       :edges_out_of_order(axis) => "the {axis.name} edges don't keep rising"
+      :wrong_table_grid_size => "the grid doesn't have one number for each of the table's cells"
     }
   }
 }

@@ -177,3 +177,29 @@ test "there's no answer outside the table" {
   cells = read(draw_matrix(rainbow)).table(plot, 8, 8)
   for (column, row) in [(8, 0), (0, -1), (-1, 1), (0, 8)] { expect cells.cell(column, row) is none }
 }
+
+fn grid_of(cells: Table, size: Size) -> List<F64> {
+  var grid = List.filled(size, 7.0)
+  cells.fill_values(edit grid)
+  grid
+}
+
+test "the grid has each cell's value, row by row, or else NaN" {
+  reading = read(inked(draw_matrix(rainbow)))
+  cells = reading.table(plot, 8, 8)
+  for at, number in grid_of(cells, 64) {
+    expect if at == 10 { number.is_nan() } else { cells.cell(at % 8, at / 8) == :value(number) }
+  }
+
+  for at, number in grid_of(reading.table(plot, 4, 8), 32) { expect number.is_nan() == (at != 5) }
+
+  stepped = read(inked(draw_matrix(ten_steps))).table(plot, 8, 8)
+  expect grid_of(stepped, 64).all(number => number.is_nan())
+}
+
+test "a grid of the wrong size is refused and left alone" {
+  var grid = List.filled(each(63, 65), 7.0)
+  cells = read(draw_matrix(rainbow)).table(plot, 8, 8)
+  expect cells.fill_values(edit grid) fails :wrong_table_grid_size
+  expect grid.all(number => number == 7.0)
+}
