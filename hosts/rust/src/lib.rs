@@ -1,4 +1,5 @@
 //! The parts of the viewer that its command and its tests share.
+pub mod matrix;
 pub mod picture;
 pub mod sample;
 

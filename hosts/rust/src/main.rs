@@ -1,10 +1,12 @@
 //! A small caller of the library, which works on files where a real viewer has a screenshot.
-use std::{env, error::Error, fs, process::ExitCode};
-use stet_heatmap::{Options, Reading, Rect, Spacing, Tick};
-use viewer::{picture::Picture, sample::Sample};
+use std::{env, error::Error, fmt::Write, fs, process::ExitCode};
+use stet_heatmap::{Options, Reading, Rect, Spacing, Table, TableCell, Tick};
+use viewer::{matrix, picture::Picture, sample::Sample};
 
-const USAGE: &str = "usage: viewer sample OUT.ppm
-       viewer linear|log IN.ppm OUT.ppm OUT.csv X,Y,WIDTH,HEIGHT POSITION=VALUE POSITION=VALUE...";
+const USAGE: &str = "usage: viewer sample|sample-table OUT.ppm
+       viewer linear|log IN.ppm OUT.ppm OUT.csv X,Y,WIDTH,HEIGHT POSITION=VALUE POSITION=VALUE...
+       viewer table linear|log IN.ppm OUT.csv PLOT COLUMNSxROWS BAR POSITION=VALUE POSITION=VALUE...
+PLOT and BAR are each X,Y,WIDTH,HEIGHT.";
 
 fn main() -> ExitCode {
     let arguments: Vec<String> = env::args().skip(1).collect();
@@ -20,37 +22,41 @@ fn main() -> ExitCode {
 fn run(arguments: &[&str]) -> Result<(), Box<dyn Error>> {
     match *arguments {
         ["sample", output] => write(output, Sample::draw(480, 320).picture.to_ppm()),
+        ["sample-table", output] => write(output, matrix::draw(matrix::rainbow).picture.to_ppm()),
         [scale @ ("linear" | "log"), input, output, csv, bar, ref ticks @ ..] => {
-            let bar = parse_rect(bar).ok_or(USAGE)?;
-            let ticks: Vec<Tick> =
-                ticks.iter().map(|tick| parse_tick(tick).ok_or(USAGE)).collect::<Result<_, _>>()?;
-            let spacing = if scale == "log" { Spacing::Logarithmic } else { Spacing::Linear };
-            let options = Options { spacing, ..Options::with_defaults() };
-            let file = fs::read(input).map_err(|error| format!("can't read {input}: {error}"))?;
-            let mut picture =
-                Picture::from_ppm(&file).ok_or(format!("{input} isn't an 8-bit binary PPM"))?;
-
-            let values = recover(&mut picture, &bar, &ticks, &options)?;
+            let (mut picture, reading) = read_chart(scale, input, bar, ticks)?;
+            let mut values = vec![0.0; picture.width * picture.height];
+            reading.fill_values(&mut values)?;
+            reading.repaint(&mut picture.pixels)?;
             write(output, picture.to_ppm())?;
             write(csv, to_csv(&values, picture.width))
+        }
+        ["table", scale @ ("linear" | "log"), input, csv, plot, shape, bar, ref ticks @ ..] => {
+            let plot = parse_rect(plot).ok_or(USAGE)?;
+            let (columns, rows) = parse_shape(shape).ok_or(USAGE)?;
+            let (_, reading) = read_chart(scale, input, bar, ticks)?;
+            write(csv, table_to_csv(&reading.table(&plot, columns, rows)?, columns, rows)?)
         }
         _ => Err(USAGE.into()),
     }
 }
 
-/// Repaints the picture, and returns the value of each pixel.
-fn recover(
-    picture: &mut Picture,
-    bar: &Rect,
-    ticks: &[Tick],
-    options: &Options,
-) -> Result<Vec<f64>, Box<dyn Error>> {
+fn read_chart(
+    scale: &str,
+    input: &str,
+    bar: &str,
+    ticks: &[&str],
+) -> Result<(Picture, Reading), Box<dyn Error>> {
+    let bar = parse_rect(bar).ok_or(USAGE)?;
+    let ticks: Vec<Tick> =
+        ticks.iter().map(|tick| parse_tick(tick).ok_or(USAGE)).collect::<Result<_, _>>()?;
+    let spacing = if scale == "log" { Spacing::Logarithmic } else { Spacing::Linear };
+    let options = Options { spacing, ..Options::with_defaults() };
+    let file = fs::read(input).map_err(|error| format!("can't read {input}: {error}"))?;
+    let picture = Picture::from_ppm(&file).ok_or(format!("{input} isn't an 8-bit binary PPM"))?;
     let reading =
-        Reading::new(&picture.pixels, picture.width, picture.height, bar, ticks, options)?;
-    let mut values = vec![0.0; picture.width * picture.height];
-    reading.fill_values(&mut values)?;
-    reading.repaint(&mut picture.pixels)?;
-    Ok(values)
+        Reading::new(&picture.pixels, picture.width, picture.height, &bar, &ticks, &options)?;
+    Ok((picture, reading))
 }
 
 fn parse_rect(text: &str) -> Option<Rect> {
@@ -58,6 +64,11 @@ fn parse_rect(text: &str) -> Option<Rect> {
         text.split(',').map(|part| part.parse().ok()).collect::<Option<_>>()?;
     let [x, y, width, height] = numbers[..] else { return None };
     Some(Rect { x, y, width, height })
+}
+
+fn parse_shape(text: &str) -> Option<(usize, usize)> {
+    let (columns, rows) = text.split_once('x')?;
+    Some((columns.parse().ok()?, rows.parse().ok()?))
 }
 
 fn parse_tick(text: &str) -> Option<Tick> {
@@ -72,6 +83,22 @@ fn to_csv(values: &[f64], width: usize) -> String {
         .chunks(width)
         .map(|row| row.iter().map(field).collect::<Vec<_>>().join(",") + "\n")
         .collect()
+}
+
+fn table_to_csv(table: &Table, columns: usize, rows: usize) -> Result<String, Box<dyn Error>> {
+    let mut csv = String::new();
+    for row in 0..rows {
+        for column in 0..columns {
+            match table.cell(column as i64, row as i64)?.expect("it's inside the table") {
+                TableCell::Value(value) => write!(csv, "{value}")?,
+                TableCell::Ambiguous(range) => write!(csv, "{}..{}", range.low, range.high)?,
+                TableCell::Unclear(_) => csv.push('?'),
+                TableCell::Empty => {}
+            }
+            csv.push(if column + 1 < columns { ',' } else { '\n' });
+        }
+    }
+    Ok(csv)
 }
 
 fn write(path: &str, contents: impl AsRef<[u8]>) -> Result<(), Box<dyn Error>> {

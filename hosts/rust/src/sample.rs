@@ -2,8 +2,8 @@
 use crate::picture::Picture;
 use stet_heatmap::{Rect, Tick};
 
-const BLACK: [u8; 3] = [0, 0, 0];
-const WHITE: [u8; 3] = [255, 255, 255];
+pub const BLACK: [u8; 3] = [0, 0, 0];
+pub const WHITE: [u8; 3] = [255, 255, 255];
 
 /// Each digit is 3 dots wide and 5 high, with an octal digit for each row.
 const DIGITS: [u16; 10] =
