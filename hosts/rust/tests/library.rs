@@ -1,5 +1,6 @@
 //! Calls the built library as a viewer would.
-use stet_heatmap::{stet, Cell, Options, Problem, Reading};
+use std::time::{Duration, Instant};
+use stet_heatmap::{stet, Cell, Options, Problem, Reading, Rect};
 use viewer::sample::{self, Sample};
 
 fn read(sample: &Sample, options: &Options) -> Result<Reading, stet::Error<Problem>> {
@@ -73,4 +74,31 @@ fn a_refusal_says_why() {
 fn an_option_outside_its_range_is_rejected() {
     let options = Options { separation: 101, ..Options::with_defaults() };
     assert!(matches!(read(&Sample::draw(480, 320), &options), Err(stet::Error::Call(_))));
+}
+
+#[test]
+fn a_table_of_any_shape_takes_under_five_seconds_on_a_4k_chart() {
+    let mut sample = Sample::draw(3840, 2160);
+    let Sample { plot, bar, picture, .. } = &mut sample;
+
+    // A plot of noise is the slowest to put in order.
+    let mut state = 1u64;
+    for y in plot.y..plot.y + plot.height {
+        for x in plot.x..plot.x + plot.width {
+            state = state.wrapping_mul(6364136223846793005).wrapping_add(1442695040888963407);
+            let color = picture.color(bar.x, bar.y + (state >> 33) as usize % bar.height);
+            picture.fill(x, y, 1, 1, color);
+        }
+    }
+
+    let reading = read(&sample, &Options::with_defaults()).unwrap();
+    let screen = Rect { x: 0, y: 0, width: 3840, height: 2160 };
+    for (columns, rows) in [(1, 1), (8, 8), (3840, 1), (1, 2160), (1000, 700), (3840, 2160)] {
+        let start = Instant::now();
+        let table = reading.table(&screen, columns, rows).unwrap();
+        table.fill_values(&mut vec![0.0; columns * rows]).unwrap();
+        let time = start.elapsed();
+        println!("{columns} by {rows} took {time:?}");
+        assert!(time < Duration::from_secs(5));
+    }
 }
