@@ -1,5 +1,5 @@
 //! A small caller of the library, which works on files where a real viewer has a screenshot.
-use std::{env, error::Error, fmt::Write, fs, process::ExitCode};
+use std::{env, error::Error, fs, process::ExitCode};
 use stet_heatmap::{Options, Reading, Rect, Spacing, Table, TableCell, Tick};
 use viewer::{matrix, picture::Picture, sample::Sample};
 
@@ -87,18 +87,30 @@ fn to_csv(values: &[f64], width: usize) -> String {
 
 fn table_to_csv(table: &Table, columns: usize, rows: usize) -> Result<String, Box<dyn Error>> {
     let mut csv = String::new();
+
+    // Printing numbers is the slowest part of a huge table, whose neighbors are often the same.
+    let (mut last, mut field) = (TableCell::Empty, String::new());
     for row in 0..rows {
         for column in 0..columns {
-            match table.cell(column as i64, row as i64)?.expect("it's inside the table") {
-                TableCell::Value(value) => write!(csv, "{value}")?,
-                TableCell::Ambiguous(range) => write!(csv, "{}..{}", range.low, range.high)?,
-                TableCell::Unclear(_) => csv.push('?'),
-                TableCell::Empty => {}
+            let cell = table.cell(column as i64, row as i64)?.expect("it's inside the table");
+            if cell != last {
+                field = to_field(&cell);
+                last = cell;
             }
+            csv.push_str(&field);
             csv.push(if column + 1 < columns { ',' } else { '\n' });
         }
     }
     Ok(csv)
+}
+
+fn to_field(cell: &TableCell) -> String {
+    match cell {
+        TableCell::Value(value) => value.to_string(),
+        TableCell::Ambiguous(range) => format!("{}..{}", range.low, range.high),
+        TableCell::Unclear(_) => "?".into(),
+        TableCell::Empty => String::new(),
+    }
 }
 
 fn write(path: &str, contents: impl AsRef<[u8]>) -> Result<(), Box<dyn Error>> {
