@@ -1,8 +1,11 @@
 // Decides what a table's cell stands for, from the answers that its pixels have. It goes by places
 // on the bar and not by values, so the scale's spacing makes no difference.
 
+part proofs/vote
+
 import ./project { Match }
 import ./scale { Span }
+import ./tally
 
 // What one data pixel says. A value is its own two ends.
 pub data Answer { span: Span, is_ambiguous: Bool }
@@ -27,16 +30,21 @@ pub fn answer_of(found: Match) -> Answer? {
 pub fn decide(take answers: List<Answer>, pixels: Int, separation: Int) -> Verdict {
   require pixels > 0
 
+  claim tally.gives(old answers, pixels, separation, result)
+
   if 10 * answers.size < pixels { return :empty }
 
   answers.sort_by(answer => (answer.span.low, answer.span.high))
   typical = answers[(answers.size - 1) / 2]
   agreeing = answers.count(answer => answer.agrees_with(typical, separation))
+  proof the_middle_is_typical(answers, (answers.size - 1) / 2)
+  prove tally.is_typical(old answers, typical)
+  prove agreeing == tally.support(answers, typical, separation)
+  prove agreeing == tally.support(old answers, typical, separation)
   if 4 * agreeing >= 3 * answers.size and 4 * agreeing >= pixels { return :agreed(typical) }
 
-  var high = typical.span.high
-  for answer in answers { high = max(high, answer.span.high) }
-  :unclear(Span { low: answers[0].span.low, high })
+  highest = answers.max_by(answer => answer.span.high) else panic("the cell has data")
+  :unclear(Span { low: answers[0].span.low, high: highest.span.high })
 }
 
 fn Answer.agrees_with(self, other: Answer, separation: Int) -> Bool {
