@@ -15,7 +15,8 @@ import ./src/picture { Picture }
 import ./src/problem
 import ./src/project { Match }
 import ./src/scale { Span }
-import ./src/vote { Answer }
+import ./src/tally
+import ./src/vote { Answer, Verdict }
 
 pub type Axis = problem.Axis
 pub type Options = options.Options
@@ -33,8 +34,8 @@ pub data Range { low: F64, high: F64 }
 // What one pixel stands for.
 pub type Cell = value(F64) | ambiguous(Range) | not_data
 
-// What one cell of a table stands for. An unclear one has data, but too little of it agrees, and its
-// range takes in all of that data.
+// What one cell of a table stands for. An unclear one has data, but too little of it agrees, and
+// its range takes in all of that data.
 pub type TableCell = value(F64) | ambiguous(Range) | unclear(Range) | empty
 
 // What was recovered from one picture. A pixel that isn't data matches nowhere. `drawn_bar` is the
@@ -58,6 +59,9 @@ export fn Reading.new(
 
   // The bar is the rectangle's straight part, so only its ends may be trimmed.
   claim if succeeds { legend.is_stretch_of(result.bar.rect, bar) }
+
+  // A table leaves out the whole rectangle.
+  claim if succeeds { result.drawn_bar == bar }
 
   // A color that the bar's pixels show at widely separated places never gets a single value. That
   // leaves out a gray in a stripe that's thin enough to be a line.
@@ -299,21 +303,106 @@ pub type Table { columns: Size, rows: Size, cells: List<TableCell> }
 // Reads a rectangle as a table of equal cells, which needn't be a whole number of pixels. A pixel
 // is in the cell that holds its middle, or the later cell if that's on a boundary.
 export fn Reading.table(self, plot: Rect, columns: Size, rows: Size) -> Table fails Problem {
+  claim succeeds == layout.has_room(plot, columns, rows, @width, @height)
+  claim if succeeds {
+    any shape: Layout {
+      layout.divide(shape.column_edges, plot.x, plot.width, columns)
+        and layout.divide(shape.row_edges, plot.y, plot.height, rows)
+        and @has_table(shape.column_edges, shape.row_edges, result)
+    }
+  }
+
   @table_in(Layout.equal(plot, columns, rows, @width, @height))
 }
 
 // Reads a table of uneven cells. A cell runs from one edge up to, but not including, the next.
-export fn Reading.table_with_edges(self, column_edges: [Size], row_edges: [Size]) -> Table fails Problem {
+export fn Reading.table_with_edges(self, column_edges: [Size], row_edges: [Size]) -> Table
+    fails Problem {
+  claim succeeds
+    == (layout.are_edges(column_edges, @width) and layout.are_edges(row_edges, @height))
+  claim if succeeds { @has_table(column_edges, row_edges, result) }
+
   @table_in(Layout.of_edges(column_edges, row_edges, @width, @height))
 }
 
+// Whether a table has a cell between each two edges, and each is right for the pixels there.
+spec fn Reading.has_table(self, xs: [Size], ys: [Size], found: Table) -> Bool {
+  found.columns == xs.size - 1 and found.rows == ys.size - 1 and every row in 0..found.rows {
+    every column in 0..found.columns {
+      @has_table_cell(
+        xs[column],
+        xs[column + 1],
+        ys[row],
+        ys[row + 1],
+        found.cells[row * found.columns + column],
+      )
+    }
+  }
+}
+
+spec fn Reading.has_table_cell(
+  self,
+  left: Int,
+  right: Int,
+  top: Int,
+  bottom: Int,
+  cell: TableCell,
+) -> Bool {
+  answers = @data_in(left, right, top, bottom)
+  any verdict: Verdict {
+    tally.gives(answers, (right - left) * (bottom - top), @bar.separation, verdict)
+      and @stands_for(cell, verdict)
+  }
+}
+
+// Whether a cell has the values at its verdict's places.
+spec fn Reading.stands_for(self, cell: TableCell, verdict: Verdict) -> Bool {
+  match verdict {
+    :empty => cell is :empty
+    :agreed(typical) if typical.is_ambiguous =>
+      cell is :ambiguous(range) and @has_range(typical.span, range)
+    :agreed(typical) =>
+      cell is :value(value) and identical(some(value), @bar.scale.values.get(typical.span.low))
+    :unclear(span) => cell is :unclear(range) and @has_range(span, range)
+  }
+}
+
+spec fn Reading.has_range(self, span: Span, range: Range) -> Bool {
+  values = @bar.scale.values
+  identical(some(range.low), values.get(span.low))
+    and identical(some(range.high), values.get(span.high))
+}
+
+// Returns the answers of the data between some edges.
+spec fn Reading.data_in(self, left: Int, right: Int, top: Int, bottom: Int) -> [Answer] {
+  range_list(top, bottom).flat_map(y => @data_in_row(left, right, y))
+}
+
+spec fn Reading.data_in_row(self, left: Int, right: Int, y: Int) -> [Answer] {
+  range_list(left, right).flat_map(x => @data_at(x, y))
+}
+
+spec fn Reading.data_at(self, x: Int, y: Int) -> [Answer] {
+  bar = @drawn_bar
+  if bar.x <= x < bar.x + bar.width and bar.y <= y < bar.y + bar.height { return [] }
+  match @matches.get(y * @width + x) {
+    some(:at(place)) => [Answer { span: Span { low: place, high: place }, is_ambiguous: false }]
+    some(:band(span) | :scattered(span)) => [Answer { span, is_ambiguous: true }]
+    some(:nowhere) | none => []
+  }
+}
+
 fn Reading.table_in(self, shape: Layout) -> Table {
+  claim @has_table(shape.column_edges, shape.row_edges, result)
+
   (columns, rows) = (shape.columns(), shape.rows())
   cells = List.filled_by(columns * rows, at => @table_cell(shape.area(at % columns, at / columns)))
   Table { columns, rows, cells }
 }
 
 fn Reading.table_cell(self, area: Rect) -> TableCell {
+  claim @has_table_cell(area.x, area.x + area.width, area.y, area.y + area.height, result)
+
   values = @bar.scale.values
   match vote.decide(@answers_in(area), area.width * area.height, @bar.separation) {
     :empty => :empty
@@ -325,9 +414,17 @@ fn Reading.table_cell(self, area: Rect) -> TableCell {
 
 // The bar's own pixels aren't a table's data.
 fn Reading.answers_in(self, area: Rect) -> List<Answer> {
+  spec right = area.x + area.width
+
+  claim result == @data_in(area.x, right, area.y, area.y + area.height)
+
   var answers = List<Answer>()
   for y in area.y..area.y + area.height {
+    invariant answers == @data_in(area.x, right, area.y, y)
+
     for x in area.x..area.x + area.width {
+      invariant answers == @data_in(area.x, right, area.y, y) + @data_in_row(area.x, x, y)
+
       if @drawn_bar.has(x, y) { continue }
       if vote.answer_of(@matches[y * @width + x]) is some(answer) { answers.push(answer) }
     }
@@ -339,12 +436,23 @@ fn Reading.answers_in(self, area: Rect) -> List<Answer> {
 // Returns what a cell stands for, counting from 0 at the top left, or none if that's outside the
 // table.
 export fn Table.cell(self, column: Int, row: Int) -> TableCell? {
+  claim (result is none) == not (0 <= column < @columns and 0 <= row < @rows)
+  claim if result is some(cell) { identical(cell, @cells[row * @columns + column]) }
+
   if 0 <= column < @columns and 0 <= row < @rows { @cells[row * @columns + column] } else { none }
 }
 
 // Fills a grid that has a number for every cell, row by row from the top. A cell gets NaN unless it
 // has a value.
 export fn Table.fill_values(self, edit grid: [F64]) fails Problem {
+  claim fails == (grid.size != @columns * @rows)
+  claim if fails { identical(grid, old grid) }
+  claim if succeeds {
+    every index, number in grid {
+      if @cells[index] is :value(value) { identical(number, value) } else { number.is_nan() }
+    }
+  }
+
   if grid.size != @cells.size { fail :wrong_table_grid_size }
   for index in 0..grid.size {
     grid[index] = if @cells[index] is :value(value) { value } else { F64.nan() }
