@@ -401,13 +401,43 @@ fn Reading.table_in(self, shape: Layout) -> Table {
 }
 
 fn Reading.table_cell(self, area: Rect) -> TableCell {
-  claim @has_table_cell(area.x, area.x + area.width, area.y, area.y + area.height, result)
+  spec right = area.x + area.width
+  spec bottom = area.y + area.height
+  spec answers = @data_in(area.x, right, area.y, bottom)
+
+  claim @has_table_cell(area.x, right, area.y, bottom, result)
+
+  // A value is one that a pixel of the cell has, and most of the data has values near that one.
+  claim if result is :value(value) {
+    any y in area.y..bottom {
+      any x in area.x..right {
+        not @drawn_bar.has(x, y)
+          and @matches.get(y * @width + x) is some(:at(place))
+          and identical(value, @bar.scale.values[place])
+          and 2 * answers.count(answer => tally.is_value_near(answer, place, @bar.separation))
+            > answers.size
+      }
+    }
+  }
+
+  // Data that's mostly ambiguous never gives a value.
+  claim if 2 * answers.count(answer => answer.is_ambiguous) >= answers.size {
+    result is not :value(_)
+  }
 
   values = @bar.scale.values
   match vote.decide(@answers_in(area), area.width * area.height, @bar.separation) {
     :empty => :empty
     :agreed(typical) if typical.is_ambiguous => :ambiguous(@range_of(typical.span))
-    :agreed(typical) => :value(values[typical.span.low])
+    :agreed(typical) => {
+      proof vote.a_value_has_a_majority(answers, typical, @bar.separation)
+      prove any y in area.y..bottom { @data_in_row(area.x, right, y).has(typical) }
+      prove any y in area.y..bottom {
+        any x in area.x..right { @data_at(x, y).has(typical) }
+      }
+
+      :value(values[typical.span.low])
+    }
     :unclear(span) => :unclear(@range_of(span))
   }
 }

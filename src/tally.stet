@@ -50,3 +50,7 @@ pub spec fn gives(answers: [Answer], pixels: Int, separation: Int, verdict: Verd
     }
   }
 }
+
+pub spec fn is_value_near(answer: Answer, place: Int, separation: Int) -> Bool {
+  not answer.is_ambiguous and -separation <= answer.span.low - place <= separation
+}

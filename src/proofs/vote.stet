@@ -14,3 +14,14 @@ proof fn the_middle_is_typical(sorted: [Answer], middle: Int) {
   prove sorted.count(answer => tally.precedes(answer, typical)) <= middle
   prove sorted.count(answer => tally.precedes(typical, answer)) <= sorted.size - middle - 1
 }
+
+// A value that carries the cell has most of the data near it, which leaves under half ambiguous.
+pub proof fn a_value_has_a_majority(answers: [Answer], typical: Answer, separation: Int) {
+  require not typical.is_ambiguous, answers.size > 0
+  require 4 * tally.support(answers, typical, separation) >= 3 * answers.size
+
+  claim 2 * answers.count(answer => tally.is_value_near(answer, typical.span.low, separation)) > answers.size
+  claim 2 * answers.count(answer => answer.is_ambiguous) < answers.size
+
+  counts_overlap(answers, answer => answer.is_ambiguous, answer => tally.agree(answer, typical, separation))
+}
