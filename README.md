@@ -11,7 +11,8 @@ You pass the pixels, the bar's rectangle and two or more of its labeled ticks. E
 | `Ambiguous(range)`, a color from widely separated places on the bar | NaN | A black and white checker, or one shade if it's a wide band of a stepped bar |
 | `NotData`: the page, text, lines and blended edges | NaN | Unchanged |
 
-The bar is repainted too, so its labels still apply.
+The bar is repainted too, so its labels still apply. If the chart is a table, you can also get
+[one number for each cell](#tables).
 
 ## Try it
 
@@ -65,6 +66,73 @@ labels. The bar should fill most of its width.
 
 A chart that fills a 4K screen takes one to three seconds and about 300 MB. The time grows with the
 number of different colors, to about 20 seconds for 4K of random ones.
+
+## Tables
+
+This draws a table of 8 by 8 cells and writes its numbers as CSV. After the two files come the
+plot's `x,y,width,height`, its columns and rows, and then the bar and its ticks as before. Run it in
+hosts/rust, once the crate is built.
+
+```sh
+cargo run --release -- sample-table /tmp/table.ppm
+cargo run --release -- table linear /tmp/table.ppm /tmp/table.csv 50,40,480,360 8x8 560,40,20,360 399.5=0 39.5=100
+```
+
+Here's the same job in Rust:
+
+```rust
+use stet_heatmap::{Options, Reading, Rect, TableCell, Tick};
+use viewer::{matrix, picture::Picture};
+
+fn main() -> Result<(), Box<dyn std::error::Error>> {
+    // Your screenshot goes here.
+    let Picture { pixels, width, height } = matrix::draw(matrix::rainbow).picture;
+    let bar = Rect { x: 560, y: 40, width: 20, height: 360 };
+    let ticks = [Tick { position: 399.5, value: 0.0 }, Tick { position: 39.5, value: 100.0 }];
+    let reading = Reading::new(&pixels, width, height, &bar, &ticks, &Options::with_defaults())?;
+
+    // Equal cells, which needn't be a whole number of pixels. Columns come before rows.
+    let table = reading.table(&Rect { x: 50, y: 40, width: 480, height: 360 }, 8, 8)?;
+    match table.cell(1, 0)? {
+        Some(TableCell::Value(value)) => println!("{value:.1}"),
+        Some(TableCell::Ambiguous(range)) => println!("{:.1} to {:.1}", range.low, range.high),
+        Some(TableCell::Unclear(_)) => println!("unclear, so check the layout"),
+        Some(TableCell::Empty) => println!("missing"),
+        None => println!("outside the table"),
+    }
+
+    let mut grid = vec![0.0; 8 * 8];
+    table.fill_values(&mut grid)?;
+    assert!((grid[1] - 37.5).abs() < 0.15 && grid[10].is_nan());
+
+    // Uneven cells, from the columns' edges and the rows'.
+    let uneven = reading.table_with_edges(&[50, 110, 120, 170, 230], &[40, 85, 130])?;
+    assert_eq!(uneven.cell(3, 1)?, Some(TableCell::Empty));
+    Ok(())
+}
+```
+
+A pixel is in the equal cell that holds its middle, or the later cell if that's on a boundary. An
+uneven cell runs from one edge up to, but not including, the next.
+
+A cell rests on its pixels' answers, except that those in the bar's rectangle, as you drew it, count
+as not data. With its data in order of low ends and then high ends, the *typical* pixel is the
+middle one, or the earlier of two. Another *agrees* if both have values or both are ambiguous, and
+neither of its ends is widely separated from the typical pixel's. That's measured along the bar, on
+a logarithmic scale too. The cell is the first of these that fits:
+
+| TableCell | When | In the grid | In the CSV |
+|-|-|-|-|
+| `Empty` | Under a tenth of its pixels are data | NaN | Nothing |
+| `Value(v)` or `Ambiguous(range)`, exactly as the typical pixel is | At least three quarters of its data agree, and a quarter of all its pixels | `v`, or NaN | `v`, or `low..high` |
+| `Unclear(range)`, from the lowest end in its data to the highest | Otherwise, as when the columns are miscounted | NaN | `?` |
+
+There are two limits. **A missing cell may get a number if its color is close to one of the bar's,**
+as a white one may on a scale that passes through white. **It may also get one if your layout is off
+by much of a cell,** since a neighbor's color that fills a quarter of it is enough.
+
+On a 4K chart that's been read, a table of any shape takes under a second. With a cell for every
+pixel, it takes 200 MB, and writing its CSV takes up to two seconds more.
 
 ## Thin steps, and marks on the bar
 
@@ -149,6 +217,14 @@ what the ticks mean. Neither uses the library's code.
 - **The grid** holds each pixel's value if it has one, and NaN if it doesn't.
 - **Refusals.** Filling and repainting are refused just when the buffer's size is wrong, and then
   change nothing. `cell` returns none only for a pixel that's outside the picture.
+- **Tables.** Each pixel is in the cell that the layout gives it, and each cell is just what the
+  rules above make of its pixels' answers. src/tally.stet defines those rules by counting. A cell's
+  value is one that a pixel of that cell has, and that most of its data agrees with. A cell whose
+  data is at least half ambiguous never gets a value. The grid holds each cell's value, or NaN, and
+  `cell` returns none only outside the table.
+- **A table's refusals.** A layout is refused just when it leaves the picture, has no cells, has
+  more than it has pixels that way, or has edges that don't keep rising. A grid is refused just when
+  its size is wrong, and is then left alone. Making a table only reads the `Reading`.
 
 These are only tested:
 
@@ -165,6 +241,8 @@ These are only tested:
   ends.
 - That a cyclic bar's ends are ambiguous when one of them is hidden.
 - Finding a stepped bar's bands, how wide a range is, and which ambiguous colors get the checker.
+- That a table has the chart's true numbers, under labels and in a JPEG, how long it takes, and the
+  reason that's given when it's refused.
 - The checker's pattern, and the Rust caller.
 
 The proofs cover calls that return. Indexes and arithmetic that aren't proved are checked at run

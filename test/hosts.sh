@@ -16,3 +16,8 @@ $viewer linear "$work/chart.ppm" "$work/repainted.ppm" "$work/values.csv" 400,20
 test "$(awk -F, 'NR == 161 { printf "%s,%.1f", $1, $411 }' "$work/values.csv")" = ",50.0"
 test "$(wc -c <"$work/chart.ppm")" = "$(wc -c <"$work/repainted.ppm")"
 test "$(cksum <"$work/chart.ppm")" != "$(cksum <"$work/repainted.ppm")"
+
+# The table's second line has the missing cell.
+$viewer sample-table "$work/table.ppm"
+$viewer table linear "$work/table.ppm" "$work/table.csv" 50,40,480,360 8x8 560,40,20,360 399.5=0 39.5=100
+test "$(awk -F, 'NR == 2 { printf "%.1f,%s,%d", $1, $3, NF }' "$work/table.csv")" = "57.5,,8"

@@ -3,7 +3,7 @@ pub mod matrix;
 pub mod picture;
 pub mod sample;
 
-/// Keeps the example in the README compiling.
+/// Keeps the examples in the README working.
 #[cfg(doctest)]
 #[doc = include_str!("../../../README.md")]
 struct Readme;
