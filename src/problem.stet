@@ -34,7 +34,8 @@ Problem is Shown {
       :values_overflow => "the values at the ends of the bar are too large to represent"
       :table_outside_picture => "the table's rectangle isn't inside the picture"
       :no_cells(axis) => "the table needs at least one {axis.name}"
-      :too_many_cells(axis) => "the table has more {axis.name}s than its rectangle has pixels that way"
+      :too_many_cells(axis) =>
+        "the table has more {axis.name}s than its rectangle has pixels that way"
       :too_few_edges(axis) => "at least two {axis.name} edges are needed"
       :edge_outside_picture(axis) => "a {axis.name} edge is outside the picture"
       :edges_out_of_order(axis) => "the {axis.name} edges don't keep rising"

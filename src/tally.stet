@@ -34,7 +34,9 @@ pub spec fn carries(answers: [Answer], typical: Answer, pixels: Int, separation:
 
 // Whether a span runs from the lowest end among the answers to the highest.
 pub spec fn is_extent(answers: [Answer], span: Span) -> Bool {
-  (every answer in answers { span.low <= answer.span.low and answer.span.high <= span.high })
+  (every answer in answers {
+    span.low <= answer.span.low and answer.span.high <= span.high
+  })
     and (any answer in answers { answer.span.low == span.low })
     and any answer in answers { answer.span.high == span.high }
 }
