@@ -1,16 +1,21 @@
 # Notes
 
 ## Open questions
-None.
+- Should a list of my own colors be allowed to lose some of one channel while it gets lighter
+  overall, as viridis does? For now it's refused, like any list that gets darker. Rule 3 has always
+  meant "in any channel". And since each channel is rounded by itself, such a list has places where
+  one drops a level while the others stay, which is darker by any measure. To allow it, rule 3 would
+  need a measure of lightness, and some room for rounding.
 
 ## Rules that must always hold
 1. A color that's at widely separated places on the bar is marked ambiguous, and I'm never given a
    single value for it. A JPEG's bands get their ranges while they can be made out, within the limit
    that README.md gives.
 2. Text, and every other pixel that's judged not to be data, stays byte for byte as it was.
-3. A higher value is never painted darker than a lower one.
+3. A higher value is never painted darker than a lower one, in my own colors too.
 4. The value that I'm given for a pixel is the one that the bar shows for its color.
-5. The bar is repainted as the chart is, so it still works as the chart's legend.
+5. The bar is repainted as the chart is, in my own colors too, so it still works as the chart's
+   legend.
 6. A call that's refused changes neither my picture nor my grid.
 7. On a clean bar of even steps, I get every level, however many there are and however long the bar
    is, within the limit that README.md gives.
@@ -24,6 +29,9 @@ None.
     with. It's never an average.
 12. A table cell whose data is mostly ambiguous never gets a single value.
 13. Asking for a table changes no pixel's answer, and nothing in the repainted picture.
+14. When I give no colors, the repainted picture is byte for byte what it was before I could give
+    any, and my existing calls still work.
+15. My colors change no pixel's value or range, and no table's cell.
 
 ## Other rules
 - Places are widely separated if they're more than 5% of the bar's length apart, unless the caller
@@ -59,7 +67,14 @@ None.
 - The bar's own pixels have cells and values, as its points may, so leave them out of any
   statistics. A table does: what's in the bar's rectangle, as I drew it, counts as not data there.
 - The whole picture is read with the one bar. To read one panel of several, crop it first.
-- `repaint` checks only the buffer's size, so pass it the picture that was read.
+- Repainting checks only the buffer's size, so pass it the picture that was read, or one that was
+  repainted from that.
+- I may repaint in 2 to 16 colors of my own, evenly spaced along the bar from its lowest value to
+  its highest. Between two, each channel runs straight and is rounded, with halves going up.
+- A list is refused if a color has less red, green or blue than the one before it, by rule 3. Equal
+  colors are allowed, and so are black and white, though the checker has them too.
+- My first and last colors are at the ends of the bar itself, even if my rectangle takes in its
+  frame or some of the page. The default colors run over the whole rectangle, once it's trimmed.
 - A table has equal cells in a rectangle, or runs between edges that I give. A pixel is in the equal
   cell that holds its middle, or the later one on a boundary. An edge begins a cell.
 - A cell's typical pixel is the middle one of its data, or the earlier of two, by low ends and then
