@@ -4,22 +4,26 @@
 pub module
 
 import ./src/bar { Bar }
-import ./src/color { Color, black, white }
+import ./src/color { black, white }
 import ./src/ends
 import ./src/judge
 import ./src/layout { Layout }
 import ./src/legend { Legend }
 import ./src/options
 import ./src/paint
+import ./src/palette
 import ./src/picture { Picture }
 import ./src/problem
 import ./src/project { Match }
-import ./src/scale { Span }
+import ./src/scale { Place, Span }
 import ./src/tally
 import ./src/vote { Answer, Verdict }
 
 pub type Axis = problem.Axis
+pub type Color = color.Color
 pub type Options = options.Options
+pub type Palette = palette.Palette
+pub type PaletteProblem = palette.PaletteProblem
 pub type Percent = options.Percent
 pub type Problem = problem.Problem
 pub type Rect = picture.Rect
@@ -263,21 +267,29 @@ export fn Reading.repaint(self, edit pixels: [u8]) fails Problem {
     }
   }
 
-  if pixels.size != 4 * @matches.size { fail :wrong_pixel_count }
+  @paint_over(edit pixels, place => paint.shade(place, @bar.scale.last))
+}
+
+// Repaints as `repaint` does, but in the caller's colors. They're evenly spaced along the bar,
+// from its lowest value to its highest. A picture that's been repainted may be passed again.
+export fn Reading.repaint_with(self, edit pixels: [u8], colors: Palette) fails Problem {
+  extent = @bar.extent()
+  @paint_over(edit pixels, place => palette.shade(colors, place, extent))
+}
+
+fn Reading.paint_over(self, edit pixels: [u8], shade: fn(Place) -> Color) {
+  if pixels.size != 4 * @matches.size { fail Problem.wrong_pixel_count }
   for index in 0..@matches.size {
-    new = @new_color(index) else continue
+    new = match @matches[index] {
+      :nowhere => continue
+      :at(place) => shade(place)
+      :band(span) => shade(span.middle())
+      :scattered(_) => paint.checker(index % @width, index / @width)
+    }
+
     pixels[4 * index] = new.red
     pixels[4 * index + 1] = new.green
     pixels[4 * index + 2] = new.blue
-  }
-}
-
-fn Reading.new_color(self, index: Size) -> Color? {
-  match @matches[index] {
-    :nowhere => none
-    :at(place) => paint.shade(place, @bar.scale.last)
-    :band(span) => paint.shade(span.middle(), @bar.scale.last)
-    :scattered(_) => paint.checker(index % @width, index / @width)
   }
 }
 

@@ -2,7 +2,7 @@
 
 part proofs/bar
 
-import ./color { Color }
+import ./color { Color, black }
 import ./cycle
 import ./frame
 import ./legend { Legend }
@@ -218,12 +218,16 @@ pub fn Bar.locate(self, color: Color) -> Match {
 
   // What's at one end of a cyclic bar is at the other too, even if that's hidden.
   if found is :at(_) and @is_cyclic and project.is_at_end(@path, color) {
-    whole = project.span_within(@path, color, Int.max_value())
+    whole = @extent()
     if whole.is_wider(@separation) { return :scattered(whole) }
   }
 
   found
 }
+
+// Returns the places from the bar's lowest value to its highest. Those of a frame or a margin that
+// the rectangle takes in are outside them.
+pub fn Bar.extent(self) -> Span { project.span_within(@path, black, Int.max_value()) }
 
 pub fn Bar.comes_near(self, color: Color, distance: Int) -> Bool {
   claim every own: Color {

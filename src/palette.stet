@@ -43,12 +43,14 @@ export fn Palette.new(colors: [Color]) -> Palette fails PaletteProblem {
 
 // Returns the color for a place, when the colors are evenly spaced from one end of `extent` to the
 // other.
-pub fn Palette.shade(self, place: Place, extent: Span) -> Color {
+pub fn shade(palette: Palette, place: Place, extent: Span) -> Color {
   require extent.low <= place <= extent.high, extent.low < extent.high
+
+  colors = palette.colors
 
   // In these units, each color is `length` past the one before it.
   length = Int(extent.high) - extent.low
-  along = (Int(place) - extent.low) * (@colors.size - 1)
-  before = min(along / length, @colors.size - 2)
-  @colors[before].toward(@colors[before + 1], along - before * length, length)
+  along = (Int(place) - extent.low) * (colors.size - 1)
+  before = min(along / length, colors.size - 2)
+  colors[before].toward(colors[before + 1], along - before * length, length)
 }

@@ -18,18 +18,18 @@ test "a list is refused where any channel falls" {
 test "a color may be repeated" {
   palette = Palette([black, black, white, white])
   extent = Span { low: 0, high: 30 }
-  expect palette.shade(10, extent) == black and palette.shade(20, extent) == white
+  expect shade(palette, 10, extent) == black and shade(palette, 20, extent) == white
 }
 
 test "halves go up" {
   palette = Palette([black, rgb(1, 2, 3)])
-  expect palette.shade(1, Span { low: 0, high: 2 }) == rgb(1, 1, 2)
-  expect palette.shade(1, Span { low: 0, high: 4 }) == rgb(0, 1, 1)
+  expect shade(palette, 1, Span { low: 0, high: 2 }) == rgb(1, 1, 2)
+  expect shade(palette, 1, Span { low: 0, high: 4 }) == rgb(0, 1, 1)
 }
 
 test "the longest bar has room for the arithmetic" {
   extent = Span { low: 0, high: Place.max_value() }
-  expect Palette(grays(15) + [white]).shade(extent.high, extent) == white
+  expect shade(Palette(grays(15) + [white]), extent.high, extent) == white
 }
 
 // Sorts each channel by itself.
@@ -62,9 +62,9 @@ test "each shade is what a slow model gives" (
   colors = rising(drawn[..count])
   palette = Palette(colors)
   for part in 0..=length {
-    shade = palette.shade(Place(low + part), Span { low, high: Place(low + length) })
-    expect F64(shade.red) == modeled(colors.map(color => color.red), part, length)
-    expect F64(shade.green) == modeled(colors.map(color => color.green), part, length)
-    expect F64(shade.blue) == modeled(colors.map(color => color.blue), part, length)
+    found = shade(palette, Place(low + part), Span { low, high: Place(low + length) })
+    expect F64(found.red) == modeled(colors.map(color => color.red), part, length)
+    expect F64(found.green) == modeled(colors.map(color => color.green), part, length)
+    expect F64(found.blue) == modeled(colors.map(color => color.blue), part, length)
   }
 }

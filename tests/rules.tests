@@ -1,7 +1,7 @@
 // Tries the rules in NOTES.md from the outside, on pictures that nobody chose.
 
 import random
-import ../heatmap { Options, Reading, Rect, Tick }
+import ../heatmap { Options, Palette, Reading, Rect, Tick }
 import ../src/charts { Canvas, ColorMap, rect }
 import ../src/color { Color, black, rgb, white }
 import ./figure { cells_in, draw, plot_cell, read, scatter, shows }
@@ -73,10 +73,23 @@ test "on any picture, only data changes and a higher value is never darker" (
   ]
   reading = Reading(canvas.bytes, width, height, bar, ticks, options) catch :flat_bar { return }
 
-  var after = copy canvas, painted = List<(F64, List<u8>)>()
+  var after = copy canvas
   reading.repaint(edit after.bytes)
-  for index, cell in cells_in(reading, rect(0, 0, width, height)) {
-    (x, y) = (index % width, index / width)
+  expect_fair_repainting(reading, canvas, after)
+  reading.repaint_with(edit after.bytes, any_palette(edit rng))
+  expect_fair_repainting(reading, canvas, after)
+}
+
+fn any_palette(edit rng: random.Rng) -> Palette {
+  count = rng.between(2, 16)
+  levels = List.filled_by(3, _ => List.filled_by(count, _ => u8(rng.below(256))).sorted())
+  Palette(List.filled_by(count, at => rgb(levels[0][at], levels[1][at], levels[2][at])))
+}
+
+fn expect_fair_repainting(reading: Reading, canvas: Canvas, after: Canvas) {
+  var painted = List<(F64, List<u8>)>()
+  for index, cell in cells_in(reading, rect(0, 0, canvas.width, canvas.height)) {
+    (x, y) = (index % canvas.width, index / canvas.width)
     if cell is :not_data { expect after.pixel(x, y) == canvas.pixel(x, y) }
     if cell is :value(value) { painted.push((value, copy after.pixel(x, y))) }
   }
