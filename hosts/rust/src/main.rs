@@ -1,10 +1,11 @@
 //! A small caller of the library, which works on files where a real viewer has a screenshot.
 use std::{env, error::Error, fs, process::ExitCode};
-use stet_heatmap::{Options, Reading, Rect, Spacing, Table, TableCell, Tick};
+use stet_heatmap::{Color, Options, Palette, Reading, Rect, Spacing, Table, TableCell, Tick};
 use viewer::{matrix, picture::Picture, sample::Sample};
 
 const USAGE: &str = "usage: viewer sample|sample-table OUT.ppm
        viewer linear|log IN.ppm OUT.ppm OUT.csv X,Y,WIDTH,HEIGHT POSITION=VALUE POSITION=VALUE...
+              [--colors RRGGBB,RRGGBB...]
        viewer table linear|log IN.ppm OUT.csv PLOT COLUMNSxROWS BAR POSITION=VALUE POSITION=VALUE...
 PLOT and BAR are each X,Y,WIDTH,HEIGHT.";
 
@@ -23,11 +24,18 @@ fn run(arguments: &[&str]) -> Result<(), Box<dyn Error>> {
     match *arguments {
         ["sample", output] => write(output, Sample::draw(480, 320).picture.to_ppm()),
         ["sample-table", output] => write(output, matrix::draw(matrix::rainbow).picture.to_ppm()),
-        [scale @ ("linear" | "log"), input, output, csv, bar, ref ticks @ ..] => {
+        [scale @ ("linear" | "log"), input, output, csv, bar, ref rest @ ..] => {
+            let (ticks, palette) = match *rest {
+                [ref ticks @ .., "--colors", list] => (ticks, Some(parse_palette(list)?)),
+                _ => (rest, None),
+            };
             let (mut picture, reading) = read_chart(scale, input, bar, ticks)?;
             let mut values = vec![0.0; picture.width * picture.height];
             reading.fill_values(&mut values)?;
-            reading.repaint(&mut picture.pixels)?;
+            match palette {
+                Some(palette) => reading.repaint_with(&mut picture.pixels, &palette)?,
+                None => reading.repaint(&mut picture.pixels)?,
+            }
             write(output, picture.to_ppm())?;
             write(csv, to_csv(&values, picture.width))
         }
@@ -74,6 +82,23 @@ fn parse_shape(text: &str) -> Option<(usize, usize)> {
 fn parse_tick(text: &str) -> Option<Tick> {
     let (position, value) = text.split_once('=')?;
     Some(Tick { position: position.parse().ok()?, value: value.parse().ok()? })
+}
+
+fn parse_palette(list: &str) -> Result<Palette, Box<dyn Error>> {
+    let colors: Vec<Color> = list
+        .split(',')
+        .map(|text| parse_color(text).ok_or(format!("the color {text:?} isn't six hex digits")))
+        .collect::<Result<_, _>>()?;
+    Ok(Palette::new(&colors)?)
+}
+
+fn parse_color(text: &str) -> Option<Color> {
+    // `from_str_radix` would take a plus sign.
+    if text.len() != 6 || !text.bytes().all(|byte| byte.is_ascii_hexdigit()) {
+        return None;
+    }
+    let [_, red, green, blue] = u32::from_str_radix(text, 16).ok()?.to_be_bytes();
+    Some(Color { red, green, blue })
 }
 
 /// A pixel with no single value gets an empty field.
