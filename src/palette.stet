@@ -1,6 +1,9 @@
 // The caller's own colors for a repainted chart.
 
+part proofs/palette
+
 import ./color { Color }
+import ./paint { is_no_darker }
 import ./scale { Place, Span }
 
 const fewest_colors = 2
@@ -25,10 +28,20 @@ PaletteProblem is Shown {
 // A list of colors that can be painted in, from the lowest value's to the highest's.
 pub type Palette { pub readonly colors: List<Color> }
   where fewest_colors <= colors.size <= most_colors
+  claim never_darkens(@colors)
+
+spec fn never_darkens(colors: [Color]) -> Bool {
+  every b in 0..colors.size {
+    every a in 0..b { is_no_darker(colors[b], colors[a]) }
+  }
+}
 
 // Takes 2 to 16 colors, from the lowest value's to the highest's. No channel may fall from one to
 // the next, or a higher value would be painted darker.
 export fn Palette.new(colors: [Color]) -> Palette fails PaletteProblem {
+  claim succeeds == (2 <= colors.size <= 16 and never_darkens(colors))
+  claim if succeeds { result.colors == colors }
+
   if colors.size < fewest_colors { fail :too_few_colors }
   if colors.size > most_colors { fail :too_many_colors }
   for index in 1..colors.size {
@@ -41,10 +54,32 @@ export fn Palette.new(colors: [Color]) -> Palette fails PaletteProblem {
   Palette { colors }
 }
 
+// Whether a color is the one that's `part` / `whole` of the way along some evenly spaced colors.
+pub spec fn is_along(color: Color, colors: [Color], part: Int, whole: Int) -> Bool {
+  any at in 0..colors.size - 1 {
+    is_between(color, colors[at], colors[at + 1], part * (colors.size - 1) - at * whole, whole)
+  }
+}
+
+// Between two neighbors, each channel runs in a straight line.
+spec fn is_between(color: Color, from: Color, to: Color, part: Int, whole: Int) -> Bool {
+  0 <= part <= whole
+    and is_on_line(color.red, from.red, to.red, part, whole)
+    and is_on_line(color.green, from.green, to.green, part, whole)
+    and is_on_line(color.blue, from.blue, to.blue, part, whole)
+}
+
+// The level is the nearest whole number, and halves go up.
+spec fn is_on_line(level: Int, from: Int, to: Int, part: Int, whole: Int) -> Bool {
+  (2 * level - 1) * whole <= 2 * (from * whole + (to - from) * part) < (2 * level + 1) * whole
+}
+
 // Returns the color for a place, when the colors are evenly spaced from one end of `extent` to the
 // other.
 pub fn shade(palette: Palette, place: Place, extent: Span) -> Color {
   require extent.low <= place <= extent.high, extent.low < extent.high
+
+  claim is_along(result, palette.colors, place - extent.low, extent.high - extent.low)
 
   colors = palette.colors
 
@@ -52,5 +87,28 @@ pub fn shade(palette: Palette, place: Place, extent: Span) -> Color {
   length = Int(extent.high) - extent.low
   along = (Int(place) - extent.low) * (colors.size - 1)
   before = min(along / length, colors.size - 2)
+  proof toward_is_between(colors[before], colors[before + 1], along - before * length, length)
   colors[before].toward(colors[before + 1], along - before * length, length)
+}
+
+pub proof fn shades_only_lighten(palette: Palette, low: Place, high: Place, extent: Span) {
+  require extent.low <= low <= high <= extent.high, extent.low < extent.high
+
+  claim is_no_darker(shade(palette, high, extent), shade(palette, low, extent))
+
+  further_is_no_darker(
+    palette.colors,
+    shade(palette, low, extent),
+    shade(palette, high, extent),
+    low - extent.low,
+    high - extent.low,
+    extent.high - extent.low,
+  )
+}
+
+pub proof fn shades_span_the_palette(palette: Palette, extent: Span) {
+  require extent.low < extent.high
+
+  claim palette.colors.first() == shade(palette, extent.low, extent)
+  claim palette.colors.last() == shade(palette, extent.high, extent)
 }
