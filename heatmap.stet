@@ -47,6 +47,7 @@ pub type TableCell = value(F64) | ambiguous(Range) | unclear(Range) | empty
 pub type Reading { width: Size, height: Size, drawn_bar: Rect, bar: Bar, matches: List<Match> }
   where matches.size == width * height
   claim every found in @matches { project.fits(found, @bar.scale.last) }
+  claim every found in @matches { project.is_inside(found, @bar.extent()) }
 
 // Reads a chart. `pixels` has a byte each of red, green, blue and alpha for every pixel, row by row
 // from the top, with no padding. `bar` is the color bar's rectangle, with its frame and its pointed
@@ -273,8 +274,70 @@ export fn Reading.repaint(self, edit pixels: [u8]) fails Problem {
 // Repaints as `repaint` does, but in the caller's colors. They're evenly spaced along the bar,
 // from its lowest value to its highest. A picture that's been repainted may be passed again.
 export fn Reading.repaint_with(self, edit pixels: [u8], colors: Palette) fails Problem {
+  claim fails == (pixels.size != 4 * @matches.size)
+  claim if fails { pixels == old pixels }
+
+  // What isn't data stays byte for byte as it was.
+  claim if succeeds {
+    every at, byte in pixels {
+      if at % 4 == 3 or @matches[at / 4] is :nowhere { byte == (old pixels)[at] }
+    }
+  }
+
+  // A pixel that has a value gets the color that's as far along the list as its place is along the
+  // bar, and a band gets that of its middle, whether it's in the chart or in the bar. None of that
+  // depends on what the pixel had before.
+  claim if succeeds {
+    every index, found in @matches {
+      painted = picture.color_at(pixels, index)
+      match found {
+        :nowhere => true
+        :at(place) => @has_shade(colors, place, painted)
+        :band(span) => @has_shade(colors, (span.low + span.high) / 2, painted)
+        :scattered(_) => painted == paint.checker(index % @width, index / @width)
+      }
+    }
+  }
+
+  // A higher value is never painted darker, in any channel.
+  claim if succeeds {
+    every a in 0..@matches.size {
+      every b in 0..@matches.size {
+        if @cell_at(a) returns :value(high) and @cell_at(b) returns :value(low) and high > low {
+          paint.is_no_darker(picture.color_at(pixels, a), picture.color_at(pixels, b))
+        }
+      }
+    }
+  }
+
   extent = @bar.extent()
   @paint_over(edit pixels, place => palette.shade(colors, place, extent))
+  prove every index, found in @matches {
+    if found is :at(place) {
+      extent.low < extent.high
+        and picture.color_at(pixels, index) == palette.shade(colors, place, extent)
+    }
+  }
+
+  prove every a in 0..@matches.size {
+    every b in 0..@matches.size {
+      if @matches[a] is :at(high) and @matches[b] is :at(low) and high > low {
+        paint.is_no_darker(picture.color_at(pixels, a), picture.color_at(pixels, b))
+      }
+    }
+  } by {
+    if @matches[a] is :at(high)
+        and @matches[b] is :at(low)
+        and high > low
+        and extent.low < extent.high {
+      palette.shades_only_lighten(colors, low, high, extent)
+    }
+  }
+}
+
+spec fn Reading.has_shade(self, colors: Palette, place: Int, painted: Color) -> Bool {
+  extent = @bar.extent()
+  palette.is_along(painted, colors.colors, place - extent.low, extent.high - extent.low)
 }
 
 fn Reading.paint_over(self, edit pixels: [u8], shade: fn(Place) -> Color) {

@@ -193,6 +193,7 @@ pub spec fn Bar.separates(self, color: Color) -> Bool {
 
 pub fn Bar.locate(self, color: Color) -> Match {
   claim project.fits(result, @scale.last)
+  claim project.is_inside(result, @extent())
   claim if @repeats(color) { result is :band(_) | :scattered(_) }
   claim if @separates(color) { result is not :at(_) }
 
@@ -227,7 +228,16 @@ pub fn Bar.locate(self, color: Color) -> Match {
 
 // Returns the places from the bar's lowest value to its highest. Those of a frame or a margin that
 // the rectangle takes in are outside them.
-pub fn Bar.extent(self) -> Span { project.span_within(@path, black, Int.max_value()) }
+pub fn Bar.extent(self) -> Span {
+  claim every point in @path {
+    result.low <= point.span.low and point.span.high <= result.high
+  }
+
+  claim @path.is_empty() or any point in @path { point.span.low == result.low }
+  claim @path.is_empty() or any point in @path { point.span.high == result.high }
+
+  project.span_within(@path, black, Int.max_value())
+}
 
 pub fn Bar.comes_near(self, color: Color, distance: Int) -> Bool {
   claim every own: Color {

@@ -22,6 +22,15 @@ pub spec fn fits(found: Match, last: Int) -> Bool {
   }
 }
 
+// Whether a value's place, or a band, is inside a span.
+pub spec fn is_inside(found: Match, extent: Span) -> Bool {
+  match found {
+    :nowhere | :scattered(_) => true
+    :at(place) => extent.low <= place <= extent.high
+    :band(span) => extent.low <= span.low <= span.high <= extent.high
+  }
+}
+
 // Whether a match is consistent with its color's being at this place.
 pub spec fn allows(found: Match, place: Int, separation: Int) -> Bool {
   match found {
@@ -83,6 +92,14 @@ pub fn locate(path: [Point], color: Color, tolerance: Tolerance, separation: Int
 
   claim every last: Place {
     if every point in path { point.span.low <= point.span.high <= last } { fits(result, last) }
+  }
+
+  claim every extent: Span {
+    if every point in path {
+      extent.low <= point.span.low <= point.span.high <= extent.high
+    } {
+      is_inside(result, extent)
+    }
   }
 
   nearest = least_squared_distance(path, color)
