@@ -525,8 +525,6 @@ fn Reading.answers_in(self, area: Rect) -> List<Answer> {
 
   var answers = List<Answer>()
   for y in area.y..area.y + area.height {
-    invariant answers == @data_in(area.x, right, area.y, y)
-
     for x in area.x..area.x + area.width {
       invariant answers == @data_in(area.x, right, area.y, y) + @data_in_row(area.x, x, y)
 

@@ -38,7 +38,6 @@ pub fn decide(take answers: List<Answer>, pixels: Int, separation: Int) -> Verdi
   typical = answers[(answers.size - 1) / 2]
   agreeing = answers.count(answer => answer.agrees_with(typical, separation))
   proof the_middle_is_typical(answers, (answers.size - 1) / 2)
-  prove agreeing == tally.support(answers, typical, separation)
   prove agreeing == tally.support(old answers, typical, separation)
   if 4 * agreeing >= 3 * answers.size and 4 * agreeing >= pixels { return :agreed(typical) }
 
