@@ -7,7 +7,7 @@ You pass the pixels, the bar's rectangle and two or more of its labeled ticks. E
 
 | Cell | In the value grid | Repainted as |
 |-|-|-|
-| `Value(v)` | `v` | A shade from navy (lowest) to pale yellow (highest) |
+| `Value(v)` | `v` | A shade from navy (lowest) to pale yellow (highest), or in [your own colors](#your-own-colors) |
 | `Ambiguous(range)`, a color from widely separated places on the bar | NaN | A black and white checker, or one shade if it's a wide band of a stepped bar |
 | `NotData`: the page, text, lines and blended edges | NaN | Unchanged |
 
@@ -66,6 +66,60 @@ labels. The bar should fill most of its width.
 
 A chart that fills a 4K screen takes one to three seconds and about 300 MB. The time grows with the
 number of different colors, to about 20 seconds for 4K of random ones.
+
+## Your own colors
+
+To repaint in other colors, end the command with `--colors` and a list. Each color is six hex
+digits, in either case. Run this in hosts/rust, once the crate is built.
+
+```sh
+cargo run --release -- sample /tmp/chart.ppm
+cargo run --release -- linear /tmp/chart.ppm /tmp/ember.ppm /tmp/values.csv 400,20,20,281 300=0 20=100 --colors 140a3c,C83C46,ffe6b4
+```
+
+If the list is malformed or refused, the command says why, fails, and writes no file. In Rust, make
+a `Palette`:
+
+```rust
+use stet_heatmap::{Color, Options, Palette, Reading};
+use viewer::sample::Sample;
+
+fn main() -> Result<(), Box<dyn std::error::Error>> {
+    // Your screenshot, its bar's rectangle and its ticks go here.
+    let Sample { mut picture, bar, ticks, .. } = Sample::draw(480, 320);
+    let (width, height) = (picture.width, picture.height);
+    let reading = Reading::new(&picture.pixels, width, height, &bar, &ticks, &Options::with_defaults())?;
+
+    // From the lowest value's color to the highest's.
+    let ember = Palette::new(&[
+        Color { red: 20, green: 10, blue: 60 },
+        Color { red: 200, green: 60, blue: 70 },
+        Color { red: 255, green: 230, blue: 180 },
+    ])?;
+    reading.repaint_with(&mut picture.pixels, &ember)?;
+    assert_eq!(picture.color(410, 300), [20, 10, 60]);
+
+    // The same reading can repaint it again.
+    let brown = [Color { red: 40, green: 10, blue: 0 }, Color { red: 250, green: 220, blue: 200 }];
+    reading.repaint_with(&mut picture.pixels, &Palette::new(&brown)?)?;
+    assert_eq!(picture.color(410, 20), [250, 220, 200]);
+    Ok(())
+}
+```
+
+A list has 2 to 16 colors. The first is for the lowest value on the bar and the last for the
+highest, with the others evenly spaced along the bar, on a logarithmic scale too. Between two, each
+channel runs in a straight line and is rounded, with halves going up. Bands and the checker are as
+they are in the default colors.
+
+**A higher value is never painted darker, so no color may have less red, green or blue than the one
+before it.** That refuses a list that runs from light to dark, or has a light middle. It also
+refuses one like viridis, which gets lighter overall but loses some red and blue on the way.
+`Palette::new` fails with a `PaletteProblem`: `TooFewColors`, `TooManyColors` or `DarkerColor(index)`.
+
+Your colors run between the bar's own ends. The default ones run over the whole rectangle, so if
+that takes in a frame or some of the page, they stop a little short of navy and pale yellow. Black
+and white are allowed, but data in those looks like ink, or like one square of the checker.
 
 ## Tables
 
@@ -213,7 +267,11 @@ what the ticks mean. Neither uses the library's code.
 - **Repainting.** A pixel that's reported as not data stays byte for byte unchanged, and no alpha
   ever changes. A pixel with a higher value is never darker than one with a lower value, in any
   channel. Data of one color gets one shade, in the chart and on the bar alike, and a band gets the
-  shade of its middle. Any other ambiguous pixel becomes black or white, which no shade is.
+  shade of its middle. Any other ambiguous pixel becomes black or white, which no default shade is.
+- **Your own colors.** The rest of that holds for them too. Each shade is just what their rule
+  gives, between the lowest and highest places of the traced bar, whatever the pixel was painted
+  before. A list is refused just when it has under 2 colors or over 16, or a channel falls.
+  Repainting only reads the `Reading`, so it changes no value, range or table.
 - **The grid** holds each pixel's value if it has one, and NaN if it doesn't.
 - **Refusals.** Filling and repainting are refused just when the buffer's size is wrong, and then
   change nothing. `cell` returns none only for a pixel that's outside the picture.
@@ -243,6 +301,8 @@ These are only tested:
 - Finding a stepped bar's bands, how wide a range is, and which ambiguous colors get the checker.
 - That a table has the chart's true numbers, under labels and in a JPEG, how long it takes, and the
   reason that's given when it's refused.
+- That the traced bar's ends, where your first and last colors go, are those of the bar in the
+  picture, and the reason that's given when a list is refused.
 - The checker's pattern, and the Rust caller.
 
 The proofs cover calls that return. Indexes and arithmetic that aren't proved are checked at run

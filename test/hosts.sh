@@ -17,6 +17,10 @@ test "$(awk -F, 'NR == 161 { printf "%s,%.1f", $1, $411 }' "$work/values.csv")" 
 test "$(wc -c <"$work/chart.ppm")" = "$(wc -c <"$work/repainted.ppm")"
 test "$(cksum <"$work/chart.ppm")" != "$(cksum <"$work/repainted.ppm")"
 
+# In ember, the bar's bottom pixel has the first color. The file's header takes 15 bytes.
+$viewer linear "$work/chart.ppm" "$work/ember.ppm" "$work/values.csv" 400,20,20,281 300=0 20=100 --colors 140a3c,C83C46,ffe6b4
+test "$(od -An -tx1 -j $((15 + 3 * (300 * 480 + 410))) -N3 "$work/ember.ppm" | tr -d ' ')" = 140a3c
+
 # The table's second line has the missing cell.
 $viewer sample-table "$work/table.ppm"
 $viewer table linear "$work/table.ppm" "$work/table.csv" 50,40,480,360 8x8 560,40,20,360 399.5=0 39.5=100
