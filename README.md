@@ -240,59 +240,66 @@ at most one pixel longer than the point takes to lose a pixel from each side. Th
 
 ## What's proved
 
-Below, the *rectangle* is what's left of yours once it's trimmed. The bar *shows* a color where more
-than half of a line of pixels across it has exactly that color. It's *unbroken* along a stretch
-that's longer than `widest_stroke`, where the color that it shows changes by no more than 12 from
-each pixel to the next. That leaves out what may be a margin or a frame. A margin is the lines at an
-end whose color carries on into the page beside the bar. A frame is a line within two strokes of the
-end or the margin whose color is also halfway along the rectangle or just beside it, and any line
-beyond that. src/legend.stet defines all this from the picture's bytes, and src/labels.stet defines
-what the ticks mean. Neither uses the library's code.
+**What a pixel's color stands for is proved only for colors that are exactly those of the bar.** A
+color that's merely close, or falls between two of the bar's pixels, is only tested. That's nearly
+every color in a JPEG, and many in a smooth plot. REVIEWS.md has cases where those go wrong.
 
-- **Trimming** only shortens the rectangle, and never changes its width or the way that it lies.
-  Where it cuts is only tested.
 - **Ambiguity.** A color never gets a single value if the bar shows it at two places that are more
-  than `separation` percent of the rectangle apart, and that can't be margin. For black, white and
-  grays, the bar has to be unbroken at both. The same holds for any color that the traced bar has at
-  widely separated places.
-- **Values.** A cell's value, or each end of its range, is the one that the ticks give its place.
-  That's on the line through the two nearest ticks, never passes a tick, and is exact at one. If a
-  pixel has a color that the bar shows where it's unbroken, then its range takes in that place, or
-  its value is from within half of `separation` of it, to the nearest sixteenth of a pixel.
-- **What's data.** The bar's own pixels are data where it's unbroken, along any line down its length
-  that has just the colors that it shows. Elsewhere, a pixel is data if it and all within
-  `widest_stroke` of it have one color that the bar shows where it's unbroken. That needs a
-  tolerance of 6 or more, and a color with two channels that differ by more than 20 and by more than
-  the tolerance plus 8. A pixel that isn't opaque is never data.
-- **Repainting.** A pixel that's reported as not data stays byte for byte unchanged, and no alpha
-  ever changes. A pixel with a higher value is never darker than one with a lower value, in any
-  channel. Data of one color gets one shade, in the chart and on the bar alike, and a band gets the
-  shade of its middle. Any other ambiguous pixel becomes black or white, which no default shade is.
-- **Your own colors.** The rest of that holds for them too. Each shade is just what their rule
-  gives, between the lowest and highest places of the traced bar, whatever the pixel was painted
-  before. A list is refused just when it has under 2 colors or over 16, or a channel falls.
-  Repainting only reads the `Reading`, so it changes no value, range or table.
+  than `separation` percent of the rectangle apart. A margin doesn't count, and for black, white and
+  grays, the bar has to be unbroken at both places.
+- **Values.** Each value, and each end of a range, is the one that the ticks give to some place on
+  the bar. It's on the line through the two nearest ticks, never passes a tick, and is exact at one.
+- **The right place.** Say that a data pixel has a color that the bar shows at an unbroken place.
+  Then its range takes in that place, or its value is from within half of `separation` of it. By
+  default, that's 2.5% of the bar.
+- **What's data.** A pixel outside the rectangle is data if it and all within `widest_stroke` of it
+  have one vivid color that the bar shows at an unbroken place. The bar's own unbroken pixels are
+  data too, on any line down its length that matches what the bar shows all the way. A pixel that
+  isn't opaque is never data.
+- **Repainting,** in the default colors or your own. A pixel that's reported as not data stays byte
+  for byte unchanged, and no alpha changes. That text is reported as not data is only tested. A
+  higher value is never darker than a lower one, in any channel. Data of one color gets one shade,
+  in the chart and on the bar alike, and a band gets the shade of its middle. Any other ambiguous
+  pixel becomes black or white, which no default shade is.
+- **Your own colors.** A list is refused just when it has under 2 colors or over 16, or a channel
+  falls. Each shade follows [the rule above](#your-own-colors), between the ends that were found for
+  the bar, whatever the pixel was painted before.
 - **The grid** holds each pixel's value if it has one, and NaN if it doesn't.
-- **Refusals.** Filling and repainting are refused just when the buffer's size is wrong, and then
-  change nothing. `cell` returns none only for a pixel that's outside the picture.
-- **Tables.** Each pixel is in the cell that the layout gives it, and each cell is just what the
-  rules above make of its pixels' answers. src/tally.stet defines those rules by counting. A cell's
-  value is one that a pixel of that cell has, and that most of its data agrees with. A cell whose
-  data is at least half ambiguous never gets a value. The grid holds each cell's value, or NaN, and
-  `cell` returns none only outside the table.
-- **A table's refusals.** A layout is refused just when it leaves the picture, has no cells, has
-  more than it has pixels that way, or has edges that don't keep rising. A grid is refused just when
-  its size is wrong, and is then left alone. Making a table only reads the `Reading`.
+- **Tables.** Each pixel is in the cell that the layout gives it, and each cell is just what
+  [the rules above](#tables) make of its pixels' answers. A cell's value is one that a pixel of that
+  cell has, and that most of its data agrees with. A cell whose data is at least half ambiguous
+  never gets a value. The table's grid holds each cell's value, or NaN.
+- **Refusals.** Filling a grid and repainting are refused just when the buffer's size is wrong, and
+  then change nothing. A table's layout is refused just when it leaves the picture, has no cells,
+  has more columns or rows than pixels, or has edges that don't keep rising. `cell` returns none
+  only outside the picture or the table.
+- **Trimming** only shortens your rectangle, and never changes its width or the way that it lies.
+  Where it cuts is only tested, and the other proofs cover only the part that's left.
+
+Repainting and making a table only read the `Reading`, so they change no answer.
+
+Those rules use these words:
+
+- The *rectangle* is what's left of yours once it's trimmed.
+- The bar *shows* a color where more than half of a line of pixels across it has exactly that color.
+- The bar is *unbroken* along a stretch that's longer than `widest_stroke`, where the color that it
+  shows changes by no more than 12 from each pixel to the next. That leaves out thin steps, steep
+  stretches, and whatever may be a margin or a frame.
+- A *margin* is the lines at an end whose color carries on into the page beside the bar.
+- A *frame* is a line within two strokes of the end or the margin, whose color is also halfway along
+  the rectangle or just beside it. Any line beyond that counts too.
+- A color is *vivid* if two of its channels differ by more than 20, and by more than the tolerance
+  plus 8. At a tolerance under 6, none is.
+
+The exact definitions are in src/legend.stet for the bar, src/labels.stet for the ticks and
+src/tally.stet for a table's cells. None of them uses the library's code.
 
 These are only tested:
 
 - That `Reading::new` accepts a good chart, and why it refuses a bad one.
 - That text, lines, the page and blended edges aren't data, and that any other pixel is.
-- The values' accuracy. On clean charts with a bar of 101 pixels, they're within half a pixel of it.
-  That a color gets a value at all, and not a range, is proved only from the traced bar: it does if
-  that has it, and has nothing within 3 of it at a widely separated place. A thin stripe of the
-  same color elsewhere on the bar still makes it ambiguous, and so does being at an end of a cyclic
-  bar.
+- That a color gets a value at all, and not a range, and that the value is any nearer than half of
+  `separation`. On clean charts with a bar of 101 pixels, values are within half a pixel of it.
 - That a bar's thin steps and steep stretches are read, and that its frame, its margin and its tick
   marks aren't.
 - That trimming takes off points and a JPEG's margins, and nothing from a clean bar with square
@@ -301,8 +308,8 @@ These are only tested:
 - Finding a stepped bar's bands, how wide a range is, and which ambiguous colors get the checker.
 - That a table has the chart's true numbers, under labels and in a JPEG, how long it takes, and the
   reason that's given when it's refused.
-- That the traced bar's ends, where your first and last colors go, are those of the bar in the
-  picture, and the reason that's given when a list is refused.
+- That the ends that were found for the bar, where your first and last colors go, are its real ends,
+  and the reason that's given when a list is refused.
 - The checker's pattern, and the Rust caller.
 
 The proofs cover calls that return. Indexes and arithmetic that aren't proved are checked at run
