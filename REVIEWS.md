@@ -78,3 +78,72 @@ README.md or NOTES.md allows each of these, and I saw each happen.
 Two more things aren't mentioned there. White labels stay white, as SPEC.md asks, so they're hard to
 read where a dark cell has become pale yellow. And 4K of random colors took 42 seconds with a level
 bar of 3,680 pixels, where README.md says about 20. With an upright bar it took 17.
+
+## 2027-01-09, at 3c6f77b
+
+Three more bugs were found. The code hasn't changed since the review above, so its four still stand.
+
+I looked where that one didn't, with about 5,000 charts in 24 scales. They had a real font (DejaVu
+Sans, drawn by cairo), JPEGs from libjpeg, and pages that were dark, transparent or of two colors.
+The bars were short, thin, dithered, enlarged, seamed, or flat for a stretch. The data had cells of
+one to four pixels, dots, contour lines and dendrograms.
+
+Nothing went wrong with huge or odd arguments, extreme ticks, eight threads that shared a reading,
+or memory over 300 readings. A 4K chart took 1 to 7 seconds, with `widest_stroke` raised or not.
+
+### Bugs, worst first
+
+Each was seen with the small caller. The pictures are laid out as in the review above. *Blue to red*
+runs evenly through 0000ff, ffffff and ff0000.
+
+**1. In a JPEG, a color that a smooth bar keeps for a long stretch can get one value, from that
+stretch's end.** It should get a range, by SPEC.md and rule 1 of NOTES.md. README.md's limit on
+bands in a JPEG is for stepped bars whose bands are faint, narrow or below quality 75.
+- The bar is (0,0,255) from 0 to 30, and runs blue to red from 30 to 100. It's at 564,44,20,360,
+  with the ticks 0 at 403.5 and 100 at 43.5. Fill the plot with (0,0,255), as for data of 5, and
+  save it with libjpeg's defaults at quality 90.
+- The right answer is 0.14 to 30.14, which the clean picture gets. The pixel at 290,220 got 29.31,
+  and so did the plot as a table of one cell. At quality 75 they got 28.61. A tolerance of 24 or 40
+  gives that pixel the same values.
+- It depends on where the bar lies among the JPEG's blocks. It happened in 9 of 384 charts whose
+  bars were flat from 0 to 30 or from 40 to 60. Nearly every cell of that color then got a value.
+
+**2. A picture with two backgrounds has one of them read as data, if the scale has its color.** The
+page should get no value and stay as it was, by README.md's first table and rule 2. README.md's
+exception is for a tinted page, and these are plain white and black. The plot has the 8 by 8 cells
+of bug 2 above, inside its frame.
+- The scale is blue to red. Put a panel of (238,238,238) behind the bar, at 545,25,70,390, as a
+  legend's box. All 84,936 pixels of the white page were repainted. The one at 5,5 got the value 50
+  and became (132,132,114). Without the panel, the page is left alone.
+- The scale runs evenly through black, red, yellow and white. Make the picture's outer 16 pixels
+  black, as in a screenshot from a dark viewer. All 33,792 of them were repainted, and 5,5 got 0.14
+  and became navy. A surround of (245,245,245) got 50.14 on the RdBu scale of bug 3.
+
+**3. Text that's smoothed for an LCD gets values and is repainted.** Screenshots often have such
+text, whose edges have colored fringes. It should be left alone, by SPEC.md and rule 2. Its strokes
+are about a pixel thick, it's black or white, and the data under it is flat.
+- The scale is RdBu, evenly through 67001f, b2182b, d6604d, f4a582, fddbc7, f7f7f7, d1e5f0, 92c5de,
+  4393c3, 2166ac and 053061. Fill the plot with t = 0.875. Draw a white "0123456789" from 200,200,
+  in DejaVu Sans of 14 pixels, with `CAIRO_ANTIALIAS_SUBPIXEL`.
+- Of the 276 pixels that are at least half ink, 57 were repainted. One is 241,193, which is
+  (248,212,206) and got 40.14 where the data is 87.5. With black text on t = 0.425, 27 were, and
+  266,198 got 99.72. With gray smoothing, none was.
+- In a labeled matrix, it happened on 19 of the 24 scales.
+
+Bug 2 of the review above happens with a real font too. White digits of 14 pixels, with gray
+smoothing, had 421 of their 3,542 pixels taken for data on a smooth plot in blue to red.
+
+### Known gaps that could hurt, for the owner to decide
+
+README.md or NOTES.md allows each of these, and I saw each happen.
+- The page inside a dendrogram's branches gets the value 50 on blue to red, and is filled with gray,
+  where the branches touch the plot. It's taken for white data inside a frame.
+- Round dots with soft edges get no value, and keep their old hues, though they're wider than
+  `widest_stroke`. On the rainbow, that was all 100 dots of 6 pixels, 91 of 7, and one of 8.
+- A matrix of 3-pixel cells can lose its highest values. On black, red, yellow and white, with 100
+  on the diagonal and 50 elsewhere, 118 of the diagonal's 120 cells came out empty.
+- A bar that's drawn as 256 soft-edged strips over 360 pixels, as from a vector file, has pale seams
+  that repeat its colors. On white to navy, 50 of a plain table's 64 cells were then ambiguous.
+- A legend of separate swatches, 6 pixels apart on a white page, turns a white band into checker.
+- In a JPEG of quality 90, a pale band that ran from 40 to 50, beside another pale one, got the
+  single value 41. The band was 36 pixels long, and the bar was 12 wide.
