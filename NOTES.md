@@ -1,11 +1,7 @@
 # Notes
 
 ## Open questions
-- Should a list of my own colors be allowed to lose some of one channel while it gets lighter
-  overall, as viridis does? For now it's refused, like any list that gets darker. Rule 3 has always
-  meant "in any channel". And since each channel is rounded by itself, such a list has places where
-  one drops a level while the others stay, which is darker by any measure. To allow it, rule 3 would
-  need a measure of lightness, and some room for rounding.
+There are none.
 
 ## Rules that must always hold
 1. A color that's at widely separated places on the bar is marked ambiguous, and I'm never given a
@@ -71,8 +67,9 @@
   repainted from that.
 - I may repaint in 2 to 16 colors of my own, evenly spaced along the bar from its lowest value to
   its highest. Between two, each channel runs straight and is rounded, with halves going up.
-- A list is refused if a color has less red, green or blue than the one before it, by rule 3. Equal
-  colors are allowed, and so are black and white, though the checker has them too.
+- A list is refused if a color has less red, green or blue than the one before it, by rule 3, even
+  if it gets lighter overall, as viridis does. Equal colors are allowed, and so are black and white,
+  though the checker has them too.
 - My first and last colors are at the ends of the bar itself, even if my rectangle takes in its
   frame or some of the page. The default colors run over the whole rectangle, once it's trimmed.
 - A table has equal cells in a rectangle, or runs between edges that I give. A pixel is in the equal
