@@ -1,0 +1,172 @@
+// Charts in some well-known scales, with a framed plot and a framed bar that runs from 0 to 100.
+
+import random
+import ../heatmap { Cell, Options, Reading, Rect, Tick }
+import ../src/charts { Canvas, rect }
+import ../src/color { Color, black, rgb, white }
+import ./figure { cells_in }
+import ./jpeg { Codec, saved_as_jpeg }
+import ./matrix { bar, plot }
+import ./stepped { grown }
+
+pub type Scale = rainbow | wheel | blue_to_red | hot | blues | rd_bu | spectral | grays
+
+// Returns the colors that it runs evenly through.
+pub fn Scale.knots(self) -> List<Int> {
+  match self {
+    :rainbow => [
+      0x000080, 0x0000ff, 0x0080ff, 0x00ffff, 0x80ff80, 0xffff00, 0xff8000, 0xff0000, 0x800000,
+    ]
+    :wheel => [0xff0000, 0xffff00, 0x00ff00, 0x00ffff, 0x0000ff, 0xff00ff, 0xff0000]
+    :blue_to_red => [0x0000ff, 0xffffff, 0xff0000]
+    :hot => [0x000000, 0xff0000, 0xffff00, 0xffffff]
+    :blues => [0xffffff, 0x08306b]
+    :rd_bu => [
+      0x67001f, 0xb2182b, 0xd6604d, 0xf4a582, 0xfddbc7, 0xf7f7f7, 0xd1e5f0, 0x92c5de, 0x4393c3,
+      0x2166ac, 0x053061,
+    ]
+    :spectral => [
+      0x000000, 0x770088, 0x880099, 0x0000aa, 0x0000dd, 0x0077dd, 0x0099dd, 0x00aaaa, 0x00aa88,
+      0x009900, 0x00bb00, 0x00dd00, 0x00ff00, 0xbbff00, 0xeeee00, 0xffcc00, 0xff9900, 0xff0000,
+      0xdd0000, 0xcc0000, 0xcccccc,
+    ]
+    :grays => [0x000000, 0xffffff]
+  }
+}
+
+pub fn Scale.color(self, share: F64) -> Color {
+  // Some of the rainbow's knots are halfway between two levels.
+  if self is :rainbow { return matrix.rainbow(share) }
+  knots = @knots()
+  along = share * F64(knots.size - 1)
+  knot = along.to_int_clamped(0, knots.size - 2)
+  levels = [16, 8, 0].map(shift => {
+    (from, to) = (F64((knots[knot] >> shift) & 255), F64((knots[knot + 1] >> shift) & 255))
+    u8((from + (to - from) * (along - F64(knot))).round().to_int_clamped(0, 255))
+  })
+
+  rgb(levels[0], levels[1], levels[2])
+}
+
+pub fn gray(level: u8) -> Color { rgb(level, level, level) }
+
+pub fn pick<T: Plain>(edit rng: random.Rng, choices: [T]) -> T { choices[rng.below(choices.size)] }
+
+pub data Sheet { canvas: Canvas, plot: Rect, bar: Rect }
+
+// A white page of 640 by 448.
+pub fn Sheet.new(bar_area: Rect = bar) -> Sheet {
+  Sheet { canvas: Canvas(640, 448, white), plot, bar: bar_area }
+}
+
+// The smallest white page that holds them, with room for a JPEG's blocks.
+pub fn Sheet.around(plot_area: Rect, bar_area: Rect) -> Sheet {
+  bottom = max(plot_area.y + plot_area.height, bar_area.y + bar_area.height)
+  canvas = Canvas((bar_area.x + bar_area.width + 12).round_up(16), (bottom + 8).round_up(16), white)
+  Sheet { canvas, plot: plot_area, bar: bar_area }
+}
+
+// `color` is given a share from 0 at the bottom to 1 at the top.
+pub fn Sheet.draw_bar(edit self, color: fn(F64) -> Color) {
+  @canvas.fill(grown(@bar, 1), black)
+  for row in 0..@bar.height {
+    share = (F64(@bar.height - row) - 0.5) / F64(@bar.height)
+    @canvas.fill(rect(@bar.x, @bar.y + row, @bar.width, 1), color(share))
+  }
+}
+
+// `color` is given each cell's column and row.
+pub fn Sheet.draw_cells(edit self, columns: Size, rows: Size, color: fn(Int, Int) -> Color) {
+  @canvas.fill(grown(@plot, 1), black)
+  for row in 0..rows {
+    for column in 0..columns {
+      @canvas.fill(@cell(columns, rows, column, row), color(column, row))
+    }
+  }
+}
+
+pub fn Sheet.cell(self, columns: Size, rows: Size, column: Int, row: Int) -> Rect {
+  (width, height) = (@plot.width / columns, @plot.height / rows)
+  rect(@plot.x + column * width, @plot.y + row * height, width, height)
+}
+
+pub fn matrix_share(column: Int, row: Int) -> F64 {
+  (F64((7 * column + 11 * row) % 20) + 0.5) / 20.0
+}
+
+pub fn Sheet.draw_matrix(edit self, scale: Scale) {
+  @draw_bar(share => scale.color(share))
+  @draw_cells(8, 8, (column, row) => scale.color(matrix_share(column, row)))
+}
+
+pub fn Sheet.save_as_jpeg(edit self, quality: Int, codec: Codec = :alternating) {
+  @canvas = saved_as_jpeg(@canvas, quality, codec)
+}
+
+pub fn Sheet.read(self) -> Reading {
+  ticks = [
+    Tick { position: F64(@bar.y) - 0.5, value: 100.0 },
+    Tick { position: F64(@bar.y + @bar.height) - 0.5, value: 0.0 },
+  ]
+
+  Reading(@canvas.bytes, @canvas.width, @canvas.height, @bar, ticks, Options {})
+}
+
+pub fn Sheet.repainted(self, reading: Reading) -> Canvas {
+  var after = copy @canvas
+  reading.repaint(edit after.bytes)
+  after
+}
+
+pub fn middle_of(reading: Reading, area: Rect) -> Cell {
+  cells_in(reading, rect(area.x + area.width / 2, area.y + area.height / 2, 1, 1))[0]
+}
+
+// Expects the middle of each of the 8 by 8 cells to have its value, and that cell of the table too.
+pub fn Sheet.expect_values(self, reading: Reading, slack: F64, value: fn(Int, Int) -> F64) {
+  cells = reading.table(@plot, 8, 8)
+  for row in 0..8 {
+    for column in 0..8 {
+      expect middle_of(reading, @cell(8, 8, column, row)) is :value(found)
+        and (found - value(column, row)).abs() <= slack
+      expect matrix.has_value(cells.cell(column, row), value(column, row), slack)
+    }
+  }
+}
+
+// Expects the plot's middle to have this range, and the plot as a table of one cell too. No pixel
+// may have a single value, unless it's beside the frame.
+pub fn Sheet.expect_range(self, low: F64, high: F64, slack: F64) {
+  reading = @read()
+  expect middle_of(reading, @plot) is :ambiguous(range)
+    and (range.low - low).abs() <= slack
+    and (range.high - high).abs() <= slack
+  expect matrix.is_ambiguous(reading.table(@plot, 1, 1).cell(0, 0), low, high, slack)
+
+  inside = rect(@plot.x + 16, @plot.y + 16, @plot.width - 32, @plot.height - 32)
+  expect cells_in(reading, inside).all(cell => cell is not :value(_))
+}
+
+test "an ordinary matrix has its values, clean or in a JPEG" {
+  var sheet = Sheet()
+  sheet.draw_matrix(each(Scale.rainbow, :blues, :blue_to_red, :hot, :rd_bu))
+  quality: Int? = each(none, 75, 90)
+  if quality is some(level) { sheet.save_as_jpeg(level) }
+  slack = if quality is none { 0.5 } else { 2.0 }
+  sheet.expect_values(sheet.read(), slack, (column, row) => 100.0 * matrix_share(column, row))
+}
+
+test "and so it has wherever its bar lies among a JPEG's blocks" (seed: u32) {
+  var rng = random.new(seed)
+  scale = pick(edit rng, [Scale.rainbow, :blues, :blue_to_red, :hot, :rd_bu])
+  var sheet =
+    Sheet.around(rect(16, 16, 32, 320), rect(rng.between(56, 71), rng.between(8, 23), 20, 360))
+  sheet.draw_bar(share => scale.color(share))
+  sheet.draw_cells(1, 10, (_, row) => scale.color(matrix_share(seed % 20, row)))
+  sheet.save_as_jpeg(rng.between(75, 100))
+  reading = sheet.read()
+  for row in 0..10 {
+    expect middle_of(reading, sheet.cell(1, 10, 0, row)) is :value(value)
+      and (value - 100.0 * matrix_share(seed % 20, row)).abs() <= 2.5
+  }
+}
