@@ -1,5 +1,6 @@
 // Smooth bars that pass through their colors more than once.
 
+import random
 import ../src/charts { rect }
 import ../src/color { rgb }
 import ./jpeg { Codec }
@@ -27,4 +28,63 @@ test "a mirrored rainbow's colors get their ranges in a JPEG" {
   sheet.draw_cells(1, 1, (_, _) => Scale.rainbow.color(mirrored(data)))
   sheet.save_as_jpeg(quality, codec)
   sheet.expect_range(100.0 * data, 100.0 - 100.0 * data, 3.0)
+}
+
+// A bar that runs through a scale twice, the second time the same way or the other.
+type Fold = twice | mirrored
+
+fn Fold.along(self, share: F64) -> F64 {
+  if self is :twice { twice(share) } else { mirrored(share) }
+}
+
+// Returns the two values that stand for a share of the scale.
+fn Fold.values(self, along: F64) -> (F64, F64) {
+  (if self is :twice { 50.0 * along } else { 50.0 - 50.0 * along }, 50.0 + 50.0 * along)
+}
+
+// Expects each share of the scale to get a range that takes in both of its values.
+fn Sheet.expect_both(self, fold: Fold, shares: [F64], slack: F64) {
+  reading = @read()
+  for row, along in shares {
+    (low, high) = fold.values(along)
+    if high - low < 10.0 { continue }
+    expect middle_of(reading, @cell(1, shares.size, 0, row)) is :ambiguous(range)
+      and range.low <= low + slack
+      and range.high >= high - slack
+  }
+}
+
+test "every color that a clean bar repeats gets both places, whatever the bar's length" (
+  seed: u32,
+  fold: Fold,
+) {
+  var rng = random.new(seed)
+  scale = pick(edit rng, [Scale.wheel, :rainbow, :blue_to_red, :hot, :blues])
+
+  // The scale's corners and ends are the furthest from the bar's pixels. It has three or more of
+  // those from each corner to the next.
+  legs = scale.knots().size - 1
+  length = max(6 * legs, 12) + rng.below(pick(edit rng, [30, 120, 400]))
+  shares = List.filled_by(12, i => if i <= legs { F64(i) / F64(legs) } else { rng.float() })
+  var sheet = Sheet.around(rect(4, 4, 12, 144), rect(28, 8, 8, length))
+  sheet.draw_bar(share => scale.color(fold.along(share)))
+  sheet.draw_cells(1, 12, (_, row) => scale.color(shares[row]))
+  sheet.expect_both(fold, shares, 101.0 / F64(length))
+}
+
+test "and so it does in a JPEG of quality 75 or more, wherever the bar lies" (
+  seed: u32,
+  fold: Fold,
+) {
+  var rng = random.new(seed)
+  scale = pick(edit rng, [Scale.wheel, :rainbow, :blue_to_red, :hot, :blues])
+  bar = rect(rng.between(56, 71), rng.between(8, 23), 20, rng.between(240, 360))
+
+  // The frame and the jump spoil the colors right beside them.
+  shares = List.filled_by(7, _ => 0.08 + 0.84 * rng.float())
+  var sheet = Sheet.around(rect(16, 16, 32, 224), bar)
+  sheet.draw_bar(share => scale.color(fold.along(share)))
+  sheet.draw_cells(1, 7, (_, row) => scale.color(shares[row]))
+  sheet.save_as_jpeg(rng.between(75, 100), pick(edit rng, Codec.all))
+  sheet.expect_both(fold, shares, 3.0)
 }
