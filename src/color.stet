@@ -75,12 +75,17 @@ pub fn Color.distance_from_run(self, a: Color, b: Color, count: Int) -> Int {
 
 // Whether some mixture of `a` and `b` is within `distance` of this color.
 pub fn Color.is_blend(self, a: Color, b: Color, distance: Int) -> Bool {
+  @is_near(@nearest_blend(a, b), distance)
+}
+
+// Returns the mixture of `a` and `b` that's nearest to this color.
+pub fn Color.nearest_blend(self, a: Color, b: Color) -> Color {
   span = a.squared_distance(b)
-  if span == 0 { return @is_near(a, distance) }
+  if span == 0 { return a }
 
   // This is the dot product of (self - a) and (b - a), by the law of cosines.
   along = (@squared_distance(a) + span - @squared_distance(b)) / 2
-  @is_near(a.toward(b, along.clamp(0, span), span), distance)
+  a.toward(b, along.clamp(0, span), span)
 }
 
 // Whether gray ink, at any opacity, could have turned `surface` into this color. Such colors fill

@@ -260,16 +260,13 @@ pub fn path(slices: [Color?], options: Options) -> List<Point> {
   if colors.all(color => color.is_near(colors[0], options.tolerance)) { fail Problem.flat_bar }
 
   spans = bands.spans(slices)
-  smooth_step = largest_smooth_step(slices)
-  is_steep = find_steep_slices(slices, options.widest_stroke)
+  is_joined = find_joins(slices, options.widest_stroke)
   var points = List<Point>(), previous: (Int, Color)? = none
   for at, slice in slices {
     color = slice else continue
     if previous is some((from, from_color))
-        and not (spans[from].is_wider(0) and spans[at].is_wider(0))
-        and (color.is_near(from_color, smooth_step * (at - from))
-          or is_steep[from]
-          or is_steep[at]) {
+        and is_joined[at]
+        and not (spans[from].is_wider(0) and spans[at].is_wider(0)) {
       points.append(points_between(from_color, color, Span.of_pixels(from, at)))
     }
 
@@ -278,6 +275,22 @@ pub fn path(slices: [Color?], options: Options) -> List<Point> {
   }
 
   points
+}
+
+// Flags the slices that a gradient joins to the one before, across any line.
+pub fn find_joins(slices: [Color?], widest_stroke: StrokeWidth) -> List<Bool> {
+  smooth_step = largest_smooth_step(slices)
+  is_steep = find_steep_slices(slices, widest_stroke)
+  var is_joined = List.filled(slices.size, false), previous: (Int, Color)? = none
+  for at, slice in slices {
+    color = slice else continue
+    is_joined[at] = previous is some((from, from_color))
+      and (color.is_near(from_color, smooth_step * (at - from)) or is_steep[from] or is_steep[at])
+
+    previous = (at, color)
+  }
+
+  is_joined
 }
 
 // Flags the slices of a steep gradient. A slope of wider stripes is a run of steps.
