@@ -5,8 +5,8 @@ There are none.
 
 ## Rules that must always hold
 1. A color that's at widely separated places on the bar is marked ambiguous, and I'm never given a
-   single value for it. A JPEG's bands get their ranges while they can be made out, within the limit
-   that README.md gives.
+   single value for it, even where it falls between two of the bar's pixels. For a JPEG and its
+   bands, that's within the limit that README.md gives.
 2. Text, and every other pixel that's judged not to be data, stays byte for byte as it was.
 3. A higher value is never painted darker than a lower one, in my own colors too.
 4. The value that I'm given for a pixel is the one that the bar shows for its color.
@@ -32,6 +32,8 @@ There are none.
 ## Other rules
 - Places are widely separated if they're more than 5% of the bar's length apart, unless the caller
   says otherwise.
+- Where a JPEG's noise leaves it in doubt, I get the range. A bar counts as a JPEG's if it has small
+  ripples along it or across it, so a dithered one does too.
 - A wide band of a stepped bar is ambiguous, so it gets a range and no value. It's still painted in
   one shade, on the bar as in the chart.
 - The blended edge between two cells stays as it was, and so do the soft edges of text.

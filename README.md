@@ -188,6 +188,25 @@ by much of a cell,** since a neighbor's color that fills a quarter of it is enou
 On a 4K chart that's been read, a table of any shape takes under a second. With a cell for every
 pixel, it takes 200 MB, and writing its CSV takes up to two seconds more.
 
+## Repeated colors
+
+A color that a smooth bar passes through at widely separated places gets a range that takes in
+both, to within a pixel of the bar. That holds where the color falls between two pixels, as at a
+corner of the scale, or just past the middle of the last one.
+
+**On a clean bar, that needs about three pixels from one corner of the scale to the next.** A change
+that takes under five pixels, and is over four times as steep as the rest, counts as a jump, and the
+colors inside it aren't on the bar.
+
+**In a JPEG, doubt gives a range.** A color is ambiguous if the bar comes within 19 of it, goes 10
+further off, and comes back at a widely separated place. So a few more colors get ranges than in the
+clean picture, as at a hairpin turn or beside the ends of a cyclic bar. These are the limits:
+
+- It's for quality 75 or more, and a bar of at least 20 by 240 pixels. In trials with bars down to
+  14 by 120, under one repeated color in a thousand still got a single value.
+- A color may get one if its other place is within about 8 pixels of a jump or of the frame, which
+  blur it away, or if the bar strays less than 10 from it between the two.
+
 ## Thin steps, and marks on the bar
 
 A stripe across the bar that's no wider than `widest_stroke` is one of its steps if it carries on
@@ -242,7 +261,7 @@ at most one pixel longer than the point takes to lose a pixel from each side. Th
 
 **What a pixel's color stands for is proved only for colors that are exactly those of the bar.** A
 color that's merely close, or falls between two of the bar's pixels, is only tested. That's nearly
-every color in a JPEG, and many in a smooth plot. REVIEWS.md has cases where those go wrong.
+every color in a JPEG, and many in a smooth plot. [Repeated colors](#repeated-colors) has the limits.
 
 - **Ambiguity.** A color never gets a single value if the bar shows it at two places that are more
   than `separation` percent of the rectangle apart. A margin doesn't count, and for black, white and
@@ -304,6 +323,7 @@ These are only tested:
   marks aren't.
 - That trimming takes off points and a JPEG's margins, and nothing from a clean bar with square
   ends.
+- That a repeated color is ambiguous where it falls between the bar's pixels, or in a JPEG.
 - That a cyclic bar's ends are ambiguous when one of them is hidden.
 - Finding a stepped bar's bands, how wide a range is, and which ambiguous colors get the checker.
 - That a table has the chart's true numbers, under labels and in a JPEG, how long it takes, and the
@@ -336,8 +356,9 @@ dozen blurred pixels may be about as near to the bands on both sides of it, and 
 
 ## What it can't tell apart
 
-A pixel whose color is further than `tolerance` from the bar is always left alone. Text and lines in
-the bar's own colors are judged by their shape, and some pictures look the same either way:
+A pixel whose color is further than `tolerance` from the bar never gets a value. It's left alone,
+unless a short bar passes through it twice between its pixels. Text and lines in the bar's own
+colors are judged by their shape, and some pictures look the same either way:
 
 - These are read as data: text over pure noise or over cells of a few pixels, faint ink over grainy
   data, hard-edged text in one of the bar's hues over the plot, and a tinted page that's within 6 of

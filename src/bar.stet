@@ -4,10 +4,13 @@ part proofs/bar
 
 import ./color { Color, black }
 import ./cycle
+import ./detours { Detour }
 import ./frame
 import ./legend { Legend }
 import ./margin { Margins }
+import ./noise
 import ./options { Options, Percent, StrokeWidth, Tolerance }
+import ./passes { Course }
 import ./picture { Picture, Rect }
 import ./problem { Problem }
 import ./project { Match }
@@ -20,10 +23,12 @@ pub type Bar {
   // The color of each line of pixels across the bar, in the picture's order.
   pub readonly slices: List<Color?>,
   path: List<Point>,
+  detours: List<Detour>,
   // Where the rectangle has each color that isn't a gray, apart from in its margins, and even in
   // what was taken for a line.
   hues: Map<Color, Span>,
   is_cyclic: Bool,
+  pub readonly is_noisy: Bool,
   pub readonly tolerance: Tolerance,
   // Places that are further apart than this are widely separated.
   pub readonly separation: Int,
@@ -107,7 +112,9 @@ pub fn Bar.new(picture: Picture, rect: Rect, drawn: Rect, ticks: [Tick], options
     unbroken_slices_are_kept(shown, inside, slices, options.widest_stroke, slice)
   }
 
-  path = trace.path(from_low_end(slices, bar_scale), options)
+  rising = from_low_end(slices, bar_scale)
+  path = trace.path(rising, options)
+  is_noisy = noise.is_noisy(picture, rect, slices)
   hues = find_hues(from_low_end(colors, bar_scale))
   separation = separation_of(slices, options.separation)
   is_cyclic = cycle.is_cyclic(slices)
@@ -116,8 +123,10 @@ pub fn Bar.new(picture: Picture, rect: Rect, drawn: Rect, ticks: [Tick], options
     scale: bar_scale,
     slices,
     path,
+    detours: detours.find(rising, is_noisy, options.widest_stroke),
     hues,
     is_cyclic,
+    is_noisy,
     tolerance: options.tolerance,
     separation,
   }
@@ -208,6 +217,27 @@ pub fn Bar.locate(self, color: Color) -> Match {
     }
   }
 
+  found = @locate_on_path(color)
+  course = Course { path: @path, detours: @detours, is_noisy: @is_noisy, separation: @separation }
+  repeats = course.find_repeats(color, found.span()) else return found
+  :scattered(@widened(found, repeats, color) else return found)
+}
+
+// Spans the path's points that are in a match or in some more places, or have exactly this color.
+fn Bar.widened(self, found: Match, more: Span, color: Color) -> Span? {
+  claim if result is some(range) {
+    (every point in @path { point.color != color or range.takes_in(point.span) })
+      and range.low <= range.high <= @scale.last
+      and @extent().takes_in(range)
+  }
+
+  both = more.joined(found.span() else more)
+  points = @path.filter(point => point.span.overlaps(both) or point.color == color)
+  scale.around(points.map(point => point.span))
+}
+
+// Locates a color by the slices alone, as if they were exact and the bar ran straight between them.
+fn Bar.locate_on_path(self, color: Color) -> Match {
   found = project.locate(@path, color, @tolerance, @separation)
 
   // A thin stripe in a darker or paler form of its surroundings may be a line or may be the bar's
@@ -307,10 +337,15 @@ pub fn Bar.locate_pixels(self, picture: Picture) -> List<Match> {
     found == if picture.is_opaque(index) { @locate(picture.color(index)) } else { :nowhere }
   }
 
+  claim every index, found in result {
+    if picture.is_opaque(index) and @has_color(picture.color(index)) { found is not :nowhere }
+  }
+
   // A chart has far fewer colors than pixels.
   var known = Map<Color, Match>(), matches = List<Match>()
   for index in 0..picture.size() {
     invariant every color, found in known { found == @locate(color) }
+    invariant every color, found in known { found is not :nowhere or not @has_color(color) }
 
     color = picture.color(index)
     if picture.is_opaque(index) {

@@ -13,6 +13,14 @@ pub type Match =
   // The bar has this color at both ends of a wide span, and others in between.
   | scattered(Span)
 
+pub fn Match.span(self) -> Span? {
+  match self {
+    :nowhere => none
+    :at(place) => Span { low: place, high: place }
+    :band(span) | :scattered(span) => span
+  }
+}
+
 // Whether a match's places are in order, and no further along than `last`.
 pub spec fn fits(found: Match, last: Int) -> Bool {
   match found {
@@ -126,7 +134,7 @@ pub fn is_at_end(path: [Point], color: Color) -> Bool {
   [path[0], path[path.size - 1]].any(end => end.color.squared_distance(color) <= limit)
 }
 
-fn least_squared_distance(path: [Point], color: Color) -> Int {
+pub fn least_squared_distance(path: [Point], color: Color) -> Int {
   claim every point in path { result <= point.color.squared_distance(color) }
   claim path.is_empty() or any point in path { result == point.color.squared_distance(color) }
   claim if path.is_empty() { result == Int.max_value() }

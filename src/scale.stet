@@ -24,6 +24,29 @@ pub fn Span.of_pixels(first: Int, last: Int) -> Span {
   Span { low: Place(first * places_per_pixel), high: Place(last * places_per_pixel) }
 }
 
+// Returns the shortest span that takes in both.
+pub fn Span.joined(self, other: Span) -> Span {
+  Span { low: min(@low, other.low), high: max(@high, other.high) }
+}
+
+// Returns the shortest span that takes in all of these, if there are any.
+pub fn around(spans: [Span]) -> Span? {
+  claim if result is some(all) {
+    (every span in spans { all.takes_in(span) })
+      and (any span in spans { span.low == all.low })
+      and any span in spans { span.high == all.high }
+  }
+
+  Span {
+    low: (try spans.min_by(span => span.low)).low,
+    high: (try spans.max_by(span => span.high)).high,
+  }
+}
+
+pub fn Span.takes_in(self, other: Span) -> Bool { @low <= other.low and other.high <= @high }
+
+pub fn Span.overlaps(self, other: Span) -> Bool { @low <= other.high and other.low <= @high }
+
 pub fn Span.middle(self) -> Place { Place((Int(@low) + @high) / 2) }
 
 pub fn Span.is_wider(self, places: Int) -> Bool { Int(@high) - @low > places }

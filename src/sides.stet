@@ -63,6 +63,11 @@ pub fn find_sides(strip: Strip, widest_stroke: StrokeWidth) -> List<Side> {
   pages.filter_map(page => side_against(page, strip, is_noisy))
 }
 
+// Whether there's noise in the rectangle or on the frame beside it.
+pub fn has_noise_across(strip: Strip) -> Bool {
+  has_noise(strip, -2, trace.thickness(strip.rect) + 1)
+}
+
 fn find_page(strip: Strip, outward: Int, widest_stroke: StrokeWidth) -> Page? {
   // The rectangle may be narrower than the bar, so this looks well beyond it.
   edges = List.filled_by(trace.thickness(strip.rect) + 3 * widest_stroke, distance => {

@@ -1,0 +1,111 @@
+// Works out where a smooth bar goes between its pixels, and just past its ends. The path runs
+// straight from one pixel's color to the next, so it cuts each corner of the scale.
+//
+// These are guesses, so they can count against a value but never give one.
+
+import ./color { Color }
+import ./options { StrokeWidth }
+import ./scale { Span }
+import ./trace
+
+// A corner that's nearer than this to the path is within rounding of it.
+const least_corner = 2
+
+// The path's own points may be well apart along a step that's longer than this.
+const long_step = 32
+
+// A JPEG spoils this many slices beside a frame or a jump, and leaves the rest this far out.
+const spoiled_length = 5
+const spoiled_slack = 12
+
+// Somewhere in `span`, the bar may have any color that's within `slack` of a line through color
+// space.
+pub data Detour { from: Color, to: Color, length: Int, slack: Int, span: Span }
+
+fn Detour.new(from: Color, to: Color, slack: Int, span: Span) -> Detour {
+  Detour { from, to, length: from.distance(to) + 1, slack, span }
+}
+
+pub fn Detour.comes_near(self, color: Color, distance: Int) -> Bool {
+  // The first test is only there for speed.
+  color.is_near(@from, @length + @slack + distance)
+    and color.is_blend(@from, @to, @slack + distance)
+}
+
+// The slices begin at the bar's low end.
+pub fn find(slices: [Color?], is_noisy: Bool, widest_stroke: StrokeWidth) -> List<Detour> {
+  var detours = List<Detour>()
+  for run in find_gradients(slices, widest_stroke) {
+    for i in 1..run.size { detours.append(around_corner(run, i)) }
+    for inward in [run, run.reversed()] {
+      detours.append(past_end(inward))
+      if is_noisy and under_blur(inward) is some(detour) { detours.push(detour) }
+    }
+  }
+
+  detours
+}
+
+data Slice { at: Int, color: Color }
+
+fn Slice.span(self) -> Span { Span.of_pixels(@at, @at) }
+
+// Cuts the bar at its jumps.
+fn find_gradients(slices: [Color?], widest_stroke: StrokeWidth) -> List<List<Slice>> {
+  is_joined = trace.find_joins(slices, widest_stroke)
+  var runs = List<List<Slice>>()
+  for at, found in slices {
+    color = found else continue
+    if is_joined[at] and edit runs.last() is some(run) {
+      run.push(Slice { at, color })
+    } else {
+      runs.push([Slice { at, color }])
+    }
+  }
+
+  runs
+}
+
+// Follows a gradient on from both sides of the gap before one slice, to where the two would meet.
+fn around_corner(run: [Slice], i: Int) -> List<Detour> {
+  (a, b) = (run[i - 1].color, run[i].color)
+
+  // A mark may hide some slices, and then the pace is measured over as many.
+  gap = run[i].at - run[i - 1].at
+  (before, after) = (run[max(i - 1 - gap, 0)].color, run[min(i + gap, run.size - 1)].color)
+
+  // The later the turn comes, the less it takes the gap's far end off the course that it had.
+  (miss_ahead, miss_behind) = (b.distance_from_run(before, a, 1), a.distance_from_run(after, b, 1))
+  whole = max(miss_ahead + miss_behind, 1)
+  span = Span.of_pixels(run[i - 1].at, run[i].at)
+  ways = [(a, a.away_from(before, miss_behind, whole)), (b, b.away_from(after, miss_ahead, whole))]
+  var detours = List<Detour>()
+  for (from, corner) in ways {
+    height = corner.distance(corner.nearest_blend(a, b))
+    if height < least_corner and a.is_near(b, long_step) { continue }
+
+    // A rounded turn stays nearer to the straight way than to the corner.
+    detours.extend([Detour(from, corner, height / 3, span), Detour(a, b, height / 3, span)])
+  }
+
+  detours
+}
+
+// Follows a gradient on for a pixel, since it ends somewhere past the middle of its last one.
+fn past_end(inward: [Slice]) -> List<Detour> {
+  [end, inner, ..] = inward else return []
+  further = inward.get(2) else inner
+  bend = inner.color.distance(inner.color.nearest_blend(end.color, further.color))
+
+  // It goes a quarter at a time, as it turns wherever a channel runs out.
+  whole = 4 * (end.at - inner.at).abs()
+  colors = List.filled_by(5, quarter => end.color.away_from(inner.color, quarter, whole))
+  List.filled_by(4, i => Detour(colors[i], colors[i + 1], bend, end.span()))
+}
+
+// Follows a gradient through the slices at its end that a JPEG has spoiled.
+fn under_blur(inward: [Slice]) -> Detour? {
+  (sound, inner) = (try inward.get(spoiled_length), try inward.get(2 * spoiled_length + 1))
+  beyond = sound.color.away_from(inner.color, spoiled_length + 1, (sound.at - inner.at).abs())
+  Detour(sound.color, beyond, spoiled_slack, inward[0].span())
+}
