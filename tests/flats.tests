@@ -1,0 +1,24 @@
+// Smooth bars that keep one color for a long stretch, saved as JPEGs.
+
+import ../src/charts { rect }
+import ./scales { Scale, Sheet, pick }
+
+// Draws a bar that stands still from one share to another, and a plot in the color that it has
+// there.
+fn Sheet.draw_flat(edit self, scale: Scale, start: F64, end: F64) {
+  rest = 1.0 - (end - start)
+  @draw_bar(share => scale.color((min(share, start) + max(share - end, 0.0)) / rest))
+  @draw_cells(1, 1, (_, _) => scale.color(start / rest))
+}
+
+test "a blue that the bar keeps from 0 to 30 gets that range" {
+  // The tests' codec rounds a little differently from libjpeg, so this tries the places nearby too.
+  var sheet = Sheet(rect(each(563, 564, 565), each(43, 44), 20, 360))
+  sheet.draw_flat(:blue_to_red, 0.0, 0.3)
+  sheet.save_as_jpeg(each(75, 90))
+  sheet.expect_range(0.0, 30.0, 3.0)
+
+  // It's painted in one shade, and not as a checker.
+  after = sheet.repainted(sheet.read())
+  expect after.pixel(290, 220) == after.pixel(294, 220) and after.pixel(290, 220)[0] % 255 != 0
+}
