@@ -1,6 +1,8 @@
 // Smooth bars that keep one color for a long stretch, saved as JPEGs.
 
+import random
 import ../src/charts { rect }
+import ./jpeg { Codec }
 import ./scales { Scale, Sheet, pick }
 
 // Draws a bar that stands still from one share to another, and a plot in the color that it has
@@ -21,4 +23,18 @@ test "a blue that the bar keeps from 0 to 30 gets that range" {
   // It's painted in one shade, and not as a checker.
   after = sheet.repainted(sheet.read())
   expect after.pixel(290, 220) == after.pixel(294, 220) and after.pixel(290, 220)[0] % 255 != 0
+}
+
+test "any long stretch gets its range, wherever it is on the bar and the bar is in the picture" (
+  seed: u32,
+) {
+  var rng = random.new(seed)
+  scale = pick(edit rng, [Scale.rainbow, :blue_to_red, :hot, :blues, :rd_bu])
+  length = 0.15 + 0.4 * rng.float()
+  start = (1.0 - length) * pick(edit rng, [0.0, 1.0, 0.15 + 0.7 * rng.float()])
+  var sheet =
+    Sheet.around(rect(8, 8, 72, 72), rect(rng.between(88, 103), rng.between(8, 23), 20, 360))
+  sheet.draw_flat(scale, start, start + length)
+  sheet.save_as_jpeg(rng.between(75, 100), pick(edit rng, Codec.all))
+  sheet.expect_range(100.0 * start, 100.0 * (start + length), 5.0)
 }
