@@ -35,7 +35,7 @@ There are none.
 - Where a JPEG's noise leaves it in doubt, I get the range. A bar counts as a JPEG's if it has small
   ripples along it or across it, so a dithered one does too.
 - A wide band of a stepped bar is ambiguous, so it gets a range and no value. It's still painted in
-  one shade, on the bar as in the chart.
+  one shade, on the bar as in the chart. So is a long stretch where a smooth bar keeps one color.
 - The blended edge between two cells stays as it was, and so do the soft edges of text.
 - A step that carries on the bar's run of colors is part of the bar, however thin, at an end or in
   the middle.

@@ -207,6 +207,16 @@ clean picture, as at a hairpin turn or beside the ends of a cyclic bar. These ar
 - A color may get one if its other place is within about 8 pixels of a jump or of the frame, which
   blur it away, or if the bar strays less than 10 from it between the two.
 
+A color that the bar keeps for longer than `separation` gets that stretch's range, and one shade. In
+a JPEG, so does any color within 12 of it. That has limits too:
+
+- It's for quality 75 or more, and a stretch of at least a tenth of the bar and 36 pixels. In trials
+  with stretches down to 14 pixels, about one in 300 was missed, and its color got a single value.
+- Each end of the range is usually within 3% of the bar, and may be off by 5%, or more where the
+  scale changes slowly beside the stretch.
+- A very faint scale looks flat in places. On one from white to pale blue, about one color in ten
+  got a range.
+
 ## Thin steps, and marks on the bar
 
 A stripe across the bar that's no wider than `widest_stroke` is one of its steps if it carries on
@@ -324,6 +334,7 @@ These are only tested:
 - That trimming takes off points and a JPEG's margins, and nothing from a clean bar with square
   ends.
 - That a repeated color is ambiguous where it falls between the bar's pixels, or in a JPEG.
+- That a color which a JPEG's bar keeps for a long stretch is ambiguous.
 - That a cyclic bar's ends are ambiguous when one of them is hidden.
 - Finding a stepped bar's bands, how wide a range is, and which ambiguous colors get the checker.
 - That a table has the chart's true numbers, under labels and in a JPEG, how long it takes, and the

@@ -5,6 +5,7 @@ part proofs/bar
 import ./color { Color, black }
 import ./cycle
 import ./detours { Detour }
+import ./flats { Flat }
 import ./frame
 import ./legend { Legend }
 import ./margin { Margins }
@@ -24,6 +25,7 @@ pub type Bar {
   pub readonly slices: List<Color?>,
   path: List<Point>,
   detours: List<Detour>,
+  flats: List<Flat>,
   // Where the rectangle has each color that isn't a gray, apart from in its margins, and even in
   // what was taken for a line.
   hues: Map<Color, Span>,
@@ -124,6 +126,7 @@ pub fn Bar.new(picture: Picture, rect: Rect, drawn: Rect, ticks: [Tick], options
     slices,
     path,
     detours: detours.find(rising, is_noisy, options.widest_stroke),
+    flats: if is_noisy { flats.find(rising, options.separation) } else { [] },
     hues,
     is_cyclic,
     is_noisy,
@@ -217,7 +220,13 @@ pub fn Bar.locate(self, color: Color) -> Match {
     }
   }
 
-  found = @locate_on_path(color)
+  var found = @locate_on_path(color)
+  for flat in @flats {
+    if flat.is_missed_by(found, color) and @widened(found, flat.span, color) is some(range) {
+      found = if flat.is_beside(found) { :band(range) } else { :scattered(range) }
+    }
+  }
+
   course = Course { path: @path, detours: @detours, is_noisy: @is_noisy, separation: @separation }
   repeats = course.find_repeats(color, found.span()) else return found
   :scattered(@widened(found, repeats, color) else return found)
