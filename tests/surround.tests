@@ -1,5 +1,6 @@
 // Pictures with two backgrounds.
 
+import random
 import ../heatmap { Reading }
 import ../src/charts { Canvas, rect }
 import ../src/color { Color, black, white }
@@ -44,4 +45,45 @@ test "so is a viewer's black or gray surround" {
   var sheet = Sheet { ..Sheet(), canvas: Canvas(640, 448, surround) }
   sheet.canvas.fill(rect(16, 16, 608, 416), white)
   expect_only_matrix(sheet, scale, odd, value)
+}
+
+test "any plain gray that reaches all four sides is page, and is data inside the frame" (
+  seed: u32,
+  level: u8,
+) {
+  var rng = random.new(seed)
+  outer = pick(edit rng, [0, 255, Int(level)])
+  inner = gray(u8(40 + (outer + rng.between(-20, 150)) % 216))
+  if inner.is_near(gray(u8(outer)), 12) { return }
+
+  // The other background is behind the whole figure, or just behind the bar. It may run off the
+  // picture, and so hide most of one side.
+  var sheet = Sheet {
+    canvas: Canvas(130, 130, gray(u8(outer))),
+    plot: rect(20, 25, 50, 80),
+    bar: rect(92, 25, 8, 80),
+  }
+
+  left = if outer < 20 { 14 } else { pick(edit rng, [14, 80]) }
+  (top, right) = (rng.between(0, 12), pick(edit rng, [112, 125, 130]))
+  sheet.canvas.fill(rect(left, max(top, right - 129), right - left, 110), inner)
+  sheet.draw_bar(share => Scale.grays.color(share))
+  sheet.draw_cells(1, 1, (_, _) => gray(u8(outer)))
+
+  reading = sheet.read()
+  sheet.expect_page_alone(reading)
+  expect middle_of(reading, sheet.plot) is :value(value)
+    and (value - F64(outer) / 2.55).abs() <= 1.0
+}
+
+test "a gray area that misses one side isn't page" {
+  var sheet = Sheet {
+    canvas: Canvas(130, 130, white),
+    plot: rect(0, 0, 70, 130),
+    bar: rect(92, 25, 8, 80),
+  }
+
+  sheet.canvas.fill(sheet.plot, gray(102))
+  sheet.draw_bar(share => Scale.grays.color(share))
+  expect middle_of(sheet.read(), sheet.plot) is :value(value) and (value - 40.0).abs() <= 0.5
 }
