@@ -267,6 +267,18 @@ at most one pixel longer than the point takes to lose a pixel from each side. Th
 - A JPEG's margin is only trimmed if there's noise across the bar too, which a JPEG of a bar that
   lines up with its blocks may lack. In trials of rainbow bars, about one margin in 600 was missed.
 
+## The page
+
+**A plain black, white or gray area that reaches all four sides of the picture is page.** So is the
+background around the bar, or else along the picture's edge, wherever its color is joined to those.
+*Plain* means within 6 of one color, or half the tolerance if that's more. Data of the same color
+keeps its value if the plot's frame keeps it apart from the page. These are the limits:
+
+- Any other background is read as data if the scale has its color. That's a white figure that has a
+  dark viewer all around it and a gray panel behind its bar too, or a toolbar along one side.
+- Data that's joined to the page in the page's own color is left alone. That happens if the plot has
+  no frame, or if a black frame touches both a black surround and black data.
+
 ## What's proved
 
 **What a pixel's color stands for is proved only for colors that are exactly those of the bar.** A

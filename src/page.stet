@@ -10,6 +10,7 @@ import ./mask
 import ./options { Options }
 import ./picture { Picture, Rect }
 import ./project { Match }
+import ./surround
 
 // A letter is at most this many times as tall as its strokes are wide.
 const strokes_per_letter = 16
@@ -18,7 +19,8 @@ const strokes_per_letter = 16
 pub data Page { is_blank: List<Bool>, is_lettering: List<Bool> }
 
 // A pixel is blank if it's transparent, or if it has the page's color and is joined to the bar's
-// surroundings or to the picture's edge. So a frame keeps white data apart from a white page.
+// surroundings or to the picture's edge, or if it's in a plain gray area that reaches all four
+// sides. So a frame keeps white data apart from a white page.
 pub fn Page.new(picture: Picture, bar: Bar, matches: [Match], options: Options) -> Page {
   claim every x in 0..picture.width {
     every y in 0..picture.height {
@@ -50,8 +52,9 @@ pub fn Page.new(picture: Picture, bar: Bar, matches: [Match], options: Options) 
     if page is some(blank) { a_vivid_color_is_far_from_gray(color, blank, options) }
   }
 
-  is_blank =
+  var is_blank =
     find_blank(picture, has_page_color, edge + main_seed(picture, has_page_color, around_bar))
+  for index in surround.find(picture, is_blank, noise) { is_blank[index] = true }
   may_be_data = List.filled_by(
     picture.size(),
     index => matches[index] is not :nowhere and not has_page_color[index],

@@ -3,6 +3,9 @@
 import ./color { Color, rgb }
 import ./problem { Problem }
 
+// The steps to the four pixels that are beside one.
+pub const sides = [(1, 0), (0, 1), (-1, 0), (0, -1)]
+
 // A rectangle of pixels. Its x and y are those of its top left pixel, and count from 0.
 pub data Rect { x: Size, y: Size, width: Size, height: Size }
 
