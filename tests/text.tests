@@ -1,0 +1,112 @@
+// Black and white labels on a plot whose scale has those colors too.
+
+import ../heatmap { Reading, Rect }
+import ../src/charts { rect }
+import ../src/color { Color, black, white }
+import ./matrix
+import ./scales { Scale, Sheet, pick }
+
+// These are 01234 and 56789 in DejaVu Sans of 20 pixels, with each pixel's ink from 0 to 15.
+const digits: List<Text> = [
+  "................................................................",
+  "...2aefd81.....59cefa......15adeec6......7bdeec71.........5ff8..",
+  "..3efa8cfc1....cfedfa......7ffcabffa.....febabefd2.......1eef8..",
+  "..cf6...af7....42.4fa......561...2ef5....2.....af9.......ae8f8..",
+  ".3fc....2fd.......4fa.............7f9..........4fb......6f47f8..",
+  ".7f8.....cf2......4fa.............6f9..........9f8.....2e9.7f8..",
+  ".9f6.....af5......4fa.............cf4......89adfc1.....bd1.7f8..",
+  ".af5.....9f5......4fa............8fa.......efffb1.....7f4..7f8..",
+  ".af5.....9f5......4fa...........6fc1.........15de3...3f9...7f8..",
+  ".9f6.....af5......4fa..........7fc1............3fc...cd1...7f8..",
+  ".7f8.....cf2......4fa.........8fc1..............ef1..ffffffffff9",
+  ".3fc....2fd.......4fa........8fb1..............1ff1..999999cfc96",
+  "..cf6...af7.......4fa.......9fb1........33....1afb.........7f8..",
+  "..3efa8cfc1....599bfd998...7ffa999997...7fdbabefe2.........7f8..",
+  "...2aefd81.....8fffffffd...8ffffffffb...28cefec71..........7f8..",
+  "................................................................",
+  "...dffffffe.......4aefda4...5fffffffff.....5bdfda3......6ceec7..",
+  "...df999999......8ffbabe8...3999999cfb....9fea8bff6....9fea9dfa.",
+  "...df...........6fc2....1..........bf5...2fe2...5fd...4fd1...bf6",
+  "...df...........ee1...............2fe....4fb.....fe...9f6....3fc",
+  "...df79961.....4fa.5874...........8f8....2fe1...4fa...bf4....1ff",
+  "...dfffffe5....7f9dffffc1.........ef2.....7fea8bfb1...af6....3ff",
+  "...741139ff4...9ffd413bfb........5fb.......5efffd5....5fd1...aff",
+  ".........8fb...9ff2...1df3.......bf5......7f8213bf8....afe98cfdf",
+  ".........2fe...8fc.....9f6......2fe......4fa....1df2....7cfeb3cf",
+  ".........1fe...6fb.....8f7......8f8......9f6.....af5.........1fe",
+  ".........5fc...2fe.....bf5......ef2......9f7.....bf4.........7f9",
+  "..33....3df7....af8...4fe1.....5fb.......5fe2...5fe1...2....5ee2",
+  "..7fdbacffa.....2dfc9bff5......bf5........bfea9bff6....cdbacfe4.",
+  "..39cefeb5.......19dfea3......2fe..........7cefea4.....6cefd92..",
+]
+
+// A pixel of a label, and how much of it is ink.
+data Dot { x: Int, y: Int, opacity: F64 }
+
+fn soft_digits(left: Int, baseline: Int) -> List<Dot> {
+  var dots = List<Dot>()
+  for line, row in digits {
+    for x, byte in row.bytes {
+      level = byte.to_digit(16) else continue
+      dots.push(Dot {
+        x: left + 64 * (line / 15) + x,
+        y: baseline - 15 + line % 15,
+        opacity: F64(level) / 15.0,
+      })
+    }
+  }
+
+  dots
+}
+
+// Three digits with hard edges, each a box's outline with a bar across its middle.
+fn eights(first: Rect, stroke: Int) -> List<Dot> {
+  middle = (first.height - stroke) / 2
+  var dots = List<Dot>()
+  for y in 0..first.height {
+    for x in 0..first.width {
+      is_inside = stroke <= x < first.width - stroke and stroke <= y < first.height - stroke
+      if is_inside and not (middle <= y < middle + stroke) { continue }
+      for digit in 0..3 {
+        dots.push(Dot { x: first.x + digit * (first.width + 2) + x, y: first.y + y, opacity: 1.0 })
+      }
+    }
+  }
+
+  dots
+}
+
+fn Sheet.write(edit self, label: [Dot], ink: Color) {
+  for dot in label { @canvas.fill(rect(dot.x, dot.y, 1, 1), ink, dot.opacity) }
+}
+
+// Counts the pixels that are at least half ink, but are taken for data or are repainted.
+fn Sheet.count_spoiled(self, reading: Reading, label: [Dot]) -> Int {
+  after = @repainted(reading)
+  label.count(dot => {
+    dot.opacity >= 0.5
+      and (reading.cell(dot.x, dot.y) != :not_data
+        or after.pixel(dot.x, dot.y) != @canvas.pixel(dot.x, dot.y))
+  })
+}
+
+test "a label on a smooth plot is left alone, with hard edges or soft ones" {
+  (scale, ink) = each((Scale.blues, white), (Scale.hot, black))
+  label = if each(false, true) { soft_digits(300, 200) } else { eights(rect(400, 200, 8, 13), 2) }
+  var sheet = Sheet()
+  sheet.draw_bar(share => scale.color(share))
+  sheet.draw_cells(480, 1, (x, _) => scale.color((F64(x) + 0.5) / 480.0))
+  sheet.write(label, ink)
+  expect sheet.count_spoiled(sheet.read(), label) == 0
+}
+
+test "so are nine tenths of a label in a JPEG, and its cell keeps its value" {
+  label = eights(rect(183, 53, 10, 18), 2)
+  var sheet = Sheet()
+  sheet.draw_matrix(:blues)
+  sheet.write(label, white)
+  sheet.save_as_jpeg(90)
+  reading = sheet.read()
+  expect label.size == 324 and sheet.count_spoiled(reading, label) <= 32
+  expect matrix.has_value(reading.table(sheet.plot, 8, 8).cell(2, 0), 72.5, 2.0)
+}
