@@ -1,8 +1,11 @@
 // Black and white labels on a plot whose scale has those colors too.
 
+import random
 import ../heatmap { Reading, Rect }
 import ../src/charts { rect }
 import ../src/color { Color, black, white }
+import ./figure { cells_in, scatter }
+import ./jpeg { Codec }
 import ./matrix
 import ./scales { Scale, Sheet, pick }
 
@@ -109,4 +112,83 @@ test "so are nine tenths of a label in a JPEG, and its cell keeps its value" {
   reading = sheet.read()
   expect label.size == 324 and sheet.count_spoiled(reading, label) <= 32
   expect matrix.has_value(reading.table(sheet.plot, 8, 8).cell(2, 0), 72.5, 2.0)
+}
+
+// A scale, an ink that it has, and the shares between which that stands well out from it.
+const pairings: List<(Scale, Color, F64, F64)> = [
+  (:blues, white, 0.35, 1.0),
+  (:hot, black, 0.25, 0.9),
+  (:hot, white, 0.0, 0.55),
+  (:blue_to_red, white, 0.0, 0.3),
+  (:rd_bu, white, 0.7, 1.0),
+  (:grays, black, 0.3, 1.0),
+  (:grays, white, 0.0, 0.7),
+]
+
+// Returns a chart with a label of any size, in one line or two, on data that's flat or sloping.
+fn any_labeled(edit rng: random.Rng) -> (Sheet, List<Dot>) {
+  (scale, ink, low, high) = pick(edit rng, pairings)
+  (from, to) = (rng.float(), rng.float())
+  slope = pick(edit rng, [0.0, (to - from) / 160.0])
+  var sheet = Sheet.around(rect(8, 8, 160, 88), rect(184, 8, 16, 88))
+  sheet.draw_bar(share => scale.color(share))
+  sheet.draw_cells(160, 1, (x, _) => scale.color(low + (high - low) * (from + slope * F64(x))))
+
+  stroke = rng.between(1, 4)
+  (width, height) = (2 * stroke + rng.between(2, 12), 3 * stroke + rng.between(4, 18))
+  (left, is_soft) = (rng.between(12, 30), rng.chance(0.3))
+  var label = List<Dot>(), top = rng.between(12, 27)
+  for _ in 0..rng.between(1, 2) {
+    label += if is_soft {
+      soft_digits(left, top + 15)
+    } else {
+      eights(rect(left, top, width, height), stroke)
+    }
+
+    top += rng.between(2, 4) + if is_soft { 15 } else { height }
+  }
+
+  sheet.write(label, ink)
+  (sheet, label)
+}
+
+test "no label that stands out is data, and the plot beyond its edge is" (seed: u32) {
+  var rng = random.new(seed)
+  (sheet, label) = any_labeled(edit rng)
+  reading = sheet.read()
+  expect sheet.count_spoiled(reading, label) == 0
+
+  right = label.map(dot => dot.x).max() else 0
+  expect cells_in(reading, rect(right + 1, 8, 167 - right, 88)).all(cell => cell is :value(_))
+}
+
+test "nor is more than a tenth of one in a JPEG of quality 90 or more" (seed: u32) {
+  var rng = random.new(seed)
+  var (sheet, label) = any_labeled(edit rng)
+  sheet.save_as_jpeg(rng.between(90, 100), pick(edit rng, Codec.all))
+  expect 10 * sheet.count_spoiled(sheet.read(), label) <= label.count(dot => dot.opacity >= 0.5)
+}
+
+test "a label that runs across small cells isn't data either" {
+  (scale, ink, low, high) = pairings[each(0..pairings.size)]
+  var sheet = Sheet.around(rect(8, 8, 160, 80), rect(184, 8, 16, 80))
+  sheet.draw_bar(share => scale.color(share))
+  sheet.draw_cells(8, 4, (column, row) => scale.color(low + (high - low) * scatter(column, row)))
+  label = eights(rect(41, 36, 12, 22), each(1, 2, 3))
+  sheet.write(label, ink)
+  expect sheet.count_spoiled(sheet.read(), label) == 0
+}
+
+test "black or white cells are data, even where they run together like letters" {
+  (scale, side) = (each(Scale.blues, :hot), each(2, 3, 5, 8))
+  var sheet = Sheet.around(rect(8, 8, 120, 120), rect(144, 8, 16, 120))
+  sheet.draw_bar(share => scale.color(share))
+  sheet.draw_cells(
+    120 / side,
+    120 / side,
+    (x, y) => scale.color((5.0 * scatter(x, y)).floor() / 4.0),
+  )
+
+  // A few that are between two larger patches look just like dashes.
+  expect cells_in(sheet.read(), sheet.plot).count(cell => cell is :not_data) <= 144
 }
