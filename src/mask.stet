@@ -14,6 +14,12 @@ pub spec fn has_square(mask: [Bool], width: Size, x: Int, y: Int, side: Int) -> 
   }
 }
 
+pub fn of_indexes(indexes: [Int], size: Size) -> List<Bool> {
+  var mask = List.filled(size, false)
+  for at in indexes { mask[at] = true }
+  mask
+}
+
 // Flags the pixels that are in some square of flagged pixels that has this side.
 pub fn in_squares(mask: [Bool], width: Size, side: u8) -> List<Bool> {
   claim result.size == mask.size
@@ -39,7 +45,7 @@ pub fn in_squares(mask: [Bool], width: Size, side: u8) -> List<Bool> {
 
     for x in reverse 0..width {
       at = y * width + x
-      if sides[at] == side { continue }
+      if sides[at] == side or sides[at] == 0 { continue }
       (has_right, has_below) = (x + 1 < width, at + width < mask.size)
       var reach: u8 = 1
       if has_right { reach = max(reach, sides[at + 1]) }
@@ -125,4 +131,15 @@ pub spec fn is_taken_from(before: [Bool], after: [Bool], region: [Int]) -> Bool 
 
 fn take_pixel(edit mask: [Bool], edit region: List<Int>, at: Int) {
   if replace(edit mask[at], false) { region.push(at) }
+}
+
+// Returns the width and height of the box around some pixels.
+pub fn extent(indexes: [Int], picture_width: Size) -> (Int, Int) {
+  var left = Int.max_value(), right = 0, top = Int.max_value(), bottom = 0
+  for index in indexes {
+    (x, y) = (index % picture_width, index / picture_width)
+    (left, right, top, bottom) = (min(left, x), max(right, x), min(top, y), max(bottom, y))
+  }
+
+  (right - left + 1, bottom - top + 1)
 }

@@ -205,7 +205,7 @@ fn is_letter(picture: Picture, island: [Int], is_broad: [Bool], options: Options
     every at in island { may_be_letter(picture, is_broad, at) }
   }
 
-  (width, height) = extent(island, picture.width)
+  (width, height) = mask.extent(island, picture.width)
   if min(width, height) > strokes_per_letter * options.widest_stroke { return false }
   if not island.any(index => is_broad[index]) { return true }
 
@@ -227,22 +227,11 @@ fn is_ticked_plot(
   body = island.filter(index => is_body[index])
   if 100 * body.size < 85 * island.size { return false }
   if 2 * body.count(index => is_broad[index]) <= body.size { return false }
-  (width, height) = extent(body, picture.width)
+  (width, height) = mask.extent(body, picture.width)
   min(width, height) > 2 * options.widest_stroke and fills_box(body, picture.width)
 }
 
 fn fills_box(indexes: [Int], picture_width: Size) -> Bool {
-  (width, height) = extent(indexes, picture_width)
+  (width, height) = mask.extent(indexes, picture_width)
   100 * indexes.size >= 98 * width * height
-}
-
-// Returns the width and height of the box around some pixels.
-fn extent(indexes: [Int], picture_width: Size) -> (Int, Int) {
-  var left = Int.max_value(), right = 0, top = Int.max_value(), bottom = 0
-  for index in indexes {
-    (x, y) = (index % picture_width, index / picture_width)
-    (left, right, top, bottom) = (min(left, x), max(right, x), min(top, y), max(bottom, y))
-  }
-
-  (right - left + 1, bottom - top + 1)
 }
