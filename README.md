@@ -279,6 +279,23 @@ keeps its value if the plot's frame keeps it apart from the page. These are the 
 - Data that's joined to the page in the page's own color is left alone. That happens if the plot has
   no frame, or if a black frame touches both a black surround and black data.
 
+## Text on the plot
+
+Black or white text is left alone even if the scale has that color, with hard edges or soft gray
+ones. Its strokes have to be no thicker than `widest_stroke`, and it has to stand out from the data.
+
+- **In a clean picture,** the ink has to be 40 or more from the data under it, or 90 if that's
+  grainy. No pixel that's at least half ink then gets a value. The exception is a label that runs
+  across the edges of cells, where some of its soft pixels may, or whole letters if the cells are no
+  larger than those.
+- **In a JPEG of quality 90 or more,** at least nine tenths of a label is left alone, if the ink is
+  130 or more from the data and differs from it by 40 in brightness, out of 255. White on yellow
+  doesn't, and nor does black on blue. More may be lost where the data is steep, where a label runs
+  across small cells, or where small type nearly fills its cell.
+- There has to be some even data within 12 strokes of the text, and around most of it.
+
+Text that's smoothed for an LCD has colored edges, and those may still get values.
+
 ## What's proved
 
 **What a pixel's color stands for is proved only for colors that are exactly those of the bar.** A

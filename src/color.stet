@@ -39,6 +39,13 @@ pub fn Color.is_gray(self) -> Bool {
   max(@red, max(@green, @blue)) - min(@red, min(@green, @blue)) <= gray_spread
 }
 
+pub fn Color.is_black_or_white(self, distance: Int) -> Bool {
+  @is_near(black, distance) or @is_near(white, distance)
+}
+
+// This is what a JPEG keeps at full resolution. It runs from 0 to 255,000.
+pub fn Color.brightness(self) -> Int { 299 * Int(@red) + 587 * Int(@green) + 114 * Int(@blue) }
+
 // Returns the color that's `part` / `whole` of the way from this one to `other`.
 pub fn Color.toward(self, other: Color, part: Int, whole: Int) -> Color {
   require 0 <= part <= whole, whole > 0

@@ -12,6 +12,7 @@ import ./page { Page, is_solid }
 import ./picture { Picture }
 import ./project { Match }
 import ./strokes { Surfaces }
+import ./text
 
 // Flags the pixels that are data, given where each one's color is on the bar.
 pub fn find_data(picture: Picture, bar: Bar, matches: [Match], options: Options) -> List<Bool> {
@@ -40,6 +41,7 @@ pub fn find_data(picture: Picture, bar: Bar, matches: [Match], options: Options)
   smooth = Surfaces(picture, bar, matches, page.is_blank, is_cell, :smooth, options)
   grainy = Surfaces(picture, bar, matches, page.is_blank, is_cell, :grainy, options)
   is_line = lines.find_lines(picture, grainy.is_surface, options)
+  is_text = text.find(smooth, grainy, bar.is_noisy, options)
 
   var is_data = List<Bool>()
   for y in 0..picture.height {
@@ -51,11 +53,17 @@ pub fn find_data(picture: Picture, bar: Bar, matches: [Match], options: Options)
       invariant flags_plain_data(picture, bar, matches, options, is_data)
 
       index = picture.index(x, y)
+
+      // Only the ink itself is text where strokes meet, and make a little surface.
+      is_written =
+        is_text[index] and (picture.color(index).is_gray() or not smooth.is_surface[index])
+
       passes = matches[index] is not :nowhere
         and not bar.rect.has(x, y)
         and not page.is_blank[index]
         and not page.is_lettering[index]
         and not is_line[index]
+        and not is_written
         and not smooth.is_stroke(x, y)
         and not grainy.is_stroke(x, y)
         and (smooth.is_surface[index] or not edges.is_blended_edge(picture, x, y, options))

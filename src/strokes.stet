@@ -32,7 +32,10 @@ const bends_per_bar = 128
 pub type Surfaces {
   pub readonly picture: Picture,
   matches: [Match],
-  is_blank: [Bool],
+  pub readonly is_blank: [Bool],
+  pub readonly is_cell: [Bool],
+  // The even areas without their outermost pixels, which may be the soft edge of something else.
+  pub readonly is_core: List<Bool>,
   pub readonly is_surface: List<Bool>,
   // How far a stroke's color has to be from the surfaces beside it.
   contrast: Int,
@@ -75,11 +78,11 @@ pub fn Surfaces.new(
   }
 
   // A smooth pixel vouches for its neighbors too, which adds one on each side of a square.
-  cores = mask.in_squares(is_smooth, picture.width, u8(options.widest_stroke - 1))
-  is_broad = mask.grown(cores, picture.width)
+  is_core = mask.in_squares(is_smooth, picture.width, u8(options.widest_stroke - 1))
+  is_broad = mask.grown(is_core, picture.width)
   is_surface = List.filled_by(is_broad.size, at => is_broad[at] or is_cell[at])
   contrast = 2 * unevenness + options.noise()
-  Surfaces { picture, matches, is_blank, is_surface, contrast, options }
+  Surfaces { picture, matches, is_blank, is_cell, is_core, is_surface, contrast, options }
 }
 
 // Flags the pixels that are midway between their neighbors in every direction.

@@ -179,6 +179,15 @@ test "a label that runs across small cells isn't data either" {
   expect sheet.count_spoiled(sheet.read(), label) == 0
 }
 
+test "nor is a dense one in a corner, which has even data on only two sides" {
+  var sheet = Sheet.around(rect(8, 8, 160, 88), rect(184, 8, 16, 88))
+  sheet.draw_bar(share => Scale.hot.color(share))
+  sheet.draw_cells(1, 1, (_, _) => Scale.hot.color(0.11))
+  label = eights(rect(12, 12, 10, 21), 3) + eights(rect(12, 37, 10, 21), 3)
+  sheet.write(label, white)
+  expect sheet.count_spoiled(sheet.read(), label) == 0
+}
+
 test "black or white cells are data, even where they run together like letters" {
   (scale, side) = (each(Scale.blues, :hot), each(2, 3, 5, 8))
   var sheet = Sheet.around(rect(8, 8, 120, 120), rect(144, 8, 16, 120))

@@ -1,0 +1,175 @@
+// Finds black and white text over the plot, a whole word at a time. In the middle of a word, or
+// along a tall letter, there's no surface close by for one pixel to be judged against.
+
+import ./color { Color, black, white }
+import ./ground { Ground }
+import ./ink { Ink, clear_cover, least_cover, solid_cover }
+import ./mask
+import ./options { Options }
+import ./picture { Picture, sides }
+import ./strokes { Surfaces }
+
+// The data is back to its ground within this many pixels of a stroke.
+const edge_length = 3
+
+// This much of the data near a word has the color of its ground, and this much is a surface.
+const calm_percent = 60
+const surface_percent = 30
+
+// There are two ways to see text. Inked pixels take in small, soft letters, but they need the right
+// ground. Pure ones don't, so they find letters that run across cells. A word's marks are at most
+// `gap` apart, and `clear_percent` of its outline is a sharp edge against the data.
+table Sight | gap: Int | clear_percent: Int {
+  inked     | 2        | 60
+  pure      | 1        | 80
+}
+
+// Flags the pixels of text, with their soft edges.
+pub fn find(smooth: Surfaces, grainy: Surfaces, is_noisy: Bool, options: Options) -> List<Bool> {
+  picture = smooth.picture
+  grounds = ground.find(smooth, grainy, options)
+  var unlike = List<Int>()
+  for at, found in grounds {
+    if found is some(under) and not picture.color(at).is_near(under.color, options.contrast()) {
+      unlike.push(at)
+    }
+  }
+
+  is_even = mask.grown(smooth.is_core, picture.width)
+  var is_text = List.filled(picture.size(), false)
+  for color in [black, white] {
+    ink = Ink { color, picture, grounds, is_surface: grainy.is_surface, is_noisy, options }
+    inked = unlike.filter(at => ink.cover(at) >= least_cover)
+    solid = inked.filter(at => ink.cover(at) >= solid_cover)
+    pure = inked.filter(at => ink.is_pure(at) and not smooth.is_cell[at])
+    Marks(ink, :inked, inked, solid, is_even).flag_words(inked, edit is_text)
+    Marks(ink, :pure, pure, pure, is_even).flag_words(pure, edit is_text)
+  }
+
+  is_text
+}
+
+// The pixels that may be strokes of one ink, and those of them that are too thick for that.
+data Marks { ink: Ink, sight: Sight, is_mark: List<Bool>, is_thick: List<Bool> }
+
+fn Marks.new(ink: Ink, sight: Sight, marked: [Int], solid: [Int], is_even: [Bool]) -> Marks {
+  (size, width, stroke) = (ink.picture.size(), ink.picture.width, u8(ink.options.widest_stroke))
+  is_mark = mask.of_indexes(marked, size)
+  var is_thick = copy is_even
+
+  // Soft edges may add a pixel to a stroke.
+  for (indexes, side) in [(solid, stroke + 1), (marked, stroke + 2)] {
+    if indexes.is_empty() { continue }
+    is_broad = mask.in_squares(mask.of_indexes(indexes, size), width, side)
+    for at in indexes { is_thick[at] |= is_broad[at] }
+  }
+
+  Marks { ink, sight, is_mark, is_thick }
+}
+
+fn Marks.flag_words(self, seeds: [Int], edit is_text: [Bool]) {
+  var unseen = copy @is_mark
+  for seed in seeds {
+    if not unseen[seed] { continue }
+    word = @take_word(edit unseen, seed)
+    if not @has_strokes(word) or not @stands_clear(word) or not @has_calm_around(word) { continue }
+    for at in word {
+      is_text[at] = true
+      for (dx, dy) in sides {
+        next = @ink.step(at, dx, dy) else continue
+        if not @is_mark[next] and @ink.is_soft_edge(next, dx, dy) { is_text[next] = true }
+      }
+    }
+  }
+}
+
+// Clears the marks that are joined to `seed`, and returns their indexes.
+fn Marks.take_word(self, edit unseen: [Bool], seed: Int) -> List<Int> {
+  var word: List<Int> = [seed], done = 0
+  unseen[seed] = false
+  while done < word.size {
+    (x, y) = (word[done] % @ink.picture.width, word[done] / @ink.picture.width)
+    done += 1
+    for row in y - @sight.gap..=y + @sight.gap {
+      for column in x - @sight.gap..=x + @sight.gap {
+        next = @ink.picture.find(column, row) else continue
+        if replace(edit unseen[next], false) { word.push(next) }
+      }
+    }
+  }
+
+  word
+}
+
+// A word may be thick where its strokes meet, but a cell is thick all over.
+fn Marks.has_strokes(self, word: [Int]) -> Bool {
+  if 4 * word.count(at => @is_thick[at]) > word.size { return false }
+  if @sight is :inked { return word.any(at => @ink.is_plain_at(at)) }
+
+  // Noise has specks of pure black and white, but seldom a long run of them. A table may have a
+  // thin cell of one, but that fills its box.
+  (width, height) = mask.extent(word, @ink.picture.width)
+  max(width, height) > 2 * @ink.options.widest_stroke and word.size < width * height
+}
+
+// Whether enough of a word's outline is a sharp edge against the data. Noise passes that by chance
+// where the outline is short, so a speck needs all of its own to be.
+fn Marks.stands_clear(self, word: [Int]) -> Bool {
+  var outline = 0, clear = 0, groundless = 0
+  for at in word {
+    for (dx, dy) in sides {
+      next = @ink.step(at, dx, dy) else continue
+      if @is_mark[next] { continue }
+      outline += 1
+      if @ink.grounds[next] is some(under) {
+        if @is_clear_beside(at, dx, dy, under) { clear += 1 }
+      } else {
+        groundless += 1
+      }
+    }
+  }
+
+  // Marks that run on to where there's no ground are the edge of a field of noise.
+  200 * groundless <= outline and clear >= min(outline, outline * @sight.clear_percent / 100 + 4)
+}
+
+// Whether the data around a word mostly keeps to its ground. A mosaic of small cells doesn't,
+// though its black or white ones may run together like letters.
+fn Marks.has_calm_around(self, word: [Int]) -> Bool {
+  stroke = @ink.options.widest_stroke
+  var seen = 0, calm = 0, on_surface = 0
+  for at in word {
+    for (dx, dy) in sides {
+      for distance in 3 * stroke..=11 * stroke by 2 * stroke {
+        next = @ink.step(at, distance * dx, distance * dy) else break
+        under = @ink.grounds[next] else break
+        if @is_mark[next] { continue }
+        seen += 1
+        if @ink.is_bare(next, under) { calm += 1 }
+        if @ink.is_surface[next] { on_surface += 1 }
+      }
+    }
+  }
+
+  100 * calm >= calm_percent * seen and 100 * on_surface >= surface_percent * seen
+}
+
+// Whether the data that's on one side of a mark is soon clear of ink.
+fn Marks.is_clear_beside(self, at: Int, dx: Int, dy: Int, under: Ground) -> Bool {
+  if 2 * (@ink.cover_over(under, at) else 0) < least_cover { return false }
+  var lowest = 100
+  for distance in 1..=edge_length {
+    next = @ink.step(at, distance * dx, distance * dy) else break
+    if @is_mark[next] { break }
+    if @sight is :inked {
+      lowest = min(lowest, @ink.cover_over(under, next) else return false)
+    } else if distance < edge_length {
+      if not @ink.picture.color(next).is_near(@ink.color, 5 * @ink.options.contrast()) {
+        return true
+      }
+    }
+  }
+
+  // The side of a peak would go on falling past its ground.
+  lowest.abs() <= clear_cover
+}
