@@ -125,6 +125,14 @@ test "no JPEG's margin is data or costs the bar an end, however deep it is" (
   codec: Codec,
   lie: Lie,
 ) {
+  expect_only_margins_cut(seed, codec, lie)
+}
+
+test "nor does a dark red end on a dark page, though its last slice is blurred halfway to that" {
+  expect_only_margins_cut(105, :repeating, :level)
+}
+
+fn expect_only_margins_cut(seed: u32, codec: Codec, lie: Lie) {
   var rng = random.new(seed)
   steps = if rng.chance(0.5) { 200 } else { rng.between(5, 9) }
   page = [white, white, rgb(229, 236, 246), rgb(60, 60, 60)][rng.below(4)]
