@@ -150,7 +150,11 @@ fn End.past_point(self, base: Int, slope: Int) -> Int? {
 fn End.past_margin(self, start: Int) -> Int {
   var quiet = start
   while quiet > 0 and not @is_quiet(quiet - 1) { quiet -= 1 }
-  if @is_ringing(quiet, start) { return start }
+  if @is_ringing(quiet, start) {
+    // Blur may take a faint end's last slice about halfway to the page, so that it looks blank.
+    is_blurred = 5 * @side.contrast(@slice(start - 1)) > 2 * @side.contrast(@slice(start + 1))
+    return if is_blurred { start - 1 } else { start }
+  }
 
   // A bar that fades into the page has a few quiet slices of its own.
   if quiet > @widest_stroke { quiet } else { 0 }
