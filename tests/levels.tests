@@ -1,7 +1,10 @@
 // Clean bars of even steps, whose colors change far faster in some places than in others.
 
+import random
 import ../src/charts { rect }
+import ../src/color { Color, black, rgb, white }
 import ./scales { Scale, Sheet, pick }
+import ./stepped { Lie, Margin, bar_alone, even_rows, grown }
 
 test "a spectral scale keeps the steps at its ends, in the plot and on the bar" {
   (steps, length) = each((64, 256), (64, 192), (50, 200))
@@ -21,4 +24,52 @@ test "a spectral scale keeps the steps at its ends, in the plot and on the bar" 
     expect painted != sheet.canvas.pixel(cell.x + 30, cell.y + 22)
     expect painted == after.pixel(570, 39 + length - step * length / steps)
   }
+}
+
+// Returns a slow scale from blue to green to red, which takes a few great strides at each end.
+fn with_steep_ends(edit rng: random.Rng, steps: Int) -> List<Color> {
+  body =
+    List.filled_by(steps, step => Scale.rainbow.color(0.125 + 0.75 * F64(step) / F64(steps - 1)))
+  ends = [body[0], body[steps - 1]].map(from => {
+    // It heads for a gray, and gets there unless one step would have to show the way.
+    (gray, count) = (pick(edit rng, [black, white, rgb(160, 160, 160)]), rng.between(1, 4))
+    whole = count + if count > 1 and from == body[0] { 0 } else { 1 }
+    List.filled_by(count, step => from.toward(gray, step + 1, whole))
+  })
+
+  ends[0].reversed() + body + ends[1]
+}
+
+test "even steps of three pixels or more are all read, however steep they are" (
+  seed: u32,
+  lie: Lie,
+  margin: Margin,
+) {
+  var rng = random.new(seed)
+  steps = rng.between(40, 130)
+  colors = if rng.chance(0.5) {
+    with_steep_ends(edit rng, steps)
+  } else {
+    List.filled_by(steps, step => Scale.spectral.color(F64(step) / F64(steps - 1)))
+  }
+
+  chart = bar_alone(colors, even_rows(colors.size, rng.between(3 * colors.size, 5 * colors.size)))
+  outcome = chart.read(lie, margin)
+  chart.expect_levels(outcome)
+  expect outcome.leaves_alone(grown(chart.bar, 4), except: chart.bar)
+}
+
+test "so are thinner ones, if they keep their pace for five pixels" {
+  colors = List.filled_by(64, step => Scale.spectral.color(F64(step) / 63.0))
+  chart = bar_alone(colors, even_rows(64, each(112..192)))
+  chart.expect_levels(chart.read(:upright))
+}
+
+test "a darker stripe that hides a whole step is still a mark, since the bar comes back" {
+  colors = List.filled_by(50, step => Scale.rainbow.color(F64(step) / 49.0))
+  var chart = bar_alone(colors, even_rows(50, 200))
+  step = each(10, 25, 40)
+  mark = rect(chart.bar.x, chart.row(4 * step + 3).y, 16, 4)
+  chart.canvas.fill(mark, colors[step - 1].toward(black, 1, 2))
+  expect chart.read(:upright).leaves_alone(mark)
 }
