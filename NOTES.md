@@ -14,8 +14,8 @@ There are none.
 5. The bar is repainted as the chart is, in my own colors too, so it still works as the chart's
    legend.
 6. A call that's refused changes neither my picture nor my grid.
-7. On a clean bar of even steps, I get every level, however many there are and however long the bar
-   is, within the limit that README.md gives.
+7. On a clean bar of even steps, I get every level, however many there are, however long the bar
+   is and however steeply its colors change, within the limit that README.md gives.
 8. The bar's frame and its black, white or gray tick marks never give a color a value, and stay byte
    for byte as they were, within the limit that README.md gives.
 9. Saving a contour plot as a JPEG never turns a wide band into single values or checker, within the

@@ -223,6 +223,10 @@ A stripe across the bar that's no wider than `widest_stroke` is one of its steps
 the bar's run of colors. A black, white or gray one that breaks the run is a frame, a margin or a
 tick mark, and is left alone. So is a darker or paler form of the color beside it.
 
+On a bar of even steps that are two pixels wide or more, a tinted stripe as wide as the others is a
+step however steeply the color changes, unless the bar comes straight back to where it was. At the
+very end of the bar it has to be three pixels wide, or else carry on the run.
+
 Where the picture can't settle which it is, **a black, white or gray stripe is ink unless it looks
 like the next step.** Its color has to be about where the two steps before it point, and at an end
 of the bar it also has to be as wide as the other steps, to within a pixel. That sets these limits:

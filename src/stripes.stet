@@ -46,7 +46,7 @@ fn find_stripes(slices: [Color?]) -> List<Stripe> {
 
 // How wide a bar's steps usually are, and how much the color changes from each to the next. On a
 // smooth bar, each slice is a step. `full` has the stripes that are about that wide, or wider.
-data Stride { width: Int, change: Int, full: List<Stripe> }
+data Stride { width: Int, change: Int, full: List<Stripe>, is_even: Bool }
 
 fn Stride.new(stripes: [Stripe]) -> Stride {
   width = middle(stripes.flat_map(stripe => List.filled(stripe.width(), stripe.width())))
@@ -56,7 +56,16 @@ fn Stride.new(stripes: [Stripe]) -> Stride {
   pairs = List.filled_by(max(full.size - 1, 0), i => (full[i], full[i + 1]))
   least_gap = pairs.map(((a, b)) => a.gap(b)).min()
   changes = pairs.filter(((a, b)) => a.gap(b) == least_gap).map(((a, b)) => a.change(b))
-  Stride { width, change: middle(changes), full }
+  Stride { width, change: middle(changes), full, is_even: are_even(stripes, width) }
+}
+
+// Whether most of the tinted stripes are steps of one width, to within a pixel. Noise and blur make
+// stripes of a single pixel, so those don't count.
+fn are_even(stripes: [Stripe], usual_width: Int) -> Bool {
+  widths = stripes.filter(stripe => not stripe.color.is_gray()).map(stripe => stripe.width())
+  [usual_width - 1, usual_width].any(least => {
+    least > 1 and 4 * widths.count(width => least <= width <= least + 1) > 3 * widths.size
+  })
 }
 
 // Returns the median, or 0 if there's nothing to measure.
@@ -146,6 +155,13 @@ fn carries_on(
   is_gray = stripe.color.is_gray()
   if has_room and not is_gray and stride.joins(last, stripe) { return true }
 
+  // Among even steps, its width is enough, however far it is from the last. But the frame's fringe
+  // may be two pixels wide in an enlarged picture.
+  may_be_fringe = not is_clear and ahead.is_empty()
+  if has_room and not is_gray and stride.is_even and not may_be_fringe {
+    if not comes_back(last, stripe, beyond, widest_stroke) { return true }
+  }
+
   // It's a mark if it's in the middle of the last step, or if the run goes on better without it.
   before = trail.get(trail.size - 2) else return false
   var miss = Int.max_value()
@@ -175,6 +191,14 @@ fn carries_on(
   if has_room { is_close } else { is_exact and stride.surrounds(stripe) }
 }
 
+// Whether the bar comes most of the way back to its last step, as it does after a mark.
+fn comes_back(last: Stripe, stripe: Stripe, beyond: [Stripe], widest_stroke: StrokeWidth) -> Bool {
+  // A mark's soft edges are stripes too.
+  reach = 2 * widest_stroke
+  beyond.first_items(reach)
+    .any(next => stripe.gap(next) < reach and 3 * next.change(last) < 2 * stripe.change(last))
+}
+
 // Flags the slices that are inside a slope, which is where the bar runs steeply and steadily for
 // longer than ink could. The slices at a slope's two ends aren't flagged, as one may be the frame.
 pub fn find_slopes(slices: [Color?], widest_stroke: StrokeWidth) -> List<Bool> {
@@ -187,16 +211,21 @@ pub fn find_slopes(slices: [Color?], widest_stroke: StrokeWidth) -> List<Bool> {
   is_sloped
 }
 
-// Flags the inner stripes of each slope that has more than `least` in all.
+// Flags the inner stripes of each slope that's more than `least` pixels long. A stripe counts for
+// two at most, and for one at either end, so that a slope is never just a band and its neighbors.
 fn inside_slopes(stripes: [Stripe], least: Int) -> List<Bool> {
   steady = List.filled_by(stripes.size, i => {
     stripes.slice(i - 1, i + 2) is some([before, stripe, after])
       and is_steady(before, stripe, after)
   })
 
-  steady
-    .chunks_by(flag => flag)
-    .flat_map(run => List.filled(run.size, run[0] and run.size + 2 > least))
+  var is_inside = List<Bool>()
+  for run in steady.chunks_by(flag => flag) {
+    length = stripes[is_inside.size..][..run.size].sum(stripe => min(stripe.width(), 2))
+    is_inside.grow_by(run.size, run[0] and length + 2 > least)
+  }
+
+  is_inside
 }
 
 // A bar with more levels than pixels skips some, so one change may be twice the next.
@@ -218,8 +247,12 @@ pub fn count_flaws(slices: [Color?]) -> Int {
     neighbors = [i - 1, i + 1].filter_map(other => stripes.get(other))
     changes = neighbors.map(other => stripe.change(other))
     is_on_slope = [i - 1, i, i + 1].any(other => is_sloped.get(other) == true)
+
+    // Even steps aren't noise, however steep they are.
     is_erratic = not seen.add(stripe.color)
-      or (not is_on_slope and changes.any(change => change > fastest * stride.change + rounding))
+      or (not is_on_slope
+        and not stride.is_even
+        and changes.any(change => change > fastest * stride.change + rounding))
 
     if stride.is_blur(stripe, neighbors) or (may_be_noise and is_erratic) { flaws += 1 }
   }
