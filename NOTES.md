@@ -7,8 +7,8 @@ There are none.
 1. A color that's at widely separated places on the bar is marked ambiguous, and I'm never given a
    single value for it, even where it falls between two of the bar's pixels. For a JPEG and its
    bands, that's within the limit that README.md gives.
-2. Text, and every other pixel that's judged not to be data, stays byte for byte as it was. The page,
-   and black or white text, get no value, within the limits that README.md gives.
+2. Text, and every other pixel that's judged not to be data, stays byte for byte as it was. The
+   page, and black or white text, get no value, within the limits that README.md gives.
 3. A higher value is never painted darker than a lower one, in my own colors too.
 4. The value that I'm given for a pixel is the one that the bar shows for its color.
 5. The bar is repainted as the chart is, in my own colors too, so it still works as the chart's

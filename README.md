@@ -64,8 +64,8 @@ labels. The bar should fill most of its width.
 | `separation` | 5 | The percentage of the bar's length beyond which two places are widely separated. |
 | `widest_stroke` | 4 | The thickest that text and lines are, in pixels. Raise it for an enlarged picture. |
 
-A chart that fills a 4K screen takes one to three seconds and about 300 MB. The time grows with the
-number of different colors, to about 20 seconds for 4K of random ones.
+A chart that fills a 4K screen takes one to four seconds and about 300 MB. The time grows with the
+number of different colors, to about 25 seconds for 4K of random ones.
 
 ## Your own colors
 
@@ -211,7 +211,7 @@ A color that the bar keeps for longer than `separation` gets that stretch's rang
 a JPEG, so does any color within 12 of it. That has limits too:
 
 - It's for quality 75 or more, and a stretch of at least a tenth of the bar and 36 pixels. In trials
-  with stretches down to 14 pixels, about one in 300 was missed, and its color got a single value.
+  with stretches down to 14 pixels, about one in 400 was missed, and its color got a single value.
 - Each end of the range is usually within 3% of the bar, and may be off by 5%, or more where the
   scale changes slowly beside the stretch.
 - A very faint scale looks flat in places. On one from white to pale blue, about one color in ten
@@ -278,10 +278,12 @@ background around the bar, or else along the picture's edge, wherever its color 
 *Plain* means within 6 of one color, or half the tolerance if that's more. Data of the same color
 keeps its value if the plot's frame keeps it apart from the page. These are the limits:
 
-- Any other background is read as data if the scale has its color. That's a white figure that has a
-  dark viewer all around it and a gray panel behind its bar too, or a toolbar along one side.
+- Any other background is read as data if the scale has its color. That may be a toolbar along one
+  side, or a white figure that has both a dark viewer around it and a gray panel behind its bar.
 - Data that's joined to the page in the page's own color is left alone. That happens if the plot has
   no frame, or if a black frame touches both a black surround and black data.
+- In a JPEG, the ringing beside a frame or a letter isn't plain, so a few pixels there may get
+  values.
 
 ## Text on the plot
 
@@ -290,13 +292,14 @@ ones. Its strokes have to be no thicker than `widest_stroke`, and it has to stan
 
 - **In a clean picture,** the ink has to be 40 or more from the data under it, or 90 if that's
   grainy. No pixel that's at least half ink then gets a value. The exception is a label that runs
-  across the edges of cells, where some of its soft pixels may, or whole letters if the cells are no
-  larger than those.
+  across the edges of cells. Some of its soft pixels may get values, and so may whole letters if the
+  cells are no larger than they are.
 - **In a JPEG of quality 90 or more,** at least nine tenths of a label is left alone, if the ink is
   130 or more from the data and differs from it by 40 in brightness, out of 255. White on yellow
   doesn't, and nor does black on blue. More may be lost where the data is steep, where a label runs
   across small cells, or where small type nearly fills its cell.
-- There has to be some even data within 12 strokes of the text, and around most of it.
+- The data has to be mostly even for 12 strokes around the text. Thin black or white data that has
+  sharp edges and such surroundings looks just like text, and is left alone too.
 
 Text that's smoothed for an LCD has colored edges, and those may still get values.
 
@@ -304,7 +307,7 @@ Text that's smoothed for an LCD has colored edges, and those may still get value
 
 **What a pixel's color stands for is proved only for colors that are exactly those of the bar.** A
 color that's merely close, or falls between two of the bar's pixels, is only tested. That's nearly
-every color in a JPEG, and many in a smooth plot. [Repeated colors](#repeated-colors) has the limits.
+every color in a JPEG, and many in a smooth plot. Its limits are [above](#repeated-colors).
 
 - **Ambiguity.** A color never gets a single value if the bar shows it at two places that are more
   than `separation` percent of the rectangle apart. A margin doesn't count, and for black, white and
