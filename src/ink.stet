@@ -64,11 +64,13 @@ pub fn Ink.is_plain_at(self, at: Int) -> Bool {
 
 // Whether a pixel beside a stroke has some of its ink, going by its ground or by the next one out.
 pub fn Ink.is_soft_edge(self, at: Int, dx: Int, dy: Int) -> Bool {
-  if @grounds[at] is some(under)
-      and under.texture is :smooth
-      and not @picture.color(at).is_near(under.color, @options.contrast())
-      and @cover(at) > 0 {
-    return true
+  if @grounds[at] is some(under) and under.texture is :smooth {
+    // Faint ink has to be exact, or the drift of steep data would pass for it.
+    color = @picture.color(at)
+    is_faintly_inked = not color.is_near(under.color, @options.contrast())
+      and color.is_blend(under.color, @color, @options.noise())
+
+    if is_faintly_inked or @cover(at) >= least_cover { return true }
   }
 
   beyond = @step(at, dx, dy) else return false

@@ -73,14 +73,23 @@ fn Marks.flag_words(self, seeds: [Int], edit is_text: [Bool]) {
     if not unseen[seed] { continue }
     word = @take_word(edit unseen, seed)
     if not @has_strokes(word) or not @stands_clear(word) or not @has_calm_around(word) { continue }
-    for at in word {
-      is_text[at] = true
-      for (dx, dy) in sides {
-        next = @ink.step(at, dx, dy) else continue
-        if not @is_mark[next] and @ink.is_soft_edge(next, dx, dy) { is_text[next] = true }
-      }
+    for at in word + @soft_edges(word) { is_text[at] = true }
+  }
+}
+
+// Returns the pixels beside a word that have some of its ink. One that's all pure has none, though
+// steep data may look that way, as it's drifted from its ground.
+fn Marks.soft_edges(self, word: [Int]) -> List<Int> {
+  var edges = List<Int>()
+  for at in word {
+    for (dx, dy) in sides {
+      next = @ink.step(at, dx, dy) else continue
+      if not @is_mark[next] and @ink.is_soft_edge(next, dx, dy) { edges.push(next) }
     }
   }
+
+  is_soft = word.any(at => not @ink.is_pure(at)) or edges.any(at => @ink.cover(at) >= least_cover)
+  if is_soft { edges } else { [] }
 }
 
 // Clears the marks that are joined to `seed`, and returns their indexes.

@@ -188,6 +188,18 @@ test "nor is a dense one in a corner, which has even data on only two sides" {
   expect sheet.count_spoiled(sheet.read(), label) == 0
 }
 
+test "steep data is still data right up to a hard edge, and in the holes of letters" {
+  (scale, ink) = each((Scale.rainbow, black), (Scale.hot, black), (Scale.blues, white))
+  var sheet = Sheet.around(rect(8, 8, 96, 64), rect(120, 8, 16, 64))
+  sheet.draw_bar(share => scale.color(share))
+  sheet.draw_cells(96, 64, (x, y) => scale.color(0.3 + F64(x + y) / 240.0))
+  label = eights(rect(36, 30, 10, 18), 2)
+  sheet.write(label, ink)
+  reading = sheet.read()
+  expect sheet.count_spoiled(reading, label) == 0
+  expect cells_in(reading, sheet.plot).count(cell => cell is not :value(_)) == label.size
+}
+
 test "black or white cells are data, even where they run together like letters" {
   (scale, side) = (each(Scale.blues, :hot), each(2, 3, 5, 8))
   var sheet = Sheet.around(rect(8, 8, 120, 120), rect(144, 8, 16, 120))
