@@ -2,7 +2,7 @@
 
 import random
 import ../src/charts { rect }
-import ../src/color { rgb }
+import ../src/color { black, rgb, white }
 import ./jpeg { Codec }
 import ./scales { Scale, Sheet, middle_of, pick }
 
@@ -84,6 +84,72 @@ test "and so it does in a JPEG of quality 75 or more, wherever the bar lies" (
   shares = List.filled_by(7, _ => 0.08 + 0.84 * rng.float())
   var sheet = Sheet.around(rect(16, 16, 32, 224), bar)
   sheet.draw_bar(share => scale.color(fold.along(share)))
+  sheet.draw_cells(1, 7, (_, row) => scale.color(shares[row]))
+  sheet.save_as_jpeg(rng.between(75, 100), pick(edit rng, Codec.all))
+  sheet.expect_both(fold, shares, 3.0)
+}
+
+test "a mirrored rainbow's colors get their ranges through seams, and through marks in a JPEG" {
+  (data, quality): (F64, Int?) = (each(0.13, 0.3, 0.42), each(none, 75, 90))
+  var sheet = Sheet()
+  sheet.draw_cells(1, 1, (_, _) => Scale.rainbow.color(mirrored(data)))
+  if quality is some(level) {
+    sheet.draw_bar(share => Scale.rainbow.color(mirrored(share)))
+    sheet.draw_marks(4, black)
+    sheet.save_as_jpeg(level)
+  } else {
+    sheet.draw_strips(256, white, share => Scale.rainbow.color(mirrored(share)))
+  }
+
+  sheet.expect_range(100.0 * data, 100.0 - 100.0 * data, 4.0)
+}
+
+// Turns back from 0.46 to 0.54, and then goes on.
+fn turning_back(share: F64) -> F64 {
+  (if share < 0.46 { share } else if share < 0.54 { 0.92 - share } else { share - 0.16 }) / 0.84
+}
+
+test "a short turn back gives a range, clean or in a JPEG, and even with a mark on it" {
+  var sheet = Sheet()
+  sheet.draw_bar(share => Scale.rainbow.color(turning_back(share)))
+  sheet.draw_marks(each(0, 1, 6), black)
+  sheet.draw_cells(1, 1, (_, _) => rgb(128, 255, 127))
+  if each(false, true) { sheet.save_as_jpeg(90) }
+  sheet.expect_range(42.0, 58.0, 2.0)
+}
+
+test "and so it does through seams" {
+  var sheet = Sheet()
+  sheet.draw_strips(each(128, 256), white, share => Scale.rainbow.color(turning_back(share)))
+  sheet.draw_cells(1, 1, (_, _) => rgb(128, 255, 127))
+  sheet.expect_range(42.0, 58.0, 2.0)
+}
+
+test "every color that a bar of strips repeats gets both places, on a white page or a black one" (
+  seed: u32,
+  fold: Fold,
+) {
+  var rng = random.new(seed)
+  scale = pick(edit rng, [Scale.rainbow, :viridis, :rd_yl_gn, :blue_to_red, :hot, :blues])
+  shares = List.filled_by(12, _ => 0.02 + 0.96 * rng.float())
+  var sheet = Sheet.around(rect(4, 4, 12, 144), rect(28, 8, 8, rng.between(340, 500)))
+  page = pick(edit rng, [white, black])
+  sheet.draw_strips(rng.between(128, 256), page, share => scale.color(fold.along(share)))
+  sheet.draw_cells(1, 12, (_, row) => scale.color(shares[row]))
+  sheet.expect_both(fold, shares, 2.0)
+}
+
+test "and so does every one that a JPEG's bar repeats, wherever its marks are" (
+  seed: u32,
+  fold: Fold,
+) {
+  var rng = random.new(seed)
+  scale = pick(edit rng, [Scale.rainbow, :viridis, :rd_yl_gn, :blue_to_red, :hot, :blues])
+  bar = rect(rng.between(56, 71), rng.between(8, 23), 20, rng.between(240, 360))
+  shares = List.filled_by(7, _ => 0.08 + 0.84 * rng.float())
+  var sheet = Sheet.around(rect(16, 16, 32, 224), bar)
+  sheet.draw_bar(share => scale.color(fold.along(share)))
+  sheet.draw_marks(rng.between(1, 9), pick(edit rng, [black, white]))
   sheet.draw_cells(1, 7, (_, row) => scale.color(shares[row]))
   sheet.save_as_jpeg(rng.between(75, 100), pick(edit rng, Codec.all))
   sheet.expect_both(fold, shares, 3.0)

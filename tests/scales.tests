@@ -9,7 +9,17 @@ import ./jpeg { Codec, saved_as_jpeg }
 import ./matrix { bar, plot }
 import ./stepped { grown }
 
-pub type Scale = rainbow | wheel | blue_to_red | hot | blues | rd_bu | spectral | grays
+pub type Scale =
+  | rainbow
+  | wheel
+  | blue_to_red
+  | hot
+  | blues
+  | rd_bu
+  | spectral
+  | grays
+  | viridis
+  | rd_yl_gn
 
 // Returns the colors that it runs evenly through.
 pub fn Scale.knots(self) -> List<Int> {
@@ -31,6 +41,14 @@ pub fn Scale.knots(self) -> List<Int> {
       0xdd0000, 0xcc0000, 0xcccccc,
     ]
     :grays => [0x000000, 0xffffff]
+    :viridis => [
+      0x440154, 0x482878, 0x3e4989, 0x31688e, 0x26828e, 0x1f9e89, 0x35b779, 0x6ece58, 0xb5de2b,
+      0xfde725,
+    ]
+    :rd_yl_gn => [
+      0xa50026, 0xd73027, 0xf46d43, 0xfdae61, 0xfee08b, 0xffffbf, 0xd9ef8b, 0xa6d96a, 0x66bd63,
+      0x1a9850, 0x006837,
+    ]
   }
 }
 
@@ -72,6 +90,36 @@ pub fn Sheet.draw_bar(edit self, color: fn(F64) -> Color) {
   for row in 0..@bar.height {
     share = (F64(@bar.height - row) - 0.5) / F64(@bar.height)
     @canvas.fill(rect(@bar.x, @bar.y + row, @bar.width, 1), color(share))
+  }
+}
+
+// Draws the bar as a PDF viewer does, in soft-edged strips that let some of the page through.
+pub fn Sheet.draw_strips(edit self, strips: Int, page: Color, color: fn(F64) -> Color) {
+  @canvas.fill(grown(@bar, 1), black)
+  height = F64(@bar.height) / F64(strips)
+  for row in 0..@bar.height {
+    var levels = [F64(page.red), F64(page.green), F64(page.blue)]
+    for strip in row * strips / @bar.height..((row + 1) * strips).ceil_div(@bar.height) {
+      opacity = min(F64(strip + 1) * height, F64(row + 1)) - max(F64(strip) * height, F64(row))
+      paint = color((F64(strip) + 0.5) / F64(strips))
+      for i, level in [paint.red, paint.green, paint.blue] {
+        levels[i] += opacity * (F64(level) - levels[i])
+      }
+    }
+
+    bytes = levels.map(level => u8(level.round().to_int_clamped(0, 255)))
+    line = rect(@bar.x, @bar.y + @bar.height - 1 - row, @bar.width, 1)
+    @canvas.fill(line, rgb(bytes[0], bytes[1], bytes[2]))
+  }
+}
+
+// Draws evenly spaced tick marks right across the bar.
+pub fn Sheet.draw_marks(edit self, count: Int, ink: Color, thickness: Size = 1) {
+  for mark in 1..=count {
+    @canvas.fill(
+      rect(@bar.x, @bar.y + @bar.height * mark / (count + 1), @bar.width, thickness),
+      ink,
+    )
   }
 }
 
@@ -145,6 +193,13 @@ pub fn Sheet.expect_range(self, low: F64, high: F64, slack: F64) {
 
   inside = rect(@plot.x + 16, @plot.y + 16, @plot.width - 32, @plot.height - 32)
   expect cells_in(reading, inside).all(cell => cell is not :value(_))
+}
+
+test "a bar's strips have the page between them" {
+  var sheet = Sheet()
+  sheet.draw_strips(256, white, share => Scale.rd_yl_gn.color(share))
+  expect [399, 398, 397].map(y => sheet.canvas.picture().color(640 * y + 570))
+    == [rgb(166, 1, 38), rgb(189, 63, 90), rgb(182, 42, 71)]
 }
 
 test "an ordinary matrix has its values, clean or in a JPEG" {
