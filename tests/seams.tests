@@ -1,9 +1,10 @@
 // Smooth bars that are drawn as many thin strips, with seams of the page between them.
 
+import random
 import ../src/charts { rect }
-import ../src/color { white }
+import ../src/color { Color, black, white }
 import ./figure { cells_in }
-import ./scales { Scale, Sheet, matrix_share }
+import ./scales { Scale, Sheet, matrix_share, middle_of, pick }
 
 test "a matrix has its values on a bar of strips" {
   scale = each(Scale.rainbow, :viridis, :rd_yl_gn)
@@ -23,4 +24,47 @@ test "so has every color of a red, yellow and green scale, and neither plot nor 
   }
 
   expect cells_in(reading, sheet.bar).all(cell => cell is :value(_))
+}
+
+test "every color has its value on any bar of strips, unless a distant seam has that color too" (
+  seed: u32,
+) {
+  var rng = random.new(seed)
+  scale = pick(edit rng, [Scale.rainbow, :viridis, :rd_yl_gn])
+  strips = rng.between(100, 256)
+  bar = rect(28, 8, 8, rng.between(max(240, 4 * strips / 3), 600))
+  shares = List.filled_by(12, _ => rng.float())
+  var sheet = Sheet.around(rect(4, 4, 12, 144), bar)
+  sheet.draw_strips(strips, pick(edit rng, [white, black]), share => scale.color(share))
+  sheet.draw_marks(pick(edit rng, [0, 0, 4]), black)
+  sheet.draw_cells(1, 12, (_, row) => scale.color(shares[row]))
+
+  reading = sheet.read()
+  for row, share in shares {
+    if sheet.shows_far_from(share, scale.color(share)) { continue }
+    expect middle_of(reading, sheet.cell(1, 12, 0, row)) is :value(value)
+      and (value - 100.0 * share).abs() <= 2.0
+  }
+}
+
+// Whether a row that's well away from a share of the bar has nearly this color.
+fn Sheet.shows_far_from(self, share: F64, color: Color) -> Bool {
+  picture = @canvas.picture()
+  any row in 0..@bar.height {
+    (1.0 - (F64(row) + 0.5) / F64(@bar.height) - share).abs() > 0.04
+      and picture.color(picture.index(@bar.x, @bar.y + row)).is_near(color, 12)
+  }
+}
+
+test "a color that a bar of strips keeps for a long stretch gets its range, and one shade" {
+  (scale, start) = (each(Scale.rainbow, :viridis), each(0.0, 0.2, 0.7))
+  var sheet = Sheet()
+  sheet.draw_cells(1, 1, (_, _) => scale.color(start / 0.7))
+  sheet.draw_strips(each(128, 256), white, share => {
+    scale.color((min(share, start) + max(share - start - 0.3, 0.0)) / 0.7)
+  })
+
+  sheet.expect_range(100.0 * start, 100.0 * start + 30.0, 2.0)
+  after = sheet.repainted(sheet.read())
+  expect after.pixel(290, 220) == after.pixel(292, 220)
 }
