@@ -29,12 +29,14 @@ There are none.
 14. When I give no colors, the repainted picture is byte for byte what it was before I could give
     any, and my existing calls still work.
 15. My colors change no pixel's value or range, and no table's cell.
+16. Seams on the bar don't turn a color that the scale has once into a range or a checker, within
+    the limit that README.md gives. Rule 1 holds on such bars too.
 
 ## Other rules
 - Places are widely separated if they're more than 5% of the bar's length apart, unless the caller
   says otherwise.
 - Where a JPEG's noise leaves it in doubt, I get the range. A bar counts as a JPEG's if it has small
-  ripples along it or across it, so a dithered one does too.
+  ripples along it or across it, so a dithered one does too. Those that seams make don't count.
 - A wide band of a stepped bar is ambiguous, so it gets a range and no value. It's still painted in
   one shade, on the bar as in the chart. So is a long stretch where a smooth bar keeps one color.
 - The blended edge between two cells stays as it was, and so do the soft edges of text.

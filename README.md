@@ -217,6 +217,28 @@ a JPEG, so does any color within 12 of it. That has limits too:
 - A very faint scale looks flat in places. On one from white to pale blue, about one color in ten
   got a range.
 
+## Seams and tick marks
+
+A bar from a PDF is often drawn in thin strips, with seams of the page between them.
+
+**A thin stripe that's paler or darker than the bar on both sides is a seam or a mark. The scale is
+taken to run straight on under it, so it's never the scale leaving a color and coming back.** *Thin*
+means no wider than `widest_stroke`, or than half of `separation`. Where that leaves doubt, you get
+a range:
+
+- **A color that a distant seam has, or nearly has, still gets one,** since that may be the scale's
+  own. On a scale that runs straight toward the page's color, such as white to navy, that's many of
+  the colors, or most. On a diverging scale it may be a few beside the pale middle.
+- **Each strip has to be about 1.3 pixels tall or more,** so 256 of them need a bar of 340 pixels.
+  Otherwise their seams run together and hide the scale. Many colors may then get ranges, and a
+  repeated one may get a value if the bar doesn't show it at its other place. Zoom in.
+- **Seams are only told apart in a clean picture.** A JPEG smears more than about 30 of them into
+  the scale, and then many colors get ranges.
+
+A color that the scale repeats keeps its range, within [the limits above](#repeated-colors). A bar
+of strips shows one color for each, so it needs a few strips from one corner of the scale to the
+next, and not just a few pixels. Coarse strips are steps, with jumps between them.
+
 ## Thin steps, and marks on the bar
 
 A stripe across the bar that's no wider than `widest_stroke` is one of its steps if it carries on
@@ -370,6 +392,7 @@ These are only tested:
 - That trimming takes off points and a JPEG's margins, and nothing from a clean bar with square
   ends.
 - That a repeated color is ambiguous where it falls between the bar's pixels, or in a JPEG.
+- That seams don't give a color a range, or take one from a color that the scale repeats.
 - That a color which a JPEG's bar keeps for a long stretch is ambiguous.
 - That a cyclic bar's ends are ambiguous when one of them is hidden.
 - Finding a stepped bar's bands, how wide a range is, and which ambiguous colors get the checker.

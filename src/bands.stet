@@ -35,7 +35,7 @@ const rounding = 3
 pub fn spans(slices: [Color?]) -> List<Span> {
   claim are_around_slices(result, slices.size)
 
-  own = List.filled_by(slices.size, at => Span.of_pixels(at, at))
+  own = own_spans(slices.size)
   var spans = copy own
   for band in find_bands(slices) {
     first = band.min() else continue
@@ -45,6 +45,12 @@ pub fn spans(slices: [Color?]) -> List<Span> {
   }
 
   spans
+}
+
+pub fn own_spans(length: Size) -> List<Span> {
+  claim result.size == length and every at, span in result { span.low == span.high == 16 * at }
+
+  List.filled_by(length, at => Span.of_pixels(at, at))
 }
 
 pub spec fn are_around_slices(spans: [Span], length: Int) -> Bool {

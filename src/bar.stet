@@ -9,13 +9,14 @@ import ./flats { Flat }
 import ./frame
 import ./legend { Legend }
 import ./margin { Margins }
-import ./noise
 import ./options { Options, Percent, StrokeWidth, Tolerance }
 import ./passes { Course }
 import ./picture { Picture, Rect }
 import ./problem { Problem }
 import ./project { Match }
 import ./scale { Scale, Span, Tick, places_per_pixel }
+import ./seams { Bare }
+import ./sides { Strip }
 import ./trace { Point }
 
 pub type Bar {
@@ -24,6 +25,8 @@ pub type Bar {
   // The color of each line of pixels across the bar, in the picture's order.
   pub readonly slices: List<Color?>,
   path: List<Point>,
+  // The path as it would be with no seams or marks.
+  bare_path: List<Point>,
   detours: List<Detour>,
   flats: List<Flat>,
   // Where the rectangle has each color that isn't a gray, apart from in its margins, and even in
@@ -115,18 +118,20 @@ pub fn Bar.new(picture: Picture, rect: Rect, drawn: Rect, ticks: [Tick], options
   }
 
   rising = from_low_end(slices, bar_scale)
-  path = trace.path(rising, options)
-  is_noisy = noise.is_noisy(picture, rect, slices)
   hues = find_hues(from_low_end(colors, bar_scale))
   separation = separation_of(slices, options.separation)
+  bare = Bare(Strip { picture, rect }, rising, options.widest_stroke, separation)
+  path = trace.path(rising, options, has_strips: bare.kind is :strips)
+  is_noisy = bare.kind is :noisy
   is_cyclic = cycle.is_cyclic(slices)
   Bar {
     rect,
     scale: bar_scale,
     slices,
+    bare_path: bare.straighten(path),
     path,
-    detours: detours.find(rising, is_noisy, options.widest_stroke),
-    flats: if is_noisy { flats.find(rising, options.separation) } else { [] },
+    detours: detours.find(rising, bare, options.widest_stroke),
+    flats: if is_noisy { flats.find(bare.slices, options.separation) } else { [] },
     hues,
     is_cyclic,
     is_noisy,
@@ -167,16 +172,18 @@ fn find_hues(slices: [Color?]) -> Map<Color, Span> {
 
 // Takes a percentage of the places from the first slice that has a color to the last.
 fn separation_of(slices: [Color?], percent: Percent) -> Int {
-  claim 100 * result <= 16 * (slices.size - 1) * percent
-  claim every a in 0..slices.size {
-    every b in a..slices.size {
-      if slices[a] is not none and slices[b] is not none {
-        100 * (result + 1) > 16 * (b - a) * percent
+  claim if succeeds { 100 * result <= 16 * (slices.size - 1) * percent }
+  claim if succeeds {
+    every a in 0..slices.size {
+      every b in a..slices.size {
+        if slices[a] is not none and slices[b] is not none {
+          100 * (result + 1) > 16 * (b - a) * percent
+        }
       }
     }
   }
 
-  first = slices.find_where(slice => slice is not none) else panic("the bar has colors")
+  first = slices.find_where(slice => slice is not none) else fail Problem.flat_bar
   last = slices.find_last_where(slice => slice is not none) else panic("the bar has colors")
   (last - first) * places_per_pixel * percent / 100
 }
@@ -221,24 +228,46 @@ pub fn Bar.locate(self, color: Color) -> Match {
   }
 
   var found = @locate_on_path(color)
+  if found is :scattered(_) and @band_under_seams(found, color) is some(range) {
+    found = :band(range)
+  }
+
   for flat in @flats {
     if flat.is_missed_by(found, color) and @widened(found, flat.span, color) is some(range) {
       found = if flat.is_beside(found) { :band(range) } else { :scattered(range) }
     }
   }
 
-  course = Course { path: @path, detours: @detours, is_noisy: @is_noisy, separation: @separation }
+  course = Course {
+    path: @bare_path,
+    detours: @detours,
+    is_noisy: @is_noisy,
+    separation: @separation,
+  }
+
   repeats = course.find_repeats(color, found.span()) else return found
   :scattered(@widened(found, repeats, color) else return found)
 }
 
+// Spans a match that's one stretch of color, which only seams or marks have broken up.
+fn Bar.band_under_seams(self, found: Match, color: Color) -> Span? {
+  claim if result is some(range) { @is_range_for(color, range) }
+
+  :band(band) = project.locate(@bare_path, color, @tolerance, @separation) else return none
+  range = try @widened(found, band, color)
+  if range.is_wider(Int(band.high) - band.low + @separation) { none } else { range }
+}
+
+// Whether a range is on the bar, and takes in each of the path's points that has this color.
+spec fn Bar.is_range_for(self, color: Color, range: Span) -> Bool {
+  (every point in @path { point.color != color or range.takes_in(point.span) })
+    and range.low <= range.high <= @scale.last
+    and @extent().takes_in(range)
+}
+
 // Spans the path's points that are in a match or in some more places, or have exactly this color.
 fn Bar.widened(self, found: Match, more: Span, color: Color) -> Span? {
-  claim if result is some(range) {
-    (every point in @path { point.color != color or range.takes_in(point.span) })
-      and range.low <= range.high <= @scale.last
-      and @extent().takes_in(range)
-  }
+  claim if result is some(range) { @is_range_for(color, range) }
 
   both = more.joined(found.span() else more)
   points = @path.filter(point => point.span.overlaps(both) or point.color == color)

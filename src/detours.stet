@@ -6,6 +6,7 @@
 import ./color { Color }
 import ./options { StrokeWidth }
 import ./scale { Span }
+import ./seams { Bare }
 import ./trace
 
 // A corner that's nearer than this to the path is within rounding of it.
@@ -17,6 +18,9 @@ const long_step = 32
 // A JPEG spoils this many slices beside a frame or a jump, and leaves the rest this far out.
 const spoiled_length = 5
 const spoiled_slack = 12
+
+// What's hidden between two slices leaves no more doubt than a JPEG's noise does.
+const most_hidden_slack = 16
 
 // Somewhere in `span`, the bar may have any color that's within `slack` of a line through color
 // space.
@@ -33,13 +37,16 @@ pub fn Detour.comes_near(self, color: Color, distance: Int) -> Bool {
 }
 
 // The slices begin at the bar's low end.
-pub fn find(slices: [Color?], is_noisy: Bool, widest_stroke: StrokeWidth) -> List<Detour> {
-  var detours = List<Detour>()
-  for run in find_gradients(slices, widest_stroke) {
+pub fn find(slices: [Color?], bare: Bare, widest_stroke: StrokeWidth) -> List<Detour> {
+  // What looks like a seam or a mark may be the scale itself.
+  left_out = with_colors(slices).filter(slice => bare.slices[slice.at] is none)
+  var detours = left_out.map(slice => slice.within(0))
+  if bare.kind is :strips { detours.append(between_strips(with_colors(bare.slices))) }
+  for run in find_gradients(bare.slices, widest_stroke) {
     for i in 1..run.size { detours.append(around_corner(run, i)) }
     for inward in [run, run.reversed()] {
       detours.append(past_end(inward))
-      if is_noisy and under_blur(inward) is some(detour) { detours.push(detour) }
+      if bare.kind is :noisy and under_blur(inward) is some(detour) { detours.push(detour) }
     }
   }
 
@@ -49,6 +56,29 @@ pub fn find(slices: [Color?], is_noisy: Bool, widest_stroke: StrokeWidth) -> Lis
 data Slice { at: Int, color: Color }
 
 fn Slice.span(self) -> Span { Span.of_pixels(@at, @at) }
+
+fn Slice.gap(self, other: Slice) -> Int { (@at - other.at).abs() }
+
+fn Slice.within(self, slack: Int) -> Detour { Detour(@color, @color, slack, @span()) }
+
+fn with_colors(slices: [Color?]) -> List<Slice> {
+  List.filled_by(slices.size, at => at).filter_map(at => Slice { at, color: try slices[at] })
+}
+
+// Strips show only some of the scale's colors, so each stands for those halfway to the next.
+fn between_strips(slices: [Slice]) -> List<Detour> {
+  var detours = List<Detour>()
+  for i in 1..slices.size {
+    slack = slack_between(slices[i - 1], slices[i])
+    detours.extend([slices[i - 1].within(slack), slices[i].within(slack)])
+  }
+
+  detours
+}
+
+fn slack_between(a: Slice, b: Slice) -> Int {
+  min(a.color.distance(b.color) / 2, most_hidden_slack)
+}
 
 // Cuts the bar at its jumps.
 fn find_gradients(slices: [Color?], widest_stroke: StrokeWidth) -> List<List<Slice>> {
@@ -70,9 +100,10 @@ fn find_gradients(slices: [Color?], widest_stroke: StrokeWidth) -> List<List<Sli
 fn around_corner(run: [Slice], i: Int) -> List<Detour> {
   (a, b) = (run[i - 1].color, run[i].color)
 
-  // A mark may hide some slices, and then the pace is measured over as many.
-  gap = run[i].at - run[i - 1].at
-  (before, after) = (run[max(i - 1 - gap, 0)].color, run[min(i + gap, run.size - 1)].color)
+  // A seam or a mark may hide some slices, and then the pace is measured over as many.
+  gap = run[i].gap(run[i - 1])
+  before = (run[..i].last_where(slice => slice.gap(run[i - 1]) >= gap) else run[0]).color
+  after = (run[i..].first_where(slice => slice.gap(run[i]) >= gap) else run[run.size - 1]).color
 
   // The later the turn comes, the less it takes the gap's far end off the course that it had.
   (miss_ahead, miss_behind) = (b.distance_from_run(before, a, 1), a.distance_from_run(after, b, 1))

@@ -39,21 +39,28 @@ test "every color has its value on any bar of strips, unless a distant seam has 
   sheet.draw_marks(pick(edit rng, [0, 0, 4]), black)
   sheet.draw_cells(1, 12, (_, row) => scale.color(shares[row]))
 
-  reading = sheet.read()
+  (reading, picture) = (sheet.read(), sheet.canvas.picture())
+  rows = List.filled_by(bar.height, row => picture.color(picture.index(bar.x, bar.y + row)))
   for row, share in shares {
-    if sheet.shows_far_from(share, scale.color(share)) { continue }
+    // The seams and a mark may hide a color altogether, and then it isn't data.
+    color = scale.color(share)
+    if not rows.any(other => other.is_near(color, 10)) { continue }
+
+    // Seams may have the color too, as pale ones do on both sides of a pale middle.
+    showing = (values_showing(rows, color) + [100.0 * share]).sorted_by(value => value)
+    (low, high) = (showing[0], showing[showing.size - 1])
+    if high - low > 4.5 { continue }
     expect middle_of(reading, sheet.cell(1, 12, 0, row)) is :value(value)
-      and (value - 100.0 * share).abs() <= 2.0
+      and low - 1.0 <= value <= high + 1.0
   }
 }
 
-// Whether a row that's well away from a share of the bar has nearly this color.
-fn Sheet.shows_far_from(self, share: F64, color: Color) -> Bool {
-  picture = @canvas.picture()
-  any row in 0..@bar.height {
-    (1.0 - (F64(row) + 0.5) / F64(@bar.height) - share).abs() > 0.04
-      and picture.color(picture.index(@bar.x, @bar.y + row)).is_near(color, 12)
-  }
+// Returns each value where the bar has nearly this color, on the way from one row to the next.
+fn values_showing(rows: [Color], color: Color) -> List<F64> {
+  List
+    .filled_by(rows.size - 1, row => row + 1)
+    .filter(row => color.is_blend(rows[row - 1], rows[row], 12))
+    .map(row => 100.0 - 100.0 * F64(row) / F64(rows.size))
 }
 
 test "a color that a bar of strips keeps for a long stretch gets its range, and one shade" {
