@@ -29,8 +29,8 @@ There are none.
 14. When I give no colors, the repainted picture is byte for byte what it was before I could give
     any, and my existing calls still work.
 15. My colors change no pixel's value or range, and no table's cell.
-16. Seams on the bar don't turn a color that the scale has once into a range or a checker, within
-    the limit that README.md gives. Rule 1 holds on such bars too.
+16. Seams and tick marks on the bar don't turn a color that the scale has once into a range or a
+    checker, within the limit that README.md gives. Rule 1 holds on such bars too.
 
 ## Other rules
 - Places are widely separated if they're more than 5% of the bar's length apart, unless the caller

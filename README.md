@@ -223,21 +223,26 @@ A bar from a PDF is often drawn in thin strips, with seams of the page between t
 
 **A thin stripe that's paler or darker than the bar on both sides is a seam or a mark. The scale is
 taken to run straight on under it, so it's never the scale leaving a color and coming back.** *Thin*
-means no wider than `widest_stroke`, or than half of `separation`. Where that leaves doubt, you get
-a range:
+means no wider than `widest_stroke`, and no wider than half of `separation`. In a JPEG, its blur and
+ringing go with it, for 8 pixels on each side. Where that leaves doubt, you get a range:
 
-- **A color that a distant seam has, or nearly has, still gets one,** since that may be the scale's
-  own. On a scale that runs straight toward the page's color, such as white to navy, that's many of
-  the colors, or most. On a diverging scale it may be a few beside the pale middle.
+- **A color that a distant seam or mark has, or nearly has, still gets one,** since that may be the
+  scale's own. On a scale that runs straight toward the page's color, such as white to navy, seams
+  have many of the colors, or most. On a diverging scale they may have a few near its pale middle.
 - **Each strip has to be about 1.3 pixels tall or more,** so 256 of them need a bar of 340 pixels.
   Otherwise their seams run together and hide the scale. Many colors may then get ranges, and a
   repeated one may get a value if the bar doesn't show it at its other place. Zoom in.
-- **Seams are only told apart in a clean picture.** A JPEG smears more than about 30 of them into
-  the scale, and then many colors get ranges.
+- **In a JPEG, it's for marks and not for strips.** A JPEG smears more than about 30 stripes into
+  the scale, and then many colors get ranges. In trials with up to nine marks, at quality 75 or
+  more, about one color in 75 got a range, against one in 375 with no marks. It was about one in 20
+  on red, yellow and green, and on black, red, yellow and white. A mark's blur has their pale
+  colors.
 
 A color that the scale repeats keeps its range, within [the limits above](#repeated-colors). A bar
 of strips shows one color for each, so it needs a few strips from one corner of the scale to the
-next, and not just a few pixels. Coarse strips are steps, with jumps between them.
+next, and not just a few pixels. Coarse strips are steps, with jumps between them. In a JPEG, a mark
+blurs what's within 8 pixels of it as any jump does, and a jump out and straight back may pass for
+a mark.
 
 ## Thin steps, and marks on the bar
 
@@ -392,7 +397,7 @@ These are only tested:
 - That trimming takes off points and a JPEG's margins, and nothing from a clean bar with square
   ends.
 - That a repeated color is ambiguous where it falls between the bar's pixels, or in a JPEG.
-- That seams don't give a color a range, or take one from a color that the scale repeats.
+- That seams and marks don't give a color a range, or take one from a color that the scale repeats.
 - That a color which a JPEG's bar keeps for a long stretch is ambiguous.
 - That a cyclic bar's ends are ambiguous when one of them is hidden.
 - Finding a stepped bar's bands, how wide a range is, and which ambiguous colors get the checker.

@@ -43,7 +43,13 @@ pub fn find(slices: [Color?], bare: Bare, widest_stroke: StrokeWidth) -> List<De
   var detours = left_out.map(slice => slice.within(0))
   if bare.kind is :strips { detours.append(between_strips(with_colors(bare.slices))) }
   for run in find_gradients(bare.slices, widest_stroke) {
-    for i in 1..run.size { detours.append(around_corner(run, i)) }
+    for i in 1..run.size {
+      detours.append(around_corner(run, i))
+      if bare.kind is :noisy and under_mark(run[i - 1], run[i]) is some(detour) {
+        detours.push(detour)
+      }
+    }
+
     for inward in [run, run.reversed()] {
       detours.append(past_end(inward))
       if bare.kind is :noisy and under_blur(inward) is some(detour) { detours.push(detour) }
@@ -74,6 +80,12 @@ fn between_strips(slices: [Slice]) -> List<Detour> {
   }
 
   detours
+}
+
+// In a JPEG, the slices beside a mark are too blurred to show just where the scale goes under it.
+fn under_mark(a: Slice, b: Slice) -> Detour? {
+  if a.gap(b) == 1 { return none }
+  Detour(a.color, b.color, slack_between(a, b), a.span().joined(b.span()))
 }
 
 fn slack_between(a: Slice, b: Slice) -> Int {
@@ -136,7 +148,9 @@ fn past_end(inward: [Slice]) -> List<Detour> {
 
 // Follows a gradient through the slices at its end that a JPEG has spoiled.
 fn under_blur(inward: [Slice]) -> Detour? {
-  (sound, inner) = (try inward.get(spoiled_length), try inward.get(2 * spoiled_length + 1))
-  beyond = sound.color.away_from(inner.color, spoiled_length + 1, (sound.at - inner.at).abs())
-  Detour(sound.color, beyond, spoiled_slack, inward[0].span())
+  end = inward[0]
+  sound = try inward.first_where(slice => slice.gap(end) >= spoiled_length)
+  inner = try inward.first_where(slice => slice.gap(end) > 2 * sound.gap(end))
+  beyond = sound.color.away_from(inner.color, sound.gap(end) + 1, sound.gap(inner))
+  Detour(sound.color, beyond, spoiled_slack, end.span())
 }

@@ -3,7 +3,7 @@
 // The bar's path keeps their colors, since those may be the scale's own. So what's found here only
 // settles whether the bar leaves a color and comes back, and never gives a value.
 
-import ./color { Color }
+import ./color { Color, median }
 import ./noise
 import ./options { StrokeWidth }
 import ./scale { places_per_pixel }
@@ -15,6 +15,16 @@ const clear_height = 10
 
 // A bar with more stripes than this was drawn in strips.
 const most_marks = 32
+
+// A JPEG's mark spoils this many slices on each side.
+const ring_length = 8
+
+// Those are further from the scale than most noise is, but not so far as a sharp turn may go.
+const ripple = 4
+const most_blur = 48
+
+// A wave of ringing is outvoted by this many slices on each side.
+const voters = 5
 
 // A bar of strips ripples as a JPEG's does, but it has the scale's exact colors between its seams.
 pub type Kind = clean | strips | noisy
@@ -37,7 +47,7 @@ pub fn Bare.new(bar: Strip, slices: [Color?], widest_stroke: StrokeWidth, separa
 
   if is_stripe.chunks_by(flag => flag).count(run => run[0]) <= most_marks {
     if not is_noisy { return Bare { slices: rest, kind: :clean } }
-    return Bare { slices, kind: :noisy }
+    return Bare { slices: without_ringing(rest, separation), kind: :noisy }
   }
 
   // A JPEG smears that many seams into the scale, so there's no telling what's under them.
@@ -60,6 +70,31 @@ fn Bare.color_under(self, point: Point) -> Color? {
   if after - before <= 1 { return none }
   (start, end) = (before * places_per_pixel, after * places_per_pixel)
   (try @slices[before]).toward(try @slices[after], place - start, end - start)
+}
+
+// Leaves out the slices that a JPEG has spoiled around each gap, apart from those at the ends.
+fn without_ringing(slices: [Color?], separation: Int) -> List<Color?> {
+  first = slices.find_where(slice => slice is not none) else return slices
+  last = slices.find_last_where(slice => slice is not none) else return slices
+  without(slices, separation, at => {
+    is_blurred(slices, at)
+      and slices[max(at - ring_length, first)..=min(at + ring_length, last)].has(none)
+  })
+}
+
+// The slices on each side count in pairs, so that a gradient's median is the slice's own color.
+fn is_blurred(slices: [Color?], at: Int) -> Bool {
+  color = slices[at] else return false
+  var colors: List<Color> = [color]
+  for distance in 1..=voters {
+    if slices.get(at - distance) is some(some(a)) and slices.get(at + distance) is some(some(b)) {
+      colors.extend([a, b])
+    }
+  }
+
+  median(colors) is some(usual)
+    and not color.is_near(usual, ripple)
+    and color.is_near(usual, most_blur)
 }
 
 // A gap that's longer than the separation could hide a whole turn, so its slices are kept.
@@ -118,8 +153,10 @@ fn height_between(colors: [Color], before: Int, after: Int, tint: Tint) -> Int {
   // A faint seam may be on a steep slope, but a clear stripe there is the blur of a jump.
   comes_back = height < clear_height or a.is_near(b, 2 * height)
 
-  // The bar between two pale seams is darker than they are, but it isn't grayer.
-  is_grayer = stripe.any(color => 2 * grayness(color) > grayness(a) + grayness(b))
+  // The bar between two pale seams is darker than they are, but it isn't grayer. A JPEG gives a
+  // mark the hue of its sides, so a clear one only has to be about as gray as they are.
+  slack = if height < clear_height { 0 } else { ripple }
+  is_grayer = stripe.any(color => 2 * (grayness(color) + slack) > grayness(a) + grayness(b))
   if levels_off and comes_back and is_grayer { height } else { 0 }
 }
 

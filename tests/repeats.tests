@@ -154,3 +154,15 @@ test "and so does every one that a JPEG's bar repeats, wherever its marks are" (
   sheet.save_as_jpeg(rng.between(75, 100), pick(edit rng, Codec.all))
   sheet.expect_both(fold, shares, 3.0)
 }
+
+test "a sharp turn isn't taken for a seam, or for a mark's blur in a JPEG" {
+  // In six pixels it runs on by a tenth of the scale, and in six more it's back. It passes none of
+  // the scale's corners on the way, since a clean bar needs three pixels between those.
+  (scale, middle) = (each(Scale.rainbow, :blues), each(0.14, 0.25, 0.4, 0.51, 0.65, 0.76))
+  var sheet = Sheet.around(rect(16, 16, 48, 48), rect(80, 16, 20, 360))
+  sheet.draw_bar(share => scale.color(share + max(1.0 - 60.0 * (share - middle).abs(), 0.0) / 10.0))
+  sheet.draw_cells(1, 1, (_, _) => scale.color(middle + 0.08))
+  quality: Int? = each(none, 75, 90)
+  if quality is some(level) { sheet.save_as_jpeg(level) }
+  sheet.expect_range(100.0 * middle, 100.0 * middle + 8.0, 3.0)
+}
