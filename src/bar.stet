@@ -253,6 +253,8 @@ pub fn Bar.locate(self, color: Color) -> Match {
 fn Bar.band_under_seams(self, found: Match, color: Color) -> Span? {
   claim if result is some(range) { @is_range_for(color, range) }
 
+  // A JPEG's noise can make a faint turn look level, so its stretches are found as flats.
+  if @is_noisy { return none }
   :band(band) = project.locate(@bare_path, color, @tolerance, @separation) else return none
   range = try @widened(found, band, color)
   if range.is_wider(Int(band.high) - band.low + @separation) { none } else { range }

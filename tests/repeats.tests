@@ -166,3 +166,13 @@ test "a sharp turn isn't taken for a seam, or for a mark's blur in a JPEG" {
   if quality is some(level) { sheet.save_as_jpeg(level) }
   sheet.expect_range(100.0 * middle, 100.0 * middle + 8.0, 3.0)
 }
+
+test "a faint scale's turn back stays a checker in a JPEG with marks, and isn't painted as a band" {
+  var sheet = Sheet.around(rect(16, 16, 48, 48), rect(80, 16, 20, 360))
+  sheet.draw_bar(share => Scale.blues.color(turning_back(share)))
+  sheet.draw_marks(5, black)
+  sheet.draw_cells(1, 1, (_, _) => Scale.blues.color(turning_back(0.41)))
+  sheet.save_as_jpeg(75)
+  after = sheet.repainted(sheet.read())
+  expect after.pixel(40, 40) != after.pixel(42, 40)
+}
