@@ -1,14 +1,15 @@
 import random
-import ./charts { Canvas, ColorMap, rect }
+import ../tests/kit/canvas { Canvas, rect }
+import ../tests/kit/color_maps { ColorMap, each_kind }
 import ./color { black, rgb, white }
 
 test "a clean bar with square ends is never trimmed, whatever its colors and its marks" (
   seed: u32,
-  map: ColorMap,
   page: Color,
   frame: Color?,
   level: u8,
 ) {
+  map = each(each_kind)
   var rng = random.new(seed)
   bar = rect(20, 20, rng.between(6, 20), rng.between(40, 160))
   var canvas = Canvas(60, 200, if rng.chance(0.5) { white } else { page })

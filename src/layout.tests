@@ -1,4 +1,4 @@
-import ./charts { rect }
+import ../tests/kit/canvas { rect }
 
 test "equal cells needn't be a whole number of pixels" {
   layout = Layout.equal(rect(50, 40, 480, 360), 7, 2, 640, 448)

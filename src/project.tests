@@ -1,4 +1,4 @@
-import ./charts { ColorMap }
+import ../tests/kit/color_maps { ColorMap }
 import ./color { rgb, white }
 import ./options { Options }
 import ./trace

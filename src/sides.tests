@@ -1,4 +1,4 @@
-import ./charts { Canvas, rect }
+import ../tests/kit/canvas { Canvas, rect }
 import ./color { black, rgb }
 
 const bar = Rect { x: 20, y: 10, width: 12, height: 60 }

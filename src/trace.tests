@@ -1,4 +1,5 @@
-import ./charts { Canvas, ColorMap, rect }
+import ../tests/kit/canvas { Canvas, rect }
+import ../tests/kit/color_maps { ColorMap, each_kind }
 import ./color { black, rgb, white }
 
 const bar = Rect { x: 4, y: 4, width: 8, height: 60 }
@@ -15,7 +16,7 @@ fn slices_of(canvas: Canvas, area: Rect) -> List<Color?> {
 }
 
 test "each slice has the bar's color, despite short tick marks" {
-  map = each(ColorMap.all)
+  map = each(each_kind)
   var canvas = framed_bar(map)
   canvas.fill(rect(9, 20, 3, 1), black)
   for y, slice in slices_of(canvas, bar) { expect slice == map.color(1.0 - F64(y) / 59.0) }

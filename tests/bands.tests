@@ -4,11 +4,12 @@ import math { pi }
 import random
 import ../heatmap { Options, Reading, Rect, Tick }
 import ../src/bands
-import ../src/charts { Canvas, ColorMap, rect }
 import ../src/color { black, white }
 import ../src/trace
 import ./figure { cells_in }
-import ./jpeg { Codec, saved_as_jpeg }
+import ./kit/canvas { Canvas, grown, rect }
+import ./kit/color_maps { ColorMap }
+import ./kit/jpeg { Codec, saved_as_jpeg }
 import ./waves { Waves }
 
 // A framed plot and a framed bar of the same height, which runs from 0 to 100.
@@ -35,10 +36,6 @@ fn Contours.draw(self) -> Canvas {
   canvas.plot(@plot, @map, (x, y) => @middle(@band_at(x, y)))
   canvas.plot(@bar, @map, (_, y) => @middle((@bar.height - 1 - y) * @bands / @bar.height))
   canvas
-}
-
-fn grown(area: Rect, margin: Size) -> Rect {
-  rect(area.x - margin, area.y - margin, area.width + 2 * margin, area.height + 2 * margin)
 }
 
 fn Contours.read(self, canvas: Canvas, tolerance: Int, margin: Size = 0) -> Reading {

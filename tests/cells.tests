@@ -2,9 +2,10 @@
 
 import random
 import ../heatmap { Rect }
-import ../src/charts { Canvas, ColorMap, rect }
 import ../src/color { Color, black, white }
 import ./figure { draw, draw_letter, expect_data_except, plot, read, scatter }
+import ./kit/canvas { Canvas, rect }
+import ./kit/color_maps { ColorMap }
 
 // Keeps clear of the white in the middle of the diverging scale, and of black and white at the
 // ends.

@@ -3,10 +3,11 @@
 import math { tau }
 import random
 import ../heatmap { Options, Reading, Tick }
-import ../src/charts { Canvas, ColorMap, rect }
-import ../src/color { Color, black, rgb, white }
+import ../src/color { black, white }
 import ./figure { bar, cells_in, draw, plot_cell, read, shows, ticks }
-import ./jpeg { saved_as_jpeg }
+import ./kit/canvas { Canvas, rect }
+import ./kit/color_maps { ColorMap }
+import ./kit/jpeg { saved_as_jpeg }
 import ./stepped { bar_alone, even_rows }
 
 test "red is still ambiguous on a hue circle whose rectangle is a pixel short" {
@@ -22,24 +23,11 @@ test "and on one whose frame covers its last pixel" {
   expect plot_cell(read(canvas), 9, 9) is :ambiguous(_)
 }
 
-// The hue circle turns six corners, and the wheel is round.
-type Cycle = hue_circle | wheel
-
-fn Cycle.color(self, turns: F64) -> Color {
-  match self {
-    :hue_circle => ColorMap.hue_circle.color(turns - turns.floor())
-    :wheel => rgb(wave(turns), wave(turns + 1.0 / 3.0), wave(turns + 2.0 / 3.0))
-  }
-}
-
-fn wave(turns: F64) -> u8 {
-  u8((128.0 + 100.0 * (tau * turns).cos()).to_int_clamped(0, 255))
-}
-
 test "no color gets a value from the wrong end of a cyclic bar, wherever the rectangle stops" (
   seed: u32,
-  cycle: Cycle,
 ) {
+  // The hue circle turns six corners, and the wheel has none.
+  cycle = each(ColorMap.hue_circle, :round_wheel)
   var rng = random.new(seed)
   (length, phase) = (rng.between(140, 600), rng.float())
   (top, bottom) = (rng.between(0, 7), rng.between(0, 7))
@@ -85,7 +73,7 @@ test "nor are they in a JPEG, where the frame darkens them" {
 
 test "nor are the outer steps of a stepped cyclic bar" {
   steps = each(25, 40, 60)
-  colors = List.filled_by(steps, step => Cycle.wheel.color((F64(step) + 0.5) / F64(steps)))
+  colors = List.filled_by(steps, step => ColorMap.round_wheel.color((F64(step) + 0.5) / F64(steps)))
   chart = bar_alone(colors, even_rows(steps, 4 * steps))
   chart.expect_levels(chart.read(:upright))
 }

@@ -1,8 +1,9 @@
 import random
-import ../src/charts { ColorMap, rect }
 import ../src/color { black, white }
 import ./figure { bar, draw, expect_data_except, has_no_data, plot, read }
-import ./stepped { full_chart, grown }
+import ./kit/canvas { grown, rect }
+import ./kit/color_maps { ColorMap }
+import ./stepped { full_chart }
 
 // On the rainbow, both are on the straight stretch from blue to cyan, and so is every blend of
 // them.

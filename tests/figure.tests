@@ -2,8 +2,9 @@
 
 import random
 import ../heatmap { Cell, Options, Reading, Rect, Tick }
-import ../src/charts { Canvas, ColorMap, rect }
 import ../src/color { Color, black, white }
+import ./kit/canvas { Canvas, rect }
+import ./kit/color_maps { ColorMap }
 
 pub const plot = Rect { x: 10, y: 20, width: 80, height: 72 }
 pub const bar = Rect { x: 100, y: 10, width: 8, height: 101 }

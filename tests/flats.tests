@@ -1,16 +1,17 @@
 // Smooth bars that keep one color for a long stretch, saved as JPEGs.
 
 import random
-import ../src/charts { rect }
-import ./jpeg { Codec }
-import ./scales { Scale, Sheet, pick }
+import ./kit/canvas { rect }
+import ./kit/color_maps { ColorMap }
+import ./kit/jpeg { Codec }
+import ./scales { Sheet, pick }
 
 // Draws a bar that stands still from one share to another, and a plot in the color that it has
 // there.
-fn Sheet.draw_flat(edit self, scale: Scale, start: F64, end: F64) {
+fn Sheet.draw_flat(edit self, map: ColorMap, start: F64, end: F64) {
   rest = 1.0 - (end - start)
-  @draw_bar(share => scale.color((min(share, start) + max(share - end, 0.0)) / rest))
-  @draw_cells(1, 1, (_, _) => scale.color(start / rest))
+  @draw_bar(share => map.color((min(share, start) + max(share - end, 0.0)) / rest))
+  @draw_cells(1, 1, (_, _) => map.color(start / rest))
 }
 
 test "a blue that the bar keeps from 0 to 30 gets that range" {
@@ -29,12 +30,12 @@ test "any long stretch gets its range, wherever it is on the bar and the bar is 
   seed: u32,
 ) {
   var rng = random.new(seed)
-  scale = pick(edit rng, [Scale.rainbow, :blue_to_red, :hot, :blues, :rd_bu])
+  map = pick(edit rng, [ColorMap.rainbow, :blue_to_red, :hot, :blues, :rd_bu])
   length = 0.15 + 0.4 * rng.float()
   start = (1.0 - length) * pick(edit rng, [0.0, 1.0, 0.15 + 0.7 * rng.float()])
   var sheet =
     Sheet.around(rect(8, 8, 72, 72), rect(rng.between(88, 103), rng.between(8, 23), 20, 360))
-  sheet.draw_flat(scale, start, start + length)
+  sheet.draw_flat(map, start, start + length)
   sheet.save_as_jpeg(rng.between(75, 100), pick(edit rng, Codec.all))
   sheet.expect_range(100.0 * start, 100.0 * (start + length), 5.0)
 }

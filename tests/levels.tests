@@ -1,14 +1,15 @@
 // Clean bars of even steps, whose colors change far faster in some places than in others.
 
 import random
-import ../src/charts { rect }
 import ../src/color { Color, black, rgb, white }
-import ./scales { Scale, Sheet, pick }
-import ./stepped { Lie, Margin, bar_alone, even_rows, grown }
+import ./kit/canvas { grown, rect }
+import ./kit/color_maps { ColorMap }
+import ./scales { Sheet, pick }
+import ./stepped { Lie, Margin, bar_alone, even_rows }
 
 test "a spectral scale keeps the steps at its ends, in the plot and on the bar" {
   (steps, length) = each((64, 256), (64, 192), (50, 200))
-  colors = List.filled_by(steps, step => Scale.spectral.color(F64(step) / F64(steps - 1)))
+  colors = List.filled_by(steps, step => ColorMap.spectral.color(F64(step) / F64(steps - 1)))
   var sheet = Sheet(rect(560, 40, 20, length))
   sheet.draw_bar(share => colors[(share * F64(steps)).to_int_clamped()])
   sheet.draw_cells(8, 8, (column, row) => colors[min(8 * row + column, steps - 1)])
@@ -29,7 +30,7 @@ test "a spectral scale keeps the steps at its ends, in the plot and on the bar" 
 // Returns a slow scale from blue to green to red, which takes a few great strides at each end.
 fn with_steep_ends(edit rng: random.Rng, steps: Int) -> List<Color> {
   body =
-    List.filled_by(steps, step => Scale.rainbow.color(0.125 + 0.75 * F64(step) / F64(steps - 1)))
+    List.filled_by(steps, step => ColorMap.rainbow.color(0.125 + 0.75 * F64(step) / F64(steps - 1)))
   ends = [body[0], body[steps - 1]].map(from => {
     // It heads for a gray, and gets there unless one step would have to show the way.
     (gray, count) = (pick(edit rng, [black, white, rgb(160, 160, 160)]), rng.between(1, 4))
@@ -50,7 +51,7 @@ test "even steps of three pixels or more are all read, however steep they are" (
   colors = if rng.chance(0.5) {
     with_steep_ends(edit rng, steps)
   } else {
-    List.filled_by(steps, step => Scale.spectral.color(F64(step) / F64(steps - 1)))
+    List.filled_by(steps, step => ColorMap.spectral.color(F64(step) / F64(steps - 1)))
   }
 
   chart = bar_alone(colors, even_rows(colors.size, rng.between(3 * colors.size, 5 * colors.size)))
@@ -60,13 +61,13 @@ test "even steps of three pixels or more are all read, however steep they are" (
 }
 
 test "so are thinner ones, if they keep their pace for five pixels" {
-  colors = List.filled_by(64, step => Scale.spectral.color(F64(step) / 63.0))
+  colors = List.filled_by(64, step => ColorMap.spectral.color(F64(step) / 63.0))
   chart = bar_alone(colors, even_rows(64, each(112..192)))
   chart.expect_levels(chart.read(:upright))
 }
 
 test "a darker stripe that hides a whole step is still a mark, since the bar comes back" {
-  colors = List.filled_by(50, step => Scale.rainbow.color(F64(step) / 49.0))
+  colors = List.filled_by(50, step => ColorMap.rainbow.color(F64(step) / 49.0))
   var chart = bar_alone(colors, even_rows(50, 200))
   step = each(10, 25, 40)
   mark = rect(chart.bar.x, chart.row(4 * step + 3).y, 16, 4)

@@ -1,6 +1,7 @@
-import ../src/charts { ColorMap, rect }
 import ../src/color { black, white }
 import ./figure { draw, expect_data_except, has_no_data, read, scatter }
+import ./kit/canvas { rect }
+import ./kit/color_maps { ColorMap }
 
 // Stays clear of black and white at the ends, which would run into the lines.
 fn noise(x: Int, y: Int) -> F64 { 0.1 + 0.8 * scatter(x, y) }

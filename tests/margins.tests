@@ -2,11 +2,12 @@
 
 import random
 import ../heatmap { Options, Reading, Rect, Tick }
-import ../src/charts { Canvas, rect }
 import ../src/color { Color, black, rgb, white }
 import ../src/ends
-import ./jpeg { Codec, saved_as_jpeg }
-import ./stepped { Chart, Lie, Ramp, any_even_bar, are_alike, even_colors, even_rows, grown }
+import ./kit/canvas { Canvas, grown, rect }
+import ./kit/color_maps { ColorMap }
+import ./kit/jpeg { Codec, saved_as_jpeg }
+import ./stepped { Chart, Lie, any_even_bar, are_alike, even_colors, even_rows }
 import ./waves { Waves, bottom_square, keeps_white, square_reads, top_square, white_square }
 
 // This part of a framed plot has no data, so the page shows through.
@@ -46,8 +47,8 @@ fn drawn_by_hand(edit rng: random.Rng, bar: Rect) -> Rect {
 }
 
 // A page or a frame that has one of the bar's own colors, or the next one, is another matter.
-pub fn off_bar(color: Color, ramp: Ramp) -> Color {
-  is_on_bar = any step in 0..=500 { ramp.color(F64(step) / 500.0).is_near(color, 24) }
+pub fn off_bar(color: Color, map: ColorMap) -> Color {
+  is_on_bar = any step in 0..=500 { map.color(F64(step) / 500.0).is_near(color, 24) }
   if is_on_bar { rgb(255, 200, 255) } else { color }
 }
 
@@ -58,10 +59,10 @@ test "no margin is data or costs a level, however deep it is and whatever the pa
   lie: Lie,
 ) {
   var rng = random.new(seed)
-  for ramp in [Ramp.rainbow, :red_to_blue] {
-    even = any_even_bar(edit rng, ramp, 100)
+  for map in [ColorMap.rainbow, :red_to_blue] {
+    even = any_even_bar(edit rng, map, 100)
 
-    paper = off_bar(page, ramp)
+    paper = off_bar(page, map)
     chart = on_page(even.colors, even.rows, paper, if is_framed { black } else { none })
     outcome = chart.read_in(drawn_by_hand(edit rng, chart.bar), lie)
     expect outcome.leaves_alone(hole)
@@ -81,7 +82,7 @@ test "a white last band on a white page is the bar's, if the frame or a tick sho
 
 test "so is a thin one that's the next step" {
   steps = each(20, 32)
-  colors = List.filled_by(steps, step => Ramp.hot.color(F64(step) / F64(steps - 1)))
+  colors = List.filled_by(steps, step => ColorMap.heat.color(F64(step) / F64(steps - 1)))
   chart = on_page(colors, even_rows(steps, each(64, 70)), white, none)
   chart.expect_levels(chart.read(:upright))
 }
@@ -97,11 +98,11 @@ test "a navy frame isn't data, and doesn't give navy a value" {
 test "no frame is data or costs a level, whatever its color and however much of it is taken in" (
   seed: u32,
   color: Color,
-  ramp: Ramp,
   lie: Lie,
 ) {
+  map = each(ColorMap.rainbow, :red_to_blue, :heat, :grays)
   var rng = random.new(seed)
-  (even, ink) = (any_even_bar(edit rng, ramp, 100), each(off_bar(color, ramp), black))
+  (even, ink) = (any_even_bar(edit rng, map, 100), each(off_bar(color, map), black))
   chart = on_page(even.colors, even.rows, white, ink)
   outcome = chart.read_in(drawn_by_hand(edit rng, chart.bar), lie)
   expect outcome.leaves_alone(grown(chart.bar, 1), except: chart.bar)
@@ -161,7 +162,7 @@ fn expect_only_margins_cut(seed: u32, codec: Codec, lie: Lie) {
 
 test "a JPEG's pale end with no frame isn't taken for a margin" {
   steps = each(8, 20, 200)
-  var chart = on_page(even_colors(:hot, steps), even_rows(steps, 200), white, none)
+  var chart = on_page(even_colors(:heat, steps), even_rows(steps, 200), white, none)
   chart.canvas = saved_as_jpeg(chart.canvas, each(80, 100), :alternating)
 
   // No tick says where the bar ends.
@@ -185,7 +186,7 @@ test "no margin changes what the page's color stands for, however near the bar t
   lie: Lie,
 ) {
   var rng = random.new(seed)
-  even = any_even_bar(edit rng, each(Ramp.rainbow, :red_to_blue), 100)
+  even = any_even_bar(edit rng, each(ColorMap.rainbow, :red_to_blue), 100)
   page = even.colors[rng.below(even.colors.size)].toward(white, rng.between(0, 5), 100)
   chart = on_page(even.colors, even.rows, page, black)
   outcome = chart.read_in(drawn_by_hand(edit rng, chart.bar), lie)

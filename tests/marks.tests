@@ -2,11 +2,10 @@
 
 import random
 import ../heatmap { Rect }
-import ../src/charts { rect }
 import ../src/color { Color, black, rgb, white }
-import ./stepped {
-  Chart, Lie, Margin, Ramp, any_even_bar, bar_alone, even_colors, even_rows, full_chart, grown,
-}
+import ./kit/canvas { grown, rect }
+import ./kit/color_maps { ColorMap }
+import ./stepped { Chart, Lie, Margin, any_even_bar, bar_alone, even_colors, even_rows, full_chart }
 
 const gray = rgb(128, 128, 128)
 const inks: List<Color> = [black, white, gray]
@@ -56,8 +55,8 @@ test "no frame or tick mark is data or costs a level, whatever the size of the s
   margin: Margin,
 ) {
   var rng = random.new(seed)
-  for ramp in [Ramp.rainbow, :red_to_blue] {
-    chart = any_even_bar(edit rng, ramp, 100)
+  for map in [ColorMap.rainbow, :red_to_blue] {
+    chart = any_even_bar(edit rng, map, 100)
     var marks = List<(Rect, Color)>(), row = rng.between(1, 40)
     while row < chart.rows.size {
       width = if rng.chance(0.5) { 16 } else { rng.between(1, 15) }
@@ -78,8 +77,10 @@ test "nor is a white mark anywhere in the pale middle of a red-to-blue bar" {
 
 test "nor are lines between all of the steps" {
   (steps, width) = (40, each(3, 5, 8))
-  chart =
-    bar_alone(even_colors(each(Ramp.rainbow, :red_to_blue), steps), even_rows(steps, steps * width))
+  chart = bar_alone(
+    even_colors(each(ColorMap.rainbow, :red_to_blue), steps),
+    even_rows(steps, steps * width),
+  )
   lines = List.filled_by(steps - 1, i => (chart.row((i + 1) * width), black))
   expect_only_levels(chart, lines, :upright, each(0, 1))
 }
@@ -97,7 +98,7 @@ test "a darker stripe among thin steps gives no value, and makes exactly its col
 }
 
 test "the frame and the page are left alone where the bar fades to black and to white" {
-  chart = full_chart(:hot, 50, 217)
+  chart = full_chart(:heat, 50, 217)
   outcome = chart.read(each(Lie.all), each(0, 1, 3))
   expect chart.colors[0] == rgb(7, 0, 0)
   expect outcome.leaves_alone(grown(chart.bar, 3), except: chart.bar)
@@ -106,17 +107,17 @@ test "the frame and the page are left alone where the bar fades to black and to 
 
 test "no frame or margin is data or costs a level, whatever colors the bar ends in" (
   seed: u32,
-  ramp: Ramp,
   lie: Lie,
   margin: Margin,
   reaches_ends: Bool,
 ) {
+  map = each(ColorMap.rainbow, :red_to_blue, :heat, :grays)
   var rng = random.new(seed)
-  even = any_even_bar(edit rng, ramp, 100)
+  even = any_even_bar(edit rng, map, 100)
 
   // The outer steps may be pure black and white, like the frame and the page.
   last = even.colors.size - 1
-  stretched = List.filled_by(last + 1, step => ramp.color(F64(step) / F64(last)))
+  stretched = List.filled_by(last + 1, step => map.color(F64(step) / F64(last)))
   var chart = if reaches_ends { bar_alone(stretched, even.rows) } else { even }
   chart.canvas.fill(Rect { ..chart.row(chart.rows.size / 2), x: chart.bar.x - 3, width: 7 }, black)
 
@@ -126,7 +127,7 @@ test "no frame or margin is data or costs a level, whatever colors the bar ends 
 }
 
 test "a black or white end is the bar's own if the rectangle only takes in the frame's sides" {
-  colors = List.filled_by(101, step => Ramp.hot.color(F64(step) / 100.0))
+  colors = List.filled_by(101, step => ColorMap.heat.color(F64(step) / 100.0))
   chart = bar_alone(colors, even_rows(101, each(101, 404)))
   wider = Chart { ..chart, bar: Rect { ..chart.bar, x: chart.bar.x - 3, width: 22 } }
   chart.expect_levels(wider.read(each(Lie.all)))

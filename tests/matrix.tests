@@ -1,34 +1,16 @@
 // The charts that the tests of tables begin with. Most have 8 by 8 cells, of which one is missing.
 
 import ../heatmap { Options, Range, Reading, Rect, Table, TableCell, Tick }
-import ../src/charts { Canvas, rect }
-import ../src/color { Color, black, rgb, white }
-import ./stepped { grown }
+import ../src/color { Color, black, white }
+import ./kit/canvas { Canvas, grown, rect }
+import ./kit/color_maps { ColorMap, band_middle }
 
 pub const plot = Rect { x: 50, y: 40, width: 480, height: 360 }
 pub const bar = Rect { x: 560, y: 40, width: 20, height: 360 }
 
-const knots: List<(F64, [F64; 3])> = [
-  (0.0, [0.0, 0.0, 128.0]),
-  (0.125, [0.0, 0.0, 255.0]),
-  (0.375, [0.0, 255.0, 255.0]),
-  (0.625, [255.0, 255.0, 0.0]),
-  (0.875, [255.0, 0.0, 0.0]),
-  (1.0, [128.0, 0.0, 0.0]),
-]
+pub fn rainbow(share: F64) -> Color { ColorMap.rainbow.color(share) }
 
-pub fn rainbow(share: F64) -> Color {
-  next = knots.find_where(((at, _)) => at > share) else (knots.size - 1)
-  ((start, from), (end, to)) = (knots[next - 1], knots[next])
-  levels = List.filled_by(3, i => {
-    level = from[i] + (to[i] - from[i]) * (share - start) / (end - start)
-    u8(level.round().to_int_clamped(0, 255))
-  })
-
-  rgb(levels[0], levels[1], levels[2])
-}
-
-pub fn ten_steps(share: F64) -> Color { rainbow(((10.0 * share).floor() + 0.5) / 10.0) }
+pub fn ten_steps(share: F64) -> Color { ColorMap.rainbow.color(band_middle(share, 10)) }
 
 // Draws a plot of equal columns, one for each share.
 pub fn draw_columns(shares: [F64], color: fn(F64) -> Color) -> Canvas {

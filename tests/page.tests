@@ -1,9 +1,9 @@
 import random
 import ../heatmap { Options, Reading, Rect }
-import ../src/charts { Canvas, ColorMap, rect }
 import ../src/color { black, rgb, white }
 import ./figure { bar, cells_in, draw, draw_letter, has_no_data, plot, read, shows, slope, ticks }
-import ./stepped { grown }
+import ./kit/canvas { Canvas, grown, rect }
+import ./kit/color_maps { ColorMap }
 
 const below_plot = rect(0, 94, 98, 26)
 

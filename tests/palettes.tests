@@ -1,10 +1,10 @@
 // Charts that are repainted in the caller's own colors.
 
-import ../heatmap { Color, Options, Palette, Reading, Tick }
-import ../src/charts { Canvas, ColorMap, rect }
-import ../src/color { black, rgb, white }
+import ../heatmap { Options, Palette, Reading, Tick }
+import ../src/color { Color, black, rgb, white }
+import ./kit/canvas { Canvas, grown, rect }
+import ./kit/color_maps { ColorMap }
 import ./matrix { bar, draw_columns, draw_matrix, inked, plot, rainbow, read, ten_steps }
-import ./stepped { grown }
 
 const brown: List<Color> = [rgb(40, 10, 0), rgb(250, 220, 200)]
 const ember: List<Color> = [rgb(20, 10, 60), rgb(200, 60, 70), rgb(255, 230, 180)]

@@ -2,11 +2,12 @@
 
 import random
 import ../heatmap { Options, Reading, Rect, Tick }
-import ../src/charts { Canvas, rect }
 import ../src/color { Color, black, rgb, white }
-import ./jpeg { Codec, saved_as_jpeg }
+import ./kit/canvas { Canvas, grown, rect }
+import ./kit/color_maps { ColorMap }
+import ./kit/jpeg { Codec, saved_as_jpeg }
 import ./margins { hole, off_bar, on_page }
-import ./stepped { Chart, Lie, Ramp, any_even_bar, are_alike, even_colors, even_rows, grown }
+import ./stepped { Chart, Lie, any_even_bar, are_alike, even_colors, even_rows }
 import ./waves { Waves, bottom_square, keeps_white, square_reads, top_square, white_square }
 
 const magenta = rgb(255, 0, 255)
@@ -114,9 +115,9 @@ test "every answer is the straight part's, whatever the points and however much 
   lie: Lie,
 ) {
   var rng = random.new(seed)
-  for ramp in [Ramp.rainbow, :red_to_blue] {
-    even = any_even_bar(edit rng, ramp, 100)
-    paper = if rng.chance(0.5) { white } else { off_bar(page, ramp) }
+  for map in [ColorMap.rainbow, :red_to_blue] {
+    even = any_even_bar(edit rng, map, 100)
+    paper = if rng.chance(0.5) { white } else { off_bar(page, map) }
     (chart, drawn) = any_pointed(edit rng, even.colors, even.rows, paper)
     (outcome, straight) = (chart.read_in(drawn, lie), chart.read(lie))
     expect outcome.leaves_alone(patch)

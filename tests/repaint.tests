@@ -1,6 +1,7 @@
-import ../src/charts { Canvas, ColorMap, rect }
 import ../src/color { black }
 import ./figure { bar, draw, plot, read, slope }
+import ./kit/canvas { Canvas, rect }
+import ./kit/color_maps { ColorMap }
 
 fn repainted(canvas: Canvas) -> Canvas {
   var after = copy canvas

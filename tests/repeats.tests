@@ -1,10 +1,11 @@
 // Smooth bars that pass through their colors more than once.
 
 import random
-import ../src/charts { rect }
 import ../src/color { black, rgb, white }
-import ./jpeg { Codec }
-import ./scales { Scale, Sheet, middle_of, pick }
+import ./kit/canvas { rect }
+import ./kit/color_maps { ColorMap }
+import ./kit/jpeg { Codec }
+import ./scales { Sheet, middle_of, pick }
 
 fn twice(share: F64) -> F64 { 2.0 * share - (2.0 * share).floor() }
 
@@ -15,7 +16,7 @@ test "yellow and red get their ranges on a bar that goes twice around the hues" 
   (length, color) = each((101, yellow), (121, yellow), (151, yellow), (151, red))
   (low, high) = if color == yellow { (8.3, 58.3) } else { (0.0, 100.0) }
   var sheet = Sheet(rect(560, 40, 20, length))
-  sheet.draw_bar(share => Scale.wheel.color(twice(share)))
+  sheet.draw_bar(share => ColorMap.wheel.color(twice(share)))
   sheet.draw_cells(1, 1, (_, _) => color)
   sheet.expect_range(low, high, 1.0)
 }
@@ -24,8 +25,8 @@ test "a mirrored rainbow's colors get their ranges in a JPEG" {
   (data, quality, codec) =
     each((0.13, 75, Codec.alternating), (0.17, 80, Codec.alternating), (0.186, 90, Codec.repeating))
   var sheet = Sheet()
-  sheet.draw_bar(share => Scale.rainbow.color(mirrored(share)))
-  sheet.draw_cells(1, 1, (_, _) => Scale.rainbow.color(mirrored(data)))
+  sheet.draw_bar(share => ColorMap.rainbow.color(mirrored(share)))
+  sheet.draw_cells(1, 1, (_, _) => ColorMap.rainbow.color(mirrored(data)))
   sheet.save_as_jpeg(quality, codec)
   sheet.expect_range(100.0 * data, 100.0 - 100.0 * data, 3.0)
 }
@@ -59,16 +60,16 @@ test "every color that a clean bar repeats gets both places, whatever the bar's 
   fold: Fold,
 ) {
   var rng = random.new(seed)
-  scale = pick(edit rng, [Scale.wheel, :rainbow, :blue_to_red, :hot, :blues])
+  map = pick(edit rng, [ColorMap.wheel, :rainbow, :blue_to_red, :hot, :blues])
 
   // The scale's corners and ends are the furthest from the bar's pixels. It has three or more of
   // those from each corner to the next.
-  legs = scale.knots().size - 1
+  legs = map.legs()
   length = max(6 * legs, 12) + rng.below(pick(edit rng, [30, 120, 400]))
   shares = List.filled_by(12, i => if i <= legs { F64(i) / F64(legs) } else { rng.float() })
   var sheet = Sheet.around(rect(4, 4, 12, 144), rect(28, 8, 8, length))
-  sheet.draw_bar(share => scale.color(fold.along(share)))
-  sheet.draw_cells(1, 12, (_, row) => scale.color(shares[row]))
+  sheet.draw_bar(share => map.color(fold.along(share)))
+  sheet.draw_cells(1, 12, (_, row) => map.color(shares[row]))
   sheet.expect_both(fold, shares, 101.0 / F64(length))
 }
 
@@ -77,14 +78,14 @@ test "and so it does in a JPEG of quality 75 or more, wherever the bar lies" (
   fold: Fold,
 ) {
   var rng = random.new(seed)
-  scale = pick(edit rng, [Scale.wheel, :rainbow, :blue_to_red, :hot, :blues])
+  map = pick(edit rng, [ColorMap.wheel, :rainbow, :blue_to_red, :hot, :blues])
   bar = rect(rng.between(56, 71), rng.between(8, 23), 20, rng.between(240, 360))
 
   // The frame and the jump spoil the colors right beside them.
   shares = List.filled_by(7, _ => 0.08 + 0.84 * rng.float())
   var sheet = Sheet.around(rect(16, 16, 32, 224), bar)
-  sheet.draw_bar(share => scale.color(fold.along(share)))
-  sheet.draw_cells(1, 7, (_, row) => scale.color(shares[row]))
+  sheet.draw_bar(share => map.color(fold.along(share)))
+  sheet.draw_cells(1, 7, (_, row) => map.color(shares[row]))
   sheet.save_as_jpeg(rng.between(75, 100), pick(edit rng, Codec.all))
   sheet.expect_both(fold, shares, 3.0)
 }
@@ -92,13 +93,13 @@ test "and so it does in a JPEG of quality 75 or more, wherever the bar lies" (
 test "a mirrored rainbow's colors get their ranges through seams, and through marks in a JPEG" {
   (data, quality): (F64, Int?) = (each(0.13, 0.3, 0.42), each(none, 75, 90))
   var sheet = Sheet()
-  sheet.draw_cells(1, 1, (_, _) => Scale.rainbow.color(mirrored(data)))
+  sheet.draw_cells(1, 1, (_, _) => ColorMap.rainbow.color(mirrored(data)))
   if quality is some(level) {
-    sheet.draw_bar(share => Scale.rainbow.color(mirrored(share)))
+    sheet.draw_bar(share => ColorMap.rainbow.color(mirrored(share)))
     sheet.draw_marks(4, black)
     sheet.save_as_jpeg(level)
   } else {
-    sheet.draw_strips(256, white, share => Scale.rainbow.color(mirrored(share)))
+    sheet.draw_strips(256, white, share => ColorMap.rainbow.color(mirrored(share)))
   }
 
   sheet.expect_range(100.0 * data, 100.0 - 100.0 * data, 4.0)
@@ -111,7 +112,7 @@ fn turning_back(share: F64) -> F64 {
 
 test "a short turn back gives a range, clean or in a JPEG, and even with a mark on it" {
   var sheet = Sheet()
-  sheet.draw_bar(share => Scale.rainbow.color(turning_back(share)))
+  sheet.draw_bar(share => ColorMap.rainbow.color(turning_back(share)))
   sheet.draw_marks(each(0, 1, 6), black)
   sheet.draw_cells(1, 1, (_, _) => rgb(128, 255, 127))
   if each(false, true) { sheet.save_as_jpeg(90) }
@@ -120,7 +121,7 @@ test "a short turn back gives a range, clean or in a JPEG, and even with a mark 
 
 test "and so it does through seams" {
   var sheet = Sheet()
-  sheet.draw_strips(each(128, 256), white, share => Scale.rainbow.color(turning_back(share)))
+  sheet.draw_strips(each(128, 256), white, share => ColorMap.rainbow.color(turning_back(share)))
   sheet.draw_cells(1, 1, (_, _) => rgb(128, 255, 127))
   sheet.expect_range(42.0, 58.0, 2.0)
 }
@@ -130,12 +131,12 @@ test "every color that a bar of strips repeats gets both places, on a white page
   fold: Fold,
 ) {
   var rng = random.new(seed)
-  scale = pick(edit rng, [Scale.rainbow, :viridis, :rd_yl_gn, :blue_to_red, :hot, :blues])
+  map = pick(edit rng, [ColorMap.rainbow, :viridis, :rd_yl_gn, :blue_to_red, :hot, :blues])
   shares = List.filled_by(12, _ => 0.02 + 0.96 * rng.float())
   var sheet = Sheet.around(rect(4, 4, 12, 144), rect(28, 8, 8, rng.between(340, 500)))
   page = pick(edit rng, [white, black])
-  sheet.draw_strips(rng.between(128, 256), page, share => scale.color(fold.along(share)))
-  sheet.draw_cells(1, 12, (_, row) => scale.color(shares[row]))
+  sheet.draw_strips(rng.between(128, 256), page, share => map.color(fold.along(share)))
+  sheet.draw_cells(1, 12, (_, row) => map.color(shares[row]))
   sheet.expect_both(fold, shares, 2.0)
 }
 
@@ -144,13 +145,13 @@ test "and so does every one that a JPEG's bar repeats, wherever its marks are" (
   fold: Fold,
 ) {
   var rng = random.new(seed)
-  scale = pick(edit rng, [Scale.rainbow, :viridis, :rd_yl_gn, :blue_to_red, :hot, :blues])
+  map = pick(edit rng, [ColorMap.rainbow, :viridis, :rd_yl_gn, :blue_to_red, :hot, :blues])
   bar = rect(rng.between(56, 71), rng.between(8, 23), 20, rng.between(240, 360))
   shares = List.filled_by(7, _ => 0.08 + 0.84 * rng.float())
   var sheet = Sheet.around(rect(16, 16, 32, 224), bar)
-  sheet.draw_bar(share => scale.color(fold.along(share)))
+  sheet.draw_bar(share => map.color(fold.along(share)))
   sheet.draw_marks(rng.between(1, 9), pick(edit rng, [black, white]))
-  sheet.draw_cells(1, 7, (_, row) => scale.color(shares[row]))
+  sheet.draw_cells(1, 7, (_, row) => map.color(shares[row]))
   sheet.save_as_jpeg(rng.between(75, 100), pick(edit rng, Codec.all))
   sheet.expect_both(fold, shares, 3.0)
 }
@@ -158,10 +159,10 @@ test "and so does every one that a JPEG's bar repeats, wherever its marks are" (
 test "a sharp turn isn't taken for a seam, or for a mark's blur in a JPEG" {
   // In six pixels it runs on by a tenth of the scale, and in six more it's back. It passes none of
   // the scale's corners on the way, since a clean bar needs three pixels between those.
-  (scale, middle) = (each(Scale.rainbow, :blues), each(0.14, 0.25, 0.4, 0.51, 0.65, 0.76))
+  (map, middle) = (each(ColorMap.rainbow, :blues), each(0.14, 0.25, 0.4, 0.51, 0.65, 0.76))
   var sheet = Sheet.around(rect(16, 16, 48, 48), rect(80, 16, 20, 360))
-  sheet.draw_bar(share => scale.color(share + max(1.0 - 60.0 * (share - middle).abs(), 0.0) / 10.0))
-  sheet.draw_cells(1, 1, (_, _) => scale.color(middle + 0.08))
+  sheet.draw_bar(share => map.color(share + max(1.0 - 60.0 * (share - middle).abs(), 0.0) / 10.0))
+  sheet.draw_cells(1, 1, (_, _) => map.color(middle + 0.08))
   quality: Int? = each(none, 75, 90)
   if quality is some(level) { sheet.save_as_jpeg(level) }
   sheet.expect_range(100.0 * middle, 100.0 * middle + 8.0, 3.0)
@@ -169,9 +170,9 @@ test "a sharp turn isn't taken for a seam, or for a mark's blur in a JPEG" {
 
 test "a faint scale's turn back stays a checker in a JPEG with marks, and isn't painted as a band" {
   var sheet = Sheet.around(rect(16, 16, 48, 48), rect(80, 16, 20, 360))
-  sheet.draw_bar(share => Scale.blues.color(turning_back(share)))
+  sheet.draw_bar(share => ColorMap.blues.color(turning_back(share)))
   sheet.draw_marks(5, black)
-  sheet.draw_cells(1, 1, (_, _) => Scale.blues.color(turning_back(0.41)))
+  sheet.draw_cells(1, 1, (_, _) => ColorMap.blues.color(turning_back(0.41)))
   sheet.save_as_jpeg(75)
   after = sheet.repainted(sheet.read())
   expect after.pixel(40, 40) != after.pixel(42, 40)

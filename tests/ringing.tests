@@ -1,14 +1,15 @@
 // Smooth bars with tick marks right across them, saved as JPEGs.
 
 import random
-import ../src/charts { rect }
 import ../src/color { black, white }
-import ./jpeg { Codec }
-import ./scales { Scale, Sheet, gray, matrix_share, middle_of, pick }
+import ./kit/canvas { rect }
+import ./kit/color_maps { ColorMap, gray }
+import ./kit/jpeg { Codec }
+import ./scales { Sheet, matrix_share, middle_of, pick }
 
 test "a matrix has its values in a JPEG whose bar has black or white marks" {
   var sheet = Sheet()
-  sheet.draw_matrix(each(Scale.blues, :viridis))
+  sheet.draw_matrix(each(ColorMap.blues, :viridis))
   sheet.draw_marks(4, each(black, white))
   sheet.save_as_jpeg(each(75, 90))
   sheet.expect_values(sheet.read(), 2.0, (column, row) => 100.0 * matrix_share(column, row))
@@ -17,19 +18,19 @@ test "a matrix has its values in a JPEG whose bar has black or white marks" {
 // A mark's blur may have a color of the scale's, and then the range is right. So this counts them,
 // over charts that are always the same.
 test "at least 99 colors in 100 get their values, wherever the marks lie among the blocks" {
-  scale = each(Scale.rainbow, :viridis, :blues, :blue_to_red)
-  var rng = random.new(Int(scale)), ranges = 0
+  (map, seed): (ColorMap, Int) = each((:rainbow, 0), (:viridis, 8), (:blues, 4), (:blue_to_red, 2))
+  var rng = random.new(seed), ranges = 0
   for _ in 0..30 {
     bar = rect(rng.between(56, 71), rng.between(8, 23), 20, rng.between(240, 360))
     shares = List.filled_by(10, _ => 0.03 + 0.94 * rng.float())
     var sheet = Sheet.around(rect(16, 16, 32, 320), bar)
-    sheet.draw_bar(share => scale.color(share))
+    sheet.draw_bar(share => map.color(share))
     sheet.draw_marks(
       rng.between(3, 9),
       pick(edit rng, [black, white, gray(128)]),
       rng.between(1, 2),
     )
-    sheet.draw_cells(1, 10, (_, row) => scale.color(shares[row]))
+    sheet.draw_cells(1, 10, (_, row) => map.color(shares[row]))
     sheet.save_as_jpeg(rng.between(75, 100), pick(edit rng, Codec.all))
 
     reading = sheet.read()

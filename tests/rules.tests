@@ -2,9 +2,10 @@
 
 import random
 import ../heatmap { Options, Palette, Reading, Rect, Tick }
-import ../src/charts { Canvas, ColorMap, rect }
 import ../src/color { Color, black, rgb, white }
 import ./figure { cells_in, draw, plot_cell, read, scatter, shows }
+import ./kit/canvas { Canvas, rect }
+import ./kit/color_maps { ColorMap, each_kind }
 
 type Knot = Int where 0 <= it <= 5
 
@@ -53,7 +54,7 @@ test "on any picture, only data changes and a higher value is never darker" (
   var rng = random.new(seed)
   (width, height) = (rng.between(1, 24), rng.between(2, 24))
   var canvas = Canvas(width, height, white)
-  map = ColorMap.all[rng.below(ColorMap.all.size)]
+  map = each_kind[rng.below(each_kind.size)]
   canvas.plot(any_rect(edit rng, canvas), map, scatter)
   for _ in 0..rng.below(6) {
     color = if rng.chance(0.5) { map.color(rng.float()) } else { rgb(u8(rng.below(256)), 40, 40) }

@@ -2,71 +2,12 @@
 
 import random
 import ../heatmap { Cell, Options, Reading, Rect, Tick }
-import ../src/charts { Canvas, rect }
 import ../src/color { Color, black, rgb, white }
 import ./figure { cells_in }
-import ./jpeg { Codec, saved_as_jpeg }
+import ./kit/canvas { Canvas, grown, rect }
+import ./kit/color_maps { ColorMap }
+import ./kit/jpeg { Codec, saved_as_jpeg }
 import ./matrix { bar, plot }
-import ./stepped { grown }
-
-pub type Scale =
-  | rainbow
-  | wheel
-  | blue_to_red
-  | hot
-  | blues
-  | rd_bu
-  | spectral
-  | grays
-  | viridis
-  | rd_yl_gn
-
-// Returns the colors that it runs evenly through.
-pub fn Scale.knots(self) -> List<Int> {
-  match self {
-    :rainbow => [
-      0x000080, 0x0000ff, 0x0080ff, 0x00ffff, 0x80ff80, 0xffff00, 0xff8000, 0xff0000, 0x800000,
-    ]
-    :wheel => [0xff0000, 0xffff00, 0x00ff00, 0x00ffff, 0x0000ff, 0xff00ff, 0xff0000]
-    :blue_to_red => [0x0000ff, 0xffffff, 0xff0000]
-    :hot => [0x000000, 0xff0000, 0xffff00, 0xffffff]
-    :blues => [0xffffff, 0x08306b]
-    :rd_bu => [
-      0x67001f, 0xb2182b, 0xd6604d, 0xf4a582, 0xfddbc7, 0xf7f7f7, 0xd1e5f0, 0x92c5de, 0x4393c3,
-      0x2166ac, 0x053061,
-    ]
-    :spectral => [
-      0x000000, 0x770088, 0x880099, 0x0000aa, 0x0000dd, 0x0077dd, 0x0099dd, 0x00aaaa, 0x00aa88,
-      0x009900, 0x00bb00, 0x00dd00, 0x00ff00, 0xbbff00, 0xeeee00, 0xffcc00, 0xff9900, 0xff0000,
-      0xdd0000, 0xcc0000, 0xcccccc,
-    ]
-    :grays => [0x000000, 0xffffff]
-    :viridis => [
-      0x440154, 0x482878, 0x3e4989, 0x31688e, 0x26828e, 0x1f9e89, 0x35b779, 0x6ece58, 0xb5de2b,
-      0xfde725,
-    ]
-    :rd_yl_gn => [
-      0xa50026, 0xd73027, 0xf46d43, 0xfdae61, 0xfee08b, 0xffffbf, 0xd9ef8b, 0xa6d96a, 0x66bd63,
-      0x1a9850, 0x006837,
-    ]
-  }
-}
-
-pub fn Scale.color(self, share: F64) -> Color {
-  // Some of the rainbow's knots are halfway between two levels.
-  if self is :rainbow { return matrix.rainbow(share) }
-  knots = @knots()
-  along = share * F64(knots.size - 1)
-  knot = along.to_int_clamped(0, knots.size - 2)
-  levels = [16, 8, 0].map(shift => {
-    (from, to) = (F64((knots[knot] >> shift) & 255), F64((knots[knot + 1] >> shift) & 255))
-    u8((from + (to - from) * (along - F64(knot))).round().to_int_clamped(0, 255))
-  })
-
-  rgb(levels[0], levels[1], levels[2])
-}
-
-pub fn gray(level: u8) -> Color { rgb(level, level, level) }
 
 pub fn pick<T: Plain>(edit rng: random.Rng, choices: [T]) -> T { choices[rng.below(choices.size)] }
 
@@ -142,9 +83,9 @@ pub fn matrix_share(column: Int, row: Int) -> F64 {
   (F64((7 * column + 11 * row) % 20) + 0.5) / 20.0
 }
 
-pub fn Sheet.draw_matrix(edit self, scale: Scale) {
-  @draw_bar(share => scale.color(share))
-  @draw_cells(8, 8, (column, row) => scale.color(matrix_share(column, row)))
+pub fn Sheet.draw_matrix(edit self, map: ColorMap) {
+  @draw_bar(share => map.color(share))
+  @draw_cells(8, 8, (column, row) => map.color(matrix_share(column, row)))
 }
 
 pub fn Sheet.save_as_jpeg(edit self, quality: Int, codec: Codec = :alternating) {
@@ -197,14 +138,14 @@ pub fn Sheet.expect_range(self, low: F64, high: F64, slack: F64) {
 
 test "a bar's strips have the page between them" {
   var sheet = Sheet()
-  sheet.draw_strips(256, white, share => Scale.rd_yl_gn.color(share))
+  sheet.draw_strips(256, white, share => ColorMap.rd_yl_gn.color(share))
   expect [399, 398, 397].map(y => sheet.canvas.picture().color(640 * y + 570))
     == [rgb(166, 1, 38), rgb(189, 63, 90), rgb(182, 42, 71)]
 }
 
 test "an ordinary matrix has its values, clean or in a JPEG" {
   var sheet = Sheet()
-  sheet.draw_matrix(each(Scale.rainbow, :blues, :blue_to_red, :hot, :rd_bu))
+  sheet.draw_matrix(each(ColorMap.rainbow, :blues, :blue_to_red, :hot, :rd_bu))
   quality: Int? = each(none, 75, 90)
   if quality is some(level) { sheet.save_as_jpeg(level) }
   slack = if quality is none { 0.5 } else { 2.0 }
@@ -213,11 +154,11 @@ test "an ordinary matrix has its values, clean or in a JPEG" {
 
 test "and so it has wherever its bar lies among a JPEG's blocks" (seed: u32) {
   var rng = random.new(seed)
-  scale = pick(edit rng, [Scale.rainbow, :blues, :blue_to_red, :hot, :rd_bu])
+  map = pick(edit rng, [ColorMap.rainbow, :blues, :blue_to_red, :hot, :rd_bu])
   var sheet =
     Sheet.around(rect(16, 16, 32, 320), rect(rng.between(56, 71), rng.between(8, 23), 20, 360))
-  sheet.draw_bar(share => scale.color(share))
-  sheet.draw_cells(1, 10, (_, row) => scale.color(matrix_share(seed % 20, row)))
+  sheet.draw_bar(share => map.color(share))
+  sheet.draw_cells(1, 10, (_, row) => map.color(matrix_share(seed % 20, row)))
   sheet.save_as_jpeg(rng.between(75, 100))
   reading = sheet.read()
   for row in 0..10 {

@@ -1,23 +1,24 @@
 // Smooth bars that are drawn as many thin strips, with seams of the page between them.
 
 import random
-import ../src/charts { rect }
 import ../src/color { Color, black, white }
 import ./figure { cells_in }
-import ./scales { Scale, Sheet, matrix_share, middle_of, pick }
+import ./kit/canvas { rect }
+import ./kit/color_maps { ColorMap }
+import ./scales { Sheet, matrix_share, middle_of, pick }
 
 test "a matrix has its values on a bar of strips" {
-  scale = each(Scale.rainbow, :viridis, :rd_yl_gn)
+  map = each(ColorMap.rainbow, :viridis, :rd_yl_gn)
   var sheet = Sheet()
-  sheet.draw_matrix(scale)
-  sheet.draw_strips(each(128, 256), white, share => scale.color(share))
+  sheet.draw_matrix(map)
+  sheet.draw_strips(each(128, 256), white, share => map.color(share))
   sheet.expect_values(sheet.read(), 1.0, (column, row) => 100.0 * matrix_share(column, row))
 }
 
 test "so has every color of a red, yellow and green scale, and neither plot nor bar is checker" {
   var sheet = Sheet()
-  sheet.draw_strips(256, white, share => Scale.rd_yl_gn.color(share))
-  sheet.draw_cells(480, 1, (x, _) => Scale.rd_yl_gn.color((F64(x) + 0.5) / 480.0))
+  sheet.draw_strips(256, white, share => ColorMap.rd_yl_gn.color(share))
+  sheet.draw_cells(480, 1, (x, _) => ColorMap.rd_yl_gn.color((F64(x) + 0.5) / 480.0))
   reading = sheet.read()
   for at, cell in cells_in(reading, rect(66, 56, 448, 328)) {
     expect cell is :value(value) and (value - (F64(16 + at % 448) + 0.5) / 4.8).abs() <= 2.0
@@ -30,20 +31,20 @@ test "every color has its value on any bar of strips, unless a distant seam has 
   seed: u32,
 ) {
   var rng = random.new(seed)
-  scale = pick(edit rng, [Scale.rainbow, :viridis, :rd_yl_gn])
+  map = pick(edit rng, [ColorMap.rainbow, :viridis, :rd_yl_gn])
   strips = rng.between(100, 256)
   bar = rect(28, 8, 8, rng.between(max(240, 4 * strips / 3), 600))
   shares = List.filled_by(12, _ => rng.float())
   var sheet = Sheet.around(rect(4, 4, 12, 144), bar)
-  sheet.draw_strips(strips, pick(edit rng, [white, black]), share => scale.color(share))
+  sheet.draw_strips(strips, pick(edit rng, [white, black]), share => map.color(share))
   sheet.draw_marks(pick(edit rng, [0, 0, 4]), black)
-  sheet.draw_cells(1, 12, (_, row) => scale.color(shares[row]))
+  sheet.draw_cells(1, 12, (_, row) => map.color(shares[row]))
 
   (reading, picture) = (sheet.read(), sheet.canvas.picture())
   rows = List.filled_by(bar.height, row => picture.color(picture.index(bar.x, bar.y + row)))
   for row, share in shares {
     // The seams and a mark may hide a color altogether, and then it isn't data.
-    color = scale.color(share)
+    color = map.color(share)
     if not rows.any(other => other.is_near(color, 10)) { continue }
 
     // Seams may have the color too, as pale ones do on both sides of a pale middle.
@@ -64,11 +65,11 @@ fn values_showing(rows: [Color], color: Color) -> List<F64> {
 }
 
 test "a color that a bar of strips keeps for a long stretch gets its range, and one shade" {
-  (scale, start) = (each(Scale.rainbow, :viridis), each(0.0, 0.2, 0.7))
+  (map, start) = (each(ColorMap.rainbow, :viridis), each(0.0, 0.2, 0.7))
   var sheet = Sheet()
-  sheet.draw_cells(1, 1, (_, _) => scale.color(start / 0.7))
+  sheet.draw_cells(1, 1, (_, _) => map.color(start / 0.7))
   sheet.draw_strips(each(128, 256), white, share => {
-    scale.color((min(share, start) + max(share - start - 0.3, 0.0)) / 0.7)
+    map.color((min(share, start) + max(share - start - 0.3, 0.0)) / 0.7)
   })
 
   sheet.expect_range(100.0 * start, 100.0 * start + 30.0, 2.0)

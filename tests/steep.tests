@@ -1,14 +1,15 @@
 // Clean, smooth bars that run much faster for a stretch, toward black, white or a gray.
 
 import random
-import ../src/charts { rect }
 import ../src/color { Color, rgb }
-import ./stepped { Lie, Margin, Ramp, bar_alone, even_rows, grown }
+import ./kit/canvas { grown, rect }
+import ./kit/color_maps { ColorMap }
+import ./stepped { Lie, Margin, bar_alone, even_rows }
 
 // A rainbow from blue to red, which then runs straight on to `tip` in its last few pixels.
 fn tipped(length: Int, tip: Color, tip_length: Int) -> List<Color> {
   body = length - tip_length
-  rainbow = List.filled_by(body, i => Ramp.rainbow.color(0.125 + 0.75 * F64(i) / F64(body - 1)))
+  rainbow = List.filled_by(body, i => ColorMap.rainbow.color(0.125 + 0.75 * F64(i) / F64(body - 1)))
   rainbow + List.filled_by(tip_length, i => rgb(255, 0, 0).toward(tip, i + 1, tip_length))
 }
 

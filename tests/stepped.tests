@@ -2,46 +2,9 @@
 
 import random
 import ../heatmap { Cell, Options, Reading, Rect, Tick }
-import ../src/charts { Canvas, rect }
-import ../src/color { Color, black, rgb, white }
-
-// A scale that runs straight from each of its colors to the next.
-pub type Ramp = rainbow | red_to_blue | hot | grays
-
-// Returns its colors, each with its place from 0 to 1.
-fn Ramp.knots(self) -> List<(F64, Color)> {
-  match self {
-    :rainbow => [
-      (0.0, rgb(0, 0, 128)),
-      (0.125, rgb(0, 0, 255)),
-      (0.375, rgb(0, 255, 255)),
-      (0.625, rgb(255, 255, 0)),
-      (0.875, rgb(255, 0, 0)),
-      (1.0, rgb(128, 0, 0)),
-    ]
-    :red_to_blue => [
-      (0.0, rgb(103, 0, 31)),
-      (0.25, rgb(230, 130, 100)),
-      (0.5, rgb(247, 247, 247)),
-      (0.75, rgb(105, 170, 210)),
-      (1.0, rgb(5, 48, 97)),
-    ]
-    :hot => [(0.0, black), (0.375, rgb(255, 0, 0)), (0.75, rgb(255, 255, 0)), (1.0, white)]
-    :grays => [(0.0, black), (1.0, white)]
-  }
-}
-
-pub fn Ramp.color(self, share: F64) -> Color {
-  knots = @knots()
-  next = knots.find_where(((place, _)) => place > share) else knots.size - 1
-  ((from, a), (to, b)) = (knots[next - 1], knots[next])
-  part = (share - from) / (to - from)
-  rgb(mix(a.red, b.red, part), mix(a.green, b.green, part), mix(a.blue, b.blue, part))
-}
-
-fn mix(from: u8, to: u8, part: F64) -> u8 {
-  u8((F64(from) + (F64(to) - F64(from)) * part).round().to_int_clamped(0, 255))
-}
+import ../src/color { Color, black, white }
+import ./kit/canvas { Canvas, grown, rect }
+import ./kit/color_maps { ColorMap }
 
 // A picture with a framed bar that runs from 0 at the bottom to 100 at the top.
 pub data Chart {
@@ -56,8 +19,8 @@ pub fn even_rows(steps: Int, length: Int) -> List<Int> {
   List.filled_by(length, row => (2 * row + 1) * steps / (2 * length))
 }
 
-pub fn even_colors(ramp: Ramp, steps: Int) -> List<Color> {
-  List.filled_by(steps, step => ramp.color((F64(step) + 0.5) / F64(steps)))
+pub fn even_colors(map: ColorMap, steps: Int) -> List<Color> {
+  List.filled_by(steps, step => map.color((F64(step) + 0.5) / F64(steps)))
 }
 
 // Draws a bar on a small page.
@@ -73,8 +36,8 @@ fn with_bar(take page: Canvas, bar: Rect, colors: [Color], rows: [Int]) -> Chart
 }
 
 // Draws a bar, a cell of each step, and a plot of one peak.
-pub fn full_chart(ramp: Ramp, steps: Int, length: Int) -> Chart {
-  colors = even_colors(ramp, steps)
+pub fn full_chart(map: ColorMap, steps: Int, length: Int) -> Chart {
+  colors = even_colors(map, steps)
   var canvas = Canvas(260, 420, white)
   canvas.fill(grown(rect(10, 10, 200, 20 * steps.ceil_div(10)), 1), black)
   for step, color in colors { canvas.fill(cell_of(step), color) }
@@ -91,10 +54,6 @@ pub fn full_chart(ramp: Ramp, steps: Int, length: Int) -> Chart {
 }
 
 pub fn cell_of(step: Int) -> Rect { rect(10 + 20 * (step % 10), 10 + 20 * (step / 10), 20, 20) }
-
-pub fn grown(area: Rect, margin: Size) -> Rect {
-  rect(area.x - margin, area.y - margin, area.width + 2 * margin, area.height + 2 * margin)
-}
 
 pub fn Chart.row(self, row: Int) -> Rect { rect(@bar.x, @bar.y + @bar.height - 1 - row, 16, 1) }
 
@@ -199,9 +158,9 @@ pub fn Chart.expect_levels(self, outcome: Outcome) {
 }
 
 // Returns a bar of even steps, which are most often about as wide as a stroke.
-pub fn any_even_bar(edit rng: random.Rng, ramp: Ramp, least_length: Int) -> Chart {
+pub fn any_even_bar(edit rng: random.Rng, map: ColorMap, least_length: Int) -> Chart {
   length = rng.between(least_length, 320)
   widest = if rng.chance(0.8) { 6.0 } else { 40.0 }
   steps = (F64(length) / (1.0 + (widest - 1.0) * rng.float())).to_int_clamped(3, 120)
-  bar_alone(even_colors(ramp, steps), even_rows(steps, length))
+  bar_alone(even_colors(map, steps), even_rows(steps, length))
 }

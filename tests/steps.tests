@@ -1,11 +1,10 @@
 // Clean bars whose steps are as thin as lines.
 
 import random
-import ../src/charts { rect }
 import ../src/color { black, rgb }
-import ./stepped {
-  Chart, Lie, Margin, Ramp, any_even_bar, bar_alone, even_colors, even_rows, full_chart, grown,
-}
+import ./kit/canvas { grown, rect }
+import ./kit/color_maps { ColorMap }
+import ./stepped { Chart, Lie, Margin, any_even_bar, bar_alone, even_colors, even_rows, full_chart }
 
 test "a peak in 50 levels keeps its summit and its floor, with the bar's frame or without" {
   chart = full_chart(:rainbow, 50, 217)
@@ -43,14 +42,14 @@ test "a bar of even steps has every level, however many and however long" (
   margin: Margin,
 ) {
   var rng = random.new(seed)
-  for ramp in [Ramp.rainbow, :red_to_blue] {
-    chart = any_even_bar(edit rng, ramp, 17)
+  for map in [ColorMap.rainbow, :red_to_blue] {
+    chart = any_even_bar(edit rng, map, 17)
     chart.expect_levels(chart.read(lie, margin))
   }
 }
 
 test "a step that's narrower than the rest is read, at either end and in the middle" {
-  (ramp, steps) = (each(Ramp.rainbow, :red_to_blue), each(13, 16, 25, 41))
+  (map, steps) = (each(ColorMap.rainbow, :red_to_blue), each(13, 16, 25, 41))
   (usual, thin) = (each(5, 12), each(1, 2, 4))
   var rows = List<Int>()
   for step in 0..steps {
@@ -58,7 +57,7 @@ test "a step that's narrower than the rest is read, at either end and in the mid
     rows.grow_by(if is_thin { thin } else { usual }, step)
   }
 
-  chart = bar_alone(even_colors(ramp, steps), rows)
+  chart = bar_alone(even_colors(map, steps), rows)
   chart.expect_levels(chart.read(:upright, each(0, 3)))
 }
 

@@ -1,7 +1,8 @@
 import ../heatmap { Options }
-import ../src/charts { ColorMap, rect }
 import ../src/color { black, rgb, white }
 import ./figure { draw, draw_letter, expect_data_except, has_no_data, plot, read, scatter, slope }
+import ./kit/canvas { rect }
+import ./kit/color_maps { ColorMap }
 
 // Keeps to the middle of the bar's lower half, where none of the maps is near black or white.
 fn gentle(x: Int, y: Int) -> F64 { 0.2 + 0.15 * slope(x, y) }

@@ -2,10 +2,10 @@
 
 import random
 import ../heatmap { Reading }
-import ../src/charts { Canvas, rect }
 import ../src/color { Color, black, white }
-import ./scales { Scale, Sheet, gray, matrix_share, middle_of, pick }
-import ./stepped { grown }
+import ./kit/canvas { Canvas, grown, rect }
+import ./kit/color_maps { ColorMap, gray }
+import ./scales { Sheet, matrix_share, middle_of, pick }
 
 // Expects nothing outside the two frames to be data, or to be changed.
 fn Sheet.expect_page_alone(self, reading: Reading) {
@@ -19,9 +19,9 @@ fn Sheet.expect_page_alone(self, reading: Reading) {
 }
 
 // Draws the matrix with one cell in a color of the page's, and expects that to keep its value.
-fn expect_only_matrix(take page: Sheet, scale: Scale, odd: Color, value: F64) {
+fn expect_only_matrix(take page: Sheet, map: ColorMap, odd: Color, value: F64) {
   var sheet = page
-  sheet.draw_matrix(scale)
+  sheet.draw_matrix(map)
   sheet.canvas.fill(sheet.cell(8, 8, 2, 1), odd)
   reading = sheet.read()
   sheet.expect_page_alone(reading)
@@ -40,11 +40,11 @@ test "a white page is left alone when there's a gray panel behind the bar" {
 }
 
 test "so is a viewer's black or gray surround" {
-  (scale, surround, odd, value) =
-    each((Scale.hot, black, black, 0.0), (Scale.rd_bu, gray(245), gray(247), 50.0))
+  (map, surround, odd, value) =
+    each((ColorMap.hot, black, black, 0.0), (ColorMap.rd_bu, gray(245), gray(247), 50.0))
   var sheet = Sheet { ..Sheet(), canvas: Canvas(640, 448, surround) }
   sheet.canvas.fill(rect(16, 16, 608, 416), white)
-  expect_only_matrix(sheet, scale, odd, value)
+  expect_only_matrix(sheet, map, odd, value)
 }
 
 test "any plain gray that reaches all four sides is page, and is data inside the frame" (
@@ -67,7 +67,7 @@ test "any plain gray that reaches all four sides is page, and is data inside the
   left = if outer < 20 { 14 } else { pick(edit rng, [14, 80]) }
   (top, right) = (rng.between(0, 12), pick(edit rng, [112, 125, 130]))
   sheet.canvas.fill(rect(left, max(top, right - 129), right - left, 110), inner)
-  sheet.draw_bar(share => Scale.grays.color(share))
+  sheet.draw_bar(share => ColorMap.grays.color(share))
   sheet.draw_cells(1, 1, (_, _) => gray(u8(outer)))
 
   reading = sheet.read()
@@ -84,6 +84,6 @@ test "a gray area that misses one side isn't page" {
   }
 
   sheet.canvas.fill(sheet.plot, gray(102))
-  sheet.draw_bar(share => Scale.grays.color(share))
+  sheet.draw_bar(share => ColorMap.grays.color(share))
   expect middle_of(sheet.read(), sheet.plot) is :value(value) and (value - 40.0).abs() <= 0.5
 }

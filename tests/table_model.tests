@@ -3,8 +3,9 @@
 
 import random
 import ../heatmap { Cell, Options, Range, Reading, Rect, TableCell, Tick }
-import ../src/charts { Canvas, ColorMap, rect }
 import ../src/color { white }
+import ./kit/canvas { Canvas, rect }
+import ./kit/color_maps { ColorMap }
 
 // The bar runs from 0 to 100 over 100 pixels, so a difference in value is a percentage of it.
 const bar = Rect { x: 44, y: 0, width: 4, height: 101 }

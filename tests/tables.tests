@@ -1,8 +1,9 @@
 // Charts that are read as tables, with a number for each cell.
 
 import ../heatmap { Options, Reading, Spacing, Table, TableCell }
-import ../src/charts { ColorMap, rect }
-import ./jpeg { Codec, saved_as_jpeg }
+import ./kit/canvas { rect }
+import ./kit/color_maps { ColorMap }
+import ./kit/jpeg { Codec, saved_as_jpeg }
 import ./matrix {
   bar, draw_columns, draw_matrix, expect_true_values, has_value, inked, is_ambiguous, is_unclear,
   plot, rainbow, read, ten_steps, true_value,

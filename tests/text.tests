@@ -2,12 +2,13 @@
 
 import random
 import ../heatmap { Reading, Rect }
-import ../src/charts { rect }
 import ../src/color { Color, black, white }
 import ./figure { cells_in, scatter }
-import ./jpeg { Codec }
+import ./kit/canvas { rect }
+import ./kit/color_maps { ColorMap }
+import ./kit/jpeg { Codec }
 import ./matrix
-import ./scales { Scale, Sheet, pick }
+import ./scales { Sheet, pick }
 
 // These are 01234 and 56789 in DejaVu Sans of 20 pixels, with each pixel's ink from 0 to 15.
 const digits: List<Text> = [
@@ -94,11 +95,11 @@ fn Sheet.count_spoiled(self, reading: Reading, label: [Dot]) -> Int {
 }
 
 test "a label on a smooth plot is left alone, with hard edges or soft ones" {
-  (scale, ink) = each((Scale.blues, white), (Scale.hot, black))
+  (map, ink) = each((ColorMap.blues, white), (ColorMap.hot, black))
   label = if each(false, true) { soft_digits(300, 200) } else { eights(rect(400, 200, 8, 13), 2) }
   var sheet = Sheet()
-  sheet.draw_bar(share => scale.color(share))
-  sheet.draw_cells(480, 1, (x, _) => scale.color((F64(x) + 0.5) / 480.0))
+  sheet.draw_bar(share => map.color(share))
+  sheet.draw_cells(480, 1, (x, _) => map.color((F64(x) + 0.5) / 480.0))
   sheet.write(label, ink)
   expect sheet.count_spoiled(sheet.read(), label) == 0
 }
@@ -115,7 +116,7 @@ test "so are nine tenths of a label in a JPEG, and its cell keeps its value" {
 }
 
 // A scale, an ink that it has, and the shares between which that stands well out from it.
-const pairings: List<(Scale, Color, F64, F64)> = [
+const pairings: List<(ColorMap, Color, F64, F64)> = [
   (:blues, white, 0.35, 1.0),
   (:hot, black, 0.25, 0.9),
   (:hot, white, 0.0, 0.55),
@@ -127,12 +128,12 @@ const pairings: List<(Scale, Color, F64, F64)> = [
 
 // Returns a chart with a label of any size, in one line or two, on data that's flat or sloping.
 fn any_labeled(edit rng: random.Rng) -> (Sheet, List<Dot>) {
-  (scale, ink, low, high) = pick(edit rng, pairings)
+  (map, ink, low, high) = pick(edit rng, pairings)
   (from, to) = (rng.float(), rng.float())
   slope = pick(edit rng, [0.0, (to - from) / 160.0])
   var sheet = Sheet.around(rect(8, 8, 160, 88), rect(184, 8, 16, 88))
-  sheet.draw_bar(share => scale.color(share))
-  sheet.draw_cells(160, 1, (x, _) => scale.color(low + (high - low) * (from + slope * F64(x))))
+  sheet.draw_bar(share => map.color(share))
+  sheet.draw_cells(160, 1, (x, _) => map.color(low + (high - low) * (from + slope * F64(x))))
 
   stroke = rng.between(1, 4)
   (width, height) = (2 * stroke + rng.between(2, 12), 3 * stroke + rng.between(4, 18))
@@ -170,10 +171,10 @@ test "nor is more than a tenth of one in a JPEG of quality 90 or more" (seed: u3
 }
 
 test "a label that runs across small cells isn't data either" {
-  (scale, ink, low, high) = pairings[each(0..pairings.size)]
+  (map, ink, low, high) = pairings[each(0..pairings.size)]
   var sheet = Sheet.around(rect(8, 8, 160, 80), rect(184, 8, 16, 80))
-  sheet.draw_bar(share => scale.color(share))
-  sheet.draw_cells(8, 4, (column, row) => scale.color(low + (high - low) * scatter(column, row)))
+  sheet.draw_bar(share => map.color(share))
+  sheet.draw_cells(8, 4, (column, row) => map.color(low + (high - low) * scatter(column, row)))
   label = eights(rect(41, 36, 12, 22), each(1, 2, 3))
   sheet.write(label, ink)
   expect sheet.count_spoiled(sheet.read(), label) == 0
@@ -181,18 +182,18 @@ test "a label that runs across small cells isn't data either" {
 
 test "nor is a dense one in a corner, which has even data on only two sides" {
   var sheet = Sheet.around(rect(8, 8, 160, 88), rect(184, 8, 16, 88))
-  sheet.draw_bar(share => Scale.hot.color(share))
-  sheet.draw_cells(1, 1, (_, _) => Scale.hot.color(0.11))
+  sheet.draw_bar(share => ColorMap.hot.color(share))
+  sheet.draw_cells(1, 1, (_, _) => ColorMap.hot.color(0.11))
   label = eights(rect(12, 12, 10, 21), 3) + eights(rect(12, 37, 10, 21), 3)
   sheet.write(label, white)
   expect sheet.count_spoiled(sheet.read(), label) == 0
 }
 
 test "steep data is still data right up to a hard edge, and in the holes of letters" {
-  (scale, ink) = each((Scale.rainbow, black), (Scale.hot, black), (Scale.blues, white))
+  (map, ink) = each((ColorMap.rainbow, black), (ColorMap.hot, black), (ColorMap.blues, white))
   var sheet = Sheet.around(rect(8, 8, 96, 64), rect(120, 8, 16, 64))
-  sheet.draw_bar(share => scale.color(share))
-  sheet.draw_cells(96, 64, (x, y) => scale.color(0.3 + F64(x + y) / 240.0))
+  sheet.draw_bar(share => map.color(share))
+  sheet.draw_cells(96, 64, (x, y) => map.color(0.3 + F64(x + y) / 240.0))
   label = eights(rect(36, 30, 10, 18), 2)
   sheet.write(label, ink)
   reading = sheet.read()
@@ -201,14 +202,10 @@ test "steep data is still data right up to a hard edge, and in the holes of lett
 }
 
 test "black or white cells are data, even where they run together like letters" {
-  (scale, side) = (each(Scale.blues, :hot), each(2, 3, 5, 8))
+  (map, side) = (each(ColorMap.blues, :hot), each(2, 3, 5, 8))
   var sheet = Sheet.around(rect(8, 8, 120, 120), rect(144, 8, 16, 120))
-  sheet.draw_bar(share => scale.color(share))
-  sheet.draw_cells(
-    120 / side,
-    120 / side,
-    (x, y) => scale.color((5.0 * scatter(x, y)).floor() / 4.0),
-  )
+  sheet.draw_bar(share => map.color(share))
+  sheet.draw_cells(120 / side, 120 / side, (x, y) => map.color((5.0 * scatter(x, y)).floor() / 4.0))
 
   // A few that are between two larger patches look just like dashes.
   expect cells_in(sheet.read(), sheet.plot).count(cell => cell is :not_data) <= 144

@@ -1,7 +1,8 @@
 import ../heatmap { Options, Reading, Tick }
-import ../src/charts { Canvas, ColorMap, rect }
 import ../src/color { white }
 import ./figure { bar, draw, plot, plot_cell, read, shows, slope, ticks }
+import ./kit/canvas { Canvas, rect }
+import ./kit/color_maps { ColorMap }
 
 test "every pixel of a smooth plot gets its value" {
   reading = read(draw(each(ColorMap.jet, :hot, :blue_white_red, :grays), slope))

@@ -1,10 +1,11 @@
 // A full-size rainbow chart of rolling waves, with a frame around its plot and its bar.
 
 import ../heatmap { Options, Reading, Rect, Tick }
-import ../src/charts { Canvas, rect }
 import ../src/color { Color, black, white }
 import ./figure { cells_in }
-import ./stepped { Chart, Lie, Outcome, Ramp, grown }
+import ./kit/canvas { Canvas, grown, rect }
+import ./kit/color_maps { ColorMap, band_middle }
+import ./stepped { Chart, Lie, Outcome }
 
 // The scale is smooth if it has no steps.
 pub data Waves { steps: Int?, plot: Rect, bar: Rect }
@@ -20,8 +21,8 @@ fn share_at(x: Int, y: Int) -> F64 {
 }
 
 fn Waves.color(self, share: F64) -> Color {
-  steps = @steps else return Ramp.rainbow.color(share)
-  Ramp.rainbow.color(((F64(steps) * share).floor() + 0.5) / F64(steps))
+  steps = @steps else return ColorMap.rainbow.color(share)
+  ColorMap.rainbow.color(band_middle(share, steps))
 }
 
 // Counts from the top.

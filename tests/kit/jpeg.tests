@@ -2,8 +2,8 @@
 // the standard's tables, and chroma at half the resolution.
 
 import math { pi }
-import ../src/charts { Canvas, rect }
-import ../src/color { black, rgb }
+import /src/color { black, rgb }
+import ./canvas { Canvas, rect }
 
 // These are from annex K of the standard.
 const luma_steps: List<Int> = [

@@ -1,34 +1,14 @@
 // Draws pictures for the tests. It uses none of the library's own arithmetic on colors.
 
-import ./color { Color, rgb }
-import ./picture { Picture, Rect }
-
-pub type ColorMap = jet | hue_circle | hot | blue_white_red | grays | six_bands
-
-// Returns the color for a share from 0 to 1.
-pub fn ColorMap.color(self, share: F64) -> Color {
-  match self {
-    :jet => from_shares(peak(share, 0.75), peak(share, 0.5), peak(share, 0.25))
-    :hue_circle => {
-      hue = 6.0 * share
-      from_shares((hue - 3.0).abs() - 1.0, 2.0 - (hue - 2.0).abs(), 2.0 - (hue - 4.0).abs())
-    }
-    :hot => from_shares(3.0 * share, 3.0 * share - 1.0, 3.0 * share - 2.0)
-    :blue_white_red => from_shares(2.0 * share, 1.0 - (2.0 * share - 1.0).abs(), 2.0 - 2.0 * share)
-    :grays => from_shares(share, share, share)
-    :six_bands => ColorMap.jet.color((min((6.0 * share).floor(), 5.0) + 0.5) / 6.0)
-  }
-}
-
-fn peak(share: F64, middle: F64) -> F64 { 1.5 - 4.0 * (share - middle).abs() }
-
-fn from_shares(red: F64, green: F64, blue: F64) -> Color {
-  rgb(to_byte(255.0 * red), to_byte(255.0 * green), to_byte(255.0 * blue))
-}
-
-fn to_byte(level: F64) -> u8 { u8(level.round().to_int_clamped(0, 255)) }
+import /src/color { Color }
+import /src/picture { Picture, Rect }
+import ./color_maps { ColorMap, to_byte }
 
 pub fn rect(x: Size, y: Size, width: Size, height: Size) -> Rect { Rect { x, y, width, height } }
+
+pub fn grown(area: Rect, margin: Size) -> Rect {
+  rect(area.x - margin, area.y - margin, area.width + 2 * margin, area.height + 2 * margin)
+}
 
 pub data Canvas { bytes: List<u8>, width: Size, height: Size }
 
