@@ -43,15 +43,16 @@ fn Fold.values(self, along: F64) -> (F64, F64) {
   (if self is :twice { 50.0 * along } else { 50.0 - 50.0 * along }, 50.0 + 50.0 * along)
 }
 
-// Expects each share of the scale to get a range that takes in both of its values.
-fn Sheet.expect_both(self, fold: Fold, shares: [F64], slack: F64) {
+// Expects each share of the scale to get a range that takes in both of its values. Those in
+// `hidden` may be left as not data instead.
+fn Sheet.expect_both(self, fold: Fold, shares: [F64], slack: F64, hidden: [F64] = []) {
   reading = @read()
   for row, along in shares {
     (low, high) = fold.values(along)
     if high - low < 10.0 { continue }
-    expect middle_of(reading, @cell(1, shares.size, 0, row)) is :ambiguous(range)
-      and range.low <= low + slack
-      and range.high >= high - slack
+    cell = middle_of(reading, @cell(1, shares.size, 0, row))
+    if cell is :not_data and hidden.has(along) { continue }
+    expect cell is :ambiguous(range) and range.low <= low + slack and range.high >= high - slack
   }
 }
 
@@ -150,10 +151,30 @@ test "and so does every one that a JPEG's bar repeats, wherever its marks are" (
   shares = List.filled_by(7, _ => 0.08 + 0.84 * rng.float())
   var sheet = Sheet.around(rect(16, 16, 32, 224), bar)
   sheet.draw_bar(share => map.color(fold.along(share)))
-  sheet.draw_marks(rng.between(1, 9), pick(edit rng, [black, white]))
+  marks = rng.between(1, 9)
+  sheet.draw_marks(marks, pick(edit rng, [black, white]))
   sheet.draw_cells(1, 7, (_, row) => map.color(shares[row]))
   sheet.save_as_jpeg(rng.between(75, 100), pick(edit rng, Codec.all))
-  sheet.expect_both(fold, shares, 3.0)
+
+  // The bar may not show a color at all, if both of its places are within three pixels of a mark.
+  gap = 100.0 / F64(marks + 1)
+  hidden = shares.filter(along => {
+    (low, high) = fold.values(along)
+    [low, high].all(value => {
+      any mark in 1..=marks { (value - gap * F64(mark)).abs() * F64(bar.height) <= 300.0 }
+    })
+  })
+
+  sheet.expect_both(fold, shares, 3.0, hidden)
+}
+
+test "a repeated color that a JPEG's marks hide in both places is left alone" {
+  var sheet = Sheet.around(rect(16, 16, 32, 224), rect(66, 11, 20, 326))
+  sheet.draw_bar(share => ColorMap.rd_yl_gn.color(twice(share)))
+  sheet.draw_marks(7, white)
+  sheet.draw_cells(1, 1, (_, _) => rgb(138, 205, 103))
+  sheet.save_as_jpeg(75)
+  expect middle_of(sheet.read(), sheet.plot) == :not_data
 }
 
 test "a sharp turn isn't taken for a seam, or for a mark's blur in a JPEG" {
