@@ -44,7 +44,7 @@ test "nor is one whose frame is nearly the page's color" {
 
 test "a rounded corner isn't a point" {
   var canvas = Canvas(40, 80, white)
-  canvas.draw_bar(rect(10, 10, 20, 60), :jet)
+  canvas.draw_gradient(rect(10, 10, 20, 60), :jet)
   for y, inset in [4, 2, 1, 1] {
     for x in [10, 30 - inset] { canvas.fill(rect(x, 10 + y, inset, 1), white) }
   }
@@ -54,7 +54,7 @@ test "a rounded corner isn't a point" {
 
 test "a round cap is" {
   var canvas = Canvas(40, 80, white)
-  canvas.draw_bar(rect(10, 20, 20, 50), :jet)
+  canvas.draw_gradient(rect(10, 20, 20, 50), :jet)
   for y, inset in [7, 5, 3, 2, 2, 1, 1, 0, 0, 0] {
     canvas.fill(rect(10 + inset, 10 + y, 20 - 2 * inset, 1), ColorMap.jet.color(1.0))
   }

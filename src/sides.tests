@@ -6,7 +6,7 @@ const bar = Rect { x: 20, y: 10, width: 12, height: 60 }
 fn rainbow(is_framed: Bool) -> Canvas {
   var canvas = Canvas(52, 80, white)
   if is_framed { canvas.fill(rect(19, 9, 14, 62), black) }
-  canvas.draw_bar(bar, :jet)
+  canvas.draw_gradient(bar, :jet)
   canvas
 }
 
@@ -45,7 +45,7 @@ test "a side that's hard against the plot isn't found" {
 test "a bar is noisy if rounding has roughened it, and not if it only passes its frame's gray" {
   var canvas = Canvas(52, 80, white)
   canvas.fill(rect(19, 9, 14, 62), rgb(128, 128, 128))
-  canvas.draw_bar(bar, :grays)
+  canvas.draw_gradient(bar, :grays)
   expect sides_of(canvas, bar).map(side => side.is_noisy) == [false, false]
 
   canvas.fill(rect(22, 36, 1, 8), black, 0.01)

@@ -7,7 +7,7 @@ const bar = Rect { x: 4, y: 4, width: 8, height: 60 }
 fn framed_bar(map: ColorMap) -> Canvas {
   var canvas = Canvas(16, 68, white)
   canvas.fill(rect(3, 3, 10, 62), black)
-  canvas.draw_bar(bar, map)
+  canvas.draw_gradient(bar, map)
   canvas
 }
 
@@ -58,7 +58,7 @@ test "a slice has the color of most of its pixels, however they were rounded" (
 test "a tinted page in a loose rectangle isn't taken for a narrow gray bar" {
   var canvas = Canvas(16, 68, rgb(250, 240, 200))
   canvas.fill(rect(4, 3, 8, 62), black)
-  canvas.draw_bar(rect(5, 4, 6, 60), :grays)
+  canvas.draw_gradient(rect(5, 4, 6, 60), :grays)
   for y, slice in slice_colors(canvas.picture(), rect(2, 4, 12, 60)) {
     expect slice == ColorMap.grays.color(1.0 - F64(y) / 59.0)
   }

@@ -6,7 +6,7 @@ import ../heatmap { Options, Reading, Rect, Tick }
 import ../src/bands
 import ../src/color { black, white }
 import ../src/trace
-import ./figure { cells_in }
+import ./kit/answers { cells_in }
 import ./kit/canvas { Canvas, grown, rect }
 import ./kit/color_maps { ColorMap }
 import ./kit/jpeg { Codec, saved_as_jpeg }

@@ -4,23 +4,24 @@ import math { tau }
 import random
 import ../heatmap { Options, Reading, Tick }
 import ../src/color { black, white }
-import ./figure { bar, cells_in, draw, plot_cell, read, shows, ticks }
+import ./kit/answers { cells_in }
 import ./kit/canvas { Canvas, rect }
 import ./kit/color_maps { ColorMap }
 import ./kit/jpeg { saved_as_jpeg }
+import ./kit/small { plot_cell, shows, small_bar, small_chart }
 import ./stepped { bar_alone, even_rows }
 
 test "red is still ambiguous on a hue circle whose rectangle is a pixel short" {
-  canvas = draw(:hue_circle, (_, _) => 1.0)
-  short = rect(bar.x, bar.y + 1, bar.width, bar.height - 1)
-  reading = Reading(canvas.bytes, canvas.width, canvas.height, short, ticks, Options {})
+  chart = small_chart(:hue_circle, (_, _) => 1.0)
+  short = rect(small_bar.x, small_bar.y + 1, small_bar.width, small_bar.height - 1)
+  reading = chart.read(drawn: short)
   expect plot_cell(reading, 9, 9) is :ambiguous(_)
 }
 
 test "and on one whose frame covers its last pixel" {
-  var canvas = draw(:hue_circle, (_, _) => 1.0)
-  canvas.fill(rect(bar.x, bar.y, bar.width, 1), black, each(0.5, 1.0))
-  expect plot_cell(read(canvas), 9, 9) is :ambiguous(_)
+  var chart = small_chart(:hue_circle, (_, _) => 1.0)
+  chart.canvas.fill(rect(small_bar.x, small_bar.y, small_bar.width, 1), black, each(0.5, 1.0))
+  expect plot_cell(chart.read(), 9, 9) is :ambiguous(_)
 }
 
 test "no color gets a value from the wrong end of a cyclic bar, wherever the rectangle stops" (
@@ -52,7 +53,7 @@ test "no color gets a value from the wrong end of a cyclic bar, wherever the rec
 test "a short rainbow's ends aren't ambiguous, though both are heading for black" {
   length = each(20, 40, 60)
   var canvas = Canvas(8, length, white)
-  canvas.draw_bar(rect(0, 0, 8, length), :jet)
+  canvas.draw_gradient(rect(0, 0, 8, length), :jet)
   ends = [Tick { position: 0.0, value: 100.0 }, Tick { position: F64(length - 1), value: 0.0 }]
   reading =
     Reading(canvas.bytes, 8, length, rect(0, 0, 8, length), ends, Options { separation: 10 })
@@ -64,7 +65,7 @@ test "nor are they in a JPEG, where the frame darkens them" {
   area = rect(8, top, 16, length)
   var canvas = Canvas(32, 128, white)
   canvas.fill(rect(7, top - 1, 18, length + 2), black)
-  canvas.draw_bar(area, :jet)
+  canvas.draw_gradient(area, :jet)
   ends = [Tick { position: 12.0, value: 100.0 }, Tick { position: 60.0, value: 0.0 }]
   options = Options { tolerance: 24, separation: 10 }
   reading = Reading(saved_as_jpeg(canvas, 75).bytes, 32, 128, area, ends, options)

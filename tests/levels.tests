@@ -3,26 +3,27 @@
 import random
 import ../src/color { Color, black, rgb, white }
 import ./kit/canvas { grown, rect }
+import ./kit/chance { pick }
+import ./kit/chart { Chart }
 import ./kit/color_maps { ColorMap }
-import ./scales { Sheet, pick }
 import ./stepped { Lie, Margin, bar_alone, even_rows }
 
 test "a spectral scale keeps the steps at its ends, in the plot and on the bar" {
   (steps, length) = each((64, 256), (64, 192), (50, 200))
   colors = List.filled_by(steps, step => ColorMap.spectral.color(F64(step) / F64(steps - 1)))
-  var sheet = Sheet(rect(560, 40, 20, length))
-  sheet.draw_bar(share => colors[(share * F64(steps)).to_int_clamped()])
-  sheet.draw_cells(8, 8, (column, row) => colors[min(8 * row + column, steps - 1)])
-  reading = sheet.read()
-  sheet.expect_values(reading, 0.6, (column, row) => {
+  var chart = Chart.full_size(rect(560, 40, 20, length))
+  chart.draw_bar(share => colors[(share * F64(steps)).to_int_clamped()])
+  chart.draw_cells(8, 8, (column, row) => colors[min(8 * row + column, steps - 1)])
+  reading = chart.read()
+  chart.expect_values(reading, 0.6, (column, row) => {
     100.0 * (F64(min(8 * row + column, steps - 1)) + 0.5) / F64(steps)
   })
 
-  after = sheet.repainted(reading)
+  after = chart.repainted(reading)
   for step in 0..steps {
-    cell = sheet.cell(8, 8, step % 8, step / 8)
+    cell = chart.cell(8, 8, step % 8, step / 8)
     painted = after.pixel(cell.x + 30, cell.y + 22)
-    expect painted != sheet.canvas.pixel(cell.x + 30, cell.y + 22)
+    expect painted != chart.canvas.pixel(cell.x + 30, cell.y + 22)
     expect painted == after.pixel(570, 39 + length - step * length / steps)
   }
 }

@@ -7,15 +7,15 @@ import ../src/ends
 import ./kit/canvas { Canvas, grown, rect }
 import ./kit/color_maps { ColorMap }
 import ./kit/jpeg { Codec, saved_as_jpeg }
-import ./stepped { Chart, Lie, any_even_bar, are_alike, even_colors, even_rows }
+import ./stepped { Lie, SteppedChart, any_even_bar, are_alike, even_colors, even_rows }
 import ./waves { Waves, bottom_square, keeps_white, square_reads, top_square, white_square }
 
 // This part of a framed plot has no data, so the page shows through.
 pub const hole = rect(6, 6, 10, 10)
 
-pub fn on_page(colors: [Color], rows: [Int], page: Color, frame: Color?) -> Chart {
+pub fn on_page(colors: [Color], rows: [Int], page: Color, frame: Color?) -> SteppedChart {
   bar = rect(50, 20, 16, rows.size)
-  var chart = Chart { canvas: Canvas(96, rows.size + 40, page), bar, colors, rows }
+  var chart = SteppedChart { canvas: Canvas(96, rows.size + 40, page), bar, colors, rows }
   chart.canvas.fill(grown(hole, 6), colors[0])
   chart.canvas.fill(hole, page)
   if frame is some(ink) { chart.canvas.fill(grown(bar, 1), ink) }
@@ -23,7 +23,7 @@ pub fn on_page(colors: [Color], rows: [Int], page: Color, frame: Color?) -> Char
   chart
 }
 
-fn rainbow_on(page: Color, frame: Color?) -> Chart {
+fn rainbow_on(page: Color, frame: Color?) -> SteppedChart {
   on_page(even_colors(:rainbow, 200), even_rows(200, 200), page, frame)
 }
 
@@ -146,7 +146,7 @@ fn expect_only_margins_cut(seed: u32, codec: Codec, lie: Lie) {
   var canvas = Canvas(96, 336, page)
   for at, byte in plain.canvas.bytes { canvas.bytes[4 * 96 * shift + at] = byte }
   bar = Rect { ..plain.bar, y: plain.bar.y + shift }
-  chart = Chart { ..plain, canvas: saved_as_jpeg(canvas, rng.between(75, 100), codec), bar }
+  chart = SteppedChart { ..plain, canvas: saved_as_jpeg(canvas, rng.between(75, 100), codec), bar }
 
   deepest = if rng.chance(0.5) { 12 } else { 60 }
   (above, below, beside) = (rng.between(0, deepest), rng.between(0, deepest), rng.between(0, 3))

@@ -5,7 +5,9 @@ import ../heatmap { Rect }
 import ../src/color { Color, black, rgb, white }
 import ./kit/canvas { grown, rect }
 import ./kit/color_maps { ColorMap }
-import ./stepped { Chart, Lie, Margin, any_even_bar, bar_alone, even_colors, even_rows, full_chart }
+import ./stepped {
+  Lie, Margin, SteppedChart, any_even_bar, bar_alone, even_colors, even_rows, full_chart,
+}
 
 const gray = rgb(128, 128, 128)
 const inks: List<Color> = [black, white, gray]
@@ -37,7 +39,7 @@ test "nor does the bar's frame make the square ambiguous" {
 
 // Draws the marks, and a square of each ink on a plot. Expects all of that and the frame to be left
 // alone, and every level that still shows to be read.
-fn expect_only_levels(take chart: Chart, marks: [(Rect, Color)], lie: Lie, margin: Margin) {
+fn expect_only_levels(take chart: SteppedChart, marks: [(Rect, Color)], lie: Lie, margin: Margin) {
   var inked = chart
   inked.canvas.fill(rect(2, 8, 16, 44), inked.colors[0])
   squares = List.filled_by(inks.size, i => (rect(5, 10 + 14 * i, 10, 10), inks[i]))
@@ -129,7 +131,7 @@ test "no frame or margin is data or costs a level, whatever colors the bar ends 
 test "a black or white end is the bar's own if the rectangle only takes in the frame's sides" {
   colors = List.filled_by(101, step => ColorMap.heat.color(F64(step) / 100.0))
   chart = bar_alone(colors, even_rows(101, each(101, 404)))
-  wider = Chart { ..chart, bar: Rect { ..chart.bar, x: chart.bar.x - 3, width: 22 } }
+  wider = SteppedChart { ..chart, bar: Rect { ..chart.bar, x: chart.bar.x - 3, width: 22 } }
   chart.expect_levels(wider.read(each(Lie.all)))
 }
 

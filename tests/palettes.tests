@@ -1,22 +1,16 @@
 // Charts that are repainted in the caller's own colors.
 
-import ../heatmap { Options, Palette, Reading, Tick }
+import ../heatmap { Palette, Reading, Tick }
 import ../src/color { Color, black, rgb, white }
 import ./kit/canvas { Canvas, grown, rect }
-import ./kit/color_maps { ColorMap }
-import ./matrix { bar, draw_columns, draw_matrix, inked, plot, rainbow, read, ten_steps }
+import ./kit/chart { Chart, full_bar, full_plot }
+import ./kit/matrix { columns_chart, inked_table }
 
 const brown: List<Color> = [rgb(40, 10, 0), rgb(250, 220, 200)]
 const ember: List<Color> = [rgb(20, 10, 60), rgb(200, 60, 70), rgb(255, 230, 180)]
 
 // Their values are about 2.5, 37.5, 72.5 and 97.5.
 const four_pixels: List<(Int, Int)> = [(55, 45), (115, 45), (175, 45), (295, 90)]
-
-fn repainted(canvas: Canvas, reading: Reading, colors: [Color]) -> Canvas {
-  var after = copy canvas
-  reading.repaint_with(edit after.bytes, Palette(colors))
-  after
-}
 
 fn is_about(pixel: [u8], color: Color) -> Bool {
   levels = [color.red, color.green, color.blue, 255]
@@ -28,14 +22,14 @@ fn expect_four_pixels(canvas: Canvas, colors: [Color; 4]) {
 }
 
 fn expect_bar_row(canvas: Canvas, y: Int, color: Color) {
-  for x in bar.x..bar.x + bar.width {
+  for x in full_bar.x..full_bar.x + full_bar.width {
     expect canvas.pixel(x, y) == [color.red, color.green, color.blue, 255]
   }
 }
 
 test "two colors run from the bar's bottom to its top, and only data is repainted" {
-  before = inked(draw_matrix(rainbow))
-  after = repainted(before, read(before), brown)
+  before = inked_table()
+  after = before.repainted(before.read(), brown)
   expect_four_pixels(after, [
     rgb(45, 15, 5),
     rgb(119, 89, 75),
@@ -46,9 +40,9 @@ test "two colors run from the bar's bottom to its top, and only data is repainte
   expect_bar_row(after, 40, brown[1])
 
   // The page, the frames, the ink and the missing cell are all that's black or white.
-  for y in 0..before.height {
-    for x in 0..before.width {
-      pixel = before.pixel(x, y)
+  for y in 0..before.canvas.height {
+    for x in 0..before.canvas.width {
+      pixel = before.canvas.pixel(x, y)
       if pixel == [0, 0, 0, 255] or pixel == [255, 255, 255, 255] {
         expect after.pixel(x, y) == pixel
       }
@@ -57,8 +51,8 @@ test "two colors run from the bar's bottom to its top, and only data is repainte
 }
 
 test "a third color is halfway along the bar" {
-  before = inked(draw_matrix(rainbow))
-  after = repainted(before, read(before), ember)
+  before = inked_table()
+  after = before.repainted(before.read(), ember)
   expect_four_pixels(after, [
     rgb(28, 12, 60),
     rgb(155, 47, 67),
@@ -75,30 +69,29 @@ fn grid_of(reading: Reading) -> List<u64> {
 }
 
 test "repainting again leaves no trace of the first colors, and changes no answer" {
-  before = inked(draw_matrix(rainbow))
-  reading = read(before)
-  (grid, table_before) = (grid_of(reading), reading.table(plot, 8, 8))
-  twice = repainted(repainted(before, reading, brown), reading, ember)
-  expect twice == repainted(before, read(before), ember)
+  before = inked_table()
+  reading = before.read()
+  (grid, table_before) = (grid_of(reading), reading.table(full_plot, 8, 8))
+  twice = Chart { ..before, canvas: before.repainted(reading, brown) }.repainted(reading, ember)
+  expect twice == before.repainted(before.read(), ember)
   expect grid_of(reading) == grid
-  table_after = reading.table(plot, 8, 8)
+  table_after = reading.table(full_plot, 8, 8)
   for at in 0..64 {
     expect table_after.cell(at % 8, at / 8) == table_before.cell(at % 8, at / 8)
   }
 }
 
 test "navy and pale yellow give the same picture as no colors" {
-  var canvas = inked(draw_matrix(rainbow))
-  reading = read(canvas)
-  own = repainted(canvas, reading, [rgb(8, 24, 88), rgb(255, 240, 140)])
-  reading.repaint(edit canvas.bytes)
-  expect own == canvas
+  before = inked_table()
+  reading = before.read()
+  own = before.repainted(reading, [rgb(8, 24, 88), rgb(255, 240, 140)])
+  expect own == before.repainted(reading)
 }
 
 test "the first color is for the lowest value, even at the top of the bar" {
-  before = inked(draw_matrix(rainbow))
-  ticks = [Tick { position: 39.5, value: 0.0 }, Tick { position: 399.5, value: 100.0 }]
-  after = repainted(before, Reading(before.bytes, 640, 448, bar, ticks, Options {}), ember)
+  var before = inked_table()
+  before.ticks = [Tick { position: 39.5, value: 0.0 }, Tick { position: 399.5, value: 100.0 }]
+  after = before.repainted(before.read(), ember)
   expect_four_pixels(after, [
     rgb(252, 222, 175),
     rgb(214, 103, 98),
@@ -109,14 +102,14 @@ test "the first color is for the lowest value, even at the top of the bar" {
 }
 
 test "the colors are spaced along the bar on a logarithmic scale too" {
-  before = inked(draw_matrix(rainbow))
-  logarithmic = read(before, Options { spacing: :logarithmic })
-  expect repainted(before, logarithmic, ember) == repainted(before, read(before), ember)
+  before = inked_table()
+  logarithmic = before.read_logarithmic()
+  expect before.repainted(logarithmic, ember) == before.repainted(before.read(), ember)
 }
 
 test "a wide band gets the shade of its middle, in the chart and on the bar" {
-  before = inked(draw_matrix(ten_steps))
-  after = repainted(before, read(before), ember)
+  before = inked_table(bands: 10)
+  after = before.repainted(before.read(), ember)
   expect_four_pixels(after, [
     rgb(38, 15, 61),
     rgb(146, 45, 67),
@@ -129,14 +122,13 @@ test "a wide band gets the shade of its middle, in the chart and on the bar" {
 }
 
 test "a color from both ends of the bar keeps the checker" {
-  var canvas = draw_columns([0.0, 0.03, 0.97, 0.5], share => ColorMap.hue_circle.color(share))
-  reading = read(canvas)
-  after = repainted(canvas, reading, ember)
-  reading.repaint(edit canvas.bytes)
+  before = columns_chart(:hue_circle, [0.0, 0.03, 0.97, 0.5])
+  reading = before.read()
+  (after, plain) = (before.repainted(reading, ember), before.repainted(reading))
   expect after.pixel(52, 40) == [0, 0, 0, 255] and after.pixel(50, 40) == [255, 255, 255, 255]
   others = [rgb(30, 13, 61), rgb(252, 220, 174), rgb(200, 60, 70)]
   for y in 40..400 {
-    for x in 50..170 { expect after.pixel(x, y) == canvas.pixel(x, y) }
+    for x in 50..170 { expect after.pixel(x, y) == plain.pixel(x, y) }
     for x in 170..530 { expect is_about(after.pixel(x, y), others[(x - 170) / 120]) }
   }
 }
@@ -146,8 +138,8 @@ fn curve(count: Size) -> List<Color> {
 }
 
 test "sixteen colors are evenly spaced" {
-  before = inked(draw_matrix(rainbow))
-  expect_four_pixels(repainted(before, read(before), curve(16)), [
+  before = inked_table()
+  expect_four_pixels(before.repainted(before.read(), curve(16)), [
     rgb(10, 23, 32),
     rgb(42, 76, 58),
     rgb(129, 129, 84),
@@ -163,21 +155,22 @@ test "a list that can't be used is refused before there's a picture to change" {
 }
 
 test "a picture of the wrong size is refused and left alone" {
-  before = inked(draw_matrix(rainbow))
-  var short = copy before.bytes[4..]
-  expect read(before).repaint_with(edit short, Palette(brown)) fails :wrong_pixel_count
-  expect short == before.bytes[4..]
+  before = inked_table()
+  var short = copy before.canvas.bytes[4..]
+  expect before.read().repaint_with(edit short, Palette(brown)) fails :wrong_pixel_count
+  expect short == before.canvas.bytes[4..]
 }
 
 test "the colors run between the bar's own ends, whatever else the rectangle takes in" {
-  before = inked(draw_matrix(if each(true, false) { rainbow } else { ten_steps }))
-  after = repainted(before, read(before, drawn: each(grown(bar, 1), rect(558, 15, 24, 392))), ember)
-  expect after == repainted(before, read(before), ember)
+  before = inked_table(each(none, some(10)))
+  after =
+    before.repainted(before.read(drawn: each(grown(full_bar, 1), rect(558, 15, 24, 392))), ember)
+  expect after == before.repainted(before.read(), ember)
 }
 
 test "black and white may be in the list" {
-  before = draw_columns([0.5], rainbow)
-  after = repainted(before, read(before), [black, white])
+  before = columns_chart(:rainbow, [0.5])
+  after = before.repainted(before.read(), [black, white])
   expect_bar_row(after, 399, black)
   expect_bar_row(after, 40, white)
 }

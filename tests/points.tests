@@ -7,7 +7,7 @@ import ./kit/canvas { Canvas, grown, rect }
 import ./kit/color_maps { ColorMap }
 import ./kit/jpeg { Codec, saved_as_jpeg }
 import ./margins { hole, off_bar, on_page }
-import ./stepped { Chart, Lie, any_even_bar, are_alike, even_colors, even_rows }
+import ./stepped { Lie, SteppedChart, any_even_bar, are_alike, even_colors, even_rows }
 import ./waves { Waves, bottom_square, keeps_white, square_reads, top_square, white_square }
 
 const magenta = rgb(255, 0, 255)
@@ -89,7 +89,12 @@ const patch = rect(6, 40, 10, 10)
 // Draws a bar with a point on one end or both, in the end's color or in magenta. Returns it with a
 // rectangle that takes in any amount of each, and is up to 3 pixels wider or 2 narrower on each
 // side.
-fn any_pointed(edit rng: random.Rng, colors: [Color], rows: [Int], page: Color) -> (Chart, Rect) {
+fn any_pointed(
+  edit rng: random.Rng,
+  colors: [Color],
+  rows: [Int],
+  page: Color,
+) -> (SteppedChart, Rect) {
   frame = if rng.chance(0.7) { some(black) } else { none }
   var chart = on_page(colors, rows, page, frame)
   chart.canvas.fill(grown(patch, 6), colors[0])

@@ -3,9 +3,11 @@
 import random
 import ../heatmap { Options, Palette, Reading, Rect, Tick }
 import ../src/color { Color, black, rgb, white }
-import ./figure { cells_in, draw, plot_cell, read, scatter, shows }
+import ./kit/answers { cells_in }
 import ./kit/canvas { Canvas, rect }
+import ./kit/chance { scatter }
 import ./kit/color_maps { ColorMap, each_kind }
+import ./kit/small { plot_cell, shows, small_chart }
 
 type Knot = Int where 0 <= it <= 5
 
@@ -66,7 +68,7 @@ test "on any picture, only data changes and a higher value is never darker" (
   }
 
   bar = any_rect(edit rng, canvas)
-  if bar.height > 1 and rng.chance(0.8) { canvas.draw_bar(bar, map) }
+  if bar.height > 1 and rng.chance(0.8) { canvas.draw_gradient(bar, map) }
   start = F64(if bar.height >= bar.width { bar.y } else { bar.x })
   ticks = [
     Tick { position: start, value: 1.0 },
@@ -109,9 +111,9 @@ fn any_rect(edit rng: random.Rng, canvas: Canvas) -> Rect {
 test "a hue is ambiguous even if one of its places is a stripe that could pass for a line" {
   // This is a darker form of the red around it.
   stripe = ColorMap.hot.color(0.2)
-  var canvas = draw(:hot, (x, _) => if x < 40 { 0.2 } else { 0.25 })
-  canvas.fill(rect(100, 75, 8, each(1, 4)), stripe)
-  reading = read(canvas)
+  var chart = small_chart(:hot, (x, _) => if x < 40 { 0.2 } else { 0.25 })
+  chart.canvas.fill(rect(100, 75, 8, each(1, 4)), stripe)
+  reading = chart.read()
   expect plot_cell(reading, 9, 9) is :ambiguous(range) and range.low < 20.1 and range.high > 34.9
   expect shows(plot_cell(reading, 70, 9), 0.25)
 }

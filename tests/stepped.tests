@@ -7,7 +7,7 @@ import ./kit/canvas { Canvas, grown, rect }
 import ./kit/color_maps { ColorMap }
 
 // A picture with a framed bar that runs from 0 at the bottom to 100 at the top.
-pub data Chart {
+pub data SteppedChart {
   canvas: Canvas,
   bar: Rect,
   // The color of each step, and the step that each row shows, both from the bottom up.
@@ -24,19 +24,19 @@ pub fn even_colors(map: ColorMap, steps: Int) -> List<Color> {
 }
 
 // Draws a bar on a small page.
-pub fn bar_alone(colors: [Color], rows: [Int]) -> Chart {
+pub fn bar_alone(colors: [Color], rows: [Int]) -> SteppedChart {
   with_bar(Canvas(48, rows.size + 16, white), rect(24, 8, 16, rows.size), colors, rows)
 }
 
-fn with_bar(take page: Canvas, bar: Rect, colors: [Color], rows: [Int]) -> Chart {
-  var chart = Chart { canvas: page, bar, colors, rows }
+fn with_bar(take page: Canvas, bar: Rect, colors: [Color], rows: [Int]) -> SteppedChart {
+  var chart = SteppedChart { canvas: page, bar, colors, rows }
   chart.canvas.fill(grown(bar, 1), black)
   for row, step in rows { chart.canvas.fill(chart.row(row), colors[step]) }
   chart
 }
 
 // Draws a bar, a cell of each step, and a plot of one peak.
-pub fn full_chart(map: ColorMap, steps: Int, length: Int) -> Chart {
+pub fn full_chart(map: ColorMap, steps: Int, length: Int) -> SteppedChart {
   colors = even_colors(map, steps)
   var canvas = Canvas(260, 420, white)
   canvas.fill(grown(rect(10, 10, 200, 20 * steps.ceil_div(10)), 1), black)
@@ -55,7 +55,9 @@ pub fn full_chart(map: ColorMap, steps: Int, length: Int) -> Chart {
 
 pub fn cell_of(step: Int) -> Rect { rect(10 + 20 * (step % 10), 10 + 20 * (step / 10), 20, 20) }
 
-pub fn Chart.row(self, row: Int) -> Rect { rect(@bar.x, @bar.y + @bar.height - 1 - row, 16, 1) }
+pub fn SteppedChart.row(self, row: Int) -> Rect {
+  rect(@bar.x, @bar.y + @bar.height - 1 - row, 16, 1)
+}
 
 pub type Lie = upright | level
 pub type Margin = Int where 0 <= it <= 3
@@ -64,11 +66,11 @@ pub type Margin = Int where 0 <= it <= 3
 pub data Outcome { reading: Reading, lie: Lie, before: Canvas, after: Canvas }
 
 // The rectangle takes in `margin` pixels on every side of the bar.
-pub fn Chart.read(self, lie: Lie, margin: Margin = 0) -> Outcome {
+pub fn SteppedChart.read(self, lie: Lie, margin: Margin = 0) -> Outcome {
   @read_in(grown(@bar, margin), lie)
 }
 
-pub fn Chart.read_in(self, area: Rect, lie: Lie) -> Outcome {
+pub fn SteppedChart.read_in(self, area: Rect, lie: Lie) -> Outcome {
   ticks = [
     Tick { position: F64(@bar.y) - 0.5, value: 100.0 },
     Tick { position: F64(@bar.y + @bar.height) - 0.5, value: 0.0 },
@@ -126,7 +128,7 @@ pub fn Outcome.leaves_alone(self, area: Rect, except: Rect? = none) -> Bool {
 }
 
 // Expects each cell to have its step's value, and to be repainted as that step is on the bar.
-pub fn Chart.expect_every_step(self, outcome: Outcome) {
+pub fn SteppedChart.expect_every_step(self, outcome: Outcome) {
   for step, color in @colors {
     (x, y) = (cell_of(step).x + 10, cell_of(step).y + 10)
     expect outcome.reads(x, y, 100.0 * (F64(step) + 0.5) / F64(@colors.size))
@@ -142,7 +144,7 @@ pub fn Chart.expect_every_step(self, outcome: Outcome) {
 
 // Expects each row of the bar to be data at its own step's place, unless a mark hides half of it.
 // Only a step that's about as wide as the separation, or wider, may get a range.
-pub fn Chart.expect_levels(self, outcome: Outcome) {
+pub fn SteppedChart.expect_levels(self, outcome: Outcome) {
   pixel = 100.0 / F64(@rows.size)
   for row, step in @rows {
     (x, y) = (@bar.x + 7, @row(row).y)
@@ -158,7 +160,7 @@ pub fn Chart.expect_levels(self, outcome: Outcome) {
 }
 
 // Returns a bar of even steps, which are most often about as wide as a stroke.
-pub fn any_even_bar(edit rng: random.Rng, map: ColorMap, least_length: Int) -> Chart {
+pub fn any_even_bar(edit rng: random.Rng, map: ColorMap, least_length: Int) -> SteppedChart {
   length = rng.between(least_length, 320)
   widest = if rng.chance(0.8) { 6.0 } else { 40.0 }
   steps = (F64(length) / (1.0 + (widest - 1.0) * rng.float())).to_int_clamped(3, 120)

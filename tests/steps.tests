@@ -4,7 +4,9 @@ import random
 import ../src/color { black, rgb }
 import ./kit/canvas { grown, rect }
 import ./kit/color_maps { ColorMap }
-import ./stepped { Chart, Lie, Margin, any_even_bar, bar_alone, even_colors, even_rows, full_chart }
+import ./stepped {
+  Lie, Margin, SteppedChart, any_even_bar, bar_alone, even_colors, even_rows, full_chart,
+}
 
 test "a peak in 50 levels keeps its summit and its floor, with the bar's frame or without" {
   chart = full_chart(:rainbow, 50, 217)
@@ -79,7 +81,11 @@ test "a thin frame isn't a step, even where the bar's grays are heading" {
   chart = bar_alone(colors, even_rows(6, each(24, 120)))
 
   // This takes in the frame's ends and not its sides.
-  longer = Chart { ..chart, bar: rect(chart.bar.x, chart.bar.y - 1, 16, chart.bar.height + 2) }
+  longer = SteppedChart {
+    ..chart,
+    bar: rect(chart.bar.x, chart.bar.y - 1, 16, chart.bar.height + 2),
+  }
+
   expect longer.read(:upright).leaves_alone(grown(chart.bar, 1), except: chart.bar)
 }
 

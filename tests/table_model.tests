@@ -74,7 +74,7 @@ fn any_reading(edit rng: random.Rng, separation: Int) -> Reading {
   }
 
   canvas.fill(rect(38, 0, 6, 101), white)
-  canvas.draw_bar(bar, map)
+  canvas.draw_gradient(bar, map)
   Reading(canvas.bytes, 48, 101, bar, ticks, Options { separation })
 }
 

@@ -3,12 +3,12 @@
 import random
 import ../heatmap { Reading, Rect }
 import ../src/color { Color, black, white }
-import ./figure { cells_in, scatter }
+import ./kit/answers { cells_in, has_value }
 import ./kit/canvas { rect }
+import ./kit/chance { pick, scatter }
+import ./kit/chart { Chart }
 import ./kit/color_maps { ColorMap }
 import ./kit/jpeg { Codec }
-import ./matrix
-import ./scales { Sheet, pick }
 
 // These are 01234 and 56789 in DejaVu Sans of 20 pixels, with each pixel's ink from 0 to 15.
 const digits: List<Text> = [
@@ -80,12 +80,12 @@ fn eights(first: Rect, stroke: Int) -> List<Dot> {
   dots
 }
 
-fn Sheet.write(edit self, label: [Dot], ink: Color) {
+fn Chart.write(edit self, label: [Dot], ink: Color) {
   for dot in label { @canvas.fill(rect(dot.x, dot.y, 1, 1), ink, dot.opacity) }
 }
 
 // Counts the pixels that are at least half ink, but are taken for data or are repainted.
-fn Sheet.count_spoiled(self, reading: Reading, label: [Dot]) -> Int {
+fn Chart.count_spoiled(self, reading: Reading, label: [Dot]) -> Int {
   after = @repainted(reading)
   label.count(dot => {
     dot.opacity >= 0.5
@@ -97,22 +97,22 @@ fn Sheet.count_spoiled(self, reading: Reading, label: [Dot]) -> Int {
 test "a label on a smooth plot is left alone, with hard edges or soft ones" {
   (map, ink) = each((ColorMap.blues, white), (ColorMap.hot, black))
   label = if each(false, true) { soft_digits(300, 200) } else { eights(rect(400, 200, 8, 13), 2) }
-  var sheet = Sheet()
-  sheet.draw_bar(share => map.color(share))
-  sheet.draw_cells(480, 1, (x, _) => map.color((F64(x) + 0.5) / 480.0))
-  sheet.write(label, ink)
-  expect sheet.count_spoiled(sheet.read(), label) == 0
+  var chart = Chart.full_size()
+  chart.draw_bar(share => map.color(share))
+  chart.draw_cells(480, 1, (x, _) => map.color((F64(x) + 0.5) / 480.0))
+  chart.write(label, ink)
+  expect chart.count_spoiled(chart.read(), label) == 0
 }
 
 test "so are nine tenths of a label in a JPEG, and its cell keeps its value" {
   label = eights(rect(183, 53, 10, 18), 2)
-  var sheet = Sheet()
-  sheet.draw_matrix(:blues)
-  sheet.write(label, white)
-  sheet.save_as_jpeg(90)
-  reading = sheet.read()
-  expect label.size == 324 and sheet.count_spoiled(reading, label) <= 32
-  expect matrix.has_value(reading.table(sheet.plot, 8, 8).cell(2, 0), 72.5, 2.0)
+  var chart = Chart.full_size()
+  chart.draw_matrix(:blues)
+  chart.write(label, white)
+  chart.save_as_jpeg(90)
+  reading = chart.read()
+  expect label.size == 324 and chart.count_spoiled(reading, label) <= 32
+  expect has_value(reading.table(chart.plot, 8, 8).cell(2, 0), 72.5, 2.0)
 }
 
 // A scale, an ink that it has, and the shares between which that stands well out from it.
@@ -127,13 +127,13 @@ const pairings: List<(ColorMap, Color, F64, F64)> = [
 ]
 
 // Returns a chart with a label of any size, in one line or two, on data that's flat or sloping.
-fn any_labeled(edit rng: random.Rng) -> (Sheet, List<Dot>) {
+fn any_labeled(edit rng: random.Rng) -> (Chart, List<Dot>) {
   (map, ink, low, high) = pick(edit rng, pairings)
   (from, to) = (rng.float(), rng.float())
   slope = pick(edit rng, [0.0, (to - from) / 160.0])
-  var sheet = Sheet.around(rect(8, 8, 160, 88), rect(184, 8, 16, 88))
-  sheet.draw_bar(share => map.color(share))
-  sheet.draw_cells(160, 1, (x, _) => map.color(low + (high - low) * (from + slope * F64(x))))
+  var chart = Chart.around(rect(8, 8, 160, 88), rect(184, 8, 16, 88))
+  chart.draw_bar(share => map.color(share))
+  chart.draw_cells(160, 1, (x, _) => map.color(low + (high - low) * (from + slope * F64(x))))
 
   stroke = rng.between(1, 4)
   (width, height) = (2 * stroke + rng.between(2, 12), 3 * stroke + rng.between(4, 18))
@@ -149,15 +149,15 @@ fn any_labeled(edit rng: random.Rng) -> (Sheet, List<Dot>) {
     top += rng.between(2, 4) + if is_soft { 15 } else { height }
   }
 
-  sheet.write(label, ink)
-  (sheet, label)
+  chart.write(label, ink)
+  (chart, label)
 }
 
 test "no label that stands out is data, and the plot beyond its edge is" (seed: u32) {
   var rng = random.new(seed)
-  (sheet, label) = any_labeled(edit rng)
-  reading = sheet.read()
-  expect sheet.count_spoiled(reading, label) == 0
+  (chart, label) = any_labeled(edit rng)
+  reading = chart.read()
+  expect chart.count_spoiled(reading, label) == 0
 
   right = label.map(dot => dot.x).max() else 0
   expect cells_in(reading, rect(right + 1, 8, 167 - right, 88)).all(cell => cell is :value(_))
@@ -165,48 +165,48 @@ test "no label that stands out is data, and the plot beyond its edge is" (seed: 
 
 test "nor is more than a tenth of one in a JPEG of quality 90 or more" (seed: u32) {
   var rng = random.new(seed)
-  var (sheet, label) = any_labeled(edit rng)
-  sheet.save_as_jpeg(rng.between(90, 100), pick(edit rng, Codec.all))
-  expect 10 * sheet.count_spoiled(sheet.read(), label) <= label.count(dot => dot.opacity >= 0.5)
+  var (chart, label) = any_labeled(edit rng)
+  chart.save_as_jpeg(rng.between(90, 100), pick(edit rng, Codec.all))
+  expect 10 * chart.count_spoiled(chart.read(), label) <= label.count(dot => dot.opacity >= 0.5)
 }
 
 test "a label that runs across small cells isn't data either" {
   (map, ink, low, high) = pairings[each(0..pairings.size)]
-  var sheet = Sheet.around(rect(8, 8, 160, 80), rect(184, 8, 16, 80))
-  sheet.draw_bar(share => map.color(share))
-  sheet.draw_cells(8, 4, (column, row) => map.color(low + (high - low) * scatter(column, row)))
+  var chart = Chart.around(rect(8, 8, 160, 80), rect(184, 8, 16, 80))
+  chart.draw_bar(share => map.color(share))
+  chart.draw_cells(8, 4, (column, row) => map.color(low + (high - low) * scatter(column, row)))
   label = eights(rect(41, 36, 12, 22), each(1, 2, 3))
-  sheet.write(label, ink)
-  expect sheet.count_spoiled(sheet.read(), label) == 0
+  chart.write(label, ink)
+  expect chart.count_spoiled(chart.read(), label) == 0
 }
 
 test "nor is a dense one in a corner, which has even data on only two sides" {
-  var sheet = Sheet.around(rect(8, 8, 160, 88), rect(184, 8, 16, 88))
-  sheet.draw_bar(share => ColorMap.hot.color(share))
-  sheet.draw_cells(1, 1, (_, _) => ColorMap.hot.color(0.11))
+  var chart = Chart.around(rect(8, 8, 160, 88), rect(184, 8, 16, 88))
+  chart.draw_bar(share => ColorMap.hot.color(share))
+  chart.draw_cells(1, 1, (_, _) => ColorMap.hot.color(0.11))
   label = eights(rect(12, 12, 10, 21), 3) + eights(rect(12, 37, 10, 21), 3)
-  sheet.write(label, white)
-  expect sheet.count_spoiled(sheet.read(), label) == 0
+  chart.write(label, white)
+  expect chart.count_spoiled(chart.read(), label) == 0
 }
 
 test "steep data is still data right up to a hard edge, and in the holes of letters" {
   (map, ink) = each((ColorMap.rainbow, black), (ColorMap.hot, black), (ColorMap.blues, white))
-  var sheet = Sheet.around(rect(8, 8, 96, 64), rect(120, 8, 16, 64))
-  sheet.draw_bar(share => map.color(share))
-  sheet.draw_cells(96, 64, (x, y) => map.color(0.3 + F64(x + y) / 240.0))
+  var chart = Chart.around(rect(8, 8, 96, 64), rect(120, 8, 16, 64))
+  chart.draw_bar(share => map.color(share))
+  chart.draw_cells(96, 64, (x, y) => map.color(0.3 + F64(x + y) / 240.0))
   label = eights(rect(36, 30, 10, 18), 2)
-  sheet.write(label, ink)
-  reading = sheet.read()
-  expect sheet.count_spoiled(reading, label) == 0
-  expect cells_in(reading, sheet.plot).count(cell => cell is not :value(_)) == label.size
+  chart.write(label, ink)
+  reading = chart.read()
+  expect chart.count_spoiled(reading, label) == 0
+  expect cells_in(reading, chart.plot).count(cell => cell is not :value(_)) == label.size
 }
 
 test "black or white cells are data, even where they run together like letters" {
   (map, side) = (each(ColorMap.blues, :hot), each(2, 3, 5, 8))
-  var sheet = Sheet.around(rect(8, 8, 120, 120), rect(144, 8, 16, 120))
-  sheet.draw_bar(share => map.color(share))
-  sheet.draw_cells(120 / side, 120 / side, (x, y) => map.color((5.0 * scatter(x, y)).floor() / 4.0))
+  var chart = Chart.around(rect(8, 8, 120, 120), rect(144, 8, 16, 120))
+  chart.draw_bar(share => map.color(share))
+  chart.draw_cells(120 / side, 120 / side, (x, y) => map.color((5.0 * scatter(x, y)).floor() / 4.0))
 
   // A few that are between two larger patches look just like dashes.
-  expect cells_in(sheet.read(), sheet.plot).count(cell => cell is :not_data) <= 144
+  expect cells_in(chart.read(), chart.plot).count(cell => cell is :not_data) <= 144
 }

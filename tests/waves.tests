@@ -2,10 +2,10 @@
 
 import ../heatmap { Options, Reading, Rect, Tick }
 import ../src/color { Color, black, white }
-import ./figure { cells_in }
+import ./kit/answers { cells_in }
 import ./kit/canvas { Canvas, grown, rect }
-import ./kit/color_maps { ColorMap, band_middle }
-import ./stepped { Chart, Lie, Outcome }
+import ./kit/color_maps { ColorMap }
+import ./stepped { Lie, Outcome, SteppedChart }
 
 // The scale is smooth if it has no steps.
 pub data Waves { steps: Int?, plot: Rect, bar: Rect }
@@ -20,10 +20,7 @@ fn share_at(x: Int, y: Int) -> F64 {
   0.5 + 0.3 * (F64(x) / 55.0).sin() * (F64(y) / 45.0).cos() + 0.19 * (F64(x + y) / 90.0).sin()
 }
 
-fn Waves.color(self, share: F64) -> Color {
-  steps = @steps else return ColorMap.rainbow.color(share)
-  ColorMap.rainbow.color(band_middle(share, steps))
-}
+fn Waves.color(self, share: F64) -> Color { ColorMap.rainbow.stepped(share, @steps) }
 
 // Counts from the top.
 pub fn Waves.row_color(self, row: Int) -> Color { @color((359.5 - F64(row)) / 360.0) }
@@ -55,7 +52,7 @@ pub fn Waves.draw_with_squares(self) -> Canvas {
 }
 
 pub fn Waves.read_in(self, canvas: Canvas, area: Rect, lie: Lie) -> Outcome {
-  Chart { canvas, bar: @bar, colors: [], rows: [] }.read_in(area, lie)
+  SteppedChart { canvas, bar: @bar, colors: [], rows: [] }.read_in(area, lie)
 }
 
 pub fn square_reads(outcome: Outcome, square: Rect, expected: F64, slack: F64) -> Bool {

@@ -47,7 +47,27 @@ pub fn Canvas.plot(edit self, area: Rect, map: ColorMap, share: fn(Int, Int) -> 
   }
 }
 
-// Draws an upright bar, with the high end at the top.
-pub fn Canvas.draw_bar(edit self, area: Rect, map: ColorMap) {
+// Draws a bare upright bar, whose top and bottom rows have the very ends of the scale.
+pub fn Canvas.draw_gradient(edit self, area: Rect, map: ColorMap) {
   @plot(area, map, (_, y) => 1.0 - F64(y) / F64(area.height - 1))
+}
+
+// Draws a letter O, and returns its strokes.
+pub fn Canvas.draw_letter(
+  edit self,
+  box: Rect,
+  stroke: Size,
+  color: Color,
+  opacity: F64 = 1.0,
+) -> List<Rect> {
+  (inner_width, inner_height) = (box.width - 2 * stroke, box.height - 2 * stroke)
+  strokes: List<Rect> = [
+    rect(box.x + stroke, box.y, inner_width, stroke),
+    rect(box.x + stroke, box.y + stroke + inner_height, inner_width, stroke),
+    rect(box.x, box.y + stroke, stroke, inner_height),
+    rect(box.x + stroke + inner_width, box.y + stroke, stroke, inner_height),
+  ]
+
+  for area in strokes { @fill(area, color, opacity) }
+  strokes
 }

@@ -38,14 +38,15 @@ pub fn ColorMap.color(self, share: F64) -> Color {
     }
     :blue_white_red => from_shares(2.0 * share, 1.0 - (2.0 * share - 1.0).abs(), 2.0 - 2.0 * share)
     :round_wheel => rgb(wave(share), wave(share + 1.0 / 3.0), wave(share + 2.0 / 3.0))
-    :six_bands => ColorMap.jet.color(band_middle(share, 6))
+    :six_bands => ColorMap.jet.stepped(share, 6)
     else => through(@knots(), share)
   }
 }
 
-// Returns the share at the middle of the band that a share is in.
-pub fn band_middle(share: F64, bands: Int) -> F64 {
-  (min((F64(bands) * share).floor(), F64(bands - 1)) + 0.5) / F64(bands)
+// Returns the color at the middle of the band that a share is in, if the scale has bands.
+pub fn ColorMap.stepped(self, share: F64, bands: Int?) -> Color {
+  count = F64(bands else return @color(share))
+  @color((min((count * share).floor(), count - 1.0) + 0.5) / count)
 }
 
 // Returns how many equal parts the scale has, if each of its corners is to be between two.
