@@ -8,8 +8,9 @@ import ./kit/answers { cells_in }
 import ./kit/canvas { Canvas, rect }
 import ./kit/color_maps { ColorMap }
 import ./kit/jpeg { saved_as_jpeg }
+import ./kit/outcome { Outcome }
 import ./kit/small { plot_cell, shows, small_bar, small_chart }
-import ./stepped { bar_alone, even_rows }
+import ./kit/steps { bar_alone, even_steps }
 
 test "red is still ambiguous on a hue circle whose rectangle is a pixel short" {
   chart = small_chart(:hue_circle, (_, _) => 1.0)
@@ -73,8 +74,7 @@ test "nor are they in a JPEG, where the frame darkens them" {
 }
 
 test "nor are the outer steps of a stepped cyclic bar" {
-  steps = each(25, 40, 60)
-  colors = List.filled_by(steps, step => ColorMap.round_wheel.color((F64(step) + 0.5) / F64(steps)))
-  chart = bar_alone(colors, even_rows(steps, 4 * steps))
-  chart.expect_levels(chart.read(:upright))
+  count = each(25, 40, 60)
+  steps = even_steps(:round_wheel, count, 4 * count)
+  steps.expect_levels(Outcome(bar_alone(steps), :upright))
 }

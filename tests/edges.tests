@@ -3,8 +3,9 @@ import ../src/color { black, white }
 import ./kit/answers { has_no_data }
 import ./kit/canvas { grown, rect }
 import ./kit/color_maps { ColorMap }
+import ./kit/outcome { Outcome }
 import ./kit/small { expect_data_except, small_bar, small_chart, small_plot }
-import ./stepped { full_chart }
+import ./kit/steps { even_steps, peak_chart }
 
 // On the rainbow, both are on the straight stretch from blue to cyan, and so is every blend of
 // them.
@@ -52,10 +53,10 @@ test "a narrow cell between a lower and a higher one is data" {
 
 test "the faint outer edge of the plot's frame isn't data" {
   // A line of 0.8 points is 1.11 pixels wide at 100 to the inch, which leaves this on each side.
-  var chart = full_chart(:red_to_blue, 25, 106)
+  var chart = peak_chart(even_steps(:red_to_blue, 25, 106))
   edge = rect(8, 139, 1, 202)
   for side in [edge, rect(10, 140, 1, 200)] { chart.canvas.fill(side, black, 0.055) }
-  expect chart.read(:upright).leaves_alone(edge)
+  expect Outcome(chart, :upright).leaves_alone(edge)
 }
 
 test "no soft edge of a frame or a tick mark is data, however faint it is" (seed: u32) {

@@ -6,11 +6,12 @@ import ./kit/canvas { grown, rect }
 import ./kit/chance { pick }
 import ./kit/chart { Chart }
 import ./kit/color_maps { ColorMap }
-import ./stepped { Lie, Margin, bar_alone, even_rows }
+import ./kit/outcome { Lie, Margin, Outcome }
+import ./kit/steps { Steps, bar_alone, end_to_end }
 
 test "a spectral scale keeps the steps at its ends, in the plot and on the bar" {
   (steps, length) = each((64, 256), (64, 192), (50, 200))
-  colors = List.filled_by(steps, step => ColorMap.spectral.color(F64(step) / F64(steps - 1)))
+  colors = end_to_end(:spectral, steps)
   var chart = Chart.full_size(rect(560, 40, 20, length))
   chart.draw_bar(share => colors[(share * F64(steps)).to_int_clamped()])
   chart.draw_cells(8, 8, (column, row) => colors[min(8 * row + column, steps - 1)])
@@ -48,30 +49,30 @@ test "even steps of three pixels or more are all read, however steep they are" (
   margin: Margin,
 ) {
   var rng = random.new(seed)
-  steps = rng.between(40, 130)
+  count = rng.between(40, 130)
   colors = if rng.chance(0.5) {
-    with_steep_ends(edit rng, steps)
+    with_steep_ends(edit rng, count)
   } else {
-    List.filled_by(steps, step => ColorMap.spectral.color(F64(step) / F64(steps - 1)))
+    end_to_end(:spectral, count)
   }
 
-  chart = bar_alone(colors, even_rows(colors.size, rng.between(3 * colors.size, 5 * colors.size)))
-  outcome = chart.read(lie, margin)
-  chart.expect_levels(outcome)
+  steps = Steps(colors, rng.between(3 * colors.size, 5 * colors.size))
+  chart = bar_alone(steps)
+  outcome = Outcome(chart, lie, margin)
+  steps.expect_levels(outcome)
   expect outcome.leaves_alone(grown(chart.bar, 4), except: chart.bar)
 }
 
 test "so are thinner ones, if they keep their pace for five pixels" {
-  colors = List.filled_by(64, step => ColorMap.spectral.color(F64(step) / 63.0))
-  chart = bar_alone(colors, even_rows(64, each(112..192)))
-  chart.expect_levels(chart.read(:upright))
+  steps = Steps(end_to_end(:spectral, 64), each(112..192))
+  steps.expect_levels(Outcome(bar_alone(steps), :upright))
 }
 
 test "a darker stripe that hides a whole step is still a mark, since the bar comes back" {
-  colors = List.filled_by(50, step => ColorMap.rainbow.color(F64(step) / 49.0))
-  var chart = bar_alone(colors, even_rows(50, 200))
+  colors = end_to_end(:rainbow, 50)
+  var chart = bar_alone(Steps(colors, 200))
   step = each(10, 25, 40)
   mark = rect(chart.bar.x, chart.row(4 * step + 3).y, 16, 4)
   chart.canvas.fill(mark, colors[step - 1].toward(black, 1, 2))
-  expect chart.read(:upright).leaves_alone(mark)
+  expect Outcome(chart, :upright).leaves_alone(mark)
 }

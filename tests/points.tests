@@ -3,11 +3,13 @@
 import random
 import ../heatmap { Options, Reading, Rect, Tick }
 import ../src/color { Color, black, rgb, white }
+import ./kit/answers { are_alike }
 import ./kit/canvas { Canvas, grown, rect }
+import ./kit/chart { Chart }
 import ./kit/color_maps { ColorMap }
 import ./kit/jpeg { Codec, saved_as_jpeg }
-import ./margins { hole, off_bar, on_page }
-import ./stepped { Lie, SteppedChart, any_even_bar, are_alike, even_colors, even_rows }
+import ./kit/outcome { Lie, Outcome }
+import ./kit/steps { Steps, any_even_steps, even_steps, hole, off_bar, on_page }
 import ./waves { Waves, bottom_square, keeps_white, square_reads, top_square, white_square }
 
 const magenta = rgb(255, 0, 255)
@@ -89,22 +91,17 @@ const patch = rect(6, 40, 10, 10)
 // Draws a bar with a point on one end or both, in the end's color or in magenta. Returns it with a
 // rectangle that takes in any amount of each, and is up to 3 pixels wider or 2 narrower on each
 // side.
-fn any_pointed(
-  edit rng: random.Rng,
-  colors: [Color],
-  rows: [Int],
-  page: Color,
-) -> (SteppedChart, Rect) {
+fn any_pointed(edit rng: random.Rng, steps: Steps, page: Color) -> (Chart, Rect) {
   frame = if rng.chance(0.7) { some(black) } else { none }
-  var chart = on_page(colors, rows, page, frame)
-  chart.canvas.fill(grown(patch, 6), colors[0])
+  var chart = on_page(steps, page, frame)
+  chart.canvas.fill(grown(patch, 6), steps.colors[0])
   chart.canvas.fill(patch, magenta)
 
   ends: List<List<End>> = [[:top], [:bottom], [:top, :bottom]]
   (length, bar) = (rng.between(6, 20), chart.bar)
   var (above, below) = (0, 0)
   for end in ends[rng.below(3)] {
-    own = if end is :top { colors[colors.size - 1] } else { colors[0] }
+    own = if end is :top { steps.colors[steps.colors.size - 1] } else { steps.colors[0] }
     color = if rng.chance(0.4) { magenta } else { own }
     Point { end, length, color }.draw(edit chart.canvas, bar, page, frame)
     if end is :top { above = rng.between(1, 20) } else { below = rng.between(1, 20) }
@@ -121,10 +118,10 @@ test "every answer is the straight part's, whatever the points and however much 
 ) {
   var rng = random.new(seed)
   for map in [ColorMap.rainbow, :red_to_blue] {
-    even = any_even_bar(edit rng, map, 100)
+    steps = any_even_steps(edit rng, map, 100)
     paper = if rng.chance(0.5) { white } else { off_bar(page, map) }
-    (chart, drawn) = any_pointed(edit rng, even.colors, even.rows, paper)
-    (outcome, straight) = (chart.read_in(drawn, lie), chart.read(lie))
+    (chart, drawn) = any_pointed(edit rng, steps, paper)
+    (outcome, straight) = (Outcome(chart, lie, drawn: drawn), Outcome(chart, lie))
     expect outcome.leaves_alone(patch)
 
     // The rectangle's own width decides what's made of the pixels beside the bar.
@@ -143,11 +140,10 @@ test "no point gives a color a value in a JPEG, or takes one far past the scale'
   lie: Lie,
 ) {
   var rng = random.new(seed)
-  steps = if rng.chance(0.5) { 200 } else { rng.between(5, 9) }
-  var (chart, drawn) =
-    any_pointed(edit rng, even_colors(:rainbow, steps), even_rows(steps, 200), white)
-  chart.canvas = saved_as_jpeg(chart.canvas, rng.between(75, 100), codec)
-  outcome = chart.read_in(drawn, lie)
+  count = if rng.chance(0.5) { 200 } else { rng.between(5, 9) }
+  var (chart, drawn) = any_pointed(edit rng, even_steps(:rainbow, count, 200), white)
+  chart.save_as_jpeg(rng.between(75, 100), codec)
+  outcome = Outcome(chart, lie, drawn: drawn)
   expect outcome.leaves_alone(hole) and outcome.leaves_alone(patch)
   for y in 0..chart.canvas.height {
     expect match outcome.cell(chart.bar.x + 8, y) {
@@ -167,18 +163,23 @@ test "a tick may be anywhere on the rectangle, even in a point" {
 }
 
 test "a point that narrows at once costs no level, however thin the steps" {
-  steps = each(120, 100, 80, 60, 40, 10)
-  var chart = on_page(even_colors(:rainbow, steps), even_rows(steps, 120), white, black)
+  count = each(120, 100, 80, 60, 40, 10)
+  steps = even_steps(:rainbow, count, 120)
+  var chart = on_page(steps, white, black)
 
   // Its first slice, which has the bar's full width, is drawn over the bar's last.
   shorter = Rect { ..chart.bar, y: chart.bar.y + 1 }
-  Point { end: :top, length: 16, color: chart.colors[steps - 1] }.draw(
+  Point { end: :top, length: 16, color: steps.colors[count - 1] }.draw(
     edit chart.canvas,
     shorter,
     white,
     black,
   )
-  outcome = chart.read_in(rect(49, 2, 18, 138), :upright)
+  outcome = Outcome(chart, :upright, drawn: rect(49, 2, 18, 138))
   expect outcome.cell(58, 20) is not :not_data
-  expect are_alike(outcome.cell(58, 20), chart.read(:upright).cell(58, 20), 100.0 / 120.0 + 0.01)
+  expect are_alike(
+    outcome.cell(58, 20),
+    Outcome(chart, :upright).cell(58, 20),
+    100.0 / 120.0 + 0.01,
+  )
 }

@@ -4,7 +4,8 @@ import random
 import ../src/color { Color, rgb }
 import ./kit/canvas { grown, rect }
 import ./kit/color_maps { ColorMap }
-import ./stepped { Lie, Margin, bar_alone, even_rows }
+import ./kit/outcome { Lie, Margin, Outcome }
+import ./kit/steps { Steps, bar_alone }
 
 // A rainbow from blue to red, which then runs straight on to `tip` in its last few pixels.
 fn tipped(length: Int, tip: Color, tip_length: Int) -> List<Color> {
@@ -14,8 +15,8 @@ fn tipped(length: Int, tip: Color, tip_length: Int) -> List<Color> {
 }
 
 test "a rainbow that ends in a quick fade to gray keeps its highest values" {
-  chart = bar_alone(tipped(200, rgb(204, 204, 204), 7), even_rows(200, 200))
-  chart.expect_levels(chart.read(each(Lie.all)))
+  steps = Steps(tipped(200, rgb(204, 204, 204), 7), 200)
+  steps.expect_levels(Outcome(bar_alone(steps), each(Lie.all)))
 }
 
 test "every color of a steep stretch has its value, at an end or in the middle" (
@@ -35,13 +36,14 @@ test "every color of a steep stretch has its value, at an end or in the middle" 
   }
 
   // The plot has a color from between two of the stretch's pixels.
-  var chart = bar_alone(colors, even_rows(colors.size, colors.size))
+  steps = Steps(colors, colors.size)
+  var chart = bar_alone(steps)
   row = length - rng.between(2, steep)
   chart.canvas.fill(rect(2, 8, 16, 16), rgb(0, 0, 255))
   chart.canvas.fill(rect(5, 11, 10, 10), colors[row].toward(colors[row + 1], 1, 2))
 
-  outcome = chart.read(lie, margin)
-  chart.expect_levels(outcome)
+  outcome = Outcome(chart, lie, margin)
+  steps.expect_levels(outcome)
   expect outcome.reads(10, 16, 100.0 * F64(row + 1) / F64(colors.size))
   expect outcome.leaves_alone(grown(chart.bar, 4), except: chart.bar)
 }

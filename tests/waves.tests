@@ -4,8 +4,9 @@ import ../heatmap { Options, Reading, Rect, Tick }
 import ../src/color { Color, black, white }
 import ./kit/answers { cells_in }
 import ./kit/canvas { Canvas, grown, rect }
+import ./kit/chart { Chart }
 import ./kit/color_maps { ColorMap }
-import ./stepped { Lie, Outcome, SteppedChart }
+import ./kit/outcome { Lie, Outcome }
 
 // The scale is smooth if it has no steps.
 pub data Waves { steps: Int?, plot: Rect, bar: Rect }
@@ -52,7 +53,7 @@ pub fn Waves.draw_with_squares(self) -> Canvas {
 }
 
 pub fn Waves.read_in(self, canvas: Canvas, area: Rect, lie: Lie) -> Outcome {
-  SteppedChart { canvas, bar: @bar, colors: [], rows: [] }.read_in(area, lie)
+  Outcome(Chart(canvas, @plot, @bar), lie, drawn: area)
 }
 
 pub fn square_reads(outcome: Outcome, square: Rect, expected: F64, slack: F64) -> Bool {
@@ -64,7 +65,7 @@ pub fn keeps_white(outcome: Outcome, drawn: Canvas) -> Bool {
   every y in 0..drawn.height {
     every x in 0..drawn.width {
       drawn.pixel(x, y) != [255, 255, 255, 255]
-        or outcome.after.pixel(x, y) == outcome.before.pixel(x, y)
+        or outcome.after.pixel(x, y) == outcome.chart.canvas.pixel(x, y)
     }
   }
 }

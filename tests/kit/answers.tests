@@ -32,3 +32,17 @@ pub fn is_unclear(cell: TableCell?, low: F64, high: F64) -> Bool {
 fn runs_between(range: Range, low: F64, high: F64, slack: F64) -> Bool {
   (range.low - low).abs() <= slack and (range.high - high).abs() <= slack
 }
+
+// A step that's within `slack` of the separation may have its range or its middle's value.
+pub fn are_alike(a: Cell, b: Cell, slack: F64) -> Bool {
+  match (a, b) {
+    (:value(one), :value(other)) => (one - other).abs() <= slack
+    (:ambiguous(one), :ambiguous(other)) =>
+      (one.low - other.low).abs() <= slack and (one.high - other.high).abs() <= slack
+    (:value(value), :ambiguous(range)) | (:ambiguous(range), :value(value)) => range.high
+          - range.low
+        <= 5.0 + slack
+      and ((range.low + range.high) / 2.0 - value).abs() <= slack
+    else => a == b
+  }
+}

@@ -1,6 +1,6 @@
 // Draws pictures for the tests. It uses none of the library's own arithmetic on colors.
 
-import /src/color { Color }
+import /src/color { Color, rgb }
 import /src/picture { Picture, Rect }
 import ./color_maps { ColorMap, to_byte }
 
@@ -20,6 +20,11 @@ pub fn Canvas.new(width: Size, height: Size, page: Color) -> Canvas {
 pub fn Canvas.picture(self) -> Picture { Picture { bytes: @bytes, width: @width, height: @height } }
 
 pub fn Canvas.pixel(self, x: Int, y: Int) -> [u8] { @bytes[4 * (y * @width + x)..][..4] }
+
+pub fn Canvas.color(self, x: Int, y: Int) -> Color {
+  pixel = @pixel(x, y)
+  rgb(pixel[0], pixel[1], pixel[2])
+}
 
 pub fn Canvas.fill(edit self, area: Rect, color: Color, opacity: F64 = 1.0) {
   for y in area.y..area.y + area.height {

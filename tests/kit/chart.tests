@@ -5,7 +5,7 @@ import /heatmap { Options, Palette, Reading, Rect, Tick }
 import /src/color { Color, black, rgb, white }
 import ./answers { cells_in, has_value, is_ambiguous, middle_of }
 import ./canvas { Canvas, grown, rect }
-import ./color_maps { ColorMap }
+import ./color_maps { ColorMap, to_byte }
 import ./jpeg { Codec, saved_as_jpeg }
 
 // A picture with a plot and an upright bar, and the ticks that a viewer would pass with it.
@@ -35,12 +35,16 @@ pub fn Chart.around(plot: Rect, bar: Rect) -> Chart {
   Chart(Canvas((right + 12).round_up(16), (bottom + 8).round_up(16), white), plot, bar)
 }
 
+// Returns one row of the bar, counting from the bottom.
+pub fn Chart.row(self, row: Int) -> Rect {
+  rect(@bar.x, @bar.y + @bar.height - 1 - row, @bar.width, 1)
+}
+
 // `color` is given a share from 0 at the bottom to 1 at the top.
 pub fn Chart.draw_bar(edit self, color: fn(F64) -> Color) {
   @canvas.fill(grown(@bar, 1), black)
   for row in 0..@bar.height {
-    share = (F64(@bar.height - row) - 0.5) / F64(@bar.height)
-    @canvas.fill(rect(@bar.x, @bar.y + row, @bar.width, 1), color(share))
+    @canvas.fill(@row(row), color((F64(row) + 0.5) / F64(@bar.height)))
   }
 }
 
@@ -58,9 +62,7 @@ pub fn Chart.draw_strips(edit self, strips: Int, page: Color, color: fn(F64) -> 
       }
     }
 
-    bytes = levels.map(level => u8(level.round().to_int_clamped(0, 255)))
-    line = rect(@bar.x, @bar.y + @bar.height - 1 - row, @bar.width, 1)
-    @canvas.fill(line, rgb(bytes[0], bytes[1], bytes[2]))
+    @canvas.fill(@row(row), rgb(to_byte(levels[0]), to_byte(levels[1]), to_byte(levels[2])))
   }
 }
 
@@ -157,6 +159,6 @@ pub fn Chart.expect_range(self, low: F64, high: F64, slack: F64) {
 test "a bar's strips have the page between them" {
   var chart = Chart.full_size()
   chart.draw_strips(256, white, share => ColorMap.rd_yl_gn.color(share))
-  expect [399, 398, 397].map(y => chart.canvas.picture().color(640 * y + 570))
+  expect [399, 398, 397].map(y => chart.canvas.color(570, y))
     == [rgb(166, 1, 38), rgb(189, 63, 90), rgb(182, 42, 71)]
 }
