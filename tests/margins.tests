@@ -8,12 +8,14 @@ import ./kit/answers { are_alike }
 import ./kit/canvas { Canvas, grown, rect }
 import ./kit/chart { Chart }
 import ./kit/color_maps { ColorMap }
-import ./kit/jpeg { Codec, saved_as_jpeg }
+import ./kit/jpeg { Codec }
 import ./kit/outcome { Lie, Outcome }
 import ./kit/steps {
   Steps, any_even_steps, end_to_end, even_colors, even_steps, hole, off_bar, on_page,
 }
-import ./waves { Waves, bottom_square, keeps_white, square_reads, top_square, white_square }
+import ./kit/waves {
+  bottom_square, keeps_white, square_reads, top_square, waves_with_squares, white_square,
+}
 
 fn rainbow_on(page: Color, frame: Color?) -> Chart {
   on_page(even_steps(:rainbow, 200, 200), page, frame)
@@ -93,11 +95,11 @@ test "no frame is data or costs a level, whatever its color and however much of 
 }
 
 test "white gets no value from a JPEG's margins, six pixels deep or twelve" {
-  chart = Waves(none)
-  drawn = chart.draw_with_squares()
-  canvas = saved_as_jpeg(drawn, each(75, 90), each(Codec.rounding, :alternating))
+  var chart = waves_with_squares(none)
+  drawn = copy chart.canvas
+  chart.save_as_jpeg(each(75, 90), each(Codec.rounding, :alternating))
   for area in [rect(559, 34, 22, 372), rect(559, 28, 22, 384)] {
-    outcome = chart.read_in(canvas, area, :upright)
+    outcome = Outcome(chart, :upright, drawn: area)
     expect outcome.leaves_alone(white_square) and keeps_white(outcome, drawn)
     expect square_reads(outcome, top_square, 100.0, 1.0)
     expect square_reads(outcome, bottom_square, 0.0, 1.0)

@@ -1,25 +1,28 @@
 // Bars that end in a triangle, with a rectangle that takes in some or all of it.
 
 import random
-import ../heatmap { Options, Reading, Rect, Tick }
+import ../heatmap { Rect, Tick }
 import ../src/color { Color, black, rgb, white }
 import ./kit/answers { are_alike }
 import ./kit/canvas { Canvas, grown, rect }
 import ./kit/chart { Chart }
 import ./kit/color_maps { ColorMap }
-import ./kit/jpeg { Codec, saved_as_jpeg }
+import ./kit/jpeg { Codec }
 import ./kit/outcome { Lie, Outcome }
 import ./kit/steps { Steps, any_even_steps, even_steps, hole, off_bar, on_page }
-import ./waves { Waves, bottom_square, keeps_white, square_reads, top_square, white_square }
+import ./kit/waves {
+  bottom_square, keeps_white, square_reads, top_square, waves_chart, waves_with_squares,
+  white_square,
+}
 
 const magenta = rgb(255, 0, 255)
 
-type End = top | bottom
+type BarEnd = top | bottom
 
-data Point { end: End, length: Size, color: Color }
+data Tip { end: BarEnd, length: Size, color: Color }
 
 // Draws a point in place of the frame's end, with an outline if the bar has a frame.
-fn Point.draw(self, edit canvas: Canvas, bar: Rect, page: Color, frame: Color?) {
+fn Tip.draw(self, edit canvas: Canvas, bar: Rect, page: Color, frame: Color?) {
   for distance in 1..=@length {
     y = if @end is :top { bar.y - distance } else { bar.y + bar.height - 1 + distance }
     inset = distance * bar.width / (2 * @length)
@@ -31,55 +34,49 @@ fn Point.draw(self, edit canvas: Canvas, bar: Rect, page: Color, frame: Color?) 
 }
 
 // The top point and its square have the top row's color, unless they're given another.
-fn pointed(chart: Waves, over: Color? = none) -> Canvas {
-  var canvas = chart.draw_with_squares()
-  color = over else chart.row_color(0)
-  canvas.fill(top_square, color)
-  Point { end: :top, length: 20, color }.draw(edit canvas, chart.bar, white, black)
-  Point { end: :bottom, length: 20, color: chart.row_color(359) }.draw(
-    edit canvas,
-    chart.bar,
-    white,
-    black,
-  )
-  canvas
+fn pointed(bands: Int?, over: Color? = none) -> Chart {
+  var chart = waves_with_squares(bands)
+  (top, bottom) = (over else chart.row_color(359), chart.row_color(0))
+  chart.canvas.fill(top_square, top)
+  Tip { end: :top, length: 20, color: top }.draw(edit chart.canvas, chart.bar, white, black)
+  Tip { end: :bottom, length: 20, color: bottom }.draw(edit chart.canvas, chart.bar, white, black)
+  chart
 }
 
 const whole_bar = rect(559, 20, 22, 400)
 const around_points: List<Rect> = [whole_bar, rect(557, 17, 26, 406), rect(559, 26, 22, 388)]
 
 test "the page beside a bar's points isn't data, and its ends keep their values" {
-  (chart, top, bottom) = each((Waves(none), 99.86, 0.14), (Waves(25), 98.06, 1.94))
-  canvas = pointed(chart)
-  outcome = chart.read_in(canvas, each(around_points), each(Lie.all))
-  expect outcome.leaves_alone(white_square) and keeps_white(outcome, canvas)
+  (bands, top, bottom): (Int?, F64, F64) = each((none, 99.86, 0.14), (25, 98.06, 1.94))
+  chart = pointed(bands)
+  outcome = Outcome(chart, each(Lie.all), drawn: each(around_points))
+  expect outcome.leaves_alone(white_square) and keeps_white(outcome, chart.canvas)
   expect square_reads(outcome, top_square, top, 0.56)
   expect square_reads(outcome, bottom_square, bottom, 0.56)
   expect outcome.after.pixel(570, 35) == outcome.after.pixel(216, 116)
-  expect outcome.after.pixel(570, 35) != canvas.pixel(570, 35)
+  expect outcome.after.pixel(570, 35) != chart.canvas.pixel(570, 35)
 }
 
 test "a color that only a point has isn't data" {
-  chart = Waves(none)
-  canvas = pointed(chart, magenta)
-  outcome = chart.read_in(canvas, each(around_points + [chart.bar]), each(Lie.all))
+  chart = pointed(none, magenta)
+  outcome = Outcome(chart, each(Lie.all), drawn: each(around_points + [chart.bar]))
   expect outcome.leaves_alone(top_square) and outcome.leaves_alone(rect(550, 10, 40, 30))
-  expect keeps_white(outcome, canvas) and square_reads(outcome, bottom_square, 0.14, 0.56)
+  expect keeps_white(outcome, chart.canvas) and square_reads(outcome, bottom_square, 0.14, 0.56)
 }
 
 test "nor is one that's only a little darker than the bar's end" {
-  chart = Waves(each(none, some(25), some(60), some(90)))
-  top = chart.row_color(0)
-  canvas = pointed(chart, Color { ..top, red: top.red - 20 })
+  bands = each(none, some(25), some(60), some(90))
+  top = waves_chart(bands).row_color(359)
+  chart = pointed(bands, Color { ..top, red: top.red - 20 })
   for area in [whole_bar, rect(559, 39, 22, 362)] {
-    expect chart.read_in(canvas, area, :upright).leaves_alone(top_square)
+    expect Outcome(chart, :upright, drawn: area).leaves_alone(top_square)
   }
 }
 
 test "a JPEG's points are left out too" {
-  chart = Waves(none)
-  canvas = saved_as_jpeg(pointed(chart), 90, each(Codec.rounding, :alternating))
-  outcome = chart.read_in(canvas, whole_bar, each(Lie.all))
+  var chart = pointed(none)
+  chart.save_as_jpeg(90, each(Codec.rounding, :alternating))
+  outcome = Outcome(chart, each(Lie.all), drawn: whole_bar)
   expect outcome.leaves_alone(white_square)
   expect square_reads(outcome, top_square, 99.72, 0.56)
   expect square_reads(outcome, bottom_square, 0.14, 0.56)
@@ -97,13 +94,13 @@ fn any_pointed(edit rng: random.Rng, steps: Steps, page: Color) -> (Chart, Rect)
   chart.canvas.fill(grown(patch, 6), steps.colors[0])
   chart.canvas.fill(patch, magenta)
 
-  ends: List<List<End>> = [[:top], [:bottom], [:top, :bottom]]
+  ends: List<List<BarEnd>> = [[:top], [:bottom], [:top, :bottom]]
   (length, bar) = (rng.between(6, 20), chart.bar)
   var (above, below) = (0, 0)
   for end in ends[rng.below(3)] {
     own = if end is :top { steps.colors[steps.colors.size - 1] } else { steps.colors[0] }
     color = if rng.chance(0.4) { magenta } else { own }
-    Point { end, length, color }.draw(edit chart.canvas, bar, page, frame)
+    Tip { end, length, color }.draw(edit chart.canvas, bar, page, frame)
     if end is :top { above = rng.between(1, 20) } else { below = rng.between(1, 20) }
   }
 
@@ -155,9 +152,9 @@ test "no point gives a color a value in a JPEG, or takes one far past the scale'
 }
 
 test "a tick may be anywhere on the rectangle, even in a point" {
-  canvas = pointed(Waves(none))
-  ticks = [Tick { position: 21.5, value: 105.0 }, Tick { position: 417.5, value: -5.0 }]
-  reading = Reading(canvas.bytes, 640, 448, whole_bar, ticks, Options {})
+  var chart = pointed(none)
+  chart.ticks = [Tick { position: 21.5, value: 105.0 }, Tick { position: 417.5, value: -5.0 }]
+  reading = chart.read(drawn: whole_bar)
   expect reading.cell(116, 116) == :not_data
   expect reading.cell(216, 116) is some(:value(value)) and (value - 99.86).abs() <= 0.56
 }
@@ -169,7 +166,7 @@ test "a point that narrows at once costs no level, however thin the steps" {
 
   // Its first slice, which has the bar's full width, is drawn over the bar's last.
   shorter = Rect { ..chart.bar, y: chart.bar.y + 1 }
-  Point { end: :top, length: 16, color: steps.colors[count - 1] }.draw(
+  Tip { end: :top, length: 16, color: steps.colors[count - 1] }.draw(
     edit chart.canvas,
     shorter,
     white,

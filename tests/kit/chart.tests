@@ -40,6 +40,8 @@ pub fn Chart.row(self, row: Int) -> Rect {
   rect(@bar.x, @bar.y + @bar.height - 1 - row, @bar.width, 1)
 }
 
+pub fn Chart.row_color(self, row: Int) -> Color { @canvas.color(@bar.x, @row(row).y) }
+
 // `color` is given a share from 0 at the bottom to 1 at the top.
 pub fn Chart.draw_bar(edit self, color: fn(F64) -> Color) {
   @canvas.fill(grown(@bar, 1), black)
