@@ -73,7 +73,18 @@ test "every color that a clean bar repeats gets both places, whatever the bar's 
   var chart = Chart.around(rect(4, 4, 12, 144), rect(28, 8, 8, length))
   chart.draw_bar(share => map.color(fold.along(share)))
   chart.draw_cells(1, 12, (_, row) => map.color(shares[row]))
-  chart.expect_both(fold, shares, 101.0 / F64(length))
+
+  // README.md allows for the reds at the jump of these three bars.
+  hides_red = map is :blue_to_red and fold is :twice and length is 13 | 15 | 17
+  hidden = shares.filter(along => hides_red and along > 0.955)
+  chart.expect_both(fold, shares, 101.0 / F64(length), hidden)
+}
+
+test "a very short bar leaves the red at its jump alone" {
+  var chart = Chart.around(rect(4, 4, 12, 144), rect(28, 8, 8, each(13, 15, 17)))
+  chart.draw_bar(share => ColorMap.blue_to_red.color(twice(share)))
+  chart.draw_cells(1, 1, (_, _) => rgb(255, 0, 0))
+  expect middle_of(chart.read(), chart.plot) == :not_data
 }
 
 test "and so it does in a JPEG of quality 75 or more, wherever the bar lies" (
