@@ -7,6 +7,7 @@ import ./cycle
 import ./detours { Detour }
 import ./flats { Flat }
 import ./frame
+import ./geometry { BarView }
 import ./legend { Legend }
 import ./margin { Margins }
 import ./options { Options, Percent, StrokeWidth, Tolerance }
@@ -16,7 +17,6 @@ import ./problem { Problem }
 import ./project { Match }
 import ./scale { Scale, Span, Tick, places_per_pixel }
 import ./seams { Bare }
-import ./sides { Strip }
 import ./trace { Point }
 
 pub type Bar {
@@ -101,13 +101,14 @@ pub fn Bar.new(picture: Picture, rect: Rect, drawn: Rect, ticks: [Tick], options
   }
 
   if not picture.encloses(rect) { fail Problem.bar_outside_picture }
-  (start, length) = trace.extent(rect)
-  if length < 2 or trace.thickness(rect) == 0 { fail Problem.flat_bar }
+  (view, whole) = (BarView { picture, rect }, BarView { picture, rect: drawn })
+  length = view.length()
+  if length < 2 or view.thickness() == 0 { fail Problem.flat_bar }
 
-  bar_scale = Scale(ticks, options.spacing, start, length, trace.extent(drawn))
-  margins = Margins(picture, rect, ticks, options.widest_stroke)
-  colors = margins.leave_out(trace.slice_colors(picture, rect))
-  inside = frame.without_frame(colors, picture, rect, margins, options.widest_stroke)
+  bar_scale = Scale(ticks, options.spacing, view.start(), length, (whole.start(), whole.length()))
+  margins = Margins(view, ticks, options.widest_stroke)
+  colors = margins.leave_out(trace.slice_colors(view))
+  inside = frame.without_frame(colors, view, margins, options.widest_stroke)
   slices = trace.without_lines(inside, options)
   prove every slice in 0..length {
     if shown.is_unbroken(slice, options.widest_stroke) {
@@ -120,7 +121,7 @@ pub fn Bar.new(picture: Picture, rect: Rect, drawn: Rect, ticks: [Tick], options
   rising = from_low_end(slices, bar_scale)
   hues = find_hues(from_low_end(colors, bar_scale))
   separation = separation_of(slices, options.separation)
-  bare = Bare(Strip { picture, rect }, rising, options.widest_stroke, separation)
+  bare = Bare(view, rising, options.widest_stroke, separation)
   path = trace.path(rising, options, has_strips: bare.kind is :strips)
   is_noisy = bare.kind is :noisy
   is_cyclic = cycle.is_cyclic(slices)
@@ -317,6 +318,8 @@ pub fn Bar.comes_near(self, color: Color, distance: Int) -> Bool {
   @path.any(point => point.color.is_near(color, distance))
 }
 
+pub fn Bar.view(self, picture: Picture) -> BarView { BarView { picture, rect: @rect } }
+
 // Whether the pixels this far across the bar have exactly their slices' colors.
 pub spec fn Bar.is_own_lane(self, picture: Picture, across: Int) -> Bool {
   shown = Legend { bytes: picture.bytes, width: picture.width, rect: @rect }
@@ -344,7 +347,7 @@ pub fn Bar.own_pixels(self, picture: Picture) -> List<Int> {
   claim @is_covered_by(picture, result)
 
   var own = List<Int>()
-  for across in 0..trace.thickness(@rect) { own.append(@own_pixels_in_lane(picture, across)) }
+  for across in 0..@view(picture).thickness() { own.append(@own_pixels_in_lane(picture, across)) }
 
   own
 }
@@ -362,7 +365,7 @@ fn Bar.own_pixels_in_lane(self, picture: Picture, across: Int) -> List<Int> {
     }
 
     color = kept else continue
-    index = trace.pixel_index(picture, @rect, slice, across)
+    index = @view(picture).index(slice, across)
     if picture.color(index).is_near(color, @tolerance) { lane.push(index) } else { misses += 1 }
   }
 

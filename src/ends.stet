@@ -2,13 +2,13 @@
 // off points and noisy margins, which are then read like any other part of the picture.
 
 import ./color { Color, median }
+import ./geometry { BarView }
 import ./legend
 import ./margin
 import ./options { StrokeWidth }
 import ./picture { Picture, Rect }
 import ./scale { Tick }
-import ./sides { Side, Strip, Width }
-import ./trace
+import ./sides { Side, Width }
 
 // A point narrows through at least this many widths, as a rounded corner or a tick mark doesn't.
 const least_widths = 3
@@ -29,13 +29,14 @@ pub fn straight_part(
 ) -> Rect {
   claim legend.is_stretch_of(result, drawn)
 
-  if not picture.encloses(drawn) or trace.thickness(drawn) == 0 { return drawn }
-  (before, after) = find_cuts(Strip { picture, rect: drawn }, ticks, widest_stroke)
+  bar = BarView { picture, rect: drawn }
+  if not picture.encloses(drawn) or bar.thickness() == 0 { return drawn }
+  (before, after) = find_cuts(bar, ticks, widest_stroke)
 
   // What's left has to lie the same way.
-  kept = trace.extent(drawn).1 - before - after
-  if kept <= trace.thickness(drawn) { return drawn }
-  if trace.is_upright(drawn) {
+  kept = bar.length() - before - after
+  if kept <= bar.thickness() { return drawn }
+  if bar.is_upright() {
     Rect { ..drawn, y: drawn.y + before, height: kept }
   } else {
     Rect { ..drawn, x: drawn.x + before, width: kept }
@@ -44,11 +45,11 @@ pub fn straight_part(
 
 // Returns how many slices to cut from each end. The plot or a label may spoil one side, so either
 // is enough.
-fn find_cuts(strip: Strip, ticks: [Tick], widest_stroke: StrokeWidth) -> (Size, Size) {
+fn find_cuts(bar: BarView, ticks: [Tick], widest_stroke: StrokeWidth) -> (Size, Size) {
   var before = 0, after = 0
-  for side in sides.find_sides(strip, widest_stroke) {
+  for side in sides.find_sides(bar, widest_stroke) {
     first = End { side, outermost: 0, inward: 1, widest_stroke }
-    last = End { side, outermost: strip.length() - 1, inward: -1, widest_stroke }
+    last = End { side, outermost: bar.length() - 1, inward: -1, widest_stroke }
     (before, after) = (max(before, first.cut(ticks)), max(after, last.cut(ticks)))
   }
 
@@ -63,7 +64,9 @@ fn End.slice(self, depth: Int) -> Int { @outermost + @inward * depth }
 
 fn End.width(self, depth: Int) -> Width { @side.width(@slice(depth)) }
 
-fn End.color(self, depth: Int) -> Color? { @side.strip.color(@slice(depth), @side.strip.middle()) }
+fn End.color(self, depth: Int) -> Color? {
+  @side.bar.color_on_white(@slice(depth), @side.bar.middle())
+}
 
 // Returns the depth at which the bar begins.
 fn End.cut(self, ticks: [Tick]) -> Int {
@@ -82,12 +85,12 @@ fn End.cut(self, ticks: [Tick]) -> Int {
   // A clean margin has exactly the page's color, so `Margins` finds it without any guessing.
   if not @side.is_noisy or start <= 0 { return 0 }
   depth = @past_margin(start)
-  if margin.has_tick(@side.strip.rect, @slice(depth), @inward, ticks) { 0 } else { depth }
+  if margin.has_tick(@side.bar, @slice(depth), @inward, ticks) { 0 } else { depth }
 }
 
 // Returns the depth from which the slices have their full width, unless that's well outside.
 fn End.start_of_side(self) -> Int? {
-  for depth in -@widest_stroke..@side.strip.length() {
+  for depth in -@widest_stroke..@side.bar.length() {
     // Something else may be beyond the rectangle, so a start there has to run on into it.
     if every next in depth..=max(depth, 0) + 1 { @width(next) is :full } {
       return if depth > -@widest_stroke { depth } else { none }
@@ -163,7 +166,7 @@ fn End.past_margin(self, start: Int) -> Int {
 // Whether a slice's middle has the page's usual color, or that of the page right beside it.
 fn End.is_quiet(self, depth: Int) -> Bool {
   own = @color(depth) else return false
-  beside = @side.strip.color(@slice(depth), @side.page.across)
+  beside = @side.bar.color_on_white(@slice(depth), @side.page.across)
   own.is_near(@side.page.color, rounding) or (beside is some(page) and own.is_near(page, rounding))
 }
 

@@ -1,24 +1,20 @@
 // Finds the bar's frame by its long sides, since color alone can't tell it from a step, or from a
 // bar that fades to the same black or white.
-//
-// A lane is a line of pixels down the bar's length.
 
 import ./color { Color }
-import ./legend { Legend }
+import ./geometry { BarView }
+import ./legend
 import ./margin { Margins }
 import ./options { StrokeWidth }
-import ./picture { Picture, Rect }
-import ./trace
 
 // Leaves out the slices that show an end of the frame, or the margin beyond it.
 pub fn without_frame(
   slices: [Color?],
-  picture: Picture,
-  bar: Rect,
+  bar: BarView,
   margins: Margins,
   widest_stroke: StrokeWidth,
 ) -> List<Color?> {
-  spec shown = Legend { bytes: picture.bytes, width: picture.width, rect: bar }
+  spec shown = bar.legend()
 
   proved require margins.are_page(shown, widest_stroke)
 
@@ -27,14 +23,14 @@ pub fn without_frame(
     slice == slices[at] or (slice is none and shown.may_be_frame(at, widest_stroke))
   }
 
-  (_, length) = trace.extent(bar)
+  length = bar.length()
   var kept = copy slices
-  for side in find_sides(picture, bar, widest_stroke) {
-    if inner_edge(picture, bar, side, margins.before, 1, widest_stroke) is some(edge) {
+  for side in find_sides(bar, widest_stroke) {
+    if inner_edge(bar, side, margins.before, 1, widest_stroke) is some(edge) {
       kept[..=edge].fill(none)
     }
 
-    if inner_edge(picture, bar, side, length - 1 - margins.after, -1, widest_stroke) is some(edge) {
+    if inner_edge(bar, side, length - 1 - margins.after, -1, widest_stroke) is some(edge) {
       kept[edge..].fill(none)
     }
   }
@@ -44,21 +40,21 @@ pub fn without_frame(
 
 // Returns the indexes of a gray frame's pixels, if they're in the rectangle or within a stroke of
 // it. Some of the bar's own may be among them.
-pub fn find_pixels(picture: Picture, bar: Rect, widest_stroke: StrokeWidth) -> List<Int> {
-  claim every index in result { picture.color(index).is_gray() }
+pub fn find_pixels(bar: BarView, widest_stroke: StrokeWidth) -> List<Int> {
+  claim every index in result { bar.picture.color(index).is_gray() }
 
-  sides = find_sides(picture, bar, widest_stroke)
+  sides = find_sides(bar, widest_stroke)
   grays = sides.map(side => side.color).filter(color => color.is_gray())
 
   // What's past the outermost side may be a plot.
-  (thickness, middle) = (trace.thickness(bar), trace.thickness(bar) / 2)
+  (thickness, middle) = (bar.thickness(), bar.middle())
   first = sides.filter(side => side.across < middle).map(side => side.across + 1 - side.width).min()
   end = sides.filter(side => side.across > middle).map(side => side.across + side.width).max()
   var pixels = List<Int>()
-  for slice in -widest_stroke..trace.extent(bar).1 + widest_stroke {
+  for slice in -widest_stroke..bar.length() + widest_stroke {
     for across in (first else -widest_stroke)..(end else thickness + widest_stroke) {
-      if trace.color_at(picture, bar, slice, across) is some(color) and grays.has(color) {
-        pixels.push(trace.pixel_index(picture, bar, slice, across))
+      if bar.color(slice, across) is some(color) and grays.has(color) {
+        pixels.push(bar.index(slice, across))
       }
     }
   }
@@ -69,28 +65,32 @@ pub fn find_pixels(picture: Picture, bar: Rect, widest_stroke: StrokeWidth) -> L
 // A side of the frame, or a margin. `across` is the one of its lanes that's nearest to the bar.
 data Side { color: Color, across: Int, width: Int }
 
-spec fn is_side(picture: Picture, bar: Rect, side: Side, widest_stroke: Int) -> Bool {
-  shown = Legend { bytes: picture.bytes, width: picture.width, rect: bar }
+spec fn is_side(bar: BarView, side: Side, widest_stroke: Int) -> Bool {
+  shown = bar.legend()
   -widest_stroke <= side.across <= shown.thickness() + widest_stroke
-    and legend.is_colored(picture.bytes, shown.index(shown.length() / 2, side.across), side.color)
+    and legend.is_colored(
+      bar.picture.bytes,
+      shown.index(shown.length() / 2, side.across),
+      side.color,
+    )
 }
 
-fn find_sides(picture: Picture, bar: Rect, widest_stroke: StrokeWidth) -> List<Side> {
+fn find_sides(bar: BarView, widest_stroke: StrokeWidth) -> List<Side> {
   claim every side in result {
-    1 <= side.width <= widest_stroke and is_side(picture, bar, side, widest_stroke)
+    1 <= side.width <= widest_stroke and is_side(bar, side, widest_stroke)
   }
 
-  middle = trace.thickness(bar) / 2
-  inside = lane_color(picture, bar, middle)
+  middle = bar.middle()
+  inside = lane_color(bar, middle)
   var sides = List<Side>()
   for outward in [-1, 1] {
     var previous = inside
     for distance in 1..=middle + widest_stroke {
       across = middle + outward * distance
-      lane = lane_color(picture, bar, across)
+      lane = lane_color(bar, across)
       if lane is some(color) and lane != previous and lane != inside {
         for width in 1..=widest_stroke {
-          if lane_color(picture, bar, across + outward * width) == lane { continue }
+          if lane_color(bar, across + outward * width) == lane { continue }
           sides.push(Side { color, across, width })
           break
         }
@@ -104,26 +104,19 @@ fn find_sides(picture: Picture, bar: Rect, widest_stroke: StrokeWidth) -> List<S
 }
 
 // Returns the color at a lane's middle, if most of the lane has it.
-fn lane_color(picture: Picture, bar: Rect, across: Int) -> Color? {
-  (_, length) = trace.extent(bar)
-  middle = try trace.color_at(picture, bar, length / 2, across)
-  lane = List.filled_by(length, slice => trace.color_at(picture, bar, slice, across))
+fn lane_color(bar: BarView, across: Int) -> Color? {
+  length = bar.length()
+  middle = try bar.color(length / 2, across)
+  lane = List.filled_by(length, slice => bar.color(slice, across))
   if 2 * lane.count(color => color == middle) > length { middle } else { none }
 }
 
 // Returns the frame's innermost slice at one end of the rectangle, if that takes any in. The
 // frame's end begins where its side does, which may be outside, and is as thick.
-fn inner_edge(
-  picture: Picture,
-  bar: Rect,
-  side: Side,
-  end: Int,
-  inward: Int,
-  widest_stroke: StrokeWidth,
-) -> Int? {
-  spec shown = Legend { bytes: picture.bytes, width: picture.width, rect: bar }
+fn inner_edge(bar: BarView, side: Side, end: Int, inward: Int, widest_stroke: StrokeWidth) -> Int? {
+  spec shown = bar.legend()
 
-  proved require is_side(picture, bar, side, widest_stroke)
+  proved require is_side(bar, side, widest_stroke)
 
   claim if result is some(edge) {
     0 <= edge < shown.length()
@@ -133,10 +126,10 @@ fn inner_edge(
   }
 
   for depth in -side.width..=widest_stroke {
-    if trace.color_at(picture, bar, end + inward * depth, side.across) != side.color { continue }
+    if bar.color(end + inward * depth, side.across) != side.color { continue }
     edge = end + inward * (depth + side.width - 1)
-    is_inside = 0 <= edge < trace.extent(bar).1
-    crosses_bar = trace.color_at(picture, bar, edge, trace.thickness(bar) / 2) == side.color
+    is_inside = 0 <= edge < bar.length()
+    crosses_bar = bar.color(edge, bar.middle()) == side.color
     return if is_inside and crosses_bar { edge } else { none }
   }
 

@@ -83,7 +83,7 @@ pub fn find_data(picture: Picture, bar: Bar, matches: [Match], options: Options)
 
   // Where the bar fades to its frame's color, the two would pass for one surface. So would a faint
   // edge and the page.
-  framing = frame.find_pixels(picture, bar.rect, options.widest_stroke)
+  framing = frame.find_pixels(bar.view(picture), options.widest_stroke)
   for index in framing + edges.find_fringes(picture, page.is_blank, is_data, options) {
     invariant flags_plain_data(picture, bar, matches, options, is_data)
 

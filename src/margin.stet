@@ -2,11 +2,10 @@
 // carries on sideways into the page beside the bar.
 
 import ./color { Color }
+import ./geometry { BarView }
 import ./legend { Legend }
 import ./options { StrokeWidth }
-import ./picture { Picture, Rect }
 import ./scale { Tick }
-import ./trace
 
 // A tick that was placed by hand may be this many pixels past the end that it marks.
 const tick_slip = 2.0
@@ -17,20 +16,15 @@ const fade_noise = 12
 // How many of the rectangle's slices are the page, before the bar and after it.
 pub data Margins { before: Size, after: Size }
 
-pub fn Margins.new(
-  picture: Picture,
-  bar: Rect,
-  ticks: [Tick],
-  widest_stroke: StrokeWidth,
-) -> Margins {
-  spec shown = Legend { bytes: picture.bytes, width: picture.width, rect: bar }
+pub fn Margins.new(bar: BarView, ticks: [Tick], widest_stroke: StrokeWidth) -> Margins {
+  spec shown = bar.legend()
 
   claim result.are_page(shown, widest_stroke)
 
-  (_, length) = trace.extent(bar)
+  length = bar.length()
   Margins {
-    before: margin_at(picture, bar, 0, 1, ticks, widest_stroke),
-    after: margin_at(picture, bar, length - 1, -1, ticks, widest_stroke),
+    before: margin_at(bar, 0, 1, ticks, widest_stroke),
+    after: margin_at(bar, length - 1, -1, ticks, widest_stroke),
   }
 }
 
@@ -48,28 +42,26 @@ pub fn Margins.leave_out(self, slices: [Color?]) -> List<Color?> {
 }
 
 fn margin_at(
-  picture: Picture,
-  bar: Rect,
+  bar: BarView,
   end: Int,
   inward: Int,
   ticks: [Tick],
   widest_stroke: StrokeWidth,
 ) -> Size {
-  spec shown = Legend { bytes: picture.bytes, width: picture.width, rect: bar }
+  spec shown = bar.legend()
 
   claim every depth in 0..result { shown.joins_page(end + inward * depth, widest_stroke) }
 
-  (_, length) = trace.extent(bar)
-  (middle, thickness) = (trace.thickness(bar) / 2, trace.thickness(bar))
-  page = trace.color_at(picture, bar, end, middle) else return 0
+  length = bar.length()
+  (middle, thickness) = (bar.middle(), bar.thickness())
+  page = bar.color(end, middle) else return 0
 
   // These lanes are past the frame, even if the rectangle doesn't take that in.
   lanes = [-widest_stroke - 1, thickness + widest_stroke].filter(
-    across => is_page_lane(picture, bar, across, page)
+    across => is_page_lane(bar, across, page)
   )
   var depth = 0
-  while depth < length
-      and lanes.any(across => reaches(picture, bar, end + inward * depth, across, page)) {
+  while depth < length and lanes.any(across => reaches(bar, end + inward * depth, across, page)) {
     invariant every done in 0..depth { shown.joins_page(end + inward * done, widest_stroke) }
 
     depth += 1
@@ -78,9 +70,9 @@ fn margin_at(
   // A bar with no frame may end in the page's color. It fades into that, or has a tick beside it.
   first = end + inward * depth
   fades = depth <= widest_stroke
-    and trace.color_at(picture, bar, first, middle) is some(last)
+    and bar.color(first, middle) is some(last)
     and any back in 1..=depth + 1 {
-      trace.color_at(picture, bar, first + inward * back, middle) is some(before)
+      bar.color(first + inward * back, middle) is some(before)
         and page.distance_from_run(before, last, 1) <= fade_noise
     }
 
@@ -88,32 +80,30 @@ fn margin_at(
 }
 
 // Whether a tick shows that the bar goes on beyond what seems to be its first slice.
-pub fn has_tick(bar: Rect, first: Int, inward: Int, ticks: [Tick]) -> Bool {
-  position = F64(trace.extent(bar).0 + first)
+pub fn has_tick(bar: BarView, first: Int, inward: Int, ticks: [Tick]) -> Bool {
+  position = F64(bar.start() + first)
   ticks.any(tick => F64(inward) * (position - tick.position) > tick_slip + 0.5)
 }
 
 // Whether a lane has the page's color beside most of the bar.
-fn is_page_lane(picture: Picture, bar: Rect, across: Int, page: Color) -> Bool {
-  spec shown = Legend { bytes: picture.bytes, width: picture.width, rect: bar }
+fn is_page_lane(bar: BarView, across: Int, page: Color) -> Bool {
+  spec shown = bar.legend()
 
   claim if result { shown.is_beside(across, page) }
 
   var beside_bar = 0, blank = 0
-  for slice in 0..trace.extent(bar).1 {
-    own = trace.color_at(picture, bar, slice, trace.thickness(bar) / 2) else continue
+  for slice in 0..bar.length() {
+    own = bar.color(slice, bar.middle()) else continue
     if own == page { continue }
     beside_bar += 1
-    if trace.color_at(picture, bar, slice, across) == page { blank += 1 }
+    if bar.color(slice, across) == page { blank += 1 }
   }
 
   2 * blank > beside_bar
 }
 
 // Whether a slice has the page's color all the way from its middle to a lane.
-fn reaches(picture: Picture, bar: Rect, slice: Int, lane: Int, page: Color) -> Bool {
-  middle = trace.thickness(bar) / 2
-  every across in min(lane, middle)..=max(lane, middle) {
-    trace.color_at(picture, bar, slice, across) == page
-  }
+fn reaches(bar: BarView, slice: Int, lane: Int, page: Color) -> Bool {
+  middle = bar.middle()
+  every across in min(lane, middle)..=max(lane, middle) { bar.color(slice, across) == page }
 }

@@ -1,21 +1,21 @@
 // Finds whether a bar has been through a JPEG, so that its slices' colors can't be taken as exact.
 
 import ./color { Color }
-import ./picture { Picture, Rect }
-import ./sides { Strip }
+import ./geometry { BarView }
+import ./sides
 
 // A channel ripples if it turns back twice within this many levels. A clean scale seldom does.
 const ripple_height = 6
 const most_ripples = 4
 
 // A bar that lines up with the blocks may have no noise across it, and a steep one none along it.
-pub fn is_noisy(picture: Picture, bar: Rect, slices: [Color?]) -> Bool {
+pub fn is_noisy(bar: BarView, slices: [Color?]) -> Bool {
   colors = slices.filter_map(slice => slice)
   ripples = count_ripples(colors.map(color => color.red))
     + count_ripples(colors.map(color => color.green))
     + count_ripples(colors.map(color => color.blue))
 
-  ripples > most_ripples or sides.has_noise_across(Strip { picture, rect: bar })
+  ripples > most_ripples or sides.has_noise_across(bar)
 }
 
 fn count_ripples(take levels: List<u8>) -> Int {

@@ -4,10 +4,11 @@
 // settles whether the bar leaves a color and comes back, and never gives a value.
 
 import ./color { Color, median }
+import ./geometry { BarView }
 import ./noise
 import ./options { StrokeWidth }
 import ./scale { places_per_pixel }
-import ./sides { Strip }
+import ./sides
 import ./trace { Point }
 
 // A stripe that's fainter than this may be a JPEG's noise, unless it's one seam among many.
@@ -33,11 +34,16 @@ pub type Kind = clean | strips | noisy
 pub data Bare { slices: List<Color?>, kind: Kind }
 
 // Leaves out each thin stripe that's paler or darker than the bar on both sides of it.
-pub fn Bare.new(bar: Strip, slices: [Color?], widest_stroke: StrokeWidth, separation: Int) -> Bare {
+pub fn Bare.new(
+  bar: BarView,
+  slices: [Color?],
+  widest_stroke: StrokeWidth,
+  separation: Int,
+) -> Bare {
   // What's wider than half of the separation could be a turn between widely separated places.
   heights = find_heights(slices, min(widest_stroke, separation / places_per_pixel / 2))
   rest = without(slices, separation, at => heights[at] >= clear_height)
-  is_noisy = noise.is_noisy(bar.picture, bar.rect, rest)
+  is_noisy = noise.is_noisy(bar, rest)
 
   // Bold seams have been left out already, as lines. Unlike those between steps, they have faint
   // ones among them, which ripple.

@@ -1,10 +1,9 @@
 // Finds where the bar's long sides meet the page, and so how far each slice falls short of them.
 // Colors are only compared with each other here, so that it works through a JPEG's noise.
 
-import ./color { Color, median, white }
+import ./color { Color, median }
+import ./geometry { BarView }
 import ./options { StrokeWidth }
-import ./picture { Picture, Rect }
-import ./trace
 
 // A JPEG's ringing takes the page up to this far from its color, and most of it half as far.
 const ringing = 64
@@ -12,34 +11,22 @@ const ringing = 64
 // Two pixels side by side that differ by no more than this may have been one color before rounding.
 const rounding = 4
 
-// The picture as it lies along the caller's rectangle and around it.
-pub data Strip { picture: Picture, rect: Rect }
-
-pub fn Strip.length(self) -> Size { trace.extent(@rect).1 }
-
-pub fn Strip.middle(self) -> Size { trace.thickness(@rect) / 2 }
-
-// Returns none for a pixel that's outside the picture. A transparent page counts as white.
-pub fn Strip.color(self, slice: Int, across: Int) -> Color? {
-  (x, y) = if trace.is_upright(@rect) { (across, slice) } else { (slice, across) }
-  index = try @picture.find(@rect.x + x, @rect.y + y)
-  if @picture.is_opaque(index) { @picture.color(index) } else { white }
-}
-
-fn Strip.lane(self, across: Int) -> List<Color> {
-  List.filled_by(@length(), slice => @color(slice, across)).filter_map(color => color)
+fn lane_colors(bar: BarView, across: Int) -> List<Color> {
+  List
+    .filled_by(bar.length(), slice => bar.color_on_white(slice, across))
+    .filter_map(color => color)
 }
 
 // Returns how much the color changes from one lane to the next, or 0 at the picture's edge.
-fn Strip.change(self, slice: Int, across: Int, outward: Int) -> Int {
-  inner = @color(slice, across) else return 0
-  outer = @color(slice, across + outward) else return 0
+fn change_at(bar: BarView, slice: Int, across: Int, outward: Int) -> Int {
+  inner = bar.color_on_white(slice, across) else return 0
+  outer = bar.color_on_white(slice, across + outward) else return 0
   inner.distance(outer)
 }
 
 // The half of the bar that's on one side of the rectangle's middle, with its frame if it has one.
 pub type Side {
-  pub readonly strip: Strip,
+  pub readonly bar: BarView,
   pub readonly page: Page,
   // From the outermost to the middle.
   pub readonly lanes: List<Int>,
@@ -56,30 +43,28 @@ pub data Page { across: Int, color: Color }
 pub type Width = full | narrow(Int) | blank
 
 // A side isn't found if it's hard against the plot or the picture's edge.
-pub fn find_sides(strip: Strip, widest_stroke: StrokeWidth) -> List<Side> {
-  pages = [-1, 1].filter_map(outward => find_page(strip, outward, widest_stroke))
-  lanes = pages.map(page => page.across) + [-1, trace.thickness(strip.rect)]
-  is_noisy = has_noise(strip, lanes.min() else 0, lanes.max() else 0)
-  pages.filter_map(page => side_against(page, strip, is_noisy))
+pub fn find_sides(bar: BarView, widest_stroke: StrokeWidth) -> List<Side> {
+  pages = [-1, 1].filter_map(outward => find_page(bar, outward, widest_stroke))
+  lanes = pages.map(page => page.across) + [-1, bar.thickness()]
+  is_noisy = has_noise(bar, lanes.min() else 0, lanes.max() else 0)
+  pages.filter_map(page => side_against(page, bar, is_noisy))
 }
 
 // Whether there's noise in the rectangle or on the frame beside it.
-pub fn has_noise_across(strip: Strip) -> Bool {
-  has_noise(strip, -2, trace.thickness(strip.rect) + 1)
-}
+pub fn has_noise_across(bar: BarView) -> Bool { has_noise(bar, -2, bar.thickness() + 1) }
 
-fn find_page(strip: Strip, outward: Int, widest_stroke: StrokeWidth) -> Page? {
+fn find_page(bar: BarView, outward: Int, widest_stroke: StrokeWidth) -> Page? {
   // The rectangle may be narrower than the bar, so this looks well beyond it.
-  edges = List.filled_by(trace.thickness(strip.rect) + 3 * widest_stroke, distance => {
-    across = strip.middle() + outward * distance
-    List.filled_by(strip.length(), slice => strip.change(slice, across, outward)).sum()
+  edges = List.filled_by(bar.thickness() + 3 * widest_stroke, distance => {
+    across = bar.middle() + outward * distance
+    List.filled_by(bar.length(), slice => change_at(bar, slice, across, outward)).sum()
   })
 
   // The strongest edge may be the plot's, so the bar's is the first that comes close.
   strongest = try edges.max()
   edge = try edges.find_where(strength => 4 * strength > strongest)
-  across = strip.middle() + outward * (edge + widest_stroke + 2)
-  colors = strip.lane(across)
+  across = bar.middle() + outward * (edge + widest_stroke + 2)
+  colors = lane_colors(bar, across)
   color = try median(colors)
   is_even = 2 * colors.count(other => other.is_near(color, ringing / 2)) > colors.size
   if is_even { Page { across, color } } else { none }
@@ -87,25 +72,25 @@ fn find_page(strip: Strip, outward: Int, widest_stroke: StrokeWidth) -> Page? {
 
 // Whether rounding has left pixels just unlike their neighbors, somewhere between two lanes. This
 // keeps away from the ends, where a point may have soft edges.
-fn has_noise(strip: Strip, before: Int, after: Int) -> Bool {
-  slices = List.filled_by(strip.length() / 2, i => strip.length() / 4 + i)
+fn has_noise(bar: BarView, before: Int, after: Int) -> Bool {
+  slices = List.filled_by(bar.length() / 2, i => bar.length() / 4 + i)
   any across in before + 1..after - 1 {
     flawed = slices
-      .filter(slice => 0 < strip.change(slice, across, 1) <= rounding)
-      .filter_map(slice => strip.color(slice, across))
+      .filter(slice => 0 < change_at(bar, slice, across, 1) <= rounding)
+      .filter_map(slice => bar.color_on_white(slice, across))
 
     // On a clean bar that only happens beside a frame or a mark, and so always near its one color.
     flawed.any(color => not color.is_near(flawed[0], 3 * rounding))
   }
 }
 
-fn side_against(page: Page, strip: Strip, is_noisy: Bool) -> Side? {
-  inward = (strip.middle() - page.across).sign()
-  lanes = List.filled_by((strip.middle() - page.across).abs(), i => page.across + inward * (i + 1))
+fn side_against(page: Page, bar: BarView, is_noisy: Bool) -> Side? {
+  inward = (bar.middle() - page.across).sign()
+  lanes = List.filled_by((bar.middle() - page.across).abs(), i => page.across + inward * (i + 1))
 
   // This passes over the margins, even if they're most of the rectangle.
   contrasts = lanes.map(across => {
-    distances = strip.lane(across).map(color => color.distance(page.color)).sorted()
+    distances = lane_colors(bar, across).map(color => color.distance(page.color)).sorted()
     distances[3 * distances.size / 4]
   })
 
@@ -114,7 +99,7 @@ fn side_against(page: Page, strip: Strip, is_noisy: Bool) -> Side? {
   faintest = if is_noisy { most_contrast / 2 } else { most_contrast / 5 }
   outermost = try contrasts.find_where(contrast => contrast > faintest)
   Side {
-    strip,
+    bar,
     page,
     lanes: copy lanes[outermost..],
     outer_contrast: contrasts[outermost],
@@ -127,7 +112,9 @@ fn side_against(page: Page, strip: Strip, is_noisy: Bool) -> Side? {
 pub fn Side.contrast(self, slice: Int) -> Int { @contrasts(slice).max() else 0 }
 
 fn Side.contrasts(self, slice: Int) -> List<Int> {
-  @lanes.filter_map(across => @strip.color(slice, across)).map(color => color.distance(@page.color))
+  @lanes
+    .filter_map(across => @bar.color_on_white(slice, across))
+    .map(color => color.distance(@page.color))
 }
 
 pub fn Side.width(self, slice: Int) -> Width {

@@ -1,5 +1,6 @@
 import ../tests/kit/canvas { Canvas, rect }
-import ./color { black, rgb }
+import ./color { black, rgb, white }
+import ./picture { Rect }
 
 const bar = Rect { x: 20, y: 10, width: 12, height: 60 }
 
@@ -11,7 +12,7 @@ fn rainbow(is_framed: Bool) -> Canvas {
 }
 
 fn sides_of(canvas: Canvas, area: Rect) -> List<Side> {
-  find_sides(Strip { picture: canvas.picture(), rect: area }, 4)
+  find_sides(BarView { picture: canvas.picture(), rect: area }, 4)
 }
 
 test "both sides are found, whether the rectangle is wider than the bar or narrower" {

@@ -1,12 +1,10 @@
 // Follows the color bar from end to end, as a path through color space.
-//
-// A slice is a line of pixels across the bar: a row of an upright bar, or a column of a level one.
 
 import ./bands
 import ./color { Color, median }
-import ./legend { Legend }
+import ./geometry { BarView }
+import ./legend
 import ./options { Options, StrokeWidth }
-import ./picture { Picture, Rect }
 import ./problem { Problem }
 import ./scale { Place, Span, places_per_pixel }
 import ./stripes
@@ -31,23 +29,9 @@ const most_flaws = 2
 // Noise and blur make stripes of their own, so only a clean bar's can be told from its steps.
 type Quality = clean | noisy
 
-pub fn is_upright(bar: Rect) -> Bool { bar.height >= bar.width }
-
-// Returns the coordinate of the bar's first slice, and how many slices it has.
-pub fn extent(bar: Rect) -> (Size, Size) {
-  if is_upright(bar) { (bar.y, bar.height) } else { (bar.x, bar.width) }
-}
-
-pub fn thickness(bar: Rect) -> Size { min(bar.width, bar.height) }
-
-pub fn pixel_index(picture: Picture, bar: Rect, slice: Int, across: Int) -> Int {
-  (x, y) = if is_upright(bar) { (across, slice) } else { (slice, across) }
-  picture.index(bar.x + x, bar.y + y)
-}
-
 // Returns the color of each slice, in the picture's order. One that's transparent has none.
-pub fn slice_colors(picture: Picture, bar: Rect) -> List<Color?> {
-  spec shown = Legend { bytes: picture.bytes, width: picture.width, rect: bar }
+pub fn slice_colors(bar: BarView) -> List<Color?> {
+  spec shown = bar.legend()
 
   claim result.size == shown.length()
   claim every slice, found in result {
@@ -56,8 +40,7 @@ pub fn slice_colors(picture: Picture, bar: Rect) -> List<Color?> {
     }
   }
 
-  (_, length) = extent(bar)
-  List.filled_by(length, slice => slice_color(picture, bar, slice))
+  List.filled_by(bar.length(), slice => slice_color(bar, slice))
 }
 
 // Leaves out the slices that show a frame, a margin or a tick mark.
@@ -117,21 +100,21 @@ pub spec fn runs_on(slices: [Color?], first: Int, last: Int) -> Bool {
 }
 
 // The median passes over noise, the frame's sides and short tick marks.
-fn slice_color(picture: Picture, bar: Rect, slice: Int) -> Color? {
-  spec shown = Legend { bytes: picture.bytes, width: picture.width, rect: bar }
+fn slice_color(bar: BarView, slice: Int) -> Color? {
+  spec shown = bar.legend()
 
   claim every color: Color {
     if shown.shows(slice, color) { result == color }
   }
 
   var colors = List<Color>()
-  for across in 0..thickness(bar) {
+  for across in 0..bar.thickness() {
     invariant every color: Color {
       colors.count(other => other == color) >= shown.votes(slice, color, across)
     }
 
-    index = pixel_index(picture, bar, slice, across)
-    if picture.is_opaque(index) { colors.push(picture.color(index)) }
+    index = bar.index(slice, across)
+    if bar.picture.is_opaque(index) { colors.push(bar.picture.color(index)) }
   }
 
   middle = try median(colors)
@@ -318,17 +301,4 @@ fn points_between(from: Color, to: Color, gap: Span) -> List<Point> {
   }
 
   points
-}
-
-// The pixel may be outside the rectangle.
-pub fn color_at(picture: Picture, bar: Rect, slice: Int, across: Int) -> Color? {
-  spec shown = Legend { bytes: picture.bytes, width: picture.width, rect: bar }
-
-  claim if result is some(color) {
-    legend.is_colored(picture.bytes, shown.index(slice, across), color)
-  }
-
-  (x, y) = if is_upright(bar) { (across, slice) } else { (slice, across) }
-  index = try picture.find(bar.x + x, bar.y + y)
-  if picture.is_opaque(index) { picture.color(index) } else { none }
 }

@@ -1,6 +1,7 @@
 import ../tests/kit/canvas { Canvas, rect }
 import ../tests/kit/color_maps { ColorMap, each_kind }
 import ./color { black, rgb, white }
+import ./picture { Rect }
 
 const bar = Rect { x: 4, y: 4, width: 8, height: 60 }
 
@@ -11,8 +12,12 @@ fn framed_bar(map: ColorMap) -> Canvas {
   canvas
 }
 
+fn colors_of(canvas: Canvas, area: Rect) -> List<Color?> {
+  slice_colors(BarView { picture: canvas.picture(), rect: area })
+}
+
 fn slices_of(canvas: Canvas, area: Rect) -> List<Color?> {
-  without_lines(slice_colors(canvas.picture(), area), Options {})
+  without_lines(colors_of(canvas, area), Options {})
 }
 
 test "each slice has the bar's color, despite short tick marks" {
@@ -33,7 +38,7 @@ test "a slice has the bar's color or the ink's, however far across a mark goes" 
   for length in 1..=8 { canvas.fill(rect(4, 4 + length, length, 1), ink) }
 
   for area in [bar, rect(3, 4, 10, 60), rect(1, 4, 14, 60)] {
-    for slice in slice_colors(canvas.picture(), area) {
+    for slice in colors_of(canvas, area) {
       // The ink may be close enough to the frame or the page for those to mix.
       expect slice is some(found)
         and (found == color or [ink, black, white].any(gray => found.is_near(gray, 12)))
@@ -52,14 +57,14 @@ test "a slice has the color of most of its pixels, however they were rounded" (
     canvas.fill(rect(5 + i, 4, 1, 60), if flag { rounded } else { color })
   }
 
-  expect slice_colors(canvas.picture(), bar)[0] is some(found) and found.is_near(color, 12)
+  expect colors_of(canvas, bar)[0] is some(found) and found.is_near(color, 12)
 }
 
 test "a tinted page in a loose rectangle isn't taken for a narrow gray bar" {
   var canvas = Canvas(16, 68, rgb(250, 240, 200))
   canvas.fill(rect(4, 3, 8, 62), black)
   canvas.draw_gradient(rect(5, 4, 6, 60), :grays)
-  for y, slice in slice_colors(canvas.picture(), rect(2, 4, 12, 60)) {
+  for y, slice in colors_of(canvas, rect(2, 4, 12, 60)) {
     expect slice == ColorMap.grays.color(1.0 - F64(y) / 59.0)
   }
 }
