@@ -2,6 +2,7 @@
 
 part proofs/bar
 
+import ./bar_lines
 import ./color { Color, black }
 import ./cycle
 import ./detours { Detour }
@@ -17,6 +18,7 @@ import ./problem { Problem }
 import ./project { Match }
 import ./scale { Scale, Span, Tick, places_per_pixel }
 import ./seams { Bare }
+import ./slices { slice_colors }
 import ./trace { Point }
 
 pub type Bar {
@@ -107,9 +109,9 @@ pub fn Bar.new(picture: Picture, rect: Rect, drawn: Rect, ticks: [Tick], options
 
   bar_scale = Scale(ticks, options.spacing, view.start(), length, (whole.start(), whole.length()))
   margins = Margins(view, ticks, options.widest_stroke)
-  colors = margins.leave_out(trace.slice_colors(view))
+  colors = margins.leave_out(slice_colors(view))
   inside = frame.without_frame(colors, view, margins, options.widest_stroke)
-  slices = trace.without_lines(inside, options)
+  slices = bar_lines.without_lines(inside, options)
   prove every slice in 0..length {
     if shown.is_unbroken(slice, options.widest_stroke) {
       slices[slice] == colors[slice] and colors[slice] is not none

@@ -1,5 +1,5 @@
 // Tells a clean bar's thin steps from the ink on it. A step carries on the bar's run of colors, and
-// a frame or a tick mark breaks it.
+// a frame or a tick mark breaks it. The same stripes show where a bar jumps, and where it's steep.
 
 import ./color { Color }
 import ./options { StrokeWidth }
@@ -17,10 +17,24 @@ const band_width = 8
 const fastest = 3
 
 // Noise changes the color by up to this much from one slice to the next.
-const noise = 12
+pub const slice_noise = 12
+
+// The color jumps, as it does at a frame or between two bands, where it changes by more than this
+// many times the bar's usual step, plus that noise.
+const jump_factor = 4
 
 // A blurred edge is a slope too, but it has no more stripes than this.
 const longest_blur = 4
+
+// Returns the largest change of color from one slice to the next that's still part of a gradient.
+pub fn largest_smooth_step(slices: [Color?]) -> Int {
+  claim result >= 12
+
+  colors = slices.filter_map(slice => slice)
+  if colors.size < 2 { return slice_noise }
+  steps = List.filled_by(colors.size - 1, i => colors[i].squared_distance(colors[i + 1]))
+  jump_factor * steps.sorted()[steps.size / 2].isqrt() + slice_noise
+}
 
 // Some slices in a row that have exactly one color.
 data Stripe { start: Int, end: Int, color: Color }
@@ -231,7 +245,7 @@ fn inside_slopes(stripes: [Stripe], least: Int) -> List<Bool> {
 // A bar with more levels than pixels skips some, so one change may be twice the next.
 fn is_steady(before: Stripe, stripe: Stripe, after: Stripe) -> Bool {
   (a, b) = (before.change(stripe), stripe.change(after))
-  min(a, b) > noise
+  min(a, b) > slice_noise
     and max(a, b) <= 2 * min(a, b) + rounding
     and stripe.color.is_blend(before.color, after.color, rounding)
 }
@@ -240,7 +254,7 @@ fn is_steady(before: Stripe, stripe: Stripe, after: Stripe) -> Bool {
 pub fn count_flaws(slices: [Color?]) -> Int {
   stripes = find_stripes(slices.filter(slice => slice is not none))
   stride = Stride(stripes)
-  may_be_noise = stride.width < clear_width or stride.change <= noise
+  may_be_noise = stride.width < clear_width or stride.change <= slice_noise
   is_sloped = inside_slopes(stripes, longest_blur)
   var flaws = 0, seen = Set<Color>()
   for i, stripe in stripes {

@@ -4,9 +4,10 @@ import math { pi }
 import random
 import ../heatmap { Options }
 import ../src/bands
+import ../src/bar_lines { without_lines }
 import ../src/color { black, white }
 import ../src/geometry { BarView }
-import ../src/trace
+import ../src/slices { slice_colors }
 import ./kit/answers { cells_in }
 import ./kit/canvas { Canvas, grown, rect }
 import ./kit/chart { Chart }
@@ -138,7 +139,7 @@ test "a smooth bar isn't cut into bands by being saved as a JPEG" {
   var chart = contours(each(ColorMap.jet, :hot, :blue_white_red, :grays), 360, 8, 360, each(0, 5))
   chart.save_as_jpeg(75, :rounding)
   view = BarView { picture: chart.canvas.picture(), rect: chart.bar }
-  slices = trace.without_lines(trace.slice_colors(view), Options {})
+  slices = without_lines(slice_colors(view), Options {})
   expect bands.spans(slices).all(span => not span.is_wider(0))
 
   // Ringing from the frame changes single pixels to colors from 2% further along the bar, so it's

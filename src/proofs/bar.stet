@@ -19,7 +19,7 @@ proof fn unbroken_slices_are_kept(
   }
 
   require every first in 0..colors.size - widest_stroke {
-    if trace.runs_on(colors, first, first + widest_stroke) {
+    if bar_lines.runs_on(colors, first, first + widest_stroke) {
       every at in first..=first + widest_stroke { kept[at] == colors[at] }
     }
   }
