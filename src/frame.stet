@@ -25,12 +25,12 @@ pub fn without_frame(
 
   length = bar.length()
   var kept = copy slices
-  for side in find_sides(bar, widest_stroke) {
-    if inner_edge(bar, side, margins.before, 1, widest_stroke) is some(edge) {
+  for border in find_borders(bar, widest_stroke) {
+    if inner_edge(bar, border, margins.before, 1, widest_stroke) is some(edge) {
       kept[..=edge].fill(none)
     }
 
-    if inner_edge(bar, side, length - 1 - margins.after, -1, widest_stroke) is some(edge) {
+    if inner_edge(bar, border, length - 1 - margins.after, -1, widest_stroke) is some(edge) {
       kept[edge..].fill(none)
     }
   }
@@ -43,13 +43,19 @@ pub fn without_frame(
 pub fn find_pixels(bar: BarView, widest_stroke: StrokeWidth) -> List<Int> {
   claim every index in result { bar.picture.color(index).is_gray() }
 
-  sides = find_sides(bar, widest_stroke)
-  grays = sides.map(side => side.color).filter(color => color.is_gray())
+  borders = find_borders(bar, widest_stroke)
+  grays = borders.map(border => border.color).filter(color => color.is_gray())
 
   // What's past the outermost side may be a plot.
   (thickness, middle) = (bar.thickness(), bar.middle())
-  first = sides.filter(side => side.across < middle).map(side => side.across + 1 - side.width).min()
-  end = sides.filter(side => side.across > middle).map(side => side.across + side.width).max()
+  first = borders
+    .filter(border => border.across < middle)
+    .map(border => border.across + 1 - border.width)
+    .min()
+  end = borders
+    .filter(border => border.across > middle)
+    .map(border => border.across + border.width)
+    .max()
   var pixels = List<Int>()
   for slice in -widest_stroke..bar.length() + widest_stroke {
     for across in (first else -widest_stroke)..(end else thickness + widest_stroke) {
@@ -63,26 +69,26 @@ pub fn find_pixels(bar: BarView, widest_stroke: StrokeWidth) -> List<Int> {
 }
 
 // A side of the frame, or a margin. `across` is the one of its lanes that's nearest to the bar.
-data Side { color: Color, across: Int, width: Int }
+data Border { color: Color, across: Int, width: Int }
 
-spec fn is_side(bar: BarView, side: Side, widest_stroke: Int) -> Bool {
+spec fn is_border(bar: BarView, border: Border, widest_stroke: Int) -> Bool {
   shown = bar.legend()
-  -widest_stroke <= side.across <= shown.thickness() + widest_stroke
+  -widest_stroke <= border.across <= shown.thickness() + widest_stroke
     and legend.is_colored(
       bar.picture.bytes,
-      shown.index(shown.length() / 2, side.across),
-      side.color,
+      shown.index(shown.length() / 2, border.across),
+      border.color,
     )
 }
 
-fn find_sides(bar: BarView, widest_stroke: StrokeWidth) -> List<Side> {
-  claim every side in result {
-    1 <= side.width <= widest_stroke and is_side(bar, side, widest_stroke)
+fn find_borders(bar: BarView, widest_stroke: StrokeWidth) -> List<Border> {
+  claim every border in result {
+    1 <= border.width <= widest_stroke and is_border(bar, border, widest_stroke)
   }
 
   middle = bar.middle()
   inside = lane_color(bar, middle)
-  var sides = List<Side>()
+  var borders = List<Border>()
   for outward in [-1, 1] {
     var previous = inside
     for distance in 1..=middle + widest_stroke {
@@ -91,7 +97,7 @@ fn find_sides(bar: BarView, widest_stroke: StrokeWidth) -> List<Side> {
       if lane is some(color) and lane != previous and lane != inside {
         for width in 1..=widest_stroke {
           if lane_color(bar, across + outward * width) == lane { continue }
-          sides.push(Side { color, across, width })
+          borders.push(Border { color, across, width })
           break
         }
       }
@@ -100,7 +106,7 @@ fn find_sides(bar: BarView, widest_stroke: StrokeWidth) -> List<Side> {
     }
   }
 
-  sides
+  borders
 }
 
 // Returns the color at a lane's middle, if most of the lane has it.
@@ -113,23 +119,29 @@ fn lane_color(bar: BarView, across: Int) -> Color? {
 
 // Returns the frame's innermost slice at one end of the rectangle, if that takes any in. The
 // frame's end begins where its side does, which may be outside, and is as thick.
-fn inner_edge(bar: BarView, side: Side, end: Int, inward: Int, widest_stroke: StrokeWidth) -> Int? {
+fn inner_edge(
+  bar: BarView,
+  border: Border,
+  end: Int,
+  inward: Int,
+  widest_stroke: StrokeWidth,
+) -> Int? {
   spec shown = bar.legend()
 
-  proved require is_side(bar, side, widest_stroke)
+  proved require is_border(bar, border, widest_stroke)
 
   claim if result is some(edge) {
     0 <= edge < shown.length()
       and shown.has_side_color(edge, widest_stroke)
-      and (inward != 1 or edge < end + widest_stroke + side.width)
-      and (inward != -1 or edge > end - widest_stroke - side.width)
+      and (inward != 1 or edge < end + widest_stroke + border.width)
+      and (inward != -1 or edge > end - widest_stroke - border.width)
   }
 
-  for depth in -side.width..=widest_stroke {
-    if bar.color(end + inward * depth, side.across) != side.color { continue }
-    edge = end + inward * (depth + side.width - 1)
+  for depth in -border.width..=widest_stroke {
+    if bar.color(end + inward * depth, border.across) != border.color { continue }
+    edge = end + inward * (depth + border.width - 1)
     is_inside = 0 <= edge < bar.length()
-    crosses_bar = bar.color(edge, bar.middle()) == side.color
+    crosses_bar = bar.color(edge, bar.middle()) == border.color
     return if is_inside and crosses_bar { edge } else { none }
   }
 

@@ -27,7 +27,7 @@ fn change_at(bar: BarView, slice: Int, across: Int, outward: Int) -> Int {
 // The half of the bar that's on one side of the rectangle's middle, with its frame if it has one.
 pub type Side {
   pub readonly bar: BarView,
-  pub readonly page: Page,
+  pub readonly page: PageLane,
   // From the outermost to the middle.
   pub readonly lanes: List<Int>,
   // How far from the page's color the outermost lane usually is, and how far the boldest is.
@@ -37,14 +37,14 @@ pub type Side {
 }
 
 // A lane beside the bar that's past any frame and its blur, and the color that most of it has.
-pub data Page { across: Int, color: Color }
+pub data PageLane { across: Int, color: Color }
 
 // A narrow slice has some lanes of the page at its side, and a blank one has nothing else.
 pub type Width = full | narrow(Int) | blank
 
 // A side isn't found if it's hard against the plot or the picture's edge.
 pub fn find_sides(bar: BarView, widest_stroke: StrokeWidth) -> List<Side> {
-  pages = [-1, 1].filter_map(outward => find_page(bar, outward, widest_stroke))
+  pages = [-1, 1].filter_map(outward => find_page_lane(bar, outward, widest_stroke))
   lanes = pages.map(page => page.across) + [-1, bar.thickness()]
   is_noisy = has_noise(bar, lanes.min() else 0, lanes.max() else 0)
   pages.filter_map(page => side_against(page, bar, is_noisy))
@@ -53,7 +53,7 @@ pub fn find_sides(bar: BarView, widest_stroke: StrokeWidth) -> List<Side> {
 // Whether there's noise in the rectangle or on the frame beside it.
 pub fn has_noise_across(bar: BarView) -> Bool { has_noise(bar, -2, bar.thickness() + 1) }
 
-fn find_page(bar: BarView, outward: Int, widest_stroke: StrokeWidth) -> Page? {
+fn find_page_lane(bar: BarView, outward: Int, widest_stroke: StrokeWidth) -> PageLane? {
   // The rectangle may be narrower than the bar, so this looks well beyond it.
   edges = List.filled_by(bar.thickness() + 3 * widest_stroke, distance => {
     across = bar.middle() + outward * distance
@@ -67,7 +67,7 @@ fn find_page(bar: BarView, outward: Int, widest_stroke: StrokeWidth) -> Page? {
   colors = lane_colors(bar, across)
   color = try median(colors)
   is_even = 2 * colors.count(other => other.is_near(color, ringing / 2)) > colors.size
-  if is_even { Page { across, color } } else { none }
+  if is_even { PageLane { across, color } } else { none }
 }
 
 // Whether rounding has left pixels just unlike their neighbors, somewhere between two lanes. This
@@ -84,7 +84,7 @@ fn has_noise(bar: BarView, before: Int, after: Int) -> Bool {
   }
 }
 
-fn side_against(page: Page, bar: BarView, is_noisy: Bool) -> Side? {
+fn side_against(page: PageLane, bar: BarView, is_noisy: Bool) -> Side? {
   inward = (bar.middle() - page.across).sign()
   lanes = List.filled_by((bar.middle() - page.across).abs(), i => page.across + inward * (i + 1))
 

@@ -138,19 +138,19 @@ pub fn Surfaces.is_stroke(self, x: Int, y: Int) -> Bool {
 }
 
 // The way from a pixel to the first surface in one direction.
-data Side { surface: Color, start: Int, step: Int, distance: Int }
+data Approach { surface: Color, start: Int, step: Int, distance: Int }
 
 fn Surfaces.is_stroke_across(self, x: Int, y: Int, dx: Int, dy: Int) -> Bool {
-  before = @find_side(x, y, -dx, -dy) else return false
-  after = @find_side(x, y, dx, dy) else return false
+  before = @find_approach(x, y, -dx, -dy) else return false
+  after = @find_approach(x, y, dx, dy) else return false
   color = @picture.color(before.start)
   if color.is_blend(before.surface, after.surface, @contrast) { return false }
-  [before, after].any(side => @is_gray_ink(side) or @has_fringe(side))
+  [before, after].any(approach => @is_gray_ink(approach) or @has_fringe(approach))
 }
 
 // The page only counts as a surface if nothing else is in the way, or the corner of a noisy plot
 // would be a stroke across it. A transparent page counts as white.
-fn Surfaces.find_side(self, x: Int, y: Int, dx: Int, dy: Int) -> Side? {
+fn Surfaces.find_approach(self, x: Int, y: Int, dx: Int, dy: Int) -> Approach? {
   start = @picture.index(x, y)
   var is_unbroken = true
   for distance in 1..=reach_in_strokes * @options.widest_stroke {
@@ -158,7 +158,7 @@ fn Surfaces.find_side(self, x: Int, y: Int, dx: Int, dy: Int) -> Side? {
     if @is_blank[at] and not is_unbroken { return none }
     if @is_blank[at] or @is_surface[at] {
       surface = if @picture.is_opaque(at) { @picture.color(at) } else { white }
-      return Side { surface, start, step: dy * @picture.width + dx, distance }
+      return Approach { surface, start, step: dy * @picture.width + dx, distance }
     }
 
     is_unbroken =
@@ -170,11 +170,14 @@ fn Surfaces.find_side(self, x: Int, y: Int, dx: Int, dy: Int) -> Side? {
 
 // Whether gray ink on the surface explains the pixel. A sharp peak in the data may end in white
 // too, but it climbs through the bar's other hues on the way.
-fn Surfaces.is_gray_ink(self, side: Side) -> Bool {
-  if not @picture.color(side.start).is_inked(side.surface, @options.noise()) { return false }
-  for distance in 1..side.distance {
-    at = side.start + distance * side.step
-    is_inked = @picture.color(at).is_inked(side.surface, @contrast)
+fn Surfaces.is_gray_ink(self, approach: Approach) -> Bool {
+  if not @picture.color(approach.start).is_inked(approach.surface, @options.noise()) {
+    return false
+  }
+
+  for distance in 1..approach.distance {
+    at = approach.start + distance * approach.step
+    is_inked = @picture.color(at).is_inked(approach.surface, @contrast)
     if not is_inked and @matches[at] is not :nowhere { return false }
   }
 
@@ -183,15 +186,15 @@ fn Surfaces.is_gray_ink(self, side: Side) -> Bool {
 
 // Whether the pixel's color fades into the surface through one that isn't on the bar, as the edge
 // of colored text does. Data would keep to the bar's colors.
-fn Surfaces.has_fringe(self, side: Side) -> Bool {
-  color = @picture.color(side.start)
-  for distance in 1..min(side.distance, @options.widest_stroke + 1) {
-    at = side.start + distance * side.step
+fn Surfaces.has_fringe(self, approach: Approach) -> Bool {
+  color = @picture.color(approach.start)
+  for distance in 1..min(approach.distance, @options.widest_stroke + 1) {
+    at = approach.start + distance * approach.step
     next = @picture.color(at)
     if next.is_near(color, @options.noise()) { continue }
     return @matches[at] is :nowhere
-      and not next.is_near(side.surface, @options.noise())
-      and next.is_blend(color, side.surface, @options.contrast())
+      and not next.is_near(approach.surface, @options.noise())
+      and next.is_blend(color, approach.surface, @options.contrast())
   }
 
   false
