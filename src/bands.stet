@@ -5,8 +5,8 @@
 // raising that would run faint bands together.
 
 import ./color { Color, median }
+import ./noise { Kind }
 import ./scale { Span }
-import ./stripes
 
 // How many slices an edge blurs on each side, how many it may spoil, and how far it rings.
 const blur_length = 3
@@ -32,10 +32,11 @@ const least_blur = 64
 const rounding = 3
 
 // Returns the places that each slice stands for: those of its band, or else just its own.
-pub fn spans(slices: [Color?]) -> List<Span> {
+pub fn spans(slices: [Color?], kind: Kind) -> List<Span> {
   claim are_around_slices(result, slices.size)
 
   own = own_spans(slices.size)
+  if not noise.may_blur_bands(slices, kind) { return own }
   var spans = copy own
   for band in find_bands(slices) {
     first = band.min() else continue
@@ -47,7 +48,7 @@ pub fn spans(slices: [Color?]) -> List<Span> {
   spans
 }
 
-pub fn own_spans(length: Size) -> List<Span> {
+fn own_spans(length: Size) -> List<Span> {
   claim result.size == length and every at, span in result { span.low == span.high == 16 * at }
 
   List.filled_by(length, at => Span.of_pixels(at, at))
@@ -67,9 +68,6 @@ fn Piece.new(colors: [Color], start: Int, end: Int) -> Piece {
 
 // Returns the indexes of each noisy band's slices. A band carries on across a line.
 fn find_bands(slices: [Color?]) -> List<List<Int>> {
-  // On a clean bar, what's thin beside a band is a step, and not that band's blur.
-  if stripes.count_flaws(slices) == 0 { return [] }
-
   indexes = List.filled_by(slices.size, at => at).filter(at => slices[at] is not none)
   colors = slices.filter_map(slice => slice)
   pieces = cut_at_edges(colors)

@@ -2,7 +2,9 @@ import random
 import ./color { rgb }
 
 // Each slice is a blue of this level.
-fn spans_of(levels: [Int]) -> List<Span> { spans(levels.map(level => some(rgb(0, 0, u8(level))))) }
+fn spans_of(levels: [Int]) -> List<Span> {
+  spans(levels.map(level => some(rgb(0, 0, u8(level)))), :jpeg)
+}
 
 fn noisy(level: Int, length: Int) -> List<Int> { List.filled_by(length, at => level + at % 3) }
 
@@ -20,7 +22,7 @@ test "blur and ringing go to the band on their side of the edge" {
 test "a band carries on across a line" {
   var slices = (noisy(50, 30) + noisy(150, 30)).map(level => some(rgb(0, 0, u8(level))))
   slices[10] = none
-  found = spans(slices)
+  found = spans(slices, :jpeg)
   expect found[9] == Span.of_pixels(0, 29) and found[11] == found[9]
 }
 
@@ -70,7 +72,8 @@ test "a band is one band if a JPEG has only rounded some of its blocks the other
 test "the thin halo around a sharp edge goes to the bands beside it" {
   halo = each([rgb(0, 123, 228), rgb(29, 178, 255)], [rgb(1, 104, 255), rgb(1, 104, 255)])
   beyond = List.filled(30, rgb(1, 197, 255)) + List.filled(30, rgb(35, 255, 220))
-  found = spans((List.filled(30, rgb(0, 104, 255)) + halo[..] + beyond).map(color => some(color)))
+  found =
+    spans((List.filled(30, rgb(0, 104, 255)) + halo[..] + beyond).map(color => some(color)), :jpeg)
   expect found[30] == found[0] and found[30].is_wider(0) and found[31].is_wider(0)
 }
 
@@ -89,5 +92,5 @@ test "a band that's far from its neighbors may ripple further than a faint one" 
 }
 
 test "any slices at all are each inside their own span" (slices: List<Color?>) {
-  for at, span in spans(slices) { expect span.low <= 16 * at <= span.high }
+  for at, span in spans(slices, :jpeg) { expect span.low <= 16 * at <= span.high }
 }

@@ -2,6 +2,7 @@
 
 part proofs/bar
 
+import ./bands
 import ./bar_lines
 import ./color { Color, black }
 import ./cycle
@@ -35,7 +36,7 @@ pub type Bar {
   // what was taken for a line.
   hues: Map<Color, Span>,
   is_cyclic: Bool,
-  pub readonly is_noisy: Bool,
+  pub readonly is_jpeg: Bool,
   pub readonly tolerance: Tolerance,
   // Places that are further apart than this are widely separated.
   pub readonly separation: Int,
@@ -124,8 +125,8 @@ pub fn Bar.new(picture: Picture, rect: Rect, drawn: Rect, ticks: [Tick], options
   hues = find_hues(from_low_end(colors, bar_scale))
   separation = separation_of(slices, options.separation)
   bare = Bare(view, rising, options.widest_stroke, separation)
-  path = trace.path(rising, options, has_strips: bare.kind is :strips)
-  is_noisy = bare.kind is :noisy
+  path = trace.path(rising, bands.spans(rising, bare.kind), options)
+  is_jpeg = bare.kind.is_jpeg
   is_cyclic = cycle.is_cyclic(slices)
   Bar {
     rect,
@@ -134,10 +135,10 @@ pub fn Bar.new(picture: Picture, rect: Rect, drawn: Rect, ticks: [Tick], options
     bare_path: bare.straighten(path),
     path,
     detours: detours.find(rising, bare, options.widest_stroke),
-    flats: if is_noisy { flats.find(bare.slices, options.separation) } else { [] },
+    flats: if is_jpeg { flats.find(bare.slices, options.separation) } else { [] },
     hues,
     is_cyclic,
-    is_noisy,
+    is_jpeg,
     tolerance: options.tolerance,
     separation,
   }
@@ -244,7 +245,7 @@ pub fn Bar.locate(self, color: Color) -> Match {
   course = Course {
     path: @bare_path,
     detours: @detours,
-    is_noisy: @is_noisy,
+    is_jpeg: @is_jpeg,
     separation: @separation,
   }
 
@@ -257,7 +258,7 @@ fn Bar.band_under_seams(self, found: Match, color: Color) -> Span? {
   claim if result is some(range) { @is_range_for(color, range) }
 
   // A JPEG's noise can make a faint turn look level, so its stretches are found as flats.
-  if @is_noisy { return none }
+  if @is_jpeg { return none }
   :band(band) = project.locate(@bare_path, color, @tolerance, @separation) else return none
   range = try @widened(found, band, color)
   if range.is_wider(Int(band.high) - band.low + @separation) { none } else { range }

@@ -3,14 +3,9 @@
 
 import ./color { Color }
 import ./legend
+import ./noise
 import ./options { Options, StrokeWidth }
 import ./stripes { largest_smooth_step, slice_noise }
-
-// A bar is still clean with a flaw at each end, where its frame may leave a faint fringe.
-const most_flaws = 2
-
-// Noise and blur make stripes of their own, so only a clean bar's can be told from its steps.
-type Quality = clean | noisy
 
 // Leaves out the slices that show a frame, a margin or a tick mark.
 pub fn without_lines(slices: [Color?], options: Options) -> List<Color?> {
@@ -25,12 +20,11 @@ pub fn without_lines(slices: [Color?], options: Options) -> List<Color?> {
   }
 
   // Ink is a flaw too, so it takes leaving the lines out to see whether the bar is clean.
-  kept = leave_out_lines(slices, :clean, options)
-  if stripes.count_flaws(kept) <= most_flaws { return kept }
-  leave_out_lines(slices, :noisy, options)
+  kept = leave_out_lines(slices, options, shows_steps: true)
+  if noise.hides_steps(kept) { leave_out_lines(slices, options, shows_steps: false) } else { kept }
 }
 
-fn leave_out_lines(slices: [Color?], quality: Quality, options: Options) -> List<Color?> {
+fn leave_out_lines(slices: [Color?], options: Options, shows_steps: Bool) -> List<Color?> {
   claim result.size == slices.size
   claim every at, slice in result { slice is none or slice == slices[at] }
   claim every first in 0..slices.size - options.widest_stroke {
@@ -39,12 +33,12 @@ fn leave_out_lines(slices: [Color?], quality: Quality, options: Options) -> List
     }
   }
 
-  var is_thin = find_thin_stripes(slices, quality, options.widest_stroke)
+  var is_thin = find_thin_stripes(slices, shows_steps, options.widest_stroke)
   for at, is_sloped in stripes.find_slopes(slices, options.widest_stroke) {
     if is_sloped { is_thin[at] = false }
   }
 
-  if quality is :clean {
+  if shows_steps {
     // A step counts as thick, so it's kept, and a line beside it can be judged against it.
     for at, is_step in stripes.find_steps(slices, is_thin, options.widest_stroke) {
       if is_step { is_thin[at] = false }
@@ -53,7 +47,7 @@ fn leave_out_lines(slices: [Color?], quality: Quality, options: Options) -> List
 
   var kept = copy slices
   for at in 0..kept.size {
-    if is_line(kept, is_thin, at, quality, options) { kept[at] = none }
+    if is_line(kept, is_thin, at, shows_steps, options) { kept[at] = none }
   }
 
   kept
@@ -69,7 +63,11 @@ pub spec fn runs_on(slices: [Color?], first: Int, last: Int) -> Bool {
 }
 
 // Cuts the bar into stripes at each jump, and flags the slices of those no wider than a stroke.
-fn find_thin_stripes(slices: [Color?], quality: Quality, widest_stroke: StrokeWidth) -> List<Bool> {
+fn find_thin_stripes(
+  slices: [Color?],
+  shows_steps: Bool,
+  widest_stroke: StrokeWidth,
+) -> List<Bool> {
   claim result.size == slices.size
   claim every first in 0..slices.size - widest_stroke {
     if runs_on(slices, first, first + widest_stroke) {
@@ -92,7 +90,7 @@ fn find_thin_stripes(slices: [Color?], quality: Quality, widest_stroke: StrokeWi
       and slices[at + 1] is some(next)
       and color.is_near(next, smooth_step)
       and (color.is_near(next, slice_noise)
-        or quality is :noisy
+        or not shows_steps
         or not (is_lone_gray(slices, at) or is_lone_gray(slices, at + 1)))
 
     if not continues {
@@ -115,7 +113,13 @@ fn is_lone_gray(slices: [Color?], at: Int) -> Bool {
 }
 
 // Whether a slice is in a thin stripe that ink has left on the bar. Any other stripe is the bar's.
-fn is_line(slices: [Color?], is_thin: [Bool], at: Int, quality: Quality, options: Options) -> Bool {
+fn is_line(
+  slices: [Color?],
+  is_thin: [Bool],
+  at: Int,
+  shows_steps: Bool,
+  options: Options,
+) -> Bool {
   color = slices[at] else return false
   if not is_thin[at] { return false }
 
@@ -125,7 +129,7 @@ fn is_line(slices: [Color?], is_thin: [Bool], at: Int, quality: Quality, options
   if sides is [before, after] and color.is_blend(before, after, options.tolerance) { return false }
 
   // Ringing cuts a band into thin stripes too, but they don't stand out from it.
-  is_lone = quality is :clean and is_lone_gray(slices, at)
+  is_lone = shows_steps and is_lone_gray(slices, at)
   contrast = if is_lone { slice_noise } else { options.contrast() }
   sides.all(side => not color.is_near(side, contrast))
     and sides.any(side => color.is_inked(side, options.tolerance))

@@ -45,14 +45,14 @@ pub fn find(slices: [Color?], bare: Bare, widest_stroke: StrokeWidth) -> List<De
   for run in find_gradients(bare.slices, widest_stroke) {
     for i in 1..run.size {
       detours.append(around_corner(run, i))
-      if bare.kind is :noisy and under_mark(run[i - 1], run[i]) is some(detour) {
+      if bare.kind.is_jpeg and under_mark(run[i - 1], run[i]) is some(detour) {
         detours.push(detour)
       }
     }
 
     for inward in [run, run.reversed()] {
       detours.append(past_end(inward))
-      if bare.kind is :noisy and under_blur(inward) is some(detour) { detours.push(detour) }
+      if bare.kind.is_jpeg and under_blur(inward) is some(detour) { detours.push(detour) }
     }
   }
 

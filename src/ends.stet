@@ -14,7 +14,7 @@ import ./sides { Side, Width }
 const least_widths = 3
 
 // Two colors that are this near may be one, apart from noise, and apart from rounding alone.
-const noise = 12
+const end_noise = 12
 const rounding = 3
 
 // A JPEG's ringing reaches this many slices from an edge.
@@ -83,7 +83,7 @@ fn End.cut(self, ticks: [Tick]) -> Int {
   }
 
   // A clean margin has exactly the page's color, so `Margins` finds it without any guessing.
-  if not @side.is_noisy or start <= 0 { return 0 }
+  if not @side.is_rough or start <= 0 { return 0 }
   depth = @past_margin(start)
   if margin.has_tick(@side.bar, @slice(depth), @inward, ticks) { 0 } else { depth }
 }
@@ -127,7 +127,7 @@ fn End.past_point(self, base: Int, slope: Int) -> Int? {
   bar = try @color(base + reach)
   pace = bar.distance(try @color(base + 2 * reach + 1))
   var depth = base
-  if not point.is_near(bar, 2 * pace + noise) {
+  if not point.is_near(bar, 2 * pace + end_noise) {
     while depth < base + reach
         and @color(depth) is some(own)
         and own.distance(point) < own.distance(bar) {
@@ -177,5 +177,6 @@ fn End.is_ringing(self, from: Int, edge: Int) -> Bool {
   if height <= 2 * @side.contrast(@slice(edge - 2)) or edge - from > ring_length { return false }
   colors = List.filled_by(edge - from, i => @color(from + i)).filter_map(color => color)
   colors.size <= @widest_stroke
-    or (median(colors) is some(usual) and usual.is_near(@side.page.color, max(noise, height / 8)))
+    or (median(colors) is some(usual)
+      and usual.is_near(@side.page.color, max(end_noise, height / 8)))
 }

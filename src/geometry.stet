@@ -51,6 +51,13 @@ pub fn BarView.color_on_white(self, slice: Int, across: Int) -> Color? {
   if @picture.is_opaque(index) { @picture.color(index) } else { white }
 }
 
+// Returns how much the color changes from one lane to the next, or 0 at the picture's edge.
+pub fn BarView.change(self, slice: Int, across: Int, outward: Int) -> Int {
+  inner = @color_on_white(slice, across) else return 0
+  outer = @color_on_white(slice, across + outward) else return 0
+  inner.distance(outer)
+}
+
 fn BarView.find(self, slice: Int, across: Int) -> Int? {
   (x, y) = @position(slice, across)
   @picture.find(x, y)

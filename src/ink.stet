@@ -21,7 +21,7 @@ pub data Ink {
   picture: Picture,
   grounds: [Ground?],
   is_surface: [Bool],
-  is_noisy: Bool,
+  is_jpeg: Bool,
   options: Options,
 }
 
@@ -45,21 +45,21 @@ pub fn Ink.cover(self, at: Int) -> Int {
 pub fn Ink.is_pure(self, at: Int) -> Bool {
   color = @picture.color(at)
   color.is_near(@color, @options.noise())
-    or (@is_noisy and (color.brightness() - @color.brightness()).abs() <= ringing)
+    or (@is_jpeg and (color.brightness() - @color.brightness()).abs() <= ringing)
 }
 
 // Whether a pixel has its ground's color, apart from any hue that a JPEG has smeared over it.
 pub fn Ink.is_bare(self, at: Int, under: Ground) -> Bool {
   @picture.color(at).is_near(under.color, under.leeway(@options))
-    or (@is_noisy and @cover_over(under, at) is some(cover) and cover.abs() <= clear_cover)
+    or (@is_jpeg and @cover_over(under, at) is some(cover) and cover.abs() <= clear_cover)
 }
 
 // Whether a pixel has more ink than grain could explain, and isn't just a pale hue of the bar's.
 pub fn Ink.is_plain_at(self, at: Int) -> Bool {
   under = @grounds[at] else return false
-  is_faint = not @is_noisy and @picture.color(at).is_near(under.color, 4 * @options.contrast())
+  is_faint = not @is_jpeg and @picture.color(at).is_near(under.color, 4 * @options.contrast())
   least = if is_faint or under.texture is :grainy { 80 } else { 50 }
-  @cover(at) >= least and (@is_noisy or @picture.color(at).is_inked(under.color, @options.noise()))
+  @cover(at) >= least and (@is_jpeg or @picture.color(at).is_inked(under.color, @options.noise()))
 }
 
 // Whether a pixel beside a stroke has some of its ink, going by its ground or by the next one out.

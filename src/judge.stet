@@ -41,7 +41,7 @@ pub fn find_data(picture: Picture, bar: Bar, matches: [Match], options: Options)
   smooth = Surfaces(picture, bar, matches, page.is_blank, is_cell, :smooth, options)
   grainy = Surfaces(picture, bar, matches, page.is_blank, is_cell, :grainy, options)
   is_line = lines.find_lines(picture, grainy.is_surface, options)
-  is_text = text.find(smooth, grainy, bar.is_noisy, options)
+  is_text = text.find(smooth, grainy, bar.is_jpeg, options)
 
   var is_data = List<Bool>()
   for y in 0..picture.height {

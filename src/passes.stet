@@ -13,19 +13,19 @@ const jpeg_noise = 16
 
 // The bar has left a color and come back if it's been this much further off in between.
 const clean_rise = 4
-const noisy_rise = 10
+const jpeg_rise = 10
 
 // The frame rings this many slices into a JPEG's bar.
 const ring_length = 8
 
 // What's known of the bar's way through color space.
-pub data Course { path: [Point], detours: [Detour], is_noisy: Bool, separation: Int }
+pub data Course { path: [Point], detours: [Detour], is_jpeg: Bool, separation: Int }
 
 // Spans the passes through a color, if some are widely separated and `found` leaves one out. That
 // has the places which the color has been matched with so far.
 pub fn Course.find_repeats(self, color: Color, found: Span?) -> Span? {
   // Noise is a reason to doubt a match, but not to make one.
-  reach = rounding + if @is_noisy and found is not none { jpeg_noise } else { 0 }
+  reach = rounding + if @is_jpeg and found is not none { jpeg_noise } else { 0 }
   var hints = @detours.filter(detour => detour.comes_near(color, reach)).map(detour => detour.span)
   if found is some(span) { hints.push(span) }
   doubt = (try scale.around(hints)).joined(project.span_within(@path, color, reach * reach))
@@ -34,7 +34,7 @@ pub fn Course.find_repeats(self, color: Color, found: Span?) -> Span? {
 
   first = try @path.find_where(point => point.span.overlaps(doubt))
   last = try @path.find_last_where(point => point.span.overlaps(doubt))
-  rise = if @is_noisy { noisy_rise } else { clean_rise }
+  rise = if @is_jpeg { jpeg_rise } else { clean_rise }
   valleys = find_valleys(@path[first..=last], color, rise, @unspoiled())
   passes = valleys.filter_map(valley => pass_in(valley, color, reach, hints))
   all = try scale.around(passes)
@@ -45,7 +45,7 @@ pub fn Course.find_repeats(self, color: Color, found: Span?) -> Span? {
 // Returns the places that a JPEG's frame doesn't ring into.
 fn Course.unspoiled(self) -> Span {
   (low, high) = (Int(@path[0].span.low), Int(@path[@path.size - 1].span.high))
-  margin = if @is_noisy { min(ring_length * places_per_pixel, (high - low) / 4) } else { 0 }
+  margin = if @is_jpeg { min(ring_length * places_per_pixel, (high - low) / 4) } else { 0 }
   Span { low: Place(low + margin), high: Place(high - margin) }
 }
 

@@ -1,4 +1,5 @@
 import ../tests/kit/color_maps { ColorMap }
+import ./bands
 import ./color { rgb, white }
 import ./options { Options }
 import ./trace
@@ -7,7 +8,8 @@ import ./trace
 const five_percent = 80
 
 fn path_of(share_to_color: fn(F64) -> Color) -> List<Point> {
-  trace.path(List<Color?>.filled_by(101, i => share_to_color(F64(i) / 100.0)), Options {})
+  slices = List<Color?>.filled_by(101, i => share_to_color(F64(i) / 100.0))
+  trace.path(slices, bands.spans(slices, :clean), Options {})
 }
 
 fn find(path: [Point], color: Color) -> Match { locate(path, color, 12, five_percent) }

@@ -5,17 +5,13 @@
 
 import ./color { Color, median }
 import ./geometry { BarView }
-import ./noise
+import ./noise { Kind }
 import ./options { StrokeWidth }
 import ./scale { places_per_pixel }
-import ./sides
 import ./trace { Point }
 
 // A stripe that's fainter than this may be a JPEG's noise, unless it's one seam among many.
 const clear_height = 10
-
-// A bar with more stripes than this was drawn in strips.
-const most_marks = 32
 
 // A JPEG's mark spoils this many slices on each side.
 const ring_length = 8
@@ -26,9 +22,6 @@ const most_blur = 48
 
 // A wave of ringing is outvoted by this many slices on each side.
 const voters = 5
-
-// A bar of strips ripples as a JPEG's does, but it has the scale's exact colors between its seams.
-pub type Kind = clean | strips | noisy
 
 // A bar's slices without its seams and marks.
 pub data Bare { slices: List<Color?>, kind: Kind }
@@ -42,23 +35,16 @@ pub fn Bare.new(
 ) -> Bare {
   // What's wider than half of the separation could be a turn between widely separated places.
   heights = find_heights(slices, min(widest_stroke, separation / places_per_pixel / 2))
-  rest = without(slices, separation, at => heights[at] >= clear_height)
-  is_noisy = noise.is_noisy(bar, rest)
-
-  // Bold seams have been left out already, as lines. Unlike those between steps, they have faint
-  // ones among them, which ripple.
-  is_stripe = List.filled_by(slices.size, at => {
-    heights[at] >= clear_height or (is_noisy and slices[at] is none)
-  })
-
-  if is_stripe.chunks_by(flag => flag).count(run => run[0]) <= most_marks {
-    if not is_noisy { return Bare { slices: rest, kind: :clean } }
-    return Bare { slices: without_ringing(rest, separation), kind: :noisy }
+  is_stripe = heights.map(height => height >= clear_height)
+  rest = without(slices, separation, at => is_stripe[at])
+  kind = noise.find_kind(bar, slices, is_stripe, rest)
+  match kind {
+    :clean => Bare { slices: rest, kind }
+    :strips => Bare { slices: without(slices, separation, at => heights[at] > 0), kind }
+    :jpeg => Bare { slices: without_ringing(rest, separation), kind }
+    // A JPEG smears that many seams into the scale, so there's no telling what's under them.
+    :jpeg_of_strips => Bare { slices, kind }
   }
-
-  // A JPEG smears that many seams into the scale, so there's no telling what's under them.
-  if sides.has_noise_across(bar) { return Bare { slices, kind: :noisy } }
-  Bare { slices: without(slices, separation, at => heights[at] > 0), kind: :strips }
 }
 
 // Returns the path that the bar would have if it ran straight on under what's been left out.

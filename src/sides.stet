@@ -3,25 +3,16 @@
 
 import ./color { Color, median }
 import ./geometry { BarView }
+import ./noise
 import ./options { StrokeWidth }
 
 // A JPEG's ringing takes the page up to this far from its color, and most of it half as far.
 const ringing = 64
 
-// Two pixels side by side that differ by no more than this may have been one color before rounding.
-const rounding = 4
-
 fn lane_colors(bar: BarView, across: Int) -> List<Color> {
   List
     .filled_by(bar.length(), slice => bar.color_on_white(slice, across))
     .filter_map(color => color)
-}
-
-// Returns how much the color changes from one lane to the next, or 0 at the picture's edge.
-fn change_at(bar: BarView, slice: Int, across: Int, outward: Int) -> Int {
-  inner = bar.color_on_white(slice, across) else return 0
-  outer = bar.color_on_white(slice, across + outward) else return 0
-  inner.distance(outer)
 }
 
 // The half of the bar that's on one side of the rectangle's middle, with its frame if it has one.
@@ -33,7 +24,8 @@ pub type Side {
   // How far from the page's color the outermost lane usually is, and how far the boldest is.
   outer_contrast: Int,
   most_contrast: Int,
-  pub readonly is_noisy: Bool,
+  // Whether the page beside it may ring, so that its color is inexact.
+  pub readonly is_rough: Bool,
 }
 
 // A lane beside the bar that's past any frame and its blur, and the color that most of it has.
@@ -46,18 +38,15 @@ pub type Width = full | narrow(Int) | blank
 pub fn find_sides(bar: BarView, widest_stroke: StrokeWidth) -> List<Side> {
   pages = [-1, 1].filter_map(outward => find_page_lane(bar, outward, widest_stroke))
   lanes = pages.map(page => page.across) + [-1, bar.thickness()]
-  is_noisy = has_noise(bar, lanes.min() else 0, lanes.max() else 0)
-  pages.filter_map(page => side_against(page, bar, is_noisy))
+  is_rough = noise.is_rough_between(bar, lanes.min() else 0, lanes.max() else 0)
+  pages.filter_map(page => side_against(page, bar, is_rough))
 }
-
-// Whether there's noise in the rectangle or on the frame beside it.
-pub fn has_noise_across(bar: BarView) -> Bool { has_noise(bar, -2, bar.thickness() + 1) }
 
 fn find_page_lane(bar: BarView, outward: Int, widest_stroke: StrokeWidth) -> PageLane? {
   // The rectangle may be narrower than the bar, so this looks well beyond it.
   edges = List.filled_by(bar.thickness() + 3 * widest_stroke, distance => {
     across = bar.middle() + outward * distance
-    List.filled_by(bar.length(), slice => change_at(bar, slice, across, outward)).sum()
+    List.filled_by(bar.length(), slice => bar.change(slice, across, outward)).sum()
   })
 
   // The strongest edge may be the plot's, so the bar's is the first that comes close.
@@ -70,21 +59,7 @@ fn find_page_lane(bar: BarView, outward: Int, widest_stroke: StrokeWidth) -> Pag
   if is_even { PageLane { across, color } } else { none }
 }
 
-// Whether rounding has left pixels just unlike their neighbors, somewhere between two lanes. This
-// keeps away from the ends, where a point may have soft edges.
-fn has_noise(bar: BarView, before: Int, after: Int) -> Bool {
-  slices = List.filled_by(bar.length() / 2, i => bar.length() / 4 + i)
-  any across in before + 1..after - 1 {
-    flawed = slices
-      .filter(slice => 0 < change_at(bar, slice, across, 1) <= rounding)
-      .filter_map(slice => bar.color_on_white(slice, across))
-
-    // On a clean bar that only happens beside a frame or a mark, and so always near its one color.
-    flawed.any(color => not color.is_near(flawed[0], 3 * rounding))
-  }
-}
-
-fn side_against(page: PageLane, bar: BarView, is_noisy: Bool) -> Side? {
+fn side_against(page: PageLane, bar: BarView, is_rough: Bool) -> Side? {
   inward = (bar.middle() - page.across).sign()
   lanes = List.filled_by((bar.middle() - page.across).abs(), i => page.across + inward * (i + 1))
 
@@ -96,7 +71,7 @@ fn side_against(page: PageLane, bar: BarView, is_noisy: Bool) -> Side? {
 
   // A faint frame counts, unless it could be the bar's color bleeding into the page.
   most_contrast = try contrasts.max()
-  faintest = if is_noisy { most_contrast / 2 } else { most_contrast / 5 }
+  faintest = if is_rough { most_contrast / 2 } else { most_contrast / 5 }
   outermost = try contrasts.find_where(contrast => contrast > faintest)
   Side {
     bar,
@@ -104,7 +79,7 @@ fn side_against(page: PageLane, bar: BarView, is_noisy: Bool) -> Side? {
     lanes: copy lanes[outermost..],
     outer_contrast: contrasts[outermost],
     most_contrast,
-    is_noisy,
+    is_rough,
   }
 }
 
@@ -119,7 +94,7 @@ fn Side.contrasts(self, slice: Int) -> List<Int> {
 
 pub fn Side.width(self, slice: Int) -> Width {
   boldest = @contrast(slice)
-  if boldest == 0 or (@is_noisy and boldest <= ringing) { return :blank }
+  if boldest == 0 or (@is_rough and boldest <= ringing) { return :blank }
 
   // A pale slice with no frame has a pale side.
   expected = @outer_contrast * min(boldest, @most_contrast) / @most_contrast

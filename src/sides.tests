@@ -47,8 +47,8 @@ test "a bar is noisy if rounding has roughened it, and not if it only passes its
   var canvas = Canvas(52, 80, white)
   canvas.fill(rect(19, 9, 14, 62), rgb(128, 128, 128))
   canvas.draw_gradient(bar, :grays)
-  expect sides_of(canvas, bar).map(side => side.is_noisy) == [false, false]
+  expect sides_of(canvas, bar).map(side => side.is_rough) == [false, false]
 
   canvas.fill(rect(22, 36, 1, 8), black, 0.01)
-  expect sides_of(canvas, bar).map(side => side.is_noisy) == [true, true]
+  expect sides_of(canvas, bar).map(side => side.is_rough) == [true, true]
 }

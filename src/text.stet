@@ -25,7 +25,7 @@ table Sight | gap: Int | clear_percent: Int {
 }
 
 // Flags the pixels of text, with their soft edges.
-pub fn find(smooth: Surfaces, grainy: Surfaces, is_noisy: Bool, options: Options) -> List<Bool> {
+pub fn find(smooth: Surfaces, grainy: Surfaces, is_jpeg: Bool, options: Options) -> List<Bool> {
   picture = smooth.picture
   grounds = ground.find(smooth, grainy, options)
   var unlike = List<Int>()
@@ -38,7 +38,7 @@ pub fn find(smooth: Surfaces, grainy: Surfaces, is_noisy: Bool, options: Options
   is_even = mask.grown(smooth.is_core, picture.width)
   var is_text = List.filled(picture.size(), false)
   for color in [black, white] {
-    ink = Ink { color, picture, grounds, is_surface: grainy.is_surface, is_noisy, options }
+    ink = Ink { color, picture, grounds, is_surface: grainy.is_surface, is_jpeg, options }
     inked = unlike.filter(at => ink.cover(at) >= least_cover)
     solid = inked.filter(at => ink.cover(at) >= solid_cover)
     pure = inked.filter(at => ink.is_pure(at) and not smooth.is_cell[at])

@@ -21,7 +21,10 @@ pub spec fn has(path: [Point], color: Color, place: Int) -> Bool {
 
 // Returns the path through these slices, which begin at the bar's low end. It fills in a gradient,
 // but not a jump, since the colors on the way from one band to the next stand for nothing.
-pub fn path(slices: [Color?], options: Options, has_strips: Bool = false) -> List<Point> {
+// `spans` has the places that each slice stands for.
+pub fn path(slices: [Color?], spans: [Span], options: Options) -> List<Point> {
+  proved require bands.are_around_slices(spans, slices.size)
+
   // No slice's color is lost, or moved away from its place.
   claim if succeeds {
     every at, slice in slices {
@@ -36,8 +39,6 @@ pub fn path(slices: [Color?], options: Options, has_strips: Bool = false) -> Lis
   colors = slices.filter_map(slice => slice)
   if colors.all(color => color.is_near(colors[0], options.tolerance)) { fail Problem.flat_bar }
 
-  // Seams would pass for the edges and the noise of a JPEG's bands.
-  spans = if has_strips { bands.own_spans(slices.size) } else { bands.spans(slices) }
   is_joined = find_joins(slices, options.widest_stroke)
   var points = List<Point>(), previous: (Int, Color)? = none
   for at, slice in slices {

@@ -140,7 +140,7 @@ test "a smooth bar isn't cut into bands by being saved as a JPEG" {
   chart.save_as_jpeg(75, :rounding)
   view = BarView { picture: chart.canvas.picture(), rect: chart.bar }
   slices = without_lines(slice_colors(view), Options {})
-  expect bands.spans(slices).all(span => not span.is_wider(0))
+  expect bands.spans(slices, :jpeg).all(span => not span.is_wider(0))
 
   // Ringing from the frame changes single pixels to colors from 2% further along the bar, so it's
   // the average that says how well the bar was traced.
