@@ -11,7 +11,7 @@ import ./scale { Span }
 // How many slices an edge blurs on each side, how many it may spoil, and how far it rings.
 const blur_length = 3
 const tail_length = 8
-const ring_length = 12
+const edge_ring_length = 12
 
 // The least steepness of an edge, and of one that's too steep to be another's ringing.
 const least_edge = 24
@@ -25,11 +25,11 @@ const most_ripple = 24
 // How far from a faint band's color most of its slices are, how far any band's ringing goes, and
 // how far its blur may always go.
 const band_noise = 12
-const ringing = 32
+const band_ringing = 32
 const least_blur = 64
 
 // A JPEG's blocks may round one color to two that are this far apart.
-const rounding = 3
+const block_rounding = 3
 
 // Returns the places that each slice stands for: those of its band, or else just its own.
 pub fn spans(slices: [Color?], kind: Kind) -> List<Span> {
@@ -129,7 +129,9 @@ fn is_edge(colors: [Color], at: Int) -> Bool {
 
   // The frame at the bar's end rings too, though it has been left out.
   is_beside_more = from_end <= tail_length
-    or any near in at - ring_length..=at + ring_length { steepness(colors, near) > 3 * height }
+    or any near in at - edge_ring_length..=at + edge_ring_length {
+      steepness(colors, near) > 3 * height
+    }
 
   is_peak and levels_off and (height >= clear_edge or not is_beside_more)
 }
@@ -148,7 +150,7 @@ fn steepness(colors: [Color], at: Int) -> Int {
 fn is_crisp(colors: [Color]) -> Bool {
   runs = colors.chunks_by(color => color)
   runs.all(run => run.size >= blur_length)
-    and every i in 1..runs.size { not runs[i][0].is_near(runs[i - 1][0], rounding) }
+    and every i in 1..runs.size { not runs[i][0].is_near(runs[i - 1][0], block_rounding) }
 }
 
 // Whether most of a piece has one color, given the steps from that to its neighbors' colors. A
@@ -174,12 +176,12 @@ fn members(colors: [Color], color: Color, steps: [Int]) -> List<Int> {
   (first, last) = (core[0], core[core.size - 1])
   blur = max(least_blur, 2 * (steps.max() else 0) / 3)
   all.filter(at => {
-    if first <= at <= last { return colors[at].is_near(color, ringing) }
+    if first <= at <= last { return colors[at].is_near(color, band_ringing) }
     tail = if at < first { first } else { colors.size - 1 - last }
 
     // The frame is further from a band than the next band is, so its blur goes further too.
     is_outermost = min(at, colors.size - 1 - at) < blur_length
-    is_inked = is_outermost and colors[at].is_inked(color, ringing)
+    is_inked = is_outermost and colors[at].is_inked(color, band_ringing)
     tail <= tail_length and (colors[at].is_near(color, blur) or is_inked)
   })
 }

@@ -7,7 +7,7 @@ import ./picture { Picture, Rect }
 
 // A cell is at least this many strokes wide, and its writing is at most this many tall.
 const strokes_per_cell = 3
-const strokes_per_line = 4
+const strokes_per_writing = 4
 
 // Flags the pixels of such cells that have the cell's own color.
 pub fn find_backgrounds(picture: Picture, options: Options) -> List<Bool> {
@@ -59,7 +59,7 @@ fn cell_under(picture: Picture, run: Run, options: Options) -> Rect? {
   above = run.strip_at(picture, run.y, -1, stroke)
   if above < 2 { return none }
   top = run.y + 1
-  height = try first_strip(picture, run, strokes_per_line * stroke)
+  height = try first_strip(picture, run, strokes_per_writing * stroke)
   below = run.strip_at(picture, top + height, 1, stroke)
   if height == 0 or below < 2 { return none }
 

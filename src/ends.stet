@@ -15,10 +15,10 @@ const least_widths = 3
 
 // Two colors that are this near may be one, apart from noise, and apart from rounding alone.
 const end_noise = 12
-const rounding = 3
+const end_rounding = 3
 
 // A JPEG's ringing reaches this many slices from an edge.
-const ring_length = 18
+const page_ring_length = 18
 
 // A rectangle that can't hold a bar is returned as it is.
 pub fn straight_part(
@@ -141,7 +141,7 @@ fn End.past_point(self, base: Int, slope: Int) -> Int? {
   // may be the last of some thin steps, or the rectangle may already stop at the right place.
   while depth < base + slope / 2 {
     change = (try @color(depth)).distance(try @color(depth + 1))
-    is_jump = change > rounding and 3 * change > 2 * pace
+    is_jump = change > end_rounding and 3 * change > 2 * pace
     if not (is_jump or (change == 0 and base > 0)) { break }
     depth += 1
   }
@@ -167,14 +167,18 @@ fn End.past_margin(self, start: Int) -> Int {
 fn End.is_quiet(self, depth: Int) -> Bool {
   own = @color(depth) else return false
   beside = @side.bar.color_on_white(@slice(depth), @side.page.across)
-  own.is_near(@side.page.color, rounding) or (beside is some(page) and own.is_near(page, rounding))
+  own.is_near(@side.page.color, end_rounding)
+    or (beside is some(page) and own.is_near(page, end_rounding))
 }
 
 // Ringing needs a sharp edge and stays close to it. Past the edge's blur, it swings around the
 // page's color.
 fn End.is_ringing(self, from: Int, edge: Int) -> Bool {
   height = @side.contrast(@slice(edge + 1))
-  if height <= 2 * @side.contrast(@slice(edge - 2)) or edge - from > ring_length { return false }
+  if height <= 2 * @side.contrast(@slice(edge - 2)) or edge - from > page_ring_length {
+    return false
+  }
+
   colors = List.filled_by(edge - from, i => @color(from + i)).filter_map(color => color)
   colors.size <= @widest_stroke
     or (median(colors) is some(usual)

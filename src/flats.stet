@@ -7,7 +7,7 @@ import ./project { Match }
 import ./scale { Span, places_per_pixel }
 
 // How far from a stretch's color most of its slices are, and how far its two halves may differ.
-const ripple = 4
+const flat_ripple = 4
 const drift = 2
 
 // The frame's ringing may take a whole stretch this far from the same color in the plot.
@@ -46,10 +46,10 @@ pub fn find(slices: [Color?], separation: Percent) -> List<Flat> {
 }
 
 fn flat_color(colors: [Color]) -> Color? {
-  if not colors[0].is_near(colors[colors.size - 1], 2 * ripple) { return none }
+  if not colors[0].is_near(colors[colors.size - 1], 2 * flat_ripple) { return none }
   usual = try median(colors)
   (early, late) = (try median(colors[..colors.size / 2]), try median(colors[colors.size / 2..]))
-  is_level = 4 * colors.count(color => color.is_near(usual, ripple)) >= 3 * colors.size
+  is_level = 4 * colors.count(color => color.is_near(usual, flat_ripple)) >= 3 * colors.size
   if is_level and early.is_near(late, drift) { usual } else { none }
 }
 
@@ -60,8 +60,8 @@ fn stretch_around(colors: [Color], middle: Int, usual: Color) -> Stretch? {
   var low = middle, high = middle
   while low > 0 and colors[low - 1].is_near(usual, offset) { low -= 1 }
   while high < colors.size and colors[high].is_near(usual, offset) { high += 1 }
-  first = low + try colors[low..high].find_where(color => color.is_near(usual, ripple))
-  last = low + try colors[low..high].find_last_where(color => color.is_near(usual, ripple))
+  first = low + try colors[low..high].find_where(color => color.is_near(usual, flat_ripple))
+  last = low + try colors[low..high].find_last_where(color => color.is_near(usual, flat_ripple))
 
   // A slow gradient looks level too, but it takes three times as long to go three times as far.
   if 2 * (last + 1 - first) < high - low { return none }

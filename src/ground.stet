@@ -7,7 +7,7 @@ import ./picture { sides }
 import ./strokes { Surfaces, Texture }
 
 // The middle of a paragraph may be this many strokes from the nearest surface.
-const reach_in_strokes = 12
+const strokes_to_ground = 12
 
 // The color of the surface that a pixel belongs to, or else of the nearest one.
 pub data Ground { color: Color, texture: Texture }
@@ -69,7 +69,7 @@ fn spread(
   // Each follows its own color first, so that a gap between letters goes to the cell that it's in.
   for keeps_to_color in [true, false] {
     var done = 0
-    for _ in 0..reach_in_strokes * options.widest_stroke {
+    for _ in 0..strokes_to_ground * options.widest_stroke {
       for i in replace(edit done, edge.size)..edge.size {
         ground = grounds[edge[i]] else panic("the edge has its ground")
         (x, y) = (edge[i] % picture.width, edge[i] / picture.width)

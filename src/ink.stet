@@ -13,7 +13,7 @@ pub const solid_cover = 60
 pub const clear_cover = 20
 
 // A JPEG leaves solid ink about this near to its own brightness.
-const ringing = 24_000
+const ink_ringing = 24_000
 
 // Black or white, and what it may have been drawn on.
 pub data Ink {
@@ -45,7 +45,7 @@ pub fn Ink.cover(self, at: Int) -> Int {
 pub fn Ink.is_pure(self, at: Int) -> Bool {
   color = @picture.color(at)
   color.is_near(@color, @options.noise())
-    or (@is_jpeg and (color.brightness() - @color.brightness()).abs() <= ringing)
+    or (@is_jpeg and (color.brightness() - @color.brightness()).abs() <= ink_ringing)
 }
 
 // Whether a pixel has its ground's color, apart from any hue that a JPEG has smeared over it.

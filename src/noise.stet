@@ -16,7 +16,7 @@ import ./geometry { BarView }
 import ./stripes
 
 // Two pixels side by side that differ by no more than this may have been one color before rounding.
-const rounding = 4
+const lane_rounding = 4
 
 // A frame may leave a faint fringe, which is a flaw at each end.
 const most_fringes = 2
@@ -34,11 +34,11 @@ pub fn is_rough_between(bar: BarView, before: Int, after: Int) -> Bool {
   slices = List.filled_by(bar.length() / 2, i => bar.length() / 4 + i)
   any across in before + 1..after - 1 {
     flawed = slices
-      .filter(slice => 0 < bar.change(slice, across, 1) <= rounding)
+      .filter(slice => 0 < bar.change(slice, across, 1) <= lane_rounding)
       .filter_map(slice => bar.color_on_white(slice, across))
 
     // On a clean bar that only happens beside a frame or a mark, and so always near its one color.
-    flawed.any(color => not color.is_near(flawed[0], 3 * rounding))
+    flawed.any(color => not color.is_near(flawed[0], 3 * lane_rounding))
   }
 }
 

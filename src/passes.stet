@@ -8,7 +8,7 @@ import ./scale { Place, Span, places_per_pixel }
 import ./trace { Point }
 
 // Rounding may put the path this far from one of the bar's colors, and a JPEG this much further.
-const rounding = 3
+const path_rounding = 3
 const jpeg_noise = 16
 
 // The bar has left a color and come back if it's been this much further off in between.
@@ -16,7 +16,7 @@ const clean_rise = 4
 const jpeg_rise = 10
 
 // The frame rings this many slices into a JPEG's bar.
-const ring_length = 8
+const frame_ring_length = 8
 
 // What's known of the bar's way through color space.
 pub data Course { path: [Point], detours: [Detour], is_jpeg: Bool, separation: Int }
@@ -25,7 +25,7 @@ pub data Course { path: [Point], detours: [Detour], is_jpeg: Bool, separation: I
 // has the places which the color has been matched with so far.
 pub fn Course.find_repeats(self, color: Color, found: Span?) -> Span? {
   // Noise is a reason to doubt a match, but not to make one.
-  reach = rounding + if @is_jpeg and found is not none { jpeg_noise } else { 0 }
+  reach = path_rounding + if @is_jpeg and found is not none { jpeg_noise } else { 0 }
   var hints = @detours.filter(detour => detour.comes_near(color, reach)).map(detour => detour.span)
   if found is some(span) { hints.push(span) }
   doubt = (try scale.around(hints)).joined(project.span_within(@path, color, reach * reach))
@@ -45,7 +45,7 @@ pub fn Course.find_repeats(self, color: Color, found: Span?) -> Span? {
 // Returns the places that a JPEG's frame doesn't ring into.
 fn Course.unspoiled(self) -> Span {
   (low, high) = (Int(@path[0].span.low), Int(@path[@path.size - 1].span.high))
-  margin = if @is_jpeg { min(ring_length * places_per_pixel, (high - low) / 4) } else { 0 }
+  margin = if @is_jpeg { min(frame_ring_length * places_per_pixel, (high - low) / 4) } else { 0 }
   Span { low: Place(low + margin), high: Place(high - margin) }
 }
 
@@ -78,7 +78,7 @@ fn find_valleys(path: [Point], color: Color, rise: Int, unspoiled: Span) -> List
 // Returns the bottom of a valley, if it's near enough to the color or there's a hint of it there.
 fn pass_in(valley: [Point], color: Color, reach: Int, hints: [Span]) -> Span? {
   least = project.least_squared_distance(valley, color).isqrt()
-  bottom = project.span_within(valley, color, (least + rounding).pow(2))
+  bottom = project.span_within(valley, color, (least + path_rounding).pow(2))
   if least <= reach or hints.any(hint => hint.overlaps(bottom)) { return bottom }
   whole = valley[0].span.joined(valley[valley.size - 1].span)
   scale.around(hints.filter(hint => whole.takes_in(hint)))

@@ -14,10 +14,10 @@ import ./trace { Point }
 const clear_height = 10
 
 // A JPEG's mark spoils this many slices on each side.
-const ring_length = 8
+const mark_ring_length = 8
 
 // Those are further from the scale than most noise is, but not so far as a sharp turn may go.
-const ripple = 4
+const scale_ripple = 4
 const most_blur = 48
 
 // A wave of ringing is outvoted by this many slices on each side.
@@ -70,7 +70,7 @@ fn without_ringing(slices: [Color?], separation: Int) -> List<Color?> {
   last = slices.find_last_where(slice => slice is not none) else return slices
   without(slices, separation, at => {
     is_blurred(slices, at)
-      and slices[max(at - ring_length, first)..=min(at + ring_length, last)].has(none)
+      and slices[max(at - mark_ring_length, first)..=min(at + mark_ring_length, last)].has(none)
   })
 }
 
@@ -85,7 +85,7 @@ fn is_blurred(slices: [Color?], at: Int) -> Bool {
   }
 
   median(colors) is some(usual)
-    and not color.is_near(usual, ripple)
+    and not color.is_near(usual, scale_ripple)
     and color.is_near(usual, most_blur)
 }
 
@@ -147,7 +147,7 @@ fn height_between(colors: [Color], before: Int, after: Int, tint: Tint) -> Int {
 
   // The bar between two pale seams is darker than they are, but it isn't grayer. A JPEG gives a
   // mark the hue of its sides, so a clear one only has to be about as gray as they are.
-  slack = if height < clear_height { 0 } else { ripple }
+  slack = if height < clear_height { 0 } else { scale_ripple }
   is_grayer = stripe.any(color => 2 * (grayness(color) + slack) > grayness(a) + grayness(b))
   if levels_off and comes_back and is_grayer { height } else { 0 }
 }

@@ -7,7 +7,7 @@ import ./noise
 import ./options { StrokeWidth }
 
 // A JPEG's ringing takes the page up to this far from its color, and most of it half as far.
-const ringing = 64
+const page_ringing = 64
 
 fn lane_colors(bar: BarView, across: Int) -> List<Color> {
   List
@@ -55,7 +55,7 @@ fn find_page_lane(bar: BarView, outward: Int, widest_stroke: StrokeWidth) -> Pag
   across = bar.middle() + outward * (edge + widest_stroke + 2)
   colors = lane_colors(bar, across)
   color = try median(colors)
-  is_even = 2 * colors.count(other => other.is_near(color, ringing / 2)) > colors.size
+  is_even = 2 * colors.count(other => other.is_near(color, page_ringing / 2)) > colors.size
   if is_even { PageLane { across, color } } else { none }
 }
 
@@ -94,7 +94,7 @@ fn Side.contrasts(self, slice: Int) -> List<Int> {
 
 pub fn Side.width(self, slice: Int) -> Width {
   boldest = @contrast(slice)
-  if boldest == 0 or (@is_rough and boldest <= ringing) { return :blank }
+  if boldest == 0 or (@is_rough and boldest <= page_ringing) { return :blank }
 
   // A pale slice with no frame has a pale side.
   expected = @outer_contrast * min(boldest, @most_contrast) / @most_contrast

@@ -4,7 +4,7 @@ import ./color { Color, median }
 import ./geometry { BarView }
 
 // A JPEG's rounding moves a color by up to this much from one pixel to the next.
-const rounding_noise = 6
+const pixel_rounding = 6
 
 // Returns the color of each slice, in the picture's order. One that's transparent has none.
 pub fn slice_colors(bar: BarView) -> List<Color?> {
@@ -46,7 +46,7 @@ fn slice_color(bar: BarView, slice: Int) -> Color? {
   if Set.of(colors).size > 4 { return middle }
 
   // A good JPEG has as few, but its rounding may break the bar's color into single pixels.
-  alike = colors.filter(color => color.is_near(middle, rounding_noise))
+  alike = colors.filter(color => color.is_near(middle, pixel_rounding))
   candidates = if 2 * alike.size > colors.size { alike } else { colors }
   stretches = candidates.chunks_by(color => color)
   (try stretches.max_by(same => (same.size, not same[0].is_gray())))[0]

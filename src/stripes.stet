@@ -5,7 +5,7 @@ import ./color { Color }
 import ./options { StrokeWidth }
 
 // Rounding leaves a step's color nearer than this to where the two before it point.
-const rounding = 4
+const step_rounding = 4
 
 // A stripe that's narrower than this is as thin as a blurred edge or an ordinary tick mark.
 const clear_width = 3
@@ -98,7 +98,7 @@ fn Stride.most_steps(self, a: Stripe, b: Stripe) -> Int { 1 + a.gap(b) / max(@wi
 
 // Whether the bar's colors could get from one stripe's to another's.
 fn Stride.joins(self, a: Stripe, b: Stripe) -> Bool {
-  a.change(b) <= (@most_steps(a, b) - 1 + fastest) * @change + rounding
+  a.change(b) <= (@most_steps(a, b) - 1 + fastest) * @change + step_rounding
 }
 
 // Flags the slices of the bar's steps. Those that aren't in a thin stripe are taken as given.
@@ -132,7 +132,7 @@ fn find_chains(stride: Stride, widest_stroke: StrokeWidth) -> List<List<Stripe>>
   var chains = List<List<Stripe>>()
   for i, stripe in stride.full {
     is_midway = stride.full.slice(i - 1, i + 2) is some([before, _, after])
-      and stripe.color.is_midway(before.color, after.color, rounding / 2)
+      and stripe.color.is_midway(before.color, after.color, step_rounding / 2)
 
     if stripe.color.is_gray() and not is_midway { continue }
     if edit chains.last() is some(chain)
@@ -188,7 +188,7 @@ fn carries_on(
     return false
   }
 
-  is_exact = miss < rounding
+  is_exact = miss < step_rounding
   is_close = is_exact or 6 * miss < before.change(last)
   if not is_gray {
     // The run may turn a corner at its very last step, but then it keeps its pace.
@@ -246,8 +246,8 @@ fn inside_slopes(stripes: [Stripe], least: Int) -> List<Bool> {
 fn is_steady(before: Stripe, stripe: Stripe, after: Stripe) -> Bool {
   (a, b) = (before.change(stripe), stripe.change(after))
   min(a, b) > slice_noise
-    and max(a, b) <= 2 * min(a, b) + rounding
-    and stripe.color.is_blend(before.color, after.color, rounding)
+    and max(a, b) <= 2 * min(a, b) + step_rounding
+    and stripe.color.is_blend(before.color, after.color, step_rounding)
 }
 
 // Counts the stripes that look like blur or noise. A clean bar has none, once its lines are out.
@@ -266,7 +266,7 @@ pub fn count_flaws(slices: [Color?]) -> Int {
     is_erratic = not seen.add(stripe.color)
       or (not is_on_slope
         and not stride.is_even
-        and changes.any(change => change > fastest * stride.change + rounding))
+        and changes.any(change => change > fastest * stride.change + step_rounding))
 
     if stride.is_blur(stripe, neighbors) or (may_be_noise and is_erratic) { flaws += 1 }
   }
@@ -284,7 +284,7 @@ fn Stride.is_blur(self, stripe: Stripe, neighbors: [Stripe]) -> Bool {
   // A good JPEG keeps the edge sharp. It only rounds a sliver off one band, or tints one of each.
   if @width < band_width { return false }
   is_paired = neighbors.any(other => @is_sliver(other))
-  changes.any(change => 2 * change < @change and (change < rounding or is_paired))
+  changes.any(change => 2 * change < @change and (change < step_rounding or is_paired))
 }
 
 fn Stride.is_sliver(self, stripe: Stripe) -> Bool { stripe.width() < min(clear_width, @width - 1) }

@@ -17,7 +17,7 @@ import ./project { Match }
 const directions = [(1, 0), (0, 1), (1, 1), (1, -1)]
 
 // Small text has no surface between its strokes, so the nearest may be this many strokes away.
-const reach_in_strokes = 3
+const strokes_to_surface = 3
 
 // How uneven a surface may be. The rougher it is, the more a stroke has to stand out from it.
 pub table Texture | roughness: Int {
@@ -153,7 +153,7 @@ fn Surfaces.is_stroke_across(self, x: Int, y: Int, dx: Int, dy: Int) -> Bool {
 fn Surfaces.find_approach(self, x: Int, y: Int, dx: Int, dy: Int) -> Approach? {
   start = @picture.index(x, y)
   var is_unbroken = true
-  for distance in 1..=reach_in_strokes * @options.widest_stroke {
+  for distance in 1..=strokes_to_surface * @options.widest_stroke {
     at = try @picture.find(x + distance * dx, y + distance * dy)
     if @is_blank[at] and not is_unbroken { return none }
     if @is_blank[at] or @is_surface[at] {
