@@ -1,6 +1,6 @@
 // A color bar that's been traced and labeled, and so can say what a color stands for.
 
-part proofs/bar
+part locate, proofs/bar
 
 import ./bands
 import ./bar_lines
@@ -27,22 +27,30 @@ pub type Bar {
   pub readonly scale: Scale,
   // The color of each line of pixels across the bar, in the picture's order.
   pub readonly slices: List<Color?>,
+  // The colors that the bar shows, and where. Nothing else may give a color a value.
   path: List<Point>,
-  // The path as it would be with no seams or marks.
-  bare_path: List<Point>,
-  detours: List<Detour>,
-  flats: List<Flat>,
-  // Where the rectangle has each color that isn't a gray, apart from in its margins, and even in
-  // what was taken for a line.
-  hues: Map<Color, Span>,
-  is_cyclic: Bool,
+  doubts: Doubts,
   pub readonly is_jpeg: Bool,
   pub readonly tolerance: Tolerance,
   // Places that are further apart than this are widely separated.
   pub readonly separation: Int,
 }
   claim every point in @path { point.span.low <= point.span.high <= @scale.last }
-  claim every _, span in @hues { span.low <= span.high <= @scale.last }
+  claim every _, span in @doubts.hues { span.low <= span.high <= @scale.last }
+
+// What else is known of the bar. It's all guessed or may be ink, so it only counts against a value.
+data Doubts {
+  // Where the rectangle has each color that isn't a gray, apart from in its margins, and even in
+  // what was taken for a line.
+  hues: Map<Color, Span>,
+  is_cyclic: Bool,
+  // The path as it would be with no seams or marks.
+  bare_path: List<Point>,
+  // Where the scale may go that neither path does.
+  detours: List<Detour>,
+  // The long stretches of one color, if it's a JPEG.
+  flats: List<Flat>,
+}
 
 // `rect` is the straight part of the rectangle that was drawn.
 pub fn Bar.new(picture: Picture, rect: Rect, drawn: Rect, ticks: [Tick], options: Options) -> Bar {
@@ -127,17 +135,20 @@ pub fn Bar.new(picture: Picture, rect: Rect, drawn: Rect, ticks: [Tick], options
   bare = Bare(view, rising, options.widest_stroke, separation)
   path = trace.path(rising, bands.spans(rising, bare.kind), options)
   is_jpeg = bare.kind.is_jpeg
-  is_cyclic = cycle.is_cyclic(slices)
+  doubts = Doubts {
+    hues,
+    is_cyclic: cycle.is_cyclic(slices),
+    bare_path: bare.straighten(path),
+    detours: detours.find(rising, bare, options.widest_stroke),
+    flats: if is_jpeg { flats.find(bare.slices, options.separation) } else { [] },
+  }
+
   Bar {
     rect,
     scale: bar_scale,
     slices,
-    bare_path: bare.straighten(path),
     path,
-    detours: detours.find(rising, bare, options.widest_stroke),
-    flats: if is_jpeg { flats.find(bare.slices, options.separation) } else { [] },
-    hues,
-    is_cyclic,
+    doubts,
     is_jpeg,
     tolerance: options.tolerance,
     separation,
@@ -201,7 +212,7 @@ pub spec fn Bar.has_color(self, color: Color) -> Bool {
 
 // Whether the rectangle has this hue at a place, or on both sides of it.
 pub spec fn Bar.has_hue(self, color: Color, place: Int) -> Bool {
-  @hues.get(color) is some(span) and span.low <= place <= span.high
+  @doubts.hues.get(color) is some(span) and span.low <= place <= span.high
 }
 
 // Whether the bar has exactly this color at widely separated places.
@@ -211,93 +222,7 @@ pub spec fn Bar.repeats(self, color: Color) -> Bool {
 
 // Whether a color is at widely separated places, on the traced bar or as a hue in its rectangle.
 pub spec fn Bar.separates(self, color: Color) -> Bool {
-  @repeats(color) or (@hues.get(color) is some(span) and span.high - span.low > @separation)
-}
-
-pub fn Bar.locate(self, color: Color) -> Match {
-  claim project.fits(result, @scale.last)
-  claim project.is_inside(result, @extent())
-  claim if @repeats(color) { result is :band(_) | :scattered(_) }
-  claim if @separates(color) { result is not :at(_) }
-
-  claim every own: Color {
-    if @has_color(own) and own.is_near(color, @tolerance) { result is not :nowhere }
-  }
-
-  // No answer leaves out a place where the bar has the color.
-  claim every place: Int {
-    if @has(color, place) {
-      result is not :nowhere and project.allows(result, place, @separation)
-    }
-  }
-
-  var found = @locate_on_path(color)
-  if found is :scattered(_) and @band_under_seams(found, color) is some(range) {
-    found = :band(range)
-  }
-
-  for flat in @flats {
-    if flat.is_missed_by(found, color) and @widened(found, flat.span, color) is some(range) {
-      found = if flat.is_beside(found) { :band(range) } else { :scattered(range) }
-    }
-  }
-
-  course = Course {
-    path: @bare_path,
-    detours: @detours,
-    is_jpeg: @is_jpeg,
-    separation: @separation,
-  }
-
-  repeats = course.find_repeats(color, found.span()) else return found
-  :scattered(@widened(found, repeats, color) else return found)
-}
-
-// Spans a match that's one stretch of color, which only seams or marks have broken up.
-fn Bar.band_under_seams(self, found: Match, color: Color) -> Span? {
-  claim if result is some(range) { @is_range_for(color, range) }
-
-  // A JPEG's noise can make a faint turn look level, so its stretches are found as flats.
-  if @is_jpeg { return none }
-  :band(band) = project.locate(@bare_path, color, @tolerance, @separation) else return none
-  range = try @widened(found, band, color)
-  if range.is_wider(Int(band.high) - band.low + @separation) { none } else { range }
-}
-
-// Whether a range is on the bar, and takes in each of the path's points that has this color.
-spec fn Bar.is_range_for(self, color: Color, range: Span) -> Bool {
-  (every point in @path { point.color != color or range.takes_in(point.span) })
-    and range.low <= range.high <= @scale.last
-    and @extent().takes_in(range)
-}
-
-// Spans the path's points that are in a match or in some more places, or have exactly this color.
-fn Bar.widened(self, found: Match, more: Span, color: Color) -> Span? {
-  claim if result is some(range) { @is_range_for(color, range) }
-
-  both = more.joined(found.span() else more)
-  points = @path.filter(point => point.span.overlaps(both) or point.color == color)
-  scale.around(points.map(point => point.span))
-}
-
-// Locates a color by the slices alone, as if they were exact and the bar ran straight between them.
-fn Bar.locate_on_path(self, color: Color) -> Match {
-  found = project.locate(@path, color, @tolerance, @separation)
-
-  // A thin stripe in a darker or paler form of its surroundings may be a line or may be the bar's
-  // own. The path leaves it out, so that it gives no values, but it does count against one.
-  if found is :at(_) and @hues.get(color) is some(span) and span.is_wider(@separation) {
-    traced = project.span_within(@path, color, 0)
-    return :scattered(Span { low: min(span.low, traced.low), high: max(span.high, traced.high) })
-  }
-
-  // What's at one end of a cyclic bar is at the other too, even if that's hidden.
-  if found is :at(_) and @is_cyclic and project.is_at_end(@path, color) {
-    whole = @extent()
-    if whole.is_wider(@separation) { return :scattered(whole) }
-  }
-
-  found
+  @repeats(color) or (@doubts.hues.get(color) is some(span) and span.high - span.low > @separation)
 }
 
 // Returns the places from the bar's lowest value to its highest. Those of a frame or a margin that

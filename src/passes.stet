@@ -18,8 +18,8 @@ const jpeg_rise = 10
 // The frame rings this many slices into a JPEG's bar.
 const frame_ring_length = 8
 
-// What's known of the bar's way through color space.
-pub data Course { path: [Point], detours: [Detour], is_jpeg: Bool, separation: Int }
+// The scale's way through color space, without the seams and marks that would pass for turns.
+pub data Course { bare_path: [Point], detours: [Detour], is_jpeg: Bool, separation: Int }
 
 // Spans the passes through a color, if some are widely separated and `found` leaves one out. That
 // has the places which the color has been matched with so far.
@@ -28,14 +28,14 @@ pub fn Course.find_repeats(self, color: Color, found: Span?) -> Span? {
   reach = path_rounding + if @is_jpeg and found is not none { jpeg_noise } else { 0 }
   var hints = @detours.filter(detour => detour.comes_near(color, reach)).map(detour => detour.span)
   if found is some(span) { hints.push(span) }
-  doubt = (try scale.around(hints)).joined(project.span_within(@path, color, reach * reach))
+  doubt = (try scale.around(hints)).joined(project.span_within(@bare_path, color, reach * reach))
   known = found.map(span => Int(span.high) - span.low) else 0
   if not doubt.is_wider(max(@separation, known + @separation / 2)) { return none }
 
-  first = try @path.find_where(point => point.span.overlaps(doubt))
-  last = try @path.find_last_where(point => point.span.overlaps(doubt))
+  first = try @bare_path.find_where(point => point.span.overlaps(doubt))
+  last = try @bare_path.find_last_where(point => point.span.overlaps(doubt))
   rise = if @is_jpeg { jpeg_rise } else { clean_rise }
-  valleys = find_valleys(@path[first..=last], color, rise, @unspoiled())
+  valleys = find_valleys(@bare_path[first..=last], color, rise, @unspoiled())
   passes = valleys.filter_map(valley => pass_in(valley, color, reach, hints))
   all = try scale.around(passes)
   is_new = passes.any(pass => not (found is some(span) and span.overlaps(pass)))
@@ -44,7 +44,7 @@ pub fn Course.find_repeats(self, color: Color, found: Span?) -> Span? {
 
 // Returns the places that a JPEG's frame doesn't ring into.
 fn Course.unspoiled(self) -> Span {
-  (low, high) = (Int(@path[0].span.low), Int(@path[@path.size - 1].span.high))
+  (low, high) = (Int(@bare_path[0].span.low), Int(@bare_path[@bare_path.size - 1].span.high))
   margin = if @is_jpeg { min(frame_ring_length * places_per_pixel, (high - low) / 4) } else { 0 }
   Span { low: Place(low + margin), high: Place(high - margin) }
 }
