@@ -2,6 +2,8 @@
 
 part proofs/mask
 
+import ./picture
+
 // Whether each pixel that's flagged in one mask is flagged in the other.
 pub spec fn is_within(inner: [Bool], outer: [Bool]) -> Bool {
   inner.size == outer.size and every at, flag in inner { outer[at] or not flag }
@@ -105,32 +107,55 @@ pub fn grown(mask: [Bool], width: Size) -> List<Bool> {
   )
 }
 
-// Clears the flagged pixels that are joined to `seed` side by side, and returns their indexes.
-pub fn take_region(edit mask: [Bool], width: Size, seed: Int) -> List<Int> {
+// Clears the flagged pixels that are joined to `seed` by these steps, and returns their indexes.
+pub fn take_region(
+  edit mask: [Bool],
+  width: Size,
+  seed: Int,
+  steps: [(Int, Int)] = picture.sides,
+) -> List<Int> {
   claim is_taken_from(old mask, mask, result)
 
-  var region = List<Int>(), done = 0
-  take_pixel(edit mask, edit region, seed)
+  take_region_where(edit mask, width, seed, steps, _ => true)
+}
+
+// Does the same, but only through the pixels that belong.
+pub fn take_region_where(
+  edit mask: [Bool],
+  width: Size,
+  seed: Int,
+  steps: [(Int, Int)],
+  belongs: pure fn(Int) -> Bool,
+) -> List<Int> {
+  claim is_taken_from(old mask, mask, result)
+  claim every at in result { belongs(at) }
+
+  if not belongs(seed) or not replace(edit mask[seed], false) { return [] }
+  var region: List<Int> = [seed], done = 0
   while done < region.size {
-    at = region[done]
+    (at, x) = (region[done], region[done] % width)
     done += 1
-    x = at % width
-    if x > 0 { take_pixel(edit mask, edit region, at - 1) }
-    if x + 1 < width { take_pixel(edit mask, edit region, at + 1) }
-    if at >= width { take_pixel(edit mask, edit region, at - width) }
-    if at + width < mask.size { take_pixel(edit mask, edit region, at + width) }
+    for (dx, dy) in steps {
+      next = at + dy * width + dx
+      if mask.get(next) == true and 0 <= x + dx < width and belongs(next) {
+        mask[next] = false
+        region.push(next)
+      }
+    }
   }
 
   region
 }
 
+// Returns the steps from a pixel to all those that are at most `reach` away, even diagonally.
+pub fn steps_within(reach: Int) -> List<(Int, Int)> {
+  side = 2 * reach + 1
+  List.filled_by(side * side, i => (i % side - reach, i / side - reach))
+}
+
 // Whether the region's pixels were all flagged before, and nothing has been flagged since.
 pub spec fn is_taken_from(before: [Bool], after: [Bool], region: [Int]) -> Bool {
   is_within(after, before) and every at in region { before.get(at) == true }
-}
-
-fn take_pixel(edit mask: [Bool], edit region: List<Int>, at: Int) {
-  if replace(edit mask[at], false) { region.push(at) }
 }
 
 // Returns the width and height of the box around some pixels.

@@ -30,3 +30,15 @@ test "a region doesn't cross a corner or wrap around a row's end" {
   expect take_region(edit mask, 4, 0) == []
   expect take_region(edit mask, 4, 11).sorted() == [2, 3, 7, 11]
 }
+
+test "longer steps cross a gap, but still don't wrap around a row's end" {
+  var mask = mask_of("#.#...# #...... ...#..#")
+  expect take_region(edit mask, 7, 0, steps_within(2)).sorted() == [0, 2, 7, 17]
+}
+
+test "a region stops at the pixels that don't belong, and leaves them flagged" {
+  var mask = mask_of("#### ####")
+  expect take_region_where(edit mask, 4, 2, picture.sides, at => at % 4 != 2) == []
+  expect take_region_where(edit mask, 4, 0, picture.sides, at => at % 4 != 2).size == 4
+  expect mask == mask_of("..## ..##")
+}

@@ -2,6 +2,7 @@
 // even if the bar is on a background of another color.
 
 import ./color { Color }
+import ./mask
 import ./picture { Picture, sides }
 
 // Returns the area's indexes, or none of them if there's no such area outside the page that's been
@@ -32,19 +33,7 @@ fn take_area(edit unseen: [Bool], picture: Picture, seed: Int, noise: Int) -> Li
   claim every index in result { picture.color(index).is_gray() }
 
   gray = picture.color(seed)
-  if not gray.is_gray() or not replace(edit unseen[seed], false) { return [] }
-  var area: List<Int> = [seed], done = 0
-  while done < area.size {
-    (x, y) = (area[done] % picture.width, area[done] / picture.width)
-    done += 1
-    for (dx, dy) in sides {
-      next = picture.find(x + dx, y + dy) else continue
-      color = picture.color(next)
-      if color.is_gray() and color.is_near(gray, noise) and replace(edit unseen[next], false) {
-        area.push(next)
-      }
-    }
-  }
-
-  area
+  mask.take_region_where(edit unseen, picture.width, seed, sides, at => {
+    picture.color(at).is_gray() and picture.color(at).is_near(gray, noise)
+  })
 }

@@ -69,9 +69,10 @@ fn Marks.new(ink: Ink, sight: Sight, marked: [Int], solid: [Int], is_even: [Bool
 
 fn Marks.flag_words(self, seeds: [Int], edit is_text: [Bool]) {
   var unseen = copy @is_mark
+  steps = mask.steps_within(@sight.gap)
   for seed in seeds {
     if not unseen[seed] { continue }
-    word = @take_word(edit unseen, seed)
+    word = mask.take_region(edit unseen, @ink.picture.width, seed, steps)
     if not @has_strokes(word) or not @stands_clear(word) or not @has_calm_around(word) { continue }
     for at in word + @soft_edges(word) { is_text[at] = true }
   }
@@ -90,24 +91,6 @@ fn Marks.soft_edges(self, word: [Int]) -> List<Int> {
 
   is_soft = word.any(at => not @ink.is_pure(at)) or edges.any(at => @ink.cover(at) >= least_cover)
   if is_soft { edges } else { [] }
-}
-
-// Clears the marks that are joined to `seed`, and returns their indexes.
-fn Marks.take_word(self, edit unseen: [Bool], seed: Int) -> List<Int> {
-  var word: List<Int> = [seed], done = 0
-  unseen[seed] = false
-  while done < word.size {
-    (x, y) = (word[done] % @ink.picture.width, word[done] / @ink.picture.width)
-    done += 1
-    for row in y - @sight.gap..=y + @sight.gap {
-      for column in x - @sight.gap..=x + @sight.gap {
-        next = @ink.picture.find(column, row) else continue
-        if replace(edit unseen[next], false) { word.push(next) }
-      }
-    }
-  }
-
-  word
 }
 
 // A word may be thick where its strokes meet, but a cell is thick all over.
