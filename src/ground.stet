@@ -4,7 +4,7 @@ import ./color { Color }
 import ./mask
 import ./options { Options }
 import ./picture { sides }
-import ./strokes { Surfaces, Texture }
+import ./surfaces { Surfaces, Texture }
 
 // The middle of a paragraph may be this many strokes from the nearest surface.
 const strokes_to_ground = 12

@@ -11,7 +11,8 @@ import ./options { Options }
 import ./page { Page, is_solid }
 import ./picture { Picture }
 import ./project { Match }
-import ./strokes { Surfaces }
+import ./strokes
+import ./surfaces { Surfaces }
 import ./text
 
 // Flags the pixels that are data, given where each one's color is on the bar.
@@ -64,8 +65,8 @@ pub fn find_data(picture: Picture, bar: Bar, matches: [Match], options: Options)
         and not page.is_lettering[index]
         and not is_line[index]
         and not is_written
-        and not smooth.is_stroke(x, y)
-        and not grainy.is_stroke(x, y)
+        and not strokes.is_stroke(smooth, x, y)
+        and not strokes.is_stroke(grainy, x, y)
         and (smooth.is_surface[index] or not edges.is_blended_edge(picture, x, y, options))
 
       prove if is_plainly_data(picture, bar, matches, x, y, options) { passes }

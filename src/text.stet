@@ -7,7 +7,7 @@ import ./ink { Ink, clear_cover, least_cover, solid_cover }
 import ./mask
 import ./options { Options }
 import ./picture { Picture, sides }
-import ./strokes { Surfaces }
+import ./surfaces { Surfaces }
 
 // The data is back to its ground within this many pixels of a stroke.
 const edge_length = 3

@@ -1,6 +1,6 @@
 // Why a patch of one color is a surface.
 
-part of strokes
+part of surfaces
 
 // Whether a pixel's eight neighbors all have its color.
 spec fn is_flat(picture: Picture, at: Int) -> Bool {
