@@ -1,19 +1,18 @@
-// Decides which pixels are data. Having one of the bar's colors isn't enough.
+// Decides which pixels are data. Having one of the bar's colors isn't enough, since the page, ink
+// and the blended edges between cells may have those too.
 
 import ./bar { Bar }
 import ./cells
 import ./color { Color }
 import ./edges
 import ./frame
+import ./ink { Ink }
 import ./legend { Legend }
-import ./lines
 import ./options { Options }
 import ./page { Page, is_solid }
 import ./picture { Picture }
 import ./project { Match }
-import ./strokes
 import ./surfaces { Surfaces }
-import ./text
 
 // Flags the pixels that are data, given where each one's color is on the bar.
 pub fn find_data(picture: Picture, bar: Bar, matches: [Match], options: Options) -> List<Bool> {
@@ -41,8 +40,7 @@ pub fn find_data(picture: Picture, bar: Bar, matches: [Match], options: Options)
   is_cell = cells.find_backgrounds(picture, options)
   smooth = Surfaces(picture, bar, matches, page.is_blank, is_cell, :smooth, options)
   grainy = Surfaces(picture, bar, matches, page.is_blank, is_cell, :grainy, options)
-  is_line = lines.find_lines(picture, grainy.is_surface, options)
-  is_text = text.find(smooth, grainy, bar.is_jpeg, options)
+  ink = Ink(page, smooth, grainy, bar.is_jpeg, options)
 
   var is_data = List<Bool>()
   for y in 0..picture.height {
@@ -55,18 +53,10 @@ pub fn find_data(picture: Picture, bar: Bar, matches: [Match], options: Options)
 
       index = picture.index(x, y)
 
-      // Only the ink itself is text where strokes meet, and make a little surface.
-      is_written =
-        is_text[index] and (picture.color(index).is_gray() or not smooth.is_surface[index])
-
       passes = matches[index] is not :nowhere
         and not bar.rect.has(x, y)
         and not page.is_blank[index]
-        and not page.is_lettering[index]
-        and not is_line[index]
-        and not is_written
-        and not strokes.is_stroke(smooth, x, y)
-        and not strokes.is_stroke(grainy, x, y)
+        and not ink.covers(x, y)
         and (smooth.is_surface[index] or not edges.is_blended_edge(picture, x, y, options))
 
       prove if is_plainly_data(picture, bar, matches, x, y, options) { passes }

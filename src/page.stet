@@ -1,5 +1,5 @@
-// Finds the page that a chart is drawn on, and the lettering there. Their colors may well be on the
-// bar, as white and black are on many.
+// Finds the page that a chart is drawn on. Its color may well be on the bar, as white and black are
+// on many.
 
 part proofs/page
 
@@ -12,11 +12,9 @@ import ./picture { Picture, Rect }
 import ./project { Match }
 import ./surround
 
-// A letter is at most this many times as tall as its strokes are wide.
-const strokes_per_letter = 16
-
-// Each list has a flag for every pixel.
-pub data Page { is_blank: List<Bool>, is_lettering: List<Bool> }
+// Each list has a flag for every pixel. One may be data if it has a color of the bar's that isn't
+// the page's.
+pub data Page { is_blank: List<Bool>, may_be_data: List<Bool> }
 
 // A pixel is blank if it's transparent, or if it has the page's color and is joined to the bar's
 // surroundings or to the picture's edge, or if it's in a plain gray area that reaches all four
@@ -27,7 +25,7 @@ pub fn Page.new(picture: Picture, bar: Bar, matches: [Match], options: Options) 
       every color: Color {
         if is_solid(picture, bar, matches, x, y, color, options) {
           result.is_blank.get(y * picture.width + x) == false
-            and result.is_lettering.get(y * picture.width + x) == false
+            and mask.has_square(result.may_be_data, picture.width, x, y, options.widest_stroke + 1)
         }
       }
     }
@@ -71,7 +69,7 @@ pub fn Page.new(picture: Picture, bar: Bar, matches: [Match], options: Options) 
     }
   }
 
-  Page { is_lettering: find_lettering(picture, is_blank, may_be_data, options), is_blank }
+  Page { is_blank, may_be_data }
 }
 
 // Whether a pixel is well inside a patch of one of the bar's vivid colors.
@@ -165,73 +163,4 @@ fn page_color(picture: Picture, indexes: [Int], bar: Bar, noise: Int) -> Color? 
 // would give it a value.
 fn may_be_page(color: Color, bar: Bar, noise: Int) -> Bool {
   color.is_gray() or not bar.comes_near(color, min(noise, bar.tolerance))
-}
-
-// Flags the islands in the page that are letters, with the holes in them.
-fn find_lettering(
-  picture: Picture,
-  is_blank: [Bool],
-  may_be_data: [Bool],
-  options: Options,
-) -> List<Bool> {
-  claim result.size == is_blank.size
-  claim every x: Int {
-    every y: Int {
-      if mask.has_square(may_be_data, picture.width, x, y, options.widest_stroke + 1)
-          and result.get(y * picture.width + x) == true {
-        is_gray_at(picture, y * picture.width + x)
-      }
-    }
-  }
-
-  is_broad = mask.in_squares(may_be_data, picture.width, u8(options.widest_stroke + 1))
-  var unseen = is_blank.map(flag => not flag), is_lettering = List.filled(is_blank.size, false)
-  is_body = mask.in_squares(unseen, picture.width, u8(options.widest_stroke + 1))
-  for seed in 0..unseen.size {
-    if not unseen[seed] { continue }
-    island = mask.take_region(edit unseen, picture.width, seed)
-    if is_letter(picture, island, is_broad, options)
-        and not is_ticked_plot(picture, island, is_body, is_broad, options) {
-      for index in island { is_lettering[index] = true }
-    }
-  }
-
-  is_lettering
-}
-
-// An island may also be a whole plot, or a cell that gaps set apart from the others.
-fn is_letter(picture: Picture, island: [Int], is_broad: [Bool], options: Options) -> Bool {
-  claim if result {
-    every at in island { may_be_letter(picture, is_broad, at) }
-  }
-
-  (width, height) = mask.extent(island, picture.width)
-  if min(width, height) > strokes_per_letter * options.widest_stroke { return false }
-  if not island.any(index => is_broad[index]) { return true }
-
-  // A bold gray letter is broad too, but it doesn't fill its box as a gray cell does.
-  is_gray = island.all(index => not is_broad[index] or picture.color(index).is_gray())
-  is_gray and not fills_box(island, picture.width)
-}
-
-// Whether an island is a box that's mostly data and is broader than a bold letter's stem, apart
-// from a few tick marks. Its body leaves those out, and takes in any data that has the page's
-// color.
-fn is_ticked_plot(
-  picture: Picture,
-  island: [Int],
-  is_body: [Bool],
-  is_broad: [Bool],
-  options: Options,
-) -> Bool {
-  body = island.filter(index => is_body[index])
-  if 100 * body.size < 85 * island.size { return false }
-  if 2 * body.count(index => is_broad[index]) <= body.size { return false }
-  (width, height) = mask.extent(body, picture.width)
-  min(width, height) > 2 * options.widest_stroke and fills_box(body, picture.width)
-}
-
-fn fills_box(indexes: [Int], picture_width: Size) -> Bool {
-  (width, height) = mask.extent(indexes, picture_width)
-  100 * indexes.size >= 98 * width * height
 }

@@ -2,8 +2,8 @@
 // along a tall letter, there's no surface close by for one pixel to be judged against.
 
 import ./color { Color, black, white }
+import ./cover { Pen, clear_cover, least_cover, solid_cover }
 import ./ground { Ground }
-import ./ink { Ink, clear_cover, least_cover, solid_cover }
 import ./mask
 import ./options { Options }
 import ./picture { Picture, sides }
@@ -26,6 +26,10 @@ table Sight | gap: Int | clear_percent: Int {
 
 // Flags the pixels of text, with their soft edges.
 pub fn find(smooth: Surfaces, grainy: Surfaces, is_jpeg: Bool, options: Options) -> List<Bool> {
+  claim every at, flag in result {
+    not flag or smooth.picture.color(at).is_gray() or smooth.is_surface.get(at) == false
+  }
+
   picture = smooth.picture
   grounds = ground.find(smooth, grainy, options)
   var unlike = List<Int>()
@@ -38,22 +42,27 @@ pub fn find(smooth: Surfaces, grainy: Surfaces, is_jpeg: Bool, options: Options)
   is_even = mask.grown(smooth.is_core, picture.width)
   var is_text = List.filled(picture.size(), false)
   for color in [black, white] {
-    ink = Ink { color, picture, grounds, is_surface: grainy.is_surface, is_jpeg, options }
-    inked = unlike.filter(at => ink.cover(at) >= least_cover)
-    solid = inked.filter(at => ink.cover(at) >= solid_cover)
-    pure = inked.filter(at => ink.is_pure(at) and not smooth.is_cell[at])
-    Marks(ink, :inked, inked, solid, is_even).flag_words(inked, edit is_text)
-    Marks(ink, :pure, pure, pure, is_even).flag_words(pure, edit is_text)
+    pen = Pen { color, picture, grounds, is_surface: grainy.is_surface, is_jpeg, options }
+    inked = unlike.filter(at => pen.cover(at) >= least_cover)
+    solid = inked.filter(at => pen.cover(at) >= solid_cover)
+    pure = inked.filter(at => pen.is_pure(at) and not smooth.is_cell[at])
+    words = Marks(pen, :inked, inked, solid, is_even).find_words(inked)
+      + Marks(pen, :pure, pure, pure, is_even).find_words(pure)
+
+    // Only the ink itself is text where strokes meet, and make a little surface.
+    for at in words {
+      if picture.color(at).is_gray() or not smooth.is_surface[at] { is_text[at] = true }
+    }
   }
 
   is_text
 }
 
 // The pixels that may be strokes of one ink, and those of them that are too thick for that.
-data Marks { ink: Ink, sight: Sight, is_mark: List<Bool>, is_thick: List<Bool> }
+data Marks { pen: Pen, sight: Sight, is_mark: List<Bool>, is_thick: List<Bool> }
 
-fn Marks.new(ink: Ink, sight: Sight, marked: [Int], solid: [Int], is_even: [Bool]) -> Marks {
-  (size, width, stroke) = (ink.picture.size(), ink.picture.width, u8(ink.options.widest_stroke))
+fn Marks.new(pen: Pen, sight: Sight, marked: [Int], solid: [Int], is_even: [Bool]) -> Marks {
+  (size, width, stroke) = (pen.picture.size(), pen.picture.width, u8(pen.options.widest_stroke))
   is_mark = mask.of_indexes(marked, size)
   var is_thick = copy is_even
 
@@ -64,18 +73,21 @@ fn Marks.new(ink: Ink, sight: Sight, marked: [Int], solid: [Int], is_even: [Bool
     for at in indexes { is_thick[at] |= is_broad[at] }
   }
 
-  Marks { ink, sight, is_mark, is_thick }
+  Marks { pen, sight, is_mark, is_thick }
 }
 
-fn Marks.flag_words(self, seeds: [Int], edit is_text: [Bool]) {
-  var unseen = copy @is_mark
+// Returns the indexes of the marks that make words, and of their soft edges.
+fn Marks.find_words(self, seeds: [Int]) -> List<Int> {
+  var unseen = copy @is_mark, words = List<Int>()
   steps = mask.steps_within(@sight.gap)
   for seed in seeds {
     if not unseen[seed] { continue }
-    word = mask.take_region(edit unseen, @ink.picture.width, seed, steps)
+    word = mask.take_region(edit unseen, @pen.picture.width, seed, steps)
     if not @has_strokes(word) or not @stands_clear(word) or not @has_calm_around(word) { continue }
-    for at in word + @soft_edges(word) { is_text[at] = true }
+    words.append(word + @soft_edges(word))
   }
+
+  words
 }
 
 // Returns the pixels beside a word that have some of its ink. One that's all pure has none, though
@@ -84,24 +96,24 @@ fn Marks.soft_edges(self, word: [Int]) -> List<Int> {
   var edges = List<Int>()
   for at in word {
     for (dx, dy) in sides {
-      next = @ink.step(at, dx, dy) else continue
-      if not @is_mark[next] and @ink.is_soft_edge(next, dx, dy) { edges.push(next) }
+      next = @pen.step(at, dx, dy) else continue
+      if not @is_mark[next] and @pen.is_soft_edge(next, dx, dy) { edges.push(next) }
     }
   }
 
-  is_soft = word.any(at => not @ink.is_pure(at)) or edges.any(at => @ink.cover(at) >= least_cover)
+  is_soft = word.any(at => not @pen.is_pure(at)) or edges.any(at => @pen.cover(at) >= least_cover)
   if is_soft { edges } else { [] }
 }
 
 // A word may be thick where its strokes meet, but a cell is thick all over.
 fn Marks.has_strokes(self, word: [Int]) -> Bool {
   if 4 * word.count(at => @is_thick[at]) > word.size { return false }
-  if @sight is :inked { return word.any(at => @ink.is_plain_at(at)) }
+  if @sight is :inked { return word.any(at => @pen.is_plain_at(at)) }
 
   // Noise has specks of pure black and white, but seldom a long run of them. A table may have a
   // thin cell of one, but that fills its box.
-  (width, height) = mask.extent(word, @ink.picture.width)
-  max(width, height) > 2 * @ink.options.widest_stroke and word.size < width * height
+  (width, height) = mask.extent(word, @pen.picture.width)
+  max(width, height) > 2 * @pen.options.widest_stroke and word.size < width * height
 }
 
 // Whether enough of a word's outline is a sharp edge against the data. Noise passes that by chance
@@ -110,10 +122,10 @@ fn Marks.stands_clear(self, word: [Int]) -> Bool {
   var outline = 0, clear = 0, groundless = 0
   for at in word {
     for (dx, dy) in sides {
-      next = @ink.step(at, dx, dy) else continue
+      next = @pen.step(at, dx, dy) else continue
       if @is_mark[next] { continue }
       outline += 1
-      if @ink.grounds[next] is some(under) {
+      if @pen.grounds[next] is some(under) {
         if @is_clear_beside(at, dx, dy, under) { clear += 1 }
       } else {
         groundless += 1
@@ -128,17 +140,17 @@ fn Marks.stands_clear(self, word: [Int]) -> Bool {
 // Whether the data around a word mostly keeps to its ground. A mosaic of small cells doesn't,
 // though its black or white ones may run together like letters.
 fn Marks.has_calm_around(self, word: [Int]) -> Bool {
-  stroke = @ink.options.widest_stroke
+  stroke = @pen.options.widest_stroke
   var seen = 0, calm = 0, on_surface = 0
   for at in word {
     for (dx, dy) in sides {
       for distance in 3 * stroke..=11 * stroke by 2 * stroke {
-        next = @ink.step(at, distance * dx, distance * dy) else break
-        under = @ink.grounds[next] else break
+        next = @pen.step(at, distance * dx, distance * dy) else break
+        under = @pen.grounds[next] else break
         if @is_mark[next] { continue }
         seen += 1
-        if @ink.is_bare(next, under) { calm += 1 }
-        if @ink.is_surface[next] { on_surface += 1 }
+        if @pen.is_bare(next, under) { calm += 1 }
+        if @pen.is_surface[next] { on_surface += 1 }
       }
     }
   }
@@ -148,15 +160,15 @@ fn Marks.has_calm_around(self, word: [Int]) -> Bool {
 
 // Whether the data that's on one side of a mark is soon clear of ink.
 fn Marks.is_clear_beside(self, at: Int, dx: Int, dy: Int, under: Ground) -> Bool {
-  if 2 * (@ink.cover_over(under, at) else 0) < least_cover { return false }
+  if 2 * (@pen.cover_over(under, at) else 0) < least_cover { return false }
   var lowest = 100
   for distance in 1..=edge_length {
-    next = @ink.step(at, distance * dx, distance * dy) else break
+    next = @pen.step(at, distance * dx, distance * dy) else break
     if @is_mark[next] { break }
     if @sight is :inked {
-      lowest = min(lowest, @ink.cover_over(under, next) else return false)
+      lowest = min(lowest, @pen.cover_over(under, next) else return false)
     } else if distance < edge_length {
-      if not @ink.picture.color(next).is_near(@ink.color, 5 * @ink.options.contrast()) {
+      if not @pen.picture.color(next).is_near(@pen.color, 5 * @pen.options.contrast()) {
         return true
       }
     }

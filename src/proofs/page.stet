@@ -1,4 +1,4 @@
-// Why a patch of a vivid color is neither the page nor its lettering.
+// Why a patch of a vivid color isn't the page.
 
 part of page
 
@@ -18,15 +18,5 @@ proof fn a_vivid_color_is_far_from_gray(color: Color, gray: Color, options: Opti
 spec fn may_be_blank(picture: Picture, has_page_color: [Bool], flags: [Bool]) -> Bool {
   flags.size == picture.size() and every at, flag in flags {
     not flag or picture.bytes.get(4 * at + 3) != 255 or has_page_color.get(at) == true
-  }
-}
-
-spec fn may_be_letter(picture: Picture, is_broad: [Bool], at: Int) -> Bool {
-  is_broad.get(at) != true or is_gray_at(picture, at)
-}
-
-spec fn is_gray_at(picture: Picture, at: Int) -> Bool {
-  every color: Color {
-    not (legend.is_colored(picture.bytes, at, color) and legend.is_hue(color, 8))
   }
 }
