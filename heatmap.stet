@@ -4,18 +4,17 @@
 pub module
 
 import ./src/bar { Bar }
-import ./src/color { black, white }
+import ./src/color
 import ./src/ends
 import ./src/judge
 import ./src/layout { Layout }
 import ./src/legend { Legend }
 import ./src/options
-import ./src/paint
 import ./src/palette
 import ./src/picture { Picture }
 import ./src/problem
 import ./src/project { Match }
-import ./src/scale { Place, Span }
+import ./src/scale { Span }
 import ./src/tally
 import ./src/vote { Answer, Verdict }
 
@@ -235,40 +234,11 @@ export fn Reading.fill_values(self, edit grid: [F64]) fails Problem {
 export fn Reading.repaint(self, edit pixels: [u8]) fails Problem {
   claim fails == (pixels.size != 4 * @matches.size)
   claim if fails { pixels == old pixels }
-
-  // What isn't data stays byte for byte as it was.
   claim if succeeds {
-    every at, byte in pixels {
-      if at % 4 == 3 or @matches[at / 4] is :nowhere { byte == (old pixels)[at] }
-    }
+    @is_repainted(old pixels, pixels, [palette.navy, palette.pale_yellow], @whole_rectangle())
   }
 
-  // A pixel that has a value gets the shade of its place on the bar, and a band gets that of its
-  // middle, whether it's in the chart or in the bar. Any other ambiguous pixel gets no shade.
-  claim if succeeds {
-    every index, found in @matches {
-      painted = picture.color_at(pixels, index)
-      match found {
-        :nowhere => true
-        :at(place) => painted == paint.shade(place, @bar.scale.last)
-        :band(span) => painted == paint.shade((span.low + span.high) / 2, @bar.scale.last)
-        :scattered(_) => painted == black or painted == white
-      }
-    }
-  }
-
-  // A higher value is never painted darker, in any channel.
-  claim if succeeds {
-    every a in 0..@matches.size {
-      every b in 0..@matches.size {
-        if @cell_at(a) returns :value(high) and @cell_at(b) returns :value(low) and high > low {
-          paint.is_no_darker(picture.color_at(pixels, a), picture.color_at(pixels, b))
-        }
-      }
-    }
-  }
-
-  @paint_over(edit pixels, place => paint.shade(place, @bar.scale.last))
+  @paint_over(edit pixels, palette.default_colors(), @whole_rectangle())
 }
 
 // Repaints as `repaint` does, but in the caller's colors. They're evenly spaced along the bar,
@@ -276,83 +246,104 @@ export fn Reading.repaint(self, edit pixels: [u8]) fails Problem {
 export fn Reading.repaint_with(self, edit pixels: [u8], colors: Palette) fails Problem {
   claim fails == (pixels.size != 4 * @matches.size)
   claim if fails { pixels == old pixels }
-
-  // What isn't data stays byte for byte as it was.
   claim if succeeds {
-    every at, byte in pixels {
-      if at % 4 == 3 or @matches[at / 4] is :nowhere { byte == (old pixels)[at] }
-    }
+    @is_repainted(old pixels, pixels, colors.colors, @bar.extent())
   }
 
-  // A pixel that has a value gets the color that's as far along the list as its place is along the
-  // bar, and a band gets that of its middle, whether it's in the chart or in the bar. None of that
-  // depends on what the pixel had before.
-  claim if succeeds {
-    every index, found in @matches {
-      painted = picture.color_at(pixels, index)
-      match found {
-        :nowhere => true
-        :at(place) => @has_shade(colors, place, painted)
-        :band(span) => @has_shade(colors, (span.low + span.high) / 2, painted)
-        :scattered(_) => painted == paint.checker(index % @width, index / @width)
+  @paint_over(edit pixels, colors, @bar.extent())
+}
+
+// The default colors run over all of this, with any frame or margin that it takes in. The caller's
+// run only between the bar's own ends.
+fn Reading.whole_rectangle(self) -> Span { Span { low: 0, high: @bar.scale.last } }
+
+// What both ways of repainting promise, when the colors are evenly spaced over `extent`.
+spec fn Reading.is_repainted(
+  self,
+  before: [u8],
+  after: [u8],
+  colors: [Color],
+  extent: Span,
+) -> Bool {
+  after.size == 4 * @matches.size
+    and before.size == after.size
+    and @keeps_the_rest(before, after)
+    and @has_shades(after, colors, extent)
+    and @is_never_darker(after)
+}
+
+// What isn't data stays byte for byte as it was, and so does alpha.
+spec fn Reading.keeps_the_rest(self, before: [u8], after: [u8]) -> Bool {
+  every at, byte in after {
+    if at % 4 == 3 or @matches[at / 4] is :nowhere { byte == before[at] }
+  }
+}
+
+// A pixel that has a value gets the color that's as far along the list as its place is along the
+// extent, and a band gets that of its middle, whether it's in the chart or in the bar. Any other
+// ambiguous pixel gets the checker. None of that depends on what the pixel had before.
+spec fn Reading.has_shades(self, after: [u8], colors: [Color], extent: Span) -> Bool {
+  length = extent.high - extent.low
+  every index, found in @matches {
+    painted = picture.color_at(after, index)
+    match found {
+      :nowhere => true
+      :at(place) => palette.is_along(painted, colors, place - extent.low, length)
+      :band(span) =>
+        palette.is_along(painted, colors, (span.low + span.high) / 2 - extent.low, length)
+      :scattered(_) => painted == palette.checker(index % @width, index / @width)
+    }
+  }
+}
+
+// A higher value is never painted darker, in any channel.
+spec fn Reading.is_never_darker(self, after: [u8]) -> Bool {
+  values = @bar.scale.values
+  every a in 0..@matches.size {
+    every b in 0..@matches.size {
+      if @matches[a] is :at(high) and @matches[b] is :at(low) and values[high] > values[low] {
+        palette.is_no_darker(picture.color_at(after, a), picture.color_at(after, b))
       }
     }
   }
+}
 
-  // A higher value is never painted darker, in any channel.
-  claim if succeeds {
-    every a in 0..@matches.size {
-      every b in 0..@matches.size {
-        if @cell_at(a) returns :value(high) and @cell_at(b) returns :value(low) and high > low {
-          paint.is_no_darker(picture.color_at(pixels, a), picture.color_at(pixels, b))
-        }
-      }
+fn Reading.paint_over(self, edit pixels: [u8], colors: Palette, extent: Span) {
+  proved require every found in @matches { project.is_inside(found, extent) }
+
+  claim fails == (pixels.size != 4 * @matches.size)
+  claim if fails { pixels == old pixels }
+  claim if succeeds { @is_repainted(old pixels, pixels, colors.colors, extent) }
+
+  if pixels.size != 4 * @matches.size { fail Problem.wrong_pixel_count }
+
+  // A chart has far more pixels than its bar has places.
+  shades = palette.shades(colors, extent)
+  for index in 0..@matches.size {
+    new = match @matches[index] {
+      :nowhere => continue
+      :at(place) => shades[place - extent.low]
+      :band(span) => shades[span.middle() - extent.low]
+      :scattered(_) => palette.checker(index % @width, index / @width)
     }
+
+    pixels[4 * index] = new.red
+    pixels[4 * index + 1] = new.green
+    pixels[4 * index + 2] = new.blue
   }
 
-  extent = @bar.extent()
-  @paint_over(edit pixels, place => palette.shade(colors, place, extent))
   prove every index, found in @matches {
     if found is :at(place) {
-      extent.low < extent.high
-        and picture.color_at(pixels, index) == palette.shade(colors, place, extent)
+      picture.color_at(pixels, index) == shades[place - extent.low]
     }
   }
 
   prove every a in 0..@matches.size {
     every b in 0..@matches.size {
       if @matches[a] is :at(high) and @matches[b] is :at(low) and high > low {
-        paint.is_no_darker(picture.color_at(pixels, a), picture.color_at(pixels, b))
+        palette.is_no_darker(picture.color_at(pixels, a), picture.color_at(pixels, b))
       }
     }
-  } by {
-    if @matches[a] is :at(high)
-        and @matches[b] is :at(low)
-        and high > low
-        and extent.low < extent.high {
-      palette.shades_only_lighten(colors, low, high, extent)
-    }
-  }
-}
-
-spec fn Reading.has_shade(self, colors: Palette, place: Int, painted: Color) -> Bool {
-  extent = @bar.extent()
-  palette.is_along(painted, colors.colors, place - extent.low, extent.high - extent.low)
-}
-
-fn Reading.paint_over(self, edit pixels: [u8], shade: fn(Place) -> Color) {
-  if pixels.size != 4 * @matches.size { fail Problem.wrong_pixel_count }
-  for index in 0..@matches.size {
-    new = match @matches[index] {
-      :nowhere => continue
-      :at(place) => shade(place)
-      :band(span) => shade(span.middle())
-      :scattered(_) => paint.checker(index % @width, index / @width)
-    }
-
-    pixels[4 * index] = new.red
-    pixels[4 * index + 1] = new.green
-    pixels[4 * index + 2] = new.blue
   }
 }
 

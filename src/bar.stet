@@ -131,6 +131,16 @@ pub fn Bar.new(picture: Picture, rect: Rect, drawn: Rect, ticks: [Tick], options
 
   rising = from_low_end(slices, bar_scale)
   hues = find_hues(from_low_end(colors, bar_scale))
+  prove every slice in 0..length {
+    every color: Color {
+      if shown.shows(slice, color) and shown.has_hue(slice, color, options.widest_stroke) {
+        colors[slice] == color
+          and hues.get(color) is some(span)
+          and span.low <= bar_scale.place_of(slice) <= span.high
+      }
+    }
+  }
+
   separation = separation_of(slices, options.separation)
   bare = Bare(view, rising, options.widest_stroke, separation)
   path = trace.path(rising, bands.spans(rising, bare.kind), options)

@@ -1,13 +1,20 @@
-// The caller's own colors for a repainted chart.
+// The colors that a chart is repainted in, which are the default ones or the caller's own.
 
 part proofs/palette
 
-import ./color { Color }
-import ./paint { is_no_darker }
+import ./color { Color, black, white }
 import ./scale { Place, Span }
 
 const fewest_colors = 2
 const most_colors = 16
+
+// The default colors run from navy to pale yellow. Every channel rises between them, so they get
+// lighter for any kind of color vision, and the order survives printing in gray.
+pub const navy = Color { red: 8, green: 24, blue: 88 }
+pub const pale_yellow = Color { red: 255, green: 240, blue: 140 }
+
+// The side of one square of the pattern for ambiguous colors, in pixels.
+const check_size = 2
 
 // Why a list of colors was refused. A color is named by its index in the list. These aren't cases
 // of Problem, since a new case there would break a caller's `match` on it.
@@ -30,7 +37,11 @@ pub type Palette { pub readonly colors: List<Color> }
   where fewest_colors <= colors.size <= most_colors
   claim never_darkens(@colors)
 
-spec fn never_darkens(colors: [Color]) -> Bool {
+pub spec fn is_no_darker(color: Color, than: Color) -> Bool {
+  color.red >= than.red and color.green >= than.green and color.blue >= than.blue
+}
+
+pub spec fn never_darkens(colors: [Color]) -> Bool {
   every b in 0..colors.size {
     every a in 0..b { is_no_darker(colors[b], colors[a]) }
   }
@@ -54,6 +65,19 @@ export fn Palette.new(colors: [Color]) -> Palette fails PaletteProblem {
   Palette { colors }
 }
 
+pub fn default_colors() -> Palette {
+  claim result.colors == [navy, pale_yellow]
+
+  Palette { colors: [navy, pale_yellow] }
+}
+
+// Returns the pattern for ambiguous colors.
+pub fn checker(x: Size, y: Size) -> Color {
+  claim result == black or result == white
+
+  if (x / check_size + y / check_size) % 2 == 0 { black } else { white }
+}
+
 // Whether a color is the one that's `part` / `whole` of the way along some evenly spaced colors.
 pub spec fn is_along(color: Color, colors: [Color], part: Int, whole: Int) -> Bool {
   any at in 0..colors.size - 1 {
@@ -72,6 +96,30 @@ spec fn is_between(color: Color, from: Color, to: Color, part: Int, whole: Int) 
 // The level is the nearest whole number, and halves go up.
 spec fn is_on_line(level: Int, from: Int, to: Int, part: Int, whole: Int) -> Bool {
   (2 * level - 1) * whole <= 2 * (from * whole + (to - from) * part) < (2 * level + 1) * whole
+}
+
+// Returns the color for each place of an extent, from its low end.
+pub fn shades(palette: Palette, extent: Span) -> List<Color> {
+  require extent.low < extent.high
+
+  claim result.size == extent.high - extent.low + 1
+  claim every at, color in result {
+    is_along(color, palette.colors, at, extent.high - extent.low)
+  }
+
+  claim never_darkens(result)
+
+  all = List.filled_by(
+    Int(extent.high) - extent.low + 1,
+    at => shade(palette, Place(extent.low + at), extent),
+  )
+  prove every b in 0..all.size {
+    every a in 0..b { is_no_darker(all[b], all[a]) }
+  } by {
+    shades_only_lighten(palette, Place(extent.low + a), Place(extent.low + b), extent)
+  }
+
+  all
 }
 
 // Returns the color for a place, when the colors are evenly spaced from one end of `extent` to the
@@ -111,4 +159,12 @@ pub proof fn shades_span_the_palette(palette: Palette, extent: Span) {
 
   claim palette.colors.first() == shade(palette, extent.low, extent)
   claim palette.colors.last() == shade(palette, extent.high, extent)
+}
+
+// Black and white are past the default colors' ends, so the checker can't be taken for a shade.
+pub proof fn no_default_shade_is_in_the_checker(part: Int, whole: Int) {
+  require whole > 0
+
+  claim not is_along(black, [navy, pale_yellow], part, whole)
+  claim not is_along(white, [navy, pale_yellow], part, whole)
 }
