@@ -11,6 +11,7 @@ viewer=hosts/rust/target/release/viewer
 cargo build --release --offline --quiet --manifest-path hosts/rust/Cargo.toml
 $viewer sample "$work/chart.ppm"
 $viewer linear "$work/chart.ppm" "$work/repainted.ppm" "$work/values.csv" 400,20,20,281 300=0 20=100
+test "$(awk -F, 'NR == 151 { printf "%.1f\n", $201 }' "$work/values.csv")" = 18.4
 
 # The page has no value, and the bar's middle is 50. One level of color there is worth 0.1.
 test "$(awk -F, 'NR == 161 { printf "%s,%.1f", $1, $411 }' "$work/values.csv")" = ",50.0"
