@@ -49,6 +49,8 @@ pub fn find_data(picture: Picture, bar: Bar, matches: [Match], options: Options)
 
     for x in 0..picture.width {
       invariant is_data.size == y * picture.width + x
+
+      // The proof can do without this, but it's slower and less steady.
       invariant flags_plain_data(picture, bar, matches, options, is_data)
 
       index = picture.index(x, y)

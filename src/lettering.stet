@@ -79,7 +79,7 @@ spec fn may_be_letter(picture: Picture, is_broad: [Bool], at: Int) -> Bool {
   is_broad.get(at) != true or is_gray_at(picture, at)
 }
 
-pub spec fn is_gray_at(picture: Picture, at: Int) -> Bool {
+spec fn is_gray_at(picture: Picture, at: Int) -> Bool {
   every color: Color {
     not (legend.is_colored(picture.bytes, at, color) and legend.is_hue(color, 8))
   }

@@ -102,8 +102,6 @@ fn Bar.take_in_flats(self, matched: Match, color: Color) -> Match {
 
   var found = matched
   for flat in @doubts.flats {
-    invariant @only_doubts(color, matched, found)
-
     if flat.is_missed_by(found, color) and @widened(found, flat.span, color) is some(range) {
       found = if flat.is_beside(found) { :band(range) } else { :scattered(range) }
     }
